@@ -1,0 +1,15 @@
+# Notes
+
+## Open questions
+- **Which time gaps have to get equal space?** We take them to be the gaps between neighboring columns. It can't hold for longer spans too, unless space is proportional to time, and the spec asks for springs that grow gently. So a beat that another row subdivides is wider than one that no row does.
+- **What if two symbols in one row have the same start?** They'd have to share a position and also stay apart, so the input is refused. A chord is one symbol, and a second voice is another row.
+- **May a line break while a symbol is still sounding?** Yes, if the caller permits a break at that time. The symbol stays on the line where it starts.
+
+## Rules that must always hold
+1. Symbols that start together are at the same position, on the same line.
+2. A symbol that starts later is strictly to the right, or on a later line.
+3. Symbols in one row never overlap.
+4. Within a line, equal time gaps get equal space, and a longer gap gets no less, give or take one unit, unless a collision forces one wider.
+5. Lines break only where I allowed it.
+6. Nothing sticks out of the width that I asked for.
+7. I'm only told that the width is too narrow if no layout fits in it.
