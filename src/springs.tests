@@ -1,0 +1,42 @@
+fn spring(weight: Weight, span: Span = 1, length: Int = 0) -> Spring {
+  Spring { weight, rods: [Rod { span, length }] }
+}
+
+// The distances between the joints of a stretched chain.
+fn gaps(springs: [Spring], width: Size) -> List<Int> {
+  joints = stretch(springs, List.filled(springs.size, 1), width)
+  List.filled_by(springs.size, at => joints[at + 1] - joints[at])
+}
+
+test "springs share the width by their weights" {
+  expect gaps([spring(1), spring(2), spring(1)], 100) == [25, 50, 25]
+}
+
+test "units that are left over go one to a spring" {
+  expect gaps([spring(5), spring(5), spring(5), spring(5)], 102) == [26, 26, 25, 25]
+}
+
+test "a rod widens its own spring, and the others share the rest" {
+  expect gaps([spring(1), spring(1, length: 60), spring(1)], 100) == [20, 60, 20]
+}
+
+test "a rod that the springs outgrow has no effect" {
+  expect gaps([spring(1), spring(1, length: 60), spring(1)], 300) == [100, 100, 100]
+}
+
+test "rods that overlap share the spring between them, if nothing else fits" {
+  springs = [spring(1), spring(1, span: 2, length: 100), spring(1, span: 2, length: 100)]
+  expect length(springs, [1, 1, 1]) == 101
+  expect gaps(springs, 101) == [1, 99, 1]
+  expect gaps(springs, 120) == [20, 80, 20]
+  expect gaps(springs, 150) == [50, 50, 50]
+}
+
+test "a rod from an earlier line is ignored" {
+  expect gaps([spring(1, span: 2, length: 500), spring(1)], 10) == [5, 5]
+}
+
+test "a spring with no weight only gives way to a rod" {
+  expect gaps([spring(0, length: 7), spring(1), spring(0)], 50) == [7, 42, 1]
+  expect gaps([spring(0, length: 7)], 50) == [7]
+}
