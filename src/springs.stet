@@ -3,6 +3,8 @@
 // A chain of n springs has n + 1 joints, and spring i lies between joints i and i + 1. A spring's
 // size is the least distance between its joints, since a rod can hold them further apart.
 
+part evening
+
 pub type Weight = Int where it >= 0
 pub type Span = Int where it >= 1
 
@@ -66,7 +68,8 @@ pub fn stretch(springs: [Spring], least_sizes: [Int], width: Size) -> List<Int> 
   require least_sizes.size == springs.size
   require length(springs, least_sizes) <= width
 
-  pack_left(springs, pull(springs, least_sizes, width))
+  sizes = pull(springs, least_sizes, width)
+  pack_left(springs, grow(springs, sizes, even_out(springs, sizes), width))
 }
 
 // Pulls on all the springs with one force until the chain is `width` long, and returns their sizes.

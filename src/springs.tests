@@ -40,3 +40,50 @@ test "a spring with no weight only gives way to a rod" {
   expect gaps([spring(0, length: 7), spring(1), spring(0)], 50) == [7, 42, 1]
   expect gaps([spring(0, length: 7)], 50) == [7]
 }
+
+test "the springs under a rod share its length by their weights" {
+  springs = [spring(1), spring(1), spring(2), spring(1, span: 3, length: 80), spring(1)]
+  expect gaps(springs, 100) == [10, 20, 40, 20, 10]
+}
+
+test "a rod under a rod leaves the rest of the outer one to be shared" {
+  springs = [spring(1), spring(1, length: 60), spring(1, span: 3, length: 100), spring(1)]
+  expect gaps(springs, 105) == [20, 60, 20, 5]
+}
+
+type Small = Int where 0 <= it <= 3
+data Drawn { weight: Small, rods: [(Small, u8); 2] }
+
+fn holds_rods(springs: [Spring], gaps: [Int]) -> Bool {
+  every at, spring in springs {
+    every rod in spring.rods {
+      rod.span > at + 1 or gaps[at + 1 - rod.span..at + 1].sum() >= rod.length
+    }
+  }
+}
+
+test "no spring could take a unit from one that's stretched further" (drawn: [Drawn], spare: u8) {
+  springs = drawn.map(each => Spring {
+    weight: each.weight + 1,
+    rods: each.rods.map(((span, length)) => Rod { span: span + 1, length }),
+  })
+
+  width = length(springs, List.filled(springs.size, 1)) + spare
+  found = gaps(springs, width)
+  expect holds_rods(springs, found) and found.all(gap => gap >= 1)
+  expect springs.is_empty() or found.sum() == width
+
+  for giver in 0..springs.size {
+    for taker in 0..springs.size {
+      // A gap may be a unit away from its exact share.
+      if (found[giver] - 1) * springs[taker].weight < (found[taker] + 1) * springs[giver].weight {
+        continue
+      }
+
+      var moved = copy found
+      moved[giver] -= 1
+      moved[taker] += 1
+      expect not holds_rods(springs, moved)
+    }
+  }
+}
