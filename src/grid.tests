@@ -1,0 +1,45 @@
+fn symbol(sixths: Int, left: Length = 0, right: Length = 0) -> Symbol {
+  Symbol { start: Fraction(sixths, 6), duration: Fraction(1, 3), left, right }
+}
+
+test "triplets and duplets share a column only where they start together" {
+  grid = Grid([[symbol(0), symbol(2), symbol(4)], [symbol(0), symbol(3)]], 0)
+  expect grid.times == [Fraction(0), Fraction(1, 3), Fraction(1, 2), Fraction(2, 3)]
+  expect grid.columns == [[0, 1, 3], [0, 2]]
+  expect grid.end == Fraction(1)
+}
+
+test "a row may be in any order, and may start before time 0" {
+  grid = Grid([[symbol(4, left: 1), symbol(-2, right: 20)], [], [symbol(0)]], 0)
+  expect grid.columns == [[2, 0], [], [1]]
+  expect grid.needs[2].rods == [Rod { span: 2, length: 21 }]
+}
+
+test "a column needs the most that any row asks of it" {
+  grid = Grid([[symbol(0, 1, 9), symbol(1, 2, 3)], [symbol(0, 4, 5), symbol(1, 1, 7)]], 100)
+  expect grid.needs[0] == Needs { left: 4, right: 9 }
+  expect grid.needs[1] == Needs { left: 2, right: 7, rods: [Rod { span: 1, length: 111 }] }
+}
+
+test "the end is the latest of any symbol's, and not the last one's" {
+  held = Symbol { start: Fraction(0), duration: Fraction(9) }
+  expect Grid([[held, symbol(1)]], 0).end == Fraction(9)
+  expect Grid([[]], 0).end is none
+}
+
+test "a symbol that can't be placed is named" {
+  first = SymbolId { row: 1, index: 0 }
+  expect Grid([[], [symbol(1), symbol(0), symbol(1)]], 0) fails BadSymbol.same_start(
+    first,
+    SymbolId { row: 1, index: 2 },
+  )
+
+  backward = Symbol { start: Fraction(0), duration: Fraction(-1, 4) }
+  expect Grid([[], [backward]], 0) fails BadSymbol.negative_duration(first)
+
+  endless = Symbol { start: Fraction(Int.max_value()), duration: Fraction(1) }
+  expect Grid([[], [endless]], 0) fails BadSymbol.end_out_of_range(first)
+}
+
+expect "{BadSymbol.negative_duration(SymbolId { row: 1, index: 2 })}"
+  == "symbol 2 of row 1 has a negative duration"
