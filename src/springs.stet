@@ -15,6 +15,10 @@ pub data Rod { span: Span, length: Int }
 // A spring stretches in proportion to its weight. Its rods are the ones that end where it does.
 pub data Spring { weight: Weight, rods: List<Rod> = [] }
 
+// The force that stretches the heaviest spring by one unit. The steps are finer than a unit so that
+// what's left after rounding goes to the springs that came closest to earning it.
+const force_per_unit = 256
+
 // Returns the first position after `joints` that a spring of this size and these rods allow.
 pub fn next_joint(joints: [Int], size: Int, rods: [Rod]) -> Int {
   require joints.size > 0
@@ -77,9 +81,7 @@ fn pull(springs: [Spring], sizes: [Int], width: Size) -> List<Int> {
   heaviest = springs.map(spring => spring.weight).max() else return []
   if heaviest == 0 { return copy sizes }
 
-  // A force is measured by the size that it gives the heaviest spring. So one more unit of force
-  // adds at most a unit to each spring, and any force over `width` is too much.
-  var force = 0, too_much = width + 1
+  var force = 0, too_much = (width + 1) * force_per_unit
   while force + 1 < too_much {
     decreases too_much - force
 
@@ -98,7 +100,7 @@ fn pull(springs: [Spring], sizes: [Int], width: Size) -> List<Int> {
 
 fn sizes_under(force: Int, springs: [Spring], sizes: [Int], heaviest: Weight) -> List<Int> {
   List.filled_by(springs.size, at => {
-    max(sizes[at], Int(i128(force) * springs[at].weight / heaviest))
+    max(sizes[at], Int(i128(force) * springs[at].weight / (i128(heaviest) * force_per_unit)))
   })
 }
 

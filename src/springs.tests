@@ -16,6 +16,10 @@ test "units that are left over go one to a spring" {
   expect gaps([spring(5), spring(5), spring(5), spring(5)], 102) == [26, 26, 25, 25]
 }
 
+test "a unit that's left over goes to the spring that's closest to earning it" {
+  expect gaps([spring(100), spring(69), spring(100)], 27) == [10, 7, 10]
+}
+
 test "a rod widens its own spring, and the others share the rest" {
   expect gaps([spring(1), spring(1, length: 60), spring(1)], 100) == [20, 60, 20]
 }
