@@ -1,0 +1,76 @@
+// Symbols that follow one another from time 0, each lasting 1/n.
+fn rhythm(values: [Int], left: Length = 0, right: Length = 0) -> List<Symbol> {
+  var row = List<Symbol>(), start = Fraction(0)
+  for value in values {
+    row.push(Symbol { start, duration: Fraction(1, value), left, right })
+    start = start.plus(Fraction(1, value)) else panic("the values are small")
+  }
+
+  row
+}
+
+fn positions(layout: Layout) -> List<List<Int>> {
+  layout.places.map(row => row.map(place => place.x))
+}
+
+fn refusal(rows: [List<Symbol>], width: Length, options: Options) -> Text? {
+  _ = lay_out(rows, width, options) catch TooNarrow(problem) { return "{problem}" }
+  none
+}
+
+const plain = Options {}
+
+test "a duration four times as long gets twice the room" {
+  expect positions(lay_out([rhythm([4, 16, 16, 1])], 800, plain)) == [[0, 200, 300, 400]]
+}
+
+test "three against two line up on the beat" {
+  layout = lay_out([rhythm([3, 3, 3, 3]), rhythm([2, 2, 3])], 623, plain)
+  expect positions(layout) == [[0, 141, 341, 482], [0, 241, 482]]
+}
+
+test "a wide symbol widens only the gap where it would collide" {
+  var row = rhythm([4, 4, 4, 4], right: 10)
+  row[2].left = 55
+  expect positions(lay_out([row], 130, Options { ..plain, padding: 5 })) == [[0, 20, 90, 110]]
+}
+
+test "a wide symbol may reach over the columns of other rows" {
+  words = rhythm([2, 2], right: 90)
+  expect positions(lay_out([words, rhythm([4, 4, 4, 4])], 200, plain))
+    == [[0, 100], [0, 50, 100, 150]]
+}
+
+test "notes under a long word spread out evenly" {
+  var words = rhythm([1, 1])
+  words[0].right = 120
+  expect positions(lay_out([words, rhythm([3, 3, 3, 3, 3, 3])], 150, plain))
+    == [[0, 120], [0, 40, 80, 120, 130, 140]]
+}
+
+test "the edges make room for what reaches toward them" {
+  expect positions(lay_out([rhythm([4, 4], left: 10, right: 20)], 110, plain)) == [[10, 60]]
+  late = Symbol { start: Fraction(1, 4), duration: Fraction(0), left: 80, right: 20 }
+  expect positions(lay_out([rhythm([4]), [late]], 100, plain)) == [[0], [80]]
+}
+
+test "symbols with no extent still get positions of their own" {
+  expect positions(lay_out([rhythm([1, 1_000_000, 1])], 2, plain)) == [[0, 1, 2]]
+}
+
+test "a width that's too narrow says what would do" {
+  rows = [rhythm([4, 4], left: 3, right: 7)]
+  expect refusal(rows, 19, plain) == "the symbols from 0 to 1/2 need a width of 20"
+  expect positions(lay_out(rows, 20, plain)) == [[3, 13]]
+}
+
+test "no symbols need no lines" {
+  expect lay_out([], 0, plain) == Layout { lines: [], places: [] }
+  expect lay_out([[], []], 100, plain) == Layout { lines: [], places: [[], []] }
+}
+
+test "a lone instant has nothing to stretch" {
+  cue = Symbol { start: Fraction(5), duration: Fraction(0), left: 3, right: 4 }
+  layout = lay_out([[cue]], 100, plain)
+  expect positions(layout) == [[3]] and layout.lines[0].width == 7
+}

@@ -1,0 +1,53 @@
+// Turns the columns between two boundaries into a chain of springs.
+//
+// The chain's first and last joints are the line's edges, and the rest are its columns.
+
+import ./fraction { Fraction }
+import ./grid { Grid }
+import ./springs { Rod, Spring, Weight }
+
+// A time at which a line may start or end, and the number of columns that come before it.
+pub data Boundary { time: Fraction, column: Size }
+
+// The weight of a gap that lasts one unit of time.
+const unit_weight = 1 << 30
+
+// A gap's weight is the square root of its duration, so a note that's twice as long gets about 1.4
+// times the room. The duration is exact until it's scaled, so equal gaps get equal weights.
+pub fn weight(from: Fraction, to: Fraction) -> Weight {
+  require not to.is_before(from)
+
+  numerator = i128(to.numerator) * from.denominator - i128(from.numerator) * to.denominator
+  denominator = i128(to.denominator) * from.denominator
+  scaled = numerator.mul_div(unit_weight * unit_weight, denominator, :ceiling)
+    else panic("a gap is shorter than 2^64")
+
+  F64(scaled).sqrt().to_int() else panic("a weight is at most 2^62")
+}
+
+pub fn springs_between(grid: Grid, start: Boundary, end: Boundary) -> List<Spring> {
+  require start.column < end.column <= grid.times.size
+
+  count = end.column - start.column
+  var chain = List<Spring>(), to_right_edge = List<Rod>(), previous = start.time
+  for at in 0..count {
+    time = grid.times[start.column + at]
+    needs = grid.needs[start.column + at]
+
+    // A symbol's neighbor may be on the line before, and then it's only the edge that's in its way.
+    var rods = needs.rods.filter(rod => rod.span <= at)
+    rods.push(Rod { span: at + 1, length: needs.left })
+    chain.push(Spring { weight: weight(previous, time), rods })
+    to_right_edge.push(Rod { span: count - at, length: needs.right })
+    previous = time
+  }
+
+  chain.push(Spring { weight: weight(previous, end.time), rods: to_right_edge })
+  chain
+}
+
+// Columns are at least a unit apart, so that a later one is strictly to the right. One may be on
+// the line's edge.
+pub fn least_sizes(spring_count: Size) -> List<Int> {
+  List.filled_by(spring_count, at => if 0 < at < spring_count - 1 { 1 } else { 0 })
+}
