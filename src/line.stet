@@ -10,7 +10,7 @@ import ./springs { Rod, Spring, Weight }
 pub data Boundary { time: Fraction, column: Size }
 
 // The weight of a gap that lasts one unit of time.
-const unit_weight = 1 << 30
+pub const unit_weight = 1 << 30
 
 // A gap's weight is the square root of its duration, so a note that's twice as long gets about 1.4
 // times the room. The duration is exact until it's scaled, so equal gaps get equal weights.
