@@ -13,3 +13,9 @@
 5. Lines break only where I allowed it.
 6. Nothing sticks out of the width that I asked for.
 7. I'm only told that the width is too narrow if no layout fits in it.
+
+## Other rules
+- A line that could be broken is never squeezed to under half its natural width.
+- No line is empty. If several breaks are permitted between the same two columns, only the last can be taken, and those that aren't between two columns are ignored.
+- The first line starts at the earliest start, and the last ends at the latest end. A silence belongs to the gap that it's in, so a symbol's end never makes a column.
+- Time gaps are measured to 2^-60 of a unit, rounded up, when they're given their room. Which symbols start together is always exact.

@@ -3,6 +3,7 @@
 
 pub module
 
+import ./src/breaking { Page }
 import ./src/fraction
 import ./src/grid { Grid }
 import ./src/line { Boundary, least_sizes, springs_between }
@@ -14,8 +15,13 @@ pub type Length = grid.Length
 pub type Symbol = grid.Symbol
 pub type SymbolId = grid.SymbolId
 pub type BadSymbol = grid.BadSymbol
+pub type TooNarrow = breaking.TooNarrow
 
 pub data Options {
+  // The room that a gap of one unit of time would ideally get. It decides how much goes on a line.
+  unit_space: Length,
+  // The times at which a new line may start, in any order.
+  breaks: List<Fraction> = [],
   // The least clear space between two symbols in a row.
   padding: Length = 0,
 }
@@ -31,30 +37,22 @@ pub data Line { start: Fraction, end: Fraction, width: Int, columns: List<Column
 // `places[row][index]` is where `rows[row][index]` goes.
 pub data Layout { lines: List<Line>, places: List<List<Place>> }
 
-// `needed` is the least width that would do, because of what lies between `start` and `end`.
-pub data TooNarrow { needed: Int, start: Fraction, end: Fraction }
-
-pub TooNarrow is Shown {
-  fn text(self) -> Text {
-    "the symbols from {@start} to {@end} need a width of {@needed}"
-  }
-}
-
 // Finds a place for each symbol. The symbols in a row may be in any order.
 pub fn lay_out(rows: [List<Symbol>], width: Length, options: Options) -> Layout
     fails BadSymbol | TooNarrow {
   merged = Grid(rows, options.padding)
   end_time = merged.end else return Layout { lines: [], places: rows.map(_ => List<Place>()) }
-  start = Boundary { time: merged.times[0], column: 0 }
-  end = Boundary { time: end_time, column: merged.times.size }
-  chain = springs_between(merged, start, end)
-  needed = springs.length(chain, least_sizes(chain.size))
-  if needed > width { fail TooNarrow { needed, start: start.time, end: end.time } }
+  permitted = breaking.permitted_boundaries(merged.times, options.breaks, end_time)
+  chosen = breaking.choose(merged, permitted, Page { width, unit_space: options.unit_space })
 
-  only = set_line(merged, start, end, width)
-  places =
-    merged.columns.map(row => row.map(column => Place { line: 0, x: only.columns[column].x }))
-  Layout { lines: [only], places }
+  var lines = List<Line>(), column_places = List<Place>()
+  for number in 0..chosen.size - 1 {
+    set = set_line(merged, chosen[number], chosen[number + 1], width)
+    for column in set.columns { column_places.push(Place { line: number, x: column.x }) }
+    lines.push(set)
+  }
+
+  Layout { lines, places: merged.columns.map(row => row.map(column => column_places[column])) }
 }
 
 fn set_line(merged: Grid, start: Boundary, end: Boundary, width: Length) -> Line {

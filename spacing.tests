@@ -18,7 +18,7 @@ fn refusal(rows: [List<Symbol>], width: Length, options: Options) -> Text? {
   none
 }
 
-const plain = Options {}
+const plain = Options { unit_space: 80 }
 
 test "a duration four times as long gets twice the room" {
   expect positions(lay_out([rhythm([4, 16, 16, 1])], 800, plain)) == [[0, 200, 300, 400]]
@@ -73,4 +73,66 @@ test "a lone instant has nothing to stretch" {
   cue = Symbol { start: Fraction(5), duration: Fraction(0), left: 3, right: 4 }
   layout = lay_out([[cue]], 100, plain)
   expect positions(layout) == [[3]] and layout.lines[0].width == 7
+}
+
+// Bars of four quarter notes, which are each 160 wide at rest.
+fn bars(count: Int, right: Length = 10) -> List<Symbol> {
+  rhythm(List.filled(4 * count, 4), right: right)
+}
+
+fn breaking_at(times: [Int]) -> Options {
+  Options { ..plain, breaks: times.map(time => Fraction(time)) }
+}
+
+fn spans(layout: Layout) -> Text {
+  layout.lines.map(line => "{line.start}-{line.end}").join(" ")
+}
+
+test "each line starts again at its left edge, and fills the width" {
+  layout = lay_out([bars(2)], 200, breaking_at([1]))
+  expect spans(layout) == "0-1 1-2"
+  expect positions(layout) == [[0, 50, 100, 150, 0, 50, 100, 150]]
+  expect layout.places[0].map(place => place.line) == [0, 0, 0, 0, 1, 1, 1, 1]
+  expect layout.lines[1].columns[1] == Column { time: Fraction(5, 4), x: 50 }
+}
+
+test "with no permitted break, everything is squeezed onto one line" {
+  expect spans(lay_out([bars(5)], 200, plain)) == "0-5"
+}
+
+test "lines are balanced, and not filled one at a time" {
+  // Four bars fit the width exactly, but would leave one bar to fill the last line.
+  expect spans(lay_out([bars(9)], 640, breaking_at([1, 2, 3, 4, 5, 6, 7, 8]))) == "0-5 5-9"
+  expect spans(lay_out([bars(9, right: 39)], 640, breaking_at([1, 2, 3, 4, 5, 6, 7, 8])))
+    == "0-3 3-6 6-9"
+}
+
+test "a line that could be broken isn't squeezed to under half" {
+  upbeat = Options { ..plain, breaks: [Fraction(1, 4)] }
+  expect spans(lay_out([bars(4, right: 1)], 320, upbeat)) == "0-4"
+  expect spans(lay_out([bars(4, right: 1)], 319, upbeat)) == "0-1/4 1/4-4"
+}
+
+test "breaks may be unsorted, repeated or outside the piece" {
+  expect spans(lay_out([bars(3)], 160, breaking_at([2, 99, 1, 0, 2, -5, 3]))) == "0-1 1-2 2-3"
+}
+
+test "a break in a silence shares it between the lines, and leaves no line empty" {
+  row = [0, 7].map(start => Symbol { start: Fraction(start), duration: Fraction(1), right: 60 })
+  layout = lay_out([row], 120, breaking_at([3, 6, 2]))
+  expect spans(layout) == "0-6 6-8"
+  expect positions(layout) == [[0, 60]]
+}
+
+test "a break that isn't taken changes nothing" {
+  rows = [rhythm([2, 2, 2])]
+  expect lay_out(rows, 300, Options { ..plain, breaks: [Fraction(3, 4)] })
+    == lay_out(rows, 300, plain)
+}
+
+test "a refusal names the widest section that can't be broken" {
+  var row = bars(3, right: 30)
+  row[5].left = 25
+  expect refusal([row], 100, breaking_at([1, 2])) == "the symbols from 1 to 2 need a width of 145"
+  expect spans(lay_out([row], 145, breaking_at([1, 2]))) == "0-1 1-2 2-3"
 }

@@ -1,0 +1,123 @@
+// Chooses where the lines break. As in Knuth and Plass's method for paragraphs, it weighs all the
+// lines together, so that a good first line isn't bought with a bad later one.
+
+import ./fraction { Fraction }
+import ./grid { Grid, Length, column_at }
+import ./line { Boundary }
+import ./ruler { Ruler, Widths }
+
+// `needed` is the least width that would do, because of what lies between `start` and `end`.
+pub data TooNarrow { needed: Int, start: Fraction, end: Fraction }
+
+pub TooNarrow is Shown {
+  fn text(self) -> Text {
+    "the symbols from {@start} to {@end} need a width of {@needed}"
+  }
+}
+
+// What the lines are to be fitted to.
+pub data Page { width: Length, unit_space: Length }
+
+// Returns the start, the permitted breaks in order, and the end. No line is left without a column,
+// so of the breaks between two columns only the last counts, and those outside them all don't.
+pub fn permitted_boundaries(
+  times: [Fraction],
+  breaks: [Fraction],
+  end: Fraction,
+) -> List<Boundary> {
+  require times.size > 0
+
+  var latest = List<Fraction?>.filled(times.size, none)
+  for time in breaks {
+    column = column_at(times, time)
+    if column == times.size { continue }
+    if latest[column] is some(other) and time.is_before(other) { continue }
+    latest[column] = time
+  }
+
+  var boundaries: List<Boundary> = [Boundary { time: times[0], column: 0 }]
+  for column in 1..times.size {
+    if latest[column] is some(time) { boundaries.push(Boundary { time, column }) }
+  }
+
+  boundaries.push(Boundary { time: end, column: times.size })
+  boundaries
+}
+
+// Returns the boundaries that the lines run between, from the first to the last.
+pub fn choose(grid: Grid, boundaries: [Boundary], page: Page) -> List<Boundary> fails TooNarrow {
+  require boundaries.size >= 2
+
+  // Without this, a very wide page would have every pair of boundaries tried.
+  last = boundaries.size - 1
+  if measure(grid, boundaries[0], boundaries[last], page).natural <= page.width {
+    return [boundaries[0], boundaries[last]]
+  }
+
+  check_width(grid, boundaries, page)
+  next = best_line_ends(grid, boundaries, page)
+  var chosen: List<Boundary> = [boundaries[0]], at = 0
+  while at < last {
+    decreases last - at
+
+    at = next[at]
+    chosen.push(boundaries[at])
+  }
+
+  chosen
+}
+
+fn measure(grid: Grid, start: Boundary, end: Boundary, page: Page) -> Widths {
+  var ruler = Ruler(grid, page.unit_space, start)
+  ruler.extend_to(end)
+}
+
+// Joining lines never makes them narrower, so a layout exists if breaking everywhere gives one.
+fn check_width(grid: Grid, boundaries: [Boundary], page: Page) fails TooNarrow {
+  sections = List.filled_by(boundaries.size - 1, at => {
+    (start, end) = (boundaries[at], boundaries[at + 1])
+    TooNarrow { needed: measure(grid, start, end, page).least, start: start.time, end: end.time }
+  })
+
+  if sections.max_by(section => section.needed) is some(widest) and widest.needed > page.width {
+    fail widest
+  }
+}
+
+// For each boundary but the last, finds where a line that starts there should end, so that it and
+// the lines after it have the least total badness.
+fn best_line_ends(grid: Grid, boundaries: [Boundary], page: Page) -> List<Size> {
+  last = boundaries.size - 1
+  var ends: List<Size> = List.filled(last, last), totals = List.filled(boundaries.size, 0.0)
+  for start in reverse 0..last {
+    var ruler = Ruler(grid, page.unit_space, boundaries[start]), best = F64.infinity()
+    for end in start + 1..boundaries.size {
+      widths = ruler.extend_to(boundaries[end])
+      if end > start + 1 and is_overfull(widths, page.width) { break }
+
+      // Of two lines that tie, the longer one wins.
+      total = badness(widths, page.width) + totals[end]
+      if total <= best {
+        best = total
+        ends[start] = end
+      }
+    }
+
+    totals[start] = best
+  }
+
+  ends
+}
+
+// A line that could be broken is never squeezed to under half its natural width.
+fn is_overfull(widths: Widths, width: Length) -> Bool {
+  widths.least > width or widths.natural > 2 * width
+}
+
+// Stretching to twice the natural width is as bad as giving up half of the room that can be given
+// up. The 1s keep a line that has no width, or no such room, from dividing by zero.
+fn badness(widths: Widths, width: Length) -> F64 {
+  rigid = if widths.natural > width { widths.least } else { 0 }
+  strain = (F64(width - rigid + 1) / F64(widths.natural - rigid + 1)).ln()
+  strain * strain
+}
