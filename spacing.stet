@@ -15,6 +15,7 @@ pub type Length = grid.Length
 pub type Symbol = grid.Symbol
 pub type SymbolId = grid.SymbolId
 pub type BadSymbol = grid.BadSymbol
+pub type LastLine = breaking.LastLine
 pub type TooNarrow = breaking.TooNarrow
 
 pub data Options {
@@ -24,6 +25,7 @@ pub data Options {
   breaks: List<Fraction> = [],
   // The least clear space between two symbols in a row.
   padding: Length = 0,
+  last_line: LastLine = :justified,
 }
 
 // A line's number, from 0, and a distance from its left edge.
@@ -43,11 +45,12 @@ pub fn lay_out(rows: [List<Symbol>], width: Length, options: Options) -> Layout
   merged = Grid(rows, options.padding)
   end_time = merged.end else return Layout { lines: [], places: rows.map(_ => List<Place>()) }
   permitted = breaking.permitted_boundaries(merged.times, options.breaks, end_time)
-  chosen = breaking.choose(merged, permitted, Page { width, unit_space: options.unit_space })
+  page = Page { width, unit_space: options.unit_space, last_line: options.last_line }
+  chosen = breaking.choose(merged, permitted, page)
 
   var lines = List<Line>(), column_places = List<Place>()
   for number in 0..chosen.size - 1 {
-    set = set_line(merged, chosen[number], chosen[number + 1], width)
+    set = set_line(merged, chosen[number], chosen[number + 1], page)
     for column in set.columns { column_places.push(Place { line: number, x: column.x }) }
     lines.push(set)
   }
@@ -55,7 +58,8 @@ pub fn lay_out(rows: [List<Symbol>], width: Length, options: Options) -> Layout
   Layout { lines, places: merged.columns.map(row => row.map(column => column_places[column])) }
 }
 
-fn set_line(merged: Grid, start: Boundary, end: Boundary, width: Length) -> Line {
+fn set_line(merged: Grid, start: Boundary, end: Boundary, page: Page) -> Line {
+  width = page.target(breaking.measure(merged, start, end, page), end.column == merged.times.size)
   chain = springs_between(merged, start, end)
   joints = springs.stretch(chain, least_sizes(chain.size), width)
   columns = List.filled_by(end.column - start.column, at => {

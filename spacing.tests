@@ -136,3 +136,32 @@ test "a refusal names the widest section that can't be broken" {
   expect refusal([row], 100, breaking_at([1, 2])) == "the symbols from 1 to 2 need a width of 145"
   expect spans(lay_out([row], 145, breaking_at([1, 2]))) == "0-1 1-2 2-3"
 }
+
+test "a natural last line isn't stretched, so the lines before it can be full" {
+  options = Options { ..breaking_at([1, 2, 3, 4, 5, 6, 7, 8]), last_line: :natural }
+  layout = lay_out([bars(9)], 640, options)
+  expect spans(layout) == "0-4 4-8 8-9"
+  expect layout.lines.map(line => line.width) == [640, 640, 160]
+}
+
+test "a natural last line is still squeezed if it has to be" {
+  layout = lay_out([bars(1)], 100, Options { ..plain, last_line: :natural })
+  expect positions(layout) == [[0, 25, 50, 75]]
+}
+
+test "a natural last line on the widest page gives one line to scroll along" {
+  layout = lay_out([bars(3)], 0xffff_ffff, Options { ..breaking_at([1, 2]), last_line: :natural })
+  expect spans(layout) == "0-3" and layout.lines[0].width == 480
+}
+
+test "the largest lengths and times don't overflow" {
+  most = 0xffff_ffff
+  row = [Int.min_value(), 0, Int.max_value()].map(start => {
+    Symbol { start: Fraction(start), duration: Fraction(0), left: most }
+  })
+
+  options = Options { unit_space: most, padding: most, breaks: row.map(symbol => symbol.start) }
+  expect positions(lay_out([row], most, options)) == [[most, most, most]]
+  expect refusal([row], most, Options { ..options, breaks: [] }) is some(message)
+    and message.ends_with("{5 * most}")
+}

@@ -15,8 +15,11 @@ pub TooNarrow is Shown {
   }
 }
 
+// Whether the last line is stretched to the full width, or stops at its natural one.
+pub type LastLine = justified | natural
+
 // What the lines are to be fitted to.
-pub data Page { width: Length, unit_space: Length }
+pub data Page { width: Length, unit_space: Length, last_line: LastLine }
 
 // Returns the start, the permitted breaks in order, and the end. No line is left without a column,
 // so of the breaks between two columns only the last counts, and those outside them all don't.
@@ -67,7 +70,12 @@ pub fn choose(grid: Grid, boundaries: [Boundary], page: Page) -> List<Boundary> 
   chosen
 }
 
-fn measure(grid: Grid, start: Boundary, end: Boundary, page: Page) -> Widths {
+// The width to stretch a line to.
+pub fn Page.target(self, widths: Widths, is_last: Bool) -> Int {
+  if is_last and @last_line is :natural { min(widths.natural, @width) } else { @width }
+}
+
+pub fn measure(grid: Grid, start: Boundary, end: Boundary, page: Page) -> Widths {
   var ruler = Ruler(grid, page.unit_space, start)
   ruler.extend_to(end)
 }
@@ -96,7 +104,7 @@ fn best_line_ends(grid: Grid, boundaries: [Boundary], page: Page) -> List<Size> 
       if end > start + 1 and is_overfull(widths, page.width) { break }
 
       // Of two lines that tie, the longer one wins.
-      total = badness(widths, page.width) + totals[end]
+      total = badness(widths, page.target(widths, end == last)) + totals[end]
       if total <= best {
         best = total
         ends[start] = end
@@ -116,7 +124,7 @@ fn is_overfull(widths: Widths, width: Length) -> Bool {
 
 // Stretching to twice the natural width is as bad as giving up half of the room that can be given
 // up. The 1s keep a line that has no width, or no such room, from dividing by zero.
-fn badness(widths: Widths, width: Length) -> F64 {
+fn badness(widths: Widths, width: Int) -> F64 {
   rigid = if widths.natural > width { widths.least } else { 0 }
   strain = (F64(width - rigid + 1) / F64(widths.natural - rigid + 1)).ln()
   strain * strain
