@@ -1,0 +1,65 @@
+// Times the package on large scores.
+import random
+import spacing { Fraction, Options, Symbol, lay_out }
+
+// Rows of bars whose beats are each divided at random, with extents of up to `widest`.
+fn orchestra(row_count: Size, bars: Size, widest: Int) -> List<List<Symbol>> {
+  var rng = random.new(1), rows = List<List<Symbol>>()
+  for _ in 0..row_count {
+    var row = List<Symbol>()
+    for beat in 0..4 * bars {
+      parts = 1 + rng.below(6)
+      for part_number in 0..parts {
+        row.push(Symbol {
+          start: Fraction(beat * parts + part_number, 4 * parts),
+          duration: Fraction(1, 4 * parts),
+          left: rng.below(widest / 4),
+          right: rng.below(widest),
+        })
+      }
+    }
+
+    rows.push(row)
+  }
+
+  rows
+}
+
+// Rows that take turns, so that every column is under a rod and the line never comes apart.
+fn hocket(row_count: Size, symbols_each: Size, widest: Int) -> List<List<Symbol>> {
+  var rng = random.new(2), rows = List<List<Symbol>>()
+  for turn in 0..row_count {
+    var row = List<Symbol>()
+    for at in 0..symbols_each {
+      start = Fraction(at * row_count + turn, 16)
+      row.push(Symbol {
+        start,
+        duration: Fraction(1, 16),
+        right: widest / 2 + rng.below(widest / 2),
+      })
+    }
+
+    rows.push(row)
+  }
+
+  rows
+}
+
+fn report(name: Str, rows: [List<Symbol>], width: Int, options: Options) {
+  start = Clock.monotonic()
+  layout = lay_out(rows, width, options)
+  elapsed = Clock.monotonic() - start
+  symbols = rows.sum(row => row.size).with_noun("symbol")
+  Console.print("{name}: {symbols} on {layout.lines.size.with_noun("line")} in {elapsed.ms()} ms")
+}
+
+fn main() {
+  pages = Options { unit_space: 8000, breaks: List.filled_by(2500, bar => Fraction(bar)) }
+  scroll = Options { ..pages, last_line: :natural }
+  score = orchestra(30, 2500, 2000)
+  report("orchestra on pages", score, 200_000, pages)
+  report("orchestra on one line", score, 0xffff_ffff, scroll)
+  report("orchestra on a few long lines", score, 20_000_000, pages)
+  report("two rows in turn", hocket(2, 50_000, 20_000), 0xffff_ffff, scroll)
+  report("thirty rows in turn", hocket(30, 1000, 2_000_000), 0xffff_ffff, scroll)
+}
