@@ -2,67 +2,96 @@
 //
 // Once a chain is pulled to its width, a rod may be longer than the springs under it, and packing
 // would give all of that room to the last of them. So we keep pulling on the springs that can still
-// grow, until none can. The result is the one that stretches the most squeezed spring as far as
-// possible, then the next most squeezed, and so on.
+// grow, until none can. That stretches the most squeezed spring as far as possible, then the next
+// most squeezed, and so on.
 
 part of springs
 
-// A run of springs that rods hold open, and that no such rod enters or leaves. It can be pulled on
-// its own, which saves a long line from being solved again for each crowded spot in it.
-data Cluster { first: Size, springs: List<Spring>, width: Size }
+// A run may need a pull for each of its springs, so one that's longer than this is cut at a joint
+// that can't move. The only difference is that, if a rod crosses the cut, the left side has the
+// first use of its slack.
+const longest_run = 200
+
+// Some neighboring springs, whose first and last joints can't move.
+data Run { springs: List<Spring>, sizes: List<Int> }
 
 // Returns the sizes that the springs should grow to.
-fn even_out(springs: [Spring], sizes: [Int]) -> List<Int> {
-  var evened = copy sizes, pending = clusters(springs, sizes, 0)
+fn even_out(springs: [Spring], sizes: [Int], longest: Size = longest_run) -> List<Int> {
+  var evened = List<Int>(), settled: List<Int> = [0]
 
-  // Each pull leaves at least one more spring that can't grow, so this ends.
-  while pending.pop() is some(cluster) {
-    end = cluster.first + cluster.springs.size
-    pulled = pull(cluster.springs, evened[cluster.first..end], cluster.width)
-    evened[cluster.first..end].copy_from(pulled)
-    pending.append(clusters(cluster.springs, pulled, cluster.first))
+  // The leftmost run is on top. Each pass settles it, cuts it, or stops another of its springs from
+  // growing, so this ends.
+  var pending: List<Run> = [Run { springs: copy springs, sizes: copy sizes }]
+  while pending.pop() is some(next) {
+    var run = next.detached(settled)
+    joints = pack_left(run.springs, run.sizes)
+    width = joints[run.springs.size]
+    limits = pack_right(run.springs, run.sizes, width)
+    for at, edit spring in run.springs {
+      if joints[at] + run.sizes[at] == limits[at + 1] { spring.weight = 0 }
+    }
+
+    if run.springs.all(spring => spring.weight == 0) {
+      offset = settled[settled.size - 1]
+      for joint in joints[1..] { settled.push(offset + joint) }
+      evened.extend(run.sizes)
+    } else if run.springs.size > longest and central_fixed_joint(joints, limits) is some(cut) {
+      pending.push(run.split_off(cut, limits))
+      pending.push(run)
+    } else {
+      run.sizes = pull(run.springs, run.sizes, width)
+      pending.push(run)
+    }
   }
 
   evened
 }
 
-// Finds the clusters that have a spring that can grow. `offset` is where `springs` begins in the
-// whole chain.
-fn clusters(springs: [Spring], sizes: [Int], offset: Size) -> List<Cluster> {
-  joints = pack_left(springs, sizes)
-  var rest = still_in_play(springs, sizes, joints), found = List<Cluster>()
-
-  // The earliest joint that a rod reaches back to, of the rods seen so far.
-  var reach = springs.size
-  for at in reverse 0..springs.size {
-    for rod in rest[at].rods { reach = min(reach, at + 1 - rod.span) }
-    if reach < at { continue }
-
-    width = joints[rest.size] - joints[at]
-    run = rest.split_off(at)
-    if run.any(spring => spring.weight > 0) {
-      found.push(Cluster { first: offset + at, springs: run, width })
-    }
-  }
-
-  found
-}
-
-// Copies the springs, without the weights of those that can't grow or the rods that they've
-// outgrown. `joints` is the chain packed to the left.
-fn still_in_play(springs: [Spring], sizes: [Int], joints: [Int]) -> List<Spring> {
-  limits = pack_right(springs, sizes, joints[springs.size])
-  var totals: List<Int> = [0], kept = List<Spring>()
-  for at, spring in springs {
-    total = totals[at] + sizes[at]
-    can_grow = joints[at] + sizes[at] < limits[at + 1]
-    rods = spring.rods.filter(rod => {
-      rod.span <= at + 1 and total - totals[at + 1 - rod.span] < rod.length
+// Makes a run that can be solved on its own. `settled` has the positions of the joints up to its
+// first. A rod from before that is cut short, and one that its springs have outgrown is dropped.
+fn Run.detached(self, settled: [Int]) -> Run {
+  first = settled.size - 1
+  var totals: List<Int> = [0], springs = List<Spring>()
+  for at, spring in @springs {
+    total = totals[at] + @sizes[at]
+    rods = spring.rods.filter_map(rod => {
+      start = at + 1 - rod.span
+      if first + start < 0 { return none }  // It starts on an earlier line.
+      outside = settled[first] - settled[first + min(start, 0)]
+      inside = Rod { span: min(rod.span, at + 1), length: rod.length - outside }
+      if total - totals[max(start, 0)] < inside.length { inside } else { none }
     })
 
-    kept.push(Spring { weight: if can_grow { spring.weight } else { 0 }, rods })
+    springs.push(Spring { weight: spring.weight, rods })
     totals.push(total)
   }
 
-  kept
+  Run { springs, sizes: @sizes }
+}
+
+// Of the joints between the ends that can't move, finds the one that's closest to the middle.
+fn central_fixed_joint(joints: [Int], limits: [Int]) -> Size? {
+  var fixed = List<Size>()
+  for at in 1..joints.size - 1 {
+    if joints[at] == limits[at] { fixed.push(at) }
+  }
+
+  try fixed.min_by(at => (2 * at - joints.size).abs())
+}
+
+// Removes the springs after the joint `cut`, and returns them. What stays gets the part of each
+// crossing rod that wouldn't fit on the other side, where the joints can go as far as `limits`.
+fn Run.split_off(edit self, cut: Size, limits: [Int]) -> Run {
+  rest = Run { springs: @springs.split_off(cut), sizes: @sizes.split_off(cut) }
+  for at, spring in rest.springs {
+    room = limits[cut + at + 1] - limits[cut]
+    for rod in spring.rods {
+      span = rod.span - (at + 1)
+      if span > 0 {
+        @springs[cut - 1].rods.push(Rod { span, length: rod.length - room })
+      }
+    }
+  }
+
+  rest
 }

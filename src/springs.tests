@@ -66,14 +66,15 @@ fn holds_rods(springs: [Spring], gaps: [Int]) -> Bool {
   }
 }
 
-test "no spring could take a unit from one that's stretched further" (drawn: [Drawn], spare: u8) {
-  springs = drawn.map(each => Spring {
+fn drawn_springs(drawn: [Drawn]) -> List<Spring> {
+  drawn.map(each => Spring {
     weight: each.weight + 1,
     rods: each.rods.map(((span, length)) => Rod { span: span + 1, length }),
   })
+}
 
-  width = length(springs, List.filled(springs.size, 1)) + spare
-  found = gaps(springs, width)
+// No spring could take a unit from one that's stretched further.
+fn expect_even(springs: [Spring], found: [Int], width: Int) {
   expect holds_rods(springs, found) and found.all(gap => gap >= 1)
   expect springs.is_empty() or found.sum() == width
 
@@ -90,4 +91,22 @@ test "no spring could take a unit from one that's stretched further" (drawn: [Dr
       expect not holds_rods(springs, moved)
     }
   }
+}
+
+test "any chain is stretched evenly" (drawn: [Drawn], spare: u8) {
+  springs = drawn_springs(drawn)
+  width = length(springs, List.filled(springs.size, 1)) + spare
+  expect_even(springs, gaps(springs, width), width)
+}
+
+test "a chain that's cut into short runs is still even" (
+  drawn: [Drawn; 24],
+  spare: u8,
+  longest: Small,
+) {
+  springs = drawn_springs(drawn)
+  least_sizes = List.filled(springs.size, 1)
+  width = length(springs, least_sizes) + spare
+  sizes = even_out(springs, pull(springs, least_sizes, width), 3 * longest)
+  expect_even(springs, sizes, width)
 }
