@@ -13,11 +13,11 @@ part of springs
 const longest_run = 200
 
 // Some neighboring springs, whose first and last joints can't move.
-data Run { springs: List<Spring>, sizes: List<Int> }
+data Run { springs: List<Spring>, sizes: List<Size> }
 
 // Returns the sizes that the springs should grow to.
-fn even_out(springs: [Spring], sizes: [Int], longest: Size = longest_run) -> List<Int> {
-  var evened = List<Int>(), settled: List<Int> = [0]
+fn even_out(springs: [Spring], sizes: [Size], longest: Size = longest_run) -> List<Size> {
+  var evened = List<Size>(), settled: List<Int> = [0]
 
   // The leftmost run is on top. Each pass settles it, cuts it, or stops another of its springs from
   // growing, so this ends.

@@ -48,6 +48,6 @@ pub fn springs_between(grid: Grid, start: Boundary, end: Boundary) -> List<Sprin
 
 // Columns are at least a unit apart, so that a later one is strictly to the right. One may be on
 // the line's edge.
-pub fn least_sizes(spring_count: Size) -> List<Int> {
+pub fn least_sizes(spring_count: Size) -> List<Size> {
   List.filled_by(spring_count, at => if 0 < at < spring_count - 1 { 1 } else { 0 })
 }

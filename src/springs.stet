@@ -3,7 +3,7 @@
 // A chain of n springs has n + 1 joints, and spring i lies between joints i and i + 1. A spring's
 // size is the least distance between its joints, since a rod can hold them further apart.
 
-part evening
+part evening, proofs/springs
 
 pub type Weight = Int where it >= 0
 pub type Span = Int where it >= 1
@@ -23,6 +23,16 @@ const force_per_unit = 256
 pub fn next_joint(joints: [Int], size: Int, rods: [Rod]) -> Int {
   require joints.size > 0
 
+  spec last = joints.size - 1
+  claim result >= joints[last] + size
+  claim every rod in rods {
+    rod.span > joints.size or result >= joints[joints.size - rod.span] + rod.length
+  }
+
+  claim result == joints[last] + size or any rod in rods {
+    rod.span <= joints.size and result == joints[joints.size - rod.span] + rod.length
+  }
+
   var position = joints[joints.size - 1] + size
   for rod in rods {
     if rod.span <= joints.size {
@@ -34,23 +44,67 @@ pub fn next_joint(joints: [Int], size: Int, rods: [Rod]) -> Int {
 }
 
 // Places each joint as far left as it can go, with the first at 0.
-fn pack_left(springs: [Spring], sizes: [Int]) -> List<Int> {
+fn pack_left(springs: [Spring], sizes: [Size]) -> List<Int> {
   require sizes.size == springs.size
 
+  claim holds(springs, sizes, result) and is_packed_left(springs, sizes, result)
+  claim every width: Int {
+    fits(springs, sizes, width) == (result[springs.size] <= width)
+  }
+
   var joints: List<Int> = [0]
-  for at, spring in springs { joints.push(next_joint(joints, sizes[at], spring.rods)) }
+  for at, spring in springs {
+    invariant joints.size == at + 1 and joints[0] == 0
+    invariant every i in 0..at { is_clear(joints, i, sizes[i], springs[i].rods) }
+    invariant every i in 0..at { is_pushed(joints, i, sizes[i], springs[i].rods) }
+
+    joints.push(next_joint(joints, sizes[at], spring.rods))
+  }
+
+  proof packing_is_shortest(springs, sizes, joints)
   joints
 }
 
 // Places each joint as far right as it can go, with the last at `width`.
-fn pack_right(springs: [Spring], sizes: [Int], width: Int) -> List<Int> {
+fn pack_right(springs: [Spring], sizes: [Size], width: Int) -> List<Int> {
   require sizes.size == springs.size
 
-  var joints = List.filled(springs.size + 1, width)
+  spec last = springs.size
+  claim holds(springs, sizes, result) and result[last] == width
+  claim every other: List<Int> {
+    if holds(springs, sizes, other) {
+      every k in 0..=last { other[k] - other[last] <= result[k] - width }
+    }
+  }
+
+  // A joint that nothing has held back yet is infinitely far right.
+  var joints = List.filled(springs.size + 1, Int.max_value())
+  joints[springs.size] = width
   for at in reverse 0..springs.size {
+    invariant joints.size == last + 1 and joints[last] == width
+    invariant every i in at..last { is_clear(joints, i, sizes[i], springs[i].rods) }
+    invariant every other: List<Int> {
+      if holds(springs, sizes, other) {
+        every k in 0..=last {
+          (k < at and joints[k] == Int.max_value()) or other[k] - other[last] <= joints[k] - width
+        }
+      }
+    }
+
     end = joints[at + 1]
     joints[at] = min(joints[at], end - sizes[at])
-    for rod in springs[at].rods {
+    for done, rod in springs[at].rods {
+      invariant joints.size == last + 1 and joints[last] == width and joints[at + 1] == end
+      invariant every i in at + 1..last { is_clear(joints, i, sizes[i], springs[i].rods) }
+      invariant is_clear(joints, at, sizes[at], springs[at].rods[..done])
+      invariant every other: List<Int> {
+        if holds(springs, sizes, other) {
+          every k in 0..=last {
+            (k < at and joints[k] == Int.max_value()) or other[k] - other[last] <= joints[k] - width
+          }
+        }
+      }
+
       start = at + 1 - rod.span
       if start >= 0 { joints[start] = min(joints[start], end - rod.length) }
     }
@@ -60,59 +114,171 @@ fn pack_right(springs: [Spring], sizes: [Int], width: Int) -> List<Int> {
 }
 
 // The least width that holds the chain.
-pub fn length(springs: [Spring], sizes: [Int]) -> Int {
+pub fn length(springs: [Spring], sizes: [Size]) -> Int {
   require sizes.size == springs.size
+
+  claim every width: Int { fits(springs, sizes, width) == (result <= width) }
 
   pack_left(springs, sizes)[springs.size]
 }
 
 // Returns the joints' positions when the chain is stretched to `width`, which has to hold it. The
 // chain only ends short of that if none of its springs has any weight.
-pub fn stretch(springs: [Spring], least_sizes: [Int], width: Size) -> List<Int> {
+pub fn stretch(springs: [Spring], least_sizes: [Size], width: Size) -> List<Int> {
   require least_sizes.size == springs.size
   require length(springs, least_sizes) <= width
 
+  claim holds(springs, least_sizes, result) and result[0] == 0 and result[springs.size] <= width
+  claim if springs.any(spring => spring.weight > 0) { result[springs.size] == width }
+  claim is_even(springs, least_sizes, result)
+
   sizes = pull(springs, least_sizes, width)
-  pack_left(springs, grow(springs, sizes, even_out(springs, sizes), width))
+
+  // Nothing is proved about `even_out`, so it only proposes sizes, and `grow` keeps them in bounds.
+  evened = grow(springs, sizes, even_out(springs, sizes), length(springs, sizes))
+  joints = pack_left(springs, evened)
+  proof packing_is_leftmost(springs, sizes, pack_left(springs, sizes), joints, springs.size)
+  proof only_rods_widen(springs, sizes, pack_left(springs, sizes), joints, springs.size)
+  joints
 }
 
 // Pulls on all the springs with one force until the chain is `width` long, and returns their sizes.
-fn pull(springs: [Spring], sizes: [Int], width: Size) -> List<Int> {
-  heaviest = springs.map(spring => spring.weight).max() else return []
-  if heaviest == 0 { return copy sizes }
+fn pull(springs: [Spring], sizes: [Size], width: Size) -> List<Size> {
+  require sizes.size == springs.size
 
-  var force = 0, too_much = (width + 1) * force_per_unit
-  while force + 1 < too_much {
-    decreases too_much - force
+  claim result.size == springs.size and every at, size in sizes { size <= result[at] }
+  claim if fits(springs, sizes, width) { fits(springs, result, width) }
+  claim if springs.any(spring => spring.weight > 0) { not fits(springs, result, width - 1) }
 
-    middle = (force + too_much) / 2
-    if length(springs, sizes_under(middle, springs, sizes, heaviest)) <= width {
-      force = middle
-    } else {
-      too_much = middle
+  claim every i in 0..springs.size {
+    every j in 0..springs.size {
+      if springs[i].weight <= springs[j].weight and sizes[i] <= sizes[j] + 1 {
+        result[i] <= result[j] + 1
+      }
     }
   }
 
+  heaviest = springs.map(spring => spring.weight).max() else return []
+  if heaviest == 0 { return copy sizes }
+
+  var force = 0, fitting = copy sizes
+  var too_much = (width + 1) * force_per_unit
+  var overrunning = sizes_under(too_much, springs, sizes, heaviest)
+  prove not fits(springs, overrunning, width) by {
+    prove every at in 0..springs.size {
+      if springs[at].weight == heaviest { overrunning[at] > width }
+    }
+
+    no_spring_outgrows_its_chain(springs, overrunning, width)
+  }
+
+  while force + 1 < too_much {
+    invariant 0 <= force < too_much
+    invariant are_under(force, springs, sizes, heaviest, fitting)
+    invariant are_under(too_much, springs, sizes, heaviest, overrunning)
+    invariant if fits(springs, sizes, width) { fits(springs, fitting, width) }
+    invariant not fits(springs, overrunning, width)
+    decreases too_much - force
+
+    middle = (force + too_much) / 2
+    tried = sizes_under(middle, springs, sizes, heaviest)
+    if length(springs, tried) <= width {
+      (force, fitting) = (middle, tried)
+    } else {
+      (too_much, overrunning) = (middle, tried)
+    }
+  }
+
+  proof one_more_step(force, springs, sizes, heaviest, fitting, overrunning)
+
   // What's left of the width goes to some of the springs that are next to grow, a unit to each.
-  fitting = sizes_under(force, springs, sizes, heaviest)
-  grow(springs, fitting, sizes_under(too_much, springs, sizes, heaviest), width)
+  grow(springs, fitting, overrunning, width)
 }
 
-fn sizes_under(force: Int, springs: [Spring], sizes: [Int], heaviest: Weight) -> List<Int> {
+fn sizes_under(force: Int, springs: [Spring], sizes: [Size], heaviest: Weight) -> List<Size> {
+  require force >= 0, heaviest > 0, sizes.size == springs.size
+
+  claim are_under(force, springs, sizes, heaviest, result)
+
   List.filled_by(springs.size, at => {
     max(sizes[at], Int(i128(force) * springs[at].weight / (i128(heaviest) * force_per_unit)))
   })
 }
 
 // Grows each spring in turn toward its wanted size, as far as it can without overrunning `width`.
-fn grow(springs: [Spring], sizes: [Int], wanted: [Int], width: Size) -> List<Int> {
+fn grow(springs: [Spring], sizes: [Size], wanted: [Size], width: Int) -> List<Size> {
+  require sizes.size == springs.size, wanted.size == springs.size
+
+  claim result.size == springs.size
+  claim every at, size in sizes { size <= result[at] <= max(size, wanted[at]) }
+  claim if fits(springs, sizes, width) { fits(springs, result, width) }
+  claim if fits(springs, result, width - 1) { fits(springs, wanted, width - 1) }
+
   limits = pack_right(springs, sizes, width)
-  var grown = List<Int>(), joints: List<Int> = [0]
+  var grown = List<Size>(), joints: List<Int> = [0]
   for at, spring in springs {
+    invariant grown.size == at and joints.size == at + 1 and joints[0] == 0
+    invariant every i in 0..at { sizes[i] <= grown[i] <= max(sizes[i], wanted[i]) }
+    invariant every i in 0..at { is_clear(joints, i, grown[i], springs[i].rods) }
+    invariant every i in 0..at { is_pushed(joints, i, grown[i], springs[i].rods) }
+    invariant every i in 0..at { grown[i] >= wanted[i] or joints[i + 1] >= limits[i + 1] }
+    invariant if limits[0] >= 0 {
+      every k in 0..=at { joints[k] <= limits[k] }
+    }
+
     size = max(sizes[at], min(wanted[at], limits[at + 1] - joints[at]))
     grown.push(size)
     joints.push(next_joint(joints, size, spring.rods))
   }
 
+  proof packing_is_shortest(springs, grown, joints)
+  prove holds(springs, sizes, joints)
+  prove if every i in 0..springs.size { grown[i] >= wanted[i] } { holds(springs, wanted, joints) }
   grown
+}
+
+// The claims above are written in these terms.
+
+// Spring `at` has at least its size, and the rods that end with it have at least their lengths.
+pub spec fn is_clear(joints: [Int], at: Int, size: Int, rods: [Rod]) -> Bool {
+  0 <= at < joints.size - 1 and joints[at] + size <= joints[at + 1] and every rod in rods {
+    rod.span > at + 1 or joints[at + 1 - rod.span] + rod.length <= joints[at + 1]
+  }
+}
+
+pub spec fn holds(springs: [Spring], sizes: [Size], joints: [Int]) -> Bool {
+  sizes.size == springs.size
+    and joints.size == springs.size + 1
+    and every at in 0..springs.size { is_clear(joints, at, sizes[at], springs[at].rods) }
+}
+
+pub spec fn fits(springs: [Spring], sizes: [Size], width: Int) -> Bool {
+  any joints: List<Int> {
+    holds(springs, sizes, joints) and joints[0] == 0 and joints[springs.size] <= width
+  }
+}
+
+// A rod that ends with spring `at` has no slack.
+pub spec fn is_taut(joints: [Int], at: Int, rod: Rod) -> Bool {
+  rod.span <= at + 1 < joints.size and joints[at + 1 - rod.span] + rod.length == joints[at + 1]
+}
+
+pub spec fn is_under_taut_rod(springs: [Spring], joints: [Int], at: Int) -> Bool {
+  any end in 0..springs.size {
+    any rod in springs[end].rods { end - rod.span < at <= end and is_taut(joints, end, rod) }
+  }
+}
+
+// Unless a taut rod holds it open, a spring is at most a unit wider than any that's as heavy.
+pub spec fn is_even(springs: [Spring], least_sizes: [Size], joints: [Int]) -> Bool {
+  least_sizes.size == springs.size
+    and joints.size == springs.size + 1
+    and every i in 0..springs.size {
+      every j in 0..springs.size {
+        if springs[i].weight <= springs[j].weight and least_sizes[i] <= least_sizes[j] + 1 {
+          joints[i + 1] - joints[i] <= joints[j + 1] - joints[j] + 1
+            or is_under_taut_rod(springs, joints, i)
+        }
+      }
+    }
 }

@@ -4,7 +4,7 @@ fn spring(weight: Weight, span: Span = 1, length: Int = 0) -> Spring {
 
 // The distances between the joints of a stretched chain.
 fn gaps(springs: [Spring], width: Size) -> List<Int> {
-  joints = stretch(springs, List.filled(springs.size, 1), width)
+  joints = stretch(springs, List<Size>.filled(springs.size, 1), width)
   List.filled_by(springs.size, at => joints[at + 1] - joints[at])
 }
 
@@ -95,7 +95,7 @@ fn expect_even(springs: [Spring], found: [Int], width: Int) {
 
 test "any chain is stretched evenly" (drawn: [Drawn], spare: u8) {
   springs = drawn_springs(drawn)
-  width = length(springs, List.filled(springs.size, 1)) + spare
+  width = length(springs, List<Size>.filled(springs.size, 1)) + spare
   expect_even(springs, gaps(springs, width), width)
 }
 
@@ -105,7 +105,7 @@ test "a chain that's cut into short runs is still even" (
   longest: Small,
 ) {
   springs = drawn_springs(drawn)
-  least_sizes = List.filled(springs.size, 1)
+  least_sizes = List<Size>.filled(springs.size, 1)
   width = length(springs, least_sizes) + spare
   sizes = even_out(springs, pull(springs, least_sizes, width), 3 * longest)
   expect_even(springs, sizes, width)

@@ -1,0 +1,162 @@
+// Lemmas about chains that are packed to the left.
+
+part of springs
+
+// The joint after spring `at` couldn't be any further left.
+spec fn is_pushed(joints: [Int], at: Int, size: Int, rods: [Rod]) -> Bool {
+  0 <= at < joints.size - 1
+    and (joints[at] + size == joints[at + 1] or any rod in rods { is_taut(joints, at, rod) })
+}
+
+spec fn is_packed_left(springs: [Spring], sizes: [Size], joints: [Int]) -> Bool {
+  sizes.size == springs.size
+    and joints.size == springs.size + 1
+    and joints[0] == 0
+    and every at in 0..springs.size { is_pushed(joints, at, sizes[at], springs[at].rods) }
+}
+
+proof fn packing_is_leftmost(
+  springs: [Spring],
+  sizes: [Size],
+  packed: [Int],
+  other: [Int],
+  last: Int,
+) {
+  require is_packed_left(springs, sizes, packed), holds(springs, sizes, other), other[0] == 0
+  require 0 <= last <= springs.size
+  decreases last
+
+  claim every k in 0..=last { packed[k] <= other[k] }
+
+  if last > 0 {
+    packing_is_leftmost(springs, sizes, packed, other, last - 1)
+    prove is_pushed(packed, last - 1, sizes[last - 1], springs[last - 1].rods)
+    prove is_clear(other, last - 1, sizes[last - 1], springs[last - 1].rods)
+  }
+}
+
+// If a joint is as far left as it can be, a series of springs at their sizes and taut rods leads
+// back from it to the first joint. So each spring on the way is one of those, or is under one.
+proof fn only_rods_widen(springs: [Spring], sizes: [Size], packed: [Int], other: [Int], last: Int) {
+  require is_packed_left(springs, sizes, packed), holds(springs, sizes, other), other[0] == 0
+  require 0 <= last <= springs.size, other[last] <= packed[last]
+  decreases last
+
+  claim every at in 0..last {
+    other[at + 1] - other[at] == sizes[at] or is_under_taut_rod(springs, other, at)
+  }
+
+  if last > 0 {
+    packing_is_leftmost(springs, sizes, packed, other, last)
+    prove is_pushed(packed, last - 1, sizes[last - 1], springs[last - 1].rods)
+    prove is_clear(other, last - 1, sizes[last - 1], springs[last - 1].rods)
+    if springs[last - 1].rods.first_where(rod => is_taut(packed, last - 1, rod)) is some(rod) {
+      prove is_taut(other, last - 1, rod)
+      only_rods_widen(springs, sizes, packed, other, last - rod.span)
+    } else {
+      only_rods_widen(springs, sizes, packed, other, last - 1)
+    }
+  }
+}
+
+proof fn packing_is_shortest(springs: [Spring], sizes: [Size], packed: [Int]) {
+  require is_packed_left(springs, sizes, packed)
+
+  claim every width: Int {
+    if fits(springs, sizes, width) { packed[springs.size] <= width }
+  }
+
+  prove every other: List<Int> {
+    if holds(springs, sizes, other) and other[0] == 0 {
+      packed[springs.size] <= other[springs.size]
+    }
+  } by {
+    packing_is_leftmost(springs, sizes, packed, other, springs.size)
+  }
+}
+
+pub proof fn joints_ascend(springs: [Spring], sizes: [Size], joints: [Int], last: Int) {
+  require holds(springs, sizes, joints), 0 <= last <= springs.size
+  decreases last
+
+  claim every b in 0..=last {
+    every a in 0..b { joints[a] + sizes[a] <= joints[b] }
+  }
+
+  if last > 0 {
+    joints_ascend(springs, sizes, joints, last - 1)
+    prove is_clear(joints, last - 1, sizes[last - 1], springs[last - 1].rods)
+  }
+}
+
+proof fn no_spring_outgrows_its_chain(springs: [Spring], sizes: [Size], width: Int) {
+  claim if fits(springs, sizes, width) {
+    every size in sizes { size <= width }
+  }
+
+  prove every joints: List<Int> {
+    if holds(springs, sizes, joints) and joints[0] == 0 {
+      every size in sizes { size <= joints[springs.size] }
+    }
+  } by {
+    joints_ascend(springs, sizes, joints, springs.size)
+  }
+}
+
+spec fn stretched_size(force: Int, weight: Int, heaviest: Int) -> Int {
+  if heaviest > 0 { force * weight / (heaviest * force_per_unit) } else { 0 }
+}
+
+// These are the sizes that the springs have under this force.
+spec fn are_under(
+  force: Int,
+  springs: [Spring],
+  sizes: [Size],
+  heaviest: Int,
+  pulled: [Size],
+) -> Bool {
+  sizes.size == springs.size and pulled.size == springs.size and every at in 0..springs.size {
+    pulled[at] == max(sizes[at], stretched_size(force, springs[at].weight, heaviest))
+  }
+}
+
+proof fn one_step_adds_at_most_a_unit(force: Int, lighter: Int, heavier: Int, heaviest: Int) {
+  require force >= 0, 0 <= lighter <= heavier <= heaviest, heaviest > 0
+
+  claim stretched_size(force + 1, lighter, heaviest) <= stretched_size(force, heavier, heaviest) + 1
+  claim stretched_size(force, lighter, heaviest) <= stretched_size(force + 1, lighter, heaviest)
+
+  prove force * lighter <= force * heavier
+}
+
+// One more step of force takes no spring over a unit past where one that's as heavy was.
+proof fn one_more_step(
+  force: Int,
+  springs: [Spring],
+  sizes: [Size],
+  heaviest: Int,
+  before: [Size],
+  after: [Size],
+) {
+  require force >= 0, heaviest > 0, every spring in springs { spring.weight <= heaviest }
+  require are_under(force, springs, sizes, heaviest, before)
+  require are_under(force + 1, springs, sizes, heaviest, after)
+
+  claim every i in 0..springs.size {
+    every j in 0..springs.size {
+      if springs[i].weight <= springs[j].weight and sizes[i] <= sizes[j] + 1 {
+        max(before[i], after[i]) <= before[j] + 1
+      }
+    }
+  }
+
+  prove every i in 0..springs.size {
+    every j in 0..springs.size {
+      if springs[i].weight <= springs[j].weight and sizes[i] <= sizes[j] + 1 {
+        max(before[i], after[i]) <= before[j] + 1
+      }
+    }
+  } by {
+    one_step_adds_at_most_a_unit(force, springs[i].weight, springs[j].weight, heaviest)
+  }
+}
