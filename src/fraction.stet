@@ -18,6 +18,8 @@ pub fn Fraction.new(numerator: Int, denominator: Denominator = 1) -> Fraction {
 }
 
 pub fn Fraction.is_before(self, other: Fraction) -> Bool {
+  claim result == is_earlier(self, other)
+
   i128(@numerator) * other.denominator < i128(other.numerator) * @denominator
 }
 
@@ -43,4 +45,35 @@ fn in_lowest_terms(numerator: i128, denominator: i128) -> Fraction? {
     numerator: try Int.of(numerator / divisor),
     denominator: try Denominator.of(denominator / divisor),
   }
+}
+
+// The claims about time are written in these terms.
+
+pub spec fn is_earlier(a: Fraction, b: Fraction) -> Bool {
+  opaque
+  a.numerator * b.denominator < b.numerator * a.denominator
+}
+
+pub spec fn is_same_time(a: Fraction, b: Fraction) -> Bool {
+  not is_earlier(a, b) and not is_earlier(b, a)
+}
+
+pub proof fn earlier_is_one_way(a: Fraction, b: Fraction) {
+  about is_earlier(a, b)
+
+  claim not (is_earlier(a, b) and is_earlier(b, a))
+}
+
+// Any time is after the earlier of two, or before the later.
+pub proof fn times_are_ordered(a: Fraction, b: Fraction, c: Fraction) {
+  claim if is_earlier(a, c) { is_earlier(a, b) or is_earlier(b, c) }
+
+  spec (x, y, z) = (
+    a.numerator * b.denominator * c.denominator,
+    b.numerator * a.denominator * c.denominator,
+    c.numerator * a.denominator * b.denominator,
+  )
+  prove is_earlier(a, b) == (x < y)
+  prove is_earlier(b, c) == (y < z)
+  prove is_earlier(a, c) == (x < z)
 }

@@ -1,7 +1,9 @@
 // Merges the rows into shared columns, one for each start time, and works out the rods that keep
 // each row's symbols apart.
 
-import ./fraction { Fraction }
+part proofs/grid
+
+import ./fraction { Fraction, is_earlier, is_same_time, times_are_ordered }
 import ./springs { Rod }
 
 // A distance in the caller's own unit, which should be fine enough that one of it doesn't show. The
@@ -47,12 +49,27 @@ pub data Grid {
 } where needs.size == times.size
 
 pub fn Grid.new(rows: [List<Symbol>], padding: Length) -> Grid fails BadSymbol {
+  claim if succeeds { result.describes(rows, padding) }
+  claim if succeeds and result.end is none {
+    every row in rows { row.size == 0 }
+  }
+
   end = latest_end(rows)
   times = start_times(rows)
   var needs = List.filled(times.size, Needs {}), columns = List<List<Size>>()
   for number, row in rows {
+    invariant needs.size == times.size and columns.size == number
+    invariant every done in 0..number { are_columns_of(times, rows[done], columns[done]) }
+    invariant every done in 0..number { covers(needs, rows[done], columns[done], padding) }
+
     row_columns = row.map(symbol => column_at(times, symbol.start))
+    prove are_columns_of(times, row, row_columns)
+    spec before = needs
     add_row(edit needs, number, row, row_columns, padding)
+    prove every done in 0..number { covers(needs, rows[done], columns[done], padding) } by {
+      still_covers(before, needs, rows[done], columns[done], padding)
+    }
+
     columns.push(row_columns)
   }
 
@@ -61,10 +78,33 @@ pub fn Grid.new(rows: [List<Symbol>], padding: Length) -> Grid fails BadSymbol {
 
 // Returns the first column that isn't before `time`, or the number of columns if they all are.
 pub fn column_at(times: [Fraction], time: Fraction) -> Size {
-  times.partition_point(other => other.is_before(time))
+  claim result <= times.size
+  claim result == 0 or is_earlier(times[result - 1], time)
+  claim result == times.size or not is_earlier(times[result], time)
+  claim if are_in_order(times) and has_time(times, time) {
+    result < times.size and is_same_time(times[result], time)
+  }
+
+  column = times.partition_point(other => other.is_before(time))
+  prove every at in 0..times.size {
+    if are_in_order(times) and is_same_time(times[at], time) { at == column }
+  } by {
+    if at < column {
+      times_are_ordered(times[at], time, times[column - 1])
+      times_are_ordered(times[column - 1], times[at], time)
+    }
+
+    if at > column { times_are_ordered(times[column], time, times[at]) }
+  }
+
+  column
 }
 
 fn latest_end(rows: [List<Symbol>]) -> Fraction? fails BadSymbol {
+  claim if succeeds and result is none {
+    every row in rows { row.size == 0 }
+  }
+
   var latest: Fraction? = none
   for row, symbols in rows {
     for index, symbol in symbols {
@@ -80,14 +120,51 @@ fn latest_end(rows: [List<Symbol>]) -> Fraction? fails BadSymbol {
 }
 
 fn start_times(rows: [List<Symbol>]) -> List<Fraction> {
+  claim are_in_order(result)
+  claim every row in rows {
+    every symbol in row { has_time(result, symbol.start) }
+  }
+
   var starts = List<Fraction>()
-  for row in rows {
-    for symbol in row { starts.push(symbol.start) }
+  for number, row in rows {
+    invariant every done in 0..number {
+      every symbol in rows[done] { starts.has(symbol.start) }
+    }
+
+    for index, symbol in row {
+      invariant every done in 0..number {
+        every other in rows[done] { starts.has(other.start) }
+      }
+
+      invariant every done in 0..index { starts.has(row[done].start) }
+
+      starts.push(symbol.start)
+    }
+  }
+
+  prove every a in starts {
+    every b in starts {
+      every c in starts { not is_earlier(a, c) or is_earlier(a, b) or is_earlier(b, c) }
+    }
+  } by {
+    times_are_ordered(a, b, c)
   }
 
   starts.sort_with((a, b) => a.is_before(b))
   var times = List<Fraction>()
-  for start in starts {
+  for at, start in starts {
+    invariant are_in_order(times)
+    invariant every done in 0..at { has_time(times, starts[done]) }
+    invariant every time in times {
+      every later in at..starts.size { not is_earlier(starts[later], time) }
+    }
+
+    prove every time in times {
+      if is_earlier(times[times.size - 1], start) { is_earlier(time, start) }
+    } by {
+      times_are_ordered(times[times.size - 1], time, start)
+    }
+
     if times.is_empty() or times[times.size - 1].is_before(start) { times.push(start) }
   }
 
@@ -97,8 +174,24 @@ fn start_times(rows: [List<Symbol>]) -> List<Fraction> {
 // Only neighbors get a rod. No extent is negative, so that keeps the rest of the row apart too.
 fn add_row(edit needs: [Needs], row: Size, symbols: [Symbol], columns: [Size], padding: Length)
     fails BadSymbol {
+  require columns.size == symbols.size
+
+  claim only_grew(old needs, needs)
+  claim if succeeds { covers(needs, symbols, columns, padding) }
+
   order = columns.sorted_indexes((a, b) => a < b)
   for rank, index in order {
+    invariant only_grew(old needs, needs)
+    invariant every done in 0..rank { has_room(needs, columns[order[done]], symbols[order[done]]) }
+    invariant every done in 1..rank {
+      has_rod(
+        needs,
+        columns[order[done - 1]],
+        columns[order[done]],
+        symbols[order[done - 1]].right + padding + symbols[order[done]].left,
+      )
+    }
+
     symbol = symbols[index]
     edit column = needs[columns[index]]
     column.left = max(column.left, symbol.left)
@@ -113,12 +206,72 @@ fn add_row(edit needs: [Needs], row: Size, symbols: [Symbol], columns: [Size], p
 
     add_rod(edit column.rods, Rod { span, length: symbols[previous].right + padding + symbol.left })
   }
+
+  proof neighbors_are_adjacent(needs, symbols, columns, padding, order)
 }
 
 // Rows often move together, so only the longest rod between two columns is kept.
 fn add_rod(edit rods: List<Rod>, rod: Rod) {
+  claim includes(rods, rod.span, rod.length)
+  claim every other in old rods { includes(rods, other.span, other.length) }
+
   match rods.find_where(other => other.span == rod.span) {
     some(at) => rods[at].length = max(rods[at].length, rod.length)
     none => rods.push(rod)
   }
+}
+
+// The claims above are written in these terms.
+
+pub spec fn Grid.describes(self, rows: [List<Symbol>], padding: Int) -> Bool {
+  are_in_order(@times) and @columns.size == rows.size and every number, row in rows {
+    are_columns_of(@times, row, @columns[number]) and covers(@needs, row, @columns[number], padding)
+  }
+}
+
+pub spec fn are_in_order(times: [Fraction]) -> Bool {
+  every b in 0..times.size {
+    every a in 0..b { is_earlier(times[a], times[b]) }
+  }
+}
+
+pub spec fn are_columns_of(times: [Fraction], symbols: [Symbol], columns: [Size]) -> Bool {
+  columns.size == symbols.size and every index, column in columns {
+    column < times.size and is_same_time(times[column], symbols[index].start)
+  }
+}
+
+// Each of a row's symbols has a column to itself, with room for it, and a rod to its neighbor.
+pub spec fn covers(needs: [Needs], symbols: [Symbol], columns: [Size], padding: Int) -> Bool {
+  columns.size == symbols.size
+    and (every index, column in columns { has_room(needs, column, symbols[index]) })
+    and every a in 0..columns.size {
+      every b in 0..columns.size {
+        (a == b or columns[a] != columns[b])
+          and if are_neighbors(columns, a, b) {
+            has_rod(needs, columns[a], columns[b], symbols[a].right + padding + symbols[b].left)
+          }
+      }
+    }
+}
+
+pub spec fn are_neighbors(columns: [Size], a: Int, b: Int) -> Bool {
+  0 <= a < columns.size
+    and 0 <= b < columns.size
+    and columns[a] < columns[b]
+    and every column in columns { not (columns[a] < column < columns[b]) }
+}
+
+pub spec fn has_room(needs: [Needs], column: Int, symbol: Symbol) -> Bool {
+  0 <= column < needs.size
+    and needs[column].left >= symbol.left
+    and needs[column].right >= symbol.right
+}
+
+pub spec fn has_rod(needs: [Needs], from: Int, to: Int, length: Int) -> Bool {
+  0 <= from < to < needs.size and includes(needs[to].rods, to - from, length)
+}
+
+pub spec fn includes(rods: [Rod], span: Int, length: Int) -> Bool {
+  any rod in rods { rod.span == span and rod.length >= length }
 }

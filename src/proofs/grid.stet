@@ -1,0 +1,74 @@
+// Lemmas about adding rows to a grid.
+
+part of grid
+
+spec fn has_time(times: [Fraction], time: Fraction) -> Bool {
+  any other in times { is_same_time(other, time) }
+}
+
+spec fn only_grew(before: [Needs], after: [Needs]) -> Bool {
+  after.size == before.size and every at, was in before {
+    after[at].left >= was.left
+      and after[at].right >= was.right
+      and every rod in was.rods { includes(after[at].rods, rod.span, rod.length) }
+  }
+}
+
+proof fn still_covers(
+  before: [Needs],
+  after: [Needs],
+  symbols: [Symbol],
+  columns: [Size],
+  padding: Int,
+) {
+  require only_grew(before, after), covers(before, symbols, columns, padding)
+
+  claim covers(after, symbols, columns, padding)
+}
+
+// Symbols that are neighbors in time are next to each other in `order`.
+proof fn neighbors_are_adjacent(
+  needs: [Needs],
+  symbols: [Symbol],
+  columns: [Size],
+  padding: Int,
+  order: [Int],
+) {
+  require columns.size == symbols.size, order.size == symbols.size
+  require every index in order { 0 <= index < symbols.size }
+  require every index in 0..symbols.size { order.has(index) }
+  require every b in 0..order.size {
+    every a in 0..b { columns[order[a]] <= columns[order[b]] }
+  }
+
+  require every rank in 0..order.size {
+    has_room(needs, columns[order[rank]], symbols[order[rank]])
+  }
+
+  require every rank in 1..order.size {
+    has_rod(
+      needs,
+      columns[order[rank - 1]],
+      columns[order[rank]],
+      symbols[order[rank - 1]].right + padding + symbols[order[rank]].left,
+    )
+  }
+
+  claim covers(needs, symbols, columns, padding)
+
+  prove every b in 0..order.size {
+    every a in 0..b { columns[order[a]] < columns[order[b]] }
+  } by {
+    prove columns[order[a]] <= columns[order[b - 1]] < columns[order[b]]
+  }
+
+  prove every b in 0..order.size {
+    every a in 0..order.size {
+      if are_neighbors(columns, order[a], order[b]) { a == b - 1 }
+    }
+  } by {
+    if a < b - 1 {
+      prove columns[order[a]] < columns[order[b - 1]] < columns[order[b]]
+    }
+  }
+}
