@@ -1,7 +1,7 @@
 // Chooses where the lines break. As in Knuth and Plass's method for paragraphs, it weighs all the
 // lines together, so that a good first line isn't bought with a bad later one.
 
-import ./fraction { Fraction }
+import ./fraction { Fraction, is_earlier }
 import ./grid { Grid, Length, column_at }
 import ./line { Boundary }
 import ./ruler { Ruler, Widths }
@@ -30,8 +30,19 @@ pub fn permitted_boundaries(
 ) -> List<Boundary> {
   require times.size > 0
 
+  claim run_in_order(result) and result[0] == Boundary { time: times[0], column: 0 }
+  claim result[result.size - 1].column == times.size
+  claim every boundary in result { is_permitted(times, breaks, boundary) }
+
   var latest = List<Fraction?>.filled(times.size, none)
   for time in breaks {
+    invariant latest.size == times.size
+    invariant every column in 1..times.size {
+      if latest[column] is some(kept) {
+        is_permitted(times, breaks, Boundary { time: kept, column })
+      }
+    }
+
     column = column_at(times, time)
     if column == times.size { continue }
     if latest[column] is some(other) and time.is_before(other) { continue }
@@ -40,6 +51,13 @@ pub fn permitted_boundaries(
 
   var boundaries: List<Boundary> = [Boundary { time: times[0], column: 0 }]
   for column in 1..times.size {
+    invariant boundaries.size > 0 and boundaries[0] == Boundary { time: times[0], column: 0 }
+    invariant every boundary in boundaries {
+      boundary.column < column and is_permitted(times, breaks, boundary)
+    }
+
+    invariant boundaries.size == 1 or run_in_order(boundaries)
+
     if latest[column] is some(time) { boundaries.push(Boundary { time, column }) }
   }
 
@@ -51,6 +69,16 @@ pub fn permitted_boundaries(
 pub fn choose(grid: Grid, boundaries: [Boundary], page: Page) -> List<Boundary> fails TooNarrow {
   require boundaries.size >= 2
 
+  claim if succeeds and run_in_order(boundaries) {
+    run_in_order(result)
+      and result[0] == boundaries[0]
+      and result[result.size - 1] == boundaries[boundaries.size - 1]
+  }
+
+  claim if succeeds {
+    every boundary in result { boundaries.has(boundary) }
+  }
+
   // Without this, a very wide page would have every pair of boundaries tried.
   last = boundaries.size - 1
   if measure(grid, boundaries[0], boundaries[last], page).natural <= page.width {
@@ -61,6 +89,10 @@ pub fn choose(grid: Grid, boundaries: [Boundary], page: Page) -> List<Boundary> 
   next = best_line_ends(grid, boundaries, page)
   var chosen: List<Boundary> = [boundaries[0]], at = 0
   while at < last {
+    invariant 0 <= at <= last and chosen.size > 0 and (at == 0) == (chosen.size == 1)
+    invariant chosen[0] == boundaries[0] and chosen[chosen.size - 1] == boundaries[at]
+    invariant every boundary in chosen { boundaries.has(boundary) }
+    invariant if run_in_order(boundaries) and at > 0 { run_in_order(chosen) }
     decreases last - at
 
     at = next[at]
@@ -95,6 +127,9 @@ fn check_width(grid: Grid, boundaries: [Boundary], page: Page) fails TooNarrow {
 // For each boundary but the last, finds where a line that starts there should end, so that it and
 // the lines after it have the least total badness.
 fn best_line_ends(grid: Grid, boundaries: [Boundary], page: Page) -> List<Size> {
+  claim result.size == boundaries.size - 1
+    and every start, end in result { start < end < boundaries.size }
+
   last = boundaries.size - 1
   var ends: List<Size> = List.filled(last, last), totals = List.filled(boundaries.size, 0.0)
   for start in reverse 0..last {
@@ -128,4 +163,23 @@ fn badness(widths: Widths, width: Int) -> F64 {
   rigid = if widths.natural > width { widths.least } else { 0 }
   strain = (F64(width - rigid + 1) / F64(widths.natural - rigid + 1)).ln()
   strain * strain
+}
+
+// The claims above are written in these terms.
+
+pub spec fn run_in_order(boundaries: [Boundary]) -> Bool {
+  boundaries.size >= 2 and every b in 0..boundaries.size {
+    every a in 0..b { boundaries[a].column < boundaries[b].column }
+  }
+}
+
+// It's the start, the end, or a break that the caller gave and that lies just before its column.
+pub spec fn is_permitted(times: [Fraction], breaks: [Fraction], boundary: Boundary) -> Bool {
+  Boundary { time, column } = boundary
+  column == 0
+    or column == times.size
+    or column < times.size
+      and breaks.has(time)
+      and is_earlier(times[column - 1], time)
+      and not is_earlier(times[column], time)
 }

@@ -3,7 +3,7 @@
 // The chain's first and last joints are the line's edges, and the rest are its columns.
 
 import ./fraction { Fraction }
-import ./grid { Grid }
+import ./grid { Grid, Needs }
 import ./springs { Rod, Spring, Weight }
 
 // A time at which a line may start or end, and the number of columns that come before it.
@@ -28,9 +28,19 @@ pub fn weight(from: Fraction, to: Fraction) -> Weight {
 pub fn springs_between(grid: Grid, start: Boundary, end: Boundary) -> List<Spring> {
   require start.column < end.column <= grid.times.size
 
+  claim is_chain_for(grid.needs[start.column..end.column], result)
+
   count = end.column - start.column
+  spec line_needs = grid.needs[start.column..end.column]
   var chain = List<Spring>(), to_right_edge = List<Rod>(), previous = start.time
   for at in 0..count {
+    invariant chain.size == at and to_right_edge.size == at
+    invariant every done in 0..at { are_rods_for(line_needs[done], done, chain[done].rods) }
+    invariant every done in 0..at {
+      to_right_edge[done].span == count - done
+        and to_right_edge[done].length == line_needs[done].right
+    }
+
     time = grid.times[start.column + at]
     needs = grid.needs[start.column + at]
 
@@ -49,5 +59,36 @@ pub fn springs_between(grid: Grid, start: Boundary, end: Boundary) -> List<Sprin
 // Columns are at least a unit apart, so that a later one is strictly to the right. One may be on
 // the line's edge.
 pub fn least_sizes(spring_count: Size) -> List<Size> {
+  claim result.size == spring_count
+  claim every at, size in result {
+    size == if 0 < at < spring_count - 1 { 1 } else { 0 }
+  }
+
   List.filled_by(spring_count, at => if 0 < at < spring_count - 1 { 1 } else { 0 })
+}
+
+// The claims above are written in these terms.
+
+// The chain has just the rods that these columns need, among themselves and to each edge.
+pub spec fn is_chain_for(needs: [Needs], chain: [Spring]) -> Bool {
+  chain.size == needs.size + 1
+    and chain[needs.size].rods.size == needs.size
+    and every at, column in needs {
+      to_edge = chain[needs.size].rods[at]
+      are_rods_for(column, at, chain[at].rods)
+        and to_edge.span == needs.size - at
+        and to_edge.length == column.right
+    }
+}
+
+pub spec fn are_rods_for(column: Needs, at: Int, rods: [Rod]) -> Bool {
+  (every rod in column.rods { rod.span > at or rods.has(rod) })
+    and (any rod in rods { rod.span == at + 1 and rod.length == column.left })
+    and every rod in rods {
+      if rod.span <= at {
+        column.rods.has(rod)
+      } else {
+        rod.span == at + 1 and rod.length == column.left
+      }
+    }
 }
