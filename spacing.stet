@@ -3,11 +3,12 @@
 
 pub module
 
+part src/rules, src/proofs/layout
+
 import ./src/breaking { Page }
-import ./src/fraction
+import ./src/fraction { is_earlier, is_same_time, times_are_ordered }
 import ./src/grid { Grid }
-import ./src/line { Boundary, least_sizes, springs_between }
-import ./src/springs
+import ./src/line { Boundary, is_set, set_line }
 
 pub type Fraction = fraction.Fraction
 pub type Denominator = fraction.Denominator
@@ -15,6 +16,8 @@ pub type Length = grid.Length
 pub type Symbol = grid.Symbol
 pub type SymbolId = grid.SymbolId
 pub type BadSymbol = grid.BadSymbol
+pub type Column = line.Column
+pub type Line = line.Line
 pub type LastLine = breaking.LastLine
 pub type TooNarrow = breaking.TooNarrow
 
@@ -31,40 +34,52 @@ pub data Options {
 // A line's number, from 0, and a distance from its left edge.
 pub data Place { line: Size, x: Int }
 
-pub data Column { time: Fraction, x: Int }
-
-// A line runs from time `start`, at 0, to time `end`, at `width`.
-pub data Line { start: Fraction, end: Fraction, width: Int, columns: List<Column> }
-
 // `places[row][index]` is where `rows[row][index]` goes.
 pub data Layout { lines: List<Line>, places: List<List<Place>> }
 
 // Finds a place for each symbol. The symbols in a row may be in any order.
 pub fn lay_out(rows: [List<Symbol>], width: Length, options: Options) -> Layout
     fails BadSymbol | TooNarrow {
+  claim if succeeds { places_every_symbol(rows, result) }
+  claim if succeeds { follows_time(rows, result) }
+  claim if succeeds { keeps_rows_apart(rows, options.padding, result) }
+  claim if succeeds { stays_inside(rows, width, result) }
+  claim if succeeds { breaks_as_permitted(rows, options.breaks, result) }
+
   merged = Grid(rows, options.padding)
   end_time = merged.end else return Layout { lines: [], places: rows.map(_ => List<Place>()) }
   permitted = breaking.permitted_boundaries(merged.times, options.breaks, end_time)
   page = Page { width, unit_space: options.unit_space, last_line: options.last_line }
   chosen = breaking.choose(merged, permitted, page)
+  (lines, spots) = set_lines(merged, chosen, page)
+  layout = Layout { lines, places: merged.columns.map(row => row.map(column => spots[column])) }
 
-  var lines = List<Line>(), column_places = List<Place>()
+  prove are_looked_up(merged, spots, layout)
+  proof columns_follow_time(merged, chosen, layout.lines, spots)
+  proof symbols_follow_time(rows, options.padding, merged, spots, layout)
+  proof rows_are_apart(rows, options.padding, merged, spots, layout)
+  proof symbols_are_on_their_lines(rows, options, merged, chosen, spots, layout)
+  layout
+}
+
+// Returns the lines, and the place of each of the grid's columns.
+fn set_lines(merged: Grid, chosen: [Boundary], page: Page) -> (List<Line>, List<Place>) {
+  proved require chosen.size > 0 and chosen[0].column == 0
+
+  claim result.0.size == chosen.size - 1 and are_set(merged, chosen, result.0, result.1)
+  claim every set in result.0 { set.width <= page.width }
+
+  var lines = List<Line>(), spots = List<Place>()
   for number in 0..chosen.size - 1 {
-    set = set_line(merged, chosen[number], chosen[number + 1], page)
-    for column in set.columns { column_places.push(Place { line: number, x: column.x }) }
+    invariant lines.size == number and are_set(merged, chosen, lines, spots)
+    invariant every set in lines { set.width <= page.width }
+
+    (start, end) = (chosen[number], chosen[number + 1])
+    widths = breaking.measure(merged, start, end, page)
+    set = set_line(merged, start, end, page.target(widths, end.column == merged.times.size))
+    spots.append(set.columns.map(column => Place { line: number, x: column.x }))
     lines.push(set)
   }
 
-  Layout { lines, places: merged.columns.map(row => row.map(column => column_places[column])) }
-}
-
-fn set_line(merged: Grid, start: Boundary, end: Boundary, page: Page) -> Line {
-  width = page.target(breaking.measure(merged, start, end, page), end.column == merged.times.size)
-  chain = springs_between(merged, start, end)
-  joints = springs.stretch(chain, least_sizes(chain.size), width)
-  columns = List.filled_by(end.column - start.column, at => {
-    Column { time: merged.times[start.column + at], x: joints[at + 1] }
-  })
-
-  Line { start: start.time, end: end.time, width: joints[chain.size], columns }
+  (lines, spots)
 }

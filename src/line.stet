@@ -1,16 +1,39 @@
-// Turns the columns between two boundaries into a chain of springs.
+// Sets one line, by turning the columns between two boundaries into a chain of springs.
 //
 // The chain's first and last joints are the line's edges, and the rest are its columns.
 
 import ./fraction { Fraction }
 import ./grid { Grid, Needs }
-import ./springs { Rod, Spring, Weight }
+import ./springs { Rod, Spring, Weight, holds, is_clear, joints_ascend, stretch }
 
 // A time at which a line may start or end, and the number of columns that come before it.
 pub data Boundary { time: Fraction, column: Size }
 
+pub data Column { time: Fraction, x: Int }
+
+// A line runs from time `start`, at 0, to time `end`, at `width`.
+pub data Line { start: Fraction, end: Fraction, width: Int, columns: List<Column> }
+
 // The weight of a gap that lasts one unit of time.
 pub const unit_weight = 1 << 30
+
+// Stretches or squeezes a line to `width`, which has to be at least its least width.
+pub fn set_line(grid: Grid, start: Boundary, end: Boundary, width: Size) -> Line {
+  require start.column < end.column <= grid.times.size
+
+  claim is_set(result, grid, start, end) and result.width <= width
+
+  chain = springs_between(grid, start, end)
+  sizes = least_sizes(chain.size)
+  joints = stretch(chain, sizes, width)
+  columns = List.filled_by(end.column - start.column, at => {
+    Column { time: grid.times[start.column + at], x: joints[at + 1] }
+  })
+
+  proof joints_ascend(chain, sizes, joints, chain.size)
+  prove every at in 0..=columns.size { is_clear(joints, at, sizes[at], chain[at].rods) }
+  Line { start: start.time, end: end.time, width: joints[chain.size], columns }
+}
 
 // A gap's weight is the square root of its duration, so a note that's twice as long gets about 1.4
 // times the room. The duration is exact until it's scaled, so equal gaps get equal weights.
@@ -68,6 +91,23 @@ pub fn least_sizes(spring_count: Size) -> List<Size> {
 }
 
 // The claims above are written in these terms.
+
+// The line has the grid's columns from left to right, and gives each the room that it needs.
+pub spec fn is_set(line: Line, grid: Grid, start: Boundary, end: Boundary) -> Bool {
+  line.start == start.time
+    and line.end == end.time
+    and end.column <= grid.times.size
+    and line.columns.size == end.column - start.column
+    and every at, column in line.columns {
+      needs = grid.needs[start.column + at]
+      column.time == grid.times[start.column + at]
+        and needs.left <= column.x <= line.width - needs.right
+        and (every earlier in 0..at { line.columns[earlier].x < column.x })
+        and every rod in needs.rods {
+          rod.span > at or line.columns[at - rod.span].x + rod.length <= column.x
+        }
+    }
+}
 
 // The chain has just the rods that these columns need, among themselves and to each edge.
 pub spec fn is_chain_for(needs: [Needs], chain: [Spring]) -> Bool {

@@ -1,0 +1,214 @@
+// Lemmas that lead from what's known of the grid and of each line to the rules.
+
+part of spacing
+
+// The lines run between the first of the chosen boundaries, and `spots` has their columns' places.
+spec fn are_set(merged: Grid, chosen: [Boundary], lines: [Line], spots: [Place]) -> Bool {
+  lines.size < chosen.size
+    and spots.size == chosen[lines.size].column
+    and (every number, set in lines { is_set(set, merged, chosen[number], chosen[number + 1]) })
+    and every column, spot in spots {
+      spot.line < lines.size
+        and chosen[spot.line].column <= column < chosen[spot.line + 1].column
+        and spot.x == lines[spot.line].columns[column - chosen[spot.line].column].x
+    }
+}
+
+// Each symbol has its column's place.
+spec fn are_looked_up(merged: Grid, spots: [Place], layout: Layout) -> Bool {
+  spots.size == merged.times.size
+    and (every spot in spots { spot.line < layout.lines.size })
+    and layout.places.size == merged.columns.size
+    and every row, columns in merged.columns {
+      layout.places[row].size == columns.size and every index, column in columns {
+        column < spots.size and layout.places[row][index] == spots[column]
+      }
+    }
+}
+
+spec fn are_spaced(needs: [grid.Needs], spots: [Place]) -> Bool {
+  spots.size == needs.size
+    and (every b in 0..spots.size {
+      every a in 0..b { comes_before(spots[a], spots[b]) }
+    })
+    and every column, spot in spots {
+      every rod in needs[column].rods {
+        rod.span > column
+          or spots[column - rod.span].line != spot.line
+          or spots[column - rod.span].x + rod.length <= spot.x
+      }
+    }
+}
+
+proof fn columns_follow_time(merged: Grid, chosen: [Boundary], lines: [Line], spots: [Place]) {
+  require are_set(merged, chosen, lines, spots), breaking.run_in_order(chosen)
+  require spots.size == merged.times.size
+
+  claim are_spaced(merged.needs, spots)
+
+  prove every b in 0..spots.size {
+    every a in 0..b { comes_before(spots[a], spots[b]) }
+  } by {
+    spec number = spots[b].line
+    prove spots[a].line <= number
+    prove is_set(lines[number], merged, chosen[number], chosen[number + 1])
+  }
+}
+
+proof fn symbols_follow_time(
+  rows: [List<Symbol>],
+  padding: Int,
+  merged: Grid,
+  spots: [Place],
+  layout: Layout,
+) {
+  require merged.describes(rows, padding),
+    are_spaced(merged.needs, spots),
+    are_looked_up(merged, spots, layout)
+
+  claim follows_time(rows, layout)
+
+  prove every row, symbols in rows {
+    every index, symbol in symbols {
+      every other_row, others in rows {
+        every other_index, other in others {
+          is_earlier(symbol.start, other.start)
+            == (merged.columns[row][index] < merged.columns[other_row][other_index])
+        }
+      }
+    }
+  } by {
+    columns_compare(
+      merged.times,
+      merged.columns[row][index],
+      symbol.start,
+      merged.columns[other_row][other_index],
+      other.start,
+    )
+  }
+}
+
+proof fn columns_compare(times: [Fraction], a: Int, at_a: Fraction, b: Int, at_b: Fraction) {
+  require grid.are_in_order(times), 0 <= a < times.size, 0 <= b < times.size
+  require is_same_time(times[a], at_a), is_same_time(times[b], at_b)
+
+  claim is_earlier(at_a, at_b) == (a < b)
+
+  times_are_ordered(times[a], at_a, times[b])
+  times_are_ordered(at_a, at_b, times[b])
+  times_are_ordered(at_a, times[a], at_b)
+  times_are_ordered(times[a], times[b], at_b)
+}
+
+proof fn rows_are_apart(
+  rows: [List<Symbol>],
+  padding: Int,
+  merged: Grid,
+  spots: [Place],
+  layout: Layout,
+) {
+  require merged.describes(rows, padding),
+    are_spaced(merged.needs, spots),
+    are_looked_up(merged, spots, layout)
+  require padding >= 0
+
+  claim keeps_rows_apart(rows, padding, layout)
+
+  prove every row, symbols in rows {
+    every a in 0..symbols.size {
+      every b in 0..symbols.size {
+        if merged.columns[row][a] < merged.columns[row][b]
+            and layout.places[row][a].line == layout.places[row][b].line {
+          space_between(symbols[a], layout.places[row][a], symbols[b], layout.places[row][b])
+            >= padding
+        }
+      }
+    }
+  } by {
+    pair_is_apart(merged.needs, spots, symbols, merged.columns[row], padding, a, b)
+  }
+}
+
+// Two symbols either have a rod between them, or another symbol that each is clear of.
+proof fn pair_is_apart(
+  needs: [grid.Needs],
+  spots: [Place],
+  symbols: [Symbol],
+  columns: [Size],
+  padding: Int,
+  a: Int,
+  b: Int,
+) {
+  require are_spaced(needs, spots), grid.covers(needs, symbols, columns, padding), padding >= 0
+  require 0 <= a < columns.size, 0 <= b < columns.size, columns[a] < columns[b]
+  require spots[columns[a]].line == spots[columns[b]].line
+  decreases columns[b] - columns[a]
+
+  claim space_between(symbols[a], spots[columns[a]], symbols[b], spots[columns[b]]) >= padding
+
+  if columns.find_where(column => columns[a] < column < columns[b]) is some(middle) {
+    pair_is_apart(needs, spots, symbols, columns, padding, a, middle)
+    pair_is_apart(needs, spots, symbols, columns, padding, middle, b)
+  } else {
+    prove grid.are_neighbors(columns, a, b)
+  }
+}
+
+proof fn symbols_are_on_their_lines(
+  rows: [List<Symbol>],
+  options: Options,
+  merged: Grid,
+  chosen: [Boundary],
+  spots: [Place],
+  layout: Layout,
+) {
+  require merged.describes(rows, options.padding), are_looked_up(merged, spots, layout)
+  require are_set(merged, chosen, layout.lines, spots), layout.lines.size == chosen.size - 1
+  require breaking.run_in_order(chosen),
+    chosen[0].column == 0,
+    merged.times.size > 0,
+    chosen[0].time == merged.times[0]
+  require every boundary in chosen {
+    breaking.is_permitted(merged.times, options.breaks, boundary)
+  }
+
+  claim places_every_symbol(rows, layout)
+  claim breaks_as_permitted(rows, options.breaks, layout)
+  claim every width: Int {
+    if every set in layout.lines { set.width <= width } { stays_inside(rows, width, layout) }
+  }
+
+  prove every row, symbols in rows {
+    every index, symbol in symbols {
+      place = layout.places[row][index]
+      set = layout.lines[place.line]
+      (any column in set.columns {
+        column.x == place.x and is_same_time(column.time, symbol.start)
+      })
+        and symbol.left <= place.x <= set.width - symbol.right
+        and not is_earlier(symbol.start, set.start)
+        and (place.line == layout.lines.size - 1 or is_earlier(symbol.start, set.end))
+    }
+  } by {
+    spec column = merged.columns[row][index]
+    spec number = spots[column].line
+    spec (start, end) = (chosen[number], chosen[number + 1])
+    prove is_set(layout.lines[number], merged, start, end)
+    prove layout.lines[number].columns[column - start.column].time == merged.times[column]
+    prove grid.has_room(merged.needs, column, symbol)
+    prove not is_earlier(merged.times[start.column], start.time)
+    columns_compare(merged.times, column, symbol.start, start.column, merged.times[start.column])
+    times_are_ordered(symbol.start, merged.times[start.column], start.time)
+    if number < layout.lines.size - 1 {
+      prove is_earlier(merged.times[end.column - 1], end.time)
+      columns_compare(
+        merged.times,
+        end.column - 1,
+        merged.times[end.column - 1],
+        column,
+        symbol.start,
+      )
+      times_are_ordered(merged.times[end.column - 1], symbol.start, end.time)
+    }
+  }
+}

@@ -1,0 +1,93 @@
+// What `lay_out` is proved to do, in terms of just its input and its result.
+
+part of spacing
+
+// Each symbol is at a column that has its start time.
+pub spec fn places_every_symbol(rows: [List<Symbol>], layout: Layout) -> Bool {
+  has_shape(rows, layout) and every row, symbols in rows {
+    every index, symbol in symbols {
+      place = layout.places[row][index]
+      any column in layout.lines[place.line].columns {
+        column.x == place.x and is_same_time(column.time, symbol.start)
+      }
+    }
+  }
+}
+
+// Symbols that start together share a place, and one that starts later comes after.
+pub spec fn follows_time(rows: [List<Symbol>], layout: Layout) -> Bool {
+  has_shape(rows, layout) and every row, symbols in rows {
+    every index, symbol in symbols {
+      every other_row, others in rows {
+        every other_index, other in others {
+          place = layout.places[row][index]
+          other_place = layout.places[other_row][other_index]
+          (if is_same_time(symbol.start, other.start) { place == other_place })
+            and if is_earlier(symbol.start, other.start) { comes_before(place, other_place) }
+        }
+      }
+    }
+  }
+}
+
+// Any two symbols in a row are on different lines, or have at least the padding between them.
+pub spec fn keeps_rows_apart(rows: [List<Symbol>], padding: Int, layout: Layout) -> Bool {
+  has_shape(rows, layout) and every row, symbols in rows {
+    places = layout.places[row]
+    every a in 0..symbols.size {
+      every b in 0..symbols.size {
+        a == b
+          or places[a].line != places[b].line
+          or space_between(symbols[a], places[a], symbols[b], places[b]) >= padding
+          or space_between(symbols[b], places[b], symbols[a], places[a]) >= padding
+      }
+    }
+  }
+}
+
+// No symbol reaches past an edge of its line, and no line is wider than was asked for.
+pub spec fn stays_inside(rows: [List<Symbol>], width: Int, layout: Layout) -> Bool {
+  has_shape(rows, layout)
+    and (every set in layout.lines { set.width <= width })
+    and every row, symbols in rows {
+      every index, symbol in symbols {
+        place = layout.places[row][index]
+        symbol.left <= place.x <= layout.lines[place.line].width - symbol.right
+      }
+    }
+}
+
+// Lines meet at permitted times, and each symbol is on the line whose time it starts in.
+pub spec fn breaks_as_permitted(rows: [List<Symbol>], breaks: [Fraction], layout: Layout) -> Bool {
+  lines = layout.lines
+  has_shape(rows, layout)
+    and (every number in 1..lines.size {
+      breaks.has(lines[number].start) and lines[number - 1].end == lines[number].start
+    })
+    and every row, symbols in rows {
+      every index, symbol in symbols {
+        number = layout.places[row][index].line
+        not is_earlier(symbol.start, lines[number].start)
+          and (number == lines.size - 1 or is_earlier(symbol.start, lines[number].end))
+      }
+    }
+}
+
+spec fn has_shape(rows: [List<Symbol>], layout: Layout) -> Bool {
+  layout.places.size == rows.size and every row, places in layout.places {
+    places.size == rows[row].size and every place in places { place.line < layout.lines.size }
+  }
+}
+
+spec fn comes_before(a: Place, b: Place) -> Bool {
+  a.line < b.line or a.line == b.line and a.x < b.x
+}
+
+spec fn space_between(
+  first: Symbol,
+  first_place: Place,
+  second: Symbol,
+  second_place: Place,
+) -> Int {
+  (second_place.x - second.left) - (first_place.x + first.right)
+}
