@@ -8,7 +8,7 @@ part src/rules, src/proofs/layout
 import ./src/breaking { Page }
 import ./src/fraction { is_earlier, is_same_time, times_are_ordered }
 import ./src/grid { Grid }
-import ./src/line { Boundary, is_set, set_line }
+import ./src/line { Boundary, have_equal_gaps, is_evenly_set, is_set, set_line }
 
 pub type Fraction = fraction.Fraction
 pub type Denominator = fraction.Denominator
@@ -43,6 +43,7 @@ pub fn lay_out(rows: [List<Symbol>], width: Length, options: Options) -> Layout
   claim if succeeds { places_every_symbol(rows, result) }
   claim if succeeds { follows_time(rows, result) }
   claim if succeeds { keeps_rows_apart(rows, options.padding, result) }
+  claim if succeeds { spaces_evenly(rows, options.padding, result) }
   claim if succeeds { stays_inside(rows, width, result) }
   claim if succeeds { breaks_as_permitted(rows, options.breaks, result) }
 
@@ -59,6 +60,7 @@ pub fn lay_out(rows: [List<Symbol>], width: Length, options: Options) -> Layout
   proof symbols_follow_time(rows, options.padding, merged, spots, layout)
   proof rows_are_apart(rows, options.padding, merged, spots, layout)
   proof symbols_are_on_their_lines(rows, options, merged, chosen, spots, layout)
+  proof gaps_are_even(rows, options.padding, merged, chosen, spots, layout)
   layout
 }
 

@@ -58,6 +58,22 @@ pub spec fn is_same_time(a: Fraction, b: Fraction) -> Bool {
   not is_earlier(a, b) and not is_earlier(b, a)
 }
 
+// The time from a to b equals the time from c to d.
+pub spec fn are_equal_gaps(a: Fraction, b: Fraction, c: Fraction, d: Fraction) -> Bool {
+  opaque
+  gap_numerator(a, b) * gap_denominator(c, d) == gap_numerator(c, d) * gap_denominator(a, b)
+}
+
+pub spec fn gap_numerator(from: Fraction, to: Fraction) -> Int {
+  to.numerator * from.denominator - from.numerator * to.denominator
+}
+
+pub spec fn gap_denominator(from: Fraction, to: Fraction) -> Int {
+  claim result > 0
+
+  to.denominator * from.denominator
+}
+
 pub proof fn earlier_is_one_way(a: Fraction, b: Fraction) {
   about is_earlier(a, b)
 

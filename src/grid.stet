@@ -50,6 +50,7 @@ pub data Grid {
 
 pub fn Grid.new(rows: [List<Symbol>], padding: Length) -> Grid fails BadSymbol {
   claim if succeeds { result.describes(rows, padding) }
+  claim if succeeds { are_all_needed(result.needs, rows, result.columns, padding) }
   claim if succeeds and result.end is none {
     every row in rows { row.size == 0 }
   }
@@ -59,6 +60,7 @@ pub fn Grid.new(rows: [List<Symbol>], padding: Length) -> Grid fails BadSymbol {
   var needs = List.filled(times.size, Needs {}), columns = List<List<Size>>()
   for number, row in rows {
     invariant needs.size == times.size and columns.size == number
+    invariant are_all_needed(needs, rows, columns, padding)
     invariant every done in 0..number { are_columns_of(times, rows[done], columns[done]) }
     invariant every done in 0..number { covers(needs, rows[done], columns[done], padding) }
 
@@ -70,6 +72,7 @@ pub fn Grid.new(rows: [List<Symbol>], padding: Length) -> Grid fails BadSymbol {
       still_covers(before, needs, rows[done], columns[done], padding)
     }
 
+    proof still_all_needed(before, needs, rows, columns, row_columns, padding)
     columns.push(row_columns)
   }
 
@@ -177,11 +180,13 @@ fn add_row(edit needs: [Needs], row: Size, symbols: [Symbol], columns: [Size], p
   require columns.size == symbols.size
 
   claim only_grew(old needs, needs)
+  claim if succeeds { only_added_for(old needs, needs, symbols, columns, padding) }
   claim if succeeds { covers(needs, symbols, columns, padding) }
 
   order = columns.sorted_indexes((a, b) => a < b)
   for rank, index in order {
     invariant only_grew(old needs, needs)
+    invariant only_added_for(old needs, needs, symbols, columns, padding)
     invariant every done in 0..rank { has_room(needs, columns[order[done]], symbols[order[done]]) }
     invariant every done in 1..rank {
       has_rod(
@@ -213,6 +218,7 @@ fn add_row(edit needs: [Needs], row: Size, symbols: [Symbol], columns: [Size], p
 // Rows often move together, so only the longest rod between two columns is kept.
 fn add_rod(edit rods: List<Rod>, rod: Rod) {
   claim includes(rods, rod.span, rod.length)
+  claim every other in rods { other == rod or (old rods).has(other) }
   claim every other in old rods { includes(rods, other.span, other.length) }
 
   match rods.find_where(other => other.span == rod.span) {
@@ -226,6 +232,44 @@ fn add_rod(edit rods: List<Rod>, rod: Rod) {
 pub spec fn Grid.describes(self, rows: [List<Symbol>], padding: Int) -> Bool {
   are_in_order(@times) and @columns.size == rows.size and every number, row in rows {
     are_columns_of(@times, row, @columns[number]) and covers(@needs, row, @columns[number], padding)
+  }
+}
+
+// Whatever a column needs, some row's symbols need exactly that.
+pub spec fn are_all_needed(
+  needs: [Needs],
+  rows: [List<Symbol>],
+  columns: [List<Size>],
+  padding: Int,
+) -> Bool {
+  columns.size <= rows.size and every at, column in needs {
+    (column.left == 0
+        or any row in 0..columns.size { reaches_left(rows[row], columns[row], at, column.left) })
+      and (column.right == 0
+        or any row in 0..columns.size { reaches_right(rows[row], columns[row], at, column.right) })
+      and every rod in column.rods {
+        any row in 0..columns.size { needs_rod(rows[row], columns[row], padding, at, rod) }
+      }
+  }
+}
+
+pub spec fn reaches_left(symbols: [Symbol], columns: [Size], at: Int, left: Int) -> Bool {
+  columns.size == symbols.size
+    and any index in 0..symbols.size { columns[index] == at and symbols[index].left == left }
+}
+
+pub spec fn reaches_right(symbols: [Symbol], columns: [Size], at: Int, right: Int) -> Bool {
+  columns.size == symbols.size
+    and any index in 0..symbols.size { columns[index] == at and symbols[index].right == right }
+}
+
+pub spec fn needs_rod(symbols: [Symbol], columns: [Size], padding: Int, at: Int, rod: Rod) -> Bool {
+  columns.size == symbols.size and any a in 0..symbols.size {
+    any b in 0..symbols.size {
+      columns[a] == at - rod.span
+        and columns[b] == at
+        and rod.length == symbols[a].right + padding + symbols[b].left
+    }
   }
 }
 

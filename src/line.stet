@@ -2,9 +2,13 @@
 //
 // The chain's first and last joints are the line's edges, and the rest are its columns.
 
-import ./fraction { Fraction }
+part proofs/line
+
+import ./fraction { Fraction, are_equal_gaps, gap_denominator, gap_numerator }
 import ./grid { Grid, Needs }
-import ./springs { Rod, Spring, Weight, holds, is_clear, joints_ascend, stretch }
+import ./springs {
+  Rod, Spring, Weight, holds, is_clear, is_taut, is_under_taut_rod, joints_ascend, stretch,
+}
 
 // A time at which a line may start or end, and the number of columns that come before it.
 pub data Boundary { time: Fraction, column: Size }
@@ -22,6 +26,7 @@ pub fn set_line(grid: Grid, start: Boundary, end: Boundary, width: Size) -> Line
   require start.column < end.column <= grid.times.size
 
   claim is_set(result, grid, start, end) and result.width <= width
+  claim is_evenly_set(result, grid.needs[start.column..end.column])
 
   chain = springs_between(grid, start, end)
   sizes = least_sizes(chain.size)
@@ -32,7 +37,30 @@ pub fn set_line(grid: Grid, start: Boundary, end: Boundary, width: Size) -> Line
 
   proof joints_ascend(chain, sizes, joints, chain.size)
   prove every at in 0..=columns.size { is_clear(joints, at, sizes[at], chain[at].rods) }
-  Line { start: start.time, end: end.time, width: joints[chain.size], columns }
+  line = Line { start: start.time, end: end.time, width: joints[chain.size], columns }
+  spec needs = grid.needs[start.column..end.column]
+  prove every at in 1..line.columns.size {
+    if is_under_taut_rod(chain, joints, at) { is_held_open(line, needs, at) }
+  } by {
+    taut_rods_hold_open(line, needs, chain, joints, at)
+  }
+
+  prove every a in 1..line.columns.size {
+    every b in 1..line.columns.size {
+      if have_equal_gaps(line, a, b) { chain[a].weight == chain[b].weight }
+    }
+  } by {
+    equal_gaps_weigh_the_same(
+      grid.times[start.column + a - 1],
+      grid.times[start.column + a],
+      chain[a].weight,
+      grid.times[start.column + b - 1],
+      grid.times[start.column + b],
+      chain[b].weight,
+    )
+  }
+
+  line
 }
 
 // A gap's weight is the square root of its duration, so a note that's twice as long gets about 1.4
@@ -40,24 +68,45 @@ pub fn set_line(grid: Grid, start: Boundary, end: Boundary, width: Size) -> Line
 pub fn weight(from: Fraction, to: Fraction) -> Weight {
   require not to.is_before(from)
 
+  claim is_weight_of(from, to, result)
+
   numerator = i128(to.numerator) * from.denominator - i128(from.numerator) * to.denominator
   denominator = i128(to.denominator) * from.denominator
   scaled = numerator.mul_div(unit_weight * unit_weight, denominator, :ceiling)
     else panic("a gap is shorter than 2^64")
 
-  F64(scaled).sqrt().to_int() else panic("a weight is at most 2^62")
+  prove is_rounded_up(gap_numerator(from, to), gap_denominator(from, to), scaled)
+  square_root(scaled) else panic("a weight is at most 2^62")
 }
+
+fn square_root(number: i128) -> Int? { F64(number).sqrt().to_int() }
 
 pub fn springs_between(grid: Grid, start: Boundary, end: Boundary) -> List<Spring> {
   require start.column < end.column <= grid.times.size
 
   claim is_chain_for(grid.needs[start.column..end.column], result)
+  claim every at in 1..end.column - start.column {
+    is_weight_of(
+      grid.times[start.column + at - 1],
+      grid.times[start.column + at],
+      result[at].weight,
+    )
+  }
 
   count = end.column - start.column
   spec line_needs = grid.needs[start.column..end.column]
   var chain = List<Spring>(), to_right_edge = List<Rod>(), previous = start.time
   for at in 0..count {
     invariant chain.size == at and to_right_edge.size == at
+    invariant at == 0 or previous == grid.times[start.column + at - 1]
+    invariant every done in 1..at {
+      is_weight_of(
+        grid.times[start.column + done - 1],
+        grid.times[start.column + done],
+        chain[done].weight,
+      )
+    }
+
     invariant every done in 0..at { are_rods_for(line_needs[done], done, chain[done].rods) }
     invariant every done in 0..at {
       to_right_edge[done].span == count - done
@@ -107,6 +156,40 @@ pub spec fn is_set(line: Line, grid: Grid, start: Boundary, end: Boundary) -> Bo
           rod.span > at or line.columns[at - rod.span].x + rod.length <= column.x
         }
     }
+}
+
+pub spec fn is_evenly_set(line: Line, needs: [Needs]) -> Bool {
+  every a in 1..line.columns.size {
+    every b in 1..line.columns.size {
+      if have_equal_gaps(line, a, b) {
+        line.columns[a].x - line.columns[a - 1].x <= line.columns[b].x - line.columns[b - 1].x + 1
+          or is_held_open(line, needs, a)
+      }
+    }
+  }
+}
+
+// The time gaps just before columns a and b are equal.
+pub spec fn have_equal_gaps(line: Line, a: Int, b: Int) -> Bool {
+  columns = line.columns
+  0 < a < columns.size
+    and 0 < b < columns.size
+    and are_equal_gaps(columns[a - 1].time, columns[a].time, columns[b - 1].time, columns[b].time)
+}
+
+// Some column has no slack in a need that spans the gap before column `gap`.
+pub spec fn is_held_open(line: Line, needs: [Needs], gap: Int) -> Bool {
+  needs.size == line.columns.size
+    and any at in 0..needs.size { holds_open(line, needs[at], at, gap) }
+}
+
+pub spec fn holds_open(line: Line, needs: Needs, at: Int, gap: Int) -> Bool {
+  if not (0 <= at < line.columns.size) { return false }
+  x = line.columns[at].x
+  if at < gap { return x + needs.right == line.width }
+  x == needs.left or any rod in needs.rods {
+    0 <= at - rod.span < gap and line.columns[at - rod.span].x + rod.length == x
+  }
 }
 
 // The chain has just the rods that these columns need, among themselves and to each edge.

@@ -45,6 +45,48 @@ pub spec fn keeps_rows_apart(rows: [List<Symbol>], padding: Int, layout: Layout)
   }
 }
 
+// Of two equal time gaps on a line, one is at most a unit wider, unless it's under a collision.
+pub spec fn spaces_evenly(rows: [List<Symbol>], padding: Int, layout: Layout) -> Bool {
+  every number, set in layout.lines {
+    columns = set.columns
+    every a in 1..columns.size {
+      every b in 1..columns.size {
+        if have_equal_gaps(set, a, b) {
+          columns[a].x - columns[a - 1].x <= columns[b].x - columns[b - 1].x + 1
+            or is_under_collision(rows, padding, layout, number, columns[a - 1].x, columns[a].x)
+        }
+      }
+    }
+  }
+}
+
+// Across the space between `from` and `to` on line `number`, a symbol touches the line's edge, or
+// is as close as it may be to another in its row.
+spec fn is_under_collision(
+  rows: [List<Symbol>],
+  padding: Int,
+  layout: Layout,
+  number: Int,
+  from: Int,
+  to: Int,
+) -> Bool {
+  has_shape(rows, layout) and any row in 0..rows.size {
+    (symbols, places) = (rows[row], layout.places[row])
+    any a in 0..symbols.size {
+      places[a].line == number
+        and if places[a].x > from {
+          places[a].x == symbols[a].left
+        } else {
+          places[a].x + symbols[a].right == layout.lines[number].width or any b in 0..symbols.size {
+            places[b].line == number
+              and places[b].x >= to
+              and space_between(symbols[a], places[a], symbols[b], places[b]) == padding
+          }
+        }
+    }
+  }
+}
+
 // No symbol reaches past an edge of its line, and no line is wider than was asked for.
 pub spec fn stays_inside(rows: [List<Symbol>], width: Int, layout: Layout) -> Bool {
   has_shape(rows, layout)

@@ -72,3 +72,37 @@ proof fn neighbors_are_adjacent(
     }
   }
 }
+
+// Whatever is new in `after` is exactly what some of these symbols need.
+spec fn only_added_for(
+  before: [Needs],
+  after: [Needs],
+  symbols: [Symbol],
+  columns: [Size],
+  padding: Int,
+) -> Bool {
+  after.size == before.size and every at, now in after {
+    (now.left == before[at].left or reaches_left(symbols, columns, at, now.left))
+      and (now.right == before[at].right or reaches_right(symbols, columns, at, now.right))
+      and every rod in now.rods {
+        before[at].rods.has(rod) or needs_rod(symbols, columns, padding, at, rod)
+      }
+  }
+}
+
+proof fn still_all_needed(
+  before: [Needs],
+  after: [Needs],
+  rows: [List<Symbol>],
+  columns: [List<Size>],
+  added: List<Size>,
+  padding: Int,
+) {
+  require columns.size < rows.size, are_all_needed(before, rows, columns, padding)
+  require only_added_for(before, after, rows[columns.size], added, padding)
+
+  claim are_all_needed(after, rows, columns + [added], padding)
+
+  prove (columns + [added])[columns.size] == added
+  prove every row in 0..columns.size { (columns + [added])[row] == columns[row] }
+}

@@ -7,6 +7,9 @@ spec fn are_set(merged: Grid, chosen: [Boundary], lines: [Line], spots: [Place])
   lines.size < chosen.size
     and spots.size == chosen[lines.size].column
     and (every number, set in lines { is_set(set, merged, chosen[number], chosen[number + 1]) })
+    and (every number, set in lines {
+      is_evenly_set(set, merged.needs[chosen[number].column..chosen[number + 1].column])
+    })
     and every column, spot in spots {
       spot.line < lines.size
         and chosen[spot.line].column <= column < chosen[spot.line + 1].column
@@ -209,6 +212,101 @@ proof fn symbols_are_on_their_lines(
         symbol.start,
       )
       times_are_ordered(merged.times[end.column - 1], symbol.start, end.time)
+    }
+  }
+}
+
+proof fn gaps_are_even(
+  rows: [List<Symbol>],
+  padding: Int,
+  merged: Grid,
+  chosen: [Boundary],
+  spots: [Place],
+  layout: Layout,
+) {
+  require merged.describes(rows, padding),
+    grid.are_all_needed(merged.needs, rows, merged.columns, padding)
+  require are_set(merged, chosen, layout.lines, spots), breaking.run_in_order(chosen)
+  require are_looked_up(merged, spots, layout)
+
+  claim spaces_evenly(rows, padding, layout)
+
+  prove every number, set in layout.lines {
+    every gap in 1..set.columns.size {
+      every at in 0..set.columns.size {
+        if line.holds_open(set, merged.needs[chosen[number].column + at], at, gap) {
+          is_under_collision(
+            rows,
+            padding,
+            layout,
+            number,
+            set.columns[gap - 1].x,
+            set.columns[gap].x,
+          )
+        }
+      }
+    }
+  } by {
+    prove every k in 0..set.columns.size {
+      spots[chosen[number].column + k].line == number
+        and spots[chosen[number].column + k].x == set.columns[k].x
+    }
+
+    need_is_a_collision(
+      rows,
+      padding,
+      merged,
+      spots,
+      layout,
+      number,
+      chosen[number],
+      chosen[number + 1],
+      at,
+      gap,
+    )
+  }
+}
+
+// A need with no slack belongs to symbols that touch.
+proof fn need_is_a_collision(
+  rows: [List<Symbol>],
+  padding: Int,
+  merged: Grid,
+  spots: [Place],
+  layout: Layout,
+  number: Int,
+  start: Boundary,
+  end: Boundary,
+  at: Int,
+  gap: Int,
+) {
+  require merged.describes(rows, padding),
+    grid.are_all_needed(merged.needs, rows, merged.columns, padding)
+  require are_looked_up(merged, spots, layout)
+  require 0 <= number < layout.lines.size, is_set(layout.lines[number], merged, start, end)
+  require 0 <= at < end.column - start.column, 0 < gap < end.column - start.column
+  require every k, column in layout.lines[number].columns {
+    spots[start.column + k].line == number and spots[start.column + k].x == column.x
+  }
+
+  require line.holds_open(layout.lines[number], merged.needs[start.column + at], at, gap)
+
+  spec columns = layout.lines[number].columns
+  claim is_under_collision(rows, padding, layout, number, columns[gap - 1].x, columns[gap].x)
+
+  spec needs = merged.needs[start.column + at]
+  prove has_shape(rows, layout)
+  prove 0 <= columns[gap - 1].x < columns[gap].x <= layout.lines[number].width
+  if at < gap {
+    prove columns[at].x <= columns[gap - 1].x and needs.right > 0
+  } else if columns[at].x == needs.left {
+    prove columns[at].x >= columns[gap].x and needs.left > 0
+  } else if needs.rods.first_where(
+    rod => 0 <= at - rod.span < gap and columns[at - rod.span].x + rod.length == columns[at].x
+  ) is some(rod) {
+    prove columns[at - rod.span].x <= columns[gap - 1].x and columns[at].x >= columns[gap].x
+    prove any row in 0..rows.size {
+      grid.needs_rod(rows[row], merged.columns[row], padding, start.column + at, rod)
     }
   }
 }

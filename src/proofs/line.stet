@@ -1,0 +1,92 @@
+// Lemmas that lead from an even chain to an even line.
+
+part of line
+
+// `scaled` is the fraction in units of 2^-60, rounded up.
+spec fn is_rounded_up(numerator: Int, denominator: Int, scaled: Int) -> Bool {
+  (scaled - 1) * denominator < numerator * (unit_weight * unit_weight) <= scaled * denominator
+}
+
+spec fn is_weight_of(from: Fraction, to: Fraction, weight: Int) -> Bool {
+  opaque
+  any scaled: i128 {
+    is_rounded_up(gap_numerator(from, to), gap_denominator(from, to), scaled)
+      and square_root(scaled) is some(root)
+      and root == weight
+  }
+}
+
+proof fn equal_fractions_round_alike(
+  n: Int,
+  d: Int,
+  scaled: Int,
+  other_n: Int,
+  other_d: Int,
+  other_scaled: Int,
+) {
+  require d > 0, other_d > 0, n * other_d == other_n * d
+  require is_rounded_up(n, d, scaled), is_rounded_up(other_n, other_d, other_scaled)
+
+  claim scaled == other_scaled
+
+  prove (scaled - 1) * d * other_d
+    < n * other_d * (unit_weight * unit_weight)
+    <= scaled * d * other_d
+  prove (other_scaled - 1) * d * other_d
+    < other_n * d * (unit_weight * unit_weight)
+    <= other_scaled * d * other_d
+}
+
+proof fn equal_gaps_weigh_the_same(
+  a: Fraction,
+  b: Fraction,
+  weight: Int,
+  c: Fraction,
+  d: Fraction,
+  other_weight: Int,
+) {
+  require are_equal_gaps(a, b, c, d), is_weight_of(a, b, weight), is_weight_of(c, d, other_weight)
+
+  claim weight == other_weight
+
+  prove every scaled: i128 {
+    every other: i128 {
+      if is_rounded_up(gap_numerator(a, b), gap_denominator(a, b), scaled)
+          and is_rounded_up(gap_numerator(c, d), gap_denominator(c, d), other) {
+        scaled == other
+      }
+    }
+  } by {
+    equal_fractions_round_alike(
+      gap_numerator(a, b),
+      gap_denominator(a, b),
+      scaled,
+      gap_numerator(c, d),
+      gap_denominator(c, d),
+      other,
+    )
+  }
+}
+
+proof fn taut_rods_hold_open(line: Line, needs: [Needs], chain: [Spring], joints: [Int], gap: Int) {
+  require is_chain_for(needs, chain), line.columns.size == needs.size, joints.size == needs.size + 2
+  require joints[0] == 0, joints[chain.size] == line.width
+  require every at, column in line.columns { column.x == joints[at + 1] }
+  require 0 < gap < needs.size, is_under_taut_rod(chain, joints, gap)
+
+  claim is_held_open(line, needs, gap)
+
+  prove every end in 0..needs.size {
+    every rod in chain[end].rods {
+      if end - rod.span < gap <= end and is_taut(joints, end, rod) {
+        holds_open(line, needs[end], end, gap)
+      }
+    }
+  }
+
+  prove every at, rod in chain[needs.size].rods {
+    if needs.size - rod.span < gap and is_taut(joints, needs.size, rod) {
+      holds_open(line, needs[at], at, gap)
+    }
+  }
+}
