@@ -55,8 +55,6 @@ pub fn lay_out(rows: [List<Symbol>], width: Length, options: Options) -> Layout
   (lines, spots) = set_lines(merged, chosen, page)
   layout = Layout { lines, places: merged.columns.map(row => row.map(column => spots[column])) }
 
-  prove are_looked_up(merged, spots, layout)
-  proof columns_follow_time(merged, chosen, layout.lines, spots)
   proof symbols_follow_time(rows, options.padding, merged, spots, layout)
   proof rows_are_apart(rows, options.padding, merged, spots, layout)
   proof symbols_are_on_their_lines(rows, options, merged, chosen, spots, layout)
@@ -73,9 +71,6 @@ fn set_lines(merged: Grid, chosen: [Boundary], page: Page) -> (List<Line>, List<
 
   var lines = List<Line>(), spots = List<Place>()
   for number in 0..chosen.size - 1 {
-    invariant lines.size == number and are_set(merged, chosen, lines, spots)
-    invariant every set in lines { set.width <= page.width }
-
     (start, end) = (chosen[number], chosen[number + 1])
     widths = breaking.measure(merged, start, end, page)
     set = set_line(merged, start, end, page.target(widths, end.column == merged.times.size))

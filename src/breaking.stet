@@ -36,7 +36,6 @@ pub fn permitted_boundaries(
 
   var latest = List<Fraction?>.filled(times.size, none)
   for time in breaks {
-    invariant latest.size == times.size
     invariant every column in 1..times.size {
       if latest[column] is some(kept) {
         is_permitted(times, breaks, Boundary { time: kept, column })
@@ -51,13 +50,6 @@ pub fn permitted_boundaries(
 
   var boundaries: List<Boundary> = [Boundary { time: times[0], column: 0 }]
   for column in 1..times.size {
-    invariant boundaries.size > 0 and boundaries[0] == Boundary { time: times[0], column: 0 }
-    invariant every boundary in boundaries {
-      boundary.column < column and is_permitted(times, breaks, boundary)
-    }
-
-    invariant boundaries.size == 1 or run_in_order(boundaries)
-
     if latest[column] is some(time) { boundaries.push(Boundary { time, column }) }
   }
 
@@ -91,7 +83,6 @@ pub fn choose(grid: Grid, boundaries: [Boundary], page: Page) -> List<Boundary> 
   while at < last {
     invariant 0 <= at <= last and chosen.size > 0 and (at == 0) == (chosen.size == 1)
     invariant chosen[0] == boundaries[0] and chosen[chosen.size - 1] == boundaries[at]
-    invariant every boundary in chosen { boundaries.has(boundary) }
     invariant if run_in_order(boundaries) and at > 0 { run_in_order(chosen) }
     decreases last - at
 

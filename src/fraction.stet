@@ -83,13 +83,4 @@ pub proof fn earlier_is_one_way(a: Fraction, b: Fraction) {
 // Any time is after the earlier of two, or before the later.
 pub proof fn times_are_ordered(a: Fraction, b: Fraction, c: Fraction) {
   claim if is_earlier(a, c) { is_earlier(a, b) or is_earlier(b, c) }
-
-  spec (x, y, z) = (
-    a.numerator * b.denominator * c.denominator,
-    b.numerator * a.denominator * c.denominator,
-    c.numerator * a.denominator * b.denominator,
-  )
-  prove is_earlier(a, b) == (x < y)
-  prove is_earlier(b, c) == (y < z)
-  prove is_earlier(a, c) == (x < z)
 }

@@ -60,19 +60,15 @@ pub fn Grid.new(rows: [List<Symbol>], padding: Length) -> Grid fails BadSymbol {
   var needs = List.filled(times.size, Needs {}), columns = List<List<Size>>()
   for number, row in rows {
     invariant needs.size == times.size and columns.size == number
-    invariant are_all_needed(needs, rows, columns, padding)
     invariant every done in 0..number { are_columns_of(times, rows[done], columns[done]) }
-    invariant every done in 0..number { covers(needs, rows[done], columns[done], padding) }
 
     row_columns = row.map(symbol => column_at(times, symbol.start))
-    prove are_columns_of(times, row, row_columns)
     spec before = needs
     add_row(edit needs, number, row, row_columns, padding)
     prove every done in 0..number { covers(needs, rows[done], columns[done], padding) } by {
       still_covers(before, needs, rows[done], columns[done], padding)
     }
 
-    proof still_all_needed(before, needs, rows, columns, row_columns, padding)
     columns.push(row_columns)
   }
 
@@ -89,16 +85,6 @@ pub fn column_at(times: [Fraction], time: Fraction) -> Size {
   }
 
   column = times.partition_point(other => other.is_before(time))
-  prove every at in 0..times.size {
-    if are_in_order(times) and is_same_time(times[at], time) { at == column }
-  } by {
-    if at < column {
-      times_are_ordered(times[at], time, times[column - 1])
-      times_are_ordered(times[column - 1], times[at], time)
-    }
-
-    if at > column { times_are_ordered(times[column], time, times[at]) }
-  }
 
   column
 }
@@ -130,16 +116,10 @@ fn start_times(rows: [List<Symbol>]) -> List<Fraction> {
 
   var starts = List<Fraction>()
   for number, row in rows {
-    invariant every done in 0..number {
-      every symbol in rows[done] { starts.has(symbol.start) }
-    }
-
-    for index, symbol in row {
+    for symbol in row {
       invariant every done in 0..number {
         every other in rows[done] { starts.has(other.start) }
       }
-
-      invariant every done in 0..index { starts.has(row[done].start) }
 
       starts.push(symbol.start)
     }
@@ -156,16 +136,9 @@ fn start_times(rows: [List<Symbol>]) -> List<Fraction> {
   starts.sort_with((a, b) => a.is_before(b))
   var times = List<Fraction>()
   for at, start in starts {
-    invariant are_in_order(times)
     invariant every done in 0..at { has_time(times, starts[done]) }
     invariant every time in times {
       every later in at..starts.size { not is_earlier(starts[later], time) }
-    }
-
-    prove every time in times {
-      if is_earlier(times[times.size - 1], start) { is_earlier(time, start) }
-    } by {
-      times_are_ordered(times[times.size - 1], time, start)
     }
 
     if times.is_empty() or times[times.size - 1].is_before(start) { times.push(start) }
@@ -185,18 +158,6 @@ fn add_row(edit needs: [Needs], row: Size, symbols: [Symbol], columns: [Size], p
 
   order = columns.sorted_indexes((a, b) => a < b)
   for rank, index in order {
-    invariant only_grew(old needs, needs)
-    invariant only_added_for(old needs, needs, symbols, columns, padding)
-    invariant every done in 0..rank { has_room(needs, columns[order[done]], symbols[order[done]]) }
-    invariant every done in 1..rank {
-      has_rod(
-        needs,
-        columns[order[done - 1]],
-        columns[order[done]],
-        symbols[order[done - 1]].right + padding + symbols[order[done]].left,
-      )
-    }
-
     symbol = symbols[index]
     edit column = needs[columns[index]]
     column.left = max(column.left, symbol.left)

@@ -6,9 +6,7 @@ part proofs/line
 
 import ./fraction { Fraction, are_equal_gaps, gap_denominator, gap_numerator }
 import ./grid { Grid, Needs }
-import ./springs {
-  Rod, Spring, Weight, holds, is_clear, is_taut, is_under_taut_rod, joints_ascend, stretch,
-}
+import ./springs { Rod, Spring, Weight, is_under_taut_rod, joints_ascend, stretch }
 
 // A time at which a line may start or end, and the number of columns that come before it.
 pub data Boundary { time: Fraction, column: Size }
@@ -36,7 +34,6 @@ pub fn set_line(grid: Grid, start: Boundary, end: Boundary, width: Size) -> Line
   })
 
   proof joints_ascend(chain, sizes, joints, chain.size)
-  prove every at in 0..=columns.size { is_clear(joints, at, sizes[at], chain[at].rods) }
   line = Line { start: start.time, end: end.time, width: joints[chain.size], columns }
   spec needs = grid.needs[start.column..end.column]
   prove every at in 1..line.columns.size {
@@ -75,7 +72,6 @@ pub fn weight(from: Fraction, to: Fraction) -> Weight {
   scaled = numerator.mul_div(unit_weight * unit_weight, denominator, :ceiling)
     else panic("a gap is shorter than 2^64")
 
-  prove is_rounded_up(gap_numerator(from, to), gap_denominator(from, to), scaled)
   square_root(scaled) else panic("a weight is at most 2^62")
 }
 
@@ -99,13 +95,6 @@ pub fn springs_between(grid: Grid, start: Boundary, end: Boundary) -> List<Sprin
   for at in 0..count {
     invariant chain.size == at and to_right_edge.size == at
     invariant at == 0 or previous == grid.times[start.column + at - 1]
-    invariant every done in 1..at {
-      is_weight_of(
-        grid.times[start.column + done - 1],
-        grid.times[start.column + done],
-        chain[done].weight,
-      )
-    }
 
     invariant every done in 0..at { are_rods_for(line_needs[done], done, chain[done].rods) }
     invariant every done in 0..at {

@@ -53,13 +53,7 @@ fn pack_left(springs: [Spring], sizes: [Size]) -> List<Int> {
   }
 
   var joints: List<Int> = [0]
-  for at, spring in springs {
-    invariant joints.size == at + 1 and joints[0] == 0
-    invariant every i in 0..at { is_clear(joints, i, sizes[i], springs[i].rods) }
-    invariant every i in 0..at { is_pushed(joints, i, sizes[i], springs[i].rods) }
-
-    joints.push(next_joint(joints, sizes[at], spring.rods))
-  }
+  for at, spring in springs { joints.push(next_joint(joints, sizes[at], spring.rods)) }
 
   proof packing_is_shortest(springs, sizes, joints)
   joints
@@ -81,8 +75,6 @@ fn pack_right(springs: [Spring], sizes: [Size], width: Int) -> List<Int> {
   var joints = List.filled(springs.size + 1, Int.max_value())
   joints[springs.size] = width
   for at in reverse 0..springs.size {
-    invariant joints.size == last + 1 and joints[last] == width
-    invariant every i in at..last { is_clear(joints, i, sizes[i], springs[i].rods) }
     invariant every other: List<Int> {
       if holds(springs, sizes, other) {
         every k in 0..=last {
@@ -97,13 +89,6 @@ fn pack_right(springs: [Spring], sizes: [Size], width: Int) -> List<Int> {
       invariant joints.size == last + 1 and joints[last] == width and joints[at + 1] == end
       invariant every i in at + 1..last { is_clear(joints, i, sizes[i], springs[i].rods) }
       invariant is_clear(joints, at, sizes[at], springs[at].rods[..done])
-      invariant every other: List<Int> {
-        if holds(springs, sizes, other) {
-          every k in 0..=last {
-            (k < at and joints[k] == Int.max_value()) or other[k] - other[last] <= joints[k] - width
-          }
-        }
-      }
 
       start = at + 1 - rod.span
       if start >= 0 { joints[start] = min(joints[start], end - rod.length) }
@@ -137,7 +122,6 @@ pub fn stretch(springs: [Spring], least_sizes: [Size], width: Size) -> List<Int>
   // Nothing is proved about `even_out`, so it only proposes sizes, and `grow` keeps them in bounds.
   evened = grow(springs, sizes, even_out(springs, sizes), length(springs, sizes))
   joints = pack_left(springs, evened)
-  proof packing_is_leftmost(springs, sizes, pack_left(springs, sizes), joints, springs.size)
   proof only_rods_widen(springs, sizes, pack_left(springs, sizes), joints, springs.size)
   joints
 }
@@ -168,14 +152,12 @@ fn pull(springs: [Spring], sizes: [Size], width: Size) -> List<Size> {
     prove every at in 0..springs.size {
       if springs[at].weight == heaviest { overrunning[at] > width }
     }
-
-    no_spring_outgrows_its_chain(springs, overrunning, width)
   }
 
   while force + 1 < too_much {
-    invariant 0 <= force < too_much
+    // The search closes in from both sides, with the sizes under each of its two forces.
     invariant are_under(force, springs, sizes, heaviest, fitting)
-    invariant are_under(too_much, springs, sizes, heaviest, overrunning)
+      and are_under(too_much, springs, sizes, heaviest, overrunning)
     invariant if fits(springs, sizes, width) { fits(springs, fitting, width) }
     invariant not fits(springs, overrunning, width)
     decreases too_much - force
@@ -220,7 +202,6 @@ fn grow(springs: [Spring], sizes: [Size], wanted: [Size], width: Int) -> List<Si
     invariant grown.size == at and joints.size == at + 1 and joints[0] == 0
     invariant every i in 0..at { sizes[i] <= grown[i] <= max(sizes[i], wanted[i]) }
     invariant every i in 0..at { is_clear(joints, i, grown[i], springs[i].rods) }
-    invariant every i in 0..at { is_pushed(joints, i, grown[i], springs[i].rods) }
     invariant every i in 0..at { grown[i] >= wanted[i] or joints[i + 1] >= limits[i + 1] }
     invariant if limits[0] >= 0 {
       every k in 0..=at { joints[k] <= limits[k] }

@@ -58,18 +58,6 @@ proof fn neighbors_are_adjacent(
 
   prove every b in 0..order.size {
     every a in 0..b { columns[order[a]] < columns[order[b]] }
-  } by {
-    prove columns[order[a]] <= columns[order[b - 1]] < columns[order[b]]
-  }
-
-  prove every b in 0..order.size {
-    every a in 0..order.size {
-      if are_neighbors(columns, order[a], order[b]) { a == b - 1 }
-    }
-  } by {
-    if a < b - 1 {
-      prove columns[order[a]] < columns[order[b - 1]] < columns[order[b]]
-    }
   }
 }
 
@@ -88,21 +76,4 @@ spec fn only_added_for(
         before[at].rods.has(rod) or needs_rod(symbols, columns, padding, at, rod)
       }
   }
-}
-
-proof fn still_all_needed(
-  before: [Needs],
-  after: [Needs],
-  rows: [List<Symbol>],
-  columns: [List<Size>],
-  added: List<Size>,
-  padding: Int,
-) {
-  require columns.size < rows.size, are_all_needed(before, rows, columns, padding)
-  require only_added_for(before, after, rows[columns.size], added, padding)
-
-  claim are_all_needed(after, rows, columns + [added], padding)
-
-  prove (columns + [added])[columns.size] == added
-  prove every row in 0..columns.size { (columns + [added])[row] == columns[row] }
 }

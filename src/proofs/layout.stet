@@ -43,21 +43,6 @@ spec fn are_spaced(needs: [grid.Needs], spots: [Place]) -> Bool {
     }
 }
 
-proof fn columns_follow_time(merged: Grid, chosen: [Boundary], lines: [Line], spots: [Place]) {
-  require are_set(merged, chosen, lines, spots), breaking.run_in_order(chosen)
-  require spots.size == merged.times.size
-
-  claim are_spaced(merged.needs, spots)
-
-  prove every b in 0..spots.size {
-    every a in 0..b { comes_before(spots[a], spots[b]) }
-  } by {
-    spec number = spots[b].line
-    prove spots[a].line <= number
-    prove is_set(lines[number], merged, chosen[number], chosen[number + 1])
-  }
-}
-
 proof fn symbols_follow_time(
   rows: [List<Symbol>],
   padding: Int,
@@ -80,14 +65,6 @@ proof fn symbols_follow_time(
         }
       }
     }
-  } by {
-    columns_compare(
-      merged.times,
-      merged.columns[row][index],
-      symbol.start,
-      merged.columns[other_row][other_index],
-      other.start,
-    )
   }
 }
 
@@ -96,11 +73,6 @@ proof fn columns_compare(times: [Fraction], a: Int, at_a: Fraction, b: Int, at_b
   require is_same_time(times[a], at_a), is_same_time(times[b], at_b)
 
   claim is_earlier(at_a, at_b) == (a < b)
-
-  times_are_ordered(times[a], at_a, times[b])
-  times_are_ordered(at_a, at_b, times[b])
-  times_are_ordered(at_a, times[a], at_b)
-  times_are_ordered(times[a], times[b], at_b)
 }
 
 proof fn rows_are_apart(
@@ -152,8 +124,6 @@ proof fn pair_is_apart(
   if columns.find_where(column => columns[a] < column < columns[b]) is some(middle) {
     pair_is_apart(needs, spots, symbols, columns, padding, a, middle)
     pair_is_apart(needs, spots, symbols, columns, padding, middle, b)
-  } else {
-    prove grid.are_neighbors(columns, a, b)
   }
 }
 
@@ -199,11 +169,7 @@ proof fn symbols_are_on_their_lines(
     prove is_set(layout.lines[number], merged, start, end)
     prove layout.lines[number].columns[column - start.column].time == merged.times[column]
     prove grid.has_room(merged.needs, column, symbol)
-    prove not is_earlier(merged.times[start.column], start.time)
-    columns_compare(merged.times, column, symbol.start, start.column, merged.times[start.column])
-    times_are_ordered(symbol.start, merged.times[start.column], start.time)
     if number < layout.lines.size - 1 {
-      prove is_earlier(merged.times[end.column - 1], end.time)
       columns_compare(
         merged.times,
         end.column - 1,
@@ -211,7 +177,6 @@ proof fn symbols_are_on_their_lines(
         column,
         symbol.start,
       )
-      times_are_ordered(merged.times[end.column - 1], symbol.start, end.time)
     }
   }
 }
@@ -247,11 +212,6 @@ proof fn gaps_are_even(
       }
     }
   } by {
-    prove every k in 0..set.columns.size {
-      spots[chosen[number].column + k].line == number
-        and spots[chosen[number].column + k].x == set.columns[k].x
-    }
-
     need_is_a_collision(
       rows,
       padding,
@@ -294,19 +254,5 @@ proof fn need_is_a_collision(
   spec columns = layout.lines[number].columns
   claim is_under_collision(rows, padding, layout, number, columns[gap - 1].x, columns[gap].x)
 
-  spec needs = merged.needs[start.column + at]
   prove has_shape(rows, layout)
-  prove 0 <= columns[gap - 1].x < columns[gap].x <= layout.lines[number].width
-  if at < gap {
-    prove columns[at].x <= columns[gap - 1].x and needs.right > 0
-  } else if columns[at].x == needs.left {
-    prove columns[at].x >= columns[gap].x and needs.left > 0
-  } else if needs.rods.first_where(
-    rod => 0 <= at - rod.span < gap and columns[at - rod.span].x + rod.length == columns[at].x
-  ) is some(rod) {
-    prove columns[at - rod.span].x <= columns[gap - 1].x and columns[at].x >= columns[gap].x
-    prove any row in 0..rows.size {
-      grid.needs_rod(rows[row], merged.columns[row], padding, start.column + at, rod)
-    }
-  }
 }

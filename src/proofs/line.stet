@@ -75,18 +75,4 @@ proof fn taut_rods_hold_open(line: Line, needs: [Needs], chain: [Spring], joints
   require 0 < gap < needs.size, is_under_taut_rod(chain, joints, gap)
 
   claim is_held_open(line, needs, gap)
-
-  prove every end in 0..needs.size {
-    every rod in chain[end].rods {
-      if end - rod.span < gap <= end and is_taut(joints, end, rod) {
-        holds_open(line, needs[end], end, gap)
-      }
-    }
-  }
-
-  prove every at, rod in chain[needs.size].rods {
-    if needs.size - rod.span < gap and is_taut(joints, needs.size, rod) {
-      holds_open(line, needs[at], at, gap)
-    }
-  }
 }

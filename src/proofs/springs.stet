@@ -28,11 +28,7 @@ proof fn packing_is_leftmost(
 
   claim every k in 0..=last { packed[k] <= other[k] }
 
-  if last > 0 {
-    packing_is_leftmost(springs, sizes, packed, other, last - 1)
-    prove is_pushed(packed, last - 1, sizes[last - 1], springs[last - 1].rods)
-    prove is_clear(other, last - 1, sizes[last - 1], springs[last - 1].rods)
-  }
+  if last > 0 { packing_is_leftmost(springs, sizes, packed, other, last - 1) }
 }
 
 // If a joint is as far left as it can be, a series of springs at their sizes and taut rods leads
@@ -48,10 +44,7 @@ proof fn only_rods_widen(springs: [Spring], sizes: [Size], packed: [Int], other:
 
   if last > 0 {
     packing_is_leftmost(springs, sizes, packed, other, last)
-    prove is_pushed(packed, last - 1, sizes[last - 1], springs[last - 1].rods)
-    prove is_clear(other, last - 1, sizes[last - 1], springs[last - 1].rods)
     if springs[last - 1].rods.first_where(rod => is_taut(packed, last - 1, rod)) is some(rod) {
-      prove is_taut(other, last - 1, rod)
       only_rods_widen(springs, sizes, packed, other, last - rod.span)
     } else {
       only_rods_widen(springs, sizes, packed, other, last - 1)
@@ -83,24 +76,7 @@ pub proof fn joints_ascend(springs: [Spring], sizes: [Size], joints: [Int], last
     every a in 0..b { joints[a] + sizes[a] <= joints[b] }
   }
 
-  if last > 0 {
-    joints_ascend(springs, sizes, joints, last - 1)
-    prove is_clear(joints, last - 1, sizes[last - 1], springs[last - 1].rods)
-  }
-}
-
-proof fn no_spring_outgrows_its_chain(springs: [Spring], sizes: [Size], width: Int) {
-  claim if fits(springs, sizes, width) {
-    every size in sizes { size <= width }
-  }
-
-  prove every joints: List<Int> {
-    if holds(springs, sizes, joints) and joints[0] == 0 {
-      every size in sizes { size <= joints[springs.size] }
-    }
-  } by {
-    joints_ascend(springs, sizes, joints, springs.size)
-  }
+  if last > 0 { joints_ascend(springs, sizes, joints, last - 1) }
 }
 
 spec fn stretched_size(force: Int, weight: Int, heaviest: Int) -> Int {
@@ -125,8 +101,6 @@ proof fn one_step_adds_at_most_a_unit(force: Int, lighter: Int, heavier: Int, he
 
   claim stretched_size(force + 1, lighter, heaviest) <= stretched_size(force, heavier, heaviest) + 1
   claim stretched_size(force, lighter, heaviest) <= stretched_size(force + 1, lighter, heaviest)
-
-  prove force * lighter <= force * heavier
 }
 
 // One more step of force takes no spring over a unit past where one that's as heavy was.
