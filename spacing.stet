@@ -6,7 +6,7 @@ pub module
 part src/rules, src/proofs/layout
 
 import ./src/breaking { Page }
-import ./src/fraction { is_earlier, is_same_time, times_are_ordered }
+import ./src/fraction { is_earlier, is_same_time }
 import ./src/grid { Grid }
 import ./src/line { Boundary, have_equal_gaps, is_evenly_set, is_set, set_line }
 
