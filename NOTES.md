@@ -16,6 +16,7 @@
 
 ## Other rules
 - A line that could be broken is never squeezed to under half its natural width.
+- The breaks give the least total of the lines' squared strains. A stretched line's strain is the logarithm of its width over its natural width. A squeezed line's is the same, but counts only the room beyond its least width. One unit is added to both sides of each ratio, and of two lines that tie, the longer wins.
 - No line is empty. If several breaks are permitted between the same two columns, only the last can be taken, and those that aren't between two columns are ignored.
 - The first line starts at the earliest start, and the last ends at the latest end. A silence belongs to the gap that it's in, so a symbol's end never makes a column.
 - Time gaps are measured to 2^-60 of a unit, rounded up, when they're given their room. Which symbols start together is always exact.

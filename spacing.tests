@@ -113,6 +113,27 @@ test "a line that could be broken isn't squeezed to under half" {
   expect spans(lay_out([bars(4, right: 1)], 319, upbeat)) == "0-1/4 1/4-4"
 }
 
+test "a line holds as many bars as suit it" {
+  per_line = each(10, 33, 300)
+  every_bar = breaking_at(List.filled_by(3 * per_line, bar => bar))
+  layout = lay_out([bars(3 * per_line)], 160 * per_line, every_bar)
+  expect layout.lines.map(line => line.columns.size) == List.filled(3, 4 * per_line)
+}
+
+test "a gap's natural width is counted in full, up to twice the widest line" {
+  most = 0xffff_ffff
+  options = Options { unit_space: most, breaks: [Fraction(4)], last_line: :natural }
+  long = Symbol { start: Fraction(0), duration: Fraction(1) }
+  expect lay_out([[long]], most, options).lines[0].width == most
+
+  // The gap before the instant is just twice the width, or a little more.
+  instant = Symbol { start: Fraction(4), duration: Fraction(0) }
+  justified = Options { ..options, last_line: :justified }
+  expect spans(lay_out([[long, instant]], most, justified)) == "0-4"
+  early = Symbol { ..long, start: Fraction(-1, 1000) }
+  expect spans(lay_out([[early, instant]], most, justified)) == "-1/1000-4 4-4"
+}
+
 test "breaks may be unsorted, repeated or outside the piece" {
   expect spans(lay_out([bars(3)], 160, breaking_at([2, 99, 1, 0, 2, -5, 3]))) == "0-1 1-2 2-3"
 }
