@@ -1,5 +1,7 @@
 // Exact times and durations, so that three triplets end just where two duplets do.
 
+part proofs/fraction
+
 pub type Denominator = Int where it > 0
 
 // A Fraction is kept in lowest terms, so `==` compares values.
@@ -14,6 +16,8 @@ pub Fraction is Shown {
 }
 
 pub fn Fraction.new(numerator: Int, denominator: Denominator = 1) -> Fraction {
+  claim has_value(result, numerator, denominator)
+
   in_lowest_terms(numerator, denominator) else panic("reducing never makes a number larger")
 }
 
@@ -25,6 +29,11 @@ pub fn Fraction.is_before(self, other: Fraction) -> Bool {
 
 // Returns none if the sum, in lowest terms, has a part that doesn't fit in an Int.
 pub fn Fraction.plus(self, other: Fraction) -> Fraction? {
+  claim if result is some(sum) { is_sum(self, other, sum) }
+  claim if result is none {
+    every sum: Fraction { not is_sum(self, other, sum) }
+  }
+
   in_lowest_terms(
     i128(@numerator) * other.denominator + i128(other.numerator) * @denominator,
     i128(@denominator) * other.denominator,
@@ -34,13 +43,24 @@ pub fn Fraction.plus(self, other: Fraction) -> Fraction? {
 fn in_lowest_terms(numerator: i128, denominator: i128) -> Fraction? {
   require denominator > 0
 
+  claim if result is some(reduced) { has_value(reduced, numerator, denominator) }
+  claim if result is none {
+    every other: Fraction { not has_value(other, numerator, denominator) }
+  }
+
   var divisor = denominator, remainder = numerator.floor_mod(denominator)
+  spec var steps = Euclid { n: numerator.floor_div(denominator), n_rest: 1, d: 1, d_rest: 0 }
   while remainder > 0 {
+    invariant divisor > 0 and remainder >= 0
+    invariant steps.rebuild(numerator, denominator, divisor, remainder)
     decreases remainder
 
+    proof one_more_division(steps, numerator, denominator, divisor, remainder)
+    spec steps = steps.after(divisor / remainder)
     (divisor, remainder) = (remainder, divisor % remainder)
   }
 
+  proof terms_are_lowest(steps, numerator, denominator, divisor)
   Fraction {
     numerator: try Int.of(numerator / divisor),
     denominator: try Denominator.of(denominator / divisor),
@@ -56,6 +76,19 @@ pub spec fn is_earlier(a: Fraction, b: Fraction) -> Bool {
 
 pub spec fn is_same_time(a: Fraction, b: Fraction) -> Bool {
   not is_earlier(a, b) and not is_earlier(b, a)
+}
+
+pub spec fn has_value(fraction: Fraction, numerator: Int, denominator: Int) -> Bool {
+  fraction.numerator * denominator == numerator * fraction.denominator
+}
+
+pub spec fn is_sum(a: Fraction, b: Fraction, sum: Fraction) -> Bool {
+  opaque
+  has_value(
+    sum,
+    a.numerator * b.denominator + b.numerator * a.denominator,
+    a.denominator * b.denominator,
+  )
 }
 
 // The time from a to b equals the time from c to d.
