@@ -46,6 +46,11 @@ pub fn lay_out(rows: [List<Symbol>], width: Length, options: Options) -> Layout
   claim if succeeds { spaces_evenly(rows, options.padding, result) }
   claim if succeeds { stays_inside(rows, width, result) }
   claim if succeeds { breaks_as_permitted(rows, options.breaks, result) }
+  claim if succeeds { has_only_used_columns(rows, result) }
+  claim if succeeds { spans_the_piece(rows, result) }
+
+  // A refusal is never made up.
+  claim if fails BadSymbol(problem) { grid.is_true_of(rows, problem) }
 
   merged = Grid(rows, options.padding)
   end_time = merged.end else return Layout { lines: [], places: rows.map(_ => List<Place>()) }
@@ -58,6 +63,7 @@ pub fn lay_out(rows: [List<Symbol>], width: Length, options: Options) -> Layout
   proof symbols_follow_time(rows, options.padding, merged, spots, layout)
   proof rows_are_apart(rows, options.padding, merged, spots, layout)
   proof symbols_are_on_their_lines(rows, options, merged, chosen, spots, layout)
+  proof columns_are_used(rows, options.padding, merged, chosen, spots, layout)
   proof gaps_are_even(rows, options.padding, merged, chosen, spots, layout)
   layout
 }

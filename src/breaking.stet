@@ -31,7 +31,7 @@ pub fn permitted_boundaries(
   require times.size > 0
 
   claim run_in_order(result) and result[0] == Boundary { time: times[0], column: 0 }
-  claim result[result.size - 1].column == times.size
+  claim result[result.size - 1] == Boundary { time: end, column: times.size }
   claim every boundary in result { is_permitted(times, breaks, boundary) }
 
   var latest = List<Fraction?>.filled(times.size, none)

@@ -3,7 +3,7 @@
 
 part proofs/grid
 
-import ./fraction { Fraction, is_earlier, is_same_time, times_are_ordered }
+import ./fraction { Fraction, is_earlier, is_same_time, is_sum, times_are_ordered }
 import ./springs { Rod }
 
 // A distance in the caller's own unit, which should be fine enough that one of it doesn't show. The
@@ -55,6 +55,13 @@ pub fn Grid.new(rows: [List<Symbol>], padding: Length) -> Grid fails BadSymbol {
     every row in rows { row.size == 0 }
   }
 
+  claim if succeeds and result.end is some(last) { is_latest_end(rows, last) }
+  claim if succeeds {
+    every at in 0..result.times.size { is_occupied(result.columns, at) }
+  }
+
+  claim if fails BadSymbol(problem) { is_true_of(rows, problem) }
+
   end = latest_end(rows)
   times = start_times(rows)
   var needs = List.filled(times.size, Needs {}), columns = List<List<Size>>()
@@ -63,6 +70,16 @@ pub fn Grid.new(rows: [List<Symbol>], padding: Length) -> Grid fails BadSymbol {
     invariant every done in 0..number { are_columns_of(times, rows[done], columns[done]) }
 
     row_columns = row.map(symbol => column_at(times, symbol.start))
+    prove are_columns_of(times, row, row_columns)
+    prove every a in 0..row.size {
+      every b in 0..row.size {
+        if row_columns[a] == row_columns[b] { is_same_time(row[a].start, row[b].start) }
+      }
+    } by {
+      times_are_ordered(row[a].start, times[row_columns[a]], row[b].start)
+      times_are_ordered(row[b].start, times[row_columns[a]], row[a].start)
+    }
+
     spec before = needs
     add_row(edit needs, number, row, row_columns, padding)
     prove every done in 0..number { covers(needs, rows[done], columns[done], padding) } by {
@@ -94,9 +111,19 @@ fn latest_end(rows: [List<Symbol>]) -> Fraction? fails BadSymbol {
     every row in rows { row.size == 0 }
   }
 
+  claim if succeeds and result is some(last) { is_latest_end(rows, last) }
+  claim if fails BadSymbol(problem) { is_true_of(rows, problem) }
+
   var latest: Fraction? = none
   for row, symbols in rows {
     for index, symbol in symbols {
+      invariant if latest is some(last) { is_an_end(rows, last) }
+      invariant every done in 0..row {
+        every other in rows[done] { latest is some(last) and ends_by(other, last) }
+      }
+
+      invariant every done in 0..index { latest is some(last) and ends_by(symbols[done], last) }
+
       id = SymbolId { row, index }
       if symbol.duration.numerator < 0 { fail :negative_duration(id) }
       end = symbol.start.plus(symbol.duration) else fail :end_out_of_range(id)
@@ -114,9 +141,12 @@ fn start_times(rows: [List<Symbol>]) -> List<Fraction> {
     every symbol in row { has_time(result, symbol.start) }
   }
 
+  claim every time in result { is_a_start(rows, time) }
+
   var starts = List<Fraction>()
   for number, row in rows {
     for symbol in row {
+      invariant every start in starts { is_a_start(rows, start) }
       invariant every done in 0..number {
         every other in rows[done] { starts.has(other.start) }
       }
@@ -134,8 +164,10 @@ fn start_times(rows: [List<Symbol>]) -> List<Fraction> {
   }
 
   starts.sort_with((a, b) => a.is_before(b))
+  prove every start in starts { is_a_start(rows, start) }
   var times = List<Fraction>()
   for at, start in starts {
+    invariant every time in times { is_a_start(rows, time) }
     invariant every done in 0..at { has_time(times, starts[done]) }
     invariant every time in times {
       every later in at..starts.size { not is_earlier(starts[later], time) }
@@ -155,6 +187,15 @@ fn add_row(edit needs: [Needs], row: Size, symbols: [Symbol], columns: [Size], p
   claim only_grew(old needs, needs)
   claim if succeeds { only_added_for(old needs, needs, symbols, columns, padding) }
   claim if succeeds { covers(needs, symbols, columns, padding) }
+  claim if fails BadSymbol(problem) {
+    problem is :same_start(a, b)
+      and a.row == row
+      and b.row == row
+      and a.index != b.index
+      and a.index < columns.size
+      and b.index < columns.size
+      and columns[a.index] == columns[b.index]
+  }
 
   order = columns.sorted_indexes((a, b) => a < b)
   for rank, index in order {
@@ -193,6 +234,53 @@ fn add_rod(edit rods: List<Rod>, rod: Rod) {
 pub spec fn Grid.describes(self, rows: [List<Symbol>], padding: Int) -> Bool {
   are_in_order(@times) and @columns.size == rows.size and every number, row in rows {
     are_columns_of(@times, row, @columns[number]) and covers(@needs, row, @columns[number], padding)
+  }
+}
+
+pub spec fn is_true_of(rows: [List<Symbol>], problem: BadSymbol) -> Bool {
+  match problem {
+    :same_start(a, b) => a.row == b.row
+      and a.index != b.index
+      and symbol_at(rows, a) is some(first)
+      and symbol_at(rows, b) is some(second)
+      and is_same_time(first.start, second.start)
+    :negative_duration(id) => symbol_at(rows, id) is some(symbol) and symbol.duration.numerator < 0
+    :end_out_of_range(id) => symbol_at(rows, id) is some(symbol)
+      and every end: Fraction { not is_sum(symbol.start, symbol.duration, end) }
+  }
+}
+
+spec fn symbol_at(rows: [List<Symbol>], id: SymbolId) -> Symbol? {
+  if id.row < rows.size and id.index < rows[id.row].size { rows[id.row][id.index] } else { none }
+}
+
+pub spec fn is_a_start(rows: [List<Symbol>], time: Fraction) -> Bool {
+  any symbols in rows {
+    any symbol in symbols { symbol.start == time }
+  }
+}
+
+spec fn is_an_end(rows: [List<Symbol>], time: Fraction) -> Bool {
+  any symbols in rows {
+    any symbol in symbols { is_sum(symbol.start, symbol.duration, time) }
+  }
+}
+
+spec fn ends_by(symbol: Symbol, time: Fraction) -> Bool {
+  any end: Fraction {
+    is_sum(symbol.start, symbol.duration, end) and not is_earlier(time, end)
+  }
+}
+
+pub spec fn is_latest_end(rows: [List<Symbol>], time: Fraction) -> Bool {
+  is_an_end(rows, time) and every symbols in rows {
+    every symbol in symbols { ends_by(symbol, time) }
+  }
+}
+
+pub spec fn is_occupied(columns: [List<Size>], column: Int) -> Bool {
+  any row in 0..columns.size {
+    any index in 0..columns[row].size { columns[row][index] == column }
   }
 }
 

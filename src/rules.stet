@@ -14,6 +14,35 @@ pub spec fn places_every_symbol(rows: [List<Symbol>], layout: Layout) -> Bool {
   }
 }
 
+// No line is empty, its columns run from left to right, and each has a symbol that starts then.
+pub spec fn has_only_used_columns(rows: [List<Symbol>], layout: Layout) -> Bool {
+  has_shape(rows, layout) and every number, set in layout.lines {
+    set.columns.size > 0 and every at, column in set.columns {
+      (at == 0 or set.columns[at - 1].x < column.x) and is_used(rows, layout, number, column)
+    }
+  }
+}
+
+spec fn is_used(rows: [List<Symbol>], layout: Layout, number: Int, column: Column) -> Bool {
+  has_shape(rows, layout) and any row in 0..rows.size {
+    any index in 0..rows[row].size {
+      place = layout.places[row][index]
+      place.line == number
+        and place.x == column.x
+        and is_same_time(column.time, rows[row][index].start)
+    }
+  }
+}
+
+// The first line starts with its first column, and the last ends when the last symbol does.
+pub spec fn spans_the_piece(rows: [List<Symbol>], layout: Layout) -> Bool {
+  lines = layout.lines
+  lines.size == 0
+    or lines[0].columns.size > 0
+      and lines[0].start == lines[0].columns[0].time
+      and grid.is_latest_end(rows, lines[lines.size - 1].end)
+}
+
 // Symbols that start together share a place, and one that starts later comes after.
 pub spec fn follows_time(rows: [List<Symbol>], layout: Layout) -> Bool {
   has_shape(rows, layout) and every row, symbols in rows {

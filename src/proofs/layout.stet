@@ -181,6 +181,31 @@ proof fn symbols_are_on_their_lines(
   }
 }
 
+proof fn columns_are_used(
+  rows: [List<Symbol>],
+  padding: Int,
+  merged: Grid,
+  chosen: [Boundary],
+  spots: [Place],
+  layout: Layout,
+) {
+  require merged.describes(rows, padding), are_looked_up(merged, spots, layout)
+  require every at in 0..merged.times.size { grid.is_occupied(merged.columns, at) }
+  require are_set(merged, chosen, layout.lines, spots), breaking.run_in_order(chosen)
+
+  claim has_only_used_columns(rows, layout)
+
+  prove has_shape(rows, layout)
+  prove every number, set in layout.lines {
+    every at, column in set.columns { is_used(rows, layout, number, column) }
+  } by {
+    spec shared = chosen[number].column + at
+    prove is_set(set, merged, chosen[number], chosen[number + 1])
+    prove grid.is_occupied(merged.columns, shared)
+    prove spots[shared].line == number and spots[shared].x == column.x
+  }
+}
+
 proof fn gaps_are_even(
   rows: [List<Symbol>],
   padding: Int,
