@@ -71,6 +71,7 @@ pub fn lay_out(rows: [List<Symbol>], width: Length, options: Options) -> Layout
 // Returns the lines, and the place of each of the grid's columns.
 fn set_lines(merged: Grid, chosen: [Boundary], page: Page) -> (List<Line>, List<Place>) {
   proved require chosen.size > 0 and chosen[0].column == 0
+  proved require breaking.all_fit(merged, chosen, page.width)
 
   claim result.0.size == chosen.size - 1 and are_set(merged, chosen, result.0, result.1)
   claim every set in result.0 { set.width <= page.width }

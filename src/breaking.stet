@@ -3,7 +3,7 @@
 
 import ./fraction { Fraction, is_earlier }
 import ./grid { Grid, Length, column_at }
-import ./line { Boundary }
+import ./line { Boundary, can_fit }
 import ./ruler { Ruler, Widths }
 
 // `needed` is the least width that would do, because of what lies between `start` and `end`.
@@ -71,6 +71,8 @@ pub fn choose(grid: Grid, boundaries: [Boundary], page: Page) -> List<Boundary> 
     every boundary in result { boundaries.has(boundary) }
   }
 
+  claim if succeeds { all_fit(grid, result, page.width) }
+
   // Without this, a very wide page would have every pair of boundaries tried.
   last = boundaries.size - 1
   if measure(grid, boundaries[0], boundaries[last], page).natural <= page.width {
@@ -84,6 +86,7 @@ pub fn choose(grid: Grid, boundaries: [Boundary], page: Page) -> List<Boundary> 
     invariant 0 <= at <= last and chosen.size > 0 and (at == 0) == (chosen.size == 1)
     invariant chosen[0] == boundaries[0] and chosen[chosen.size - 1] == boundaries[at]
     invariant if run_in_order(boundaries) and at > 0 { run_in_order(chosen) }
+    invariant all_fit(grid, chosen, page.width)
     decreases last - at
 
     at = next[at]
@@ -99,12 +102,16 @@ pub fn Page.target(self, widths: Widths, is_last: Bool) -> Int {
 }
 
 pub fn measure(grid: Grid, start: Boundary, end: Boundary, page: Page) -> Widths {
+  claim result.are_of(grid, start.column, end.column)
+
   var ruler = Ruler(grid, page.unit_space, start)
   ruler.extend_to(end)
 }
 
 // Joining lines never makes them narrower, so a layout exists if breaking everywhere gives one.
 fn check_width(grid: Grid, boundaries: [Boundary], page: Page) fails TooNarrow {
+  claim if succeeds { all_fit(grid, boundaries, page.width) }
+
   sections = List.filled_by(boundaries.size - 1, at => {
     (start, end) = (boundaries[at], boundaries[at + 1])
     TooNarrow { needed: measure(grid, start, end, page).least, start: start.time, end: end.time }
@@ -118,14 +125,30 @@ fn check_width(grid: Grid, boundaries: [Boundary], page: Page) fails TooNarrow {
 // For each boundary but the last, finds where a line that starts there should end, so that it and
 // the lines after it have the least total badness.
 fn best_line_ends(grid: Grid, boundaries: [Boundary], page: Page) -> List<Size> {
+  proved require all_fit(grid, boundaries, page.width)
+
+  claim every start, end in result {
+    start < end < boundaries.size
+      and fits_between(grid, boundaries[start], boundaries[end], page.width)
+  }
+
   claim result.size == boundaries.size - 1
-    and every start, end in result { start < end < boundaries.size }
 
   last = boundaries.size - 1
-  var ends: List<Size> = List.filled(last, last), totals = List.filled(boundaries.size, 0.0)
+  var ends: List<Size> = List.filled_by(last, start => start + 1)
+  var totals = List.filled(boundaries.size, 0.0)
   for start in reverse 0..last {
+    invariant ends.size == last and every from, to in ends {
+      from < to <= last and fits_between(grid, boundaries[from], boundaries[to], page.width)
+    }
+
     var ruler = Ruler(grid, page.unit_space, boundaries[start]), best = F64.infinity()
     for end in start + 1..boundaries.size {
+      invariant identical(ruler.grid, grid) and ruler.first_column == boundaries[start].column
+      invariant ends.size == last and every from, to in ends {
+        from < to <= last and fits_between(grid, boundaries[from], boundaries[to], page.width)
+      }
+
       widths = ruler.extend_to(boundaries[end])
       if end > start + 1 and is_overfull(widths, page.width) { break }
 
@@ -162,6 +185,17 @@ pub spec fn run_in_order(boundaries: [Boundary]) -> Bool {
   boundaries.size >= 2 and every b in 0..boundaries.size {
     every a in 0..b { boundaries[a].column < boundaries[b].column }
   }
+}
+
+pub spec fn all_fit(grid: Grid, boundaries: [Boundary], width: Int) -> Bool {
+  every at in 1..boundaries.size {
+    fits_between(grid, boundaries[at - 1], boundaries[at], width)
+  }
+}
+
+pub spec fn fits_between(grid: Grid, start: Boundary, end: Boundary, width: Int) -> Bool {
+  start.column < end.column <= grid.needs.size
+    and can_fit(grid.needs[start.column..end.column], width)
 }
 
 // It's the start, the end, or a break that the caller gave and that lies just before its column.

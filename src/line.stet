@@ -22,12 +22,14 @@ pub const unit_weight = 1 << 30
 // Stretches or squeezes a line to `width`, which has to be at least its least width.
 pub fn set_line(grid: Grid, start: Boundary, end: Boundary, width: Size) -> Line {
   require start.column < end.column <= grid.times.size
+  proved require can_fit(grid.needs[start.column..end.column], width)
 
   claim is_set(result, grid, start, end) and result.width <= width
   claim is_evenly_set(result, grid.needs[start.column..end.column])
 
   chain = springs_between(grid, start, end)
   sizes = least_sizes(chain.size)
+  proof chain_fits(grid.needs[start.column..end.column], chain, sizes, width)
   joints = stretch(chain, sizes, width)
   columns = List.filled_by(end.column - start.column, at => {
     Column { time: grid.times[start.column + at], x: joints[at + 1] }
@@ -129,6 +131,25 @@ pub fn least_sizes(spring_count: Size) -> List<Size> {
 }
 
 // The claims above are written in these terms.
+
+// There's some way to place these columns on a line of this width.
+pub spec fn can_fit(needs: [Needs], width: Int) -> Bool {
+  any xs: List<Int> {
+    are_apart(needs, xs) and every at, x in xs { x + needs[at].right <= width }
+  }
+}
+
+pub spec fn are_apart(needs: [Needs], xs: [Int]) -> Bool {
+  xs.size == needs.size and every at in 0..xs.size { is_clear(xs, at, needs[at]) }
+}
+
+// Column `at` is clear of the left edge, and of the columns before it.
+pub spec fn is_clear(xs: [Int], at: Int, needs: Needs) -> Bool {
+  0 <= at < xs.size
+    and needs.left <= xs[at]
+    and (at == 0 or xs[at - 1] < xs[at])
+    and every rod in needs.rods { rod.span > at or xs[at - rod.span] + rod.length <= xs[at] }
+}
 
 // The line has the grid's columns from left to right, and gives each the room that it needs.
 pub spec fn is_set(line: Line, grid: Grid, start: Boundary, end: Boundary) -> Bool {

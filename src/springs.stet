@@ -56,6 +56,7 @@ fn pack_left(springs: [Spring], sizes: [Size]) -> List<Int> {
   for at, spring in springs { joints.push(next_joint(joints, sizes[at], spring.rods)) }
 
   proof packing_is_shortest(springs, sizes, joints)
+  proof placement_fits(springs, sizes, Placement { joints })
   joints
 }
 
@@ -65,7 +66,8 @@ fn pack_right(springs: [Spring], sizes: [Size], width: Int) -> List<Int> {
 
   spec last = springs.size
   claim holds(springs, sizes, result) and result[last] == width
-  claim every other: List<Int> {
+  claim every placement: Placement {
+    other = placement.joints
     if holds(springs, sizes, other) {
       every k in 0..=last { other[k] - other[last] <= result[k] - width }
     }
@@ -75,7 +77,8 @@ fn pack_right(springs: [Spring], sizes: [Size], width: Int) -> List<Int> {
   var joints = List.filled(springs.size + 1, Int.max_value())
   joints[springs.size] = width
   for at in reverse 0..springs.size {
-    invariant every other: List<Int> {
+    invariant every placement: Placement {
+      other = placement.joints
       if holds(springs, sizes, other) {
         every k in 0..=last {
           (k < at and joints[k] == Int.max_value()) or other[k] - other[last] <= joints[k] - width
@@ -111,7 +114,7 @@ pub fn length(springs: [Spring], sizes: [Size]) -> Int {
 // chain only ends short of that if none of its springs has any weight.
 pub fn stretch(springs: [Spring], least_sizes: [Size], width: Size) -> List<Int> {
   require least_sizes.size == springs.size
-  require length(springs, least_sizes) <= width
+  proved require fits(springs, least_sizes, width)
 
   claim holds(springs, least_sizes, result) and result[0] == 0 and result[springs.size] <= width
   claim if springs.any(spring => spring.weight > 0) { result[springs.size] == width }
@@ -233,8 +236,12 @@ pub spec fn holds(springs: [Spring], sizes: [Size], joints: [Int]) -> Bool {
     and every at in 0..springs.size { is_clear(joints, at, sizes[at], springs[at].rods) }
 }
 
+// Positions for a chain's joints. Unlike a List, it has no limit on its size or its numbers.
+pub spec data Placement { joints: [Int] }
+
 pub spec fn fits(springs: [Spring], sizes: [Size], width: Int) -> Bool {
-  any joints: List<Int> {
+  any placement: Placement {
+    joints = placement.joints
     holds(springs, sizes, joints) and joints[0] == 0 and joints[springs.size] <= width
   }
 }

@@ -76,3 +76,23 @@ proof fn taut_rods_hold_open(line: Line, needs: [Needs], chain: [Spring], joints
 
   claim is_held_open(line, needs, gap)
 }
+
+proof fn chain_fits(needs: [Needs], chain: [Spring], sizes: [Size], width: Size) {
+  require needs.size > 0,
+    can_fit(needs, width),
+    is_chain_for(needs, chain),
+    sizes.size == chain.size
+  require every at, size in sizes {
+    size == if 0 < at < needs.size { 1 } else { 0 }
+  }
+
+  claim springs.fits(chain, sizes, width)
+
+  prove every xs: List<Int> {
+    if are_apart(needs, xs) and every at, x in xs { x + needs[at].right <= width } {
+      springs.fits(chain, sizes, width)
+    }
+  } by {
+    springs.placement_fits(chain, sizes, springs.Placement { joints: [0] + xs + [width] })
+  }
+}

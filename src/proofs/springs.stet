@@ -59,12 +59,20 @@ proof fn packing_is_shortest(springs: [Spring], sizes: [Size], packed: [Int]) {
     if fits(springs, sizes, width) { packed[springs.size] <= width }
   }
 
-  prove every other: List<Int> {
-    if holds(springs, sizes, other) and other[0] == 0 {
-      packed[springs.size] <= other[springs.size]
+  prove every other: Placement {
+    if holds(springs, sizes, other.joints) and other.joints[0] == 0 {
+      packed[springs.size] <= other.joints[springs.size]
     }
   } by {
-    packing_is_leftmost(springs, sizes, packed, other, springs.size)
+    packing_is_leftmost(springs, sizes, packed, other.joints, springs.size)
+  }
+}
+
+pub proof fn placement_fits(springs: [Spring], sizes: [Size], placement: Placement) {
+  require holds(springs, sizes, placement.joints), placement.joints[0] == 0
+
+  claim every width: Int {
+    if placement.joints[springs.size] <= width { fits(springs, sizes, width) }
   }
 }
 
