@@ -3,7 +3,7 @@
 
 pub module
 
-part src/rules, src/proofs/layout
+part src/rules, src/proofs/layout, src/proofs/refusal
 
 import ./src/breaking { Page }
 import ./src/fraction { is_earlier, is_same_time }
@@ -51,11 +51,15 @@ pub fn lay_out(rows: [List<Symbol>], width: Length, options: Options) -> Layout
 
   // A refusal is never made up.
   claim if fails BadSymbol(problem) { grid.is_true_of(rows, problem) }
+  claim if fails TooNarrow(problem) {
+    width < problem.needed and nothing_is_narrower(rows, options, problem.needed)
+  }
 
   merged = Grid(rows, options.padding)
   end_time = merged.end else return Layout { lines: [], places: rows.map(_ => List<Place>()) }
   permitted = breaking.permitted_boundaries(merged.times, options.breaks, end_time)
   page = Page { width, unit_space: options.unit_space, last_line: options.last_line }
+  proof sections_need_their_room(rows, options, merged, permitted)
   chosen = breaking.choose(merged, permitted, page)
   (lines, spots) = set_lines(merged, chosen, page)
   layout = Layout { lines, places: merged.columns.map(row => row.map(column => spots[column])) }

@@ -2,7 +2,7 @@
 // lines together, so that a good first line isn't bought with a bad later one.
 
 import ./fraction { Fraction, is_earlier }
-import ./grid { Grid, Length, column_at }
+import ./grid { Grid, Length, are_in_order, column_at }
 import ./line { Boundary, can_fit }
 import ./ruler { Ruler, Widths }
 
@@ -33,9 +33,19 @@ pub fn permitted_boundaries(
   claim run_in_order(result) and result[0] == Boundary { time: times[0], column: 0 }
   claim result[result.size - 1] == Boundary { time: end, column: times.size }
   claim every boundary in result { is_permitted(times, breaks, boundary) }
+  claim if are_in_order(times) { misses_no_break(times, breaks, result) }
 
   var latest = List<Fraction?>.filled(times.size, none)
-  for time in breaks {
+  for at, time in breaks {
+    invariant latest.size == times.size
+    invariant if are_in_order(times) {
+      every done in 0..at {
+        every column in 1..times.size {
+          if is_just_before(times, column, breaks[done]) { latest[column] is not none }
+        }
+      }
+    }
+
     invariant every column in 1..times.size {
       if latest[column] is some(kept) {
         is_permitted(times, breaks, Boundary { time: kept, column })
@@ -50,6 +60,12 @@ pub fn permitted_boundaries(
 
   var boundaries: List<Boundary> = [Boundary { time: times[0], column: 0 }]
   for column in 1..times.size {
+    invariant if are_in_order(times) { misses_no_break(times, breaks, boundaries) }
+    invariant boundaries.size > 0
+    invariant every skipped in boundaries[boundaries.size - 1].column + 1..column {
+      latest[skipped] is none
+    }
+
     if latest[column] is some(time) { boundaries.push(Boundary { time, column }) }
   }
 
@@ -72,6 +88,9 @@ pub fn choose(grid: Grid, boundaries: [Boundary], page: Page) -> List<Boundary> 
   }
 
   claim if succeeds { all_fit(grid, result, page.width) }
+  claim if fails TooNarrow(problem) {
+    page.width < problem.needed and is_widest_section(grid, boundaries, problem)
+  }
 
   // Without this, a very wide page would have every pair of boundaries tried.
   last = boundaries.size - 1
@@ -111,6 +130,9 @@ pub fn measure(grid: Grid, start: Boundary, end: Boundary, page: Page) -> Widths
 // Joining lines never makes them narrower, so a layout exists if breaking everywhere gives one.
 fn check_width(grid: Grid, boundaries: [Boundary], page: Page) fails TooNarrow {
   claim if succeeds { all_fit(grid, boundaries, page.width) }
+  claim if fails TooNarrow(problem) {
+    page.width < problem.needed and is_widest_section(grid, boundaries, problem)
+  }
 
   sections = List.filled_by(boundaries.size - 1, at => {
     (start, end) = (boundaries[at], boundaries[at + 1])
@@ -198,13 +220,37 @@ pub spec fn fits_between(grid: Grid, start: Boundary, end: Boundary, width: Int)
     and can_fit(grid.needs[start.column..end.column], width)
 }
 
+// Every section fits in `needed`, and the one that's named fits in no less.
+pub spec fn is_widest_section(grid: Grid, boundaries: [Boundary], problem: TooNarrow) -> Bool {
+  all_fit(grid, boundaries, problem.needed) and any at in 1..boundaries.size {
+    (start, end) = (boundaries[at - 1], boundaries[at])
+    start.time == problem.start and end.time == problem.end and every width: Int {
+      if fits_between(grid, start, end, width) { problem.needed <= width }
+    }
+  }
+}
+
+pub spec fn misses_no_break(times: [Fraction], breaks: [Fraction], boundaries: [Boundary]) -> Bool {
+  every at in 1..boundaries.size {
+    is_unbreakable(times, breaks, boundaries[at - 1].column, boundaries[at].column)
+  }
+}
+
+pub spec fn is_unbreakable(times: [Fraction], breaks: [Fraction], first: Int, end: Int) -> Bool {
+  every column in first + 1..end {
+    every time in breaks { not is_just_before(times, column, time) }
+  }
+}
+
+// A break at this time would make `column` the first on its line.
+pub spec fn is_just_before(times: [Fraction], column: Int, time: Fraction) -> Bool {
+  0 < column < times.size
+    and is_earlier(times[column - 1], time)
+    and not is_earlier(times[column], time)
+}
+
 // It's the start, the end, or a break that the caller gave and that lies just before its column.
 pub spec fn is_permitted(times: [Fraction], breaks: [Fraction], boundary: Boundary) -> Bool {
   Boundary { time, column } = boundary
-  column == 0
-    or column == times.size
-    or column < times.size
-      and breaks.has(time)
-      and is_earlier(times[column - 1], time)
-      and not is_earlier(times[column], time)
+  column == 0 or column == times.size or breaks.has(time) and is_just_before(times, column, time)
 }

@@ -97,6 +97,10 @@ pub fn column_at(times: [Fraction], time: Fraction) -> Size {
   claim result <= times.size
   claim result == 0 or is_earlier(times[result - 1], time)
   claim result == times.size or not is_earlier(times[result], time)
+  claim if are_in_order(times) {
+    every at, other in times { is_earlier(other, time) == (at < result) }
+  }
+
   claim if are_in_order(times) and has_time(times, time) {
     result < times.size and is_same_time(times[result], time)
   }

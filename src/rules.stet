@@ -144,6 +144,24 @@ pub spec fn breaks_as_permitted(rows: [List<Symbol>], breaks: [Fraction], layout
     }
 }
 
+// Every layout that keeps the rules on order, overlap and breaks is at least `needed` wide, however
+// unevenly it's spaced.
+pub spec fn nothing_is_narrower(rows: [List<Symbol>], options: Options, needed: Int) -> Bool {
+  every layout: Layout {
+    every width: Int {
+      if is_legal(rows, width, options, layout) { needed <= width }
+    }
+  }
+}
+
+spec fn is_legal(rows: [List<Symbol>], width: Int, options: Options, layout: Layout) -> Bool {
+  follows_time(rows, layout)
+    and keeps_rows_apart(rows, options.padding, layout)
+    and stays_inside(rows, width, layout)
+    and breaks_as_permitted(rows, options.breaks, layout)
+    and has_only_used_columns(rows, layout)
+}
+
 spec fn has_shape(rows: [List<Symbol>], layout: Layout) -> Bool {
   layout.places.size == rows.size and every row, places in layout.places {
     places.size == rows[row].size and every place in places { place.line < layout.lines.size }
