@@ -154,6 +154,18 @@ pub spec fn nothing_is_narrower(rows: [List<Symbol>], options: Options, needed: 
   }
 }
 
+// A caller who's told what width is needed isn't refused again at that width, or at a larger one.
+pub proof fn needed_is_enough(
+  rows: [List<Symbol>],
+  width: Length,
+  wider: Length,
+  options: Options,
+) {
+  claim if lay_out(rows, width, options) fails TooNarrow(problem) and problem.needed <= wider {
+    not (lay_out(rows, wider, options) fails)
+  }
+}
+
 spec fn is_legal(rows: [List<Symbol>], width: Int, options: Options, layout: Layout) -> Bool {
   follows_time(rows, layout)
     and keeps_rows_apart(rows, options.padding, layout)
