@@ -45,6 +45,7 @@ pub fn lay_out(rows: [List<Symbol>], width: Length, options: Options) -> Layout
   claim if succeeds { keeps_rows_apart(rows, options.padding, result) }
   claim if succeeds { spaces_evenly(rows, options.padding, result) }
   claim if succeeds { stays_inside(rows, width, result) }
+  claim if succeeds { fills_the_width(width, options.last_line, result) }
   claim if succeeds { breaks_as_permitted(rows, options.breaks, result) }
   claim if succeeds { has_only_used_columns(rows, result) }
   claim if succeeds { spans_the_piece(rows, result) }
@@ -68,6 +69,7 @@ pub fn lay_out(rows: [List<Symbol>], width: Length, options: Options) -> Layout
   proof rows_are_apart(rows, options.padding, merged, spots, layout)
   proof symbols_are_on_their_lines(rows, options, merged, chosen, spots, layout)
   proof columns_are_used(rows, options.padding, merged, chosen, spots, layout)
+  proof earlier_lines_take_time(rows, options.breaks, layout)
   proof gaps_are_even(rows, options.padding, merged, chosen, spots, layout)
   layout
 }
@@ -79,6 +81,12 @@ fn set_lines(merged: Grid, chosen: [Boundary], page: Page) -> (List<Line>, List<
 
   claim result.0.size == chosen.size - 1 and are_set(merged, chosen, result.0, result.1)
   claim every set in result.0 { set.width <= page.width }
+  claim every number, set in result.0 {
+    if is_earlier(set.start, set.end)
+        and (page.last_line is :justified or chosen[number + 1].column != merged.times.size) {
+      set.width == page.width
+    }
+  }
 
   var lines = List<Line>(), spots = List<Place>()
   for number in 0..chosen.size - 1 {

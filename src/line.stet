@@ -4,7 +4,7 @@
 
 part proofs/line
 
-import ./fraction { Fraction, are_equal_gaps, gap_denominator, gap_numerator }
+import ./fraction { Fraction, are_equal_gaps, gap_denominator, gap_numerator, is_earlier }
 import ./grid { Grid, Needs }
 import ./springs { Rod, Spring, Weight, is_under_taut_rod, joints_ascend, stretch }
 
@@ -25,6 +25,7 @@ pub fn set_line(grid: Grid, start: Boundary, end: Boundary, width: Size) -> Line
   proved require can_fit(grid.needs[start.column..end.column], width)
 
   claim is_set(result, grid, start, end) and result.width <= width
+  claim if is_earlier(start.time, end.time) { result.width == width }
   claim is_evenly_set(result, grid.needs[start.column..end.column])
 
   chain = springs_between(grid, start, end)
@@ -59,6 +60,7 @@ pub fn set_line(grid: Grid, start: Boundary, end: Boundary, width: Size) -> Line
     )
   }
 
+  proof some_gap_takes_time(grid, start, end, chain, chain.size)
   line
 }
 
@@ -74,22 +76,26 @@ pub fn weight(from: Fraction, to: Fraction) -> Weight {
   scaled = numerator.mul_div(unit_weight * unit_weight, denominator, :ceiling)
     else panic("a gap is shorter than 2^64")
 
-  square_root(scaled) else panic("a weight is at most 2^62")
+  square_root(scaled)
 }
 
-fn square_root(number: i128) -> Int? { F64(number).sqrt().to_int() }
+// Rounds down. A float's root is only a first guess, since it may be a little off either way.
+fn square_root(number: i128) -> Weight {
+  require number >= 0
+
+  claim is_root_of(number, result)
+
+  var root = F64(number).sqrt().to_int(low: 0) else panic("a weight is at most 2^62")
+  while i128(root) * root > number { root -= 1 }
+  while i128(root + 1) * (root + 1) <= number { root += 1 }
+  root
+}
 
 pub fn springs_between(grid: Grid, start: Boundary, end: Boundary) -> List<Spring> {
   require start.column < end.column <= grid.times.size
 
   claim is_chain_for(grid.needs[start.column..end.column], result)
-  claim every at in 1..end.column - start.column {
-    is_weight_of(
-      grid.times[start.column + at - 1],
-      grid.times[start.column + at],
-      result[at].weight,
-    )
-  }
+  claim are_weighed(grid, start, end, result)
 
   count = end.column - start.column
   spec line_needs = grid.needs[start.column..end.column]
@@ -97,6 +103,14 @@ pub fn springs_between(grid: Grid, start: Boundary, end: Boundary) -> List<Sprin
   for at in 0..count {
     invariant chain.size == at and to_right_edge.size == at
     invariant at == 0 or previous == grid.times[start.column + at - 1]
+    invariant at > 0 or previous == start.time
+    invariant every done in 0..at {
+      is_weight_of(
+        time_of(grid, start, end, done),
+        time_of(grid, start, end, done + 1),
+        chain[done].weight,
+      )
+    }
 
     invariant every done in 0..at { are_rods_for(line_needs[done], done, chain[done].rods) }
     invariant every done in 0..at {

@@ -128,6 +128,15 @@ pub spec fn stays_inside(rows: [List<Symbol>], width: Int, layout: Layout) -> Bo
     }
 }
 
+// Every line is as wide as was asked for, except for a last one that's natural or takes no time.
+pub spec fn fills_the_width(width: Int, last_line: LastLine, layout: Layout) -> Bool {
+  every number, set in layout.lines {
+    set.width == width
+      or number == layout.lines.size - 1
+        and (last_line is :natural or not is_earlier(set.start, set.end))
+  }
+}
+
 // Lines meet at permitted times, and each symbol is on the line whose time it starts in.
 pub spec fn breaks_as_permitted(rows: [List<Symbol>], breaks: [Fraction], layout: Layout) -> Bool {
   lines = layout.lines

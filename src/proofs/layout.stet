@@ -206,6 +206,25 @@ proof fn columns_are_used(
   }
 }
 
+// A line before the last has a symbol that starts before its end.
+proof fn earlier_lines_take_time(rows: [List<Symbol>], breaks: [Fraction], layout: Layout) {
+  require breaks_as_permitted(rows, breaks, layout), has_only_used_columns(rows, layout)
+
+  claim every number in 0..layout.lines.size - 1 {
+    is_earlier(layout.lines[number].start, layout.lines[number].end)
+  } by {
+    spec set = layout.lines[number]
+    prove is_used(rows, layout, number, set.columns[0])
+    prove every time: Fraction {
+      if is_earlier(time, set.end) {
+        is_earlier(time, set.start) or is_earlier(set.start, set.end)
+      }
+    } by {
+      fraction.times_are_ordered(time, set.start, set.end)
+    }
+  }
+}
+
 proof fn gaps_are_even(
   rows: [List<Symbol>],
   padding: Int,

@@ -7,12 +7,62 @@ spec fn is_rounded_up(numerator: Int, denominator: Int, scaled: Int) -> Bool {
   (scaled - 1) * denominator < numerator * (unit_weight * unit_weight) <= scaled * denominator
 }
 
+spec fn is_root_of(number: Int, root: Int) -> Bool {
+  root >= 0 and root * root <= number < (root + 1) * (root + 1)
+}
+
 spec fn is_weight_of(from: Fraction, to: Fraction, weight: Int) -> Bool {
   opaque
   any scaled: i128 {
     is_rounded_up(gap_numerator(from, to), gap_denominator(from, to), scaled)
-      and square_root(scaled) is some(root)
-      and root == weight
+      and is_root_of(scaled, weight)
+  }
+}
+
+// The time of a joint in the chain between two boundaries.
+spec fn time_of(grid: Grid, start: Boundary, end: Boundary, joint: Int) -> Fraction {
+  column = start.column + joint - 1
+  if joint <= 0 {
+    start.time
+  } else if column < min(end.column, grid.times.size) {
+    grid.times[column]
+  } else {
+    end.time
+  }
+}
+
+spec fn are_weighed(grid: Grid, start: Boundary, end: Boundary, chain: [Spring]) -> Bool {
+  chain.size == end.column - start.column + 1 and every at, spring in chain {
+    is_weight_of(time_of(grid, start, end, at), time_of(grid, start, end, at + 1), spring.weight)
+  }
+}
+
+proof fn time_has_weight(from: Fraction, to: Fraction, weight: Int) {
+  require is_weight_of(from, to, weight), is_earlier(from, to)
+
+  claim weight > 0
+}
+
+// Unless a spring before it has weight, a joint is no later than the start.
+proof fn some_gap_takes_time(
+  grid: Grid,
+  start: Boundary,
+  end: Boundary,
+  chain: [Spring],
+  joint: Int,
+) {
+  require are_weighed(grid, start, end, chain), 0 <= joint <= chain.size
+  decreases joint
+
+  claim if is_earlier(start.time, time_of(grid, start, end, joint)) {
+    any at in 0..joint { chain[at].weight > 0 }
+  }
+
+  if joint > 0 {
+    spec (from, to) = (time_of(grid, start, end, joint - 1), time_of(grid, start, end, joint))
+    some_gap_takes_time(grid, start, end, chain, joint - 1)
+    fraction.times_are_ordered(start.time, from, to)
+    if is_earlier(from, to) { time_has_weight(from, to, chain[joint - 1].weight) }
   }
 }
 
