@@ -8,7 +8,7 @@ part src/rules, src/proofs/layout, src/proofs/refusal
 import ./src/breaking { Page }
 import ./src/fraction { is_earlier, is_same_time }
 import ./src/grid { Grid }
-import ./src/line { Boundary, have_equal_gaps, is_evenly_set, is_set, set_line }
+import ./src/line { Boundary, is_evenly_set, is_set, set_line }
 
 pub type Fraction = fraction.Fraction
 pub type Denominator = fraction.Denominator

@@ -91,10 +91,10 @@ pub spec fn is_sum(a: Fraction, b: Fraction, sum: Fraction) -> Bool {
   )
 }
 
-// The time from a to b equals the time from c to d.
-pub spec fn are_equal_gaps(a: Fraction, b: Fraction, c: Fraction, d: Fraction) -> Bool {
+// The time from a to b is no longer than the time from c to d.
+pub spec fn is_no_longer(a: Fraction, b: Fraction, c: Fraction, d: Fraction) -> Bool {
   opaque
-  gap_numerator(a, b) * gap_denominator(c, d) == gap_numerator(c, d) * gap_denominator(a, b)
+  gap_numerator(a, b) * gap_denominator(c, d) <= gap_numerator(c, d) * gap_denominator(a, b)
 }
 
 pub spec fn gap_numerator(from: Fraction, to: Fraction) -> Int {

@@ -4,9 +4,9 @@
 
 part proofs/line
 
-import ./fraction { Fraction, are_equal_gaps, gap_denominator, gap_numerator, is_earlier }
+import ./fraction { Fraction, gap_denominator, gap_numerator, is_earlier, is_no_longer }
 import ./grid { Grid, Needs }
-import ./springs { Rod, Spring, Weight, is_under_taut_rod, joints_ascend, stretch }
+import ./springs { Rod, Spring, Weight, joints_ascend, stretch }
 
 // A time at which a line may start or end, and the number of columns that come before it.
 pub data Boundary { time: Fraction, column: Size }
@@ -38,28 +38,7 @@ pub fn set_line(grid: Grid, start: Boundary, end: Boundary, width: Size) -> Line
 
   proof joints_ascend(chain, sizes, joints, chain.size)
   line = Line { start: start.time, end: end.time, width: joints[chain.size], columns }
-  spec needs = grid.needs[start.column..end.column]
-  prove every at in 1..line.columns.size {
-    if is_under_taut_rod(chain, joints, at) { is_held_open(line, needs, at) }
-  } by {
-    taut_rods_hold_open(line, needs, chain, joints, at)
-  }
-
-  prove every a in 1..line.columns.size {
-    every b in 1..line.columns.size {
-      if have_equal_gaps(line, a, b) { chain[a].weight == chain[b].weight }
-    }
-  } by {
-    equal_gaps_weigh_the_same(
-      grid.times[start.column + a - 1],
-      grid.times[start.column + a],
-      chain[a].weight,
-      grid.times[start.column + b - 1],
-      grid.times[start.column + b],
-      chain[b].weight,
-    )
-  }
-
+  proof even_chain_sets_evenly(line, grid, start, end, chain, sizes, joints)
   proof some_gap_takes_time(grid, start, end, chain, chain.size)
   line
 }
@@ -182,38 +161,40 @@ pub spec fn is_set(line: Line, grid: Grid, start: Boundary, end: Boundary) -> Bo
     }
 }
 
+// A line's joints are its left edge, its columns and its right edge. Gap n follows joint n.
+pub spec fn Line.x_at(self, joint: Int) -> Int {
+  if joint <= 0 { 0 } else if joint <= @columns.size { @columns[joint - 1].x } else { @width }
+}
+
+pub spec fn Line.time_at(self, joint: Int) -> Fraction {
+  if joint <= 0 { @start } else if joint <= @columns.size { @columns[joint - 1].time } else { @end }
+}
+
+// Gap a is over a unit wider than gap b, though it lasts no longer.
+pub spec fn Line.favors(self, a: Int, b: Int) -> Bool {
+  is_no_longer(@time_at(a), @time_at(a + 1), @time_at(b), @time_at(b + 1))
+    and @x_at(a + 1) - @x_at(a) > @x_at(b + 1) - @x_at(b) + 1
+}
+
 pub spec fn is_evenly_set(line: Line, needs: [Needs]) -> Bool {
-  every a in 1..line.columns.size {
-    every b in 1..line.columns.size {
-      if have_equal_gaps(line, a, b) {
-        line.columns[a].x - line.columns[a - 1].x <= line.columns[b].x - line.columns[b - 1].x + 1
-          or is_held_open(line, needs, a)
+  every a in 0..=line.columns.size {
+    every b in 0..=line.columns.size {
+      if line.favors(a, b) {
+        any from in 0..=a {
+          any to in a + 1..=line.columns.size + 1 { has_no_slack(line, needs, from, to) }
+        }
       }
     }
   }
 }
 
-// The time gaps just before columns a and b are equal.
-pub spec fn have_equal_gaps(line: Line, a: Int, b: Int) -> Bool {
-  columns = line.columns
-  0 < a < columns.size
-    and 0 < b < columns.size
-    and are_equal_gaps(columns[a - 1].time, columns[a].time, columns[b - 1].time, columns[b].time)
-}
-
-// Some column has no slack in a need that spans the gap before column `gap`.
-pub spec fn is_held_open(line: Line, needs: [Needs], gap: Int) -> Bool {
-  needs.size == line.columns.size
-    and any at in 0..needs.size { holds_open(line, needs[at], at, gap) }
-}
-
-pub spec fn holds_open(line: Line, needs: Needs, at: Int, gap: Int) -> Bool {
-  if not (0 <= at < line.columns.size) { return false }
-  x = line.columns[at].x
-  if at < gap { return x + needs.right == line.width }
-  x == needs.left or any rod in needs.rods {
-    0 <= at - rod.span < gap and line.columns[at - rod.span].x + rod.length == x
-  }
+// These two joints are just as far apart as a column needs them to be.
+pub spec fn has_no_slack(line: Line, needs: [Needs], from: Int, to: Int) -> Bool {
+  if not (0 <= from < to <= needs.size + 1) { return false }
+  distance = line.x_at(to) - line.x_at(from)
+  if to > needs.size { return from > 0 and distance == needs[from - 1].right }
+  if from == 0 { return distance == needs[to - 1].left }
+  any rod in needs[to - 1].rods { rod.span == to - from and rod.length == distance }
 }
 
 // The chain has just the rods that these columns need, among themselves and to each edge.

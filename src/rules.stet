@@ -74,24 +74,27 @@ pub spec fn keeps_rows_apart(rows: [List<Symbol>], padding: Int, layout: Layout)
   }
 }
 
-// Of two equal time gaps on a line, one is at most a unit wider, unless it's under a collision.
+// A gap is at most a unit wider than any on its line that lasts as long, unless a collision spans
+// it. The gaps between the columns and the line's edges count too.
 pub spec fn spaces_evenly(rows: [List<Symbol>], padding: Int, layout: Layout) -> Bool {
   every number, set in layout.lines {
-    columns = set.columns
-    every a in 1..columns.size {
-      every b in 1..columns.size {
-        if have_equal_gaps(set, a, b) {
-          columns[a].x - columns[a - 1].x <= columns[b].x - columns[b - 1].x + 1
-            or is_under_collision(rows, padding, layout, number, columns[a - 1].x, columns[a].x)
+    every a in 0..=set.columns.size {
+      every b in 0..=set.columns.size {
+        if set.favors(a, b) {
+          any from in 0..=a {
+            any to in a + 1..=set.columns.size + 1 {
+              collide(rows, padding, layout, number, from, to)
+            }
+          }
         }
       }
     }
   }
 }
 
-// Across the space between `from` and `to` on line `number`, a symbol touches the line's edge, or
-// is as close as it may be to another in its row.
-spec fn is_under_collision(
+// These two joints of a line can't come any closer. Either one is an edge, which a symbol at the
+// other touches, or they have two symbols of one row with only the padding between them.
+spec fn collide(
   rows: [List<Symbol>],
   padding: Int,
   layout: Layout,
@@ -99,21 +102,25 @@ spec fn is_under_collision(
   from: Int,
   to: Int,
 ) -> Bool {
-  has_shape(rows, layout) and any row in 0..rows.size {
-    (symbols, places) = (rows[row], layout.places[row])
+  has_shape(rows, layout) and 0 <= number < layout.lines.size and any row in 0..rows.size {
+    (symbols, places, set) = (rows[row], layout.places[row], layout.lines[number])
     any a in 0..symbols.size {
-      places[a].line == number
-        and if places[a].x > from {
-          places[a].x == symbols[a].left
-        } else {
-          places[a].x + symbols[a].right == layout.lines[number].width or any b in 0..symbols.size {
-            places[b].line == number
-              and places[b].x >= to
-              and space_between(symbols[a], places[a], symbols[b], places[b]) == padding
-          }
+      if from == 0 {
+        is_at(places[a], number, set, to) and places[a].x == symbols[a].left
+      } else if to > set.columns.size {
+        is_at(places[a], number, set, from) and places[a].x + symbols[a].right == set.width
+      } else {
+        is_at(places[a], number, set, from) and any b in 0..symbols.size {
+          is_at(places[b], number, set, to)
+            and space_between(symbols[a], places[a], symbols[b], places[b]) == padding
         }
+      }
     }
   }
+}
+
+spec fn is_at(place: Place, number: Int, set: Line, joint: Int) -> Bool {
+  0 < joint <= set.columns.size and place.line == number and place.x == set.x_at(joint)
 }
 
 // No symbol reaches past an edge of its line, and no line is wider than was asked for.

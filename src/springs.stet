@@ -251,9 +251,14 @@ pub spec fn is_taut(joints: [Int], at: Int, rod: Rod) -> Bool {
   rod.span <= at + 1 < joints.size and joints[at + 1 - rod.span] + rod.length == joints[at + 1]
 }
 
+pub spec fn is_taut_between(springs: [Spring], joints: [Int], from: Int, to: Int) -> Bool {
+  0 <= from < to <= springs.size
+    and any rod in springs[to - 1].rods { rod.span == to - from and is_taut(joints, to - 1, rod) }
+}
+
 pub spec fn is_under_taut_rod(springs: [Spring], joints: [Int], at: Int) -> Bool {
-  any end in 0..springs.size {
-    any rod in springs[end].rods { end - rod.span < at <= end and is_taut(joints, end, rod) }
+  any from in 0..=at {
+    any to in at + 1..=springs.size { is_taut_between(springs, joints, from, to) }
   }
 }
 

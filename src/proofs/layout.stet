@@ -2,6 +2,12 @@
 
 part of spacing
 
+spec fn is_grid_of(rows: [List<Symbol>], padding: Int, merged: Grid) -> Bool {
+  merged.describes(rows, padding)
+    and grid.are_all_needed(merged.needs, rows, merged.columns, padding)
+    and every at in 0..merged.times.size { grid.is_occupied(merged.columns, at) }
+}
+
 // The lines run between the first of the chosen boundaries, and `spots` has their columns' places.
 spec fn are_set(merged: Grid, chosen: [Boundary], lines: [Line], spots: [Place]) -> Bool {
   lines.size < chosen.size
@@ -189,8 +195,7 @@ proof fn columns_are_used(
   spots: [Place],
   layout: Layout,
 ) {
-  require merged.describes(rows, padding), are_looked_up(merged, spots, layout)
-  require every at in 0..merged.times.size { grid.is_occupied(merged.columns, at) }
+  require is_grid_of(rows, padding, merged), are_looked_up(merged, spots, layout)
   require are_set(merged, chosen, layout.lines, spots), breaking.run_in_order(chosen)
 
   claim has_only_used_columns(rows, layout)
@@ -233,25 +238,22 @@ proof fn gaps_are_even(
   spots: [Place],
   layout: Layout,
 ) {
-  require merged.describes(rows, padding),
-    grid.are_all_needed(merged.needs, rows, merged.columns, padding)
+  require is_grid_of(rows, padding, merged)
   require are_set(merged, chosen, layout.lines, spots), breaking.run_in_order(chosen)
   require are_looked_up(merged, spots, layout)
 
   claim spaces_evenly(rows, padding, layout)
 
   prove every number, set in layout.lines {
-    every gap in 1..set.columns.size {
-      every at in 0..set.columns.size {
-        if line.holds_open(set, merged.needs[chosen[number].column + at], at, gap) {
-          is_under_collision(
-            rows,
-            padding,
-            layout,
-            number,
-            set.columns[gap - 1].x,
-            set.columns[gap].x,
-          )
+    every from in 0..=set.columns.size {
+      every to in from + 1..=set.columns.size + 1 {
+        if line.has_no_slack(
+          set,
+          merged.needs[chosen[number].column..chosen[number + 1].column],
+          from,
+          to,
+        ) {
+          collide(rows, padding, layout, number, from, to)
         }
       }
     }
@@ -265,8 +267,8 @@ proof fn gaps_are_even(
       number,
       chosen[number],
       chosen[number + 1],
-      at,
-      gap,
+      from,
+      to,
     )
   }
 }
@@ -281,22 +283,36 @@ proof fn need_is_a_collision(
   number: Int,
   start: Boundary,
   end: Boundary,
-  at: Int,
-  gap: Int,
+  from: Int,
+  to: Int,
 ) {
-  require merged.describes(rows, padding),
-    grid.are_all_needed(merged.needs, rows, merged.columns, padding)
-  require are_looked_up(merged, spots, layout)
+  require is_grid_of(rows, padding, merged), are_looked_up(merged, spots, layout)
   require 0 <= number < layout.lines.size, is_set(layout.lines[number], merged, start, end)
-  require 0 <= at < end.column - start.column, 0 < gap < end.column - start.column
   require every k, column in layout.lines[number].columns {
     spots[start.column + k].line == number and spots[start.column + k].x == column.x
   }
 
-  require line.holds_open(layout.lines[number], merged.needs[start.column + at], at, gap)
+  require line.has_no_slack(layout.lines[number], merged.needs[start.column..end.column], from, to)
 
-  spec columns = layout.lines[number].columns
-  claim is_under_collision(rows, padding, layout, number, columns[gap - 1].x, columns[gap].x)
+  claim collide(rows, padding, layout, number, from, to)
 
   prove has_shape(rows, layout)
+
+  if from == 0 {
+    spec column = start.column + to - 1
+    prove grid.is_occupied(merged.columns, column)
+    prove any row in 0..rows.size {
+      grid.reaches_left(rows[row], merged.columns[row], column, merged.needs[column].left)
+    }
+
+    prove collide(rows, padding, layout, number, from, to)
+  } else if to > end.column - start.column {
+    spec column = start.column + from - 1
+    prove grid.is_occupied(merged.columns, column)
+    prove any row in 0..rows.size {
+      grid.reaches_right(rows[row], merged.columns[row], column, merged.needs[column].right)
+    }
+
+    prove collide(rows, padding, layout, number, from, to)
+  }
 }

@@ -66,7 +66,7 @@ proof fn some_gap_takes_time(
   }
 }
 
-proof fn equal_fractions_round_alike(
+proof fn rounding_keeps_order(
   n: Int,
   d: Int,
   scaled: Int,
@@ -74,20 +74,22 @@ proof fn equal_fractions_round_alike(
   other_d: Int,
   other_scaled: Int,
 ) {
-  require d > 0, other_d > 0, n * other_d == other_n * d
+  require d > 0, other_d > 0, n * other_d <= other_n * d
   require is_rounded_up(n, d, scaled), is_rounded_up(other_n, other_d, other_scaled)
 
-  claim scaled == other_scaled
+  claim scaled <= other_scaled
 
-  prove (scaled - 1) * d * other_d
-    < n * other_d * (unit_weight * unit_weight)
-    <= scaled * d * other_d
-  prove (other_scaled - 1) * d * other_d
-    < other_n * d * (unit_weight * unit_weight)
-    <= other_scaled * d * other_d
+  prove (scaled - 1) * d * other_d < n * other_d * (unit_weight * unit_weight)
+  prove other_n * d * (unit_weight * unit_weight) <= other_scaled * d * other_d
 }
 
-proof fn equal_gaps_weigh_the_same(
+proof fn roots_keep_order(number: Int, root: Int, other_number: Int, other_root: Int) {
+  require number <= other_number, is_root_of(number, root), is_root_of(other_number, other_root)
+
+  claim root <= other_root
+}
+
+proof fn longer_gaps_weigh_no_less(
   a: Fraction,
   b: Fraction,
   weight: Int,
@@ -95,19 +97,21 @@ proof fn equal_gaps_weigh_the_same(
   d: Fraction,
   other_weight: Int,
 ) {
-  require are_equal_gaps(a, b, c, d), is_weight_of(a, b, weight), is_weight_of(c, d, other_weight)
+  require is_no_longer(a, b, c, d), is_weight_of(a, b, weight), is_weight_of(c, d, other_weight)
 
-  claim weight == other_weight
+  claim weight <= other_weight
 
   prove every scaled: i128 {
     every other: i128 {
       if is_rounded_up(gap_numerator(a, b), gap_denominator(a, b), scaled)
-          and is_rounded_up(gap_numerator(c, d), gap_denominator(c, d), other) {
-        scaled == other
+          and is_rounded_up(gap_numerator(c, d), gap_denominator(c, d), other)
+          and is_root_of(scaled, weight)
+          and is_root_of(other, other_weight) {
+        weight <= other_weight
       }
     }
   } by {
-    equal_fractions_round_alike(
+    rounding_keeps_order(
       gap_numerator(a, b),
       gap_denominator(a, b),
       scaled,
@@ -115,16 +119,51 @@ proof fn equal_gaps_weigh_the_same(
       gap_denominator(c, d),
       other,
     )
+    roots_keep_order(scaled, weight, other, other_weight)
   }
 }
 
-proof fn taut_rods_hold_open(line: Line, needs: [Needs], chain: [Spring], joints: [Int], gap: Int) {
-  require is_chain_for(needs, chain), line.columns.size == needs.size, joints.size == needs.size + 2
-  require joints[0] == 0, joints[chain.size] == line.width
-  require every at, column in line.columns { column.x == joints[at + 1] }
-  require 0 < gap < needs.size, is_under_taut_rod(chain, joints, gap)
+proof fn even_chain_sets_evenly(
+  line: Line,
+  grid: Grid,
+  start: Boundary,
+  end: Boundary,
+  chain: [Spring],
+  sizes: [Size],
+  joints: [Int],
+) {
+  require start.column < end.column <= grid.times.size,
+    line.columns.size == end.column - start.column
+  require is_chain_for(grid.needs[start.column..end.column], chain),
+    are_weighed(grid, start, end, chain)
+  require springs.is_even(chain, sizes, joints), every size in sizes { size <= 1 }
+  require every joint, x in joints {
+    line.x_at(joint) == x and line.time_at(joint) == time_of(grid, start, end, joint)
+  }
 
-  claim is_held_open(line, needs, gap)
+  spec needs = grid.needs[start.column..end.column]
+  claim is_evenly_set(line, needs)
+
+  prove every from in 0..chain.size {
+    every to in from + 1..=chain.size {
+      if springs.is_taut_between(chain, joints, from, to) { has_no_slack(line, needs, from, to) }
+    }
+  }
+
+  prove every a in 0..chain.size {
+    every b in 0..chain.size {
+      if line.favors(a, b) { chain[a].weight <= chain[b].weight }
+    }
+  } by {
+    longer_gaps_weigh_no_less(
+      line.time_at(a),
+      line.time_at(a + 1),
+      chain[a].weight,
+      line.time_at(b),
+      line.time_at(b + 1),
+      chain[b].weight,
+    )
+  }
 }
 
 proof fn chain_fits(needs: [Needs], chain: [Spring], sizes: [Size], width: Size) {

@@ -3,12 +3,6 @@
 
 part of spacing
 
-spec fn is_grid_of(rows: [List<Symbol>], padding: Int, merged: Grid) -> Bool {
-  merged.describes(rows, padding)
-    and grid.are_all_needed(merged.needs, rows, merged.columns, padding)
-    and every at in 0..merged.times.size { grid.is_occupied(merged.columns, at) }
-}
-
 proof fn sections_need_their_room(
   rows: [List<Symbol>],
   options: Options,

@@ -46,6 +46,7 @@ proof fn only_rods_widen(springs: [Spring], sizes: [Size], packed: [Int], other:
     packing_is_leftmost(springs, sizes, packed, other, last)
     if springs[last - 1].rods.first_where(rod => is_taut(packed, last - 1, rod)) is some(rod) {
       only_rods_widen(springs, sizes, packed, other, last - rod.span)
+      prove is_taut_between(springs, other, last - rod.span, last)
     } else {
       only_rods_widen(springs, sizes, packed, other, last - 1)
     }
