@@ -12,86 +12,151 @@ part of springs
 // first use of its slack.
 const longest_run = 200
 
-// Some neighboring springs, whose first and last joints can't move.
-data Run { springs: List<Spring>, sizes: List<Size> }
+// Returns the joints' positions once the springs have grown. The chain gets no longer.
+fn even_out(springs: [Spring], pulled: [Size], longest: Size = longest_run) -> List<Int> {
+  require pulled.size == springs.size
 
-// Returns the sizes that the springs should grow to.
-fn even_out(springs: [Spring], sizes: [Size], longest: Size = longest_run) -> List<Size> {
-  var evened = List<Size>(), settled: List<Int> = [0]
+  claim holds(springs, pulled, result) and result[0] == 0
+  claim every width: Int {
+    fits(springs, pulled, width) == (result[springs.size] <= width)
+  }
 
-  // The leftmost run is on top. Each pass settles it, cuts it, or stops another of its springs from
+  width = length(springs, pulled)
+  var sizes = copy pulled, limits = pack_right(springs, pulled, width)
+  proof shortest_chain_starts_at_zero(springs, pulled, limits)
+
+  // A run is the springs from `first` to the last of `ends`. No joint up to `first` can move, and
+  // nor can the ends. Each pass settles the run, cuts it, or stops another of its springs from
   // growing, so this ends.
-  var pending: List<Run> = [Run { springs: copy springs, sizes: copy sizes }]
-  while pending.pop() is some(next) {
-    var run = next.detached(settled)
-    joints = pack_left(run.springs, run.sizes)
-    width = joints[run.springs.size]
-    limits = pack_right(run.springs, run.sizes, width)
-    for at, edit spring in run.springs {
-      if joints[at] + run.sizes[at] == limits[at + 1] { spring.weight = 0 }
-    }
+  var first = 0, ends: List<Size> = [springs.size]
+  while ends.last() is some(end) {
+    invariant is_rightmost(springs, sizes, limits) and limits[springs.size] == width
+    invariant are_no_smaller(sizes, pulled)
+    invariant are_pending(first, ends, springs.size)
+    invariant every joint in 0..=first { is_fixed(springs, sizes, limits, joint) }
+    invariant every joint in ends { is_fixed(springs, sizes, limits, joint) }
 
-    if run.springs.all(spring => spring.weight == 0) {
-      offset = settled[settled.size - 1]
-      for joint in joints[1..] { settled.push(offset + joint) }
-      evened.extend(run.sizes)
-    } else if run.springs.size > longest and central_fixed_joint(joints, limits) is some(cut) {
-      pending.push(run.split_off(cut, limits))
-      pending.push(run)
+    var run = detach(springs, sizes, limits, first, end)
+    joints = pack_left(run, sizes[first..end])
+    slack = List.filled_by(joints.size, at => limits[first + at] - limits[first] - joints[at])
+    proof no_slack_is_fixed(springs, sizes, limits, first, run, joints)
+
+    if slack.all(room => room == 0) {
+      first = end
+      _ = ends.pop()
+    } else if run.size > longest and central_fixed_joint(slack) is some(cut) {
+      ends.push(first + cut)
     } else {
-      run.sizes = pull(run.springs, run.sizes, width)
-      pending.push(run)
+      can_grow = List.filled_by(run.size, at => {
+        joints[at] + sizes[first + at] != joints[at + 1] + slack[at + 1]
+      })
+
+      hold_still(edit run, can_grow)
+      pull_run(springs, edit sizes, edit limits, first, run)
     }
   }
 
-  evened
+  limits
 }
 
-// Makes a run that can be solved on its own. `settled` has the positions of the joints up to its
-// first. A rod from before that is cut short, and one that its springs have outgrown is dropped.
-fn Run.detached(self, settled: [Int]) -> Run {
-  first = settled.size - 1
-  var totals: List<Int> = [0], springs = List<Spring>()
-  for at, spring in @springs {
-    total = totals[at] + @sizes[at]
-    rods = spring.rods.filter_map(rod => {
-      start = at + 1 - rod.span
-      if first + start < 0 { return none }  // It starts on an earlier line.
-      outside = settled[first] - settled[first + min(start, 0)]
-      inside = Rod { span: min(rod.span, at + 1), length: rod.length - outside }
-      if total - totals[max(start, 0)] < inside.length { inside } else { none }
+// Makes a chain of the springs `first..end` that can be solved on its own. A rod from before it is
+// cut short, and one that its springs have outgrown is dropped.
+fn detach(springs: [Spring], sizes: [Size], limits: [Int], first: Size, end: Size) -> List<Spring> {
+  require first <= end <= springs.size, sizes.size == springs.size, limits.size == springs.size + 1
+
+  claim result.size == end - first and is_run_of(springs, sizes, limits, first, result)
+  claim every at, spring in result { spring.weight == springs[first + at].weight }
+
+  var totals: List<Int> = [0], run = List<Spring>()
+  for at in 0..end - first {
+    invariant run.size == at and totals.size == at + 1
+    invariant every done in 0..=at { totals[done] == sizes[first..first + done].sum() }
+    invariant every done, spring in run {
+      spring.weight == springs[first + done].weight
+        and are_cut_from(springs, sizes, limits, first, end, done, spring.rods)
+    }
+
+    totals.push(totals[at] + sizes[first + at])
+    var rods = springs[first + at].rods.filter_map(rod => {
+      if rod.span > first + at + 1 { return none }  // It starts on an earlier line.
+      inside = cut_short(rod, limits, first, at)
+      if totals[at + 1] - totals[at + 1 - inside.span] < inside.length { inside } else { none }
     })
 
-    springs.push(Spring { weight: spring.weight, rods })
-    totals.push(total)
+    if first + at + 1 == end { rods.append(rods_to_limits(sizes, limits, first, end)) }
+    run.push(Spring { weight: springs[first + at].weight, rods })
   }
 
-  Run { springs, sizes: @sizes }
+  run
 }
 
-// Of the joints between the ends that can't move, finds the one that's closest to the middle.
-fn central_fixed_joint(joints: [Int], limits: [Int]) -> Size? {
-  var fixed = List<Size>()
-  for at in 1..joints.size - 1 {
-    if joints[at] == limits[at] { fixed.push(at) }
-  }
-
-  try fixed.min_by(at => (2 * at - joints.size).abs())
+// The part of a rod that's after joint `first`, if it ends with the spring that's `at` past there.
+fn cut_short(rod: Rod, limits: [Int], first: Size, at: Size) -> Rod {
+  if rod.span <= at + 1 { return rod }
+  Rod { span: at + 1, length: rod.length - (limits[first] - limits[first + at + 1 - rod.span]) }
 }
 
-// Removes the springs after the joint `cut`, and returns them. What stays gets the part of each
-// crossing rod that wouldn't fit on the other side, where the joints can go as far as `limits`.
-fn Run.split_off(edit self, cut: Size, limits: [Int]) -> Run {
-  rest = Run { springs: @springs.split_off(cut), sizes: @sizes.split_off(cut) }
-  for at, spring in rest.springs {
-    room = limits[cut + at + 1] - limits[cut]
-    for rod in spring.rods {
-      span = rod.span - (at + 1)
-      if span > 0 {
-        @springs[cut - 1].rods.push(Rod { span, length: rod.length - room })
-      }
+// Rods that end at joint `end`, and keep the joints before it within their limits. They stand in
+// for the rods that end after it. A joint needs none if its own spring does that.
+fn rods_to_limits(sizes: [Size], limits: [Int], first: Size, end: Size) -> List<Rod> {
+  require first <= end <= sizes.size, limits.size == sizes.size + 1
+
+  claim every rod in result { is_to_limit(limits, first, end, rod) }
+  claim keep_limits(sizes, limits, first, end, result)
+
+  var rods = List<Rod>()
+  for joint in first..end {
+    if limits[joint] + sizes[joint] < limits[joint + 1] {
+      rods.push(Rod { span: end - joint, length: limits[end] - limits[joint] })
     }
   }
 
-  rest
+  rods
+}
+
+// Of the joints between the ends that have no slack, finds the one that's closest to the middle.
+fn central_fixed_joint(slack: [Int]) -> Size? {
+  claim if result is some(at) { 0 < at < slack.size - 1 and slack[at] == 0 }
+
+  var fixed = List<Size>()
+  for at in 1..slack.size - 1 {
+    if slack[at] == 0 { fixed.push(at) }
+  }
+
+  try fixed.min_by(at => (2 * at - slack.size).abs())
+}
+
+// Takes the weight from each spring that can't grow. If that leaves none, the springs that can grow
+// had no weight, and it's their turn.
+fn hold_still(edit run: [Spring], can_grow: [Bool]) {
+  require can_grow.size == run.size
+
+  claim every at, spring in run { spring.rods == (old run)[at].rods }
+
+  is_weightless = every at, spring in run { not can_grow[at] or spring.weight == 0 }
+  for at, edit spring in run {
+    spring.weight = if not can_grow[at] { 0 } else if is_weightless { 1 } else { spring.weight }
+  }
+}
+
+// Pulls on the run that starts at joint `first`, and updates the whole chain's sizes and limits.
+fn pull_run(springs: [Spring], edit sizes: [Size], edit limits: [Int], first: Size, run: [Spring]) {
+  proved require is_detached(springs, sizes, limits, first, run)
+
+  claim is_rightmost(springs, sizes, limits) and are_no_smaller(sizes, old sizes)
+  claim limits[springs.size] == (old limits)[springs.size]
+  claim every joint in 0..=springs.size {
+    if is_fixed(springs, old sizes, old limits, joint) { is_fixed(springs, sizes, limits, joint) }
+  }
+
+  spec (sizes_before, limits_before) = (sizes, limits)
+  end = first + run.size
+  offset = limits[first]
+  width = limits[end] - offset
+  proof run_fits(springs, sizes, limits, first, run)
+  grown = pull(run, sizes[first..end], width)
+  moved = pack_right(run, grown, width)
+  sizes[first..end].copy_from(grown)
+  for at, limit in moved { limits[first + at] = offset + limit }
+  proof run_goes_back(springs, sizes_before, limits_before, first, run, grown, moved, sizes, limits)
 }

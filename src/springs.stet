@@ -3,7 +3,7 @@
 // A chain of n springs has n + 1 joints, and spring i lies between joints i and i + 1. A spring's
 // size is the least distance between its joints, since a rod can hold them further apart.
 
-part evening, proofs/springs
+part evening, proofs/evening, proofs/springs
 
 pub type Weight = Int where it >= 0
 pub type Span = Int where it >= 1
@@ -64,14 +64,9 @@ fn pack_left(springs: [Spring], sizes: [Size]) -> List<Int> {
 fn pack_right(springs: [Spring], sizes: [Size], width: Int) -> List<Int> {
   require sizes.size == springs.size
 
+  claim is_packed_right(springs, sizes, result) and result[springs.size] == width
+
   spec last = springs.size
-  claim holds(springs, sizes, result) and result[last] == width
-  claim every placement: Placement {
-    other = placement.joints
-    if holds(springs, sizes, other) {
-      every k in 0..=last { other[k] - other[last] <= result[k] - width }
-    }
-  }
 
   // A joint that nothing has held back yet is infinitely far right.
   var joints = List.filled(springs.size + 1, Int.max_value())
@@ -121,10 +116,7 @@ pub fn stretch(springs: [Spring], least_sizes: [Size], width: Size) -> List<Int>
   claim is_even(springs, least_sizes, result)
 
   sizes = pull(springs, least_sizes, width)
-
-  // Nothing is proved about `even_out`, so it only proposes sizes, and `grow` keeps them in bounds.
-  evened = grow(springs, sizes, even_out(springs, sizes), length(springs, sizes))
-  joints = pack_left(springs, evened)
+  joints = even_out(springs, sizes)
   proof only_rods_widen(springs, sizes, pack_left(springs, sizes), joints, springs.size)
   joints
 }

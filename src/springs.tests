@@ -4,8 +4,11 @@ fn spring(weight: Weight, span: Span = 1, length: Int = 0) -> Spring {
 
 // The distances between the joints of a stretched chain.
 fn gaps(springs: [Spring], width: Size) -> List<Int> {
-  joints = stretch(springs, List<Size>.filled(springs.size, 1), width)
-  List.filled_by(springs.size, at => joints[at + 1] - joints[at])
+  gaps_between(stretch(springs, List<Size>.filled(springs.size, 1), width))
+}
+
+fn gaps_between(joints: [Int]) -> List<Int> {
+  List.filled_by(joints.size - 1, at => joints[at + 1] - joints[at])
 }
 
 test "springs share the width by their weights" {
@@ -43,6 +46,10 @@ test "a rod from an earlier line is ignored" {
 test "a spring with no weight only gives way to a rod" {
   expect gaps([spring(0, length: 7), spring(1), spring(0)], 50) == [7, 42, 1]
   expect gaps([spring(0, length: 7)], 50) == [7]
+}
+
+test "springs with no weight share a rod that's over nothing else" {
+  expect gaps([spring(0), spring(0, span: 2, length: 20), spring(1)], 50) == [10, 10, 30]
 }
 
 test "the springs under a rod share its length by their weights" {
@@ -107,6 +114,6 @@ test "a chain that's cut into short runs is still even" (
   springs = drawn_springs(drawn)
   least_sizes = List<Size>.filled(springs.size, 1)
   width = length(springs, least_sizes) + spare
-  sizes = even_out(springs, pull(springs, least_sizes, width), 3 * longest)
-  expect_even(springs, sizes, width)
+  joints = even_out(springs, pull(springs, least_sizes, width), 3 * longest)
+  expect_even(springs, gaps_between(joints), width)
 }

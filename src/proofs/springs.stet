@@ -15,6 +15,17 @@ spec fn is_packed_left(springs: [Spring], sizes: [Size], joints: [Int]) -> Bool 
     and every at in 0..springs.size { is_pushed(joints, at, sizes[at], springs[at].rods) }
 }
 
+// No joint could be any closer to the last.
+spec fn is_packed_right(springs: [Spring], sizes: [Size], joints: [Int]) -> Bool {
+  last = springs.size
+  holds(springs, sizes, joints) and every placement: Placement {
+    other = placement.joints
+    if holds(springs, sizes, other) {
+      every k in 0..=last { other[k] - other[last] <= joints[k] - joints[last] }
+    }
+  }
+}
+
 proof fn packing_is_leftmost(
   springs: [Spring],
   sizes: [Size],
