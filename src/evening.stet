@@ -21,6 +21,8 @@ fn even_out(springs: [Spring], pulled: [Size], longest: Size = longest_run) -> L
     fits(springs, pulled, width) == (result[springs.size] <= width)
   }
 
+  claim is_even(springs, pulled, result)
+
   width = length(springs, pulled)
   var sizes = copy pulled, limits = pack_right(springs, pulled, width)
   proof shortest_chain_starts_at_zero(springs, pulled, limits)
@@ -32,6 +34,7 @@ fn even_out(springs: [Spring], pulled: [Size], longest: Size = longest_run) -> L
   while ends.last() is some(end) {
     invariant is_rightmost(springs, sizes, limits) and limits[springs.size] == width
     invariant are_no_smaller(sizes, pulled)
+    invariant keeps_evenness(springs, pulled, sizes, limits)
     invariant are_pending(first, ends, springs.size)
     invariant every joint in 0..=first { is_fixed(springs, sizes, limits, joint) }
     invariant every joint in ends { is_fixed(springs, sizes, limits, joint) }
@@ -51,11 +54,13 @@ fn even_out(springs: [Spring], pulled: [Size], longest: Size = longest_run) -> L
         joints[at] + sizes[first + at] != joints[at + 1] + slack[at + 1]
       })
 
+      proof held_springs_are_fixed(springs, sizes, limits, first, run, joints)
       hold_still(edit run, can_grow)
       pull_run(springs, edit sizes, edit limits, first, run)
     }
   }
 
+  proof fixed_chain_is_even(springs, sizes, limits)
   limits
 }
 
@@ -132,6 +137,13 @@ fn hold_still(edit run: [Spring], can_grow: [Bool]) {
   require can_grow.size == run.size
 
   claim every at, spring in run { spring.rods == (old run)[at].rods }
+  claim every a in 0..run.size {
+    every b in 0..run.size {
+      if can_grow[b] and (old run)[a].weight <= (old run)[b].weight {
+        run[a].weight <= run[b].weight
+      }
+    }
+  }
 
   is_weightless = every at, spring in run { not can_grow[at] or spring.weight == 0 }
   for at, edit spring in run {
@@ -142,8 +154,10 @@ fn hold_still(edit run: [Spring], can_grow: [Bool]) {
 // Pulls on the run that starts at joint `first`, and updates the whole chain's sizes and limits.
 fn pull_run(springs: [Spring], edit sizes: [Size], edit limits: [Int], first: Size, run: [Spring]) {
   proved require is_detached(springs, sizes, limits, first, run)
+  proved require is_weighed_fairly(springs, sizes, limits, first, run)
 
   claim is_rightmost(springs, sizes, limits) and are_no_smaller(sizes, old sizes)
+  claim keeps_evenness(springs, old sizes, sizes, limits)
   claim limits[springs.size] == (old limits)[springs.size]
   claim every joint in 0..=springs.size {
     if is_fixed(springs, old sizes, old limits, joint) { is_fixed(springs, sizes, limits, joint) }
@@ -159,4 +173,5 @@ fn pull_run(springs: [Spring], edit sizes: [Size], edit limits: [Int], first: Si
   sizes[first..end].copy_from(grown)
   for at, limit in moved { limits[first + at] = offset + limit }
   proof run_goes_back(springs, sizes_before, limits_before, first, run, grown, moved, sizes, limits)
+  proof pulling_keeps_evenness(springs, sizes_before, limits_before, first, run, sizes, limits)
 }

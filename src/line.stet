@@ -179,11 +179,16 @@ pub spec fn Line.favors(self, a: Int, b: Int) -> Bool {
 pub spec fn is_evenly_set(line: Line, needs: [Needs]) -> Bool {
   every a in 0..=line.columns.size {
     every b in 0..=line.columns.size {
-      if line.favors(a, b) {
-        any from in 0..=a {
-          any to in a + 1..=line.columns.size + 1 { has_no_slack(line, needs, from, to) }
-        }
-      }
+      if line.favors(a, b) { is_held_open(line, needs, a, b) }
+    }
+  }
+}
+
+// A need with no slack spans gap a, and not gap b.
+pub spec fn is_held_open(line: Line, needs: [Needs], a: Int, b: Int) -> Bool {
+  any from in 0..=a {
+    any to in a + 1..=line.columns.size + 1 {
+      not (from <= b < to) and has_no_slack(line, needs, from, to)
     }
   }
 }

@@ -74,20 +74,30 @@ pub spec fn keeps_rows_apart(rows: [List<Symbol>], padding: Int, layout: Layout)
   }
 }
 
-// A gap is at most a unit wider than any on its line that lasts as long, unless a collision spans
-// it. The gaps between the columns and the line's edges count too.
+// A gap is at most a unit wider than any on its line that lasts as long, unless it's forced to be.
+// The gaps between the columns and the line's edges count too.
 pub spec fn spaces_evenly(rows: [List<Symbol>], padding: Int, layout: Layout) -> Bool {
   every number, set in layout.lines {
     every a in 0..=set.columns.size {
       every b in 0..=set.columns.size {
-        if set.favors(a, b) {
-          any from in 0..=a {
-            any to in a + 1..=set.columns.size + 1 {
-              collide(rows, padding, layout, number, from, to)
-            }
-          }
-        }
+        if set.favors(a, b) { is_forced_wider(rows, padding, layout, number, a, b) }
       }
+    }
+  }
+}
+
+// Gap a couldn't give a unit to gap b, because a collision spans a and not b.
+spec fn is_forced_wider(
+  rows: [List<Symbol>],
+  padding: Int,
+  layout: Layout,
+  number: Int,
+  a: Int,
+  b: Int,
+) -> Bool {
+  0 <= number < layout.lines.size and any from in 0..=a {
+    any to in a + 1..=layout.lines[number].columns.size + 1 {
+      not (from <= b < to) and collide(rows, padding, layout, number, from, to)
     }
   }
 }

@@ -3,7 +3,7 @@
 // A chain of n springs has n + 1 joints, and spring i lies between joints i and i + 1. A spring's
 // size is the least distance between its joints, since a rod can hold them further apart.
 
-part evening, proofs/evening, proofs/springs
+part evening, proofs/evening, proofs/fairness, proofs/springs
 
 pub type Weight = Int where it >= 0
 pub type Span = Int where it >= 1
@@ -115,10 +115,7 @@ pub fn stretch(springs: [Spring], least_sizes: [Size], width: Size) -> List<Int>
   claim if springs.any(spring => spring.weight > 0) { result[springs.size] == width }
   claim is_even(springs, least_sizes, result)
 
-  sizes = pull(springs, least_sizes, width)
-  joints = even_out(springs, sizes)
-  proof only_rods_widen(springs, sizes, pack_left(springs, sizes), joints, springs.size)
-  joints
+  even_out(springs, pull(springs, least_sizes, width))
 }
 
 // Pulls on all the springs with one force until the chain is `width` long, and returns their sizes.
@@ -129,13 +126,7 @@ fn pull(springs: [Spring], sizes: [Size], width: Size) -> List<Size> {
   claim if fits(springs, sizes, width) { fits(springs, result, width) }
   claim if springs.any(spring => spring.weight > 0) { not fits(springs, result, width - 1) }
 
-  claim every i in 0..springs.size {
-    every j in 0..springs.size {
-      if springs[i].weight <= springs[j].weight and sizes[i] <= sizes[j] + 1 {
-        result[i] <= result[j] + 1
-      }
-    }
-  }
+  claim keeps_order(springs, sizes, result)
 
   heaviest = springs.map(spring => spring.weight).max() else return []
   if heaviest == 0 { return copy sizes }
@@ -248,21 +239,36 @@ pub spec fn is_taut_between(springs: [Spring], joints: [Int], from: Int, to: Int
     and any rod in springs[to - 1].rods { rod.span == to - from and is_taut(joints, to - 1, rod) }
 }
 
-pub spec fn is_under_taut_rod(springs: [Spring], joints: [Int], at: Int) -> Bool {
-  any from in 0..=at {
-    any to in at + 1..=springs.size { is_taut_between(springs, joints, from, to) }
+// A spring that was at most a unit wider than one that's as heavy still is.
+spec fn keeps_order(springs: [Spring], before: [Size], after: [Size]) -> Bool {
+  before.size == springs.size and after.size == springs.size and every a in 0..springs.size {
+    every b in 0..springs.size {
+      if springs[a].weight <= springs[b].weight and before[a] <= before[b] + 1 {
+        after[a] <= after[b] + 1
+      }
+    }
   }
 }
 
-// Unless a taut rod holds it open, a spring is at most a unit wider than any that's as heavy.
+// Spring `a` is at most a unit wider than spring `b`, or is under a taut rod that `b` isn't under.
+pub spec fn is_fair(springs: [Spring], joints: [Int], a: Int, b: Int) -> Bool {
+  0 <= a < joints.size - 1
+    and 0 <= b < joints.size - 1
+    and (joints[a + 1] - joints[a] <= joints[b + 1] - joints[b] + 1 or any from in 0..=a {
+      any to in a + 1..=springs.size {
+        not (from <= b < to) and is_taut_between(springs, joints, from, to)
+      }
+    })
+}
+
+// Each spring is fair to any that's as heavy, and that started out about as wide.
 pub spec fn is_even(springs: [Spring], least_sizes: [Size], joints: [Int]) -> Bool {
   least_sizes.size == springs.size
     and joints.size == springs.size + 1
-    and every i in 0..springs.size {
-      every j in 0..springs.size {
-        if springs[i].weight <= springs[j].weight and least_sizes[i] <= least_sizes[j] + 1 {
-          joints[i + 1] - joints[i] <= joints[j + 1] - joints[j] + 1
-            or is_under_taut_rod(springs, joints, i)
+    and every a in 0..springs.size {
+      every b in 0..springs.size {
+        if springs[a].weight <= springs[b].weight and least_sizes[a] <= least_sizes[b] + 1 {
+          is_fair(springs, joints, a, b)
         }
       }
     }

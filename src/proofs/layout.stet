@@ -245,31 +245,28 @@ proof fn gaps_are_even(
   claim spaces_evenly(rows, padding, layout)
 
   prove every number, set in layout.lines {
-    every from in 0..=set.columns.size {
-      every to in from + 1..=set.columns.size + 1 {
-        if line.has_no_slack(
-          set,
-          merged.needs[chosen[number].column..chosen[number + 1].column],
-          from,
-          to,
-        ) {
-          collide(rows, padding, layout, number, from, to)
-        }
+    every a in 0..=set.columns.size {
+      every b in 0..=set.columns.size {
+        if set.favors(a, b) { is_forced_wider(rows, padding, layout, number, a, b) }
       }
     }
   } by {
-    need_is_a_collision(
-      rows,
-      padding,
-      merged,
-      spots,
-      layout,
-      number,
-      chosen[number],
-      chosen[number + 1],
-      from,
-      to,
-    )
+    spec (start, end) = (chosen[number], chosen[number + 1])
+    spec needs = merged.needs[start.column..end.column]
+    prove line.is_held_open(set, needs, a, b)
+    prove every k, column in set.columns {
+      spots[start.column + k].line == number and spots[start.column + k].x == column.x
+    }
+
+    prove every from in 0..=a {
+      every to in a + 1..=set.columns.size + 1 {
+        if line.has_no_slack(set, needs, from, to) {
+          collide(rows, padding, layout, number, from, to)
+        }
+      }
+    } by {
+      need_is_a_collision(rows, padding, merged, spots, layout, number, start, end, from, to)
+    }
   }
 }
 

@@ -152,7 +152,7 @@ proof fn even_chain_sets_evenly(
 
   prove every a in 0..chain.size {
     every b in 0..chain.size {
-      if line.favors(a, b) { chain[a].weight <= chain[b].weight }
+      if line.favors(a, b) { is_held_open(line, needs, a, b) }
     }
   } by {
     longer_gaps_weigh_no_less(
@@ -163,6 +163,9 @@ proof fn even_chain_sets_evenly(
       line.time_at(b + 1),
       chain[b].weight,
     )
+
+    prove springs.is_fair(chain, joints, a, b)
+    prove joints[a + 1] - joints[a] > joints[b + 1] - joints[b] + 1
   }
 }
 

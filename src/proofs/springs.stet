@@ -42,28 +42,6 @@ proof fn packing_is_leftmost(
   if last > 0 { packing_is_leftmost(springs, sizes, packed, other, last - 1) }
 }
 
-// If a joint is as far left as it can be, a series of springs at their sizes and taut rods leads
-// back from it to the first joint. So each spring on the way is one of those, or is under one.
-proof fn only_rods_widen(springs: [Spring], sizes: [Size], packed: [Int], other: [Int], last: Int) {
-  require is_packed_left(springs, sizes, packed), holds(springs, sizes, other), other[0] == 0
-  require 0 <= last <= springs.size, other[last] <= packed[last]
-  decreases last
-
-  claim every at in 0..last {
-    other[at + 1] - other[at] == sizes[at] or is_under_taut_rod(springs, other, at)
-  }
-
-  if last > 0 {
-    packing_is_leftmost(springs, sizes, packed, other, last)
-    if springs[last - 1].rods.first_where(rod => is_taut(packed, last - 1, rod)) is some(rod) {
-      only_rods_widen(springs, sizes, packed, other, last - rod.span)
-      prove is_taut_between(springs, other, last - rod.span, last)
-    } else {
-      only_rods_widen(springs, sizes, packed, other, last - 1)
-    }
-  }
-}
-
 proof fn packing_is_shortest(springs: [Spring], sizes: [Size], packed: [Int]) {
   require is_packed_left(springs, sizes, packed)
 
