@@ -113,6 +113,11 @@ test "a line that could be broken isn't squeezed to under half" {
   expect spans(lay_out([bars(4, right: 1)], 319, upbeat)) == "0-1/4 1/4-4"
 }
 
+test "a section that has to be squeezed to under half doesn't upset the other lines" {
+  layout = lay_out([bars(18, right: 1)], 640, breaking_at([1, 2, 3, 4, 5, 6, 7, 8, 9]))
+  expect spans(layout) == "0-5 5-9 9-18"
+}
+
 test "a line holds as many bars as suit it" {
   per_line = each(10, 33, 300)
   every_bar = breaking_at(List.filled_by(3 * per_line, bar => bar))
