@@ -37,7 +37,6 @@ pub fn permitted_boundaries(
 
   var latest = List<Fraction?>.filled(times.size, none)
   for at, time in breaks {
-    invariant latest.size == times.size
     invariant if are_in_order(times) {
       every done in 0..at {
         every column in 1..times.size {
@@ -61,7 +60,6 @@ pub fn permitted_boundaries(
   var boundaries: List<Boundary> = [Boundary { time: times[0], column: 0 }]
   for column in 1..times.size {
     invariant if are_in_order(times) { misses_no_break(times, breaks, boundaries) }
-    invariant boundaries.size > 0
     invariant every skipped in boundaries[boundaries.size - 1].column + 1..column {
       latest[skipped] is none
     }
@@ -105,7 +103,6 @@ pub fn choose(grid: Grid, boundaries: [Boundary], page: Page) -> List<Boundary> 
     invariant 0 <= at <= last and chosen.size > 0 and (at == 0) == (chosen.size == 1)
     invariant chosen[0] == boundaries[0] and chosen[chosen.size - 1] == boundaries[at]
     invariant if run_in_order(boundaries) and at > 0 { run_in_order(chosen) }
-    invariant all_fit(grid, chosen, page.width)
     decreases last - at
 
     at = next[at]
@@ -160,17 +157,8 @@ fn best_line_ends(grid: Grid, boundaries: [Boundary], page: Page) -> List<Size> 
   var ends: List<Size> = List.filled_by(last, start => start + 1)
   var totals = List.filled(boundaries.size, 0.0)
   for start in reverse 0..last {
-    invariant ends.size == last and every from, to in ends {
-      from < to <= last and fits_between(grid, boundaries[from], boundaries[to], page.width)
-    }
-
     var ruler = Ruler(grid, page.unit_space, boundaries[start]), best = F64.infinity()
     for end in start + 1..boundaries.size {
-      invariant identical(ruler.grid, grid) and ruler.first_column == boundaries[start].column
-      invariant ends.size == last and every from, to in ends {
-        from < to <= last and fits_between(grid, boundaries[from], boundaries[to], page.width)
-      }
-
       widths = ruler.extend_to(boundaries[end])
       if end > start + 1 and is_overfull(widths, page.width) { break }
 

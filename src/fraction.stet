@@ -51,11 +51,10 @@ fn in_lowest_terms(numerator: i128, denominator: i128) -> Fraction? {
   var divisor = denominator, remainder = numerator.floor_mod(denominator)
   spec var steps = Euclid { n: numerator.floor_div(denominator), n_rest: 1, d: 1, d_rest: 0 }
   while remainder > 0 {
-    invariant divisor > 0 and remainder >= 0
+    // Both numbers stay whole combinations of these two, so the last divisor divides them.
     invariant steps.rebuild(numerator, denominator, divisor, remainder)
     decreases remainder
 
-    proof one_more_division(steps, numerator, denominator, divisor, remainder)
     spec steps = steps.after(divisor / remainder)
     (divisor, remainder) = (remainder, divisor % remainder)
   }

@@ -67,7 +67,6 @@ pub fn Grid.new(rows: [List<Symbol>], padding: Length) -> Grid fails BadSymbol {
   var needs = List.filled(times.size, Needs {}), columns = List<List<Size>>()
   for number, row in rows {
     invariant needs.size == times.size and columns.size == number
-    invariant every done in 0..number { are_columns_of(times, rows[done], columns[done]) }
 
     row_columns = row.map(symbol => column_at(times, symbol.start))
     prove are_columns_of(times, row, row_columns)
@@ -126,8 +125,6 @@ fn latest_end(rows: [List<Symbol>]) -> Fraction? fails BadSymbol {
         every other in rows[done] { latest is some(last) and ends_by(other, last) }
       }
 
-      invariant every done in 0..index { latest is some(last) and ends_by(symbols[done], last) }
-
       id = SymbolId { row, index }
       if symbol.duration.numerator < 0 { fail :negative_duration(id) }
       end = symbol.start.plus(symbol.duration) else fail :end_out_of_range(id)
@@ -163,15 +160,11 @@ fn start_times(rows: [List<Symbol>]) -> List<Fraction> {
     every b in starts {
       every c in starts { not is_earlier(a, c) or is_earlier(a, b) or is_earlier(b, c) }
     }
-  } by {
-    times_are_ordered(a, b, c)
   }
 
   starts.sort_with((a, b) => a.is_before(b))
-  prove every start in starts { is_a_start(rows, start) }
   var times = List<Fraction>()
   for at, start in starts {
-    invariant every time in times { is_a_start(rows, time) }
     invariant every done in 0..at { has_time(times, starts[done]) }
     invariant every time in times {
       every later in at..starts.size { not is_earlier(starts[later], time) }

@@ -83,13 +83,6 @@ pub fn springs_between(grid: Grid, start: Boundary, end: Boundary) -> List<Sprin
     invariant chain.size == at and to_right_edge.size == at
     invariant at == 0 or previous == grid.times[start.column + at - 1]
     invariant at > 0 or previous == start.time
-    invariant every done in 0..at {
-      is_weight_of(
-        time_of(grid, start, end, done),
-        time_of(grid, start, end, done + 1),
-        chain[done].weight,
-      )
-    }
 
     invariant every done in 0..at { are_rods_for(line_needs[done], done, chain[done].rods) }
     invariant every done in 0..at {

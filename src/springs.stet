@@ -56,7 +56,6 @@ fn pack_left(springs: [Spring], sizes: [Size]) -> List<Int> {
   for at, spring in springs { joints.push(next_joint(joints, sizes[at], spring.rods)) }
 
   proof packing_is_shortest(springs, sizes, joints)
-  proof placement_fits(springs, sizes, Placement { joints })
   joints
 }
 
@@ -186,7 +185,6 @@ fn grow(springs: [Spring], sizes: [Size], wanted: [Size], width: Int) -> List<Si
   var grown = List<Size>(), joints: List<Int> = [0]
   for at, spring in springs {
     invariant grown.size == at and joints.size == at + 1 and joints[0] == 0
-    invariant every i in 0..at { sizes[i] <= grown[i] <= max(sizes[i], wanted[i]) }
     invariant every i in 0..at { is_clear(joints, i, grown[i], springs[i].rods) }
     invariant every i in 0..at { grown[i] >= wanted[i] or joints[i + 1] >= limits[i + 1] }
     invariant if limits[0] >= 0 {

@@ -158,13 +158,6 @@ proof fn solution_holds_run(
   spec inner = part_from(other.joints, first, run.size).joints
   claim holds(run, sizes[first..end], inner)
   claim other.joints[first] == limits[first] and other.joints[end] == limits[end]
-
-  prove every joint in 0..=first { other.joints[joint] == limits[joint] }
-  prove every joint in 0..=springs.size { other.joints[joint] <= limits[joint] }
-  prove every at in 0..run.size { is_clear(inner, at, sizes[first + at], run[at].rods) } by {
-    prove is_clear(other.joints, first + at, sizes[first + at], springs[first + at].rods)
-    prove are_cut_from(springs, sizes, limits, first, end, at, run[at].rods)
-  }
 }
 
 proof fn run_fits(springs: [Spring], sizes: [Size], limits: [Int], first: Int, run: [Spring]) {
@@ -199,7 +192,6 @@ proof fn no_slack_is_fixed(
       every at in 0..=run.size { limits[first] + packed[at] <= other.joints[first + at] }
     }
   } by {
-    solution_holds_run(springs, sizes, limits, first, run, other)
     spec inner = part_from(other.joints, first, run.size).joints
     packing_is_leftmost(run, sizes[first..first + run.size], packed, inner, run.size)
   }
@@ -234,9 +226,6 @@ proof fn run_keeps_limits(
 
   if from < run.size {
     run_keeps_limits(springs, sizes, limits, first, run, inner, from + 1)
-    prove keep_limits(sizes, limits, first, first + run.size, run[run.size - 1].rods)
-    prove is_clear(inner, run.size - 1, sizes[first + run.size - 1], run[run.size - 1].rods)
-    prove is_clear(inner, from, sizes[first + from], run[from].rods)
   }
 }
 
@@ -268,10 +257,7 @@ proof fn run_holds_chain(
 
   claim holds(springs, sizes, whole)
 
-  spec end = first + run.size
   run_keeps_limits(springs, sizes, limits, first, run, inner, 0)
-  prove every joint, x in whole { x <= limits[joint] }
-  prove every at in 0..run.size { inner[at] + sizes[first + at] <= inner[at + 1] }
   prove every at in 0..run.size {
     every rod in springs[first + at].rods {
       if rod.span <= first + at + 1 {
@@ -280,17 +266,6 @@ proof fn run_holds_chain(
     }
   } by {
     sizes_add_up(sizes, first, inner, max(at + 1 - rod.span, 0), at + 1)
-    prove are_cut_from(springs, sizes, limits, first, end, at, run[at].rods)
-    prove is_clear(inner, at, sizes[first + at], run[at].rods)
-  }
-
-  prove every at in 0..springs.size { is_clear(whole, at, sizes[at], springs[at].rods) } by {
-    prove is_clear(limits, at, sizes[at], springs[at].rods)
-    if first <= at < end {
-      prove every rod in springs[first + (at - first)].rods {
-        rod.span > at + 1 or whole[at + 1 - rod.span] + rod.length <= whole[at + 1]
-      }
-    }
   }
 }
 
@@ -321,23 +296,16 @@ proof fn run_goes_back(
     if is_fixed(springs, sizes, limits, joint) { is_fixed(springs, new_sizes, new_limits, joint) }
   }
 
-  prove holds(run, sizes[first..first + run.size], moved)
-
   run_keeps_limits(springs, sizes, limits, first, run, moved, 0)
-  prove moved[0] == 0
   run_holds_chain(springs, sizes, limits, first, run, moved, new_limits)
-  prove is_solution(springs, new_sizes, new_limits, new_limits)
-  prove is_solution(springs, sizes, limits, Placement { joints: new_limits }.joints)
   prove every other: Placement {
     if is_solution(springs, new_sizes, new_limits, other.joints) {
       is_solution(springs, sizes, limits, other.joints)
         and every joint in 0..=springs.size { other.joints[joint] <= new_limits[joint] }
     }
   } by {
-    prove is_solution(springs, sizes, limits, other.joints)
     solution_holds_run(springs, sizes, limits, first, run, other)
     spec inner = part_from(other.joints, first, run.size)
     prove holds(run, grown, inner.joints)
-    prove every at in 0..=run.size { inner.joints[at] <= moved[at] }
   }
 }

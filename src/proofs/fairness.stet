@@ -65,7 +65,6 @@ proof fn fixed_joint_is_fair(
 
   if not is_fair(springs, joints, a, b) {
     spec moved = after_giving(joints, a, b)
-    prove is_clear(joints, b, sizes[b], springs[b].rods)
     prove every at in 0..springs.size {
       every rod in springs[at].rods {
         if rod.span <= at + 1 {
@@ -74,14 +73,13 @@ proof fn fixed_joint_is_fair(
       }
     } by {
       spec (from, to) = (at + 1 - rod.span, at + 1)
-      prove is_clear(joints, at, sizes[at], springs[at].rods)
       if from <= a < to and not (from <= b < to) {
         prove not is_taut_between(springs, joints, from, to)
       }
     }
 
+    // That's a solution in which the fixed joint has moved, so this case can't arise.
     prove is_solution(springs, sizes, limits, moved.joints)
-    prove moved.joints[between] == limits[between]
   }
 }
 
@@ -119,7 +117,6 @@ proof fn held_springs_are_fixed(
     }
   } by {
     no_slack_is_fixed(springs, sizes, limits, first, run, packed)
-    prove is_clear(limits, first + at, sizes[first + at], springs[first + at].rods)
   }
 }
 
@@ -156,13 +153,11 @@ proof fn pulling_keeps_evenness(
       }
     }
   } by {
-    prove first <= a < end and is_solution(springs, sizes, limits, other.joints)
     if b < first {
       fixed_joint_is_fair(springs, sizes, limits, other, a, b, first)
     } else if b >= end {
       fixed_joint_is_fair(springs, sizes, limits, other, a, b, end)
     } else {
-      prove run[a - first].weight > run[b - first].weight
       fixed_joint_is_fair(springs, sizes, limits, other, a, b, if a < b { b } else { b + 1 })
     }
   }

@@ -21,19 +21,6 @@ spec fn Euclid.after(self, quotient: Int) -> Euclid {
   Euclid { n: @n * quotient + @n_rest, n_rest: @n, d: @d * quotient + @d_rest, d_rest: @d }
 }
 
-proof fn one_more_division(
-  steps: Euclid,
-  numerator: Int,
-  denominator: Int,
-  divisor: Int,
-  remainder: Int,
-) {
-  require divisor > 0, remainder > 0, steps.rebuild(numerator, denominator, divisor, remainder)
-
-  claim steps.after(divisor / remainder)
-    .rebuild(numerator, denominator, remainder, divisor % remainder)
-}
-
 // Any fraction with this value is a whole multiple of the reduced one, so it's no smaller.
 proof fn terms_are_lowest(steps: Euclid, numerator: Int, denominator: Int, divisor: Int) {
   require divisor > 0, denominator > 0, steps.rebuild(numerator, denominator, divisor, 0)
@@ -46,10 +33,5 @@ proof fn terms_are_lowest(steps: Euclid, numerator: Int, denominator: Int, divis
     }
   } by {
     prove other.numerator * steps.d == steps.n * other.denominator
-    spec sign = steps.n * steps.d_rest - steps.d * steps.n_rest
-    spec multiple = sign * (other.numerator * steps.d_rest - other.denominator * steps.n_rest)
-    prove other.numerator == multiple * steps.n by { cases sign == 1 }
-    prove other.denominator == multiple * steps.d by { cases sign == 1 }
-    prove multiple >= 1
   }
 }

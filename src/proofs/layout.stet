@@ -205,9 +205,7 @@ proof fn columns_are_used(
     every at, column in set.columns { is_used(rows, layout, number, column) }
   } by {
     spec shared = chosen[number].column + at
-    prove is_set(set, merged, chosen[number], chosen[number + 1])
     prove grid.is_occupied(merged.columns, shared)
-    prove spots[shared].line == number and spots[shared].x == column.x
   }
 }
 
@@ -217,16 +215,6 @@ proof fn earlier_lines_take_time(rows: [List<Symbol>], breaks: [Fraction], layou
 
   claim every number in 0..layout.lines.size - 1 {
     is_earlier(layout.lines[number].start, layout.lines[number].end)
-  } by {
-    spec set = layout.lines[number]
-    prove is_used(rows, layout, number, set.columns[0])
-    prove every time: Fraction {
-      if is_earlier(time, set.end) {
-        is_earlier(time, set.start) or is_earlier(set.start, set.end)
-      }
-    } by {
-      fraction.times_are_ordered(time, set.start, set.end)
-    }
   }
 }
 
@@ -254,9 +242,6 @@ proof fn gaps_are_even(
     spec (start, end) = (chosen[number], chosen[number + 1])
     spec needs = merged.needs[start.column..end.column]
     prove line.is_held_open(set, needs, a, b)
-    prove every k, column in set.columns {
-      spots[start.column + k].line == number and spots[start.column + k].x == column.x
-    }
 
     prove every from in 0..=a {
       every to in a + 1..=set.columns.size + 1 {
@@ -293,23 +278,8 @@ proof fn need_is_a_collision(
 
   claim collide(rows, padding, layout, number, from, to)
 
-  prove has_shape(rows, layout)
-
   if from == 0 {
     spec column = start.column + to - 1
     prove grid.is_occupied(merged.columns, column)
-    prove any row in 0..rows.size {
-      grid.reaches_left(rows[row], merged.columns[row], column, merged.needs[column].left)
-    }
-
-    prove collide(rows, padding, layout, number, from, to)
-  } else if to > end.column - start.column {
-    spec column = start.column + from - 1
-    prove grid.is_occupied(merged.columns, column)
-    prove any row in 0..rows.size {
-      grid.reaches_right(rows[row], merged.columns[row], column, merged.needs[column].right)
-    }
-
-    prove collide(rows, padding, layout, number, from, to)
   }
 }

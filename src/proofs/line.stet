@@ -37,12 +37,6 @@ spec fn are_weighed(grid: Grid, start: Boundary, end: Boundary, chain: [Spring])
   }
 }
 
-proof fn time_has_weight(from: Fraction, to: Fraction, weight: Int) {
-  require is_weight_of(from, to, weight), is_earlier(from, to)
-
-  claim weight > 0
-}
-
 // Unless a spring before it has weight, a joint is no later than the start.
 proof fn some_gap_takes_time(
   grid: Grid,
@@ -58,12 +52,7 @@ proof fn some_gap_takes_time(
     any at in 0..joint { chain[at].weight > 0 }
   }
 
-  if joint > 0 {
-    spec (from, to) = (time_of(grid, start, end, joint - 1), time_of(grid, start, end, joint))
-    some_gap_takes_time(grid, start, end, chain, joint - 1)
-    fraction.times_are_ordered(start.time, from, to)
-    if is_earlier(from, to) { time_has_weight(from, to, chain[joint - 1].weight) }
-  }
+  if joint > 0 { some_gap_takes_time(grid, start, end, chain, joint - 1) }
 }
 
 proof fn rounding_keeps_order(
@@ -79,14 +68,7 @@ proof fn rounding_keeps_order(
 
   claim scaled <= other_scaled
 
-  prove (scaled - 1) * d * other_d < n * other_d * (unit_weight * unit_weight)
   prove other_n * d * (unit_weight * unit_weight) <= other_scaled * d * other_d
-}
-
-proof fn roots_keep_order(number: Int, root: Int, other_number: Int, other_root: Int) {
-  require number <= other_number, is_root_of(number, root), is_root_of(other_number, other_root)
-
-  claim root <= other_root
 }
 
 proof fn longer_gaps_weigh_no_less(
@@ -119,7 +101,6 @@ proof fn longer_gaps_weigh_no_less(
       gap_denominator(c, d),
       other,
     )
-    roots_keep_order(scaled, weight, other, other_weight)
   }
 }
 

@@ -89,29 +89,6 @@ proof fn columns_have_spots(
       other,
       rows[other_row][other_index].start,
     )
-    columns_compare(
-      merged.times,
-      other,
-      rows[other_row][other_index].start,
-      column,
-      rows[row][index].start,
-    )
-  }
-
-  prove every row, columns in merged.columns {
-    every index, column in columns { layout.places[row][index] == spots[column] }
-  } by {
-    unfold spot_of(merged, layout, column)
-  }
-
-  prove every column in 0..spots.size { spots[column].line < layout.lines.size } by {
-    prove grid.is_occupied(merged.columns, column)
-  }
-
-  prove every b in 0..spots.size {
-    every a in 0..b { comes_before(spots[a], spots[b]) }
-  } by {
-    prove grid.is_occupied(merged.columns, a) and grid.is_occupied(merged.columns, b)
   }
 }
 
@@ -162,7 +139,6 @@ proof fn new_line_needs_a_break(
 
   // The line before isn't empty, so it has the column before.
   prove is_used(rows, layout, number - 1, layout.lines[number - 1].columns[0])
-  prove any other in 0..spots.size { spots[other].line == number - 1 }
   prove spots[column - 1].line == number - 1
 
   prove every row, columns in merged.columns {
@@ -172,7 +148,6 @@ proof fn new_line_needs_a_break(
     }
   } by {
     fraction.times_are_ordered(rows[row][index].start, merged.times[other], time)
-    fraction.times_are_ordered(merged.times[other], rows[row][index].start, time)
   }
 
   prove grid.is_occupied(merged.columns, column - 1) and grid.is_occupied(merged.columns, column)

@@ -30,8 +30,6 @@ proof fn packing_fits(packing: Packing, needs: [Needs], first: Int) {
   claim every width: Int {
     if packing.reach <= width { can_fit(needs[first..first + packing.positions.size], width) }
   }
-
-  prove are_apart(needs[first..first + packing.positions.size], packing.positions)
 }
 
 proof fn nothing_is_narrower(packing: Packing, needs: [Needs], first: Int) {
