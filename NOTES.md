@@ -9,10 +9,11 @@
 1. Symbols that start together are at the same position, on the same line.
 2. A symbol that starts later is strictly to the right, or on a later line.
 3. Symbols in one row never overlap.
-4. Within a line, equal time gaps get equal space, and a longer gap gets no less, give or take one unit, unless a collision forces one wider.
+4. Within a line, equal time gaps get equal space, and a longer gap gets no less, give or take one unit, unless a collision forces one wider. That includes the gaps at the line's edges, and a collision that spans both gaps forces neither.
 5. Lines break only where I allowed it.
 6. Nothing sticks out of the width that I asked for.
 7. I'm only told that the width is too narrow if no layout fits in it.
+8. Every line fills the width, except for a last line that's natural or takes no time.
 
 ## Other rules
 - A line that could be broken is never squeezed to under half its natural width.

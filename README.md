@@ -55,18 +55,28 @@ A million symbols in 30 rows take about a second on ordinary pages (bench/main.s
 
 ## What's proved
 
-Whenever `lay_out` returns a layout (src/rules.stet has the exact statements):
+The exact statements are the claims on `lay_out`, and the terms in src/rules.stet. Whenever it returns a layout:
 
 - Symbols with the same start share a line and a position, and a later start is strictly to the right or on a later line.
 - Any two symbols of a row that are on one line have at least the padding between them.
-- If the time gaps between two pairs of neighboring columns on a line are equal, one is at most a unit wider than the other, unless a collision spans it. That means two symbols of a row with only the padding between them, or a symbol that touches the line's edge.
-- Lines meet only at permitted breaks, and each symbol is on the line whose time it starts in.
-- No symbol reaches past an edge of its line, and no line is wider than was asked for. That the chosen breaks leave each line enough room is checked on every call.
+- On a line, a gap is at most a unit wider than any gap that lasts as long or longer, unless a collision spans it and not the other. A gap is between neighboring columns, or between an edge and the nearest column. A collision is two symbols of a row with only the padding between them, or a symbol that touches the line's edge.
+- Lines meet only at permitted breaks, and each symbol is on the line whose time it starts in. The first line starts at the earliest start, and the last ends at the latest end.
+- No line is empty, and its columns are just its symbols' starts.
+- No symbol reaches past an edge of its line. Every line has exactly the width that was asked for, except that the last may be narrower if it's `:natural` or takes no time.
+
+Whenever it fails:
+
+- With `TooNarrow`, `needed` is more than the width that was asked for, and is the least that would do. No narrower layout keeps the symbols in order, apart and inside lines that aren't empty and break as permitted, however it's spaced. And the same call isn't refused at `needed` or any larger width.
+- With `BadSymbol`, the symbols that it names have the fault that it gives.
+
+Making and adding fractions keeps their exact values, and a sum is only refused if no `Fraction` can hold it.
+
+The proofs are about calls that return or fail. They don't rule out a panic or an endless loop. Some indexes and sums are checked at run time, and would panic if they were out of range.
 
 ## What's only tested
 
-- That a layout is returned whenever the symbols are valid and one fits, and that `needed` is exact.
-- That lines fill the width, and have no columns but the symbols' starts.
-- That longer gaps get more room, and that a gap under a collision couldn't give a unit to one that's squeezed harder.
-- That no other choice of breaks is better balanced.
-- Adding fractions, and reducing them to lowest terms.
+- That a call doesn't panic and does end, with times and lengths from the whole of their ranges (tests/extremes.tests) and with a million symbols (test/large_scores.sh).
+- How much more room a longer gap gets, which goes by the square root of its time. Giving every gap the same room would meet the proofs.
+- That no other choice of breaks is better balanced, that a line that could be broken isn't squeezed to under half, and how wide a `:natural` last line is. A separate model judges these (tests/balance.tests).
+- That every bad symbol is refused, and that `TooNarrow` names the widest section.
+- That fractions are in lowest terms, which `==` relies on.
