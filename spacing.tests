@@ -48,6 +48,29 @@ test "notes under a long word spread out evenly" {
     == [[0, 120], [0, 40, 80, 120, 130, 140]]
 }
 
+// The room after each of the first line's columns.
+fn gaps(layout: Layout) -> List<Int> {
+  xs = layout.lines[0].columns.map(column => column.x) + [layout.lines[0].width]
+  List.filled_by(xs.size - 1, at => xs[at + 1] - xs[at])
+}
+
+fn sixteenth(number: Int, right: Length = 0) -> Symbol {
+  Symbol { start: Fraction(number, 16), duration: Fraction(1, 16), right }
+}
+
+test "rounding doesn't pile up in the gap that two wide symbols share" {
+  // Every sixteenth can have 10.75, which is just enough for a word of 86 over eight of them.
+  rows: List<List<Symbol>> = [
+    rhythm(List.filled(48, 16)),
+    [sixteenth(32, right: 86), sixteenth(40)],
+    [sixteenth(39, right: 86), sixteenth(47)],
+  ]
+
+  (width, last_line) = each((516, LastLine.justified), (1000, LastLine.natural))
+  layout = lay_out(rows, width, Options { unit_space: 43, last_line })
+  expect gaps(layout).filter(gap => gap != 10 and gap != 11) == []
+}
+
 test "the edges make room for what reaches toward them" {
   expect positions(lay_out([rhythm([4, 4], left: 10, right: 20)], 110, plain)) == [[10, 60]]
   late = Symbol { start: Fraction(1, 4), duration: Fraction(0), left: 80, right: 20 }
