@@ -21,6 +21,8 @@
 - No line is empty. If several breaks are permitted between the same two columns, only the last can be taken, and those that aren't between two columns are ignored.
 - The first line starts at the earliest start, and the last ends at the latest end. A silence belongs to the gap that it's in, so a symbol's end never makes a column.
 - Time gaps are measured to 2^-60 of a unit, rounded up, when they're given their room. Which symbols start together is always exact.
-- A gap between columns is at least one unit, however short its time. When equal gaps differ by a unit, it's usually the earlier ones that are wider.
+- A gap between columns is at least one unit, however short its time.
+- Positions are rounded to the nearest unit, and halves up. So a gap is its share rounded either way, and of two gaps whose shares are within a unit, the shorter may get a unit more.
+- A line's natural width counts each gap rounded up.
 - On a line of over about 200 columns, slack that two crowded stretches could share may all go to the earlier one, which keeps long lines fast.
 - A line whose start and end are the same instant has nothing to stretch, and is only as wide as its symbols.

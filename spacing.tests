@@ -203,6 +203,11 @@ test "a natural last line on the widest page gives one line to scroll along" {
   expect spans(layout) == "0-3" and layout.lines[0].width == 480
 }
 
+test "many columns on the widest line don't overflow" {
+  layout = lay_out([bars(2048)], 0xffff_e000, plain)
+  expect gaps(layout) == List.filled(8192, 0x7_ffff)
+}
+
 test "the largest lengths and times don't overflow" {
   most = 0xffff_ffff
   row = [Int.min_value(), 0, Int.max_value()].map(start => {

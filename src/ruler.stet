@@ -69,8 +69,10 @@ pub fn Ruler.extend_to(edit self, end: Boundary) -> Widths {
 
 fn Ruler.next_column(self) -> Int { @first_column + @squeezed.positions.size }
 
+// Rounds up, so that symbols which are clear at their exact positions don't collide.
 fn Ruler.natural_gap_to(self, time: Fraction) -> Int {
-  Int(min(i128(@unit_space) * weight(@time, time) / unit_weight, overlong))
+  exact = i128(@unit_space) * weight(@time, time)
+  Int(min((exact + unit_weight - 1) / unit_weight, overlong))
 }
 
 fn Packing.add(edit self, gap: Int, needs: Needs) {

@@ -3,7 +3,7 @@
 // A chain of n springs has n + 1 joints, and spring i lies between joints i and i + 1. A spring's
 // size is the least distance between its joints, since a rod can hold them further apart.
 
-part evening, proofs/evening, proofs/fairness, proofs/springs
+part evening, proofs/evening, proofs/fairness, proofs/rounding, proofs/springs
 
 pub type Weight = Int where it >= 0
 pub type Span = Int where it >= 1
@@ -15,9 +15,12 @@ pub data Rod { span: Span, length: Int }
 // A spring stretches in proportion to its weight. Its rods are the ones that end where it does.
 pub data Spring { weight: Weight, rods: List<Rod> = [] }
 
-// The force that stretches the heaviest spring by one unit. The steps are finer than a unit so that
-// what's left after rounding goes to the springs that came closest to earning it.
-const force_per_unit = 256
+// A chain is stretched in steps that are much finer than a unit, and only its joints are rounded.
+// What the springs under two overlapping rods lose to rounding all goes to the one that they share.
+const steps_per_unit = 1 << 20
+
+// A joint that's halfway between two units rounds up, even if it has come out a few steps short.
+const rounding = steps_per_unit / 2 + 512
 
 // Returns the first position after `joints` that a spring of this size and these rods allow.
 pub fn next_joint(joints: [Int], size: Int, rods: [Rod]) -> Int {
@@ -114,7 +117,27 @@ pub fn stretch(springs: [Spring], least_sizes: [Size], width: Size) -> List<Int>
   claim if springs.any(spring => spring.weight > 0) { result[springs.size] == width }
   claim is_even(springs, least_sizes, result)
 
-  even_out(springs, pull(springs, least_sizes, width))
+  fine = in_steps(springs, least_sizes)
+  no_sizes = List<Size>.filled(springs.size, 0)
+  proof fits_in_steps(springs, least_sizes, fine, no_sizes, width)
+  exact = even_out(fine, pull(fine, no_sizes, width * steps_per_unit))
+  joints = exact.map(joint => (joint + rounding) / steps_per_unit)
+  proof rounding_holds_rods(springs, least_sizes, fine, no_sizes, exact, joints)
+  proof rounding_keeps_evenness(springs, least_sizes, fine, no_sizes, exact, joints)
+  joints
+}
+
+// The same chain measured in steps, with one more rod on each spring for its least size.
+fn in_steps(springs: [Spring], least_sizes: [Size]) -> List<Spring> {
+  require least_sizes.size == springs.size
+
+  claim is_in_steps(springs, least_sizes, result)
+
+  List.filled_by(springs.size, at => {
+    var rods = springs[at].rods.map(rod => Rod { ..rod, length: rod.length * steps_per_unit })
+    rods.push(Rod { span: 1, length: least_sizes[at] * steps_per_unit })
+    Spring { weight: springs[at].weight, rods }
+  })
 }
 
 // Pulls on all the springs with one force until the chain is `width` long, and returns their sizes.
@@ -130,8 +153,9 @@ fn pull(springs: [Spring], sizes: [Size], width: Size) -> List<Size> {
   heaviest = springs.map(spring => spring.weight).max() else return []
   if heaviest == 0 { return copy sizes }
 
+  // A force is measured by the size that it gives to the heaviest spring.
   var force = 0, fitting = copy sizes
-  var too_much = (width + 1) * force_per_unit
+  var too_much = width + 1
   var overrunning = sizes_under(too_much, springs, sizes, heaviest)
   prove not fits(springs, overrunning, width) by {
     prove every at in 0..springs.size {
@@ -139,6 +163,9 @@ fn pull(springs: [Spring], sizes: [Size], width: Size) -> List<Size> {
     }
   }
 
+  // This force is too much even with no rods. Trying it first keeps the sum of the sizes in range.
+  total_weight = springs.sum(spring => i128(spring.weight))
+  ample = Int(i128(width + springs.size) * heaviest / total_weight) + 1
   while force + 1 < too_much {
     // The search closes in from both sides, with the sizes under each of its two forces.
     invariant are_under(force, springs, sizes, heaviest, fitting)
@@ -147,7 +174,7 @@ fn pull(springs: [Spring], sizes: [Size], width: Size) -> List<Size> {
     invariant not fits(springs, overrunning, width)
     decreases too_much - force
 
-    middle = (force + too_much) / 2
+    middle = if force < ample < too_much { ample } else { (force + too_much) / 2 }
     tried = sizes_under(middle, springs, sizes, heaviest)
     if length(springs, tried) <= width {
       (force, fitting) = (middle, tried)
@@ -168,7 +195,7 @@ fn sizes_under(force: Int, springs: [Spring], sizes: [Size], heaviest: Weight) -
   claim are_under(force, springs, sizes, heaviest, result)
 
   List.filled_by(springs.size, at => {
-    max(sizes[at], Int(i128(force) * springs[at].weight / (i128(heaviest) * force_per_unit)))
+    max(sizes[at], Int(i128(force) * springs[at].weight / heaviest))
   })
 }
 

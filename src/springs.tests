@@ -16,7 +16,7 @@ test "springs share the width by their weights" {
 }
 
 test "units that are left over go one to a spring" {
-  expect gaps([spring(5), spring(5), spring(5), spring(5)], 102) == [26, 26, 25, 25]
+  expect gaps([spring(5), spring(5), spring(5), spring(5)], 102) == [26, 25, 26, 25]
 }
 
 test "a unit that's left over goes to the spring that's closest to earning it" {

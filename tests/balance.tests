@@ -36,7 +36,9 @@ fn Beat.ticks_before_break(self) -> Int {
 
 fn Beat.ticks_after_break(self) -> Int { @ticks() - @ticks_before_break() }
 
-fn Piece.natural_gap(self, ticks: Int) -> Int { @scaled(@unit_space) * ticks.isqrt() / 32 }
+fn Piece.natural_gap(self, ticks: Int) -> Int {
+  (@scaled(@unit_space) * ticks.isqrt()).ceil_div(32)
+}
 
 // The width of a line of the beats `from..to`, if each gap is as long as `room` says, or longer
 // where symbols would collide.

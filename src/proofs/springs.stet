@@ -78,7 +78,7 @@ pub proof fn joints_ascend(springs: [Spring], sizes: [Size], joints: [Int], last
 }
 
 spec fn stretched_size(force: Int, weight: Int, heaviest: Int) -> Int {
-  if heaviest > 0 { force * weight / (heaviest * force_per_unit) } else { 0 }
+  if heaviest > 0 { force * weight / heaviest } else { 0 }
 }
 
 // These are the sizes that the springs have under this force.
