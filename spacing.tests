@@ -71,6 +71,20 @@ test "rounding doesn't pile up in the gap that two wide symbols share" {
   expect gaps(layout).filter(gap => gap != 10 and gap != 11) == []
 }
 
+test "a collision is spaced the same in the middle of a long line" {
+  // The eighths are tightly packed, and two words reach over them from off the beat.
+  middle = each(10, 200)
+  rows: List<List<Symbol>> = [
+    rhythm(List.filled(middle, 8), right: 100),
+    rhythm(List.filled(2 * middle, 16)),
+    [sixteenth(1, right: 190), sixteenth(3)],
+    [sixteenth(middle - 1, right: 148), sixteenth(middle + 1)],
+  ]
+
+  layout = lay_out(rows, 100 * middle, plain)
+  expect gaps(layout)[middle - 2..middle + 2] == [26, 74, 74, 26]
+}
+
 test "the edges make room for what reaches toward them" {
   expect positions(lay_out([rhythm([4, 4], left: 10, right: 20)], 110, plain)) == [[10, 60]]
   late = Symbol { start: Fraction(1, 4), duration: Fraction(0), left: 80, right: 20 }
