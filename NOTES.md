@@ -2,6 +2,7 @@
 
 ## Open questions
 - **Which time gaps have to get equal space?** We take them to be the gaps between neighboring columns. It can't hold for longer spans too, unless space is proportional to time, and the spec asks for springs that grow gently. So a beat that another row subdivides is wider than one that no row does.
+- **May a very long, crowded line be less even, to keep it fast?** It is where several rows' collisions interlock for thousands of columns with no let-up, as with eight rows that take turns for 10,000. Slack that two stretches could share then goes to the earlier one, and a gap can be several times its fair size. A line of under 200 columns is never affected. Sharing it fairly in every case would take time that grows as the square of the line's length.
 - **What if two symbols in one row have the same start?** They'd have to share a position and also stay apart, so the input is refused. A chord is one symbol, and a second voice is another row.
 - **May a line break while a symbol is still sounding?** Yes, if the caller permits a break at that time. The symbol stays on the line where it starts.
 
@@ -24,5 +25,4 @@
 - A gap between columns is at least one unit, however short its time.
 - Positions are rounded to the nearest unit, and halves up. So a gap is its share rounded either way, and of two gaps whose shares are within a unit, the shorter may get a unit more.
 - A line's natural width counts each gap rounded up.
-- On a line of over about 200 columns, slack that two crowded stretches could share may all go to the earlier one, which keeps long lines fast.
 - A line whose start and end are the same instant has nothing to stretch, and is only as wide as its symbols.

@@ -45,6 +45,17 @@ fn hocket(row_count: Size, symbols_each: Size, widest: Int) -> List<List<Symbol>
   rows
 }
 
+// Two rows that take turns with ever wider symbols, so that their collisions settle one by one.
+fn swell(symbols_each: Size) -> List<List<Symbol>> {
+  [0, 1].map(turn => List.filled_by(symbols_each, at => {
+    Symbol {
+      start: Fraction(2 * at + turn, 16),
+      duration: Fraction(1, 16),
+      right: 9000 + at - 10 * turn,
+    }
+  }))
+}
+
 fn report(name: Str, rows: [List<Symbol>], width: Int, options: Options) {
   start = Clock.monotonic()
   layout = lay_out(rows, width, options)
@@ -61,5 +72,6 @@ fn main() {
   report("orchestra on one line", score, 0xffff_ffff, scroll)
   report("orchestra on a few long lines", score, 20_000_000, pages)
   report("two rows in turn", hocket(2, 50_000, 20_000), 0xffff_ffff, scroll)
+  report("two rows that swell", swell(50_000), 0xffff_ffff, scroll)
   report("thirty rows in turn", hocket(30, 1000, 2_000_000), 0xffff_ffff, scroll)
 }

@@ -7,13 +7,14 @@
 
 part of springs
 
-// A run may need a pull for each of its springs, so one that's longer than this is cut at a joint
-// that can't move. The only difference is that, if a rod crosses the cut, the left side has the
-// first use of its slack.
-const longest_run = 200
+// A run may need a pull for each of its springs, so it's cut wherever its two sides can't affect
+// each other. If runs of over `longest` springs still haven't come apart after as much work as
+// `patience` pulls on the whole chain, they're cut under rods too. That keeps the time from growing
+// as the square of the length, but gives the left side the first use of those rods' slack.
+data Effort { longest: Size = 200, patience: Size = 40 }
 
 // Returns the joints' positions once the springs have grown. The chain gets no longer.
-fn even_out(springs: [Spring], pulled: [Size], longest: Size = longest_run) -> List<Int> {
+fn even_out(springs: [Spring], pulled: [Size], effort: Effort = Effort {}) -> List<Int> {
   require pulled.size == springs.size
 
   claim holds(springs, pulled, result) and result[0] == 0
@@ -30,7 +31,7 @@ fn even_out(springs: [Spring], pulled: [Size], longest: Size = longest_run) -> L
   // A run is the springs from `first` to the last of `ends`. No joint up to `first` can move, and
   // nor can the ends. Each pass settles the run, cuts it, or stops another of its springs from
   // growing, so this ends.
-  var first = 0, ends: List<Size> = [springs.size]
+  var first = 0, ends: List<Size> = [springs.size], work_left = effort.patience * springs.size
   while ends.last() is some(end) {
     invariant is_rightmost(springs, sizes, limits) and limits[springs.size] == width
     invariant are_no_smaller(sizes, pulled)
@@ -44,10 +45,11 @@ fn even_out(springs: [Spring], pulled: [Size], longest: Size = longest_run) -> L
     slack = List.filled_by(joints.size, at => limits[first + at] - limits[first] - joints[at])
     proof no_slack_is_fixed(springs, sizes, limits, first, run, joints)
 
+    is_long = run.size > effort.longest
     if slack.all(room => room == 0) {
       first = end
       _ = ends.pop()
-    } else if run.size > longest and central_fixed_joint(slack) is some(cut) {
+    } else if central_cut(run, joints, slack, is_long and work_left <= 0) is some(cut) {
       ends.push(first + cut)
     } else {
       can_grow = List.filled_by(run.size, at => {
@@ -57,6 +59,7 @@ fn even_out(springs: [Spring], pulled: [Size], longest: Size = longest_run) -> L
       proof held_springs_are_fixed(springs, sizes, limits, first, run, joints)
       hold_still(edit run, can_grow)
       pull_run(springs, edit sizes, edit limits, first, run)
+      if is_long { work_left -= run.size }
     }
   }
 
@@ -119,16 +122,26 @@ fn rods_to_limits(sizes: [Size], limits: [Int], first: Size, end: Size) -> List<
   rods
 }
 
-// Of the joints between the ends that have no slack, finds the one that's closest to the middle.
-fn central_fixed_joint(slack: [Int]) -> Size? {
-  claim if result is some(at) { 0 < at < slack.size - 1 and slack[at] == 0 }
+// Finds the joint closest to the middle of a run that has no slack, and that isn't under a rod
+// whose two ends compete for room, unless the cut is forced. `joints` are packed to the left.
+fn central_cut(run: [Spring], joints: [Int], slack: [Int], is_forced: Bool) -> Size? {
+  require joints.size == run.size + 1, slack.size == joints.size
 
-  var fixed = List<Size>()
-  for at in 1..slack.size - 1 {
-    if slack[at] == 0 { fixed.push(at) }
+  claim if result is some(at) { 0 < at < run.size and slack[at] == 0 }
+
+  var cuts = List<Size>(), contested_from = run.size
+  for at in reverse 1..run.size {
+    for rod in run[at].rods {
+      from = at + 1 - rod.span
+      if joints[from] + slack[from] + rod.length > joints[at + 1] {
+        contested_from = min(contested_from, from)
+      }
+    }
+
+    if slack[at] == 0 and (is_forced or at <= contested_from) { cuts.push(at) }
   }
 
-  try fixed.min_by(at => (2 * at - slack.size).abs())
+  try cuts.min_by(at => (2 * at - run.size).abs())
 }
 
 // Takes the weight from each spring that can't grow. If that leaves none, the springs that can grow

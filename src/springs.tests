@@ -110,10 +110,12 @@ test "a chain that's cut into short runs is still even" (
   drawn: [Drawn; 24],
   spare: u8,
   longest: Small,
+  patience: Small,
 ) {
   springs = drawn_springs(drawn)
   least_sizes = List<Size>.filled(springs.size, 1)
   width = length(springs, least_sizes) + spare
-  joints = even_out(springs, pull(springs, least_sizes, width), 3 * longest)
+  effort = Effort { longest: 3 * longest, patience }
+  joints = even_out(springs, pull(springs, least_sizes, width), effort)
   expect_even(springs, gaps_between(joints), width)
 }
