@@ -57,6 +57,7 @@ A million symbols in 30 rows take about a second on ordinary pages (bench/main.s
 
 The exact statements are the claims on `lay_out`, and the terms in src/rules.stet. Whenever it returns a layout:
 
+- None of the symbols has a fault that `BadSymbol` covers.
 - Symbols with the same start share a line and a position, and a later start is strictly to the right or on a later line.
 - Any two symbols of a row that are on one line have at least the padding between them.
 - On a line, a gap is at most a unit wider than any gap that lasts as long or longer, unless a collision spans it and not the other. A gap is between neighboring columns, or between an edge and the nearest column. A collision is two symbols of a row with only the padding between them, or a symbol that touches the line's edge.
@@ -78,5 +79,5 @@ The proofs are about calls that return or fail. They don't rule out a panic or a
 - That a call doesn't panic and does end, with times and lengths from the whole of their ranges (tests/extremes.tests) and with a million symbols (test/large_scores.sh).
 - How much more room a longer gap gets, which goes by the square root of its time. Giving every gap the same room would meet the proofs.
 - That no other choice of breaks is better balanced, that a line that could be broken isn't squeezed to under half, and how wide a `:natural` last line is. A separate model judges these (tests/balance.tests).
-- That every bad symbol is refused, and that `TooNarrow` names the widest section.
+- That `TooNarrow` names the widest section.
 - That fractions are in lowest terms, which `==` relies on.

@@ -50,13 +50,15 @@ pub fn lay_out(rows: [List<Symbol>], width: Length, options: Options) -> Layout
   claim if succeeds { has_only_used_columns(rows, result) }
   claim if succeeds { spans_the_piece(rows, result) }
 
-  // A refusal is never made up.
+  // A bad symbol is never let through, and a refusal is never made up.
+  claim if succeeds { has_no_bad_symbol(rows) }
   claim if fails BadSymbol(problem) { grid.is_true_of(rows, problem) }
   claim if fails TooNarrow(problem) {
     width < problem.needed and nothing_is_narrower(rows, options, problem.needed)
   }
 
   merged = Grid(rows, options.padding)
+  proof symbols_are_sound(rows, options.padding, merged)
   end_time = merged.end else return Layout { lines: [], places: rows.map(_ => List<Place>()) }
   permitted = breaking.permitted_boundaries(merged.times, options.breaks, end_time)
   page = Page { width, unit_space: options.unit_space, last_line: options.last_line }

@@ -60,6 +60,7 @@ pub fn Grid.new(rows: [List<Symbol>], padding: Length) -> Grid fails BadSymbol {
     every at in 0..result.times.size { is_occupied(result.columns, at) }
   }
 
+  claim if succeeds { all_run_forward(rows) }
   claim if fails BadSymbol(problem) { is_true_of(rows, problem) }
 
   end = latest_end(rows)
@@ -115,12 +116,18 @@ fn latest_end(rows: [List<Symbol>]) -> Fraction? fails BadSymbol {
   }
 
   claim if succeeds and result is some(last) { is_latest_end(rows, last) }
+  claim if succeeds { all_run_forward(rows) }
   claim if fails BadSymbol(problem) { is_true_of(rows, problem) }
 
   var latest: Fraction? = none
   for row, symbols in rows {
     for index, symbol in symbols {
       invariant if latest is some(last) { is_an_end(rows, last) }
+      invariant every done in 0..row {
+        every other in rows[done] { other.duration.numerator >= 0 }
+      }
+
+      invariant every done in 0..index { symbols[done].duration.numerator >= 0 }
       invariant every done in 0..row {
         every other in rows[done] { latest is some(last) and ends_by(other, last) }
       }
@@ -249,6 +256,12 @@ pub spec fn is_true_of(rows: [List<Symbol>], problem: BadSymbol) -> Bool {
 
 spec fn symbol_at(rows: [List<Symbol>], id: SymbolId) -> Symbol? {
   if id.row < rows.size and id.index < rows[id.row].size { rows[id.row][id.index] } else { none }
+}
+
+pub spec fn all_run_forward(rows: [List<Symbol>]) -> Bool {
+  every symbols in rows {
+    every symbol in symbols { symbol.duration.numerator >= 0 }
+  }
 }
 
 pub spec fn is_a_start(rows: [List<Symbol>], time: Fraction) -> Bool {

@@ -170,6 +170,17 @@ pub spec fn breaks_as_permitted(rows: [List<Symbol>], breaks: [Fraction], layout
     }
 }
 
+// Each symbol has a start to itself in its row, and runs forward to an end that a Fraction holds.
+pub spec fn has_no_bad_symbol(rows: [List<Symbol>]) -> Bool {
+  every symbols in rows {
+    every index, symbol in symbols {
+      symbol.duration.numerator >= 0
+        and (any end: Fraction { fraction.is_sum(symbol.start, symbol.duration, end) })
+        and every other in 0..index { not is_same_time(symbols[other].start, symbol.start) }
+    }
+  }
+}
+
 // Every layout that keeps the rules on order, overlap and breaks is at least `needed` wide, however
 // unevenly it's spaced.
 pub spec fn nothing_is_narrower(rows: [List<Symbol>], options: Options, needed: Int) -> Bool {

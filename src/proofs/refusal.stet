@@ -193,3 +193,30 @@ proof fn section_fits(
   spec xs = spots[first..end].map(spot => spot.x)
   prove line.are_apart(merged.needs[first..end], xs)
 }
+
+// Two symbols that started together would have been given the same column.
+proof fn symbols_are_sound(rows: [List<Symbol>], padding: Int, merged: Grid) {
+  require merged.describes(rows, padding), grid.all_run_forward(rows)
+  require if merged.end is some(last) {
+    grid.is_latest_end(rows, last)
+  } else {
+    every row in rows { row.size == 0 }
+  }
+
+  claim has_no_bad_symbol(rows)
+
+  prove every row, symbols in rows {
+    every a in 0..symbols.size {
+      every b in 0..symbols.size {
+        if merged.columns[row][a] < merged.columns[row][b] {
+          is_earlier(symbols[a].start, symbols[b].start)
+        }
+      }
+    }
+  } by {
+    spec (first, second) =
+      (merged.times[merged.columns[row][a]], merged.times[merged.columns[row][b]])
+    fraction.times_are_ordered(first, symbols[a].start, second)
+    fraction.times_are_ordered(symbols[a].start, symbols[b].start, second)
+  }
+}
