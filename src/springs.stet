@@ -157,11 +157,6 @@ fn pull(springs: [Spring], sizes: [Size], width: Size) -> List<Size> {
   var force = 0, fitting = copy sizes
   var too_much = width + 1
   var overrunning = sizes_under(too_much, springs, sizes, heaviest)
-  prove not fits(springs, overrunning, width) by {
-    prove every at in 0..springs.size {
-      if springs[at].weight == heaviest { overrunning[at] > width }
-    }
-  }
 
   // This force is too much even with no rods. Trying it first keeps the sum of the sizes in range.
   total_weight = springs.sum(spring => i128(spring.weight))

@@ -139,7 +139,6 @@ proof fn new_line_needs_a_break(
 
   // The line before isn't empty, so it has the column before.
   prove is_used(rows, layout, number - 1, layout.lines[number - 1].columns[0])
-  prove spots[column - 1].line == number - 1
 
   prove every row, columns in merged.columns {
     every index, other in columns {
@@ -217,6 +216,5 @@ proof fn symbols_are_sound(rows: [List<Symbol>], padding: Int, merged: Grid) {
     spec (first, second) =
       (merged.times[merged.columns[row][a]], merged.times[merged.columns[row][b]])
     fraction.times_are_ordered(first, symbols[a].start, second)
-    fraction.times_are_ordered(symbols[a].start, symbols[b].start, second)
   }
 }

@@ -94,13 +94,6 @@ spec fn are_under(
   }
 }
 
-proof fn one_step_adds_at_most_a_unit(force: Int, lighter: Int, heavier: Int, heaviest: Int) {
-  require force >= 0, 0 <= lighter <= heavier <= heaviest, heaviest > 0
-
-  claim stretched_size(force + 1, lighter, heaviest) <= stretched_size(force, heavier, heaviest) + 1
-  claim stretched_size(force, lighter, heaviest) <= stretched_size(force + 1, lighter, heaviest)
-}
-
 // One more step of force takes no spring over a unit past where one that's as heavy was.
 proof fn one_more_step(
   force: Int,
@@ -120,15 +113,5 @@ proof fn one_more_step(
         max(before[i], after[i]) <= before[j] + 1
       }
     }
-  }
-
-  prove every i in 0..springs.size {
-    every j in 0..springs.size {
-      if springs[i].weight <= springs[j].weight and sizes[i] <= sizes[j] + 1 {
-        max(before[i], after[i]) <= before[j] + 1
-      }
-    }
-  } by {
-    one_step_adds_at_most_a_unit(force, springs[i].weight, springs[j].weight, heaviest)
   }
 }
