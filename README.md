@@ -26,7 +26,7 @@ fn main() {
 That prints each symbol's line and position:
 
 ```text
-0:5 0:63 0:145 1:5 1:63 1:145
+0:5 0:63 0:144 1:5 1:63 1:144
 0:5 0:104 1:5 1:104
 ```
 

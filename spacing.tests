@@ -29,6 +29,13 @@ test "three against two line up on the beat" {
   expect positions(layout) == [[0, 141, 341, 482], [0, 241, 482]]
 }
 
+test "the README's example prints what it says" {
+  rows = [rhythm(List.filled(6, 3), 5, 5), rhythm(List.filled(4, 2), 5, 5)]
+  layout = lay_out(rows, 202, Options { unit_space: 100, breaks: [Fraction(1)], padding: 2 })
+  expect layout.places.map(row => row.map(place => "{place.line}:{place.x}").join(" "))
+    == ["0:5 0:63 0:144 1:5 1:63 1:144", "0:5 0:104 1:5 1:104"]
+}
+
 test "a wide symbol widens only the gap where it would collide" {
   var row = rhythm([4, 4, 4, 4], right: 10)
   row[2].left = 55

@@ -127,7 +127,7 @@ pub fn stretch(springs: [Spring], least_sizes: [Size], width: Size) -> List<Int>
   joints
 }
 
-// The same chain measured in steps, with one more rod on each spring for its least size.
+// The same chain with a step as its unit, and one more rod on each spring for its least size.
 fn in_steps(springs: [Spring], least_sizes: [Size]) -> List<Spring> {
   require least_sizes.size == springs.size
 
