@@ -34,7 +34,7 @@ demo/main.stet is a longer program, which sets a song with lyrics and prints an 
 
 ## The call
 
-`lay_out(rows, width, options)` takes rows of `Symbol { start, duration, left, right }`, each row in any order. Times are exact `Fraction`s. Lengths are whole numbers from 0 to 2^32 - 1 in a unit of your choice, so pick one that's too fine to see. A length outside that range is a bug in the caller and panics, so check one from outside with `Length.of(n)`.
+`lay_out(rows, width, options)` takes rows of `Symbol { start, duration, left, right }`, each row in any order. Times are exact `Fraction`s, whose denominators have to be positive. Lengths are whole numbers from 0 to 2^32 - 1 in a unit of your choice, so pick one that's too fine to see. A length or a denominator that's out of range is a bug in the caller and panics, so check one from outside with `Length.of(n)` or `Denominator.of(n)`.
 
 | Option | Meaning |
 |-|-|
@@ -45,13 +45,16 @@ demo/main.stet is a longer program, which sets a song with lyrics and prints an 
 
 In the result, `places[row][index]` has each symbol's `line` and `x`. Each of `lines` has its `start` and `end` times, its `width`, and its `columns`, with a `time` and an `x` for each distinct start.
 
-It fails with `TooNarrow`, whose `needed` is the least width that would do, or with `BadSymbol`, if a duration is negative, an end doesn't fit in a `Fraction`, or two symbols in one row start together.
+It fails with `TooNarrow`, whose `needed` is the least width that would do, or with `BadSymbol`, if a duration is negative, an end doesn't fit in a `Fraction`, or two symbols in one row start together. `needed` may be more than any `Length`, so check it before you try again.
 
 ## How it spaces
 
-Neighboring columns are joined by springs that grow as the square root of the time between them, so four times the duration gets twice the room. Rods of fixed length keep a row's symbols apart and inside the line, and may pass over other rows' columns. Each line is pulled to its width with one force, and the springs under a rod share its length. The breaks are chosen together, to keep all the lines close to their natural widths.
+Neighboring columns are joined by springs that grow as the square root of the time between them, so four times the duration gets twice the room. Rods of fixed length keep a row's symbols apart and inside the line, and may pass over other rows' columns. Each line is pulled to its width with one force, and the springs under a rod share its length. Only then are the positions rounded. The breaks are chosen together, to keep all the lines close to their natural widths.
 
-A million symbols in 30 rows take about a second on ordinary pages (bench/main.stet). Choosing breaks takes time in proportion to the number permitted times the columns on a line, so that score takes about 3 s on seven very long lines. The slowest case that we know per symbol is one line on which every symbol collides, at about 5 s for 100,000.
+A million symbols in 30 rows take about a second on ordinary pages (bench/main.stet). One line on which every symbol collides takes up to about 3 s for 100,000. Two things can take time that grows as the square of their size:
+
+- Choosing breaks takes the number permitted times the columns on a line. That score takes about 3 s on seven very long lines, but 20,000 columns on two lines, with a break permitted at each, take about 15 s.
+- Thousands of rows can be slow if they all collide at once. 8,000 rows that each reach to the line's edge take about 10 s.
 
 ## What's proved
 
@@ -60,7 +63,7 @@ The exact statements are the claims on `lay_out`, and the terms in src/rules.ste
 - None of the symbols has a fault that `BadSymbol` covers.
 - Symbols with the same start share a line and a position, and a later start is strictly to the right or on a later line.
 - Any two symbols of a row that are on one line have at least the padding between them.
-- On a line, a gap is at most a unit wider than any gap that lasts as long or longer, unless a collision spans it and not the other. A gap is between neighboring columns, or between an edge and the nearest column. A collision is two symbols of a row with only the padding between them, or a symbol that touches the line's edge.
+- On a line, a gap is at most a unit wider than any gap that lasts as long or longer, unless a collision spans it and not the other. A gap is between neighboring columns, or between an edge and the nearest column. A collision is two symbols of a row with only the padding between them, or a symbol that touches the line's edge. That they had to be so close isn't proved.
 - Lines meet only at permitted breaks, and each symbol is on the line whose time it starts in. The first line starts at the earliest start, and the last ends at the latest end.
 - No line is empty, and its columns are just its symbols' starts.
 - No symbol reaches past an edge of its line. Every line has exactly the width that was asked for, except that the last may be narrower if it's `:natural` or takes no time.
@@ -78,6 +81,7 @@ The proofs are about calls that return or fail. They don't rule out a panic or a
 
 - That a call doesn't panic and does end, with times and lengths from the whole of their ranges (tests/extremes.tests) and with a million symbols (test/large_scores.sh).
 - How much more room a longer gap gets, which goes by the square root of its time. Giving every gap the same room would meet the proofs.
-- That no other choice of breaks is better balanced, that a line that could be broken isn't squeezed to under half, and how wide a `:natural` last line is. A separate model judges these (tests/balance.tests).
+- That every gap is within a unit of its share if no symbols would collide there (tests/proportion.tests), and that a crowded bar is spaced the same on a long line as on a short one (tests/long_lines.tests). NOTES.md has the exception, for very long lines.
+- That no other choice of breaks is better balanced, that a line that could be broken isn't squeezed to under half, and how wide a `:natural` last line is. A separate model judges these (tests/balance.tests). Of several breaks between the same two columns, only the last counts as a choice.
 - That `TooNarrow` names the widest section.
 - That fractions are in lowest terms, which `==` relies on.
