@@ -62,6 +62,16 @@ test "a rod under a rod leaves the rest of the outer one to be shared" {
   expect gaps(springs, 105) == [20, 60, 20, 5]
 }
 
+test "a rigid part takes room, but gets no share of the rest" {
+  springs = [spring(1), spring(1), spring(2)]
+  expect stretch_around(springs, [0, 0, 0], [0, 20, 0], 100) == [0, 20, 60, 100]
+}
+
+test "a rigid part counts toward a rod that's over it" {
+  springs = [spring(1), spring(0, span: 2, length: 70), spring(1, length: 15)]
+  expect stretch_around(springs, [0, 0, 0], [0, 20, 5], 100) == [0, 50, 70, 100]
+}
+
 type Small = Int where 0 <= it <= 3
 data Drawn { weight: Small, rods: [(Small, u8); 2] }
 
