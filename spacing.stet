@@ -5,6 +5,7 @@ pub module
 
 part src/rules, src/proofs/layout, src/proofs/refusal
 
+import ./src/block { Timetable }
 import ./src/breaking { Page }
 import ./src/fraction { is_earlier, is_same_time }
 import ./src/grid { Grid }
@@ -57,7 +58,7 @@ pub fn lay_out(rows: [List<Symbol>], width: Length, options: Options) -> Layout
     width < problem.needed and nothing_is_narrower(rows, options, problem.needed)
   }
 
-  merged = Grid(rows, options.padding)
+  merged = Grid(rows, Timetable([], options.padding))
   proof symbols_are_sound(rows, options.padding, merged)
   end_time = merged.end else return Layout { lines: [], places: rows.map(_ => List<Place>()) }
   permitted = breaking.permitted_boundaries(merged.times, options.breaks, end_time)

@@ -2,7 +2,7 @@
 // always move together, so they're joined into a block.
 
 import ./fraction { Fraction, is_earlier, is_same_time }
-import ./grid { Length }
+import ./grid { Length, never_go_back }
 
 // Whether a sign is at the start of a line, inside it or at its end.
 pub type Form = opening | middle | closing
@@ -56,6 +56,15 @@ pub fn Timetable.new(signs: [Sign], padding: Length) -> Timetable {
   Timetable { signs, padding, order: signs.sorted_indexes((a, b) => a.time.is_before(b.time)) }
 }
 
+// The signs' times in order, with a repeat for each sign that shares one.
+pub fn Timetable.times(self) -> List<Fraction> {
+  claim never_go_back(result)
+  claim every time in result { is_a_sign_time(@signs, time) }
+  claim every sign in @signs { result.has(sign.time) }
+
+  @order.map(number => @signs[number].time)
+}
+
 pub fn Timetable.block(self, time: Fraction, form: Form) -> Block {
   claim result.joins(@signs, @padding, time, form)
 
@@ -99,6 +108,10 @@ pub spec fn is_misplaced(signs: [Sign], row_count: Int, problem: BadSign) -> Boo
   problem.number < signs.size
     and signs[problem.number].rows.has(problem.row)
     and not (0 <= problem.row < row_count)
+}
+
+pub spec fn is_a_sign_time(signs: [Sign], time: Fraction) -> Bool {
+  any sign in signs { sign.time == time }
 }
 
 spec fn is_order_of(signs: [Sign], order: [Int]) -> Bool {

@@ -1,3 +1,4 @@
+import ./block { Timetable }
 import ./grid { Symbol }
 
 // The total badness of the lines between these boundaries, or none if one of them isn't allowed.
@@ -26,7 +27,7 @@ test "no other choice of breaks is better" (
     Symbol { start: Fraction(at * at, 4), duration: Fraction(1), right: reaches[at] }
   })
 
-  grid = Grid([row], 0)
+  grid = Grid([row], Timetable([], 0))
   page = Page { width: 50 + spare, unit_space, last_line }
   permitted = permitted_boundaries(grid.times, grid.times, Fraction(53, 4))
   best = total_badness(grid, choose(grid, permitted, page), page) else panic("a line is overfull")

@@ -1,8 +1,12 @@
 // Merges the rows into shared columns, one for each start time, and works out the rods that keep
 // each row's symbols apart.
+//
+// A block of middle signs goes among the columns, just before any of its own time. A column or such
+// a block is a stop, and its position is its left edge.
 
 part proofs/grid
 
+import ./block { Block, Sign, Timetable, is_a_sign_time }
 import ./fraction { Fraction, is_earlier, is_same_time, is_sum, times_are_ordered }
 import ./springs { Rod }
 
@@ -35,22 +39,30 @@ pub BadSymbol is Shown {
   }
 }
 
-// The furthest that a column's symbols reach, and the rods that end at it. Spans count columns.
+// The furthest that a column's symbols reach, and the rods that end at it. Spans count stops.
 pub data Needs { left: Length = 0, right: Length = 0, rods: List<Rod> = [] }
 
 pub data Grid {
-  // Each column's time, in order.
+  // Each stop's time, in order.
   times: List<Fraction>,
+  // Each stop's signs. A column has none.
+  blocks: List<Block>,
   needs: List<Needs>,
-  // The column of each symbol, by its row and index.
+  // The stop of each symbol, by its row and index.
   columns: List<List<Size>>,
-  // When the last symbol ends. It's none if there are no symbols.
+  // The times that decide which breaks count, in order. The piece starts at the first.
+  anchors: List<Fraction>,
+  // The latest end or sign. It's none if there are no symbols and no signs.
   end: Fraction?,
-} where needs.size == times.size
+  padding: Length,
+} where blocks.size == times.size and needs.size == times.size
 
-pub fn Grid.new(rows: [List<Symbol>], padding: Length) -> Grid fails BadSymbol {
-  claim if succeeds { result.describes(rows, padding) }
-  claim if succeeds { are_all_needed(result.needs, rows, result.columns, padding) }
+pub fn Grid.new(rows: [List<Symbol>], timetable: Timetable) -> Grid fails BadSymbol {
+  claim if succeeds { result.describes(rows, timetable.padding) }
+  claim if succeeds {
+    are_all_needed(result.needs, rows, result.columns, timetable.padding)
+  }
+
   claim if succeeds and result.end is none {
     every row in rows { row.size == 0 }
   }
@@ -63,13 +75,20 @@ pub fn Grid.new(rows: [List<Symbol>], padding: Length) -> Grid fails BadSymbol {
   claim if succeeds { all_run_forward(rows) }
   claim if fails BadSymbol(problem) { is_true_of(rows, problem) }
 
-  end = latest_end(rows)
-  times = start_times(rows)
+  padding = timetable.padding
+  (starts, sign_times) = (start_times(rows), distinct(timetable.times()))
+  end = later_of(latest_end(rows), sign_times.last())
+  early = sign_times.filter(time => end is some(last) and time.is_before(last))
+
+  // A sign at the end isn't an anchor, unless the piece has nothing else.
+  anchors = if starts.is_empty() and early.is_empty() { sign_times } else { union(starts, early) }
+  inner = early.filter(time => anchors[0].is_before(time))
+  (times, blocks) = merge_stops(starts, inner, timetable)
   var needs = List.filled(times.size, Needs {}), columns = List<List<Size>>()
   for number, row in rows {
     invariant needs.size == times.size and columns.size == number
 
-    row_columns = row.map(symbol => column_at(times, symbol.start))
+    row_columns = row.map(symbol => last_stop_at(times, symbol.start))
     prove are_columns_of(times, row, row_columns)
     prove every a in 0..row.size {
       every b in 0..row.size {
@@ -89,7 +108,41 @@ pub fn Grid.new(rows: [List<Symbol>], padding: Length) -> Grid fails BadSymbol {
     columns.push(row_columns)
   }
 
-  Grid { times, needs, columns, end }
+  Grid { times, blocks, needs, columns, anchors, end, padding }
+}
+
+// Returns the times and the blocks of the stops, given the times of the columns and of the signs.
+fn merge_stops(
+  starts: [Fraction],
+  sign_times: [Fraction],
+  timetable: Timetable,
+) -> (List<Fraction>, List<Block>) {
+  var times = List<Fraction>(), blocks = List<Block>(), next = 0
+  for time in sign_times {
+    middle = timetable.block(time, :middle)
+    if middle.width == 0 { continue }
+    while next < starts.size and starts[next].is_before(time) {
+      times.push(starts[next])
+      blocks.push(Block {})
+      next += 1
+    }
+
+    times.push(time)
+    blocks.push(middle)
+  }
+
+  times.extend(starts[next..])
+  blocks.grow_to(times.size, Block {})
+  (times, blocks)
+}
+
+// Of the stops at a symbol's start, the last is its column.
+fn last_stop_at(times: [Fraction], time: Fraction) -> Size {
+  times.partition_point(other => not time.is_before(other)) - 1
+}
+
+fn later_of(a: Fraction?, b: Fraction?) -> Fraction? {
+  if a is some(first) and b is some(second) and first.is_before(second) { b } else { a else b }
 }
 
 // Returns the first column that isn't before `time`, or the number of columns if they all are.
@@ -163,21 +216,33 @@ fn start_times(rows: [List<Symbol>]) -> List<Fraction> {
     }
   }
 
-  prove every a in starts {
-    every b in starts {
-      every c in starts { not is_earlier(a, c) or is_earlier(a, b) or is_earlier(b, c) }
+  in_order(starts)
+}
+
+fn union(times: [Fraction], others: [Fraction]) -> List<Fraction> {
+  if others.is_empty() { copy times } else { in_order(copy times + others) }
+}
+
+// Sorts the times, and leaves out repeats.
+fn in_order(take times: List<Fraction>) -> List<Fraction> {
+  claim are_in_order(result) and have_same_times(result, old times)
+
+  prove every a in times {
+    every b in times {
+      every c in times { not is_earlier(a, c) or is_earlier(a, b) or is_earlier(b, c) }
     }
   }
 
-  starts.sort_with((a, b) => a.is_before(b))
-  var times = List<Fraction>()
-  for at, start in starts {
-    invariant every done in 0..at { has_time(times, starts[done]) }
-    invariant every time in times {
-      every later in at..starts.size { not is_earlier(starts[later], time) }
-    }
+  times.sort_with((a, b) => a.is_before(b))
+  distinct(times)
+}
 
-    if times.is_empty() or times[times.size - 1].is_before(start) { times.push(start) }
+fn distinct(sorted: [Fraction]) -> List<Fraction> {
+  claim if never_go_back(sorted) { are_in_order(result) and have_same_times(result, sorted) }
+
+  var times = List<Fraction>()
+  for time in sorted {
+    if times.is_empty() or times[times.size - 1].is_before(time) { times.push(time) }
   }
 
   times
@@ -335,6 +400,12 @@ pub spec fn needs_rod(symbols: [Symbol], columns: [Size], padding: Int, at: Int,
 pub spec fn are_in_order(times: [Fraction]) -> Bool {
   every b in 0..times.size {
     every a in 0..b { is_earlier(times[a], times[b]) }
+  }
+}
+
+pub spec fn never_go_back(times: [Fraction]) -> Bool {
+  every b in 0..times.size {
+    every a in 0..b { not is_earlier(times[b], times[a]) }
   }
 }
 

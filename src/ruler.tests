@@ -1,3 +1,4 @@
+import ./block { Timetable }
 import ./grid { Symbol }
 import ./line { least_sizes, springs_between }
 import ./springs
@@ -9,7 +10,7 @@ fn quarter(beat: Int, left: Length, right: Length) -> Symbol {
 fn before_beat(beat: Size) -> Boundary { Boundary { time: Fraction(beat, 4), column: beat } }
 
 test "a line is measured again each time that it's extended" {
-  grid = Grid([[quarter(0, 5, 10), quarter(1, 0, 70), quarter(2, 2, 10)]], 0)
+  grid = Grid([[quarter(0, 5, 10), quarter(1, 0, 70), quarter(2, 2, 10)]], Timetable([], 0))
   var ruler = Ruler(grid, 80, before_beat(0))
   expect ruler.extend_to(before_beat(1)) == Widths { least: 15, natural: 45 }
   expect ruler.extend_to(before_beat(3)) == Widths { least: 97, natural: 157 }
@@ -23,7 +24,7 @@ test "the least width is the length of the line's chain" (drawn: [(Bool, u8, u8)
 
   if drawn.is_empty() { return }
 
-  grid = Grid(rows, 3)
+  grid = Grid(rows, Timetable([], 3))
   start = before_beat(Int(skipped) % drawn.size)
   var ruler = Ruler(grid, 80, start)
   for beat in start.column + 1..=drawn.size {

@@ -6,6 +6,10 @@ spec fn has_time(times: [Fraction], time: Fraction) -> Bool {
   any other in times { is_same_time(other, time) }
 }
 
+spec fn have_same_times(kept: [Fraction], all: [Fraction]) -> Bool {
+  (every time in kept { all.has(time) }) and every time in all { has_time(kept, time) }
+}
+
 spec fn only_grew(before: [Needs], after: [Needs]) -> Bool {
   after.size == before.size and every at, was in before {
     after[at].left >= was.left
