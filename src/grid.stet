@@ -4,7 +4,7 @@
 // A block of middle signs goes among the columns, just before any of its own time. A column or such
 // a block is a stop, and its position is its left edge.
 
-part proofs/grid
+part clearance, proofs/grid
 
 import ./block { Block, Sign, Timetable, is_a_sign_time }
 import ./fraction { Fraction, is_earlier, is_same_time, is_sum, times_are_ordered }
@@ -50,6 +50,8 @@ pub data Grid {
   needs: List<Needs>,
   // The stop of each symbol, by its row and index.
   columns: List<List<Size>>,
+  // The indexes of each row's symbols, in order of time.
+  orders: List<List<Int>>,
   // The times that decide which breaks count, in order. The piece starts at the first.
   anchors: List<Fraction>,
   // The latest end or sign. It's none if there are no symbols and no signs.
@@ -85,6 +87,7 @@ pub fn Grid.new(rows: [List<Symbol>], timetable: Timetable) -> Grid fails BadSym
   inner = early.filter(time => anchors[0].is_before(time))
   (times, blocks) = merge_stops(starts, inner, timetable)
   var needs = List.filled(times.size, Needs {}), columns = List<List<Size>>()
+  var orders = List<List<Int>>()
   for number, row in rows {
     invariant needs.size == times.size and columns.size == number
 
@@ -100,7 +103,7 @@ pub fn Grid.new(rows: [List<Symbol>], timetable: Timetable) -> Grid fails BadSym
     }
 
     spec before = needs
-    add_row(edit needs, number, row, row_columns, padding)
+    orders.push(add_row(edit needs, number, row, row_columns, padding))
     prove every done in 0..number { covers(needs, rows[done], columns[done], padding) } by {
       still_covers(before, needs, rows[done], columns[done], padding)
     }
@@ -108,7 +111,9 @@ pub fn Grid.new(rows: [List<Symbol>], timetable: Timetable) -> Grid fails BadSym
     columns.push(row_columns)
   }
 
-  Grid { times, blocks, needs, columns, anchors, end, padding }
+  var grid = Grid { times, blocks, needs, columns, orders, anchors, end, padding }
+  grid.add_sign_rods(rows, timetable.signs)
+  grid
 }
 
 // Returns the times and the blocks of the stops, given the times of the columns and of the signs.
@@ -249,8 +254,14 @@ fn distinct(sorted: [Fraction]) -> List<Fraction> {
 }
 
 // Only neighbors get a rod. No extent is negative, so that keeps the rest of the row apart too.
-fn add_row(edit needs: [Needs], row: Size, symbols: [Symbol], columns: [Size], padding: Length)
-    fails BadSymbol {
+// Returns the symbols' indexes in order of time.
+fn add_row(
+  edit needs: [Needs],
+  row: Size,
+  symbols: [Symbol],
+  columns: [Size],
+  padding: Length,
+) -> List<Int> fails BadSymbol {
   require columns.size == symbols.size
 
   claim only_grew(old needs, needs)
@@ -284,6 +295,7 @@ fn add_row(edit needs: [Needs], row: Size, symbols: [Symbol], columns: [Size], p
   }
 
   proof neighbors_are_adjacent(needs, symbols, columns, padding, order)
+  order
 }
 
 // Rows often move together, so only the longest rod between two columns is kept.

@@ -42,6 +42,20 @@ test "middle signs make a stop, just before the column of their time" {
   expect grid.columns == [[0, 2]]
 }
 
+test "a block has rods to the nearest symbols in its signs' rows, and to the block before" {
+  rows: List<List<Symbol>> = [
+    [symbol(3, 1, 2), symbol(0, 3, 40)],
+    [symbol(0, 0, 90), symbol(2, 80, 0)],
+  ]
+  signs = [sign(1, 7), sign(2, 4), sign(2, 5, [0])]
+  grid = Grid(rows, Timetable(signs, 1))
+  expect grid.columns == [[4, 0], [0, 3]]
+  expect grid.needs[1].rods == []
+  expect grid.needs[2].rods == [Rod { span: 2, length: 36 }, Rod { span: 1, length: 8 }]
+  expect grid.needs[3].rods == [Rod { span: 3, length: 171 }]
+  expect grid.needs[4].rods == [Rod { span: 4, length: 42 }, Rod { span: 2, length: 12 }]
+}
+
 test "the piece runs from the earliest start or sign to the latest end or sign" {
   signs = [sign(-6, 4), sign(6, 0), sign(12, 4)]
   grid = Grid([[symbol(0)]], Timetable(signs, 0))
