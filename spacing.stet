@@ -3,13 +3,14 @@
 
 pub module
 
-part src/rules, src/proofs/layout, src/proofs/refusal
+part src/rules
 
 import ./src/block { Timetable }
+import ./src/boundary { Boundary }
 import ./src/breaking { Page }
 import ./src/fraction { is_earlier, is_same_time }
 import ./src/grid { Grid }
-import ./src/line { Boundary, is_evenly_set, is_set, set_line }
+import ./src/line { Setting, set_line }
 
 pub type Fraction = fraction.Fraction
 pub type Denominator = fraction.Denominator
@@ -17,6 +18,10 @@ pub type Length = grid.Length
 pub type Symbol = grid.Symbol
 pub type SymbolId = grid.SymbolId
 pub type BadSymbol = grid.BadSymbol
+pub type Sign = block.Sign
+pub type Form = block.Form
+pub type ShownSign = block.ShownSign
+pub type BadSign = block.BadSign
 pub type Column = line.Column
 pub type Line = line.Line
 pub type LastLine = breaking.LastLine
@@ -27,9 +32,11 @@ pub data Options {
   unit_space: Length,
   // The times at which a new line may start, in any order.
   breaks: List<Fraction> = [],
-  // The least clear space between two symbols in a row.
+  // The least clear space between two symbols in a row, and beside a sign.
   padding: Length = 0,
   last_line: LastLine = :justified,
+  // Bar lines, clefs and whatever else takes room but no time, in any order of time.
+  signs: List<Sign> = [],
 }
 
 // A line's number, from 0, and a distance from its left edge.
@@ -38,9 +45,9 @@ pub data Place { line: Size, x: Int }
 // `places[row][index]` is where `rows[row][index]` goes.
 pub data Layout { lines: List<Line>, places: List<List<Place>> }
 
-// Finds a place for each symbol. The symbols in a row may be in any order.
+// Finds a place for each symbol and sign. The symbols in a row may be in any order.
 pub fn lay_out(rows: [List<Symbol>], width: Length, options: Options) -> Layout
-    fails BadSymbol | TooNarrow {
+    fails BadSymbol | BadSign | TooNarrow {
   claim if succeeds { places_every_symbol(rows, result) }
   claim if succeeds { follows_time(rows, result) }
   claim if succeeds { keeps_rows_apart(rows, options.padding, result) }
@@ -58,47 +65,41 @@ pub fn lay_out(rows: [List<Symbol>], width: Length, options: Options) -> Layout
     width < problem.needed and nothing_is_narrower(rows, options, problem.needed)
   }
 
-  merged = Grid(rows, Timetable([], options.padding))
-  proof symbols_are_sound(rows, options.padding, merged)
+  block.check_rows(options.signs, rows.size)
+  timetable = Timetable(options.signs, options.padding)
+  merged = Grid(rows, timetable)
   end_time = merged.end else return Layout { lines: [], places: rows.map(_ => List<Place>()) }
-  permitted = breaking.permitted_boundaries(merged.times, options.breaks, end_time)
+  permitted = boundary.permitted_boundaries(merged, rows, timetable, options.breaks, end_time)
   page = Page { width, unit_space: options.unit_space, last_line: options.last_line }
-  proof sections_need_their_room(rows, options, merged, permitted)
   chosen = breaking.choose(merged, permitted, page)
-  (lines, spots) = set_lines(merged, chosen, page)
-  layout = Layout { lines, places: merged.columns.map(row => row.map(column => spots[column])) }
-
-  proof symbols_follow_time(rows, options.padding, merged, spots, layout)
-  proof rows_are_apart(rows, options.padding, merged, spots, layout)
-  proof symbols_are_on_their_lines(rows, options, merged, chosen, spots, layout)
-  proof columns_are_used(rows, options.padding, merged, chosen, spots, layout)
-  proof earlier_lines_take_time(rows, options.breaks, layout)
-  proof gaps_are_even(rows, options.padding, merged, chosen, spots, layout)
-  layout
+  settings = set_lines(merged, permitted, chosen, page)
+  spots = spots_of(merged.times.size, permitted, chosen, settings)
+  places = merged.columns.map(row => row.map(column => spots[column]))
+  var lines = List<Line>()
+  for setting in take settings { lines.push(setting.line) }
+  Layout { lines, places }
 }
 
-// Returns the lines, and the place of each of the grid's columns.
-fn set_lines(merged: Grid, chosen: [Boundary], page: Page) -> (List<Line>, List<Place>) {
-  proved require chosen.size > 0 and chosen[0].column == 0
-  proved require breaking.all_fit(merged, chosen, page.width)
-
-  claim result.0.size == chosen.size - 1 and are_set(merged, chosen, result.0, result.1)
-  claim every set in result.0 { set.width <= page.width }
-  claim every number, set in result.0 {
-    if is_earlier(set.start, set.end)
-        and (page.last_line is :justified or chosen[number + 1].column != merged.times.size) {
-      set.width == page.width
-    }
-  }
-
-  var lines = List<Line>(), spots = List<Place>()
-  for number in 0..chosen.size - 1 {
-    (start, end) = (chosen[number], chosen[number + 1])
+fn set_lines(merged: Grid, permitted: [Boundary], chosen: [Size], page: Page) -> List<Setting> {
+  List.filled_by(chosen.size - 1, number => {
+    (start, end) = (permitted[chosen[number]], permitted[chosen[number + 1]])
     widths = breaking.measure(merged, start, end, page)
-    set = set_line(merged, start, end, page.target(widths, end.column == merged.times.size))
-    spots.append(set.columns.map(column => Place { line: number, x: column.x }))
-    lines.push(set)
+    set_line(merged, start, end, page.target(widths, number == chosen.size - 2))
+  })
+}
+
+// The place of each stop. A middle block at a break isn't on any line, and its place means nothing.
+fn spots_of(
+  count: Size,
+  permitted: [Boundary],
+  chosen: [Size],
+  settings: [Setting],
+) -> List<Place> {
+  var spots = List.filled(count, Place { line: 0, x: 0 })
+  for number, setting in settings {
+    first = permitted[chosen[number]].first_stop
+    for at, x in setting.xs { spots[first + at] = Place { line: number, x } }
   }
 
-  (lines, spots)
+  spots
 }

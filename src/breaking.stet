@@ -1,9 +1,10 @@
 // Chooses where the lines break. As in Knuth and Plass's method for paragraphs, it weighs all the
 // lines together, so that a good first line isn't bought with a bad later one.
 
-import ./fraction { Fraction, is_earlier }
-import ./grid { Grid, Length, are_in_order, column_at }
-import ./line { Boundary, can_fit }
+import ./boundary { Boundary }
+import ./fraction { Fraction }
+import ./grid { Grid, Length }
+import ./line { can_fit }
 import ./ruler { Ruler, Widths }
 
 // `needed` is the least width that would do, because of what lies between `start` and `end`.
@@ -21,92 +22,27 @@ pub type LastLine = justified | natural
 // What the lines are to be fitted to.
 pub data Page { width: Length, unit_space: Length, last_line: LastLine }
 
-// Returns the start, the permitted breaks in order, and the end. No line is left without a column,
-// so of the breaks between two columns only the last counts, and those outside them all don't.
-pub fn permitted_boundaries(
-  times: [Fraction],
-  breaks: [Fraction],
-  end: Fraction,
-) -> List<Boundary> {
-  require times.size > 0
-
-  claim run_in_order(result) and result[0] == Boundary { time: times[0], column: 0 }
-  claim result[result.size - 1] == Boundary { time: end, column: times.size }
-  claim every boundary in result { is_permitted(times, breaks, boundary) }
-  claim if are_in_order(times) { misses_no_break(times, breaks, result) }
-
-  var latest = List<Fraction?>.filled(times.size, none)
-  for at, time in breaks {
-    invariant if are_in_order(times) {
-      every done in 0..at {
-        every column in 1..times.size {
-          if is_just_before(times, column, breaks[done]) { latest[column] is not none }
-        }
-      }
-    }
-
-    invariant every column in 1..times.size {
-      if latest[column] is some(kept) {
-        is_permitted(times, breaks, Boundary { time: kept, column })
-      }
-    }
-
-    column = column_at(times, time)
-    if column == times.size { continue }
-    if latest[column] is some(other) and time.is_before(other) { continue }
-    latest[column] = time
-  }
-
-  var boundaries: List<Boundary> = [Boundary { time: times[0], column: 0 }]
-  for column in 1..times.size {
-    invariant if are_in_order(times) { misses_no_break(times, breaks, boundaries) }
-    invariant every skipped in boundaries[boundaries.size - 1].column + 1..column {
-      latest[skipped] is none
-    }
-
-    if latest[column] is some(time) { boundaries.push(Boundary { time, column }) }
-  }
-
-  boundaries.push(Boundary { time: end, column: times.size })
-  boundaries
-}
-
-// Returns the boundaries that the lines run between, from the first to the last.
-pub fn choose(grid: Grid, boundaries: [Boundary], page: Page) -> List<Boundary> fails TooNarrow {
+// Returns the numbers of the boundaries that the lines run between, from the first to the last.
+pub fn choose(grid: Grid, boundaries: [Boundary], page: Page) -> List<Size> fails TooNarrow {
   require boundaries.size >= 2
 
-  claim if succeeds and run_in_order(boundaries) {
-    run_in_order(result)
-      and result[0] == boundaries[0]
-      and result[result.size - 1] == boundaries[boundaries.size - 1]
-  }
-
-  claim if succeeds {
-    every boundary in result { boundaries.has(boundary) }
-  }
-
-  claim if succeeds { all_fit(grid, result, page.width) }
+  claim if succeeds { is_choice(grid, boundaries, result, page.width) }
   claim if fails TooNarrow(problem) {
     page.width < problem.needed and is_widest_section(grid, boundaries, problem)
   }
 
-  // Without this, a very wide page would have every pair of boundaries tried.
+  // This also keeps a very wide page from having every pair of boundaries tried.
   last = boundaries.size - 1
-  if measure(grid, boundaries[0], boundaries[last], page).natural <= page.width {
-    return [boundaries[0], boundaries[last]]
-  }
+  if measure(grid, boundaries[0], boundaries[last], page).natural <= page.width { return [0, last] }
 
   check_width(grid, boundaries, page)
   next = best_line_ends(grid, boundaries, page)
-  var chosen: List<Boundary> = [boundaries[0]], at = 0
+  var chosen: List<Size> = [0], at = 0
   while at < last {
-    invariant 0 <= at <= last and chosen.size > 0 and (at == 0) == (chosen.size == 1)
-    invariant chosen[0] == boundaries[0] and chosen[chosen.size - 1] == boundaries[at]
-    invariant if run_in_order(boundaries) and at > 0 { run_in_order(chosen) }
     decreases last - at
 
     at = next[at]
-    chosen.push(boundaries[at])
+    chosen.push(at)
   }
 
   chosen
@@ -118,7 +54,7 @@ pub fn Page.target(self, widths: Widths, is_last: Bool) -> Int {
 }
 
 pub fn measure(grid: Grid, start: Boundary, end: Boundary, page: Page) -> Widths {
-  claim result.are_of(grid, start.column, end.column)
+  claim result.are_of(grid, start, end)
 
   var ruler = Ruler(grid, page.unit_space, start)
   ruler.extend_to(end)
@@ -147,8 +83,7 @@ fn best_line_ends(grid: Grid, boundaries: [Boundary], page: Page) -> List<Size> 
   proved require all_fit(grid, boundaries, page.width)
 
   claim every start, end in result {
-    start < end < boundaries.size
-      and fits_between(grid, boundaries[start], boundaries[end], page.width)
+    start < end < boundaries.size and can_fit(grid, boundaries[start], boundaries[end], page.width)
   }
 
   claim result.size == boundaries.size - 1
@@ -191,21 +126,20 @@ fn badness(widths: Widths, width: Int) -> F64 {
 
 // The claims above are written in these terms.
 
-pub spec fn run_in_order(boundaries: [Boundary]) -> Bool {
-  boundaries.size >= 2 and every b in 0..boundaries.size {
-    every a in 0..b { boundaries[a].column < boundaries[b].column }
-  }
+// The chosen boundaries lead from the first to the last, and the lines between them fit.
+pub spec fn is_choice(grid: Grid, boundaries: [Boundary], chosen: [Size], width: Int) -> Bool {
+  chosen.size >= 2
+    and chosen[0] == 0
+    and chosen[chosen.size - 1] == boundaries.size - 1
+    and every at in 1..chosen.size { fits(grid, boundaries, chosen[at - 1], chosen[at], width) }
+}
+
+pub spec fn fits(grid: Grid, boundaries: [Boundary], start: Int, end: Int, width: Int) -> Bool {
+  0 <= start < end < boundaries.size and can_fit(grid, boundaries[start], boundaries[end], width)
 }
 
 pub spec fn all_fit(grid: Grid, boundaries: [Boundary], width: Int) -> Bool {
-  every at in 1..boundaries.size {
-    fits_between(grid, boundaries[at - 1], boundaries[at], width)
-  }
-}
-
-pub spec fn fits_between(grid: Grid, start: Boundary, end: Boundary, width: Int) -> Bool {
-  start.column < end.column <= grid.needs.size
-    and can_fit(grid.needs[start.column..end.column], width)
+  every at in 1..boundaries.size { can_fit(grid, boundaries[at - 1], boundaries[at], width) }
 }
 
 // Every section fits in `needed`, and the one that's named fits in no less.
@@ -213,32 +147,7 @@ pub spec fn is_widest_section(grid: Grid, boundaries: [Boundary], problem: TooNa
   all_fit(grid, boundaries, problem.needed) and any at in 1..boundaries.size {
     (start, end) = (boundaries[at - 1], boundaries[at])
     start.time == problem.start and end.time == problem.end and every width: Int {
-      if fits_between(grid, start, end, width) { problem.needed <= width }
+      if can_fit(grid, start, end, width) { problem.needed <= width }
     }
   }
-}
-
-pub spec fn misses_no_break(times: [Fraction], breaks: [Fraction], boundaries: [Boundary]) -> Bool {
-  every at in 1..boundaries.size {
-    is_unbreakable(times, breaks, boundaries[at - 1].column, boundaries[at].column)
-  }
-}
-
-pub spec fn is_unbreakable(times: [Fraction], breaks: [Fraction], first: Int, end: Int) -> Bool {
-  every column in first + 1..end {
-    every time in breaks { not is_just_before(times, column, time) }
-  }
-}
-
-// A break at this time would make `column` the first on its line.
-pub spec fn is_just_before(times: [Fraction], column: Int, time: Fraction) -> Bool {
-  0 < column < times.size
-    and is_earlier(times[column - 1], time)
-    and not is_earlier(times[column], time)
-}
-
-// It's the start, the end, or a break that the caller gave and that lies just before its column.
-pub spec fn is_permitted(times: [Fraction], breaks: [Fraction], boundary: Boundary) -> Bool {
-  Boundary { time, column } = boundary
-  column == 0 or column == times.size or breaks.has(time) and is_just_before(times, column, time)
 }

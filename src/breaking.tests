@@ -7,7 +7,7 @@ fn total_badness(grid: Grid, chosen: [Boundary], page: Page) -> F64? {
   var total = 0.0
   for at in 1..chosen.size {
     widths = measure(grid, chosen[at - 1], chosen[at], page)
-    could_break = chosen[at].column > chosen[at - 1].column + 1
+    could_break = chosen[at].end_stop > chosen[at - 1].end_stop + 1
     if widths.least > page.width or could_break and widths.natural > 2 * page.width { return none }
     total += badness(widths, page.target(widths, at == chosen.size - 1))
   }
@@ -27,13 +27,15 @@ test "no other choice of breaks is better" (
     Symbol { start: Fraction(at * at, 4), duration: Fraction(1), right: reaches[at] }
   })
 
-  grid = Grid([row], Timetable([], 0))
+  timetable = Timetable([], 0)
+  grid = Grid([row], timetable)
   page = Page { width: 50 + spare, unit_space, last_line }
-  permitted = permitted_boundaries(grid.times, grid.times, Fraction(53, 4))
-  best = total_badness(grid, choose(grid, permitted, page), page) else panic("a line is overfull")
+  permitted = boundary.permitted_boundaries(grid, [row], timetable, grid.times, Fraction(53, 4))
+  chosen = choose(grid, permitted, page).map(at => permitted[at])
+  best = total_badness(grid, chosen, page) else panic("a line is overfull")
 
   for taken in 0..128 {
-    other = permitted.filter(it => it.column % 8 == 0 or (taken >> (it.column - 1)) & 1 == 1)
+    other = permitted.filter(it => it.end_stop % 8 == 0 or (taken >> (it.end_stop - 1)) & 1 == 1)
     if total_badness(grid, other, page) is some(total) { expect best <= total + 1e-9 }
   }
 }

@@ -2,72 +2,82 @@
 
 part proofs/ruler
 
+import ./boundary { Boundary, Edge }
 import ./fraction { Fraction }
-import ./grid { Grid, Length, Needs }
-import ./line { Boundary, are_apart, can_fit, unit_weight, weight }
+import ./grid { Grid, Length }
+import ./line { can_fit, from_left_edge, least_gap, unit_weight, weight }
 import ./springs { next_joint }
 
 // A line's width when it's squeezed as far as it can be, and when its springs are at rest.
 pub data Widths { least: Int, natural: Int }
 
-// The columns so far, packed to the left, and the furthest that their symbols reach.
-type Packing { positions: List<Int> = [], reach: Int = 0 }
+// The stops so far, packed to the left.
+type Packing {
+  positions: List<Int> = [],
+  // The furthest that their symbols reach.
+  reach: Int = 0,
+  // The right sides of the last stop and of the last block, which may each be the opening one.
+  stops_end: Int,
+  signs_end: Int,
+}
 
 pub type Ruler {
   pub readonly grid: read Grid,
   unit_space: Length,
-  pub readonly first_column: Size,
-  // The time of the last column, or of the line's start if there's no column yet.
+  pub readonly start: read Boundary,
+  // The widths that the last line would have with no closing signs. No longer line is narrower.
+  pub readonly unclosed: Widths = Widths { least: 0, natural: 0 },
+  // The time of the last stop, or of the line's start if there's no stop yet.
   time: Fraction,
-  squeezed: Packing = Packing {},
-  at_rest: Packing = Packing {},
+  squeezed: Packing,
+  at_rest: Packing,
 }
   claim @at_rest.positions.size == @squeezed.positions.size
-  claim @squeezed.holds(@grid.needs, @first_column) and @at_rest.holds(@grid.needs, @first_column)
-  claim @squeezed.is_tight(@grid.needs, @first_column)
+  claim @squeezed.holds(@grid, @start) and @at_rest.holds(@grid, @start)
+  claim @squeezed.is_tight(@grid, @start)
 
 // A gap that's this wide at rest is over twice the widest line. No choice depends on how far over,
 // so it's counted as this, which keeps the sums in range.
 const overlong = 1 << 34
 
 pub fn Ruler.new(grid: Grid, unit_space: Length, start: Boundary) -> Ruler {
-  require start.column <= grid.times.size
+  require start.first_stop <= grid.times.size
 
-  claim identical(result.grid, grid) and result.first_column == start.column
+  claim identical(result.grid, grid) and identical(result.start, start)
 
-  Ruler { grid, unit_space, first_column: start.column, time: start.time }
+  empty = Packing { stops_end: start.opening.block.width, signs_end: start.opening.block.width }
+  Ruler { grid, unit_space, start, time: start.time, squeezed: empty, at_rest: empty }
 }
 
 // Returns the widths of the line if it stops at `end`, which has to be after any earlier one.
 pub fn Ruler.extend_to(edit self, end: Boundary) -> Widths {
-  require @next_column() < end.column <= @grid.times.size
+  require @next_stop() <= end.end_stop <= @grid.times.size
 
-  claim identical(@grid, old @grid) and @first_column == old @first_column
-  claim result.are_of(@grid, @first_column, end.column)
+  claim identical(@grid, old @grid) and identical(@start, old @start)
+  claim result.are_of(@grid, @start, end)
 
-  for column in @next_column()..end.column {
-    invariant @next_column() == column and @at_rest.positions.size == @squeezed.positions.size
-    invariant @squeezed.holds(@grid.needs, @first_column)
-      and @at_rest.holds(@grid.needs, @first_column)
-    invariant @squeezed.is_tight(@grid.needs, @first_column)
-
-    time = @grid.times[column]
-    least_gap = if @squeezed.positions.is_empty() { 0 } else { 1 }
-    natural_gap = max(least_gap, @natural_gap_to(time))
-    @squeezed.add(least_gap, @grid.needs[column])
-    @at_rest.add(natural_gap, @grid.needs[column])
+  for stop in @next_stop()..end.end_stop {
+    time = @grid.times[stop]
+    (least, left) = (least_gap(@grid, @start, stop), from_left_edge(@grid, @start, stop))
+    natural = max(least, @natural_gap_to(time))
+    @squeezed.add(@grid, stop, least, left)
+    @at_rest.add(@grid, stop, natural, left)
     @time = time
   }
 
-  widths = Widths { least: @squeezed.width(0), natural: @at_rest.width(@natural_gap_to(end.time)) }
-  proof packing_fits(@squeezed, @grid.needs, @first_column)
-  proof packing_fits(@at_rest, @grid.needs, @first_column)
-  proof nothing_is_narrower(@squeezed, @grid.needs, @first_column)
-  prove can_fit(@grid.needs[@first_column..end.column], widths.natural)
-  widths
+  last_gap = @natural_gap_to(end.time)
+  @unclosed = Widths {
+    least: @squeezed.unclosed_width(0),
+    natural: @at_rest.unclosed_width(last_gap),
+  }
+
+  Widths {
+    least: @squeezed.width(0, end.closing.value, @start.first_stop, @grid.padding),
+    natural: @at_rest.width(last_gap, end.closing.value, @start.first_stop, @grid.padding),
+  }
 }
 
-fn Ruler.next_column(self) -> Int { @first_column + @squeezed.positions.size }
+fn Ruler.next_stop(self) -> Int { @start.first_stop + @squeezed.positions.size }
 
 // Rounds up, so that symbols which are clear at their exact positions don't collide.
 fn Ruler.natural_gap_to(self, time: Fraction) -> Int {
@@ -75,22 +85,38 @@ fn Ruler.natural_gap_to(self, time: Fraction) -> Int {
   Int(min((exact + unit_weight - 1) / unit_weight, overlong))
 }
 
-fn Packing.add(edit self, gap: Int, needs: Needs) {
-  allowed = if @positions.is_empty() { gap } else { next_joint(@positions, gap, needs.rods) }
-  position = max(allowed, needs.left)
+// Adds a stop that's at least `gap` past the last, and `left` from the line's edge.
+fn Packing.add(edit self, grid: Grid, stop: Size, gap: Int, left: Int) {
+  var position = max(@stops_end + gap, left)
+  if not @positions.is_empty() {
+    position = max(position, next_joint(@positions, 0, grid.needs[stop].rods))
+  }
+
   @positions.push(position)
-  @reach = max(@reach, position + needs.right)
+  @reach = max(@reach, position + grid.needs[stop].right)
+  @stops_end = position + grid.blocks[stop].width
+  if grid.blocks[stop].width > 0 { @signs_end = @stops_end }
 }
 
-fn Packing.width(self, last_gap: Int) -> Int {
-  max(@reach, @positions[@positions.size - 1] + last_gap)
+fn Packing.unclosed_width(self, last_gap: Int) -> Int { max(@reach, @stops_end + last_gap) }
+
+// The packing's first stop is the grid's stop `first`.
+fn Packing.width(self, last_gap: Int, closing: Edge, first: Size, padding: Length) -> Int {
+  var closing_x = @stops_end + last_gap
+  if closing.block.width > 0 and @signs_end > 0 { closing_x = max(closing_x, @signs_end + padding) }
+  for stop, distance in closing.clearances {
+    if stop >= first {
+      closing_x = max(closing_x, @positions[stop - first] + distance)
+    }
+  }
+
+  max(@reach, closing_x + closing.block.width)
 }
 
 // The claims above are written in these terms.
 
-// The columns `first..end` fit in just the widths from `least` up, and `natural` is one of those.
-pub spec fn Widths.are_of(self, grid: Grid, first: Int, end: Int) -> Bool {
-  0 <= first < end <= grid.needs.size
-    and @least <= @natural
-    and every width: Int { can_fit(grid.needs[first..end], width) == (@least <= width) }
+// The line fits in just the widths from `least` up, and `natural` is one of those.
+pub spec fn Widths.are_of(self, grid: Grid, start: Boundary, end: Boundary) -> Bool {
+  0 <= @least <= @natural
+    and every width: Int { can_fit(grid, start, end, width) == (@least <= width) }
 }

@@ -7,11 +7,21 @@ fn quarter(beat: Int, left: Length, right: Length) -> Symbol {
   Symbol { start: Fraction(beat, 4), duration: Fraction(1, 4), left, right }
 }
 
-fn before_beat(beat: Size) -> Boundary { Boundary { time: Fraction(beat, 4), column: beat } }
+fn before_beat(beat: Size) -> Boundary {
+  bare = Frozen.of(Edge {})
+  Boundary {
+    time: Fraction(beat, 4),
+    end_stop: beat,
+    first_stop: beat,
+    closing: bare,
+    opening: bare,
+  }
+}
 
 test "a line is measured again each time that it's extended" {
   grid = Grid([[quarter(0, 5, 10), quarter(1, 0, 70), quarter(2, 2, 10)]], Timetable([], 0))
-  var ruler = Ruler(grid, 80, before_beat(0))
+  start = before_beat(0)
+  var ruler = Ruler(grid, 80, start)
   expect ruler.extend_to(before_beat(1)) == Widths { least: 15, natural: 45 }
   expect ruler.extend_to(before_beat(3)) == Widths { least: 97, natural: 157 }
 }
@@ -27,9 +37,9 @@ test "the least width is the length of the line's chain" (drawn: [(Bool, u8, u8)
   grid = Grid(rows, Timetable([], 3))
   start = before_beat(Int(skipped) % drawn.size)
   var ruler = Ruler(grid, 80, start)
-  for beat in start.column + 1..=drawn.size {
+  for beat in start.first_stop + 1..=drawn.size {
     chain = springs_between(grid, start, before_beat(beat))
     expect ruler.extend_to(before_beat(beat)).least
-      == springs.length(chain, least_sizes(chain.size))
+      == springs.length(chain, least_sizes(grid, start, before_beat(beat)))
   }
 }

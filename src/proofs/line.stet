@@ -19,20 +19,8 @@ spec fn is_weight_of(from: Fraction, to: Fraction, weight: Int) -> Bool {
   }
 }
 
-// The time of a joint in the chain between two boundaries.
-spec fn time_of(grid: Grid, start: Boundary, end: Boundary, joint: Int) -> Fraction {
-  column = start.column + joint - 1
-  if joint <= 0 {
-    start.time
-  } else if column < min(end.column, grid.times.size) {
-    grid.times[column]
-  } else {
-    end.time
-  }
-}
-
 spec fn are_weighed(grid: Grid, start: Boundary, end: Boundary, chain: [Spring]) -> Bool {
-  chain.size == end.column - start.column + 1 and every at, spring in chain {
+  chain.size == end.end_stop - start.first_stop + 1 and every at, spring in chain {
     is_weight_of(time_of(grid, start, end, at), time_of(grid, start, end, at + 1), spring.weight)
   }
 }
@@ -101,71 +89,5 @@ proof fn longer_gaps_weigh_no_less(
       gap_denominator(c, d),
       other,
     )
-  }
-}
-
-proof fn even_chain_sets_evenly(
-  line: Line,
-  grid: Grid,
-  start: Boundary,
-  end: Boundary,
-  chain: [Spring],
-  sizes: [Size],
-  joints: [Int],
-) {
-  require start.column < end.column <= grid.times.size,
-    line.columns.size == end.column - start.column
-  require is_chain_for(grid.needs[start.column..end.column], chain),
-    are_weighed(grid, start, end, chain)
-  require springs.is_even(chain, sizes, joints), every size in sizes { size <= 1 }
-  require every joint, x in joints {
-    line.x_at(joint) == x and line.time_at(joint) == time_of(grid, start, end, joint)
-  }
-
-  spec needs = grid.needs[start.column..end.column]
-  claim is_evenly_set(line, needs)
-
-  prove every from in 0..chain.size {
-    every to in from + 1..=chain.size {
-      if springs.is_taut_between(chain, joints, from, to) { has_no_slack(line, needs, from, to) }
-    }
-  }
-
-  prove every a in 0..chain.size {
-    every b in 0..chain.size {
-      if line.favors(a, b) { is_held_open(line, needs, a, b) }
-    }
-  } by {
-    longer_gaps_weigh_no_less(
-      line.time_at(a),
-      line.time_at(a + 1),
-      chain[a].weight,
-      line.time_at(b),
-      line.time_at(b + 1),
-      chain[b].weight,
-    )
-
-    prove springs.is_fair(chain, joints, a, b)
-    prove joints[a + 1] - joints[a] > joints[b + 1] - joints[b] + 1
-  }
-}
-
-proof fn chain_fits(needs: [Needs], chain: [Spring], sizes: [Size], width: Size) {
-  require needs.size > 0,
-    can_fit(needs, width),
-    is_chain_for(needs, chain),
-    sizes.size == chain.size
-  require every at, size in sizes {
-    size == if 0 < at < needs.size { 1 } else { 0 }
-  }
-
-  claim springs.fits(chain, sizes, width)
-
-  prove every xs: List<Int> {
-    if are_apart(needs, xs) and every at, x in xs { x + needs[at].right <= width } {
-      springs.fits(chain, sizes, width)
-    }
-  } by {
-    springs.placement_fits(chain, sizes, springs.Placement { joints: [0] + xs + [width] })
   }
 }

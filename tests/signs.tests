@@ -1,0 +1,125 @@
+// Small scores with signs, worked out by hand.
+import spacing { BadSign, Fraction, Layout, Length, Options, Sign, Symbol, lay_out }
+
+fn note(start: Fraction, duration: Fraction, reach: Length = 5) -> Symbol {
+  Symbol { start, duration, left: reach, right: reach }
+}
+
+fn quarters(count: Size) -> List<Symbol> {
+  List.filled_by(count, beat => note(Fraction(beat, 4), Fraction(1, 4)))
+}
+
+fn bar_line(time: Int, rows: List<Int> = [0]) -> Sign {
+  Sign { time: Fraction(time), rows, middle: 4, closing: 4 }
+}
+
+fn clef(time: Int) -> Sign { Sign { time: Fraction(time), rows: [0], opening: 30 } }
+
+fn with_signs(signs: [Sign], breaks: [Int] = []) -> Options {
+  Options { unit_space: 100, padding: 2, breaks: breaks.map(time => Fraction(time)), signs }
+}
+
+// Each line's times, its columns' positions, and its signs' numbers, forms and extents.
+fn shown(layout: Layout) -> List<Text> {
+  layout.lines.map(line => {
+    signs = line.signs.map(sign => "#{sign.number} {sign.form.name} {sign.x}+{sign.width}")
+    "{line.start} to {line.end}: {line.columns.map(column => column.x)} {signs.join(", ")}"
+  })
+}
+
+const two_bar_lines: List<Sign> = [bar_line(1), bar_line(2)]
+
+test "a bar's last quarter gets as much room as its others" {
+  layout = lay_out([quarters(8)], 420, with_signs(two_bar_lines))
+  expect layout.places[0].map(place => place.x) == [5, 55, 105, 155, 216, 266, 316, 366]
+  expect shown(layout)
+    == ["0 to 2: [5, 55, 105, 155, 216, 266, 316, 366] #0 middle 205+4, #1 closing 416+4"]
+}
+
+test "each line opens with a clef, and closes with a bar line" {
+  options = with_signs(two_bar_lines + [clef(0), clef(1)], [1])
+  expect shown(lay_out([quarters(8)], 241, options)) == [
+    "0 to 1: [37, 87, 137, 187] #2 opening 0+30, #0 closing 237+4",
+    "1 to 2: [37, 87, 137, 187] #3 opening 0+30, #1 closing 237+4",
+  ]
+}
+
+test "a key change at a break is on both lines, and otherwise in the middle of one" {
+  key = Sign { time: Fraction(1), rows: [0], opening: 20, middle: 20, closing: 20 }
+  options = with_signs(two_bar_lines + [clef(0), clef(1), key], [1])
+  expect shown(lay_out([quarters(8)], 263, options)) == [
+    "0 to 1: [37, 87, 137, 187] #2 opening 0+30, #0 closing 237+4, #4 closing 243+20",
+    "1 to 2: [59, 109, 159, 209] #3 opening 0+30, #4 opening 32+20, #1 closing 259+4",
+  ]
+
+  expect shown(lay_out([quarters(8)], 474, options)) == [
+    "0 to 2: [37, 87, 137, 187, 270, 320, 370, 420] #2 opening 0+30, #0 middle 237+4, "
+      + "#4 middle 243+20, #1 closing 470+4",
+  ]
+}
+
+test "a word may reach past a bar line, unless that stands in its row too" {
+  rows: List<List<Symbol>> = [quarters(8), [note(Fraction(1), Fraction(1, 4), 30)]]
+  passing = lay_out(rows, 420, with_signs(two_bar_lines))
+  expect passing.lines == lay_out([quarters(8)], 420, with_signs(two_bar_lines)).lines
+  expect passing.places[1][0].x == 216
+
+  expect shown(lay_out(rows, 445, with_signs([bar_line(1, [0, 1]), bar_line(2, [0, 1])])))
+    == ["0 to 2: [5, 55, 105, 155, 241, 291, 341, 391] #0 middle 205+4, #1 closing 441+4"]
+}
+
+test "silent bars spread over lines" {
+  options = with_signs([1, 2, 3, 4].map(time => bar_line(time)), [1, 2, 3, 4])
+  expect shown(lay_out([[note(Fraction(0), Fraction(4), 0)]], 208, options)) == [
+    "0 to 2: [0] #0 middle 100+4, #1 closing 204+4",
+    "2 to 4: [] #2 middle 100+4, #3 closing 204+4",
+  ]
+}
+
+test "the piece runs from its first sign to its last" {
+  last_bar_line = Sign { ..bar_line(0), time: Fraction(5, 4) }
+  options = Options { ..with_signs([clef(0), last_bar_line]), last_line: :natural }
+  layout = lay_out([[note(Fraction(1, 4), Fraction(1, 4))]], 1000, options)
+  expect shown(layout) == ["0 to 5/4: [80] #0 opening 0+30, #1 closing 180+4"]
+  expect layout.lines[0].width == 184
+}
+
+test "a sign in a row that doesn't exist is refused, by its number" {
+  options = with_signs([bar_line(1), bar_line(2, [0, 1])])
+  expect lay_out([quarters(8)], 420, options) fails BadSign { number: 1, row: 1 }
+  expect lay_out([], 420, options) fails BadSign { number: 0, row: 0 }
+}
+
+test "a piece may have no symbols" {
+  layout = lay_out([[]], 300, with_signs([bar_line(2), clef(0), bar_line(1)]))
+  expect shown(layout) == ["0 to 2: [] #1 opening 0+30, #2 middle 161+4, #0 closing 296+4"]
+  expect layout.places == [[]]
+}
+
+test "a line that takes no time shows both ends' signs, and is only as wide as they need" {
+  options = with_signs([bar_line(0), clef(0)])
+  expect shown(lay_out([[]], 300, options)) == ["0 to 0: [] #1 opening 0+30, #0 closing 32+4"]
+  expect shown(lay_out([[note(Fraction(0), Fraction(0))]], 300, options))
+    == ["0 to 0: [37] #1 opening 0+30, #0 closing 44+4"]
+}
+
+test "a column may be on the edge of a sign that's not in its row" {
+  options = with_signs([bar_line(1, [])])
+  row = [0, 1].map(start => note(Fraction(start), Fraction(1), 0))
+  expect shown(lay_out([row], 4, options)) == ["0 to 2: [0, 4] #0 middle 0+4"]
+}
+
+test "a collision across a bar line widens the gap before it, and not the one after" {
+  words: List<Symbol> = [
+    note(Fraction(3, 4), Fraction(1, 4), 60),
+    note(Fraction(1), Fraction(1), 60),
+  ]
+  expect shown(lay_out([quarters(8), words], 481, with_signs(two_bar_lines)))
+    == ["0 to 2: [5, 55, 105, 155, 277, 327, 377, 427] #0 middle 266+4, #1 closing 477+4"]
+}
+
+test "a sign that's never shown splits no gap" {
+  unseen = Sign { time: Fraction(1, 8), rows: [0], opening: 30, closing: 30 }
+  expect lay_out([quarters(4)], 300, with_signs([unseen]))
+    == lay_out([quarters(4)], 300, with_signs([]))
+}
