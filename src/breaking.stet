@@ -1,13 +1,13 @@
 // Chooses where the lines break. As in Knuth and Plass's method for paragraphs, it weighs all the
 // lines together, so that a good first line isn't bought with a bad later one.
 
-import ./boundary { Boundary }
+import ./boundary { Boundary, Edge }
 import ./fraction { Fraction }
 import ./grid { Grid, Length }
 import ./line { can_fit }
 import ./ruler { Ruler, Widths }
 
-// `needed` is the least width that would do, because of what lies between `start` and `end`.
+// `needed` is the least width that would do, because of the line from `start` to `end`.
 pub data TooNarrow { needed: Int, start: Fraction, end: Fraction }
 
 pub TooNarrow is Shown {
@@ -22,21 +22,25 @@ pub type LastLine = justified | natural
 // What the lines are to be fitted to.
 pub data Page { width: Length, unit_space: Length, last_line: LastLine }
 
+// A way to set the rest of the piece from some boundary. Its first line ends at boundary `next`.
+data Finish { next: Size, widest: TooNarrow }
+
 // Returns the numbers of the boundaries that the lines run between, from the first to the last.
 pub fn choose(grid: Grid, boundaries: [Boundary], page: Page) -> List<Size> fails TooNarrow {
   require boundaries.size >= 2
 
   claim if succeeds { is_choice(grid, boundaries, result, page.width) }
   claim if fails TooNarrow(problem) {
-    page.width < problem.needed and is_widest_section(grid, boundaries, problem)
+    page.width < problem.needed and is_least_width(grid, boundaries, problem)
   }
 
   // This also keeps a very wide page from having every pair of boundaries tried.
   last = boundaries.size - 1
   if measure(grid, boundaries[0], boundaries[last], page).natural <= page.width { return [0, last] }
 
-  check_width(grid, boundaries, page)
-  next = best_line_ends(grid, boundaries, page)
+  finishes = narrow_finishes(grid, boundaries, page)
+  if finishes[0].widest.needed > page.width { fail finishes[0].widest }
+  next = best_line_ends(grid, boundaries, finishes, page)
   var chosen: List<Size> = [0], at = 0
   while at < last {
     decreases last - at
@@ -60,42 +64,80 @@ pub fn measure(grid: Grid, start: Boundary, end: Boundary, page: Page) -> Widths
   ruler.extend_to(end)
 }
 
-// Joining lines never makes them narrower, so a layout exists if breaking everywhere gives one.
-fn check_width(grid: Grid, boundaries: [Boundary], page: Page) fails TooNarrow {
-  claim if succeeds { all_fit(grid, boundaries, page.width) }
-  claim if fails TooNarrow(problem) {
-    page.width < problem.needed and is_widest_section(grid, boundaries, problem)
-  }
-
-  sections = List.filled_by(boundaries.size - 1, at => {
-    (start, end) = (boundaries[at], boundaries[at + 1])
-    TooNarrow { needed: measure(grid, start, end, page).least, start: start.time, end: end.time }
-  })
-
-  if sections.max_by(section => section.needed) is some(widest) and widest.needed > page.width {
-    fail widest
-  }
-}
-
-// For each boundary but the last, finds where a line that starts there should end, so that it and
-// the lines after it have the least total badness.
-fn best_line_ends(grid: Grid, boundaries: [Boundary], page: Page) -> List<Size> {
-  proved require all_fit(grid, boundaries, page.width)
-
-  claim every start, end in result {
-    start < end < boundaries.size and can_fit(grid, boundaries[start], boundaries[end], page.width)
-  }
-
-  claim result.size == boundaries.size - 1
+// Finds a finish from each boundary. The first fits the page if any does, and is otherwise the
+// narrowest. A break can make a line wider, so it's not enough to try breaking everywhere.
+fn narrow_finishes(grid: Grid, boundaries: [Boundary], page: Page) -> List<Finish> {
+  require boundaries.size >= 2
 
   last = boundaries.size - 1
-  var ends: List<Size> = List.filled_by(last, start => start + 1)
+  nothing = TooNarrow { needed: 0, start: boundaries[last].time, end: boundaries[last].time }
+  var finishes = List.filled(boundaries.size, Finish { next: last, widest: nothing })
+
+  // There's no use in a finish that's narrower than this, so most searches end at their first try.
+  var enough: Int = page.width
+  for start in reverse 0..last {
+    finishes[start] =
+      narrow_finish(grid, boundaries, finishes, start, boundaries[start], enough, page)
+    if finishes[start].widest.needed <= enough { continue }
+
+    // Some line has what follows this boundary, though it may start earlier and not show its signs.
+    unopened = Boundary { ..boundaries[start], opening: Frozen.of(Edge {}) }
+    bound = narrow_finish(grid, boundaries, finishes, start, unopened, enough, page)
+    enough = max(enough, bound.widest.needed)
+  }
+
+  finishes
+}
+
+// Finds a finish that's within `enough`, or else the narrowest, given those from later boundaries.
+// Its first line starts at `from`, which stands for boundary `start`.
+fn narrow_finish(
+  grid: Grid,
+  boundaries: [Boundary],
+  finishes: [Finish],
+  start: Size,
+  from: Boundary,
+  enough: Int,
+  page: Page,
+) -> Finish {
+  require start + 1 < boundaries.size, finishes.size == boundaries.size
+
+  var ruler = Ruler(grid, page.unit_space, from), best = finishes[start]
+  for end in start + 1..boundaries.size {
+    needed = ruler.extend_to(boundaries[end]).least
+    own = TooNarrow { needed, start: from.time, end: boundaries[end].time }
+    widest = if needed >= finishes[end].widest.needed { own } else { finishes[end].widest }
+    if end == start + 1 or widest.needed < best.widest.needed {
+      best = Finish { next: end, widest }
+    }
+
+    if best.widest.needed <= max(enough, ruler.unclosed.least) { break }
+  }
+
+  best
+}
+
+// For each boundary whose finish fits, finds where a line that starts there should end, so that it
+// and the lines after it have the least total badness.
+fn best_line_ends(
+  grid: Grid,
+  boundaries: [Boundary],
+  finishes: [Finish],
+  page: Page,
+) -> List<Size> {
+  require finishes.size == boundaries.size
+
+  last = boundaries.size - 1
+  var ends: List<Size> = finishes.map(finish => finish.next)
   var totals = List.filled(boundaries.size, 0.0)
   for start in reverse 0..last {
+    if not finishes[start].fits(page) { continue }
     var ruler = Ruler(grid, page.unit_space, boundaries[start]), best = F64.infinity()
     for end in start + 1..boundaries.size {
       widths = ruler.extend_to(boundaries[end])
-      if end > start + 1 and is_overfull(widths, page.width) { break }
+      if end > finishes[start].next and is_overfull(ruler.unclosed, page.width) { break }
+      if widths.least > page.width or not finishes[end].fits(page) { continue }
+      if is_overfull(widths, page.width) and end != finishes[start].next { continue }
 
       // Of two lines that tie, the longer one wins.
       total = badness(widths, page.target(widths, end == last)) + totals[end]
@@ -110,6 +152,8 @@ fn best_line_ends(grid: Grid, boundaries: [Boundary], page: Page) -> List<Size> 
 
   ends
 }
+
+fn Finish.fits(self, page: Page) -> Bool { @widest.needed <= page.width }
 
 // A line that could be broken is never squeezed to under half its natural width.
 fn is_overfull(widths: Widths, width: Length) -> Bool {
@@ -138,16 +182,30 @@ pub spec fn fits(grid: Grid, boundaries: [Boundary], start: Int, end: Int, width
   0 <= start < end < boundaries.size and can_fit(grid, boundaries[start], boundaries[end], width)
 }
 
-pub spec fn all_fit(grid: Grid, boundaries: [Boundary], width: Int) -> Bool {
-  every at in 1..boundaries.size { can_fit(grid, boundaries[at - 1], boundaries[at], width) }
+// The rest of the piece, from boundary `start`, can be broken into lines that fit.
+pub spec fn can_finish(grid: Grid, boundaries: [Boundary], start: Int, width: Int) -> Bool {
+  decreases boundaries.size - start
+
+  start == boundaries.size - 1 or any end in start + 1..boundaries.size {
+    fits(grid, boundaries, start, end, width) and can_finish(grid, boundaries, end, width)
+  }
 }
 
-// Every section fits in `needed`, and the one that's named fits in no less.
-pub spec fn is_widest_section(grid: Grid, boundaries: [Boundary], problem: TooNarrow) -> Bool {
-  all_fit(grid, boundaries, problem.needed) and any at in 1..boundaries.size {
-    (start, end) = (boundaries[at - 1], boundaries[at])
-    start.time == problem.start and end.time == problem.end and every width: Int {
-      if can_fit(grid, start, end, width) { problem.needed <= width }
+// The piece fits in just the widths from `needed` up, and so does the line that's named.
+pub spec fn is_least_width(grid: Grid, boundaries: [Boundary], problem: TooNarrow) -> Bool {
+  names_a_line(grid, boundaries, problem) and every width: Int {
+    can_finish(grid, boundaries, 0, width) == (problem.needed <= width)
+  }
+}
+
+spec fn names_a_line(grid: Grid, boundaries: [Boundary], problem: TooNarrow) -> Bool {
+  any end in 1..boundaries.size {
+    any start in 0..end {
+      boundaries[start].time == problem.start
+        and boundaries[end].time == problem.end
+        and every width: Int {
+          can_fit(grid, boundaries[start], boundaries[end], width) == (problem.needed <= width)
+        }
     }
   }
 }

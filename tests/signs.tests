@@ -1,5 +1,5 @@
 // Small scores with signs, worked out by hand.
-import spacing { BadSign, Fraction, Layout, Length, Options, Sign, Symbol, lay_out }
+import spacing { BadSign, Fraction, Layout, Length, Options, Sign, Symbol, TooNarrow, lay_out }
 
 fn note(start: Fraction, duration: Fraction, reach: Length = 5) -> Symbol {
   Symbol { start, duration, left: reach, right: reach }
@@ -74,6 +74,32 @@ test "silent bars spread over lines" {
     "0 to 2: [0] #0 middle 100+4, #1 closing 204+4",
     "2 to 4: [] #2 middle 100+4, #3 closing 204+4",
   ]
+}
+
+fn wholes(count: Size) -> List<Symbol> {
+  List.filled_by(count, start => note(Fraction(start), Fraction(1)))
+}
+
+fn refusal(rows: [List<Symbol>], width: Length, options: Options) -> Text? {
+  _ = lay_out(rows, width, options) catch TooNarrow(problem) {
+    return "{problem.start} to {problem.end} needs {problem.needed}"
+  }
+
+  none
+}
+
+test "a break that would make a line too wide isn't taken" {
+  options = with_signs([Sign { ..bar_line(1), opening: 30 }], [1])
+  expect refusal([wholes(2)], 27, options) == "0 to 2 needs 28"
+  expect shown(lay_out([wholes(2)], 28, options)) == ["0 to 2: [5, 23] #0 middle 12+4"]
+  expect shown(lay_out([wholes(2)], 42, options))
+    == ["0 to 1: [5] #0 closing 38+4", "1 to 2: [37] #0 opening 0+30"]
+}
+
+test "a refusal names the widest line of the narrowest choice of breaks" {
+  options = with_signs([Sign { ..bar_line(2), closing: 100 }, bar_line(4)], [1, 2, 3])
+  expect refusal([wholes(4)], each(0, 27), options) == "1 to 3 needs 28"
+  expect lay_out([wholes(4)], 28, options).lines.map(line => line.columns.size) == [1, 2, 1]
 }
 
 test "the piece runs from its first sign to its last" {
