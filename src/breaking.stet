@@ -130,14 +130,15 @@ fn best_line_ends(
   last = boundaries.size - 1
   var ends: List<Size> = finishes.map(finish => finish.next)
   var totals = List.filled(boundaries.size, 0.0)
+  unbreakable = unbreakable_ends(grid, boundaries, finishes, page)
   for start in reverse 0..last {
-    if not finishes[start].fits(page) { continue }
+    furthest = unbreakable[start].last() else continue
     var ruler = Ruler(grid, page.unit_space, boundaries[start]), best = F64.infinity()
     for end in start + 1..boundaries.size {
       widths = ruler.extend_to(boundaries[end])
-      if end > finishes[start].next and is_overfull(ruler.unclosed, page.width) { break }
+      if end > furthest and is_overfull(ruler.unclosed, page.width) { break }
       if widths.least > page.width or not finishes[end].fits(page) { continue }
-      if is_overfull(widths, page.width) and end != finishes[start].next { continue }
+      if is_overfull(widths, page.width) and not unbreakable[start].has(end) { continue }
 
       // Of two lines that tie, the longer one wins.
       total = badness(widths, page.target(widths, end == last)) + totals[end]
@@ -153,9 +154,57 @@ fn best_line_ends(
   ends
 }
 
+// For each boundary, lists the ends of the lines from it that fit, but can't be broken into parts
+// that do. It leaves out a line after which the piece can't be finished.
+fn unbreakable_ends(
+  grid: Grid,
+  boundaries: [Boundary],
+  finishes: [Finish],
+  page: Page,
+) -> List<List<Size>> {
+  require boundaries.size >= 2, finishes.size == boundaries.size
+
+  last = boundaries.size - 1
+  var ends = List.filled(boundaries.size, List<Size>())
+
+  // The latest start tried from which several lines lead to each boundary.
+  var reached_from = List.filled(boundaries.size, last)
+
+  // `snag` is the nearest boundary that doesn't lead on to the very next, and only a line that
+  // passes it needs a search. No line from this far back gets to boundary `limit`.
+  var snag = last, limit = boundaries.size
+  for start in reverse 0..last {
+    if finishes[start].next > start + 1 or not finishes[start].fits(page) { snag = start }
+    if not finishes[start].fits(page) { continue }
+    if snag + 1 >= limit {
+      ends[start].push(start + 1)
+      continue
+    }
+
+    var ruler = Ruler(grid, page.unit_space, boundaries[start])
+    opening_room = boundaries[start].opening.block.width + grid.padding
+    for end in start + 1..limit {
+      least = ruler.extend_to(boundaries[end]).least
+      if ruler.unclosed.least - opening_room > page.width {
+        limit = end
+        break
+      }
+
+      if reached_from[end] != start {
+        if least > page.width or not finishes[end].fits(page) { continue }
+        ends[start].push(end)
+      }
+
+      for later in ends[end] { reached_from[later] = start }
+    }
+  }
+
+  ends
+}
+
 fn Finish.fits(self, page: Page) -> Bool { @widest.needed <= page.width }
 
-// A line that could be broken is never squeezed to under half its natural width.
+// A line is only squeezed to under half its natural width if it can't be broken.
 fn is_overfull(widths: Widths, width: Length) -> Bool {
   widths.least > width or widths.natural > 2 * width
 }

@@ -102,6 +102,18 @@ test "a refusal names the widest line of the narrowest choice of breaks" {
   expect lay_out([wholes(4)], 28, options).lines.map(line => line.columns.size) == [1, 2, 1]
 }
 
+test "a line may be squeezed to under half if it can't be broken into parts that fit" {
+  // Breaking at 1 fits, but only by going straight on to the end, which is squeezed even harder.
+  signs: List<Sign> = [
+    Sign { time: Fraction(1), rows: [], opening: 60 },
+    Sign { time: Fraction(2), rows: [], closing: 60 },
+  ]
+
+  row = [0, 1, 2].map(start => note(Fraction(start), Fraction(1), 0))
+  layout = lay_out([row], 99, with_signs(signs, [1, 2]))
+  expect layout.lines.map(line => "{line.start} to {line.end}") == ["0 to 2", "2 to 3"]
+}
+
 test "the piece runs from its first sign to its last" {
   last_bar_line = Sign { ..bar_line(0), time: Fraction(5, 4) }
   options = Options { ..with_signs([clef(0), last_bar_line]), last_line: :natural }
