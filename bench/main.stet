@@ -1,6 +1,6 @@
 // Times the package on large scores.
 import random
-import spacing { Fraction, Options, Symbol, lay_out }
+import spacing { Fraction, Options, Sign, Symbol, TooNarrow, lay_out }
 
 // Rows of bars whose beats are each divided at random, with extents of up to `widest`.
 fn orchestra(row_count: Size, bars: Size, widest: Int) -> List<List<Symbol>> {
@@ -56,12 +56,27 @@ fn swell(symbols_each: Size) -> List<List<Symbol>> {
   }))
 }
 
+// A bar line and a clef at every bar, in every row.
+fn bar_signs(row_count: Size, bars: Size) -> List<Sign> {
+  rows = List.filled_by(row_count, row => row)
+  var signs = List<Sign>()
+  for bar in 0..bars {
+    signs.push(Sign { time: Fraction(bar), rows, opening: 3000 })
+    signs.push(Sign { time: Fraction(bar + 1), rows, middle: 400, closing: 400 })
+  }
+
+  signs
+}
+
 fn report(name: Str, rows: [List<Symbol>], width: Int, options: Options) {
   start = Clock.monotonic()
-  layout = lay_out(rows, width, options)
+  outcome = ("on {lay_out(rows, width, options).lines.size.with_noun("line")}") catch TooNarrow(problem) {
+    "need {problem.needed}, found"
+  }
+
   elapsed = Clock.monotonic() - start
   symbols = rows.sum(row => row.size).with_noun("symbol")
-  Console.print("{name}: {symbols} on {layout.lines.size.with_noun("line")} in {elapsed.ms()} ms")
+  Console.print("{name}: {symbols} {outcome} in {elapsed.ms()} ms")
 }
 
 fn main() {
@@ -74,4 +89,23 @@ fn main() {
   report("two rows in turn", hocket(2, 50_000, 20_000), 0xffff_ffff, scroll)
   report("two rows that swell", swell(50_000), 0xffff_ffff, scroll)
   report("thirty rows in turn", hocket(30, 1000, 2_000_000), 0xffff_ffff, scroll)
+
+  signed = Options { ..pages, signs: bar_signs(30, 2500) }
+  report("orchestra with signs on pages", score, 200_000, signed)
+  report("orchestra with signs on one line", score, 0xffff_ffff, Options {
+    ..signed,
+    last_line: :natural,
+  })
+
+  // Short bars are the most work for the signs. One huge sign is a break to avoid, and one huge
+  // symbol decides the width needed, but neither should slow the search over all the other bars.
+  var solo = orchestra(1, 70_000, 2000)
+  var bars = Options { unit_space: 8000, breaks: List.filled_by(70_000, bar => Fraction(bar)) }
+  report("solo on pages", solo, 200_000, bars)
+  bars.signs = bar_signs(1, 70_000)
+  report("solo with signs on pages", solo, 200_000, bars)
+  bars.signs[130_000].opening = 1_000_000
+  report("solo with a huge sign", solo, 200_000, bars)
+  solo[0][900_000].right = 1_000_000_000
+  report("solo with a huge symbol", solo, 200_000, bars)
 }
