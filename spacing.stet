@@ -83,8 +83,15 @@ pub fn lay_out(rows: [List<Symbol>], width: Length, options: Options) -> Layout
 fn set_lines(merged: Grid, permitted: [Boundary], chosen: [Size], page: Page) -> List<Setting> {
   List.filled_by(chosen.size - 1, number => {
     (start, end) = (permitted[chosen[number]], permitted[chosen[number + 1]])
-    widths = breaking.measure(merged, start, end, page)
-    set_line(merged, start, end, page.target(widths, number == chosen.size - 2))
+
+    // Only the last line's width can depend on what's in it.
+    width = if number < chosen.size - 2 {
+      page.width
+    } else {
+      page.target(breaking.measure(merged, start, end, page), is_last: true)
+    }
+
+    set_line(merged, start, end, width)
   })
 }
 

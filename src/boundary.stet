@@ -32,19 +32,25 @@ pub fn permitted_boundaries(
   var times = breaks_that_count(grid.anchors, breaks)
   times.insert(0, grid.anchors[0])
   times.push(end)
-  List.filled_by(times.size, at => {
-    time = times[at]
-
+  var boundaries = List<Boundary>(), end_stop = 0
+  boundaries.reserve(times.size)
+  for at, time in times {
     // The last line also has any column that's at its very end.
-    end_stop = if at == times.size - 1 { grid.times.size } else { column_at(grid.times, time) }
+    is_last = at == times.size - 1
+    while end_stop < grid.times.size and (is_last or grid.times[end_stop].is_before(time)) {
+      end_stop += 1
+    }
+
     is_hidden = end_stop < grid.times.size
       and grid.blocks[end_stop].width > 0
       and not time.is_before(grid.times[end_stop])
     first_stop = if is_hidden { end_stop + 1 } else { end_stop }
     closing = edge_at(grid, rows, timetable, time, end_stop, :before) else bare
     opening = edge_at(grid, rows, timetable, time, first_stop, :after) else bare
-    Boundary { time, end_stop, first_stop, closing, opening }
-  })
+    boundaries.push(Boundary { time, end_stop, first_stop, closing, opening })
+  }
+
+  boundaries
 }
 
 // The edge of a line that's on this side of stop `cut`, or none if it shows no signs.

@@ -59,6 +59,9 @@ pub data Grid {
   padding: Length,
 } where blocks.size == times.size and needs.size == times.size
 
+// How many stops ahead a row's next symbol is likely to be, at most.
+const nearby = 32
+
 pub fn Grid.new(rows: [List<Symbol>], timetable: Timetable) -> Grid fails BadSymbol {
   claim if succeeds { result.describes(rows, timetable.padding) }
   claim if succeeds {
@@ -91,7 +94,7 @@ pub fn Grid.new(rows: [List<Symbol>], timetable: Timetable) -> Grid fails BadSym
   for number, row in rows {
     invariant needs.size == times.size and columns.size == number
 
-    row_columns = row.map(symbol => last_stop_at(times, symbol.start))
+    row_columns = columns_of(times, row)
     prove are_columns_of(times, row, row_columns)
     prove every a in 0..row.size {
       every b in 0..row.size {
@@ -141,9 +144,21 @@ fn merge_stops(
   (times, blocks)
 }
 
-// Of the stops at a symbol's start, the last is its column.
-fn last_stop_at(times: [Fraction], time: Fraction) -> Size {
-  times.partition_point(other => not time.is_before(other)) - 1
+// Of the stops at a symbol's start, the last is its column. Rows tend to be in order, so it's
+// looked for just after the one before, and only then among all the stops.
+fn columns_of(times: [Fraction], row: [Symbol]) -> List<Size> {
+  var columns = List<Size>(), column = 0
+  columns.reserve(row.size)
+  for symbol in row {
+    is_near = column + nearby < times.size
+      and not symbol.start.is_before(times[column])
+      and symbol.start.is_before(times[column + nearby])
+    (from, to) = if is_near { (column, column + nearby) } else { (0, times.size) }
+    column = from + times[from..to].partition_point(time => not symbol.start.is_before(time)) - 1
+    columns.push(column)
+  }
+
+  columns
 }
 
 fn later_of(a: Fraction?, b: Fraction?) -> Fraction? {

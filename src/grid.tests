@@ -15,6 +15,13 @@ test "a row may be in any order, and may start before time 0" {
   expect grid.needs[2].rods == [Rod { span: 2, length: 21 }]
 }
 
+test "a symbol's column is found however far it is from the one before" {
+  every_sixth = List.filled_by(200, sixths => symbol(sixths))
+  leaps = [0, 31, 63, 96, 95, 199, 1]
+  grid = Grid([every_sixth, leaps.map(sixths => symbol(sixths))], Timetable([], 0))
+  expect grid.columns[1] == [0, 31, 63, 96, 95, 199, 1]
+}
+
 test "a column needs the most that any row asks of it" {
   grid = Grid(
     [[symbol(0, 1, 9), symbol(1, 2, 3)], [symbol(0, 4, 5), symbol(1, 1, 7)]],

@@ -85,6 +85,7 @@ pub fn weight(from: Fraction, to: Fraction) -> Weight {
   claim is_weight_of(from, to, result)
 
   numerator = i128(to.numerator) * from.denominator - i128(from.numerator) * to.denominator
+  if numerator == 0 { return 0 }
   denominator = i128(to.denominator) * from.denominator
   scaled = numerator.mul_div(unit_weight * unit_weight, denominator, :ceiling)
     else panic("a gap is shorter than 2^64")
@@ -148,6 +149,7 @@ fn from_right_edge(grid: Grid, end: Boundary, stop: Size) -> Int {
 
   closing = end.closing.block
   own = max(grid.needs[stop].right, side_by_side(grid.blocks[stop], closing, grid.padding))
+  if closing.width == 0 { return own }
   max(own, (end.closing.clearances.get(stop) else 0) + closing.width)
 }
 
@@ -247,6 +249,7 @@ pub spec fn right_need(grid: Grid, end: Boundary, stop: Int) -> Int {
   if not (0 <= stop < grid.times.size) { return 0 }
   closing = end.closing.block
   own = max(grid.needs[stop].right, pair_width(grid.blocks[stop], closing, grid.padding))
+  if closing.width == 0 { return own }
   max(own, (end.closing.clearances.get(stop) else 0) + closing.width)
 }
 

@@ -4,9 +4,8 @@ part proofs/ruler
 
 import ./boundary { Boundary, Edge }
 import ./fraction { Fraction }
-import ./grid { Grid, Length }
+import ./grid { Grid, Length, Needs }
 import ./line { can_fit, from_left_edge, least_gap, unit_weight, weight }
-import ./springs { next_joint }
 
 // A line's width when it's squeezed as far as it can be, and when its springs are at rest.
 pub data Widths { least: Int, natural: Int }
@@ -60,8 +59,9 @@ pub fn Ruler.extend_to(edit self, end: Boundary) -> Widths {
     time = @grid.times[stop]
     (least, left) = (least_gap(@grid, @start, stop), from_left_edge(@grid, @start, stop))
     natural = max(least, @natural_gap_to(time))
-    @squeezed.add(@grid, stop, least, left)
-    @at_rest.add(@grid, stop, natural, left)
+    (needs, width) = (@grid.needs[stop], @grid.blocks[stop].width)
+    @squeezed.add(needs, width, least, left)
+    @at_rest.add(needs, width, natural, left)
     @time = time
   }
 
@@ -71,6 +71,7 @@ pub fn Ruler.extend_to(edit self, end: Boundary) -> Widths {
     natural: @at_rest.unclosed_width(last_gap),
   }
 
+  if end.closing.block.width == 0 { return @unclosed }
   Widths {
     least: @squeezed.width(0, end.closing.value, @start.first_stop, @grid.padding),
     natural: @at_rest.width(last_gap, end.closing.value, @start.first_stop, @grid.padding),
@@ -86,24 +87,26 @@ fn Ruler.natural_gap_to(self, time: Fraction) -> Int {
 }
 
 // Adds a stop that's at least `gap` past the last, and `left` from the line's edge.
-fn Packing.add(edit self, grid: Grid, stop: Size, gap: Int, left: Int) {
+fn Packing.add(edit self, needs: Needs, width: Size, gap: Int, left: Int) {
   var position = max(@stops_end + gap, left)
-  if not @positions.is_empty() {
-    position = max(position, next_joint(@positions, 0, grid.needs[stop].rods))
+  for rod in needs.rods {
+    if rod.span <= @positions.size {
+      position = max(position, @positions[@positions.size - rod.span] + rod.length)
+    }
   }
 
   @positions.push(position)
-  @reach = max(@reach, position + grid.needs[stop].right)
-  @stops_end = position + grid.blocks[stop].width
-  if grid.blocks[stop].width > 0 { @signs_end = @stops_end }
+  @reach = max(@reach, position + needs.right)
+  @stops_end = position + width
+  if width > 0 { @signs_end = @stops_end }
 }
 
 fn Packing.unclosed_width(self, last_gap: Int) -> Int { max(@reach, @stops_end + last_gap) }
 
-// The packing's first stop is the grid's stop `first`.
+// The width with some closing signs. The packing's first stop is the grid's stop `first`.
 fn Packing.width(self, last_gap: Int, closing: Edge, first: Size, padding: Length) -> Int {
   var closing_x = @stops_end + last_gap
-  if closing.block.width > 0 and @signs_end > 0 { closing_x = max(closing_x, @signs_end + padding) }
+  if @signs_end > 0 { closing_x = max(closing_x, @signs_end + padding) }
   for stop, distance in closing.clearances {
     if stop >= first {
       closing_x = max(closing_x, @positions[stop - first] + distance)
