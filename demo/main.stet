@@ -1,6 +1,6 @@
 // Sets a short song for voice, hand claps and drum, and prints it as an SVG picture.
 import markup
-import spacing { Fraction, Layout, Options, Symbol, lay_out }
+import spacing { Fraction, Layout, Options, ShownSign, Sign, Symbol, lay_out }
 
 // A syllable or a stroke, which lasts 1/value of a bar.
 data Mark { label: Text, value: Int }
@@ -9,6 +9,8 @@ const letter_width = 10
 const row_height = 30
 const margin = 20
 const page_width = 760
+const bar_count = 6
+const clef_width = 24
 
 const score: List<Text> = [
   """
@@ -39,15 +41,48 @@ fn symbols_for(marks: [Mark]) -> List<Symbol> {
   symbols
 }
 
+// Each bar has a clef and then a bar line, which stand in every row. A clef is only shown at the
+// start of a line, and a bar line anywhere else.
+fn signs_for(row_count: Size) -> List<Sign> {
+  rows = List.filled_by(row_count, row => row)
+  var signs = List<Sign>()
+  for bar in 0..bar_count {
+    signs.push(Sign { time: Fraction(bar), rows, opening: clef_width })
+    signs.push(Sign { time: Fraction(bar + 1), rows, middle: 2, closing: 2 })
+  }
+
+  signs
+}
+
+// The clef is a C clef: a thick and a thin stroke, and two bows that meet in the middle.
+fn draw_sign(sign: ShownSign, top: Int, height: Int) -> Html {
+  if sign.form is not :opening {
+    return """
+      <rect class="bar-line" x="{sign.x}" y="{top}" width="{sign.width}" height="{height}"/>
+      """
+  }
+
+  (bow, half) = (sign.width - 9, height / 2)
+  """
+    <g class="clef" transform="translate({sign.x} {top})" fill="none" stroke="black">
+    <path d="M2 0 v{height}" stroke-width="4"/>
+    <path d="M8 0 v{height} M8 2 a{bow} {half / 2 - 1} 0 0 1 0 {half - 2} a{bow} {half / 2 - 1} 0 0 1 0 {half - 2}" stroke-width="2"/>
+    </g>
+    """
+}
+
 fn draw(rows: [List<Mark>], layout: Layout) -> Html {
   line_height = (rows.size + 1) * row_height
   var shapes = List<Html>()
   for number, line in layout.lines {
     for column in line.columns {
-      color = if column.time.denominator == 1 { "#d08770" } else { "#e5e9f0" }
       shapes.push("""
-        <rect x="{column.x}" y="{number * line_height}" width="1" height="{rows.size * row_height}" fill="{color}"/>
+        <rect x="{column.x}" y="{number * line_height}" width="1" height="{rows.size * row_height}" fill="#e5e9f0"/>
         """)
+    }
+
+    for sign in line.signs {
+      shapes.push(draw_sign(sign, number * line_height, rows.size * row_height))
     }
   }
 
@@ -70,8 +105,8 @@ fn draw(rows: [List<Mark>], layout: Layout) -> Html {
 
 fn main() {
   rows = score.map(row => read_marks(row))
-  bar_lines = List.filled_by(6, bar => Fraction(bar))
-  options = Options { unit_space: 120, breaks: bar_lines, padding: 8 }
+  breaks = List.filled_by(bar_count, bar => Fraction(bar))
+  options = Options { unit_space: 120, breaks, padding: 8, signs: signs_for(rows.size) }
   layout = lay_out(rows.map(marks => symbols_for(marks)), page_width, options)
   Console.print(draw(rows, layout).text())
 }
