@@ -1,6 +1,8 @@
 // The claims are about calls that return. This looks for a panic or an endless loop, with times and
 // lengths from the whole of their ranges.
-import spacing { Denominator, Fraction, LastLine, Length, Options, Symbol, TooNarrow, lay_out }
+import spacing {
+  Denominator, Fraction, LastLine, Length, Options, Sign, Symbol, TooNarrow, lay_out,
+}
 
 data Time { numerator: Int, denominator: Denominator }
 data Mark { is_upper: Bool, start: Time, lasts: u8, left: Length, right: Length }
@@ -45,6 +47,34 @@ test "any valid piece is laid out at every width that's enough" (
     last_line,
   }
 
+  expect_laid_out(rows, width, options)
+}
+
+data Insert { time: Time, is_upper: Bool, widths: [Length; 3], may_break: Bool }
+
+test "any valid piece with signs is laid out at every width that's enough" (
+  marks: [Mark],
+  inserts: [Insert],
+  shrink: Shrink,
+  unit_space: Length,
+  padding: Length,
+  last_line: LastLine,
+  width: Length,
+) {
+  signs = inserts.map(insert => Sign {
+    time: insert.time.fraction(),
+    rows: [Int(insert.is_upper)],
+    opening: insert.widths[0] >> shrink,
+    middle: insert.widths[1] >> shrink,
+    closing: insert.widths[2] >> shrink,
+  })
+
+  breaks = inserts.filter(insert => insert.may_break).map(insert => insert.time.fraction())
+  options = Options { unit_space, breaks, padding: padding >> shrink, last_line, signs }
+  expect_laid_out(rows_of(marks, shrink), width, options)
+}
+
+fn expect_laid_out(rows: [List<Symbol>], width: Length, options: Options) {
   needed = needed_width(rows, options)
   for tried in [width, min(needed, 0xffff_ffff), 0xffff_ffff] {
     if tried >= needed {
