@@ -3,14 +3,22 @@
 
 pub module
 
-part src/rules
+part src/rules, src/sign_rules
+part src/proofs/evenness
+part src/proofs/fitting
+part src/proofs/layout
+part src/proofs/refusal
+part src/proofs/signs
 
-import ./src/block { Timetable }
+import ./src/block { Block, Timetable }
 import ./src/boundary { Boundary }
 import ./src/breaking { Page }
-import ./src/fraction { is_earlier, is_same_time }
+import ./src/fraction { is_earlier, is_same_time, same_times_agree, times_are_ordered }
 import ./src/grid { Grid }
-import ./src/line { Setting, set_line }
+import ./src/springs
+import ./src/line {
+  Setting, block_at, is_evenly_set, is_moved, is_placement, is_set, left_at, set_line, time_of,
+}
 
 pub type Fraction = fraction.Fraction
 pub type Denominator = fraction.Denominator
@@ -51,38 +59,113 @@ pub fn lay_out(rows: [List<Symbol>], width: Length, options: Options) -> Layout
   claim if succeeds { places_every_symbol(rows, result) }
   claim if succeeds { follows_time(rows, result) }
   claim if succeeds { keeps_rows_apart(rows, options.padding, result) }
-  claim if succeeds { spaces_evenly(rows, options.padding, result) }
+  claim if succeeds { spaces_evenly(rows, options.signs, options.padding, result) }
   claim if succeeds { stays_inside(rows, width, result) }
   claim if succeeds { fills_the_width(width, options.last_line, result) }
   claim if succeeds { breaks_as_permitted(rows, options.breaks, result) }
   claim if succeeds { has_only_used_columns(rows, result) }
-  claim if succeeds { spans_the_piece(rows, result) }
+  claim if succeeds { has_no_empty_line(options.signs, result) }
+  claim if succeeds { spans_the_piece(rows, options.signs, result) }
+  claim if succeeds { shows_signs(options.signs, options.padding, result) }
+  claim if succeeds {
+    keeps_signs_clear(rows, options.signs, options.padding, result)
+  }
 
-  // A bad symbol is never let through, and a refusal is never made up.
-  claim if succeeds { has_no_bad_symbol(rows) }
+  // A bad symbol or sign is never let through, and a refusal is never made up.
+  claim if succeeds {
+    has_no_bad_symbol(rows) and block.are_in_rows(options.signs, rows.size)
+  }
+
+  claim if fails BadSign(problem) { block.is_misplaced(options.signs, rows.size, problem) }
   claim if fails BadSymbol(problem) { grid.is_true_of(rows, problem) }
   claim if fails TooNarrow(problem) {
     width < problem.needed and nothing_is_narrower(rows, options, problem.needed)
   }
 
+  // What's needed doesn't depend on the width that was asked for.
+  claim if fails TooNarrow(problem) {
+    prepare(rows, options) returns prepared
+      and breaking.is_least_width(prepared.0, prepared.1, problem)
+  }
+
+  (merged, permitted) = prepare(rows, options)
+  if permitted.is_empty() {
+    return Layout { lines: [], places: rows.map(_ => List<Place>()) }
+  }
+
+  page = Page { width, unit_space: options.unit_space, last_line: options.last_line }
+  proof boundaries_run_in_order(rows, options, merged, permitted)
+  proof lines_need_their_room(rows, options, merged, permitted)
+  numbers = breaking.choose(merged, permitted, page)
+  chosen = numbers.map(number => permitted[number])
+  proof choice_is_sound(rows, options, merged, permitted, numbers, chosen, width)
+  settings = set_lines(merged, chosen, page)
+  spots = spots_of(merged, chosen, settings)
+  places = merged.columns.map(row => row.map(column => spots[column]))
+  spec set = settings
+  layout = Layout { lines: lines_of(settings), places }
+
+  proof symbols_are_placed(rows, options, merged, chosen, set, spots, layout)
+  proof symbols_follow_time(rows, options, merged, chosen, set, layout)
+  proof rows_are_apart(rows, options, merged, chosen, set, layout)
+  proof symbols_are_on_their_lines(rows, options, merged, chosen, set, layout)
+  proof columns_are_used(rows, options, merged, chosen, set, layout)
+  proof lines_have_anchors(rows, options, merged, chosen, set, layout)
+  proof signs_are_set(rows, options, merged, chosen, set, layout)
+  proof gaps_are_even(rows, options, merged, chosen, set, layout)
+  layout
+}
+
+// Works out all that doesn't depend on the width. A piece with nothing in it has no boundaries.
+fn prepare(rows: [List<Symbol>], options: Options) -> (Grid, List<Boundary>)
+    fails BadSymbol | BadSign {
+  claim if succeeds {
+    has_no_bad_symbol(rows) and block.are_in_rows(options.signs, rows.size)
+  }
+
+  claim if succeeds and result.1.size == 0 { grid.is_blank(rows, options.signs) }
+  claim if succeeds and result.1.size > 0 {
+    are_bounds(rows, options, result.0, result.1)
+      and boundary.misses_no_break(result.0.anchors, options.breaks, result.1)
+  }
+
+  claim if fails BadSign(problem) { block.is_misplaced(options.signs, rows.size, problem) }
+  claim if fails BadSymbol(problem) { grid.is_true_of(rows, problem) }
+
   block.check_rows(options.signs, rows.size)
   timetable = Timetable(options.signs, options.padding)
   merged = Grid(rows, timetable)
-  end_time = merged.end else return Layout { lines: [], places: rows.map(_ => List<Place>()) }
-  permitted = boundary.permitted_boundaries(merged, rows, timetable, options.breaks, end_time)
-  page = Page { width, unit_space: options.unit_space, last_line: options.last_line }
-  chosen = breaking.choose(merged, permitted, page)
-  settings = set_lines(merged, permitted, chosen, page)
-  spots = spots_of(merged.times.size, permitted, chosen, settings)
-  places = merged.columns.map(row => row.map(column => spots[column]))
-  var lines = List<Line>()
-  for setting in take settings { lines.push(setting.line) }
-  Layout { lines, places }
+  proof symbols_are_sound(rows, options, merged)
+  end = merged.end else return (merged, [])
+  permitted = boundary.permitted_boundaries(merged, rows, timetable, options.breaks, end)
+  (merged, permitted)
 }
 
-fn set_lines(merged: Grid, permitted: [Boundary], chosen: [Size], page: Page) -> List<Setting> {
-  List.filled_by(chosen.size - 1, number => {
-    (start, end) = (permitted[chosen[number]], permitted[chosen[number + 1]])
+fn set_lines(merged: Grid, chosen: [Boundary], page: Page) -> List<Setting> {
+  proved require all_fit(merged, chosen, page.width)
+
+  claim result.size == chosen.size - 1 and are_set(merged, chosen, result)
+  claim every number, setting in result {
+    set = setting.line
+    0 <= set.width <= page.width
+      and if is_earlier(set.start, set.end)
+          and (page.last_line is :justified or number < result.size - 1) {
+            set.width == page.width
+          }
+  }
+
+  var settings = List<Setting>()
+  for number in 0..chosen.size - 1 {
+    invariant settings.size == number
+    invariant every done, setting in settings {
+      set = setting.line
+      if is_earlier(set.start, set.end)
+          and (page.last_line is :justified or done < chosen.size - 2) {
+        set.width == page.width
+      }
+    }
+
+    (start, end) = (chosen[number], chosen[number + 1])
 
     // Only the last line's width can depend on what's in it.
     width = if number < chosen.size - 2 {
@@ -91,22 +174,41 @@ fn set_lines(merged: Grid, permitted: [Boundary], chosen: [Size], page: Page) ->
       page.target(breaking.measure(merged, start, end, page), is_last: true)
     }
 
-    set_line(merged, start, end, width)
-  })
+    settings.push(set_line(merged, start, end, width))
+  }
+
+  settings
 }
 
 // The place of each stop. A middle block at a break isn't on any line, and its place means nothing.
-fn spots_of(
-  count: Size,
-  permitted: [Boundary],
-  chosen: [Size],
-  settings: [Setting],
-) -> List<Place> {
-  var spots = List.filled(count, Place { line: 0, x: 0 })
+fn spots_of(merged: Grid, chosen: [Boundary], settings: [Setting]) -> List<Place> {
+  proved require breaking.run_in_order(chosen) and are_set(merged, chosen, settings)
+
+  claim result.size == merged.times.size and are_spots(chosen, settings, result)
+
+  var spots = List.filled(merged.times.size, Place { line: 0, x: 0 })
   for number, setting in settings {
-    first = permitted[chosen[number]].first_stop
-    for at, x in setting.xs { spots[first + at] = Place { line: number, x } }
+    invariant spots.size == merged.times.size and are_spots(chosen, settings[..number], spots)
+
+    first = chosen[number].first_stop
+    for at, x in setting.xs {
+      invariant spots.size == merged.times.size and are_spots(chosen, settings[..number], spots)
+      invariant every done in 0..at {
+        spots[first + done].line == number and spots[first + done].x == setting.xs[done]
+      }
+
+      spots[first + at] = Place { line: number, x }
+    }
   }
 
   spots
+}
+
+fn lines_of(take settings: List<Setting>) -> List<Line> {
+  claim result.size == (old settings).size
+  claim every number, set in result { identical(set, (old settings)[number].line) }
+
+  var lines = List<Line>()
+  for setting in take settings { lines.push(setting.line) }
+  lines
 }

@@ -1,7 +1,7 @@
 // Signs, such as bar lines and clefs, take room without taking time. Those of one time and form
 // always move together, so they're joined into a block.
 
-import ./fraction { Fraction, is_earlier, is_same_time }
+import ./fraction { Fraction, is_earlier, is_same_time, times_are_ordered }
 import ./grid { Length, never_go_back }
 
 // Whether a sign is at the start of a line, inside it or at its end.
@@ -68,10 +68,38 @@ pub fn Timetable.times(self) -> List<Fraction> {
 pub fn Timetable.block(self, time: Fraction, form: Form) -> Block {
   claim result.joins(@signs, @padding, time, form)
 
+  first = @order.partition_point(number => @signs[number].time.is_before(time))
+  prove every rank, number in @order {
+    is_earlier(@signs[number].time, time) == (rank < first)
+  } by {
+    if rank < first {
+      times_are_ordered(@signs[@order[first - 1]].time, @signs[number].time, time)
+      times_are_ordered(@signs[@order[first - 1]].time, time, @signs[number].time)
+    } else {
+      times_are_ordered(@signs[number].time, @signs[@order[first]].time, time)
+    }
+  }
+
   var block = Block {}
-  for rank in @order.partition_point(number => @signs[number].time.is_before(time))..@order.size {
+  for rank in first..@order.size {
+    invariant block.is_packed(@padding) and block.has_only(@signs, time, form)
+    invariant every shown in block.signs {
+      any done in first..rank { @order[done] == shown.number }
+    }
+
+    invariant every done in first..rank {
+      @signs[@order[done]].width(form) == 0
+        or any shown in block.signs { shown.number == @order[done] }
+    }
+
     number = @order[rank]
-    if time.is_before(@signs[number].time) { break }
+    if time.is_before(@signs[number].time) {
+      prove every later in rank..@order.size { is_earlier(time, @signs[@order[later]].time) } by {
+        times_are_ordered(time, @signs[@order[later]].time, @signs[number].time)
+      }
+
+      break
+    }
 
     width = match form {
       :opening => @signs[number].opening
@@ -80,6 +108,10 @@ pub fn Timetable.block(self, time: Fraction, form: Form) -> Block {
     }
 
     if width == 0 { continue }
+    prove every shown in block.signs { shown.number < number } by {
+      times_are_ordered(@signs[shown.number].time, time, @signs[number].time)
+    }
+
     x = if block.width == 0 { 0 } else { block.width + @padding }
     block.signs.push(ShownSign { number, form, x, width })
     block.width = x + width
@@ -127,18 +159,20 @@ spec fn is_order_of(signs: [Sign], order: [Int]) -> Bool {
 
 // The block has just the signs of this time that are shown in this form, in their order.
 pub spec fn Block.joins(self, signs: [Sign], padding: Int, time: Fraction, form: Form) -> Bool {
-  @is_packed(padding)
-    and (every shown in @signs {
-      shown.number < signs.size
-        and is_same_time(signs[shown.number].time, time)
-        and shown.form == form
-        and shown.width == signs[shown.number].width(form)
-    })
-    and every number, sign in signs {
-      if is_same_time(sign.time, time) and sign.width(form) > 0 {
-        any shown in @signs { shown.number == number }
-      }
+  @is_packed(padding) and @has_only(signs, time, form) and every number, sign in signs {
+    if is_same_time(sign.time, time) and sign.width(form) > 0 {
+      any shown in @signs { shown.number == number }
     }
+  }
+}
+
+pub spec fn Block.has_only(self, signs: [Sign], time: Fraction, form: Form) -> Bool {
+  every shown in @signs {
+    shown.number < signs.size
+      and is_same_time(signs[shown.number].time, time)
+      and shown.form == form
+      and shown.width == signs[shown.number].width(form)
+  }
 }
 
 // Its signs run from its left edge to its right one, with just the padding between them.

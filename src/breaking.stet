@@ -1,6 +1,8 @@
 // Chooses where the lines break. As in Knuth and Plass's method for paragraphs, it weighs all the
 // lines together, so that a good first line isn't bought with a bad later one.
 
+part proofs/breaking
+
 import ./boundary { Boundary, Edge }
 import ./fraction { Fraction }
 import ./grid { Grid, Length }
@@ -28,6 +30,7 @@ data Finish { next: Size, widest: TooNarrow }
 // Returns the numbers of the boundaries that the lines run between, from the first to the last.
 pub fn choose(grid: Grid, boundaries: [Boundary], page: Page) -> List<Size> fails TooNarrow {
   require boundaries.size >= 2
+  proved require run_in_order(boundaries)
 
   claim if succeeds { is_choice(grid, boundaries, result, page.width) }
   claim if fails TooNarrow(problem) {
@@ -39,10 +42,25 @@ pub fn choose(grid: Grid, boundaries: [Boundary], page: Page) -> List<Size> fail
   if measure(grid, boundaries[0], boundaries[last], page).natural <= page.width { return [0, last] }
 
   finishes = narrow_finishes(grid, boundaries, page)
+  proof finish_holds(grid, boundaries, finishes, 0)
+  prove every width: Int {
+    if width < page.width and can_finish(grid, boundaries, 0, width) {
+      can_finish(grid, boundaries, 0, page.width)
+    }
+  } by {
+    finishes_when_wider(grid, boundaries, 0, width, page.width)
+  }
+
   if finishes[0].widest.needed > page.width { fail finishes[0].widest }
   next = best_line_ends(grid, boundaries, finishes, page)
   var chosen: List<Size> = [0], at = 0
   while at < last {
+    invariant 0 <= at <= last and finishes[at].fits(page)
+    invariant chosen.size > 0 and chosen[0] == 0 and chosen[chosen.size - 1] == at
+    invariant every number in 1..chosen.size {
+      fits(grid, boundaries, chosen[number - 1], chosen[number], page.width)
+    }
+
     decreases last - at
 
     at = next[at]
@@ -68,6 +86,14 @@ pub fn measure(grid: Grid, start: Boundary, end: Boundary, page: Page) -> Widths
 // narrowest. A break can make a line wider, so it's not enough to try breaking everywhere.
 fn narrow_finishes(grid: Grid, boundaries: [Boundary], page: Page) -> List<Finish> {
   require boundaries.size >= 2
+  proved require run_in_order(boundaries)
+
+  claim are_finishes(grid, boundaries, result, 0)
+  claim every width: Int {
+    if page.width <= width and can_finish(grid, boundaries, 0, width) {
+      result[0].widest.needed <= width
+    }
+  }
 
   last = boundaries.size - 1
   nothing = TooNarrow { needed: 0, start: boundaries[last].time, end: boundaries[last].time }
@@ -76,13 +102,22 @@ fn narrow_finishes(grid: Grid, boundaries: [Boundary], page: Page) -> List<Finis
   // There's no use in a finish that's narrower than this, so most searches end at their first try.
   var enough: Int = page.width
   for start in reverse 0..last {
+    invariant page.width <= enough and are_finishes(grid, boundaries, finishes, start)
+    invariant are_narrowest(grid, boundaries, finishes, start, enough)
+    invariant every width: Int {
+      if page.width <= width and can_finish(grid, boundaries, 0, width) { enough <= width }
+    }
+
+    spec before = finishes
     finishes[start] =
       narrow_finish(grid, boundaries, finishes, start, boundaries[start], enough, page)
+    proof finish_is_added(grid, boundaries, before, finishes, start, enough)
     if finishes[start].widest.needed <= enough { continue }
 
     // Some line has what follows this boundary, though it may start earlier and not show its signs.
     unopened = Boundary { ..boundaries[start], opening: Frozen.of(Edge {}) }
     bound = narrow_finish(grid, boundaries, finishes, start, unopened, enough, page)
+    proof some_line_passes(grid, boundaries, finishes, start, unopened, enough, bound.widest.needed)
     enough = max(enough, bound.widest.needed)
   }
 
@@ -101,9 +136,19 @@ fn narrow_finish(
   page: Page,
 ) -> Finish {
   require start + 1 < boundaries.size, finishes.size == boundaries.size
+  proved require run_in_order(boundaries)
+
+  claim is_finish(grid, boundaries, finishes, start, from, result)
+  claim is_best(
+    grid, boundaries, finishes, start, from, enough, result.widest.needed, boundaries.size,
+  )
 
   var ruler = Ruler(grid, page.unit_space, from), best = finishes[start]
   for end in start + 1..boundaries.size {
+    invariant identical(ruler.grid, grid) and identical(ruler.start, from)
+    invariant end == start + 1 or is_finish(grid, boundaries, finishes, start, from, best)
+    invariant is_best(grid, boundaries, finishes, start, from, enough, best.widest.needed, end)
+
     needed = ruler.extend_to(boundaries[end]).least
     own = TooNarrow { needed, start: from.time, end: boundaries[end].time }
     widest = if needed >= finishes[end].widest.needed { own } else { finishes[end].widest }
@@ -126,15 +171,23 @@ fn best_line_ends(
   page: Page,
 ) -> List<Size> {
   require finishes.size == boundaries.size
+  proved require are_finishes(grid, boundaries, finishes, 0)
+
+  claim lead_on(grid, boundaries, finishes, result, page.width)
 
   last = boundaries.size - 1
   var ends: List<Size> = finishes.map(finish => finish.next)
   var totals = List.filled(boundaries.size, 0.0)
   unbreakable = unbreakable_ends(grid, boundaries, finishes, page)
   for start in reverse 0..last {
+    invariant lead_on(grid, boundaries, finishes, ends, page.width)
+
     furthest = unbreakable[start].last() else continue
     var ruler = Ruler(grid, page.unit_space, boundaries[start]), best = F64.infinity()
     for end in start + 1..boundaries.size {
+      invariant identical(ruler.grid, grid) and identical(ruler.start, boundaries[start])
+      invariant lead_on(grid, boundaries, finishes, ends, page.width)
+
       widths = ruler.extend_to(boundaries[end])
       if end > furthest and is_overfull(ruler.unclosed, page.width) { break }
       if widths.least > page.width or not finishes[end].fits(page) { continue }
@@ -219,6 +272,14 @@ fn badness(widths: Widths, width: Int) -> F64 {
 
 // The claims above are written in these terms.
 
+pub spec fn run_in_order(boundaries: [Boundary]) -> Bool {
+  every b in 0..boundaries.size {
+    every a in 0..b {
+      boundaries[a].first_stop <= boundaries[b].end_stop <= boundaries[b].first_stop
+    }
+  }
+}
+
 // The chosen boundaries lead from the first to the last, and the lines between them fit.
 pub spec fn is_choice(grid: Grid, boundaries: [Boundary], chosen: [Size], width: Int) -> Bool {
   chosen.size >= 2
@@ -250,11 +311,13 @@ pub spec fn is_least_width(grid: Grid, boundaries: [Boundary], problem: TooNarro
 spec fn names_a_line(grid: Grid, boundaries: [Boundary], problem: TooNarrow) -> Bool {
   any end in 1..boundaries.size {
     any start in 0..end {
-      boundaries[start].time == problem.start
-        and boundaries[end].time == problem.end
-        and every width: Int {
-          can_fit(grid, boundaries[start], boundaries[end], width) == (problem.needed <= width)
-        }
+      is_need_of(grid, boundaries[start], boundaries[end], problem)
     }
+  }
+}
+
+spec fn is_need_of(grid: Grid, start: Boundary, end: Boundary, problem: TooNarrow) -> Bool {
+  start.time == problem.start and end.time == problem.end and every width: Int {
+    can_fit(grid, start, end, width) == (problem.needed <= width)
   }
 }

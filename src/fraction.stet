@@ -116,3 +116,32 @@ pub proof fn earlier_is_one_way(a: Fraction, b: Fraction) {
 pub proof fn times_are_ordered(a: Fraction, b: Fraction, c: Fraction) {
   claim if is_earlier(a, c) { is_earlier(a, b) or is_earlier(b, c) }
 }
+
+pub proof fn same_times_agree(a: Fraction, b: Fraction, other: Fraction) {
+  require is_same_time(a, b)
+
+  claim is_earlier(a, other) == is_earlier(b, other)
+    and is_earlier(other, a) == is_earlier(other, b)
+
+  times_are_ordered(a, b, other)
+  times_are_ordered(b, a, other)
+  times_are_ordered(other, a, b)
+  times_are_ordered(other, b, a)
+}
+
+pub proof fn sum_is_no_earlier(a: Fraction, b: Fraction, sum: Fraction) {
+  require is_sum(a, b, sum), b.numerator >= 0
+
+  claim not is_earlier(sum, a)
+}
+
+pub proof fn sums_agree(a: Fraction, b: Fraction, sum: Fraction, other: Fraction) {
+  require is_sum(a, b, sum), is_sum(a, b, other)
+
+  claim not is_earlier(sum, other)
+
+  spec top = a.numerator * b.denominator + b.numerator * a.denominator
+  spec bottom = a.denominator * b.denominator
+  prove bottom > 0 and has_value(sum, top, bottom) and has_value(other, top, bottom)
+  equal_values_agree(sum, other, top, bottom)
+}

@@ -6,7 +6,7 @@
 
 part clearance, proofs/grid
 
-import ./block { Block, Sign, Timetable, is_a_sign_time }
+import ./block { Block, ShownSign, Sign, Timetable, is_a_sign_time }
 import ./fraction { Fraction, is_earlier, is_same_time, is_sum, times_are_ordered }
 import ./springs { Rod }
 
@@ -63,39 +63,77 @@ pub data Grid {
 const nearby = 32
 
 pub fn Grid.new(rows: [List<Symbol>], timetable: Timetable) -> Grid fails BadSymbol {
-  claim if succeeds { result.describes(rows, timetable.padding) }
-  claim if succeeds {
-    are_all_needed(result.needs, rows, result.columns, timetable.padding)
-  }
-
-  claim if succeeds and result.end is none {
-    every row in rows { row.size == 0 }
-  }
-
-  claim if succeeds and result.end is some(last) { is_latest_end(rows, last) }
-  claim if succeeds {
-    every at in 0..result.times.size { is_occupied(result.columns, at) }
-  }
-
+  claim if succeeds { result.describes(rows, timetable.signs, timetable.padding) }
   claim if succeeds { all_run_forward(rows) }
   claim if fails BadSymbol(problem) { is_true_of(rows, problem) }
 
-  padding = timetable.padding
+  (signs, padding) = (timetable.signs, timetable.padding)
   (starts, sign_times) = (start_times(rows), distinct(timetable.times()))
-  end = later_of(latest_end(rows), sign_times.last())
+  end = piece_end(rows, timetable, sign_times)
   early = sign_times.filter(time => end is some(last) and time.is_before(last))
+  prove are_in_order(early)
 
   // A sign at the end isn't an anchor, unless the piece has nothing else.
-  anchors = if starts.is_empty() and early.is_empty() { sign_times } else { union(starts, early) }
+  anchors = if starts.is_empty() and early.is_empty() {
+    copy sign_times
+  } else {
+    union(starts, early)
+  }
+
+  proof anchors_are_found(rows, signs, starts, sign_times, early, anchors, end)
   inner = early.filter(time => anchors[0].is_before(time))
+  prove are_in_order(inner)
   (times, blocks) = merge_stops(starts, inner, timetable)
-  var needs = List.filled(times.size, Needs {}), columns = List<List<Size>>()
-  var orders = List<List<Int>>()
+  proof blocks_are_found(signs, padding, sign_times, early, inner, anchors, end, times, blocks)
+
+  var needs = List.filled(times.size, Needs {})
+  (columns, orders) = add_rows(edit needs, times, rows, padding)
+  proof columns_are_found(rows, starts, times, blocks, columns)
+  var grid = Grid { times, blocks, needs, columns, orders, anchors, end, padding }
+  spec before = grid.needs
+  ties = grid.sign_ties(rows, signs)
+  add_ties(edit grid.needs, ties)
+  prove every row, symbols in rows { covers(grid.needs, symbols, grid.columns[row], padding) } by {
+    still_covers(before, grid.needs, symbols, grid.columns[row], padding)
+  }
+
+  grid
+}
+
+// Returns the column of each symbol, and the order of each row.
+fn add_rows(
+  edit needs: [Needs],
+  times: [Fraction],
+  rows: [List<Symbol>],
+  padding: Length,
+) -> (List<List<Size>>, List<List<Int>>) fails BadSymbol {
+  proved require needs.size == times.size and never_go_back(times)
+  proved require every column in needs {
+    column.left == 0 and column.right == 0 and column.rods.size == 0
+  }
+
+  proved require every row in rows {
+    every symbol in row { has_time(times, symbol.start) }
+  }
+
+  claim if succeeds {
+    are_sorted_by(result.0, result.1) and are_all_needed(needs, rows, result.0, padding)
+  }
+
+  claim if succeeds {
+    result.0.size == rows.size and every number, row in rows {
+      are_last_stops(times, row, result.0[number]) and covers(needs, row, result.0[number], padding)
+    }
+  }
+
+  claim if fails BadSymbol(problem) { is_true_of(rows, problem) }
+
+  var columns = List<List<Size>>(), orders = List<List<Int>>()
   for number, row in rows {
     invariant needs.size == times.size and columns.size == number
 
     row_columns = columns_of(times, row)
-    prove are_columns_of(times, row, row_columns)
+    prove are_last_stops(times, row, row_columns)
     prove every a in 0..row.size {
       every b in 0..row.size {
         if row_columns[a] == row_columns[b] { is_same_time(row[a].start, row[b].start) }
@@ -114,9 +152,7 @@ pub fn Grid.new(rows: [List<Symbol>], timetable: Timetable) -> Grid fails BadSym
     columns.push(row_columns)
   }
 
-  var grid = Grid { times, blocks, needs, columns, orders, anchors, end, padding }
-  grid.add_sign_rods(rows, timetable.signs)
-  grid
+  (columns, orders)
 }
 
 // Returns the times and the blocks of the stops, given the times of the columns and of the signs.
@@ -125,14 +161,39 @@ fn merge_stops(
   sign_times: [Fraction],
   timetable: Timetable,
 ) -> (List<Fraction>, List<Block>) {
+  proved require are_in_order(starts) and are_in_order(sign_times)
+
+  spec signs = timetable.signs
+  spec padding = timetable.padding
+  claim are_stops(result.0, result.1) and has_columns(starts, result.0, result.1)
+  claim has_blocks(signs, padding, sign_times, result.0, result.1)
+
   var times = List<Fraction>(), blocks = List<Block>(), next = 0
-  for time in sign_times {
+  for at, time in sign_times {
+    invariant 0 <= next <= starts.size and are_stops(times, blocks)
+    invariant has_columns(starts[..next], times, blocks)
+    invariant has_blocks(signs, padding, sign_times[..at], times, blocks)
+    invariant come_before(times, blocks, starts[next..], sign_times[at..])
+
     middle = timetable.block(time, :middle)
     if middle.width == 0 { continue }
     while next < starts.size and starts[next].is_before(time) {
+      invariant 0 <= next <= starts.size and are_stops(times, blocks)
+      invariant has_columns(starts[..next], times, blocks)
+      invariant has_blocks(signs, padding, sign_times[..at], times, blocks)
+      invariant come_before(times, blocks, starts[next..], sign_times[at..])
+
+      prove every later in at..sign_times.size { is_earlier(starts[next], sign_times[later]) } by {
+        times_are_ordered(starts[next], sign_times[later], time)
+      }
+
       times.push(starts[next])
       blocks.push(Block {})
       next += 1
+    }
+
+    prove every later in next..starts.size { not is_earlier(starts[later], time) } by {
+      times_are_ordered(starts[later], starts[next], time)
     }
 
     times.push(time)
@@ -147,35 +208,59 @@ fn merge_stops(
 // Of the stops at a symbol's start, the last is its column. Rows tend to be in order, so it's
 // looked for just after the one before, and only then among all the stops.
 fn columns_of(times: [Fraction], row: [Symbol]) -> List<Size> {
+  proved require never_go_back(times) and every symbol in row { has_time(times, symbol.start) }
+
+  claim are_last_stops(times, row, result)
+
   var columns = List<Size>(), column = 0
   columns.reserve(row.size)
-  for symbol in row {
+  for at, symbol in row {
+    invariant column >= 0 and columns.size == at
+    invariant every done in 0..at { is_last_stop(times, row[done].start, columns[done]) }
+
     is_near = column + nearby < times.size
       and not symbol.start.is_before(times[column])
       and symbol.start.is_before(times[column + nearby])
     (from, to) = if is_near { (column, column + nearby) } else { (0, times.size) }
     column = from + times[from..to].partition_point(time => not symbol.start.is_before(time)) - 1
+    proof last_stop_is_found(times, symbol.start, column)
     columns.push(column)
   }
 
   columns
 }
 
-fn later_of(a: Fraction?, b: Fraction?) -> Fraction? {
-  if a is some(first) and b is some(second) and first.is_before(second) { b } else { a else b }
+fn piece_end(rows: [List<Symbol>], timetable: Timetable, sign_times: [Fraction]) -> Fraction?
+    fails BadSymbol {
+  proved require are_times_of(timetable.signs, sign_times)
+
+  claim if succeeds and result is none { is_blank(rows, timetable.signs) }
+  claim if succeeds and result is some(last) { ends_the_piece(rows, timetable.signs, last) }
+  claim if succeeds { all_run_forward(rows) }
+  claim if fails BadSymbol(problem) { is_true_of(rows, problem) }
+
+  last_end = latest_end(rows)
+  last_sign = sign_times.last() else return last_end
+  proof no_sign_is_later(timetable.signs, sign_times, last_sign)
+  if last_end is some(end) and not end.is_before(last_sign) {
+    proof no_sign_is_later(timetable.signs, sign_times, end)
+    return end
+  }
+
+  if last_end is some(end) {
+    proof all_end_by_later(rows, end, last_sign)
+  }
+
+  last_sign
 }
 
-// Returns the first column that isn't before `time`, or the number of columns if they all are.
+// Returns the index of the first time that isn't before `time`, or their number if they all are.
 pub fn column_at(times: [Fraction], time: Fraction) -> Size {
   claim result <= times.size
   claim result == 0 or is_earlier(times[result - 1], time)
   claim result == times.size or not is_earlier(times[result], time)
   claim if are_in_order(times) {
     every at, other in times { is_earlier(other, time) == (at < result) }
-  }
-
-  claim if are_in_order(times) and has_time(times, time) {
-    result < times.size and is_same_time(times[result], time)
   }
 
   column = times.partition_point(other => other.is_before(time))
@@ -240,6 +325,12 @@ fn start_times(rows: [List<Symbol>]) -> List<Fraction> {
 }
 
 fn union(times: [Fraction], others: [Fraction]) -> List<Fraction> {
+  proved require are_in_order(times)
+
+  claim are_in_order(result) and every time in result { times.has(time) or others.has(time) }
+  claim every time in times { has_time(result, time) }
+  claim every time in others { has_time(result, time) }
+
   if others.is_empty() { copy times } else { in_order(copy times + others) }
 }
 
@@ -258,10 +349,17 @@ fn in_order(take times: List<Fraction>) -> List<Fraction> {
 }
 
 fn distinct(sorted: [Fraction]) -> List<Fraction> {
-  claim if never_go_back(sorted) { are_in_order(result) and have_same_times(result, sorted) }
+  proved require never_go_back(sorted)
+
+  claim are_in_order(result) and have_same_times(result, sorted)
 
   var times = List<Fraction>()
-  for time in sorted {
+  for at, time in sorted {
+    invariant every done in 0..at { has_time(times, sorted[done]) }
+    invariant every kept in times {
+      every later in at..sorted.size { not is_earlier(sorted[later], kept) }
+    }
+
     if times.is_empty() or times[times.size - 1].is_before(time) { times.push(time) }
   }
 
@@ -281,7 +379,10 @@ fn add_row(
 
   claim only_grew(old needs, needs)
   claim if succeeds { only_added_for(old needs, needs, symbols, columns, padding) }
-  claim if succeeds { covers(needs, symbols, columns, padding) }
+  claim if succeeds {
+    covers(needs, symbols, columns, padding) and is_sorted_by(columns, result)
+  }
+
   claim if fails BadSymbol(problem) {
     problem is :same_start(a, b)
       and a.row == row
@@ -327,9 +428,159 @@ fn add_rod(edit rods: List<Rod>, rod: Rod) {
 
 // The claims above are written in these terms.
 
-pub spec fn Grid.describes(self, rows: [List<Symbol>], padding: Int) -> Bool {
-  are_in_order(@times) and @columns.size == rows.size and every number, row in rows {
-    are_columns_of(@times, row, @columns[number]) and covers(@needs, row, @columns[number], padding)
+pub spec fn Grid.describes(self, rows: [List<Symbol>], signs: [Sign], padding: Int) -> Bool {
+  @padding == padding
+    and are_stops(@times, @blocks)
+    and @has_symbols(rows)
+    and @has_signs(signs)
+    and @has_bounds(rows, signs)
+    and are_sorted_by(@columns, @orders)
+    and has_sign_rods(@needs, @blocks, @columns, rows, signs, padding)
+    and @needs_no_more(rows, signs)
+}
+
+// Every symbol has a column with room for it, and every column has a symbol.
+pub spec fn Grid.has_symbols(self, rows: [List<Symbol>]) -> Bool {
+  are_at_columns(rows, @times, @blocks, @columns)
+    and every number, row in rows { covers(@needs, row, @columns[number], @padding) }
+}
+
+pub spec fn are_at_columns(
+  rows: [List<Symbol>],
+  times: [Fraction],
+  blocks: [Block],
+  columns: [List<Size>],
+) -> Bool {
+  columns.size == rows.size
+    and blocks.size == times.size
+    and (every number, row in rows {
+      columns[number].size == row.size and every index, stop in columns[number] {
+        stop < times.size
+          and blocks[stop].width == 0
+          and is_same_time(times[stop], row[index].start)
+      }
+    })
+    and every stop, own in blocks { own.width > 0 or is_occupied(columns, stop) }
+}
+
+// The blocks have just the middle signs that are strictly inside the piece.
+pub spec fn Grid.has_signs(self, signs: [Sign]) -> Bool {
+  are_middle_blocks(signs, @padding, @anchors, @end, @times, @blocks)
+}
+
+pub spec fn are_middle_blocks(
+  signs: [Sign],
+  padding: Int,
+  anchors: [Fraction],
+  end: Fraction?,
+  times: [Fraction],
+  blocks: [Block],
+) -> Bool {
+  blocks.size == times.size
+    and (every stop, own in blocks {
+      own.is_packed(padding)
+        and if own.width > 0 {
+          own.joins(signs, padding, times[stop], :middle) and is_inner(anchors, end, times[stop])
+        }
+    })
+    and every sign in signs {
+      if sign.middle > 0 and is_inner(anchors, end, sign.time) {
+        any stop in 0..times.size {
+          blocks[stop].width > 0 and is_same_time(times[stop], sign.time)
+        }
+      }
+    }
+}
+
+pub spec fn is_inner(anchors: [Fraction], end: Fraction?, time: Fraction) -> Bool {
+  anchors.size > 0 and is_earlier(anchors[0], time) and end is some(last) and is_earlier(time, last)
+}
+
+pub spec fn Grid.has_bounds(self, rows: [List<Symbol>], signs: [Sign]) -> Bool {
+  if @end is some(last) {
+    ends_the_piece(rows, signs, last) and are_anchors(rows, signs, last, @anchors)
+  } else {
+    is_blank(rows, signs)
+  }
+}
+
+pub spec fn is_blank(rows: [List<Symbol>], signs: [Sign]) -> Bool {
+  signs.size == 0 and every row in rows { row.size == 0 }
+}
+
+// It's the earliest start or sign.
+pub spec fn starts_the_piece(rows: [List<Symbol>], signs: [Sign], time: Fraction) -> Bool {
+  (is_a_start(rows, time) or is_a_sign_time(signs, time))
+    and (every sign in signs { not is_earlier(sign.time, time) })
+    and every symbols in rows {
+      every symbol in symbols { not is_earlier(symbol.start, time) }
+    }
+}
+
+// It's the latest end or sign.
+pub spec fn ends_the_piece(rows: [List<Symbol>], signs: [Sign], time: Fraction) -> Bool {
+  (is_an_end(rows, time) or is_a_sign_time(signs, time))
+    and (every sign in signs { not is_earlier(time, sign.time) })
+    and every symbols in rows {
+      every symbol in symbols { ends_by(symbol, time) }
+    }
+}
+
+pub spec fn are_anchors(
+  rows: [List<Symbol>],
+  signs: [Sign],
+  end: Fraction,
+  anchors: [Fraction],
+) -> Bool {
+  anchors.size > 0
+    and are_in_order(anchors)
+    and starts_the_piece(rows, signs, anchors[0])
+    and (every time in anchors { not is_earlier(end, time) })
+    and (every time in anchors {
+      is_a_start(rows, time)
+        or is_a_sign_time(signs, time) and (is_earlier(time, end) or anchors.size == 1)
+    })
+    and (every sign in signs {
+      not is_earlier(sign.time, end) or has_time(anchors, sign.time)
+    })
+    and every symbols in rows {
+      every symbol in symbols { has_time(anchors, symbol.start) }
+    }
+}
+
+pub spec fn has_time(times: [Fraction], time: Fraction) -> Bool {
+  any other in times { is_same_time(other, time) }
+}
+
+// They're in order of time, and the only two with one time are a block and then a column.
+pub spec fn are_stops(times: [Fraction], blocks: [Block]) -> Bool {
+  blocks.size == times.size and every b in 0..times.size {
+    every a in 0..b {
+      is_earlier(times[a], times[b])
+        or not is_earlier(times[b], times[a]) and blocks[a].width > 0 and blocks[b].width == 0
+    }
+  }
+}
+
+pub spec fn are_sorted_by(columns: [List<Size>], orders: [List<Int>]) -> Bool {
+  orders.size == columns.size and every row, order in orders { is_sorted_by(columns[row], order) }
+}
+
+pub spec fn is_sorted_by(columns: [Size], order: [Int]) -> Bool {
+  (every index in order { 0 <= index < columns.size })
+    and (every index in 0..columns.size { order.has(index) })
+    and every b in 0..order.size {
+      every a in 0..b { columns[order[a]] < columns[order[b]] }
+    }
+}
+
+// Whatever a stop needs, some symbols or signs need exactly that.
+pub spec fn Grid.needs_no_more(self, rows: [List<Symbol>], signs: [Sign]) -> Bool {
+  @columns.size == rows.size and every at, stop in @needs {
+    is_reached(rows, @columns, at, stop) and every rod in stop.rods {
+      is_symbol_rod(rows, @columns, @padding, at, rod)
+        or is_sign_rod(@blocks, @columns, rows, signs, @padding, at, rod)
+    }
   }
 }
 
@@ -368,13 +619,13 @@ spec fn is_an_end(rows: [List<Symbol>], time: Fraction) -> Bool {
   }
 }
 
-spec fn ends_by(symbol: Symbol, time: Fraction) -> Bool {
+pub spec fn ends_by(symbol: Symbol, time: Fraction) -> Bool {
   any end: Fraction {
     is_sum(symbol.start, symbol.duration, end) and not is_earlier(time, end)
   }
 }
 
-pub spec fn is_latest_end(rows: [List<Symbol>], time: Fraction) -> Bool {
+spec fn is_latest_end(rows: [List<Symbol>], time: Fraction) -> Bool {
   is_an_end(rows, time) and every symbols in rows {
     every symbol in symbols { ends_by(symbol, time) }
   }
@@ -386,22 +637,23 @@ pub spec fn is_occupied(columns: [List<Size>], column: Int) -> Bool {
   }
 }
 
-// Whatever a column needs, some row's symbols need exactly that.
-pub spec fn are_all_needed(
-  needs: [Needs],
+pub spec fn is_reached(rows: [List<Symbol>], columns: [List<Size>], at: Int, needs: Needs) -> Bool {
+  columns.size <= rows.size
+    and (needs.left == 0
+      or any row in 0..columns.size { reaches_left(rows[row], columns[row], at, needs.left) })
+    and (needs.right == 0
+      or any row in 0..columns.size { reaches_right(rows[row], columns[row], at, needs.right) })
+}
+
+pub spec fn is_symbol_rod(
   rows: [List<Symbol>],
   columns: [List<Size>],
   padding: Int,
+  at: Int,
+  rod: Rod,
 ) -> Bool {
-  columns.size <= rows.size and every at, column in needs {
-    (column.left == 0
-        or any row in 0..columns.size { reaches_left(rows[row], columns[row], at, column.left) })
-      and (column.right == 0
-        or any row in 0..columns.size { reaches_right(rows[row], columns[row], at, column.right) })
-      and every rod in column.rods {
-        any row in 0..columns.size { needs_rod(rows[row], columns[row], padding, at, rod) }
-      }
-  }
+  columns.size <= rows.size
+    and any row in 0..columns.size { needs_rod(rows[row], columns[row], padding, at, rod) }
 }
 
 pub spec fn reaches_left(symbols: [Symbol], columns: [Size], at: Int, left: Int) -> Bool {
@@ -433,12 +685,6 @@ pub spec fn are_in_order(times: [Fraction]) -> Bool {
 pub spec fn never_go_back(times: [Fraction]) -> Bool {
   every b in 0..times.size {
     every a in 0..b { not is_earlier(times[b], times[a]) }
-  }
-}
-
-pub spec fn are_columns_of(times: [Fraction], symbols: [Symbol], columns: [Size]) -> Bool {
-  columns.size == symbols.size and every index, column in columns {
-    column < times.size and is_same_time(times[column], symbols[index].start)
   }
 }
 

@@ -32,7 +32,7 @@ pub const unit_weight = 1 << 30
 // Stretches or squeezes a line to `width`, which has to be at least its least width.
 pub fn set_line(grid: Grid, start: Boundary, end: Boundary, width: Size) -> Setting {
   require start.first_stop <= end.end_stop <= grid.times.size
-  proved require can_fit(grid, start, end, width)
+  proved require can_fit(grid, start, end, width) and are_packed(grid, start, end)
 
   claim is_set(result, grid, start, end) and result.line.width <= width
   claim if is_earlier(start.time, end.time) { result.line.width == width }
@@ -40,9 +40,14 @@ pub fn set_line(grid: Grid, start: Boundary, end: Boundary, width: Size) -> Sett
 
   chain = springs_between(grid, start, end)
   (sizes, rigid) = (least_sizes(grid, start, end), rigid_parts(grid, start, end))
+  proof chain_fits(grid, start, end, chain, sizes, rigid, width)
+  spec whole = chain
   joints = stretch_around(chain, sizes, rigid, width)
   xs = copy joints[1..joints.size - 1]
   reached = joints[joints.size - 1]
+  proof joints_are_a_placement(grid, start, end, whole, sizes, rigid, joints, xs)
+  proof stops_ascend(grid, start, xs, xs.size)
+  proof some_gap_takes_time(grid, start, end, whole, whole.size)
   line = Line {
     start: start.time,
     end: end.time,
@@ -51,12 +56,20 @@ pub fn set_line(grid: Grid, start: Boundary, end: Boundary, width: Size) -> Sett
     signs: signs_at(grid, start, end, xs, reached),
   }
 
-  Setting { line, xs }
+  setting = Setting { line, xs }
+  proof even_chain_sets_evenly(setting, grid, start, end, whole, sizes, rigid, joints)
+  setting
 }
 
 fn columns_at(grid: Grid, first: Size, xs: [Int]) -> List<Column> {
+  proved require ascend(grid, first, xs)
+
+  claim are_columns_at(grid, first, xs, result)
+
   var columns = List<Column>()
   for at, x in xs {
+    invariant are_columns_at(grid, first, xs[..at], columns)
+
     if grid.blocks[first + at].width == 0 {
       columns.push(Column { time: grid.times[first + at], x })
     }
@@ -66,14 +79,31 @@ fn columns_at(grid: Grid, first: Size, xs: [Int]) -> List<Column> {
 }
 
 fn signs_at(grid: Grid, start: Boundary, end: Boundary, xs: [Int], width: Int) -> List<ShownSign> {
+  proved require is_placement(grid, start, end, xs, width) and ascend(grid, start.first_stop, xs)
+  proved require are_packed(grid, start, end)
+
+  claim are_signs_at(grid, start, end, xs, width, result, xs.size + 2)
+
   var signs = List<ShownSign>()
   show(edit signs, start.opening.block, 0)
-  for at, x in xs { show(edit signs, grid.blocks[start.first_stop + at], x) }
+  proof block_is_added(grid, start, end, xs, width, [], signs, 0)
+  for at, x in xs {
+    invariant are_signs_at(grid, start, end, xs, width, signs, at + 1)
+
+    spec before = signs
+    show(edit signs, grid.blocks[start.first_stop + at], x)
+    proof block_is_added(grid, start, end, xs, width, before, signs, at + 1)
+  }
+
+  spec all_but_closing = signs
   show(edit signs, end.closing.block, width - end.closing.block.width)
+  proof block_is_added(grid, start, end, xs, width, all_but_closing, signs, xs.size + 1)
   signs
 }
 
 fn show(edit signs: List<ShownSign>, block: Block, x: Int) {
+  claim is_appended(old signs, block, x, signs)
+
   for shown in block.signs { signs.push(ShownSign { ..shown, x: x + shown.x }) }
 }
 
@@ -113,6 +143,22 @@ pub fn springs_between(grid: Grid, start: Boundary, end: Boundary) -> List<Sprin
   count = end.end_stop - start.first_stop
   var chain = List<Spring>(), to_right_edge = List<Rod>(), previous = start.time
   for at in 0..count {
+    invariant chain.size == at and to_right_edge.size == at
+    invariant previous == time_of(grid, start, end, at)
+    invariant every done in 0..at { are_rods_for(grid, start, done, chain[done].rods) }
+    invariant every done in 0..at {
+      to_right_edge[done].span == count - done
+        and to_right_edge[done].length == right_need(grid, end, start.first_stop + done)
+    }
+
+    invariant every done, spring in chain {
+      is_weight_of(
+        time_of(grid, start, end, done),
+        time_of(grid, start, end, done + 1),
+        spring.weight,
+      )
+    }
+
     stop = start.first_stop + at
     time = grid.times[stop]
 
@@ -171,13 +217,21 @@ pub fn least_gap(grid: Grid, start: Boundary, stop: Size) -> Size {
 }
 
 pub fn least_sizes(grid: Grid, start: Boundary, end: Boundary) -> List<Size> {
+  require start.first_stop <= end.end_stop <= grid.times.size
+
+  claim are_least_sizes(grid, start, end, result)
+
   List.filled_by(end.end_stop - start.first_stop + 1, at => {
     stop = start.first_stop + at
     if stop < end.end_stop { least_gap(grid, start, stop) } else { 0 }
   })
 }
 
-pub fn rigid_parts(grid: Grid, start: Boundary, end: Boundary) -> List<Size> {
+fn rigid_parts(grid: Grid, start: Boundary, end: Boundary) -> List<Size> {
+  require start.first_stop <= end.end_stop <= grid.times.size
+
+  claim are_rigid_parts(grid, start, end, result)
+
   count = end.end_stop - start.first_stop
   List.filled_by(count + 1, at => {
     after = if at == 0 {
@@ -257,27 +311,127 @@ pub spec fn pair_width(first: Block, second: Block, padding: Int) -> Int {
   first.width + second.width + if first.width > 0 and second.width > 0 { padding } else { 0 }
 }
 
+// Each stop is at or past the right side of those before it, and no two columns share a position.
+pub spec fn ascend(grid: Grid, first: Int, xs: [Int]) -> Bool {
+  0 <= first <= grid.times.size - xs.size and every b in 0..xs.size {
+    every a in 0..b {
+      xs[a] + grid.blocks[first + a].width <= xs[b]
+        and (grid.blocks[first + b].width > 0 or xs[a] < xs[b])
+    }
+  }
+}
+
 // The line has the grid's stops from left to right, and gives each the room that it needs.
 pub spec fn is_set(setting: Setting, grid: Grid, start: Boundary, end: Boundary) -> Bool {
   Setting { line, xs } = setting
   line.start == start.time
     and line.end == end.time
     and is_placement(grid, start, end, xs, line.width)
+    and ascend(grid, start.first_stop, xs)
+    and are_columns_at(grid, start.first_stop, xs, line.columns)
+    and are_signs_at(grid, start, end, xs, line.width, line.signs, xs.size + 2)
 }
 
-// A line's joints are its left edge, its columns and its right edge. Gap n follows joint n.
-pub spec fn Line.x_at(self, joint: Int) -> Int {
-  if joint <= 0 { 0 } else if joint <= @columns.size { @columns[joint - 1].x } else { @width }
+pub spec fn are_columns_at(grid: Grid, first: Int, xs: [Int], columns: [Column]) -> Bool {
+  0 <= first <= grid.times.size - xs.size
+    and (every column in columns {
+      any at in 0..xs.size {
+        grid.blocks[first + at].width == 0
+          and column.time == grid.times[first + at]
+          and column.x == xs[at]
+      }
+    })
+    and (every at, x in xs {
+      grid.blocks[first + at].width > 0
+        or any column in columns { column.time == grid.times[first + at] and column.x == x }
+    })
+    and every at in 1..columns.size { columns[at - 1].x < columns[at].x }
 }
 
-pub spec fn Line.time_at(self, joint: Int) -> Fraction {
-  if joint <= 0 { @start } else if joint <= @columns.size { @columns[joint - 1].time } else { @end }
+// These are just the signs of the first `count` joints, from left to right.
+pub spec fn are_signs_at(
+  grid: Grid,
+  start: Boundary,
+  end: Boundary,
+  xs: [Int],
+  width: Int,
+  signs: [ShownSign],
+  count: Int,
+) -> Bool {
+  (every shown in signs {
+    any joint in 0..count {
+      is_in(block_at(grid, start, end, joint), left_at(end, xs, width, joint), shown)
+    }
+  })
+    and (every joint in 0..count {
+      shows(signs, block_at(grid, start, end, joint), left_at(end, xs, width, joint))
+    })
+    and every b in 0..signs.size {
+      every a in 0..b { signs[a].x < signs[b].x }
+    }
 }
 
-// Gap a is over a unit wider than gap b, though it lasts no longer.
-pub spec fn Line.favors(self, a: Int, b: Int) -> Bool {
-  is_no_longer(@time_at(a), @time_at(a + 1), @time_at(b), @time_at(b + 1))
-    and @x_at(a + 1) - @x_at(a) > @x_at(b + 1) - @x_at(b) + 1
+// It's one of the block's signs, when the block is at `x`.
+pub spec fn is_in(block: Block, x: Int, shown: ShownSign) -> Bool {
+  any own in block.signs { is_moved(own, x, shown) }
+}
+
+pub spec fn shows(signs: [ShownSign], block: Block, x: Int) -> Bool {
+  every own in block.signs {
+    any shown in signs { is_moved(own, x, shown) }
+  }
+}
+
+pub spec fn is_moved(own: ShownSign, x: Int, shown: ShownSign) -> Bool {
+  shown.number == own.number
+    and shown.form == own.form
+    and shown.width == own.width
+    and shown.x == x + own.x
+}
+
+pub spec fn block_at(grid: Grid, start: Boundary, end: Boundary, joint: Int) -> Block {
+  stop = start.first_stop + joint - 1
+  if joint <= 0 {
+    start.opening.block
+  } else if stop < min(end.end_stop, grid.times.size) {
+    grid.blocks[stop]
+  } else {
+    end.closing.block
+  }
+}
+
+// The left side of a joint's block or column.
+pub spec fn left_at(end: Boundary, xs: [Int], width: Int, joint: Int) -> Int {
+  if joint <= 0 {
+    0
+  } else if joint <= xs.size {
+    xs[joint - 1]
+  } else {
+    width - end.closing.block.width
+  }
+}
+
+pub spec fn are_packed(grid: Grid, start: Boundary, end: Boundary) -> Bool {
+  start.opening.block.is_packed(grid.padding)
+    and end.closing.block.is_packed(grid.padding)
+    and every block in grid.blocks { block.is_packed(grid.padding) }
+}
+
+pub spec fn are_least_sizes(grid: Grid, start: Boundary, end: Boundary, sizes: [Size]) -> Bool {
+  sizes.size == end.end_stop - start.first_stop + 1 and every at, size in sizes {
+    size <= 1
+      and size
+        == if 0 < at < sizes.size - 1 {
+          least_step(grid, start.first_stop + at) - rigid_part(grid, start, end, at)
+        } else {
+          0
+        }
+  }
+}
+
+spec fn are_rigid_parts(grid: Grid, start: Boundary, end: Boundary, rigid: [Size]) -> Bool {
+  rigid.size == end.end_stop - start.first_stop + 1
+    and every at, size in rigid { size == rigid_part(grid, start, end, at) }
 }
 
 // A line's joints are its left edge, its stops and its right edge. Gap n follows joint n.

@@ -24,17 +24,34 @@ pub fn stretch_around(
   for at, size in rigid { cut.push(cut[at] + size) }
 
   shorten_rods(edit springs, cut)
-  joints = stretch(springs, least_sizes, width - cut[rigid.size])
-  List.filled_by(joints.size, at => joints[at] + cut[at])
+  proof shortened_chain_fits(whole, least_sizes, rigid, cut, springs, width)
+  short = stretch(springs, least_sizes, width - cut[rigid.size])
+  joints = List.filled_by(short.size, at => short[at] + cut[at])
+  proof rigid_parts_go_back(whole, least_sizes, rigid, cut, springs, short, joints)
+  joints
 }
 
 fn shorten_rods(edit springs: [Spring], cut: [Int]) {
   require cut.size == springs.size + 1
 
+  claim are_shortened(old springs, cut, springs)
+
   for at, edit spring in springs {
-    for edit rod in spring.rods {
-      if rod.span <= at + 1 { rod.length -= cut[at + 1] - cut[at + 1 - rod.span] }
-    }
+    invariant springs.size == old springs.size
+    invariant every done in 0..at { is_shortened((old springs)[done], cut, done, springs[done]) }
+    invariant every later in at..springs.size { identical(springs[later], (old springs)[later]) }
+
+    shorten(edit spring, cut, at)
+  }
+}
+
+fn shorten(edit spring: Spring, cut: [Int], at: Size) {
+  require at + 1 < cut.size
+
+  claim is_shortened(old spring, cut, at, spring)
+
+  for edit rod in spring.rods {
+    if rod.span <= at + 1 { rod.length -= cut[at + 1] - cut[at + 1 - rod.span] }
   }
 }
 

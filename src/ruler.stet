@@ -53,15 +53,23 @@ pub fn Ruler.extend_to(edit self, end: Boundary) -> Widths {
   require @next_stop() <= end.end_stop <= @grid.times.size
 
   claim identical(@grid, old @grid) and identical(@start, old @start)
-  claim result.are_of(@grid, @start, end)
+  claim result.are_of(@grid, @start, end) and is_floor(@grid, @start, end.end_stop, @unclosed.least)
 
   for stop in @next_stop()..end.end_stop {
+    invariant @next_stop() == stop and @at_rest.positions.size == @squeezed.positions.size
+    invariant @squeezed.holds(@grid, @start) and @at_rest.holds(@grid, @start)
+    invariant @squeezed.is_tight(@grid, @start)
+
+    spec (squeezed, at_rest) = (@squeezed, @at_rest)
     time = @grid.times[stop]
     (least, left) = (least_gap(@grid, @start, stop), from_left_edge(@grid, @start, stop))
     natural = max(least, @natural_gap_to(time))
     (needs, width) = (@grid.needs[stop], @grid.blocks[stop].width)
     @squeezed.add(needs, width, least, left)
     @at_rest.add(needs, width, natural, left)
+    proof adding_keeps_room(squeezed, @squeezed, @grid, @start, least)
+    proof adding_keeps_room(at_rest, @at_rest, @grid, @start, natural)
+    proof adding_keeps_tight(squeezed, @squeezed, @grid, @start, least)
     @time = time
   }
 
@@ -71,11 +79,21 @@ pub fn Ruler.extend_to(edit self, end: Boundary) -> Widths {
     natural: @at_rest.unclosed_width(last_gap),
   }
 
-  if end.closing.block.width == 0 { return @unclosed }
-  Widths {
-    least: @squeezed.width(0, end.closing.value, @start.first_stop, @grid.padding),
-    natural: @at_rest.width(last_gap, end.closing.value, @start.first_stop, @grid.padding),
+  widths = if end.closing.block.width == 0 {
+    @unclosed
+  } else {
+    Widths {
+      least: @squeezed.width(0, end.closing.value, @start.first_stop, @grid.padding),
+      natural: @at_rest.width(last_gap, end.closing.value, @start.first_stop, @grid.padding),
+    }
   }
+
+  proof packing_fits(@squeezed, @grid, @start, end, widths.least)
+  proof packing_fits(@at_rest, @grid, @start, end, widths.natural)
+  proof nothing_is_narrower(@squeezed, @grid, @start, end, widths.least)
+  proof no_longer_line_is_narrower(@squeezed, @grid, @start, @unclosed.least)
+  prove can_fit(@grid, @start, end, widths.natural)
+  widths
 }
 
 fn Ruler.next_stop(self) -> Int { @start.first_stop + @squeezed.positions.size }
@@ -88,6 +106,8 @@ fn Ruler.natural_gap_to(self, time: Fraction) -> Int {
 
 // Adds a stop that's at least `gap` past the last, and `left` from the line's edge.
 fn Packing.add(edit self, needs: Needs, width: Size, gap: Int, left: Int) {
+  claim is_added(old self, needs, width, gap, left, self)
+
   var position = max(@stops_end + gap, left)
   for rod in needs.rods {
     if rod.span <= @positions.size {
@@ -105,6 +125,11 @@ fn Packing.unclosed_width(self, last_gap: Int) -> Int { max(@reach, @stops_end +
 
 // The width with some closing signs. The packing's first stop is the grid's stop `first`.
 fn Packing.width(self, last_gap: Int, closing: Edge, first: Size, padding: Length) -> Int {
+  proved require last_gap >= 0 and closing.block.width > 0
+
+  claim @is_closed_by(closing, first, padding, result)
+  claim if last_gap == 0 { @is_just_closed_by(closing, first, padding, result) }
+
   var closing_x = @stops_end + last_gap
   if @signs_end > 0 { closing_x = max(closing_x, @signs_end + padding) }
   for stop, distance in closing.clearances {
@@ -122,4 +147,13 @@ fn Packing.width(self, last_gap: Int, closing: Edge, first: Size, padding: Lengt
 pub spec fn Widths.are_of(self, grid: Grid, start: Boundary, end: Boundary) -> Bool {
   0 <= @least <= @natural
     and every width: Int { can_fit(grid, start, end, width) == (@least <= width) }
+}
+
+// No line that has all the stops up to `end_stop` is narrower.
+pub spec fn is_floor(grid: Grid, start: Boundary, end_stop: Int, floor: Int) -> Bool {
+  every end: Boundary {
+    every width: Int {
+      if end_stop <= end.end_stop and can_fit(grid, start, end, width) { floor <= width }
+    }
+  }
 }

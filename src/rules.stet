@@ -14,10 +14,10 @@ pub spec fn places_every_symbol(rows: [List<Symbol>], layout: Layout) -> Bool {
   }
 }
 
-// No line is empty, its columns run from left to right, and each has a symbol that starts then.
+// A line's columns run from left to right, and each has a symbol that starts then.
 pub spec fn has_only_used_columns(rows: [List<Symbol>], layout: Layout) -> Bool {
   has_shape(rows, layout) and every number, set in layout.lines {
-    set.columns.size > 0 and every at, column in set.columns {
+    every at, column in set.columns {
       (at == 0 or set.columns[at - 1].x < column.x) and is_used(rows, layout, number, column)
     }
   }
@@ -34,13 +34,23 @@ spec fn is_used(rows: [List<Symbol>], layout: Layout, number: Int, column: Colum
   }
 }
 
-// The first line starts with its first column, and the last ends when the last symbol does.
-pub spec fn spans_the_piece(rows: [List<Symbol>], layout: Layout) -> Bool {
+// Each line has a column, or else the time of a sign, which may be at its end if it's the only
+// line.
+pub spec fn has_no_empty_line(signs: [Sign], layout: Layout) -> Bool {
+  every set in layout.lines {
+    set.columns.size > 0 or any sign in signs {
+      not is_earlier(sign.time, set.start)
+        and (is_earlier(sign.time, set.end) or layout.lines.size == 1)
+    }
+  }
+}
+
+// The first line starts at the earliest start or sign, and the last ends at the latest end or sign.
+pub spec fn spans_the_piece(rows: [List<Symbol>], signs: [Sign], layout: Layout) -> Bool {
   lines = layout.lines
-  lines.size == 0
-    or lines[0].columns.size > 0
-      and lines[0].start == lines[0].columns[0].time
-      and grid.is_latest_end(rows, lines[lines.size - 1].end)
+  if lines.size == 0 { return grid.is_blank(rows, signs) }
+  grid.starts_the_piece(rows, signs, lines[0].start)
+    and grid.ends_the_piece(rows, signs, lines[lines.size - 1].end)
 }
 
 // Symbols that start together share a place, and one that starts later comes after.
@@ -74,41 +84,161 @@ pub spec fn keeps_rows_apart(rows: [List<Symbol>], padding: Int, layout: Layout)
   }
 }
 
+// A column, the middle signs of one time, or an edge of a line with the signs that are there.
+spec data Joint { time: Fraction, left: Int, right: Int }
+
+// All of a line's joints, from left to right. Gap n follows joint n.
+spec data Joints { all: [Joint] }
+
 // A gap is at most a unit wider than any on its line that lasts as long, unless it's forced to be.
-// The gaps between the columns and the line's edges count too.
-pub spec fn spaces_evenly(rows: [List<Symbol>], padding: Int, layout: Layout) -> Bool {
-  every number, set in layout.lines {
-    every a in 0..=set.columns.size {
-      every b in 0..=set.columns.size {
-        if set.favors(a, b) { is_forced_wider(rows, padding, layout, number, a, b) }
+// The gaps beside the line's signs and edges count too.
+pub spec fn spaces_evenly(
+  rows: [List<Symbol>],
+  signs: [Sign],
+  padding: Int,
+  layout: Layout,
+) -> Bool {
+  every number in 0..layout.lines.size {
+    any joints: Joints { is_even(rows, signs, padding, layout, number, joints) }
+  }
+}
+
+spec fn is_even(
+  rows: [List<Symbol>],
+  signs: [Sign],
+  padding: Int,
+  layout: Layout,
+  number: Int,
+  joints: Joints,
+) -> Bool {
+  0 <= number < layout.lines.size
+    and are_joints_of(signs, layout.lines[number], joints.all)
+    and every a in 0..joints.all.size - 1 {
+      every b in 0..joints.all.size - 1 {
+        if favors(joints.all, a, b) {
+          is_forced_wider(rows, signs, padding, layout, number, joints.all, a, b)
+        }
       }
     }
-  }
+}
+
+// There's only one such list: it has every column and sign, has nothing else, and repeats nothing.
+spec fn are_joints_of(signs: [Sign], set: Line, joints: [Joint]) -> Bool {
+  last = joints.size - 1
+  last > 0
+    and joints[0].time == set.start
+    and joints[0].left == 0
+    and joints[last].time == set.end
+    and joints[last].right == set.width
+    and (every at, joint in joints {
+      if joint.left == joint.right {
+        at == 0 or at == last or is_a_column(set, joint)
+      } else {
+        is_made_of_signs(set, joint)
+      }
+    })
+    and (every column in set.columns {
+      any at in 1..last {
+        joints[at].time == column.time
+          and joints[at].left == column.x
+          and joints[at].right == column.x
+      }
+    })
+    and (every shown in set.signs {
+      shown.number < signs.size and any at in 0..=last {
+        holds_sign(joints[at], shown)
+          and is_same_time(signs[shown.number].time, joints[at].time)
+          and shown.form == form_at(at, last)
+      }
+    })
+    and every b in 0..=last {
+      every a in 0..b {
+        joints[a].right <= joints[b].left
+          and (a == 0
+            or b == last
+            or is_earlier(joints[a].time, joints[b].time)
+            or joints[a].left < joints[a].right and joints[b].left == joints[b].right)
+      }
+    }
+}
+
+spec fn form_at(joint: Int, last: Int) -> Form {
+  if joint == 0 { :opening } else if joint < last { :middle } else { :closing }
+}
+
+spec fn is_a_column(set: Line, joint: Joint) -> Bool {
+  any column in set.columns { column.time == joint.time and column.x == joint.left }
+}
+
+spec fn is_made_of_signs(set: Line, joint: Joint) -> Bool {
+  (any shown in set.signs { holds_sign(joint, shown) and shown.x == joint.left })
+    and any shown in set.signs {
+      holds_sign(joint, shown) and shown.x + shown.width == joint.right
+    }
+}
+
+spec fn holds_sign(joint: Joint, shown: ShownSign) -> Bool {
+  joint.left <= shown.x and shown.x + shown.width <= joint.right
+}
+
+// Gap a is over a unit wider than gap b, though it lasts no longer.
+spec fn favors(joints: [Joint], a: Int, b: Int) -> Bool {
+  0 <= a < joints.size - 1
+    and 0 <= b < joints.size - 1
+    and fraction.is_no_longer(
+      joints[a].time,
+      joints[a + 1].time,
+      joints[b].time,
+      joints[b + 1].time,
+    )
+    and joints[a + 1].left - joints[a].right > joints[b + 1].left - joints[b].right + 1
 }
 
 // Gap a couldn't give a unit to gap b, because a collision spans a and not b.
 spec fn is_forced_wider(
   rows: [List<Symbol>],
+  signs: [Sign],
   padding: Int,
   layout: Layout,
   number: Int,
+  joints: [Joint],
   a: Int,
   b: Int,
 ) -> Bool {
-  0 <= number < layout.lines.size and any from in 0..=a {
-    any to in a + 1..=layout.lines[number].columns.size + 1 {
-      not (from <= b < to) and collide(rows, padding, layout, number, from, to)
+  any from in 0..=a {
+    any to in a + 1..joints.size {
+      not (from <= b < to) and collide(rows, signs, padding, layout, number, joints, from, to)
     }
   }
 }
 
-// These two joints of a line can't come any closer. Either one is an edge, which a symbol at the
-// other touches, or they have two symbols of one row with only the padding between them.
+// These two joints of a line can't come any closer.
 spec fn collide(
+  rows: [List<Symbol>],
+  signs: [Sign],
+  padding: Int,
+  layout: Layout,
+  number: Int,
+  joints: [Joint],
+  from: Int,
+  to: Int,
+) -> Bool {
+  0 <= number < layout.lines.size
+    and 0 <= from < to < joints.size
+    and (symbols_collide(rows, padding, layout, number, joints, from, to)
+      or sign_collides(rows, signs, padding, layout, number, joints, from, to)
+      or sign_collides(rows, signs, padding, layout, number, joints, to, from)
+      or signs_collide(layout.lines[number], padding, joints[from], joints[to]))
+}
+
+// Either one joint is an edge, which a symbol at the other touches, or they have two symbols of one
+// row with only the padding between them.
+spec fn symbols_collide(
   rows: [List<Symbol>],
   padding: Int,
   layout: Layout,
   number: Int,
+  joints: [Joint],
   from: Int,
   to: Int,
 ) -> Bool {
@@ -116,12 +246,12 @@ spec fn collide(
     (symbols, places, set) = (rows[row], layout.places[row], layout.lines[number])
     any a in 0..symbols.size {
       if from == 0 {
-        is_at(places[a], number, set, to) and places[a].x == symbols[a].left
-      } else if to > set.columns.size {
-        is_at(places[a], number, set, from) and places[a].x + symbols[a].right == set.width
+        is_at(places[a], number, joints, to) and places[a].x == symbols[a].left
+      } else if to == joints.size - 1 {
+        is_at(places[a], number, joints, from) and places[a].x + symbols[a].right == set.width
       } else {
-        is_at(places[a], number, set, from) and any b in 0..symbols.size {
-          is_at(places[b], number, set, to)
+        is_at(places[a], number, joints, from) and any b in 0..symbols.size {
+          is_at(places[b], number, joints, to)
             and space_between(symbols[a], places[a], symbols[b], places[b]) == padding
         }
       }
@@ -129,14 +259,54 @@ spec fn collide(
   }
 }
 
-spec fn is_at(place: Place, number: Int, set: Line, joint: Int) -> Bool {
-  0 < joint <= set.columns.size and place.line == number and place.x == set.x_at(joint)
+// A sign at one joint has only the padding between it and a symbol of its rows at the other.
+spec fn sign_collides(
+  rows: [List<Symbol>],
+  signs: [Sign],
+  padding: Int,
+  layout: Layout,
+  number: Int,
+  joints: [Joint],
+  at: Int,
+  other: Int,
+) -> Bool {
+  has_shape(rows, layout)
+    and 0 <= number < layout.lines.size
+    and 0 <= at < joints.size
+    and any shown in layout.lines[number].signs {
+      holds_sign(joints[at], shown)
+        and shown.number < signs.size
+        and any row in signs[shown.number].rows {
+          0 <= row < rows.size and any index in 0..rows[row].size {
+            place = layout.places[row][index]
+            is_at(place, number, joints, other)
+              and space_beside(shown, rows[row][index], place, other < at) == padding
+          }
+        }
+    }
+}
+
+spec fn signs_collide(set: Line, padding: Int, from: Joint, to: Joint) -> Bool {
+  any first in set.signs {
+    any second in set.signs {
+      holds_sign(from, first)
+        and holds_sign(to, second)
+        and first.x + first.width + padding == second.x
+    }
+  }
+}
+
+spec fn is_at(place: Place, number: Int, joints: [Joint], at: Int) -> Bool {
+  0 < at < joints.size - 1
+    and place.line == number
+    and joints[at].left == place.x
+    and joints[at].right == place.x
 }
 
 // No symbol reaches past an edge of its line, and no line is wider than was asked for.
 pub spec fn stays_inside(rows: [List<Symbol>], width: Int, layout: Layout) -> Bool {
   has_shape(rows, layout)
-    and (every set in layout.lines { set.width <= width })
+    and (every set in layout.lines { 0 <= set.width <= width })
     and every row, symbols in rows {
       every index, symbol in symbols {
         place = layout.places[row][index]
@@ -181,8 +351,8 @@ pub spec fn has_no_bad_symbol(rows: [List<Symbol>]) -> Bool {
   }
 }
 
-// Every layout that keeps the rules on order, overlap and breaks is at least `needed` wide, however
-// unevenly it's spaced.
+// Every layout that keeps the rules on order, overlap, signs and breaks is at least `needed` wide,
+// however unevenly it's spaced.
 pub spec fn nothing_is_narrower(rows: [List<Symbol>], options: Options, needed: Int) -> Bool {
   every layout: Layout {
     every width: Int {
@@ -209,6 +379,11 @@ spec fn is_legal(rows: [List<Symbol>], width: Int, options: Options, layout: Lay
     and stays_inside(rows, width, layout)
     and breaks_as_permitted(rows, options.breaks, layout)
     and has_only_used_columns(rows, layout)
+    and has_no_empty_line(options.signs, layout)
+    and spans_the_piece(rows, options.signs, layout)
+    and shows_signs(options.signs, options.padding, layout)
+    and keeps_signs_clear(rows, options.signs, options.padding, layout)
+    and dodges_no_sign(rows, options, layout)
 }
 
 spec fn has_shape(rows: [List<Symbol>], layout: Layout) -> Bool {

@@ -3,7 +3,7 @@
 // A chain of n springs has n + 1 joints, and spring i lies between joints i and i + 1. A spring's
 // size is the least distance between its joints, since a rod can hold them further apart.
 
-part evening, rigid, proofs/evening, proofs/fairness, proofs/rounding, proofs/springs
+part evening, rigid, proofs/evening, proofs/fairness, proofs/rigid, proofs/rounding, proofs/springs
 
 pub type Weight = Int where it >= 0
 pub type Span = Int where it >= 1

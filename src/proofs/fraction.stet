@@ -35,3 +35,15 @@ proof fn terms_are_lowest(steps: Euclid, numerator: Int, denominator: Int, divis
     prove other.numerator * steps.d == steps.n * other.denominator
   }
 }
+
+proof fn equal_values_agree(a: Fraction, b: Fraction, numerator: Int, denominator: Int) {
+  require denominator > 0,
+    has_value(a, numerator, denominator),
+    has_value(b, numerator, denominator)
+
+  claim a.numerator * b.denominator == b.numerator * a.denominator
+
+  prove a.numerator * denominator * b.denominator == numerator * a.denominator * b.denominator
+  prove b.numerator * denominator * a.denominator == numerator * a.denominator * b.denominator
+  prove (a.numerator * b.denominator - b.numerator * a.denominator) * denominator == 0
+}

@@ -1,13 +1,300 @@
-// Lemmas about adding rows to a grid.
+// Lemmas about finding a grid's stops, and adding rows to it.
 
 part of grid
 
-spec fn has_time(times: [Fraction], time: Fraction) -> Bool {
-  any other in times { is_same_time(other, time) }
-}
-
 spec fn have_same_times(kept: [Fraction], all: [Fraction]) -> Bool {
   (every time in kept { all.has(time) }) and every time in all { has_time(kept, time) }
+}
+
+spec fn are_times_of(signs: [Sign], times: [Fraction]) -> Bool {
+  are_in_order(times)
+    and (every time in times { is_a_sign_time(signs, time) })
+    and every sign in signs { has_time(times, sign.time) }
+}
+
+spec fn are_starts_of(rows: [List<Symbol>], times: [Fraction]) -> Bool {
+  are_in_order(times) and (every time in times { is_a_start(rows, time) }) and every row in rows {
+    every symbol in row { has_time(times, symbol.start) }
+  }
+}
+
+proof fn no_sign_is_later(signs: [Sign], times: [Fraction], last: Fraction) {
+  require are_times_of(signs, times), times.size > 0, not is_earlier(last, times[times.size - 1])
+
+  claim every sign in signs { not is_earlier(last, sign.time) }
+
+  prove every sign in signs {
+    every time in times {
+      if is_same_time(time, sign.time) { not is_earlier(last, sign.time) }
+    }
+  } by {
+    times_are_ordered(last, time, sign.time)
+    times_are_ordered(last, times[times.size - 1], time)
+  }
+}
+
+proof fn all_end_by_later(rows: [List<Symbol>], end: Fraction, later: Fraction) {
+  require is_latest_end(rows, end), is_earlier(end, later)
+
+  claim every symbols in rows {
+    every symbol in symbols { ends_by(symbol, later) }
+  }
+
+  prove every other: Fraction {
+    if is_earlier(later, other) { is_earlier(end, other) }
+  } by {
+    times_are_ordered(end, other, later)
+  }
+}
+
+// The first of some times that are in order is no later than any of them.
+proof fn first_is_earliest(times: [Fraction], time: Fraction) {
+  require are_in_order(times), has_time(times, time)
+
+  claim not is_earlier(time, times[0])
+
+  if times.first_where(other => is_same_time(other, time)) is some(other) {
+    times_are_ordered(time, other, times[0])
+  }
+}
+
+spec fn are_early(times: [Fraction], end: Fraction?, early: [Fraction]) -> Bool {
+  (every time in early {
+    times.has(time) and end is some(last) and is_earlier(time, last)
+  })
+    and every time in times {
+      if end is some(last) and is_earlier(time, last) { early.has(time) }
+    }
+}
+
+proof fn anchors_are_found(
+  rows: [List<Symbol>],
+  signs: [Sign],
+  starts: [Fraction],
+  sign_times: [Fraction],
+  early: [Fraction],
+  anchors: [Fraction],
+  end: Fraction?,
+) {
+  require are_starts_of(rows, starts), are_times_of(signs, sign_times), all_run_forward(rows)
+  require are_early(sign_times, end, early), are_in_order(anchors)
+  require if end is some(last) { ends_the_piece(rows, signs, last) }
+  require if starts.size == 0 and early.size == 0 {
+    anchors == sign_times
+  } else {
+    (every time in anchors { starts.has(time) or early.has(time) })
+      and (every time in starts { has_time(anchors, time) })
+      and every time in early { has_time(anchors, time) }
+  }
+
+  claim if end is some(last) { are_anchors(rows, signs, last, anchors) }
+
+  if end is some(last) {
+    prove every symbols in rows {
+      every symbol in symbols {
+        has_time(anchors, symbol.start) and not is_earlier(last, symbol.start)
+      }
+    } by {
+      has_each_time(starts, anchors, symbol.start)
+      starts_by_its_end(symbol, last)
+    }
+
+    prove every sign in signs {
+      if is_earlier(sign.time, last) { has_time(anchors, sign.time) }
+    } by {
+      if sign_times.first_where(time => is_same_time(time, sign.time)) is some(time) {
+        times_are_ordered(sign.time, time, last)
+        has_each_time(early, anchors, sign.time)
+      }
+    }
+
+    prove anchors.size > 0
+    prove every time in anchors { not is_earlier(last, time) }
+    if starts.size == 0 and early.size == 0 and anchors.size > 1 {
+      times_are_ordered(anchors[0], last, anchors[1])
+    }
+
+    prove every sign in signs { not is_earlier(sign.time, anchors[0]) } by {
+      if is_earlier(sign.time, last) { first_is_earliest(anchors, sign.time) }
+      times_are_ordered(sign.time, last, anchors[0])
+    }
+
+    prove every symbols in rows {
+      every symbol in symbols { not is_earlier(symbol.start, anchors[0]) }
+    } by {
+      first_is_earliest(anchors, symbol.start)
+    }
+  }
+}
+
+proof fn has_each_time(times: [Fraction], others: [Fraction], time: Fraction) {
+  require has_time(times, time), every each in times { has_time(others, each) }
+
+  claim has_time(others, time)
+
+  if times.first_where(each => is_same_time(each, time)) is some(each)
+      and others.first_where(other => is_same_time(other, each)) is some(other) {
+    fraction.same_times_agree(other, each, time)
+  }
+}
+
+pub proof fn starts_by_its_end(symbol: Symbol, time: Fraction) {
+  require ends_by(symbol, time), symbol.duration.numerator >= 0
+
+  claim not is_earlier(time, symbol.start)
+
+  prove every end: Fraction {
+    if is_sum(symbol.start, symbol.duration, end) and not is_earlier(time, end) {
+      not is_earlier(time, symbol.start)
+    }
+  } by {
+    fraction.sum_is_no_earlier(symbol.start, symbol.duration, end)
+    times_are_ordered(time, end, symbol.start)
+  }
+}
+
+// The stops with no signs are at just these times.
+spec fn has_columns(starts: [Fraction], times: [Fraction], blocks: [Block]) -> Bool {
+  blocks.size == times.size
+    and (every stop, own in blocks {
+      own.width > 0 or own.signs.size == 0 and starts.has(times[stop])
+    })
+    and every start in starts {
+      any stop in 0..times.size { blocks[stop].width == 0 and times[stop] == start }
+    }
+}
+
+// The other stops have just the middle signs at these times.
+spec fn has_blocks(
+  signs: [Sign],
+  padding: Int,
+  sign_times: [Fraction],
+  times: [Fraction],
+  blocks: [Block],
+) -> Bool {
+  blocks.size == times.size
+    and (every stop, own in blocks {
+      own.width == 0
+        or own.joins(signs, padding, times[stop], :middle) and sign_times.has(times[stop])
+    })
+    and every time in sign_times {
+      has_no_middle(signs, time)
+        or any stop in 0..times.size { blocks[stop].width > 0 and times[stop] == time }
+    }
+}
+
+spec fn has_no_middle(signs: [Sign], time: Fraction) -> Bool {
+  every sign in signs { sign.middle == 0 or not is_same_time(sign.time, time) }
+}
+
+// The stops so far come before any that are yet to be made.
+spec fn come_before(
+  times: [Fraction],
+  blocks: [Block],
+  starts: [Fraction],
+  sign_times: [Fraction],
+) -> Bool {
+  blocks.size == times.size and every stop, time in times {
+    (every later in sign_times { is_earlier(time, later) }) and every later in starts {
+      is_earlier(time, later) or blocks[stop].width > 0 and not is_earlier(later, time)
+    }
+  }
+}
+
+proof fn blocks_are_found(
+  signs: [Sign],
+  padding: Int,
+  sign_times: [Fraction],
+  early: [Fraction],
+  inner: [Fraction],
+  anchors: [Fraction],
+  end: Fraction?,
+  times: [Fraction],
+  blocks: [Block],
+) {
+  require are_times_of(signs, sign_times), are_early(sign_times, end, early)
+  require has_blocks(signs, padding, inner, times, blocks)
+  require every own in blocks { own.width > 0 or own.signs.size == 0 }
+  require every time in inner { is_inner(anchors, end, time) }
+  require every time in early { not is_inner(anchors, end, time) or inner.has(time) }
+
+  claim are_middle_blocks(signs, padding, anchors, end, times, blocks)
+
+  prove every sign in signs {
+    if is_inner(anchors, end, sign.time) { has_time(inner, sign.time) }
+  } by {
+    if sign_times.first_where(time => is_same_time(time, sign.time)) is some(time)
+        and end is some(last) {
+      fraction.same_times_agree(time, sign.time, last)
+      fraction.same_times_agree(time, sign.time, anchors[0])
+    }
+  }
+}
+
+spec fn is_last_stop(times: [Fraction], time: Fraction, stop: Int) -> Bool {
+  0 <= stop < times.size
+    and is_same_time(times[stop], time)
+    and every later in stop + 1..times.size { is_earlier(time, times[later]) }
+}
+
+spec fn are_last_stops(times: [Fraction], symbols: [Symbol], stops: [Size]) -> Bool {
+  stops.size == symbols.size
+    and every index, stop in stops { is_last_stop(times, symbols[index].start, stop) }
+}
+
+proof fn last_stop_is_found(times: [Fraction], time: Fraction, stop: Int) {
+  require never_go_back(times), has_time(times, time), -1 <= stop < times.size
+  require stop < 0 or not is_earlier(time, times[stop])
+  require stop + 1 == times.size or is_earlier(time, times[stop + 1])
+
+  claim is_last_stop(times, time, stop)
+
+  prove every later in stop + 1..times.size { is_earlier(time, times[later]) } by {
+    times_are_ordered(time, times[later], times[stop + 1])
+  }
+
+  if times.find_where(other => is_same_time(other, time)) is some(at) {
+    times_are_ordered(times[stop], times[at], time)
+  }
+}
+
+proof fn columns_are_found(
+  rows: [List<Symbol>],
+  starts: [Fraction],
+  times: [Fraction],
+  blocks: [Block],
+  columns: [List<Size>],
+) {
+  require are_starts_of(rows, starts), are_stops(times, blocks), has_columns(starts, times, blocks)
+  require columns.size == rows.size
+  require every number, row in rows { are_last_stops(times, row, columns[number]) }
+
+  claim are_at_columns(rows, times, blocks, columns)
+
+  prove every number, row in rows {
+    every index, symbol in row {
+      every stop in 0..times.size {
+        if blocks[stop].width == 0 and is_same_time(times[stop], symbol.start) {
+          columns[number][index] == stop
+        }
+      }
+    }
+  } by {
+    fraction.same_times_agree(times[stop], symbol.start, times[columns[number][index]])
+  }
+}
+
+// Whatever a column needs, some row's symbols need exactly that.
+spec fn are_all_needed(
+  needs: [Needs],
+  rows: [List<Symbol>],
+  columns: [List<Size>],
+  padding: Int,
+) -> Bool {
+  columns.size <= rows.size and every at, column in needs {
+    is_reached(rows, columns, at, column)
+      and every rod in column.rods { is_symbol_rod(rows, columns, padding, at, rod) }
+  }
 }
 
 spec fn only_grew(before: [Needs], after: [Needs]) -> Bool {
@@ -58,7 +345,7 @@ proof fn neighbors_are_adjacent(
     )
   }
 
-  claim covers(needs, symbols, columns, padding)
+  claim covers(needs, symbols, columns, padding) and is_sorted_by(columns, order)
 
   prove every b in 0..order.size {
     every a in 0..b { columns[order[a]] < columns[order[b]] }

@@ -91,3 +91,197 @@ proof fn longer_gaps_weigh_no_less(
     )
   }
 }
+
+proof fn even_chain_sets_evenly(
+  setting: Setting,
+  grid: Grid,
+  start: Boundary,
+  end: Boundary,
+  chain: [Spring],
+  sizes: [Size],
+  rigid: [Size],
+  joints: [Int],
+) {
+  require start.first_stop + setting.xs.size == end.end_stop, end.end_stop <= grid.times.size
+  require is_chain_for(grid, start, end, chain), are_weighed(grid, start, end, chain)
+  require are_least_sizes(grid, start, end, sizes), are_rigid_parts(grid, start, end, rigid)
+  require springs.is_even_around(chain, sizes, rigid, joints)
+  require every joint, x in joints { setting.x_at(joint) == x }
+
+  claim is_evenly_set(setting, grid, start, end)
+
+  prove every from in 0..chain.size {
+    every to in from + 1..=chain.size {
+      if springs.is_taut_between(chain, joints, from, to) {
+        has_no_slack(setting, grid, start, end, from, to)
+      }
+    }
+  }
+
+  prove every a in 0..chain.size {
+    every b in 0..chain.size {
+      if setting.favors(grid, start, end, a, b) { is_held_open(setting, grid, start, end, a, b) }
+    }
+  } by {
+    longer_gaps_weigh_no_less(
+      time_of(grid, start, end, a),
+      time_of(grid, start, end, a + 1),
+      chain[a].weight,
+      time_of(grid, start, end, b),
+      time_of(grid, start, end, b + 1),
+      chain[b].weight,
+    )
+
+    prove joints[a + 1] - joints[a] - rigid[a] > joints[b + 1] - joints[b] - rigid[b] + 1
+    prove springs.is_held_apart(chain, joints, a, b)
+  }
+}
+
+proof fn chain_fits(
+  grid: Grid,
+  start: Boundary,
+  end: Boundary,
+  chain: [Spring],
+  sizes: [Size],
+  rigid: [Size],
+  width: Size,
+) {
+  require can_fit(grid, start, end, width), is_chain_for(grid, start, end, chain)
+  require are_least_sizes(grid, start, end, sizes), are_rigid_parts(grid, start, end, rigid)
+
+  claim springs.fits_around(chain, sizes, rigid, width)
+
+  prove every xs: List<Int> {
+    if is_placement(grid, start, end, xs, width) { springs.fits_around(chain, sizes, rigid, width) }
+  } by {
+    spec placement = springs.Placement { joints: [0] + xs + [width] }
+    prove every at in 0..xs.size {
+      springs.is_clear(placement.joints, at, sizes[at] + rigid[at], chain[at].rods)
+    } by {
+      prove is_clear(grid, start, xs, at) and are_rods_for(grid, start, at, chain[at].rods)
+    }
+
+    prove springs.is_clear(
+      placement.joints,
+      xs.size,
+      sizes[xs.size] + rigid[xs.size],
+      chain[xs.size].rods,
+    )
+    springs.placement_fits_around(chain, sizes, rigid, placement)
+  }
+}
+
+proof fn joints_are_a_placement(
+  grid: Grid,
+  start: Boundary,
+  end: Boundary,
+  chain: [Spring],
+  sizes: [Size],
+  rigid: [Size],
+  joints: [Int],
+  xs: [Int],
+) {
+  require is_chain_for(grid, start, end, chain), end.end_stop <= grid.times.size
+  require are_least_sizes(grid, start, end, sizes), are_rigid_parts(grid, start, end, rigid)
+  require springs.holds_around(chain, sizes, rigid, joints), joints[0] == 0
+  require xs.size == joints.size - 2, every at, x in xs { x == joints[at + 1] }
+
+  claim is_placement(grid, start, end, xs, joints[joints.size - 1])
+
+  prove every at in 0..xs.size { is_clear(grid, start, xs, at) } by {
+    prove springs.is_clear(joints, at, sizes[at] + rigid[at], chain[at].rods)
+    prove are_rods_for(grid, start, at, chain[at].rods)
+  }
+
+  prove springs.is_clear(joints, xs.size, sizes[xs.size] + rigid[xs.size], chain[xs.size].rods)
+}
+
+pub proof fn stops_ascend(grid: Grid, start: Boundary, xs: [Int], count: Int) {
+  require are_apart(grid, start, xs), 0 <= count <= xs.size
+  decreases count
+
+  claim ascend(grid, start.first_stop, xs[..count])
+
+  if count > 0 {
+    stops_ascend(grid, start, xs, count - 1)
+    prove is_clear(grid, start, xs, count - 1)
+  }
+}
+
+// Each joint's block or column is inside the line, and to the left of the later ones.
+pub proof fn joints_ascend(
+  grid: Grid,
+  start: Boundary,
+  end: Boundary,
+  xs: [Int],
+  width: Int,
+  a: Int,
+  b: Int,
+) {
+  require is_placement(grid, start, end, xs, width), ascend(grid, start.first_stop, xs)
+  require 0 <= a < b <= xs.size + 1
+
+  claim left_at(end, xs, width, a) + block_at(grid, start, end, a).width
+    <= left_at(end, xs, width, b)
+
+  if b <= xs.size { prove is_clear(grid, start, xs, b - 1) }
+}
+
+spec fn is_appended(before: [ShownSign], block: Block, x: Int, after: [ShownSign]) -> Bool {
+  after.size == before.size + block.signs.size
+    and (every at, shown in before { after[at] == shown })
+    and every at, own in block.signs { is_moved(own, x, after[before.size + at]) }
+}
+
+proof fn block_is_added(
+  grid: Grid,
+  start: Boundary,
+  end: Boundary,
+  xs: [Int],
+  width: Int,
+  before: [ShownSign],
+  after: [ShownSign],
+  joint: Int,
+) {
+  require is_placement(grid, start, end, xs, width), ascend(grid, start.first_stop, xs)
+  require are_packed(grid, start, end), 0 <= joint <= xs.size + 1
+  require are_signs_at(grid, start, end, xs, width, before, joint)
+
+  spec block = block_at(grid, start, end, joint)
+  spec x = left_at(end, xs, width, joint)
+
+  require is_appended(before, block, x, after)
+
+  claim are_signs_at(grid, start, end, xs, width, after, joint + 1)
+
+  prove every earlier in 0..joint {
+    every own in block_at(grid, start, end, earlier).signs {
+      left_at(end, xs, width, earlier) + own.x < x
+    }
+  } by {
+    joints_ascend(grid, start, end, xs, width, earlier, joint)
+    prove block_at(grid, start, end, earlier).is_packed(grid.padding)
+  }
+
+  prove every shown in before { shown.x < x }
+  prove block.is_packed(grid.padding)
+  prove every at in before.size..after.size {
+    is_moved(block.signs[at - before.size], x, after[at])
+  }
+
+  prove every earlier in 0..joint {
+    shows(after, block_at(grid, start, end, earlier), left_at(end, xs, width, earlier))
+  }
+
+  prove shows(after, block, x)
+}
+
+pub proof fn fits_when_wider(grid: Grid, start: Boundary, end: Boundary, width: Int, wider: Int) {
+  require can_fit(grid, start, end, width), width <= wider
+
+  claim can_fit(grid, start, end, wider)
+
+  prove every xs: List<Int> {
+    if is_placement(grid, start, end, xs, width) { is_placement(grid, start, end, xs, wider) }
+  }
+}

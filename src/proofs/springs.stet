@@ -66,17 +66,6 @@ pub proof fn placement_fits(springs: [Spring], sizes: [Size], placement: Placeme
   }
 }
 
-pub proof fn joints_ascend(springs: [Spring], sizes: [Size], joints: [Int], last: Int) {
-  require holds(springs, sizes, joints), 0 <= last <= springs.size
-  decreases last
-
-  claim every b in 0..=last {
-    every a in 0..b { joints[a] + sizes[a] <= joints[b] }
-  }
-
-  if last > 0 { joints_ascend(springs, sizes, joints, last - 1) }
-}
-
 spec fn stretched_size(force: Int, weight: Int, heaviest: Int) -> Int {
   if heaviest > 0 { force * weight / heaviest } else { 0 }
 }

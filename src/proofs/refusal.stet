@@ -1,0 +1,428 @@
+// Lemmas that lead from any legal layout, however it was made, to a choice of boundaries whose
+// lines fit. So if there's no such choice, there's no such layout.
+
+part of spacing
+
+proof fn lines_need_their_room(
+  rows: [List<Symbol>],
+  options: Options,
+  merged: Grid,
+  permitted: [Boundary],
+) {
+  require are_bounds(rows, options, merged, permitted)
+  require boundary.misses_no_break(merged.anchors, options.breaks, permitted)
+
+  claim every problem: TooNarrow {
+    if breaking.is_least_width(merged, permitted, problem) {
+      nothing_is_narrower(rows, options, problem.needed)
+    }
+  }
+
+  prove every layout: Layout {
+    every width: Int {
+      if is_legal(rows, width, options, layout) { breaking.can_finish(merged, permitted, 0, width) }
+    }
+  } by {
+    ends_are_alike(rows, options, merged, permitted, layout)
+    rest_can_be_finished(rows, width, options, merged, permitted, layout, 0, 0)
+  }
+}
+
+// No sign tells these two times apart.
+spec fn look_alike(signs: [Sign], a: Fraction, b: Fraction) -> Bool {
+  every sign in signs {
+    is_earlier(sign.time, a) == is_earlier(sign.time, b)
+      and is_earlier(a, sign.time) == is_earlier(b, sign.time)
+  }
+}
+
+// Nor does a symbol or an anchor.
+spec fn are_alike(
+  rows: [List<Symbol>],
+  options: Options,
+  merged: Grid,
+  a: Fraction,
+  b: Fraction,
+) -> Bool {
+  look_alike(options.signs, a, b)
+    and (every anchor in merged.anchors { is_earlier(anchor, a) == is_earlier(anchor, b) })
+    and every symbols in rows {
+      every symbol in symbols { is_earlier(symbol.start, a) == is_earlier(symbol.start, b) }
+    }
+}
+
+proof fn same_times_are_alike(
+  rows: [List<Symbol>],
+  options: Options,
+  merged: Grid,
+  a: Fraction,
+  b: Fraction,
+) {
+  require is_same_time(a, b)
+
+  claim are_alike(rows, options, merged, a, b)
+
+  prove every other: Fraction {
+    is_earlier(other, a) == is_earlier(other, b) and is_earlier(a, other) == is_earlier(b, other)
+  } by {
+    same_times_agree(a, b, other)
+  }
+}
+
+proof fn piece_ends_once(rows: [List<Symbol>], signs: [Sign], a: Fraction, b: Fraction) {
+  require grid.ends_the_piece(rows, signs, a), grid.ends_the_piece(rows, signs, b)
+
+  claim not is_earlier(a, b)
+
+  prove every symbols in rows {
+    every symbol in symbols {
+      every end: Fraction {
+        if fraction.is_sum(symbol.start, symbol.duration, b)
+            and fraction.is_sum(symbol.start, symbol.duration, end)
+            and not is_earlier(a, end) {
+          not is_earlier(a, b)
+        }
+      }
+    }
+  } by {
+    fraction.sums_agree(symbol.start, symbol.duration, end, b)
+    times_are_ordered(a, end, b)
+  }
+}
+
+proof fn ends_are_alike(
+  rows: [List<Symbol>],
+  options: Options,
+  merged: Grid,
+  permitted: [Boundary],
+  layout: Layout,
+) {
+  require are_bounds(rows, options, merged, permitted), spans_the_piece(rows, options.signs, layout)
+
+  claim layout.lines.size > 0
+    and are_alike(rows, options, merged, layout.lines[0].start, permitted[0].time)
+  claim is_same_time(layout.lines[layout.lines.size - 1].end, permitted[permitted.size - 1].time)
+
+  prove grid.starts_the_piece(rows, options.signs, permitted[0].time)
+  prove layout.lines.size > 0
+
+  spec (own_end, end) =
+    (layout.lines[layout.lines.size - 1].end, permitted[permitted.size - 1].time)
+  piece_ends_once(rows, options.signs, own_end, end)
+  piece_ends_once(rows, options.signs, end, own_end)
+  same_times_are_alike(rows, options, merged, layout.lines[0].start, permitted[0].time)
+}
+
+// The layout's lines follow one another in time, and none is empty.
+spec fn is_broken(rows: [List<Symbol>], options: Options, layout: Layout) -> Bool {
+  breaks_as_permitted(rows, options.breaks, layout)
+    and has_only_used_columns(rows, layout)
+    and has_no_empty_line(options.signs, layout)
+}
+
+// Something starts on the line, and before its end unless it's the last.
+proof fn line_has_a_start(rows: [List<Symbol>], options: Options, layout: Layout, number: Int) {
+  require is_broken(rows, options, layout), 0 <= number < layout.lines.size, layout.lines.size > 1
+
+  spec set = layout.lines[number]
+  claim number == layout.lines.size - 1 or is_earlier(set.start, set.end)
+  claim (any sign in options.signs {
+    not is_earlier(sign.time, set.start) and is_earlier(sign.time, set.end)
+  })
+    or any symbols in rows {
+      any symbol in symbols {
+        not is_earlier(symbol.start, set.start)
+          and (number == layout.lines.size - 1 or is_earlier(symbol.start, set.end))
+      }
+    }
+
+  if set.columns.size > 0 { prove is_used(rows, layout, number, set.columns[0]) }
+  prove every time: Fraction {
+    if not is_earlier(time, set.start) and is_earlier(time, set.end) {
+      is_earlier(set.start, set.end)
+    }
+  } by {
+    times_are_ordered(time, set.start, set.end)
+  }
+}
+
+proof fn lines_follow_time(rows: [List<Symbol>], options: Options, layout: Layout, a: Int, b: Int) {
+  require is_broken(rows, options, layout), 0 <= a < b < layout.lines.size
+  decreases b
+
+  claim not is_earlier(layout.lines[b].start, layout.lines[a].end)
+
+  if a + 1 < b {
+    lines_follow_time(rows, options, layout, a, b - 1)
+    line_has_a_start(rows, options, layout, b - 1)
+    times_are_ordered(layout.lines[b - 1].start, layout.lines[a].end, layout.lines[b].start)
+    times_are_ordered(layout.lines[b].start, layout.lines[b - 1].start, layout.lines[a].end)
+  }
+}
+
+proof fn time_is_an_anchor(
+  merged: Grid,
+  time: Fraction,
+  start: Fraction,
+  end: Fraction,
+  is_last: Bool,
+) {
+  require grid.has_time(merged.anchors, time),
+    not is_earlier(time, start),
+    is_last or is_earlier(time, end)
+
+  claim boundary.has_anchor(merged.anchors, start, end, is_last)
+
+  if merged.anchors.first_where(anchor => is_same_time(anchor, time)) is some(anchor) {
+    same_times_agree(anchor, time, start)
+    same_times_agree(anchor, time, end)
+  }
+}
+
+// Whatever starts in this time is an anchor, if the time ends within the piece.
+proof fn sound_has_an_anchor(
+  rows: [List<Symbol>],
+  options: Options,
+  merged: Grid,
+  start: Fraction,
+  end: Fraction,
+  last: Fraction,
+) {
+  require grid.are_anchors(rows, options.signs, last, merged.anchors), not is_earlier(last, end)
+  require not is_silent(rows, options.signs, start, end)
+
+  claim boundary.has_anchor(merged.anchors, start, end, false)
+
+  prove every sign in options.signs {
+    if not is_earlier(sign.time, start) and is_earlier(sign.time, end) {
+      boundary.has_anchor(merged.anchors, start, end, false)
+    }
+  } by {
+    times_are_ordered(sign.time, last, end)
+    time_is_an_anchor(merged, sign.time, start, end, false)
+  }
+
+  prove every symbols in rows {
+    every symbol in symbols {
+      if not is_earlier(symbol.start, start) and is_earlier(symbol.start, end) {
+        boundary.has_anchor(merged.anchors, start, end, false)
+      }
+    }
+  } by {
+    time_is_an_anchor(merged, symbol.start, start, end, false)
+  }
+}
+
+// Each line has an anchor, and so it ends within the piece.
+proof fn line_has_an_anchor(
+  rows: [List<Symbol>],
+  options: Options,
+  merged: Grid,
+  layout: Layout,
+  last: Fraction,
+  number: Int,
+) {
+  require is_broken(rows, options, layout), 0 <= number < layout.lines.size, layout.lines.size > 1
+  require grid.are_anchors(rows, options.signs, last, merged.anchors)
+  require is_same_time(layout.lines[layout.lines.size - 1].end, last)
+  decreases layout.lines.size - number
+
+  spec set = layout.lines[number]
+  claim boundary.has_anchor(merged.anchors, set.start, set.end, number == layout.lines.size - 1)
+
+  line_has_a_start(rows, options, layout, number)
+  if number < layout.lines.size - 1 {
+    line_has_an_anchor(rows, options, merged, layout, last, number + 1)
+    prove every anchor in merged.anchors {
+      if not is_earlier(anchor, set.end) { not is_earlier(last, set.end) }
+    } by {
+      times_are_ordered(last, anchor, set.end)
+    }
+
+    sound_has_an_anchor(rows, options, merged, set.start, set.end, last)
+  } else if not is_silent(rows, options.signs, set.start, set.end) {
+    sound_has_an_anchor(rows, options, merged, set.start, set.end, last)
+  } else {
+    prove every symbols in rows {
+      every symbol in symbols {
+        if not is_earlier(symbol.start, set.start) {
+          boundary.has_anchor(merged.anchors, set.start, set.end, true)
+        }
+      }
+    } by {
+      time_is_an_anchor(merged, symbol.start, set.start, set.end, true)
+    }
+  }
+}
+
+// A time in a silence comes after just the anchors before that.
+proof fn silence_parts_anchors(anchors: [Fraction], next: Int, time: Fraction) {
+  require grid.are_in_order(anchors), boundary.is_just_before(anchors, next, time)
+
+  claim every at, anchor in anchors { is_earlier(anchor, time) == (at < next) } by {
+    times_are_ordered(anchors[next - 1], anchor, time)
+    times_are_ordered(anchor, anchors[next], time)
+    times_are_ordered(anchors[next], time, anchor)
+    times_are_ordered(anchor, time, anchors[next - 1])
+  }
+}
+
+proof fn breaks_are_alike(
+  rows: [List<Symbol>],
+  options: Options,
+  merged: Grid,
+  last: Fraction,
+  next: Int,
+  taken: Fraction,
+  counted: Fraction,
+) {
+  require grid.are_anchors(rows, options.signs, last, merged.anchors)
+  require boundary.is_just_before(merged.anchors, next, taken),
+    boundary.is_just_before(merged.anchors, next, counted)
+  require not is_earlier(counted, taken), options.breaks.has(counted)
+  require every sign in options.signs {
+    if is_earlier(taken, sign.time) and grid.has_time(options.breaks, sign.time) {
+      not is_silent(rows, options.signs, taken, sign.time)
+    }
+  }
+
+  claim are_alike(rows, options, merged, taken, counted)
+
+  silence_parts_anchors(merged.anchors, next, taken)
+  silence_parts_anchors(merged.anchors, next, counted)
+  prove not boundary.has_anchor(merged.anchors, taken, counted, false)
+  times_are_ordered(last, merged.anchors[next], counted)
+  if not is_silent(rows, options.signs, taken, counted) {
+    sound_has_an_anchor(rows, options, merged, taken, counted, last)
+  }
+
+  prove is_silent(rows, options.signs, taken, counted)
+  prove every time: Fraction {
+    (if is_earlier(time, taken) { is_earlier(time, counted) })
+      and if is_earlier(counted, time) { is_earlier(taken, time) }
+  } by {
+    times_are_ordered(time, counted, taken)
+    times_are_ordered(counted, taken, time)
+  }
+
+  prove every sign in options.signs {
+    if is_earlier(taken, sign.time) { is_earlier(counted, sign.time) }
+  } by {
+    if not is_earlier(counted, sign.time) {
+      prove is_same_time(counted, sign.time)
+      same_times_are_alike(rows, options, merged, counted, sign.time)
+      prove is_silent(rows, options.signs, taken, sign.time)
+    }
+  }
+}
+
+proof fn break_has_a_boundary(
+  rows: [List<Symbol>],
+  options: Options,
+  merged: Grid,
+  permitted: [Boundary],
+  layout: Layout,
+  number: Int,
+) {
+  require are_bounds(rows, options, merged, permitted)
+  require boundary.misses_no_break(merged.anchors, options.breaks, permitted)
+  require is_broken(rows, options, layout),
+    dodges_no_sign(rows, options, layout),
+    0 < number < layout.lines.size
+  require is_same_time(layout.lines[layout.lines.size - 1].end, permitted[permitted.size - 1].time)
+
+  spec time = layout.lines[number].start
+  claim any at in 1..permitted.size - 1 {
+    are_alike(rows, options, merged, time, permitted[at].time)
+  }
+
+  spec last = permitted[permitted.size - 1].time
+  line_has_an_anchor(rows, options, merged, layout, last, number - 1)
+  line_has_an_anchor(rows, options, merged, layout, last, number)
+  prove every anchor in merged.anchors {
+    if is_earlier(anchor, time) { is_earlier(merged.anchors[0], time) }
+  } by {
+    times_are_ordered(anchor, merged.anchors[0], time)
+  }
+
+  if merged.anchors.find_where(anchor => not is_earlier(anchor, time)) is some(next) {
+    prove boundary.is_just_before(merged.anchors, next, time) and options.breaks.has(time)
+    prove every at in 1..permitted.size - 1 {
+      if boundary.is_just_before(merged.anchors, next, permitted[at].time)
+          and not is_earlier(permitted[at].time, time) {
+        are_alike(rows, options, merged, time, permitted[at].time)
+      }
+    } by {
+      breaks_are_alike(rows, options, merged, last, next, time, permitted[at].time)
+    }
+  }
+}
+
+proof fn rest_can_be_finished(
+  rows: [List<Symbol>],
+  width: Int,
+  options: Options,
+  merged: Grid,
+  permitted: [Boundary],
+  layout: Layout,
+  number: Int,
+  at: Int,
+) {
+  require are_bounds(rows, options, merged, permitted), is_legal(rows, width, options, layout)
+  require boundary.misses_no_break(merged.anchors, options.breaks, permitted)
+  require 0 <= number < layout.lines.size, 0 <= at < permitted.size - 1
+  require are_alike(rows, options, merged, layout.lines[number].start, permitted[at].time)
+  decreases layout.lines.size - number
+
+  claim breaking.can_finish(merged, permitted, at, width)
+
+  spec (set, last) = (layout.lines[number], permitted.size - 1)
+  ends_are_alike(rows, options, merged, permitted, layout)
+  if number == layout.lines.size - 1 {
+    same_times_are_alike(rows, options, merged, set.end, permitted[last].time)
+    boundaries_frame_a_line(rows, options, merged, permitted, at, last)
+    legal_line_fits(
+      rows,
+      options,
+      merged,
+      permitted[at],
+      permitted[last],
+      true,
+      layout,
+      number,
+      width,
+    )
+    prove breaking.fits(merged, permitted, at, last, width)
+      and breaking.can_finish(merged, permitted, last, width)
+  } else {
+    break_has_a_boundary(rows, options, merged, permitted, layout, number + 1)
+    line_has_an_anchor(rows, options, merged, layout, permitted[last].time, number)
+    prove set.end == layout.lines[number + 1].start
+    prove every next in 1..last {
+      if are_alike(rows, options, merged, set.end, permitted[next].time) {
+        at < next
+          and breaking.fits(merged, permitted, at, next, width)
+          and breaking.can_finish(merged, permitted, next, width)
+      }
+    } by {
+      anchor_is_between(merged, permitted[at].time, permitted[next].time)
+      if next < at {
+        boundaries_frame_a_line(rows, options, merged, permitted, next, at)
+      }
+
+      boundaries_frame_a_line(rows, options, merged, permitted, at, next)
+      legal_line_fits(
+        rows,
+        options,
+        merged,
+        permitted[at],
+        permitted[next],
+        false,
+        layout,
+        number,
+        width,
+      )
+      rest_can_be_finished(rows, width, options, merged, permitted, layout, number + 1, next)
+    }
+  }
+}
