@@ -188,17 +188,8 @@ fn spots_of(merged: Grid, chosen: [Boundary], settings: [Setting]) -> List<Place
 
   var spots = List.filled(merged.times.size, Place { line: 0, x: 0 })
   for number, setting in settings {
-    invariant spots.size == merged.times.size and are_spots(chosen, settings[..number], spots)
-
     first = chosen[number].first_stop
-    for at, x in setting.xs {
-      invariant spots.size == merged.times.size and are_spots(chosen, settings[..number], spots)
-      invariant every done in 0..at {
-        spots[first + done].line == number and spots[first + done].x == setting.xs[done]
-      }
-
-      spots[first + at] = Place { line: number, x }
-    }
+    for at, x in setting.xs { spots[first + at] = Place { line: number, x } }
   }
 
   spots

@@ -74,9 +74,6 @@ pub fn Timetable.block(self, time: Fraction, form: Form) -> Block {
   } by {
     if rank < first {
       times_are_ordered(@signs[@order[first - 1]].time, @signs[number].time, time)
-      times_are_ordered(@signs[@order[first - 1]].time, time, @signs[number].time)
-    } else {
-      times_are_ordered(@signs[number].time, @signs[@order[first]].time, time)
     }
   }
 
@@ -93,13 +90,7 @@ pub fn Timetable.block(self, time: Fraction, form: Form) -> Block {
     }
 
     number = @order[rank]
-    if time.is_before(@signs[number].time) {
-      prove every later in rank..@order.size { is_earlier(time, @signs[@order[later]].time) } by {
-        times_are_ordered(time, @signs[@order[later]].time, @signs[number].time)
-      }
-
-      break
-    }
+    if time.is_before(@signs[number].time) { break }
 
     width = match form {
       :opening => @signs[number].opening
@@ -108,9 +99,7 @@ pub fn Timetable.block(self, time: Fraction, form: Form) -> Block {
     }
 
     if width == 0 { continue }
-    prove every shown in block.signs { shown.number < number } by {
-      times_are_ordered(@signs[shown.number].time, time, @signs[number].time)
-    }
+    prove every shown in block.signs { shown.number < number }
 
     x = if block.width == 0 { 0 } else { block.width + @padding }
     block.signs.push(ShownSign { number, form, x, width })

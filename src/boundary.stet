@@ -58,9 +58,6 @@ pub fn permitted_boundaries(
     // The last line also has any column that's at its very end.
     is_last = at == times.size - 1
     while end_stop < grid.times.size and (is_last or grid.times[end_stop].is_before(time)) {
-      invariant 0 <= end_stop <= grid.times.size
-      invariant is_last or every stop in 0..end_stop { is_earlier(grid.times[stop], time) }
-
       end_stop += 1
     }
 
@@ -72,8 +69,11 @@ pub fn permitted_boundaries(
       proof stops_are_parted(grid.times, grid.blocks, time, end_stop, first_stop)
     }
 
-    prove at + 2 >= times.size
-      or every stop in 0..end_stop { is_earlier(grid.times[stop], times[at + 1]) }
+    // The stops that have been passed are before the next break too.
+    if at + 2 < times.size {
+      proof stops_stay_behind(grid.anchors, grid.times, end_stop, time, times[at + 1])
+    }
+
     closing = edge_at(grid, rows, timetable, time, end_stop, :before) else bare
     opening = edge_at(grid, rows, timetable, time, first_stop, :after) else bare
     boundaries.push(Boundary { time, end_stop, first_stop, closing, opening })
@@ -116,7 +116,6 @@ fn breaks_that_count(anchors: [Fraction], breaks: [Fraction]) -> List<Fraction> 
 
   var latest = List<Fraction?>.filled(anchors.size, none)
   for at, time in breaks {
-    invariant latest.size == anchors.size
     invariant every next, kept in latest {
       if kept is some(last) { breaks.has(last) and is_just_before(anchors, next, last) }
     }
@@ -142,7 +141,6 @@ fn breaks_that_count(anchors: [Fraction], breaks: [Fraction]) -> List<Fraction> 
 
     prove every time in counted { not is_earlier(anchors[next], time) } by {
       times_are_ordered(anchors[next - 1], time, anchors[next])
-      times_are_ordered(anchors[next], anchors[next - 1], time)
     }
 
     if kept is some(time) { counted.push(time) }

@@ -56,10 +56,6 @@ pub fn choose(grid: Grid, boundaries: [Boundary], page: Page) -> List<Size> fail
   var chosen: List<Size> = [0], at = 0
   while at < last {
     invariant 0 <= at <= last and finishes[at].fits(page)
-    invariant chosen.size > 0 and chosen[0] == 0 and chosen[chosen.size - 1] == at
-    invariant every number in 1..chosen.size {
-      fits(grid, boundaries, chosen[number - 1], chosen[number], page.width)
-    }
 
     decreases last - at
 
@@ -102,8 +98,6 @@ fn narrow_finishes(grid: Grid, boundaries: [Boundary], page: Page) -> List<Finis
   // There's no use in a finish that's narrower than this, so most searches end at their first try.
   var enough: Int = page.width
   for start in reverse 0..last {
-    invariant page.width <= enough and are_finishes(grid, boundaries, finishes, start)
-    invariant are_narrowest(grid, boundaries, finishes, start, enough)
     invariant every width: Int {
       if page.width <= width and can_finish(grid, boundaries, 0, width) { enough <= width }
     }
@@ -145,9 +139,7 @@ fn narrow_finish(
 
   var ruler = Ruler(grid, page.unit_space, from), best = finishes[start]
   for end in start + 1..boundaries.size {
-    invariant identical(ruler.grid, grid) and identical(ruler.start, from)
     invariant end == start + 1 or is_finish(grid, boundaries, finishes, start, from, best)
-    invariant is_best(grid, boundaries, finishes, start, from, enough, best.widest.needed, end)
 
     needed = ruler.extend_to(boundaries[end]).least
     own = TooNarrow { needed, start: from.time, end: boundaries[end].time }
@@ -185,9 +177,6 @@ fn best_line_ends(
     furthest = unbreakable[start].last() else continue
     var ruler = Ruler(grid, page.unit_space, boundaries[start]), best = F64.infinity()
     for end in start + 1..boundaries.size {
-      invariant identical(ruler.grid, grid) and identical(ruler.start, boundaries[start])
-      invariant lead_on(grid, boundaries, finishes, ends, page.width)
-
       widths = ruler.extend_to(boundaries[end])
       if end > furthest and is_overfull(ruler.unclosed, page.width) { break }
       if widths.least > page.width or not finishes[end].fits(page) { continue }

@@ -28,9 +28,6 @@ pub fn Grid.clearances(
   var found = Clearances()
   for at, shown in joined.signs {
     invariant are_all_asked_for(@columns, rows, signs, @padding, joined, cut, side, found)
-    invariant every done in 0..at {
-      clears_its_rows(@columns, rows, signs, @padding, joined.signs[done], cut, side, found)
-    }
 
     for count, row in signs[shown.number].rows {
       invariant are_all_asked_for(@columns, rows, signs, @padding, joined, cut, side, found)
@@ -59,7 +56,6 @@ pub fn Grid.clearances(
       }
 
       stop = @columns[row][index]
-      prove asks_for(@columns, rows, signs, @padding, joined, side, stop, distance)
       found[stop] = max(distance, found.get(stop) else distance)
     }
   }
@@ -92,7 +88,6 @@ fn Grid.sign_ties(self, rows: [List<Symbol>], signs: [Sign]) -> List<Tie> {
 
   var ties = List<Tie>(), previous: Size? = none
   for stop, middle in @blocks {
-    invariant every tie in ties { is_sign_tie(@blocks, @columns, rows, signs, @padding, tie) }
     invariant every done in 0..stop {
       is_tied(ties, @blocks, @columns, rows, signs, @padding, done)
     }

@@ -122,11 +122,6 @@ pub proof fn same_times_agree(a: Fraction, b: Fraction, other: Fraction) {
 
   claim is_earlier(a, other) == is_earlier(b, other)
     and is_earlier(other, a) == is_earlier(other, b)
-
-  times_are_ordered(a, b, other)
-  times_are_ordered(b, a, other)
-  times_are_ordered(other, a, b)
-  times_are_ordered(other, b, a)
 }
 
 pub proof fn sum_is_no_earlier(a: Fraction, b: Fraction, sum: Fraction) {
@@ -142,6 +137,5 @@ pub proof fn sums_agree(a: Fraction, b: Fraction, sum: Fraction, other: Fraction
 
   spec top = a.numerator * b.denominator + b.numerator * a.denominator
   spec bottom = a.denominator * b.denominator
-  prove bottom > 0 and has_value(sum, top, bottom) and has_value(other, top, bottom)
   equal_values_agree(sum, other, top, bottom)
 }

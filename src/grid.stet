@@ -133,14 +133,12 @@ fn add_rows(
     invariant needs.size == times.size and columns.size == number
 
     row_columns = columns_of(times, row)
-    prove are_last_stops(times, row, row_columns)
     prove every a in 0..row.size {
       every b in 0..row.size {
         if row_columns[a] == row_columns[b] { is_same_time(row[a].start, row[b].start) }
       }
     } by {
       times_are_ordered(row[a].start, times[row_columns[a]], row[b].start)
-      times_are_ordered(row[b].start, times[row_columns[a]], row[a].start)
     }
 
     spec before = needs
@@ -170,7 +168,6 @@ fn merge_stops(
 
   var times = List<Fraction>(), blocks = List<Block>(), next = 0
   for at, time in sign_times {
-    invariant 0 <= next <= starts.size and are_stops(times, blocks)
     invariant has_columns(starts[..next], times, blocks)
     invariant has_blocks(signs, padding, sign_times[..at], times, blocks)
     invariant come_before(times, blocks, starts[next..], sign_times[at..])
@@ -192,10 +189,6 @@ fn merge_stops(
       next += 1
     }
 
-    prove every later in next..starts.size { not is_earlier(starts[later], time) } by {
-      times_are_ordered(starts[later], starts[next], time)
-    }
-
     times.push(time)
     blocks.push(middle)
   }
@@ -214,10 +207,7 @@ fn columns_of(times: [Fraction], row: [Symbol]) -> List<Size> {
 
   var columns = List<Size>(), column = 0
   columns.reserve(row.size)
-  for at, symbol in row {
-    invariant column >= 0 and columns.size == at
-    invariant every done in 0..at { is_last_stop(times, row[done].start, columns[done]) }
-
+  for symbol in row {
     is_near = column + nearby < times.size
       and not symbol.start.is_before(times[column])
       and symbol.start.is_before(times[column + nearby])
@@ -247,9 +237,7 @@ fn piece_end(rows: [List<Symbol>], timetable: Timetable, sign_times: [Fraction])
     return end
   }
 
-  if last_end is some(end) {
-    proof all_end_by_later(rows, end, last_sign)
-  }
+  if last_end is some(end) {}
 
   last_sign
 }
@@ -354,12 +342,7 @@ fn distinct(sorted: [Fraction]) -> List<Fraction> {
   claim are_in_order(result) and have_same_times(result, sorted)
 
   var times = List<Fraction>()
-  for at, time in sorted {
-    invariant every done in 0..at { has_time(times, sorted[done]) }
-    invariant every kept in times {
-      every later in at..sorted.size { not is_earlier(sorted[later], kept) }
-    }
-
+  for time in sorted {
     if times.is_empty() or times[times.size - 1].is_before(time) { times.push(time) }
   }
 

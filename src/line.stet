@@ -46,7 +46,6 @@ pub fn set_line(grid: Grid, start: Boundary, end: Boundary, width: Size) -> Sett
   xs = copy joints[1..joints.size - 1]
   reached = joints[joints.size - 1]
   proof joints_are_a_placement(grid, start, end, whole, sizes, rigid, joints, xs)
-  proof stops_ascend(grid, start, xs, xs.size)
   proof some_gap_takes_time(grid, start, end, whole, whole.size)
   line = Line {
     start: start.time,
@@ -68,8 +67,6 @@ fn columns_at(grid: Grid, first: Size, xs: [Int]) -> List<Column> {
 
   var columns = List<Column>()
   for at, x in xs {
-    invariant are_columns_at(grid, first, xs[..at], columns)
-
     if grid.blocks[first + at].width == 0 {
       columns.push(Column { time: grid.times[first + at], x })
     }
@@ -88,8 +85,6 @@ fn signs_at(grid: Grid, start: Boundary, end: Boundary, xs: [Int], width: Int) -
   show(edit signs, start.opening.block, 0)
   proof block_is_added(grid, start, end, xs, width, [], signs, 0)
   for at, x in xs {
-    invariant are_signs_at(grid, start, end, xs, width, signs, at + 1)
-
     spec before = signs
     show(edit signs, grid.blocks[start.first_stop + at], x)
     proof block_is_added(grid, start, end, xs, width, before, signs, at + 1)
@@ -149,14 +144,6 @@ pub fn springs_between(grid: Grid, start: Boundary, end: Boundary) -> List<Sprin
     invariant every done in 0..at {
       to_right_edge[done].span == count - done
         and to_right_edge[done].length == right_need(grid, end, start.first_stop + done)
-    }
-
-    invariant every done, spring in chain {
-      is_weight_of(
-        time_of(grid, start, end, done),
-        time_of(grid, start, end, done + 1),
-        spring.weight,
-      )
     }
 
     stop = start.first_stop + at

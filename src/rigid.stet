@@ -36,13 +36,7 @@ fn shorten_rods(edit springs: [Spring], cut: [Int]) {
 
   claim are_shortened(old springs, cut, springs)
 
-  for at, edit spring in springs {
-    invariant springs.size == old springs.size
-    invariant every done in 0..at { is_shortened((old springs)[done], cut, done, springs[done]) }
-    invariant every later in at..springs.size { identical(springs[later], (old springs)[later]) }
-
-    shorten(edit spring, cut, at)
-  }
+  for at, edit spring in springs { shorten(edit spring, cut, at) }
 }
 
 fn shorten(edit spring: Spring, cut: [Int], at: Size) {

@@ -58,7 +58,6 @@ pub fn Ruler.extend_to(edit self, end: Boundary) -> Widths {
   for stop in @next_stop()..end.end_stop {
     invariant @next_stop() == stop and @at_rest.positions.size == @squeezed.positions.size
     invariant @squeezed.holds(@grid, @start) and @at_rest.holds(@grid, @start)
-    invariant @squeezed.is_tight(@grid, @start)
 
     spec (squeezed, at_rest) = (@squeezed, @at_rest)
     time = @grid.times[stop]
@@ -67,7 +66,6 @@ pub fn Ruler.extend_to(edit self, end: Boundary) -> Widths {
     (needs, width) = (@grid.needs[stop], @grid.blocks[stop].width)
     @squeezed.add(needs, width, least, left)
     @at_rest.add(needs, width, natural, left)
-    proof adding_keeps_room(squeezed, @squeezed, @grid, @start, least)
     proof adding_keeps_room(at_rest, @at_rest, @grid, @start, natural)
     proof adding_keeps_tight(squeezed, @squeezed, @grid, @start, least)
     @time = time
@@ -89,7 +87,6 @@ pub fn Ruler.extend_to(edit self, end: Boundary) -> Widths {
   }
 
   proof packing_fits(@squeezed, @grid, @start, end, widths.least)
-  proof packing_fits(@at_rest, @grid, @start, end, widths.natural)
   proof nothing_is_narrower(@squeezed, @grid, @start, end, widths.least)
   proof no_longer_line_is_narrower(@squeezed, @grid, @start, @unclosed.least)
   prove can_fit(@grid, @start, end, widths.natural)

@@ -40,12 +40,6 @@ proof fn anchors_part_the_times(
 
   claim every b in 1..times.size {
     every a in 0..b { has_anchor(anchors, times[a], times[b], b == times.size - 1) }
-  } by {
-    if b < times.size - 1 {
-      prove times[b] == counted[b - 1] and (a == 0 or times[a] == counted[a - 1])
-    } else if a > 0 {
-      prove times[a] == counted[a - 1]
-    }
   }
 }
 
@@ -69,11 +63,24 @@ proof fn stops_are_parted(
         }
 
   claim are_parted(times, blocks, time, end_stop, first_stop)
+}
 
-  prove every stop in end_stop + 1..times.size {
-    not is_earlier(times[stop], time) and (blocks[stop].width == 0 or is_earlier(time, times[stop]))
-  } by {
-    times_are_ordered(times[stop], times[end_stop], time)
-    times_are_ordered(times[end_stop], time, times[stop])
+proof fn stops_stay_behind(
+  anchors: [Fraction],
+  times: [Fraction],
+  count: Int,
+  time: Fraction,
+  next: Fraction,
+) {
+  require has_anchor(anchors, time, next, false), 0 <= count <= times.size
+  require every stop in 0..count { is_earlier(times[stop], time) }
+
+  claim every stop in 0..count { is_earlier(times[stop], next) } by {
+    // An anchor lies between the two breaks.
+    if anchors.first_where(anchor => not is_earlier(anchor, time) and is_earlier(anchor, next))
+        is some(anchor) {
+      times_are_ordered(times[stop], anchor, time)
+      times_are_ordered(times[stop], next, anchor)
+    }
   }
 }

@@ -203,7 +203,6 @@ proof fn finishes_when_wider(
     }
   } by {
     finishes_when_wider(grid, boundaries, end, width, wider)
-    line.fits_when_wider(grid, boundaries[start], boundaries[end], width, wider)
   }
 }
 
@@ -219,10 +218,6 @@ proof fn tail_fits(grid: Grid, start: Boundary, unopened: Boundary, end: Boundar
   } by {
     spec skipped = unopened.first_stop - start.first_stop
     spec tail = xs[skipped..]
-    prove every at in 0..tail.size { line.is_clear(grid, unopened, tail, at) } by {
-      prove line.is_clear(grid, start, xs, skipped + at)
-    }
-
-    prove line.is_placement(grid, unopened, end, tail, width)
+    prove every at in 0..tail.size { line.is_clear(grid, unopened, tail, at) }
   }
 }

@@ -79,19 +79,6 @@ proof fn joints_are_the_lines(
     }
   } by {
     joint_belongs(rows, options, merged, start, end, is_last, at)
-    if joint.left != joint.right {
-      block_shows_its_ends(set, block_at(merged, start, end, at), options.padding, joint.left)
-    } else if 0 < at < last {
-      prove joint.left == setting.xs[at - 1]
-    }
-  }
-
-  prove every at, x in setting.xs {
-    if merged.blocks[start.first_stop + at].width == 0 {
-      joints[at + 1].time == merged.times[start.first_stop + at]
-        and joints[at + 1].left == x
-        and joints[at + 1].right == x
-    }
   }
 
   prove every shown in set.signs {
@@ -190,8 +177,6 @@ proof fn close_blocks_collide(
 
   claim signs_collide(setting.line, options.padding, joints[from], joints[to])
 
-  joint_belongs(rows, options, merged, start, end, is_last, from)
-  joint_belongs(rows, options, merged, start, end, is_last, to)
   block_shows_its_ends(
     setting.line,
     block_at(merged, start, end, from),
@@ -277,7 +262,6 @@ proof fn need_is_a_collision(
   } else {
     if from == 0 {
       prove to < last and distance == merged.needs[first + to - 1].left
-      prove grid.is_reached(rows, merged.columns, first + to - 1, merged.needs[first + to - 1])
     } else if to == last {
       prove setting.line.width - joints[from].left == merged.needs[first + from - 1].right
       prove grid.is_reached(rows, merged.columns, first + from - 1, merged.needs[first + from - 1])
@@ -288,8 +272,6 @@ proof fn need_is_a_collision(
           and grid.is_symbol_rod(rows, merged.columns, options.padding, first + to - 1, rod)
       }
     }
-
-    prove symbols_collide(rows, options.padding, layout, number, joints, from, to)
   }
 }
 
@@ -326,7 +308,6 @@ proof fn line_is_even(
         }
       }
     } by {
-      prove joints[from].right <= joints[a].right and joints[a + 1].left <= joints[to].left
       need_is_a_collision(
         rows, options, merged, start, end, is_last, setting, layout, number, joints, from, to,
       )
@@ -357,6 +338,5 @@ proof fn gaps_are_even(
     pick_line(rows, options, merged, chosen, settings, layout, number)
     joints_are_the_lines(rows, options, merged, start, end, is_last, setting, found.all)
     line_is_even(rows, options, merged, start, end, is_last, setting, layout, number, found.all)
-    prove is_even(rows, options.signs, options.padding, layout, number, found)
   }
 }

@@ -105,7 +105,6 @@ proof fn symbol_has_its_columns_x(
     }
   } by {
     columns_compare(rows, merged, row, index, other_row, other_index)
-    columns_compare(rows, merged, other_row, other_index, row, index)
   }
 }
 
@@ -135,11 +134,9 @@ proof fn symbol_is_on_this_line(
   }
 
   if own < number {
-    lines_follow_time(rows, options, layout, own, number)
     times_are_ordered(time, layout.lines[number].start, layout.lines[own].end)
   } else if number < own {
     lines_follow_time(rows, options, layout, number, own)
-    times_are_ordered(time, layout.lines[own].start, layout.lines[number].end)
   }
 }
 
@@ -168,7 +165,6 @@ proof fn block_stays_together(
     spec own = joined.signs[count - 1]
     block_stays_together(signs, padding, set, joined, time, form, count - 1)
     prove signs[own.number].width(form) > 0
-    prove any shown in set.signs { shown.number == own.number and shown.form == form }
     if count > 1 {
       spec previous = joined.signs[count - 2]
       prove every other in 0..signs.size {
@@ -180,8 +176,6 @@ proof fn block_stays_together(
 
       prove is_next(signs, form, previous.number, own.number)
     }
-
-    prove any shown in set.signs { is_moved(own, block_x(set, joined), shown) }
   }
 }
 
@@ -206,12 +200,6 @@ proof fn joint_is_shown(
   joint_belongs(rows, options, merged, start, end, is_last, joint)
   if joined.width > 0 {
     spec form = form_at(joint, last_joint(start, end))
-    prove every own in joined.signs {
-      own.number < options.signs.size
-        and belongs(options.signs[own.number].time, form, set.start, set.end)
-    } by {
-      sign_belongs(rows, options, merged, start, end, is_last, joint, own)
-    }
 
     spec time = time_of(merged, start, end, joint)
     block_stays_together(options.signs, options.padding, set, joined, time, form, joined.signs.size)
@@ -262,11 +250,6 @@ proof fn edges_are_shown(
     spec (own, leftmost) = (opening.signs[0], set.signs[0])
     spec time = signs[leftmost.number].time
     same_times_agree(signs[own.number].time, start.time, time)
-    times_are_ordered(end.time, time, start.time)
-    times_are_ordered(time, end.time, start.time)
-    prove if leftmost.form is :opening {
-      any other in opening.signs { other.number == leftmost.number }
-    }
 
     prove not precedes(signs, leftmost, own)
     prove block_x(set, opening) == 0
@@ -277,10 +260,6 @@ proof fn edges_are_shown(
     spec (own, rightmost) = (closing.signs[closing.signs.size - 1], set.signs[set.signs.size - 1])
     spec time = signs[rightmost.number].time
     same_times_agree(signs[own.number].time, end.time, time)
-    times_are_ordered(end.time, start.time, time)
-    prove if rightmost.form is :closing {
-      any other in closing.signs { other.number == rightmost.number }
-    }
 
     prove not precedes(signs, own, rightmost)
     prove block_x(set, closing) == set.width - closing.width
@@ -326,7 +305,6 @@ proof fn sign_is_read(
 
   joints_order_symbol(rows, options, merged, start, end, is_last, joint, own, row, index)
   spec place = layout.places[row][index]
-  prove place.line == number and place.x == xs[at]
   prove any shown in layout.lines[number].signs {
     is_moved(own, x, shown)
       and is_clear_of(options.signs, options.padding, shown, row, rows[row][index], place)
@@ -408,9 +386,7 @@ proof fn joint_is_inside(
   claim if joined.width > 0 or 0 < joint <= xs.size { 0 <= x <= set.width - joined.width }
 
   joint_belongs(rows, options, merged, start, end, is_last, joint)
-  if joined.width > 0 {
-    block_shows_its_ends(set, joined, options.padding, x)
-  } else if 0 < joint <= xs.size {
+  if joined.width > 0 {} else if 0 < joint <= xs.size {
     prove grid.is_occupied(merged.columns, start.first_stop + joint - 1)
   }
 }
@@ -441,13 +417,11 @@ proof fn joints_are_apart(
   claim if a > 0 and b <= xs.size and first.width + second.width == 0 { x < y }
 
   spec (from, to) = (start.first_stop + a - 1, start.first_stop + b - 1)
-  joint_belongs(rows, options, merged, start, end, is_last, a)
   joint_belongs(rows, options, merged, start, end, is_last, b)
   joint_is_inside(rows, options, merged, start, end, is_last, layout, number, xs, a)
   joint_is_inside(rows, options, merged, start, end, is_last, layout, number, xs, b)
   if first.width > 0 and second.width > 0 {
     block_shows_its_ends(set, first, options.padding, x)
-    block_shows_its_ends(set, second, options.padding, y)
     joints_order_signs(
       rows,
       options,
@@ -508,7 +482,6 @@ proof fn joints_are_apart(
       )
     }
   } else if a > 0 and b <= xs.size {
-    prove grid.is_occupied(merged.columns, from) and grid.is_occupied(merged.columns, to)
     prove every row, columns in merged.columns {
       every index, stop in columns {
         every other_row, others in merged.columns {
@@ -607,9 +580,7 @@ proof fn rod_is_kept(
       :after,
       rod.length,
     )
-  } else if grid.is_symbol_rod(rows, merged.columns, padding, to, rod) {
-    prove xs[at - rod.span] < xs[at]
-  } else {
+  } else if grid.is_symbol_rod(rows, merged.columns, padding, to, rod) {} else {
     prove grid.is_sign_rod(merged.blocks, merged.columns, rows, signs, padding, to, rod)
   }
 }
@@ -634,7 +605,6 @@ proof fn stop_has_its_room(
   claim line.is_clear(merged, start, xs, at)
   claim xs[at] + line.right_need(merged, end, stop) <= layout.lines[number].width
 
-  joint_is_inside(rows, options, merged, start, end, is_last, layout, number, xs, at + 1)
   joints_are_apart(rows, options, merged, start, end, is_last, layout, number, xs, 0, at + 1)
   joints_are_apart(rows, options, merged, start, end, is_last, layout, number, xs, at, at + 1)
   joints_are_apart(
@@ -651,7 +621,6 @@ proof fn stop_has_its_room(
     xs.size + 1,
   )
   prove grid.is_reached(rows, merged.columns, stop, merged.needs[stop])
-  prove merged.needs[stop].left <= xs[at] <= layout.lines[number].width - merged.needs[stop].right
   if start.opening.clearances.get(stop) is some(distance) {
     clearance_is_kept(
       rows,
@@ -723,7 +692,6 @@ proof fn legal_line_fits(
     }
   })
 
-  prove stands_for(rows, options, merged, start, end, is_last, layout, number)
   prove every row, columns in merged.columns {
     every index, stop in columns {
       place = layout.places[row][index]
@@ -755,5 +723,4 @@ proof fn legal_line_fits(
   }
 
   joints_are_apart(rows, options, merged, start, end, is_last, layout, number, xs, 0, xs.size + 1)
-  prove is_placement(merged, start, end, xs, width)
 }

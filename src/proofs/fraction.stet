@@ -42,8 +42,4 @@ proof fn equal_values_agree(a: Fraction, b: Fraction, numerator: Int, denominato
     has_value(b, numerator, denominator)
 
   claim a.numerator * b.denominator == b.numerator * a.denominator
-
-  prove a.numerator * denominator * b.denominator == numerator * a.denominator * b.denominator
-  prove b.numerator * denominator * a.denominator == numerator * a.denominator * b.denominator
-  prove (a.numerator * b.denominator - b.numerator * a.denominator) * denominator == 0
 }

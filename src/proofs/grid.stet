@@ -22,40 +22,6 @@ proof fn no_sign_is_later(signs: [Sign], times: [Fraction], last: Fraction) {
   require are_times_of(signs, times), times.size > 0, not is_earlier(last, times[times.size - 1])
 
   claim every sign in signs { not is_earlier(last, sign.time) }
-
-  prove every sign in signs {
-    every time in times {
-      if is_same_time(time, sign.time) { not is_earlier(last, sign.time) }
-    }
-  } by {
-    times_are_ordered(last, time, sign.time)
-    times_are_ordered(last, times[times.size - 1], time)
-  }
-}
-
-proof fn all_end_by_later(rows: [List<Symbol>], end: Fraction, later: Fraction) {
-  require is_latest_end(rows, end), is_earlier(end, later)
-
-  claim every symbols in rows {
-    every symbol in symbols { ends_by(symbol, later) }
-  }
-
-  prove every other: Fraction {
-    if is_earlier(later, other) { is_earlier(end, other) }
-  } by {
-    times_are_ordered(end, other, later)
-  }
-}
-
-// The first of some times that are in order is no later than any of them.
-proof fn first_is_earliest(times: [Fraction], time: Fraction) {
-  require are_in_order(times), has_time(times, time)
-
-  claim not is_earlier(time, times[0])
-
-  if times.first_where(other => is_same_time(other, time)) is some(other) {
-    times_are_ordered(time, other, times[0])
-  }
 }
 
 spec fn are_early(times: [Fraction], end: Fraction?, early: [Fraction]) -> Bool {
@@ -95,7 +61,6 @@ proof fn anchors_are_found(
         has_time(anchors, symbol.start) and not is_earlier(last, symbol.start)
       }
     } by {
-      has_each_time(starts, anchors, symbol.start)
       starts_by_its_end(symbol, last)
     }
 
@@ -103,26 +68,13 @@ proof fn anchors_are_found(
       if is_earlier(sign.time, last) { has_time(anchors, sign.time) }
     } by {
       if sign_times.first_where(time => is_same_time(time, sign.time)) is some(time) {
-        times_are_ordered(sign.time, time, last)
         has_each_time(early, anchors, sign.time)
       }
     }
 
     prove anchors.size > 0
-    prove every time in anchors { not is_earlier(last, time) }
     if starts.size == 0 and early.size == 0 and anchors.size > 1 {
       times_are_ordered(anchors[0], last, anchors[1])
-    }
-
-    prove every sign in signs { not is_earlier(sign.time, anchors[0]) } by {
-      if is_earlier(sign.time, last) { first_is_earliest(anchors, sign.time) }
-      times_are_ordered(sign.time, last, anchors[0])
-    }
-
-    prove every symbols in rows {
-      every symbol in symbols { not is_earlier(symbol.start, anchors[0]) }
-    } by {
-      first_is_earliest(anchors, symbol.start)
     }
   }
 }
@@ -131,26 +83,12 @@ proof fn has_each_time(times: [Fraction], others: [Fraction], time: Fraction) {
   require has_time(times, time), every each in times { has_time(others, each) }
 
   claim has_time(others, time)
-
-  if times.first_where(each => is_same_time(each, time)) is some(each)
-      and others.first_where(other => is_same_time(other, each)) is some(other) {
-    fraction.same_times_agree(other, each, time)
-  }
 }
 
 pub proof fn starts_by_its_end(symbol: Symbol, time: Fraction) {
   require ends_by(symbol, time), symbol.duration.numerator >= 0
 
   claim not is_earlier(time, symbol.start)
-
-  prove every end: Fraction {
-    if is_sum(symbol.start, symbol.duration, end) and not is_earlier(time, end) {
-      not is_earlier(time, symbol.start)
-    }
-  } by {
-    fraction.sum_is_no_earlier(symbol.start, symbol.duration, end)
-    times_are_ordered(time, end, symbol.start)
-  }
 }
 
 // The stops with no signs are at just these times.
@@ -225,7 +163,6 @@ proof fn blocks_are_found(
   } by {
     if sign_times.first_where(time => is_same_time(time, sign.time)) is some(time)
         and end is some(last) {
-      fraction.same_times_agree(time, sign.time, last)
       fraction.same_times_agree(time, sign.time, anchors[0])
     }
   }
@@ -249,13 +186,7 @@ proof fn last_stop_is_found(times: [Fraction], time: Fraction, stop: Int) {
 
   claim is_last_stop(times, time, stop)
 
-  prove every later in stop + 1..times.size { is_earlier(time, times[later]) } by {
-    times_are_ordered(time, times[later], times[stop + 1])
-  }
-
-  if times.find_where(other => is_same_time(other, time)) is some(at) {
-    times_are_ordered(times[stop], times[at], time)
-  }
+  prove every later in stop + 1..times.size { is_earlier(time, times[later]) }
 }
 
 proof fn columns_are_found(
@@ -270,18 +201,6 @@ proof fn columns_are_found(
   require every number, row in rows { are_last_stops(times, row, columns[number]) }
 
   claim are_at_columns(rows, times, blocks, columns)
-
-  prove every number, row in rows {
-    every index, symbol in row {
-      every stop in 0..times.size {
-        if blocks[stop].width == 0 and is_same_time(times[stop], symbol.start) {
-          columns[number][index] == stop
-        }
-      }
-    }
-  } by {
-    fraction.same_times_agree(times[stop], symbol.start, times[columns[number][index]])
-  }
 }
 
 // Whatever a column needs, some row's symbols need exactly that.

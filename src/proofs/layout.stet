@@ -104,12 +104,6 @@ proof fn anchor_is_between(merged: Grid, start: Fraction, end: Fraction) {
   require boundary.has_anchor(merged.anchors, start, end, false)
 
   claim is_earlier(start, end)
-
-  prove every anchor in merged.anchors {
-    if not is_earlier(anchor, start) and is_earlier(anchor, end) { is_earlier(start, end) }
-  } by {
-    times_are_ordered(anchor, start, end)
-  }
 }
 
 proof fn boundary_is_in_the_piece(
@@ -125,12 +119,6 @@ proof fn boundary_is_in_the_piece(
   claim not is_earlier(bounds[at].time, merged.anchors[0]) and not is_earlier(last, bounds[at].time)
 
   if at > 0 { anchor_is_between(merged, bounds[0].time, bounds[at].time) }
-  prove boundary.has_anchor(merged.anchors, bounds[at].time, last, true)
-  prove every anchor in merged.anchors {
-    if not is_earlier(anchor, bounds[at].time) { not is_earlier(last, bounds[at].time) }
-  } by {
-    times_are_ordered(last, anchor, bounds[at].time)
-  }
 }
 
 proof fn boundaries_frame_a_line(
@@ -145,9 +133,6 @@ proof fn boundaries_frame_a_line(
 
   claim is_frame(rows, options, merged, bounds[a], bounds[b], b == bounds.size - 1)
 
-  boundary_is_in_the_piece(rows, options, merged, bounds, a)
-  prove boundary.is_boundary(merged, rows, options.signs, bounds[a], false)
-  prove boundary.is_boundary(merged, rows, options.signs, bounds[b], b == bounds.size - 1)
   if b < bounds.size - 1 {
     boundary_is_in_the_piece(rows, options, merged, bounds, b)
     anchor_is_between(merged, bounds[a].time, bounds[b].time)
@@ -207,16 +192,6 @@ proof fn choice_is_sound(
   claim all_fit(merged, chosen, width)
 
   numbers_ascend(numbers, numbers.size)
-  prove every at in 0..numbers.size - 1 { numbers[at] < permitted.size - 1 }
-  prove are_bounds(rows, options, merged, chosen)
-  boundaries_run_in_order(rows, options, merged, chosen)
-  prove every number in 0..chosen.size - 1 {
-    line.can_fit(merged, chosen[number], chosen[number + 1], width)
-      and line.are_packed(merged, chosen[number], chosen[number + 1])
-  } by {
-    prove breaking.fits(merged, permitted, numbers[number], numbers[number + 1], width)
-    boundaries_frame_a_line(rows, options, merged, chosen, number, number + 1)
-  }
 }
 
 // A column that's before boundary `count` is on one of the lines before that.
@@ -238,7 +213,6 @@ proof fn column_is_on_a_line(
   }
 
   if count == 0 {
-    prove boundary.is_boundary(merged, rows, options.signs, chosen[0], false)
     prove grid.is_occupied(merged.columns, stop)
     prove every row, columns in merged.columns {
       every index, other in columns { not is_earlier(merged.times[other], merged.anchors[0]) }
@@ -246,7 +220,6 @@ proof fn column_is_on_a_line(
       same_times_agree(merged.times[other], rows[row][index].start, merged.anchors[0])
     }
   } else {
-    prove boundary.is_boundary(merged, rows, options.signs, chosen[count - 1], false)
     if stop < chosen[count - 1].first_stop {
       column_is_on_a_line(rows, options, merged, chosen, stop, count - 1)
     }
@@ -275,10 +248,6 @@ proof fn symbols_are_placed(
 
   claim is_arranged(rows, options, merged, chosen, settings, layout)
 
-  prove every number, setting in settings {
-    chosen[number].first_stop + setting.xs.size == chosen[number + 1].end_stop
-  }
-
   prove boundary.is_boundary(merged, rows, options.signs, chosen[chosen.size - 1], true)
   prove every columns in merged.columns {
     every stop in columns {
@@ -287,23 +256,6 @@ proof fn symbols_are_placed(
     }
   } by {
     column_is_on_a_line(rows, options, merged, chosen, stop, chosen.size - 1)
-    prove every other in 0..settings.size {
-      if chosen[other].first_stop <= stop < chosen[other + 1].end_stop { spots[stop].line == other }
-    } by {
-      prove spots[stop].x == settings[other].xs[stop - chosen[other].first_stop]
-    }
-  }
-
-  prove has_shape(rows, layout)
-  prove every number, setting in settings {
-    every columns in merged.columns {
-      every stop in columns {
-        first = chosen[number].first_stop
-        if first <= stop < first + setting.xs.size {
-          spots[stop].x == setting.xs[stop - first] and spots[stop].line == number
-        }
-      }
-    }
   }
 }
 
@@ -368,7 +320,6 @@ proof fn columns_compare(
   claim is_earlier(rows[row][index].start, rows[other_row][other_index].start) == (a < b)
 
   same_times_agree(merged.times[a], rows[row][index].start, merged.times[b])
-  same_times_agree(merged.times[b], rows[other_row][other_index].start, rows[row][index].start)
 }
 
 // Two symbols that started together would have been given the same column.
@@ -384,7 +335,6 @@ proof fn symbols_are_sound(rows: [List<Symbol>], options: Options, merged: Grid)
   } by {
     prove grid.covers(merged.needs, symbols, merged.columns[row], options.padding)
     columns_compare(rows, merged, row, a, row, b)
-    columns_compare(rows, merged, row, b, row, a)
   }
 }
 
@@ -412,15 +362,11 @@ proof fn symbols_follow_time(
       }
     }
   } by {
-    spec (a, b) = (layout.places[row][index].line, layout.places[other_row][other_index].line)
     spec (stop, other_stop) = (merged.columns[row][index], merged.columns[other_row][other_index])
     columns_compare(rows, merged, row, index, other_row, other_index)
     columns_compare(rows, merged, other_row, other_index, row, index)
     symbol_is_on_its_line(rows, options, merged, chosen, settings, layout, row, index)
     symbol_is_on_its_line(rows, options, merged, chosen, settings, layout, other_row, other_index)
-    prove if a < b { chosen[a + 1].end_stop <= chosen[b].first_stop }
-    prove if b < a { chosen[b + 1].end_stop <= chosen[a].first_stop }
-    prove line.ascend(merged, chosen[a].first_stop, settings[a].xs)
   }
 }
 
@@ -477,8 +423,6 @@ proof fn rows_are_apart(
     }
   } by {
     spec number = layout.places[row][a].line
-    symbol_is_on_its_line(rows, options, merged, chosen, settings, layout, row, a)
-    symbol_is_on_its_line(rows, options, merged, chosen, settings, layout, row, b)
     pair_is_apart(merged, chosen[number], settings[number].xs, symbols, merged.columns[row], a, b)
   }
 }
@@ -505,8 +449,6 @@ proof fn pair_is_apart(
   if columns.find_where(column => columns[a] < column < columns[b]) is some(middle) {
     pair_is_apart(merged, start, xs, symbols, columns, a, middle)
     pair_is_apart(merged, start, xs, symbols, columns, middle, b)
-  } else {
-    prove line.is_clear(merged, start, xs, columns[b] - start.first_stop)
   }
 }
 
@@ -546,10 +488,6 @@ proof fn symbols_are_on_their_lines(
     if every set in layout.lines { 0 <= set.width <= width } { stays_inside(rows, width, layout) }
   }
 
-  prove every number, set in layout.lines {
-    set.start == chosen[number].time and set.end == chosen[number + 1].time
-  }
-
   prove every row, symbols in rows {
     every index, symbol in symbols {
       place = layout.places[row][index]
@@ -565,13 +503,6 @@ proof fn symbols_are_on_their_lines(
     spec (stop, number) = (merged.columns[row][index], layout.places[row][index].line)
     symbol_is_on_its_line(rows, options, merged, chosen, settings, layout, row, index)
     prove grid.has_room(merged.needs, stop, symbol)
-    prove line.is_clear(
-      merged,
-      chosen[number],
-      settings[number].xs,
-      stop - chosen[number].first_stop,
-    )
-    symbol_meets_boundary(rows, options, merged, chosen[number], row, index)
     if number < layout.lines.size - 1 {
       symbol_meets_boundary(rows, options, merged, chosen[number + 1], row, index)
     }
@@ -628,9 +559,7 @@ proof fn lines_have_anchors(
   }
 
   pick_line(rows, options, merged, chosen, settings, layout, 0)
-  pick_line(rows, options, merged, chosen, settings, layout, layout.lines.size - 1)
   if layout.lines.size > 1 {
-    prove boundary.has_anchor(merged.anchors, chosen[0].time, chosen[1].time, false)
     prove boundary.has_anchor(merged.anchors, chosen[1].time, chosen[chosen.size - 1].time, true)
     prove merged.anchors.size > 1
   }

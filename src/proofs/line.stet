@@ -132,7 +132,6 @@ proof fn even_chain_sets_evenly(
       chain[b].weight,
     )
 
-    prove joints[a + 1] - joints[a] - rigid[a] > joints[b + 1] - joints[b] - rigid[b] + 1
     prove springs.is_held_apart(chain, joints, a, b)
   }
 }
@@ -187,13 +186,6 @@ proof fn joints_are_a_placement(
   require xs.size == joints.size - 2, every at, x in xs { x == joints[at + 1] }
 
   claim is_placement(grid, start, end, xs, joints[joints.size - 1])
-
-  prove every at in 0..xs.size { is_clear(grid, start, xs, at) } by {
-    prove springs.is_clear(joints, at, sizes[at] + rigid[at], chain[at].rods)
-    prove are_rods_for(grid, start, at, chain[at].rods)
-  }
-
-  prove springs.is_clear(joints, xs.size, sizes[xs.size] + rigid[xs.size], chain[xs.size].rods)
 }
 
 pub proof fn stops_ascend(grid: Grid, start: Boundary, xs: [Int], count: Int) {
@@ -202,10 +194,7 @@ pub proof fn stops_ascend(grid: Grid, start: Boundary, xs: [Int], count: Int) {
 
   claim ascend(grid, start.first_stop, xs[..count])
 
-  if count > 0 {
-    stops_ascend(grid, start, xs, count - 1)
-    prove is_clear(grid, start, xs, count - 1)
-  }
+  if count > 0 { stops_ascend(grid, start, xs, count - 1) }
 }
 
 // Each joint's block or column is inside the line, and to the left of the later ones.
@@ -223,8 +212,6 @@ pub proof fn joints_ascend(
 
   claim left_at(end, xs, width, a) + block_at(grid, start, end, a).width
     <= left_at(end, xs, width, b)
-
-  if b <= xs.size { prove is_clear(grid, start, xs, b - 1) }
 }
 
 spec fn is_appended(before: [ShownSign], block: Block, x: Int, after: [ShownSign]) -> Bool {
@@ -254,20 +241,8 @@ proof fn block_is_added(
 
   claim are_signs_at(grid, start, end, xs, width, after, joint + 1)
 
-  prove every earlier in 0..joint {
-    every own in block_at(grid, start, end, earlier).signs {
-      left_at(end, xs, width, earlier) + own.x < x
-    }
-  } by {
-    joints_ascend(grid, start, end, xs, width, earlier, joint)
-    prove block_at(grid, start, end, earlier).is_packed(grid.padding)
-  }
-
   prove every shown in before { shown.x < x }
   prove block.is_packed(grid.padding)
-  prove every at in before.size..after.size {
-    is_moved(block.signs[at - before.size], x, after[at])
-  }
 
   prove every earlier in 0..joint {
     shows(after, block_at(grid, start, end, earlier), left_at(end, xs, width, earlier))
@@ -280,8 +255,4 @@ pub proof fn fits_when_wider(grid: Grid, start: Boundary, end: Boundary, width: 
   require can_fit(grid, start, end, width), width <= wider
 
   claim can_fit(grid, start, end, wider)
-
-  prove every xs: List<Int> {
-    if is_placement(grid, start, end, xs, width) { is_placement(grid, start, end, xs, wider) }
-  }
 }

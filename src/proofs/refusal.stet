@@ -51,24 +51,6 @@ spec fn are_alike(
     }
 }
 
-proof fn same_times_are_alike(
-  rows: [List<Symbol>],
-  options: Options,
-  merged: Grid,
-  a: Fraction,
-  b: Fraction,
-) {
-  require is_same_time(a, b)
-
-  claim are_alike(rows, options, merged, a, b)
-
-  prove every other: Fraction {
-    is_earlier(other, a) == is_earlier(other, b) and is_earlier(a, other) == is_earlier(b, other)
-  } by {
-    same_times_agree(a, b, other)
-  }
-}
-
 proof fn piece_ends_once(rows: [List<Symbol>], signs: [Sign], a: Fraction, b: Fraction) {
   require grid.ends_the_piece(rows, signs, a), grid.ends_the_piece(rows, signs, b)
 
@@ -86,7 +68,6 @@ proof fn piece_ends_once(rows: [List<Symbol>], signs: [Sign], a: Fraction, b: Fr
     }
   } by {
     fraction.sums_agree(symbol.start, symbol.duration, end, b)
-    times_are_ordered(a, end, b)
   }
 }
 
@@ -104,13 +85,10 @@ proof fn ends_are_alike(
   claim is_same_time(layout.lines[layout.lines.size - 1].end, permitted[permitted.size - 1].time)
 
   prove grid.starts_the_piece(rows, options.signs, permitted[0].time)
-  prove layout.lines.size > 0
 
   spec (own_end, end) =
     (layout.lines[layout.lines.size - 1].end, permitted[permitted.size - 1].time)
   piece_ends_once(rows, options.signs, own_end, end)
-  piece_ends_once(rows, options.signs, end, own_end)
-  same_times_are_alike(rows, options, merged, layout.lines[0].start, permitted[0].time)
 }
 
 // The layout's lines follow one another in time, and none is empty.
@@ -155,8 +133,6 @@ proof fn lines_follow_time(rows: [List<Symbol>], options: Options, layout: Layou
   if a + 1 < b {
     lines_follow_time(rows, options, layout, a, b - 1)
     line_has_a_start(rows, options, layout, b - 1)
-    times_are_ordered(layout.lines[b - 1].start, layout.lines[a].end, layout.lines[b].start)
-    times_are_ordered(layout.lines[b].start, layout.lines[b - 1].start, layout.lines[a].end)
   }
 }
 
@@ -172,11 +148,6 @@ proof fn time_is_an_anchor(
     is_last or is_earlier(time, end)
 
   claim boundary.has_anchor(merged.anchors, start, end, is_last)
-
-  if merged.anchors.first_where(anchor => is_same_time(anchor, time)) is some(anchor) {
-    same_times_agree(anchor, time, start)
-    same_times_agree(anchor, time, end)
-  }
 }
 
 // Whatever starts in this time is an anchor, if the time ends within the piece.
@@ -198,18 +169,7 @@ proof fn sound_has_an_anchor(
       boundary.has_anchor(merged.anchors, start, end, false)
     }
   } by {
-    times_are_ordered(sign.time, last, end)
     time_is_an_anchor(merged, sign.time, start, end, false)
-  }
-
-  prove every symbols in rows {
-    every symbol in symbols {
-      if not is_earlier(symbol.start, start) and is_earlier(symbol.start, end) {
-        boundary.has_anchor(merged.anchors, start, end, false)
-      }
-    }
-  } by {
-    time_is_an_anchor(merged, symbol.start, start, end, false)
   }
 }
 
@@ -233,25 +193,10 @@ proof fn line_has_an_anchor(
   line_has_a_start(rows, options, layout, number)
   if number < layout.lines.size - 1 {
     line_has_an_anchor(rows, options, merged, layout, last, number + 1)
-    prove every anchor in merged.anchors {
-      if not is_earlier(anchor, set.end) { not is_earlier(last, set.end) }
-    } by {
-      times_are_ordered(last, anchor, set.end)
-    }
 
     sound_has_an_anchor(rows, options, merged, set.start, set.end, last)
   } else if not is_silent(rows, options.signs, set.start, set.end) {
     sound_has_an_anchor(rows, options, merged, set.start, set.end, last)
-  } else {
-    prove every symbols in rows {
-      every symbol in symbols {
-        if not is_earlier(symbol.start, set.start) {
-          boundary.has_anchor(merged.anchors, set.start, set.end, true)
-        }
-      }
-    } by {
-      time_is_an_anchor(merged, symbol.start, set.start, set.end, true)
-    }
   }
 }
 
@@ -259,12 +204,7 @@ proof fn line_has_an_anchor(
 proof fn silence_parts_anchors(anchors: [Fraction], next: Int, time: Fraction) {
   require grid.are_in_order(anchors), boundary.is_just_before(anchors, next, time)
 
-  claim every at, anchor in anchors { is_earlier(anchor, time) == (at < next) } by {
-    times_are_ordered(anchors[next - 1], anchor, time)
-    times_are_ordered(anchor, anchors[next], time)
-    times_are_ordered(anchors[next], time, anchor)
-    times_are_ordered(anchor, time, anchors[next - 1])
-  }
+  claim every at, anchor in anchors { is_earlier(anchor, time) == (at < next) }
 }
 
 proof fn breaks_are_alike(
@@ -290,29 +230,15 @@ proof fn breaks_are_alike(
 
   silence_parts_anchors(merged.anchors, next, taken)
   silence_parts_anchors(merged.anchors, next, counted)
-  prove not boundary.has_anchor(merged.anchors, taken, counted, false)
   times_are_ordered(last, merged.anchors[next], counted)
   if not is_silent(rows, options.signs, taken, counted) {
     sound_has_an_anchor(rows, options, merged, taken, counted, last)
   }
 
   prove is_silent(rows, options.signs, taken, counted)
-  prove every time: Fraction {
-    (if is_earlier(time, taken) { is_earlier(time, counted) })
-      and if is_earlier(counted, time) { is_earlier(taken, time) }
-  } by {
-    times_are_ordered(time, counted, taken)
-    times_are_ordered(counted, taken, time)
-  }
 
   prove every sign in options.signs {
     if is_earlier(taken, sign.time) { is_earlier(counted, sign.time) }
-  } by {
-    if not is_earlier(counted, sign.time) {
-      prove is_same_time(counted, sign.time)
-      same_times_are_alike(rows, options, merged, counted, sign.time)
-      prove is_silent(rows, options.signs, taken, sign.time)
-    }
   }
 }
 
@@ -339,11 +265,6 @@ proof fn break_has_a_boundary(
   spec last = permitted[permitted.size - 1].time
   line_has_an_anchor(rows, options, merged, layout, last, number - 1)
   line_has_an_anchor(rows, options, merged, layout, last, number)
-  prove every anchor in merged.anchors {
-    if is_earlier(anchor, time) { is_earlier(merged.anchors[0], time) }
-  } by {
-    times_are_ordered(anchor, merged.anchors[0], time)
-  }
 
   if merged.anchors.find_where(anchor => not is_earlier(anchor, time)) is some(next) {
     prove boundary.is_just_before(merged.anchors, next, time) and options.breaks.has(time)
@@ -379,8 +300,6 @@ proof fn rest_can_be_finished(
   spec (set, last) = (layout.lines[number], permitted.size - 1)
   ends_are_alike(rows, options, merged, permitted, layout)
   if number == layout.lines.size - 1 {
-    same_times_are_alike(rows, options, merged, set.end, permitted[last].time)
-    boundaries_frame_a_line(rows, options, merged, permitted, at, last)
     legal_line_fits(
       rows,
       options,
@@ -397,7 +316,6 @@ proof fn rest_can_be_finished(
   } else {
     break_has_a_boundary(rows, options, merged, permitted, layout, number + 1)
     line_has_an_anchor(rows, options, merged, layout, permitted[last].time, number)
-    prove set.end == layout.lines[number + 1].start
     prove every next in 1..last {
       if are_alike(rows, options, merged, set.end, permitted[next].time) {
         at < next

@@ -101,14 +101,6 @@ proof fn adding_keeps_room(before: Packing, after: Packing, grid: Grid, start: B
   require gap >= least_gap_at(grid, start, start.first_stop + before.positions.size)
 
   claim after.holds(grid, start)
-
-  prove every at in 0..before.positions.size {
-    line.is_clear(grid, start, after.positions, at)
-  } by {
-    prove line.is_clear(grid, start, before.positions, at)
-  }
-
-  prove line.is_clear(grid, start, after.positions, before.positions.size)
 }
 
 proof fn adding_keeps_tight(
@@ -122,12 +114,6 @@ proof fn adding_keeps_tight(
   require gap == least_gap_at(grid, start, start.first_stop + before.positions.size)
 
   claim after.is_tight(grid, start)
-
-  prove every at in 0..before.positions.size { is_pushed(grid, start, after.positions, at) } by {
-    prove is_pushed(grid, start, before.positions, at)
-  }
-
-  prove is_pushed(grid, start, after.positions, before.positions.size)
 }
 
 // This width leaves room for the closing signs after the packing.
@@ -168,8 +154,6 @@ proof fn packing_fits(packing: Packing, grid: Grid, start: Boundary, end: Bounda
 
   claim every width: Int {
     if least <= width { can_fit(grid, start, end, width) }
-  } by {
-    prove line.is_placement(grid, start, end, packing.positions, width)
   }
 }
 
@@ -222,9 +206,5 @@ proof fn packing_is_leftmost(packing: Packing, grid: Grid, start: Boundary, xs: 
 
   claim every at in 0..count { packing.positions[at] <= xs[at] }
 
-  if count > 0 {
-    packing_is_leftmost(packing, grid, start, xs, count - 1)
-    prove is_pushed(grid, start, packing.positions, count - 1)
-      and line.is_clear(grid, start, xs, count - 1)
-  }
+  if count > 0 { packing_is_leftmost(packing, grid, start, xs, count - 1) }
 }

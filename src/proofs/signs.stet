@@ -48,8 +48,6 @@ proof fn sign_belongs(
   claim belongs(options.signs[own.number].time, own.form, start.time, end.time)
 
   joint_belongs(rows, options, merged, start, end, is_last, joint)
-  same_times_agree(options.signs[own.number].time, time_of(merged, start, end, joint), start.time)
-  same_times_agree(options.signs[own.number].time, time_of(merged, start, end, joint), end.time)
 }
 
 proof fn sign_has_a_joint(
@@ -79,8 +77,6 @@ proof fn sign_has_a_joint(
     joint_belongs(rows, options, merged, start, end, is_last, last_joint(start, end))
   } else if merged.end is some(last) {
     times_are_ordered(start.time, merged.anchors[0], time)
-    times_are_ordered(time, last, end.time)
-    prove grid.is_inner(merged.anchors, merged.end, time)
     prove every stop, middle in merged.blocks {
       if middle.width > 0 and is_same_time(merged.times[stop], time) {
         start.first_stop <= stop < end.end_stop
@@ -117,13 +113,10 @@ proof fn joints_order_signs(
 
   sign_belongs(rows, options, merged, start, end, is_last, a, first)
   sign_belongs(rows, options, merged, start, end, is_last, b, second)
-  joint_belongs(rows, options, merged, start, end, is_last, a)
-  joint_belongs(rows, options, merged, start, end, is_last, b)
   spec (time_a, time_b) = (time_of(merged, start, end, a), time_of(merged, start, end, b))
   prove is_earlier(time_a, time_b)
     or a == 0 and b == last_joint(start, end) and not is_earlier(time_b, time_a)
   same_times_agree(options.signs[first.number].time, time_a, time_b)
-  same_times_agree(options.signs[second.number].time, time_b, options.signs[first.number].time)
 }
 
 proof fn joints_order_symbol(
@@ -157,7 +150,6 @@ proof fn joints_order_symbol(
     time_of(merged, start, end, joint),
     merged.times[stop],
   )
-  same_times_agree(merged.times[stop], rows[row][index].start, options.signs[own.number].time)
 }
 
 // Two blocks either have a rod between them, or another block that each is clear of.
@@ -245,13 +237,11 @@ proof fn symbol_is_clear(
     spec length = grid.clearance(own, rows[row][index], options.padding, :before)
     if joint <= xs.size {
       prove grid.has_rod(merged.needs, columns[index], stop, length)
-      prove line.is_clear(merged, start, xs, joint - 1)
     } else {
       prove end.closing.clearances.get(columns[index]) is some(distance) and distance >= length
     }
   } else {
     prove grid.is_nearest(columns, stop + 1, :after, index)
-    prove line.is_clear(merged, start, xs, at)
     spec length = grid.clearance(own, rows[row][index], options.padding, :after)
     if joint > 0 {
       prove grid.has_rod(merged.needs, stop, columns[index], length)
@@ -286,13 +276,6 @@ proof fn line_shows_what_belongs(
     }
   } by {
     sign_belongs(rows, options, merged, start, end, is_last, joint, own)
-    if joint > 0 {
-      line.joints_ascend(merged, start, end, setting.xs, set.width, 0, joint)
-    }
-
-    if joint <= setting.xs.size {
-      line.joints_ascend(merged, start, end, setting.xs, set.width, joint, setting.xs.size + 1)
-    }
   }
 
   prove every number, sign in options.signs {
@@ -377,7 +360,6 @@ proof fn line_orders_signs(
         joints_order_signs(rows, options, merged, start, end, is_last, b, other, a, own)
         blocks_are_apart(rows, options, merged, start, end, is_last, setting.xs, set.width, b, a)
       } else {
-        joint_belongs(rows, options, merged, start, end, is_last, a)
         block_is_in_step(
           options.signs,
           options.padding,
@@ -423,16 +405,11 @@ proof fn line_shows_signs(
 
   line_shows_what_belongs(rows, options, merged, start, end, is_last, setting)
   line_orders_signs(rows, options, merged, start, end, is_last, setting)
-  prove orders_signs(options.signs, options.padding, set)
-  joint_belongs(rows, options, merged, start, end, is_last, 0)
-  joint_belongs(rows, options, merged, start, end, is_last, last_joint(start, end))
   if set.signs.size > 0 and set.signs[0].form is :opening {
-    prove start.opening.block.width > 0
     block_shows_its_ends(set, block_at(merged, start, end, 0), options.padding, 0)
   }
 
   if set.signs.size > 0 and set.signs[set.signs.size - 1].form is :closing {
-    prove end.closing.block.width > 0
     block_shows_its_ends(
       set,
       block_at(merged, start, end, last_joint(start, end)),
