@@ -66,6 +66,7 @@ pub fn lay_out(rows: [List<Symbol>], width: Length, options: Options) -> Layout
   claim if succeeds { has_only_used_columns(rows, result) }
   claim if succeeds { has_no_empty_line(options.signs, result) }
   claim if succeeds { spans_the_piece(rows, options.signs, result) }
+  claim if succeeds { dodges_no_sign(rows, options, result) }
   claim if succeeds { shows_signs(options.signs, options.padding, result) }
   claim if succeeds {
     keeps_signs_clear(rows, options.signs, options.padding, result)
@@ -112,6 +113,7 @@ pub fn lay_out(rows: [List<Symbol>], width: Length, options: Options) -> Layout
   proof columns_are_used(rows, options, merged, chosen, set, layout)
   proof lines_have_anchors(rows, options, merged, chosen, set, layout)
   proof signs_are_set(rows, options, merged, chosen, set, layout)
+  proof no_line_dodges(rows, options, merged, permitted, numbers, layout, width)
   proof gaps_are_even(rows, options, merged, chosen, set, layout)
   layout
 }

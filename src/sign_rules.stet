@@ -129,14 +129,15 @@ spec fn space_beside(shown: ShownSign, symbol: Symbol, place: Place, is_left: Bo
 
 // Of the breaks in one silence only the last counts. That makes no difference to what fits, unless
 // the last is at a sign. So no line may start earlier in the same silence as such a break.
-spec fn dodges_no_sign(rows: [List<Symbol>], options: Options, layout: Layout) -> Bool {
-  every number in 1..layout.lines.size {
-    start = layout.lines[number].start
-    every sign in options.signs {
-      if is_earlier(start, sign.time) and grid.has_time(options.breaks, sign.time) {
-        not is_silent(rows, options.signs, start, sign.time)
-      }
-    }
+pub spec fn dodges_no_sign(rows: [List<Symbol>], options: Options, layout: Layout) -> Bool {
+  every number in 1..layout.lines.size { not is_a_dodge(rows, options, layout.lines[number].start) }
+}
+
+spec fn is_a_dodge(rows: [List<Symbol>], options: Options, start: Fraction) -> Bool {
+  any sign in options.signs {
+    is_earlier(start, sign.time)
+      and grid.has_time(options.breaks, sign.time)
+      and is_silent(rows, options.signs, start, sign.time)
   }
 }
 

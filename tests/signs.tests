@@ -102,6 +102,14 @@ test "a refusal names the widest line of the narrowest choice of breaks" {
   expect lay_out([wholes(4)], 28, options).lines.map(line => line.columns.size) == [1, 2, 1]
 }
 
+test "an earlier break in the same silence doesn't count, even if the last won't fit" {
+  key = Sign { time: Fraction(2), rows: [0], opening: 50, middle: 4 }
+  row = [0, 2].map(start => note(Fraction(start), Fraction(1)))
+  expect refusal([row], 16, with_signs([key], [1, 2])) == "0 to 3 needs 28"
+  expect shown(lay_out([row], 16, with_signs([key], [1])))
+    == ["0 to 1: [5] ", "1 to 3: [11] #0 middle 0+4"]
+}
+
 test "a line may be squeezed to under half if it can't be broken into parts that fit" {
   // Breaking at 1 fits, but only by going straight on to the end, which is squeezed even harder.
   signs: List<Sign> = [

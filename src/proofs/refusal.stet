@@ -220,11 +220,7 @@ proof fn breaks_are_alike(
   require boundary.is_just_before(merged.anchors, next, taken),
     boundary.is_just_before(merged.anchors, next, counted)
   require not is_earlier(counted, taken), options.breaks.has(counted)
-  require every sign in options.signs {
-    if is_earlier(taken, sign.time) and grid.has_time(options.breaks, sign.time) {
-      not is_silent(rows, options.signs, taken, sign.time)
-    }
-  }
+  require not is_a_dodge(rows, options, taken)
 
   claim are_alike(rows, options, merged, taken, counted)
 

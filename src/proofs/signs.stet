@@ -518,3 +518,81 @@ proof fn signs_are_set(
     )
   }
 }
+
+// A break at a sign would have had a later boundary in the same silence, but each line has an
+// anchor.
+proof fn boundary_is_no_dodge(
+  rows: [List<Symbol>],
+  options: Options,
+  merged: Grid,
+  permitted: [Boundary],
+  at: Int,
+) {
+  require are_bounds(rows, options, merged, permitted), 0 < at < permitted.size - 1
+  require boundary.misses_no_break(merged.anchors, options.breaks, permitted)
+
+  spec start = permitted[at].time
+  claim not is_a_dodge(rows, options, start)
+
+  spec anchors = merged.anchors
+  anchor_is_between(merged, permitted[0].time, start)
+  prove boundary.has_anchor(anchors, start, permitted[permitted.size - 1].time, true)
+  if anchors.find_where(anchor => not is_earlier(anchor, start)) is some(next) {
+    prove boundary.is_just_before(anchors, next, start)
+    silence_parts_anchors(anchors, next, start)
+    prove every other in 1..permitted.size - 1 {
+      if boundary.is_just_before(anchors, next, permitted[other].time) { other == at }
+    } by {
+      silence_parts_anchors(anchors, next, permitted[other].time)
+      prove other == at
+        or boundary.has_anchor(
+          anchors,
+          permitted[min(at, other)].time,
+          permitted[max(at, other)].time,
+          false,
+        )
+    }
+
+    prove every sign in options.signs {
+      every time in options.breaks {
+        if is_earlier(start, sign.time) and is_same_time(time, sign.time) {
+          not is_silent(rows, options.signs, start, sign.time)
+        }
+      }
+    } by {
+      same_times_agree(time, sign.time, start)
+      same_times_agree(time, sign.time, anchors[next])
+      times_are_ordered(anchors[next - 1], time, start)
+      prove not boundary.is_just_before(anchors, next, time)
+      prove is_earlier(anchors[next], sign.time)
+    }
+  }
+}
+
+proof fn no_line_dodges(
+  rows: [List<Symbol>],
+  options: Options,
+  merged: Grid,
+  permitted: [Boundary],
+  numbers: [Size],
+  layout: Layout,
+  width: Int,
+) {
+  require are_bounds(rows, options, merged, permitted),
+    breaking.is_choice(merged, permitted, numbers, width)
+  require boundary.misses_no_break(merged.anchors, options.breaks, permitted)
+  require layout.lines.size == numbers.size - 1
+  require every at, set in layout.lines {
+    numbers[at] < permitted.size and set.start == permitted[numbers[at]].time
+  }
+
+  claim dodges_no_sign(rows, options, layout)
+
+  prove every at in 1..layout.lines.size {
+    not is_a_dodge(rows, options, layout.lines[at].start)
+  } by {
+    prove breaking.fits(merged, permitted, numbers[at - 1], numbers[at], width)
+    prove breaking.fits(merged, permitted, numbers[at], numbers[at + 1], width)
+    boundary_is_no_dodge(rows, options, merged, permitted, numbers[at])
+  }
+}
