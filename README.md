@@ -1,6 +1,6 @@
 # spacing
 
-A Stet package that spaces several rows of timed symbols, as in music, dance notation or a cue sheet. Simultaneous symbols line up, longer durations get more room, and wide symbols never collide.
+A Stet package that spaces several rows of timed symbols, as in music, dance notation or a cue sheet. Simultaneous symbols line up, longer durations get more room, and wide symbols never collide. It also makes room for signs that take no time, such as bar lines and clefs.
 
 Add it to a program with `stet add PATH/TO/THIS/FOLDER notation/spacing`.
 
@@ -30,7 +30,7 @@ That prints each symbol's line and position:
 0:5 0:104 1:5 1:104
 ```
 
-demo/main.stet is a longer program, which sets a song with lyrics and prints an SVG picture. Build it with `stet build demo/main.stet -o tmp/demo`, and run `tmp/demo > tmp/song.svg`.
+demo/main.stet is a longer program, which sets a song with lyrics, bar lines and clefs, and prints an SVG picture. Build it with `stet build demo/main.stet -o tmp/demo`, and run `tmp/demo > tmp/song.svg`.
 
 ## The call
 
@@ -40,38 +40,67 @@ demo/main.stet is a longer program, which sets a song with lyrics and prints an 
 |-|-|
 | `unit_space` | The room that a gap of one unit of time would ideally get. It decides how much goes on a line. |
 | `breaks` | The times at which a new line may start, such as bar lines. By default there are none. |
-| `padding` | The least clear space between two symbols in a row. The default is 0. |
+| `padding` | The least clear space between two symbols in a row, and beside a sign. The default is 0. |
 | `last_line` | `:justified` (the default) fills the width, and `:natural` isn't stretched. With a very large width, `:natural` gives one line to scroll along. |
+| `signs` | Bar lines, clefs and the like, in any order of time. By default there are none. |
 
-In the result, `places[row][index]` has each symbol's `line` and `x`. Each of `lines` has its `start` and `end` times, its `width`, and its `columns`, with a `time` and an `x` for each distinct start.
+In the result, `places[row][index]` has each symbol's `line` and `x`. Each of `lines` has its `start` and `end` times, its `width`, its `columns`, with a `time` and an `x` for each distinct start, and its `signs`.
 
-It fails with `TooNarrow`, whose `needed` is the least width that would do, or with `BadSymbol`, if a duration is negative, an end doesn't fit in a `Fraction`, or two symbols in one row start together. `needed` may be more than any `Length`, so check it before you try again.
+It fails with:
+
+- `TooNarrow`, whose `needed` is the least width that would do, over all choices of breaks. Its `start` and `end` are those of a widest line in such a choice. `needed` may be more than any `Length`, so check it before you try again.
+- `BadSymbol`, if a duration is negative, an end doesn't fit in a `Fraction`, or two symbols in one row start together.
+- `BadSign`, with the `number` of a sign that stands in a `row` that doesn't exist.
+
+## Signs
+
+A `Sign` has a `time`, the `rows` that it stands in, and a width for each of its three forms. A form of width 0, which is the default, isn't shown.
+
+```stet
+bar_line = Sign { time: Fraction(1), rows: [0, 1], middle: 4, closing: 4 }
+clef = Sign { time: Fraction(1), rows: [0], opening: 30 }
+```
+
+| Form | Shown on a line | Where |
+|-|-|-|
+| `opening` | that starts at its time | From the left edge |
+| `middle` | that has its time strictly inside | After all that's earlier, and before the column of its time |
+| `closing` | that ends at its time | Up to the right edge |
+
+So give every bar a clef, and only those that start a line are shown. A line's `signs` are listed from left to right, each with its `number` in your list, its `form`, its left edge `x` and its `width`.
+
+Signs of one time and form stand in the order that you gave, exactly the padding apart. A sign keeps the padding from other signs and from the symbols of its rows, while other rows, such as lyrics, may reach past it. It never stretches, and splits a gap as a column does. The piece runs from the earliest start or sign to the latest end or sign.
+
+A sign permits no break, so put its time in `breaks` too. Of several breaks with no start or sign between them only the last counts, which means that silent bars can spread over lines if they have bar lines.
 
 ## How it spaces
 
-Neighboring columns are joined by springs that grow as the square root of the time between them, so four times the duration gets twice the room. Rods of fixed length keep a row's symbols apart and inside the line, and may pass over other rows' columns. Each line is pulled to its width with one force, and the springs under a rod share its length. Only then are the positions rounded. The breaks are chosen together, to keep all the lines close to their natural widths.
+Neighboring columns are joined by springs that grow as the square root of the time between them, so four times the duration gets twice the room. Rods of fixed length keep a row's symbols apart and inside the line, and may pass over other rows' columns. Each line is pulled to its width with one force, and the springs under a rod share its length. Signs are cut out of the line while it's pulled, and then put back. Only then are the positions rounded. The breaks are chosen together, to keep all the lines close to their natural widths.
 
-A million symbols in 30 rows take about a second on ordinary pages (bench/main.stet). One line on which every symbol collides takes up to about 3 s for 100,000. Two things can take time that grows as the square of their size:
+A million symbols in 30 rows take about a second on ordinary pages (bench/main.stet), and a bar line and a clef at every bar add a tenth to a third. One line on which every symbol collides takes up to about 3 s for 100,000. Three things can take time that grows as the square of their size:
 
 - Choosing breaks takes the number permitted times the columns on a line. That score takes about 3 s on seven very long lines, but 20,000 columns on two lines, with a break permitted at each, take about 15 s.
 - Thousands of rows can be slow if they all collide at once. 8,000 rows that each reach to the line's edge take about 10 s.
+- Signs can make a break too wide to take, and finding the way around such breaks can mean trying every line that would fit if it were fully squeezed. That's slow if thousands of bars would. 10,000 silent bars whose signs have no middle form take about 5 s to be refused.
 
 ## What's proved
 
-The exact statements are the claims on `lay_out`, and the terms in src/rules.stet. Whenever it returns a layout:
+The exact statements are the claims on `lay_out`, and the terms in src/rules.stet and src/sign_rules.stet. Whenever it returns a layout:
 
-- None of the symbols has a fault that `BadSymbol` covers.
+- None of the symbols has a fault that `BadSymbol` covers, and every sign's rows exist.
 - Symbols with the same start share a line and a position, and a later start is strictly to the right or on a later line.
 - Any two symbols of a row that are on one line have at least the padding between them.
-- On a line, a gap is at most a unit wider than any gap that lasts as long or longer, unless a collision spans it and not the other. A gap is between neighboring columns, or between an edge and the nearest column. A collision is two symbols of a row with only the padding between them, or a symbol that touches the line's edge. That they had to be so close isn't proved.
-- Lines meet only at permitted breaks, and each symbol is on the line whose time it starts in. The first line starts at the earliest start, and the last ends at the latest end.
-- No line is empty, and its columns are just its symbols' starts.
+- On a line, a gap is at most a unit wider than any gap that lasts as long or longer, unless a collision spans it and not the other. A gap is between neighbors among the line's edges, its columns and its groups of signs. A collision is a symbol that touches the line's edge, or only the padding between two symbols of a row, two signs, or a sign and a symbol of its rows. That they had to be so close isn't proved.
+- Lines meet only at permitted breaks, and each symbol is on the line whose time it starts in. The first line starts at the earliest start or sign, and the last ends at the latest end or sign.
+- Each line has a symbol or the time of a sign, and its columns are just its symbols' starts.
+- Each line shows exactly the signs that belong on it, at their own widths, in time order and inside its width. Those of one time and form are in the order given, exactly the padding apart. Opening signs begin at the left edge, and closing signs end at the right.
+- A sign has at least the padding between it and any other sign, or any symbol of its rows. Every symbol's position is on the proper side of it.
 - No symbol reaches past an edge of its line. Every line has exactly the width that was asked for, except that the last may be narrower if it's `:natural` or takes no time.
 
 Whenever it fails:
 
-- With `TooNarrow`, `needed` is more than the width that was asked for, and is the least that would do. No narrower layout keeps the symbols in order, apart and inside lines that aren't empty and break as permitted, however it's spaced. And the same call isn't refused at `needed` or any larger width.
-- With `BadSymbol`, the symbols that it names have the fault that it gives.
+- With `TooNarrow`, `needed` is more than the width that was asked for, and is the least that would do. No narrower layout keeps the rules above on order, overlap, signs and breaks, however it's spaced. That leaves out one that breaks earlier in a silence whose last break is at a sign, which `lay_out` never does (see NOTES.md). And the same call isn't refused at `needed` or any larger width.
+- With `BadSymbol` or `BadSign`, what it names has the fault that it gives.
 
 Making and adding fractions keeps their exact values, and a sum is only refused if no `Fraction` can hold it.
 
@@ -82,6 +111,7 @@ The proofs are about calls that return or fail. They don't rule out a panic or a
 - That a call doesn't panic and does end, with times and lengths from the whole of their ranges (tests/extremes.tests) and with a million symbols (test/large_scores.sh).
 - How much more room a longer gap gets, which goes by the square root of its time. Giving every gap the same room would meet the proofs.
 - That every gap is within a unit of its share if no symbols would collide there (tests/proportion.tests), and that a crowded bar is spaced the same on a long line as on a short one (tests/long_lines.tests). NOTES.md has the exception, for very long lines.
-- That no other choice of breaks is better balanced, that a line that could be broken isn't squeezed to under half, and how wide a `:natural` last line is. A separate model judges these (tests/balance.tests). Of several breaks between the same two columns, only the last counts as a choice.
-- That `TooNarrow` names the widest section.
+- That no other choice of breaks is better balanced, that a line isn't squeezed to under half if it can be broken into parts that fit, and how wide a `:natural` last line is. Separate models judge these (tests/balance.tests and tests/sign_model.tests). Of several breaks in one silence, only the last counts as a choice.
+- That the gap between a sign and the column of its time gets only what collisions force, and that a piece that fits on one line at its natural width isn't broken (tests/sign_model.tests).
+- That `TooNarrow` names a widest line of a narrowest choice of breaks.
 - That fractions are in lowest terms, which `==` relies on.
