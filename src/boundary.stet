@@ -79,6 +79,8 @@ pub fn permitted_boundaries(
     boundaries.push(Boundary { time, end_stop, first_stop, closing, opening })
   }
 
+  // Each break that counts has the boundary one past its own place in the list.
+  prove every at, time in counted { boundaries[at + 1].time == time }
   boundaries
 }
 

@@ -30,7 +30,6 @@ pub fn Grid.clearances(
     invariant are_all_asked_for(@columns, rows, signs, @padding, joined, cut, side, found)
 
     for count, row in signs[shown.number].rows {
-      invariant are_all_asked_for(@columns, rows, signs, @padding, joined, cut, side, found)
       invariant every done in 0..at {
         clears_its_rows(@columns, rows, signs, @padding, joined.signs[done], cut, side, found)
       }

@@ -177,7 +177,6 @@ fn merge_stops(
     while next < starts.size and starts[next].is_before(time) {
       invariant 0 <= next <= starts.size and are_stops(times, blocks)
       invariant has_columns(starts[..next], times, blocks)
-      invariant has_blocks(signs, padding, sign_times[..at], times, blocks)
       invariant come_before(times, blocks, starts[next..], sign_times[at..])
 
       prove every later in at..sign_times.size { is_earlier(starts[next], sign_times[later]) } by {
@@ -249,6 +248,10 @@ pub fn column_at(times: [Fraction], time: Fraction) -> Size {
   claim result == times.size or not is_earlier(times[result], time)
   claim if are_in_order(times) {
     every at, other in times { is_earlier(other, time) == (at < result) }
+  }
+
+  claim if are_in_order(times) and has_time(times, time) {
+    result < times.size and is_same_time(times[result], time)
   }
 
   column = times.partition_point(other => other.is_before(time))

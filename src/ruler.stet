@@ -66,7 +66,6 @@ pub fn Ruler.extend_to(edit self, end: Boundary) -> Widths {
     (needs, width) = (@grid.needs[stop], @grid.blocks[stop].width)
     @squeezed.add(needs, width, least, left)
     @at_rest.add(needs, width, natural, left)
-    proof adding_keeps_room(at_rest, @at_rest, @grid, @start, natural)
     proof adding_keeps_tight(squeezed, @squeezed, @grid, @start, least)
     @time = time
   }

@@ -260,12 +260,7 @@ proof fn need_is_a_collision(
       rows, options, merged, start, end, is_last, setting, layout, number, joints, to, from,
     )
   } else {
-    if from == 0 {
-      prove to < last and distance == merged.needs[first + to - 1].left
-    } else if to == last {
-      prove setting.line.width - joints[from].left == merged.needs[first + from - 1].right
-      prove grid.is_reached(rows, merged.columns, first + from - 1, merged.needs[first + from - 1])
-    } else {
+    if from == 0 {} else if to == last {} else {
       prove any rod in merged.needs[first + to - 1].rods {
         rod.span == to - from
           and rod.length == distance

@@ -436,7 +436,6 @@ proof fn joints_are_apart(
     )
     earlier_signs_are_left(options.signs, options.padding, set)
   } else if first.width > 0 and b <= xs.size {
-    prove grid.is_occupied(merged.columns, to)
     prove every row, columns in merged.columns {
       every index, stop in columns {
         if stop == to { x + first.width <= y }

@@ -117,8 +117,6 @@ proof fn boundary_is_in_the_piece(
 
   spec last = bounds[bounds.size - 1].time
   claim not is_earlier(bounds[at].time, merged.anchors[0]) and not is_earlier(last, bounds[at].time)
-
-  if at > 0 { anchor_is_between(merged, bounds[0].time, bounds[at].time) }
 }
 
 proof fn boundaries_frame_a_line(
@@ -213,7 +211,6 @@ proof fn column_is_on_a_line(
   }
 
   if count == 0 {
-    prove grid.is_occupied(merged.columns, stop)
     prove every row, columns in merged.columns {
       every index, other in columns { not is_earlier(merged.times[other], merged.anchors[0]) }
     } by {
@@ -558,11 +555,7 @@ proof fn lines_have_anchors(
     pick_line(rows, options, merged, chosen, settings, layout, number)
   }
 
-  pick_line(rows, options, merged, chosen, settings, layout, 0)
-  if layout.lines.size > 1 {
-    prove boundary.has_anchor(merged.anchors, chosen[1].time, chosen[chosen.size - 1].time, true)
-    prove merged.anchors.size > 1
-  }
+  if layout.lines.size > 1 { prove merged.anchors.size > 1 }
 
   prove every number, set in layout.lines {
     set.columns.size > 0 or any sign in options.signs {
@@ -582,9 +575,6 @@ proof fn lines_have_anchors(
       }
     } by {
       symbol_meets_boundary(rows, options, merged, chosen[number], row, index)
-      if not is_last {
-        symbol_meets_boundary(rows, options, merged, chosen[number + 1], row, index)
-      }
 
       prove layout.places[row][index].line == number
     }

@@ -244,10 +244,6 @@ proof fn block_is_added(
   prove every shown in before { shown.x < x }
   prove block.is_packed(grid.padding)
 
-  prove every earlier in 0..joint {
-    shows(after, block_at(grid, start, end, earlier), left_at(end, xs, width, earlier))
-  }
-
   prove shows(after, block, x)
 }
 

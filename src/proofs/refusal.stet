@@ -195,9 +195,7 @@ proof fn line_has_an_anchor(
     line_has_an_anchor(rows, options, merged, layout, last, number + 1)
 
     sound_has_an_anchor(rows, options, merged, set.start, set.end, last)
-  } else if not is_silent(rows, options.signs, set.start, set.end) {
-    sound_has_an_anchor(rows, options, merged, set.start, set.end, last)
-  }
+  } else if not is_silent(rows, options.signs, set.start, set.end) {}
 }
 
 // A time in a silence comes after just the anchors before that.
@@ -224,9 +222,7 @@ proof fn breaks_are_alike(
 
   claim are_alike(rows, options, merged, taken, counted)
 
-  silence_parts_anchors(merged.anchors, next, taken)
   silence_parts_anchors(merged.anchors, next, counted)
-  times_are_ordered(last, merged.anchors[next], counted)
   if not is_silent(rows, options.signs, taken, counted) {
     sound_has_an_anchor(rows, options, merged, taken, counted, last)
   }

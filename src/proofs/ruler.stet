@@ -96,13 +96,6 @@ spec fn least_gap_at(grid: Grid, start: Boundary, stop: Int) -> Int {
   }
 }
 
-proof fn adding_keeps_room(before: Packing, after: Packing, grid: Grid, start: Boundary, gap: Int) {
-  require before.holds(grid, start), is_extended(before, after, grid, start, gap)
-  require gap >= least_gap_at(grid, start, start.first_stop + before.positions.size)
-
-  claim after.holds(grid, start)
-}
-
 proof fn adding_keeps_tight(
   before: Packing,
   after: Packing,

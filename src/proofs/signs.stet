@@ -116,7 +116,6 @@ proof fn joints_order_signs(
   spec (time_a, time_b) = (time_of(merged, start, end, a), time_of(merged, start, end, b))
   prove is_earlier(time_a, time_b)
     or a == 0 and b == last_joint(start, end) and not is_earlier(time_b, time_a)
-  same_times_agree(options.signs[first.number].time, time_a, time_b)
 }
 
 proof fn joints_order_symbol(
@@ -535,10 +534,7 @@ proof fn boundary_is_no_dodge(
   claim not is_a_dodge(rows, options, start)
 
   spec anchors = merged.anchors
-  anchor_is_between(merged, permitted[0].time, start)
-  prove boundary.has_anchor(anchors, start, permitted[permitted.size - 1].time, true)
   if anchors.find_where(anchor => not is_earlier(anchor, start)) is some(next) {
-    prove boundary.is_just_before(anchors, next, start)
     silence_parts_anchors(anchors, next, start)
     prove every other in 1..permitted.size - 1 {
       if boundary.is_just_before(anchors, next, permitted[other].time) { other == at }
@@ -560,10 +556,7 @@ proof fn boundary_is_no_dodge(
         }
       }
     } by {
-      same_times_agree(time, sign.time, start)
       same_times_agree(time, sign.time, anchors[next])
-      times_are_ordered(anchors[next - 1], time, start)
-      prove not boundary.is_just_before(anchors, next, time)
       prove is_earlier(anchors[next], sign.time)
     }
   }
@@ -591,8 +584,6 @@ proof fn no_line_dodges(
   prove every at in 1..layout.lines.size {
     not is_a_dodge(rows, options, layout.lines[at].start)
   } by {
-    prove breaking.fits(merged, permitted, numbers[at - 1], numbers[at], width)
-    prove breaking.fits(merged, permitted, numbers[at], numbers[at + 1], width)
     boundary_is_no_dodge(rows, options, merged, permitted, numbers[at])
   }
 }
