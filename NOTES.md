@@ -1,8 +1,8 @@
 # Notes
 
 ## Open questions
-- **May an earlier break in a silence be taken, if the last one is at a sign that won't fit?** We say no, since only the last break in a silence counts, and a break that doesn't count makes no layout. So with breaks at 3/4 and 1, nothing starting from 3/4 until 1, and a very wide key change at 1, a width can be refused that breaking at 3/4 would have fitted. Leaving out the break at 1 gets that layout.
-- **What do collisions force on the gap between a sign and the column of its own time?** We treat it like any gap under them. If one collision spans it, the gaps that take time get the room. If two overlap on just that gap, it takes the room that they share, as that keeps the most squeezed gap widest. The other way is to keep it shut, and squeeze the rest of the line more.
+- **What if no choice of breaks keeps to the limit?** The ticket doesn't say. A longer line would break rule 11, and a break that wasn't permitted would break rule 5. So we refuse the call with a failure of its own, `TooLong`, which names the first stretch that's too long and can't be broken.
+- **May the limit use a break in a silence that doesn't count today?** We say no, since it's settled that only the last one counts, and no line is left without a symbol or a sign. So cues at 0 and 90, with breaks at 60 and 90, are refused under a limit of 60. A sign at 60, even one that's never shown, makes that break count. A sparse cue sheet needs one at each minute.
 
 ## Rules that must always hold
 1. Symbols that start together are at the same position, on the same line.
@@ -11,27 +11,31 @@
 4. Within a line, equal time gaps get equal space, and a longer gap gets no less, give or take one unit, unless a collision forces one wider. A gap is between neighboring columns, signs or edges, and a collision that spans both gaps forces neither.
 5. Lines break only where I allowed it.
 6. Nothing sticks out of the width that I asked for.
-7. I'm only told that the width is too narrow if no layout fits in it, with signs or without.
+7. I'm only told that the width is too narrow if no layout fits in it, with signs or without. A layout has to keep to my limit, if I gave one.
 8. Every line fills the width, except for a last line that's natural or takes no time.
 9. Each line shows exactly the signs that belong on it, in time order and inside its width.
 10. A sign never overlaps another sign, or a symbol in its rows.
+11. No line lasts longer than my limit.
+12. A limit that the whole piece is within changes nothing.
 
 ## Other rules
+- A line lasts from its start time to its end time, silences included, and may last exactly the limit. That goes for the last line too, and the comparison is exact. The limit only affects where the lines break.
+- A limit of zero or less is refused, even for a piece that's empty or takes no time. Faults are named in this order: a sign, a symbol, such a limit, a stretch that's too long, and the width.
 - A line shows the opening forms of the signs at its start time, the middle forms of those strictly inside its time, and the closing forms of those at its end time. So a line that takes no time shows both the opening and the closing forms. A form of width 0 isn't shown, takes no room and splits no gap.
 - Signs of one time and form stand in the order given, exactly the padding apart. Opening signs begin at the left edge, before all the columns, and closing signs end at the right edge, after them all. A middle sign comes after the columns and signs of earlier times, and before the other columns. A column may be on a sign's edge, but never inside it.
 - A sign keeps at least the padding from the line's other signs, and from the symbols of its rows. Other symbols may reach past it.
-- Signs never stretch. The time before one is spaced up to its left edge, and the time after it from its right edge. The gap between a sign and the column of its own time gets only what collisions force.
+- Signs never stretch. The time before one is spaced up to its left edge, and the time after it from its right edge. The gap between a sign and the column of its own time gets only what collisions force. If one collision spans it, the gaps that take time get the room. If two overlap on just that gap, it takes the room that they share.
 - A sign in a row that doesn't exist is refused, even if it would never be shown. The first such sign is named, ahead of any other fault. A sign may stand in no row, or name one twice.
 - Two symbols in one row that start together are refused. A chord is one symbol, and a second voice is another row.
 - Only the gaps between neighbors have to get equal space. So a beat that another row subdivides is wider than one that no row does.
 - When a collision needs some gaps to be wider, the most squeezed gap on the line is kept as wide as it can be. So where two rows' wide symbols overlap, the gap that they share takes all the extra room.
 - To keep it fast, a line on which several rows' collisions interlock for thousands of columns may be less even. Slack that two stretches could share then goes to the earlier one. A line of under 200 columns and signs is never affected.
-- A piece that fits on one line at its natural width isn't broken.
+- A piece that fits on one line at its natural width isn't broken, unless it lasts longer than the limit.
 - A line is only squeezed to under half its natural width if it can't be broken into parts that fit.
-- The breaks give the least total of the lines' squared strains. A stretched line's strain is the logarithm of its width over its natural width. A squeezed line's is the same, but counts only the room beyond its least width. One unit is added to both sides of each ratio, and of two lines that tie, the longer wins.
-- A break only counts if it's after one start and no later than the next, and of several there, only the last does. Any sign's time is like a start for this, even if it's never shown, except at the piece's end. So a line may have no symbols. A sign permits no break by itself.
+- Of the choices that keep to the limit, the breaks give the least total of the lines' squared strains. A stretched line's strain is the logarithm of its width over its natural width. A squeezed line's is the same, but counts only the room beyond its least width. One unit is added to both sides of each ratio, and of two lines that tie, the longer wins.
+- A break only counts if it's after one start and no later than the next, and of several there, only the last does. That holds even if the last is at a sign that won't fit. Any sign's time is like a start for this, even if it's never shown, except at the piece's end. So a line may have no symbols. A sign permits no break by itself.
 - A line may break while a symbol is still sounding. The symbol stays on the line where it starts.
-- A break can make a line wider. The width needed is the least over all choices of breaks, and a refusal names a widest line of such a choice.
+- A break can make a line wider, and so can a limit that forces one. The width needed is the least over all choices of breaks that keep to the limit, and a refusal names a widest line of such a choice.
 - The first line starts at the earliest start or sign, and the last ends at the latest end or sign, even with no symbols. A silence belongs to the gap that it's in, so a symbol's end never makes a column.
 - Time gaps are measured to 2^-60 of a unit, rounded up, when they're given their room. Which symbols start together is always exact.
 - A gap between columns is at least one unit, however short its time.
