@@ -40,6 +40,20 @@ pub fn Fraction.plus(self, other: Fraction) -> Fraction? {
   )
 }
 
+// Whether the time from `start` to `end` is no longer than `limit`. That time may not fit in a
+// Fraction, and cross-multiplying would take 192 bits. So it's counted in the limit's own parts,
+// and rounded up, which can't take it past a whole number of them.
+pub fn lasts_at_most(start: Fraction, end: Fraction, limit: Fraction) -> Bool {
+  claim result == is_within(start, end, limit)
+
+  numerator = i128(end.numerator) * start.denominator - i128(start.numerator) * end.denominator
+  denominator = i128(end.denominator) * start.denominator
+  parts = numerator.mul_div(limit.denominator, denominator, :ceiling)
+    else panic("a time is shorter than 2^64, and a denominator is under 2^63")
+
+  parts <= limit.numerator
+}
+
 fn in_lowest_terms(numerator: i128, denominator: i128) -> Fraction? {
   require denominator > 0
 
@@ -94,6 +108,12 @@ pub spec fn is_sum(a: Fraction, b: Fraction, sum: Fraction) -> Bool {
 pub spec fn is_no_longer(a: Fraction, b: Fraction, c: Fraction, d: Fraction) -> Bool {
   opaque
   gap_numerator(a, b) * gap_denominator(c, d) <= gap_numerator(c, d) * gap_denominator(a, b)
+}
+
+// The time from `start` to `end` is no longer than `limit`.
+pub spec fn is_within(start: Fraction, end: Fraction, limit: Fraction) -> Bool {
+  opaque
+  gap_numerator(start, end) * limit.denominator <= limit.numerator * gap_denominator(start, end)
 }
 
 pub spec fn gap_numerator(from: Fraction, to: Fraction) -> Int {
