@@ -16,6 +16,7 @@ import ./src/breaking { Page }
 import ./src/fraction { is_earlier, is_same_time, same_times_agree, times_are_ordered }
 import ./src/grid { Grid }
 import ./src/springs
+import ./src/time_limit
 import ./src/line {
   Setting, block_at, is_evenly_set, is_moved, is_placement, is_set, left_at, set_line, time_of,
 }
@@ -34,6 +35,7 @@ pub type Column = line.Column
 pub type Line = line.Line
 pub type LastLine = breaking.LastLine
 pub type TooNarrow = breaking.TooNarrow
+pub type TooLong = time_limit.TooLong
 
 pub data Options {
   // The room that a gap of one unit of time would ideally get. It decides how much goes on a line.
@@ -45,6 +47,8 @@ pub data Options {
   last_line: LastLine = :justified,
   // Bar lines, clefs and whatever else takes room but no time, in any order of time.
   signs: List<Sign> = [],
+  // The longest time that a line may last, from its start to its end. None means no limit.
+  max_duration: Fraction? = none,
 }
 
 // A line's number, from 0, and a distance from its left edge.
@@ -55,7 +59,7 @@ pub data Layout { lines: List<Line>, places: List<List<Place>> }
 
 // Finds a place for each symbol and sign. The symbols in a row may be in any order.
 pub fn lay_out(rows: [List<Symbol>], width: Length, options: Options) -> Layout
-    fails BadSymbol | BadSign | TooNarrow {
+    fails BadSymbol | BadSign | TooLong | TooNarrow {
   claim if succeeds { places_every_symbol(rows, result) }
   claim if succeeds { follows_time(rows, result) }
   claim if succeeds { keeps_rows_apart(rows, options.padding, result) }
@@ -90,11 +94,12 @@ pub fn lay_out(rows: [List<Symbol>], width: Length, options: Options) -> Layout
   }
 
   (merged, permitted) = prepare(rows, options)
+  max_duration = time_limit.in_force(options.max_duration, permitted)
   if permitted.is_empty() {
     return Layout { lines: [], places: rows.map(_ => List<Place>()) }
   }
 
-  page = Page { width, unit_space: options.unit_space, last_line: options.last_line }
+  page = Page { width, unit_space: options.unit_space, last_line: options.last_line, max_duration }
   proof boundaries_run_in_order(rows, options, merged, permitted)
   proof lines_need_their_room(rows, options, merged, permitted)
   numbers = breaking.choose(merged, permitted, page)
@@ -118,7 +123,7 @@ pub fn lay_out(rows: [List<Symbol>], width: Length, options: Options) -> Layout
   layout
 }
 
-// Works out all that doesn't depend on the width. A piece with nothing in it has no boundaries.
+// Works out all that doesn't depend on the page. A piece with nothing in it has no boundaries.
 fn prepare(rows: [List<Symbol>], options: Options) -> (Grid, List<Boundary>)
     fails BadSymbol | BadSign {
   claim if succeeds {

@@ -8,6 +8,7 @@ import ./fraction { Fraction }
 import ./grid { Grid, Length }
 import ./line { can_fit }
 import ./ruler { Ruler, Widths }
+import ./time_limit { allows }
 
 // `needed` is the least width that would do, because of the line from `start` to `end`.
 pub data TooNarrow { needed: Int, start: Fraction, end: Fraction }
@@ -22,7 +23,7 @@ pub TooNarrow is Shown {
 pub type LastLine = justified | natural
 
 // What the lines are to be fitted to.
-pub data Page { width: Length, unit_space: Length, last_line: LastLine }
+pub data Page { width: Length, unit_space: Length, last_line: LastLine, max_duration: Fraction? }
 
 // A way to set the rest of the piece from some boundary. Its first line ends at boundary `next`.
 data Finish { next: Size, widest: TooNarrow }
@@ -39,7 +40,10 @@ pub fn choose(grid: Grid, boundaries: [Boundary], page: Page) -> List<Size> fail
 
   // This also keeps a very wide page from having every pair of boundaries tried.
   last = boundaries.size - 1
-  if measure(grid, boundaries[0], boundaries[last], page).natural <= page.width { return [0, last] }
+  if allows(page.max_duration, boundaries[0], boundaries[last])
+      and measure(grid, boundaries[0], boundaries[last], page).natural <= page.width {
+    return [0, last]
+  }
 
   finishes = narrow_finishes(grid, boundaries, page)
   proof finish_holds(grid, boundaries, finishes, 0)
@@ -141,6 +145,7 @@ fn narrow_finish(
   for end in start + 1..boundaries.size {
     invariant end == start + 1 or is_finish(grid, boundaries, finishes, start, from, best)
 
+    if not allows(page.max_duration, from, boundaries[end]) { break }
     needed = ruler.extend_to(boundaries[end]).least
     own = TooNarrow { needed, start: from.time, end: boundaries[end].time }
     widest = if needed >= finishes[end].widest.needed { own } else { finishes[end].widest }
@@ -177,6 +182,7 @@ fn best_line_ends(
     furthest = unbreakable[start].last() else continue
     var ruler = Ruler(grid, page.unit_space, boundaries[start]), best = F64.infinity()
     for end in start + 1..boundaries.size {
+      if not allows(page.max_duration, boundaries[start], boundaries[end]) { break }
       widths = ruler.extend_to(boundaries[end])
       if end > furthest and is_overfull(ruler.unclosed, page.width) { break }
       if widths.least > page.width or not finishes[end].fits(page) { continue }
@@ -213,22 +219,23 @@ fn unbreakable_ends(
   var reached_from = List.filled(boundaries.size, last)
 
   // `snag` is the nearest boundary that doesn't lead on to the very next, and only a line that
-  // passes it needs a search. No line from this far back gets to boundary `limit`.
-  var snag = last, limit = boundaries.size
+  // passes it needs a search. No line from this far back gets to boundary `too_far`.
+  var snag = last, too_far = boundaries.size
   for start in reverse 0..last {
     if finishes[start].next > start + 1 or not finishes[start].fits(page) { snag = start }
     if not finishes[start].fits(page) { continue }
-    if snag + 1 >= limit {
+    if snag + 1 >= too_far {
       ends[start].push(start + 1)
       continue
     }
 
     var ruler = Ruler(grid, page.unit_space, boundaries[start])
     opening_room = boundaries[start].opening.block.width + grid.padding
-    for end in start + 1..limit {
+    for end in start + 1..too_far {
       least = ruler.extend_to(boundaries[end]).least
-      if ruler.unclosed.least - opening_room > page.width {
-        limit = end
+      if ruler.unclosed.least - opening_room > page.width
+          or not allows(page.max_duration, boundaries[start], boundaries[end]) {
+        too_far = end
         break
       }
 

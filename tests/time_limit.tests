@@ -1,0 +1,146 @@
+// Small scores with a limit on how long a line may last, worked out by hand.
+import spacing { Fraction, Layout, Length, Options, Sign, Symbol, TooLong, TooNarrow, lay_out }
+
+fn note(start: Int, duration: Int = 1, reach: Length = 5) -> Symbol {
+  Symbol { start: Fraction(start), duration: Fraction(duration), left: reach, right: reach }
+}
+
+fn wholes(count: Size, from: Int = 0) -> List<Symbol> {
+  List.filled_by(count, at => note(from + at))
+}
+
+fn times(numbers: [Int]) -> List<Fraction> { numbers.map(number => Fraction(number)) }
+
+// A break is permitted at every note but the first.
+fn limited(row: [Symbol], max_duration: Fraction?) -> Options {
+  breaks = row[1..].map(symbol => symbol.start)
+  Options { unit_space: 100, padding: 2, breaks, max_duration }
+}
+
+// Each line's times, its columns' positions, and its signs' numbers and left edges.
+fn shown(layout: Layout) -> List<Text> {
+  layout.lines.map(line => {
+    signs = line.signs.map(sign => " #{sign.number} at {sign.x}")
+    "{line.start} to {line.end}: {line.columns.map(column => column.x)}{signs.join(",")}"
+  })
+}
+
+fn set(row: List<Symbol>, width: Length, max_duration: Fraction?) -> List<Text> {
+  shown(lay_out([row], width, limited(row, max_duration)))
+}
+
+test "a piece that would fit on one line is broken if it lasts longer than the limit" {
+  expect set(wholes(8), 805, Fraction(4))
+    == ["0 to 4: [5, 205, 405, 605]", "4 to 8: [5, 205, 405, 605]"]
+  expect set(wholes(8, from: -1), 805, Fraction(4))
+    == ["-1 to 3: [5, 205, 405, 605]", "3 to 7: [5, 205, 405, 605]"]
+  expect set(wholes(8), 805, Fraction(8)) == ["0 to 8: [5, 105, 205, 305, 405, 505, 605, 705]"]
+}
+
+test "a line is shorter than the limit where the balance calls for it" {
+  row = wholes(6)
+  expect set(row, 605, Fraction(4)) == ["0 to 3: [5, 205, 405]", "3 to 6: [5, 205, 405]"]
+
+  layout = lay_out([row], 605, Options { ..limited(row, Fraction(4)), last_line: :natural })
+  expect shown(layout) == ["0 to 4: [5, 155, 305, 455]", "4 to 6: [5, 105]"]
+  expect layout.lines[1].width == 205
+}
+
+test "a line is shorter than the limit where the width calls for it" {
+  expect set(wholes(8), 205, each(Fraction(4), none))
+    == ["0 to 2: [5, 105]", "2 to 4: [5, 105]", "4 to 6: [5, 105]", "6 to 8: [5, 105]"]
+}
+
+test "a line's time is compared with the limit exactly" {
+  row = List.filled_by(6, at => Symbol {
+    ..note(0),
+    start: Fraction(at, 3),
+    duration: Fraction(1, 3),
+  })
+
+  expect set(row, 605, Fraction(2, 3))
+    == ["0 to 2/3: [5, 305]", "2/3 to 4/3: [5, 305]", "4/3 to 2: [5, 305]"]
+
+  just_under = Fraction(666666666666666666, 1000000000000000000)
+  expect set(row, 605, just_under)
+    == List.filled_by(6, at => "{Fraction(at, 3)} to {Fraction(at + 1, 3)}: [5]")
+}
+
+test "the limit counts time in which nothing starts" {
+  bar_lines = times([1, 2, 3, 4]).map(time => Sign { time, rows: [0], middle: 4, closing: 4 })
+  clefs = times([0, 1, 2, 3]).map(time => Sign { time, rows: [0], opening: 30 })
+  row = [note(0, 4, reach: 0)]
+  options = Options {
+    ..limited(row, Fraction(2)),
+    breaks: times([1, 2, 3]),
+    signs: bar_lines + clefs,
+  }
+
+  expect shown(lay_out([row], 450, options))
+    == ["0 to 2: [32] #4 at 0, #0 at 237, #1 at 446", "2 to 4: [] #6 at 0, #2 at 236, #3 at 446"]
+}
+
+test "a natural last line keeps to the limit, up to its last note's end" {
+  row = wholes(3) + [note(3, 2)]
+  layout = lay_out([row], 1000, Options { ..limited(row, Fraction(4)), last_line: :natural })
+  expect shown(layout) == ["0 to 3: [5, 337, 668]", "3 to 5: [5]"]
+  expect layout.lines[1].width == 147
+}
+
+fn with_wide_sign(max_duration: Fraction?) -> Options {
+  sign = Sign { time: Fraction(1), rows: [0], opening: 250, closing: 250 }
+  Options { ..limited(wholes(2), max_duration), signs: [sign] }
+}
+
+test "the limit can force a break that shows wide signs" {
+  expect shown(lay_out([wholes(2)], 365, with_wide_sign(each(Fraction(2), none))))
+    == ["0 to 2: [5, 185]"]
+  expect shown(lay_out([wholes(2)], 365, with_wide_sign(Fraction(1))))
+    == ["0 to 1: [5] #0 at 115", "1 to 2: [257] #0 at 0"]
+}
+
+test "the width that's needed is the least that keeps to the limit" {
+  expect set(wholes(8), 9, Fraction(4)) fails TooNarrow { needed: 10, .. }
+  expect lay_out([wholes(2)], 21, with_wide_sign(none)) fails TooNarrow { needed: 22, .. }
+  expect lay_out([wholes(2)], each(21, 261), with_wide_sign(Fraction(1))) fails TooNarrow {
+    needed: 262,
+    ..,
+  }
+
+  expect lay_out([wholes(2)], 262, with_wide_sign(Fraction(1))) succeeds
+}
+
+fn refusal(row: List<Symbol>, width: Length, options: Options) -> Text? {
+  _ = lay_out([row], width, options) catch TooLong(problem) { return "{problem}" }
+  none
+}
+
+test "the first stretch that's too long and can't be broken is refused, at any width" {
+  row = wholes(12)
+  expect refusal(row, each(0, 5000), Options { ..limited(row, Fraction(3)), breaks: times([3, 7]) })
+    == "the time from 3 to 7 can't be broken, and is longer than the limit of 3"
+}
+
+test "a last note that outlasts the limit is refused, since no break in it counts" {
+  row = [note(0), note(1, 5)]
+  options = Options { ..limited(row, Fraction(4)), breaks: times([1, 2, 3, 4, 5]) }
+  expect lay_out([row], 500, options) fails TooLong { start, end, .. }
+    and (start, end) == (Fraction(1), Fraction(6))
+}
+
+test "an earlier break in a silence only helps if a sign makes it count" {
+  row = [note(0), note(90)]
+  options = Options { ..limited(row, Fraction(60)), breaks: times([60, 90]) }
+  expect lay_out([row], 800, options) fails TooLong { start, end, .. }
+    and (start, end) == (Fraction(0), Fraction(90))
+
+  unseen = Sign { time: Fraction(60), rows: [] }
+  expect shown(lay_out([row], 800, Options { ..options, signs: [unseen] }))
+    == ["0 to 60: [5]", "60 to 91: [676]"]
+}
+
+test "a piece that's empty or takes no time is within the smallest limit" {
+  options = Options { unit_space: 100, max_duration: Fraction(1, Int.max_value()) }
+  expect lay_out([[]], 100, options).lines == []
+  expect shown(lay_out([[note(7, 0)]], 100, options)) == ["7 to 7: [5]"]
+}
