@@ -35,6 +35,7 @@ pub type Column = line.Column
 pub type Line = line.Line
 pub type LastLine = breaking.LastLine
 pub type TooNarrow = breaking.TooNarrow
+pub type BadLimit = time_limit.BadLimit
 pub type TooLong = time_limit.TooLong
 
 pub data Options {
@@ -59,7 +60,7 @@ pub data Layout { lines: List<Line>, places: List<List<Place>> }
 
 // Finds a place for each symbol and sign. The symbols in a row may be in any order.
 pub fn lay_out(rows: [List<Symbol>], width: Length, options: Options) -> Layout
-    fails BadSymbol | BadSign | TooLong | TooNarrow {
+    fails BadSymbol | BadSign | BadLimit | TooLong | TooNarrow {
   claim if succeeds { places_every_symbol(rows, result) }
   claim if succeeds { follows_time(rows, result) }
   claim if succeeds { keeps_rows_apart(rows, options.padding, result) }

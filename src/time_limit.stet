@@ -3,6 +3,15 @@
 import ./boundary { Boundary }
 import ./fraction { Fraction, lasts_at_most }
 
+// The limit is zero or less.
+pub data BadLimit { limit: Fraction }
+
+pub BadLimit is Shown {
+  fn text(self) -> Text {
+    "the limit on a line's time is {@limit}, but has to be more than 0"
+  }
+}
+
 // The time from `start` to `end` is longer than `limit`, and no break inside it counts.
 pub data TooLong { limit: Fraction, start: Fraction, end: Fraction }
 
@@ -14,8 +23,10 @@ pub TooLong is Shown {
 
 // Returns the limit that the breaks have to keep to, or none if the whole piece is within it. A
 // line may then run from any boundary to the next, so there's always some choice of breaks.
-pub fn in_force(max_duration: Fraction?, boundaries: [Boundary]) -> Fraction? fails TooLong {
+pub fn in_force(max_duration: Fraction?, boundaries: [Boundary]) -> Fraction?
+    fails BadLimit | TooLong {
   limit = try max_duration
+  if limit.numerator <= 0 { fail BadLimit { limit } }
   (first, last) = (try boundaries.first(), try boundaries.last())
   if lasts_at_most(first.time, last.time, limit) { return none }
   for at in 1..boundaries.size {

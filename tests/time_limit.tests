@@ -1,5 +1,8 @@
 // Small scores with a limit on how long a line may last, worked out by hand.
-import spacing { Fraction, Layout, Length, Options, Sign, Symbol, TooLong, TooNarrow, lay_out }
+import spacing {
+  BadLimit, BadSign, BadSymbol, Fraction, Layout, Length, Options, Sign, Symbol, SymbolId, TooLong,
+  TooNarrow, lay_out,
+}
 
 fn note(start: Int, duration: Int = 1, reach: Length = 5) -> Symbol {
   Symbol { start: Fraction(start), duration: Fraction(duration), left: reach, right: reach }
@@ -143,4 +146,30 @@ test "a piece that's empty or takes no time is within the smallest limit" {
   options = Options { unit_space: 100, max_duration: Fraction(1, Int.max_value()) }
   expect lay_out([[]], 100, options).lines == []
   expect shown(lay_out([[note(7, 0)]], 100, options)) == ["7 to 7: [5]"]
+}
+
+test "a limit of zero or less is refused, ahead of the width" {
+  given = each(Fraction(0), Fraction(-1, 4))
+  expect set(wholes(8), 9, given) fails BadLimit { limit } and limit == given
+  expect "{BadLimit { limit: given }}"
+    == "the limit on a line's time is {given}, but has to be more than 0"
+}
+
+test "a limit of zero is refused even if the piece is empty or takes no time" {
+  rows: List<List<Symbol>> = [[], [note(7, 0)]]
+  options = Options { unit_space: 100, max_duration: Fraction(0) }
+  expect lay_out(rows[..each(0..=2)], 100, options) fails BadLimit { .. }
+}
+
+test "a bad symbol or sign is named ahead of the limit" {
+  var row = wholes(8)
+  options = limited(row, each(Fraction(0), Fraction(-1, 4), Fraction(1, 2), Fraction(4)))
+  stray = Sign { time: Fraction(1), rows: [1] }
+  expect lay_out([row], 9, Options { ..options, signs: [stray] }) fails BadSign {
+    number: 0,
+    row: 1,
+  }
+
+  row[3].duration = Fraction(-1)
+  expect lay_out([row], 9, options) fails BadSymbol.negative_duration(SymbolId { row: 0, index: 3 })
 }
