@@ -23,6 +23,8 @@ data Piece {
   padding: Padding,
   fineness: Fineness,
   last_line: LastLine,
+  // The most ticks that a line may last.
+  limit: Int? = none,
 }
 
 fn Piece.scaled(self, length: Int) -> Int { length << @fineness }
@@ -70,6 +72,13 @@ fn Piece.natural(self, from: Int, to: Int) -> Int {
   @packed_width(from, to, ticks => @natural_gap(ticks))
 }
 
+// How long a line of the beats `from..to` lasts.
+fn Piece.ticks(self, from: Int, to: Int) -> Int {
+  lead_in = if from == 0 { 0 } else { @beats[from - 1].ticks_after_break() }
+  left_over = if to == @beats.size { 0 } else { @beats[to - 1].ticks_after_break() }
+  lead_in + @beats[from..to].sum(beat => beat.ticks()) - left_over
+}
+
 // The numbers of beats that a line may start or end after.
 fn Piece.cuts(self) -> List<Int> {
   List.filled_by(@beats.size + 1, count => count).filter(count => {
@@ -79,6 +88,7 @@ fn Piece.cuts(self) -> List<Int> {
 
 // How badly the beats `from..to` suit a line. It's infinite if they may not be one.
 fn Piece.badness(self, from: Int, to: Int, width: Int) -> F64 {
+  if @limit is some(limit) and @ticks(from, to) > limit { return F64.infinity() }
   (least, natural) = (@least(from, to), @natural(from, to))
   could_break = @beats[from..to - 1].any(beat => beat.break_after is not :forbidden)
   if least > width or could_break and natural > 2 * width { return F64.infinity() }
@@ -128,6 +138,7 @@ fn Piece.input(self) -> (List<List<Symbol>>, Options) {
     breaks,
     padding: @scaled(@padding),
     last_line: @last_line,
+    max_duration: @limit.map(limit => Fraction(limit, 1024)),
   }
 
   (rows, options)
@@ -168,8 +179,7 @@ test "no choice of breaks is better balanced" (
 }
 
 // Generated numbers lean toward the ends of their ranges, where there's seldom a choice to make.
-test "no choice of breaks is better balanced in a long piece" (seed: u64, last_line: LastLine) {
-  var rng = random.new(seed)
+fn long_piece(edit rng: random.Rng, last_line: LastLine) -> Piece {
   beats = List.filled_by(36, _ => Beat {
     rows: Rows.all[rng.below(3)],
     left: rng.below(10),
@@ -178,13 +188,29 @@ test "no choice of breaks is better balanced in a long piece" (seed: u64, last_l
     break_after: Break.all[rng.below(3)],
   })
 
-  piece = Piece {
+  Piece {
     beats,
     unit_space: u8(40 + rng.below(80)),
     padding: 1,
     fineness: rng.below(21),
     last_line,
   }
+}
 
+test "no choice of breaks is better balanced in a long piece" (seed: u64, last_line: LastLine) {
+  var rng = random.new(seed)
+  piece = long_piece(edit rng, last_line)
   expect_balanced(piece, rng.below(600))
+}
+
+test "no choice of breaks that keeps to a limit is better balanced" (
+  seed: u64,
+  last_line: LastLine,
+) {
+  var rng = random.new(seed)
+  piece = long_piece(edit rng, last_line)
+  cuts = piece.cuts()
+  tightest = List.filled_by(cuts.size - 1, at => piece.ticks(cuts[at], cuts[at + 1])).max() else 0
+  limit = tightest + (rng.below(4000) >> rng.below(8))
+  expect_balanced(Piece { ..piece, limit }, rng.below(2000) >> rng.below(4))
 }

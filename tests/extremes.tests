@@ -1,7 +1,8 @@
 // The claims are about calls that return. This looks for a panic or an endless loop, with times and
 // lengths from the whole of their ranges.
 import spacing {
-  Denominator, Fraction, LastLine, Length, Options, Sign, Symbol, TooNarrow, lay_out,
+  BadLimit, Denominator, Fraction, LastLine, Length, Options, Sign, Symbol, TooLong, TooNarrow,
+  lay_out,
 }
 
 data Time { numerator: Int, denominator: Denominator }
@@ -72,6 +73,28 @@ test "any valid piece with signs is laid out at every width that's enough" (
   breaks = inserts.filter(insert => insert.may_break).map(insert => insert.time.fraction())
   options = Options { unit_space, breaks, padding: padding >> shrink, last_line, signs }
   expect_laid_out(rows_of(marks, shrink), width, options)
+}
+
+// The times are so unlike that a line's length seldom fits in a Fraction.
+test "any limit is kept to or refused" (marks: [Mark], given: Time, width: Length) {
+  (rows, limit) = (rows_of(marks, 12), given.fraction())
+  breaks = marks.map(mark => mark.start.fraction())
+  options = Options { unit_space: 100, breaks, max_duration: limit }
+  if limit.numerator <= 0 {
+    expect lay_out(rows, width, options) fails BadLimit { .. }
+    return
+  }
+
+  layout = lay_out(rows, 0xffff_ffff, options) catch TooLong(problem) {
+    if problem.start.plus(limit) is some(latest) { expect latest.is_before(problem.end) }
+    return
+  }
+
+  for line in layout.lines {
+    if line.start.plus(limit) is some(latest) { expect not latest.is_before(line.end) }
+  }
+
+  expect_laid_out(rows, width, options)
 }
 
 fn expect_laid_out(rows: [List<Symbol>], width: Length, options: Options) {

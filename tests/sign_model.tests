@@ -1,11 +1,14 @@
 // Judges pieces with signs by a plain model, which shares no code with the package. It compares
 // every two things on a line, and tries every choice of breaks. Time is in ticks of 1/16.
 import random
-import spacing { Form, Fraction, LastLine, Layout, Line, Options, Sign, Symbol, TooNarrow, lay_out }
+import spacing {
+  Form, Fraction, LastLine, Layout, Line, Options, Sign, Symbol, TooLong, TooNarrow, lay_out,
+}
 
 type Row = Int where 0 <= it <= 2
 type Tick = Int where 0 <= it <= 12
 type Extent = Int where 0 <= it <= 60
+type Limit = Int where 1 <= it <= 25
 
 data Note { row: Row, start: Tick, duration: Tick, left: Extent, right: Extent }
 data Mark { time: Tick, rows: List<Row>, widths: [Extent; 3] }
@@ -17,6 +20,7 @@ data Piece {
   padding: Row,
   unit_space: u8,
   last_line: LastLine,
+  limit: Limit? = none,
 }
 
 // A note, or the sign with this number. Its extent is measured from its group's position.
@@ -64,6 +68,7 @@ fn Piece.lay_out(self, width: Int) -> Layout {
     padding: @padding,
     last_line: @last_line,
     signs,
+    max_duration: @limit.map(limit => time(limit)),
   }
 
   lay_out(symbols, width, options)
@@ -149,9 +154,17 @@ fn Piece.packed_width(self, groups: [Group], unit_space: Int) -> Int {
   xs[xs.size - 1] + groups[groups.size - 1].width
 }
 
+fn Piece.is_too_long(self, start: Int, end: Int) -> Bool {
+  @limit is some(limit) and end - start > limit
+}
+
+// The width of a line that's too long for any page.
+const endless = Int.max_value()
+
 // For each two cuts, the width of the line between them.
 fn Piece.widths(self, cuts: [Int], unit_space: Int) -> List<List<Int>> {
   List.filled_by(cuts.size, from => List.filled_by(cuts.size, to => {
+    if @is_too_long(cuts[from], cuts[to]) { return endless }
     if from < to { @packed_width(@groups(cuts, from, to), unit_space) } else { 0 }
   }))
 }
@@ -260,6 +273,11 @@ fn expect_as_modeled(piece: Piece, spare: Int) {
 
   (last, least) = (cuts.size - 1, piece.widths(cuts, 0))
   needed = narrowest(least, 0, last)
+  if needed == endless {
+    expect_too_long(piece, cuts, spare)
+    return
+  }
+
   width = needed + spare
   natural = piece.widths(cuts, piece.unit_space)
   model = Table { least, natural, width, last_line: piece.last_line }
@@ -270,6 +288,7 @@ fn expect_as_modeled(piece: Piece, spare: Int) {
     is_last = number == layout.lines.size - 1
     to = if is_last { last } else { cuts.find(ticks(line.end)) else panic("the break counts") }
     expect from < to and ticks(line.start) == cuts[from] and ticks(line.end) == cuts[to]
+    expect not piece.is_too_long(ticks(line.start), ticks(line.end))
     is_short = is_last and (piece.last_line is :natural or cuts[from] == cuts[to])
     expect line.width == if is_short { min(natural[from][to], width) } else { width }
 
@@ -317,13 +336,23 @@ fn expect_refusal(piece: Piece, cuts: [Int], least: [List<Int>], width: Int) {
     }
 }
 
+// The first two neighboring cuts that are too far apart are named.
+fn expect_too_long(piece: Piece, cuts: [Int], width: Int) {
+  expect piece.lay_out(width) fails TooLong { limit, start, end }
+    and piece.limit == ticks(limit)
+    and piece.is_too_long(ticks(start), ticks(end))
+    and cuts.find(ticks(start)) is some(from)
+    and cuts[from + 1] == ticks(end)
+    and every to in 1..=from { not piece.is_too_long(cuts[to - 1], cuts[to]) }
+}
+
 test "any piece with signs is set as the model says" (piece: Piece, spare: u8) {
+  expect_as_modeled(Piece { ..piece, limit: none }, spare)
   expect_as_modeled(piece, spare)
 }
 
 // Generated pieces are short, and seldom have a sign at a break that decides whether it's taken.
-test "a busy piece with signs is set as the model says" (seed: u64, last_line: LastLine) {
-  var rng = random.new(seed)
+fn busy_piece(edit rng: random.Rng, last_line: LastLine) -> Piece {
   (reach, widest) = (1 + rng.below(60), 1 + rng.below(60))
   notes = List.filled_by(rng.below(20), _ => Note {
     row: rng.below(3),
@@ -344,14 +373,34 @@ test "a busy piece with signs is set as the model says" (seed: u64, last_line: L
   })
 
   breaks: List<Tick> = List.filled_by(rng.below(16), _ => rng.below(13))
-  piece = Piece {
-    notes,
-    marks,
-    breaks,
-    padding: rng.below(3),
-    unit_space: u8(rng.below(256)),
-    last_line,
-  }
+  Piece { notes, marks, breaks, padding: rng.below(3), unit_space: u8(rng.below(256)), last_line }
+}
 
+test "a busy piece with signs is set as the model says" (seed: u64, last_line: LastLine) {
+  var rng = random.new(seed)
+  piece = busy_piece(edit rng, last_line)
   expect_as_modeled(piece, rng.below(400) >> rng.below(8))
+}
+
+test "a busy piece is set as the model says under every limit" (seed: u64, last_line: LastLine) {
+  var rng = random.new(seed)
+  piece = busy_piece(edit rng, last_line)
+  spare = rng.below(800) >> rng.below(8)
+  for limit in 1..=14 { expect_as_modeled(Piece { ..piece, limit }, spare) }
+}
+
+fn Piece.outcome(self, width: Int) -> (Layout?, TooNarrow?) {
+  layout = @lay_out(width) catch TooNarrow(problem) { return (none, problem) }
+  (layout, none)
+}
+
+test "a limit that the whole piece is within changes nothing" (seed: u64, last_line: LastLine) {
+  var rng = random.new(seed)
+  piece = busy_piece(edit rng, last_line)
+  cuts = piece.cuts()
+  duration = if cuts.is_empty() { 0 } else { cuts[cuts.size - 1] - cuts[0] }
+  width = rng.below(800) >> rng.below(4)
+  for limit in [max(duration, 1), duration + 1] {
+    expect Piece { ..piece, limit }.outcome(width) == piece.outcome(width)
+  }
 }
