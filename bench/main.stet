@@ -68,6 +68,8 @@ fn bar_signs(row_count: Size, bars: Size) -> List<Sign> {
   signs
 }
 
+fn four_bars(options: Options) -> Options { Options { ..options, max_duration: Fraction(4) } }
+
 fn report(name: Str, rows: [List<Symbol>], width: Int, options: Options) {
   start = Clock.monotonic()
   outcome = ("on {lay_out(rows, width, options).lines.size.with_noun("line")}") catch TooNarrow(problem) {
@@ -86,6 +88,8 @@ fn main() {
   report("orchestra on pages", score, 200_000, pages)
   report("orchestra on one line", score, 0xffff_ffff, scroll)
   report("orchestra on a few long lines", score, 20_000_000, pages)
+  report("orchestra in fours on pages", score, 200_000, four_bars(pages))
+  report("orchestra in fours on the widest page", score, 0xffff_ffff, four_bars(scroll))
   report("two rows in turn", hocket(2, 50_000, 20_000), 0xffff_ffff, scroll)
   report("two rows that swell", swell(50_000), 0xffff_ffff, scroll)
   report("thirty rows in turn", hocket(30, 1000, 2_000_000), 0xffff_ffff, scroll)
@@ -104,8 +108,11 @@ fn main() {
   report("solo on pages", solo, 200_000, bars)
   bars.signs = bar_signs(1, 70_000)
   report("solo with signs on pages", solo, 200_000, bars)
+  report("solo with signs in fours", solo, 200_000, four_bars(bars))
   bars.signs[130_000].opening = 1_000_000
   report("solo with a huge sign", solo, 200_000, bars)
+  report("solo with a huge sign in fours", solo, 200_000, four_bars(bars))
   solo[0][900_000].right = 1_000_000_000
   report("solo with a huge symbol", solo, 200_000, bars)
+  report("solo with a huge symbol in fours", solo, 200_000, four_bars(bars))
 }
