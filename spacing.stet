@@ -3,10 +3,11 @@
 
 pub module
 
-part src/rules, src/sign_rules
+part src/rules, src/sign_rules, src/limit_rules
 part src/proofs/evenness
 part src/proofs/fitting
 part src/proofs/layout
+part src/proofs/limit
 part src/proofs/refusal
 part src/proofs/signs
 
@@ -16,7 +17,7 @@ import ./src/breaking { Page }
 import ./src/fraction { is_earlier, is_same_time, same_times_agree, times_are_ordered }
 import ./src/grid { Grid }
 import ./src/springs
-import ./src/time_limit
+import ./src/time_limit { keeps_to }
 import ./src/line {
   Setting, block_at, is_evenly_set, is_moved, is_placement, is_set, left_at, set_line, time_of,
 }
@@ -77,13 +78,22 @@ pub fn lay_out(rows: [List<Symbol>], width: Length, options: Options) -> Layout
     keeps_signs_clear(rows, options.signs, options.padding, result)
   }
 
+  claim if succeeds { keeps_to_the_limit(options.max_duration, result) }
+  claim if succeeds { dodges_no_limit(rows, options, result) }
+
   // A bad symbol or sign is never let through, and a refusal is never made up.
-  claim if succeeds {
-    has_no_bad_symbol(rows) and block.are_in_rows(options.signs, rows.size)
-  }
+  claim fails BadSymbol
+    or fails BadSign
+    or has_no_bad_symbol(rows) and block.are_in_rows(options.signs, rows.size)
+  claim fails BadSymbol or fails BadSign or (fails BadLimit) == is_bad_limit(options.max_duration)
 
   claim if fails BadSign(problem) { block.is_misplaced(options.signs, rows.size, problem) }
   claim if fails BadSymbol(problem) { grid.is_true_of(rows, problem) }
+  claim if fails BadLimit(problem) { options.max_duration == problem.limit }
+  claim if fails TooLong(problem) {
+    is_too_long(rows, options, problem) and nothing_is_legal(rows, options)
+  }
+
   claim if fails TooNarrow(problem) {
     width < problem.needed and nothing_is_narrower(rows, options, problem.needed)
   }
@@ -91,10 +101,12 @@ pub fn lay_out(rows: [List<Symbol>], width: Length, options: Options) -> Layout
   // What's needed doesn't depend on the width that was asked for.
   claim if fails TooNarrow(problem) {
     prepare(rows, options) returns prepared
-      and breaking.is_least_width(prepared.0, prepared.1, problem)
+      and time_limit.in_force(options.max_duration, prepared.1) returns limit
+      and breaking.is_least_width(prepared.0, prepared.1, limit, problem)
   }
 
   (merged, permitted) = prepare(rows, options)
+  proof long_steps_are_refused(rows, options, merged, permitted)
   max_duration = time_limit.in_force(options.max_duration, permitted)
   if permitted.is_empty() {
     return Layout { lines: [], places: rows.map(_ => List<Place>()) }
@@ -102,10 +114,10 @@ pub fn lay_out(rows: [List<Symbol>], width: Length, options: Options) -> Layout
 
   page = Page { width, unit_space: options.unit_space, last_line: options.last_line, max_duration }
   proof boundaries_run_in_order(rows, options, merged, permitted)
-  proof lines_need_their_room(rows, options, merged, permitted)
+  proof lines_need_their_room(rows, options, merged, permitted, max_duration)
   numbers = breaking.choose(merged, permitted, page)
   chosen = numbers.map(number => permitted[number])
-  proof choice_is_sound(rows, options, merged, permitted, numbers, chosen, width)
+  proof choice_is_sound(rows, options, merged, permitted, max_duration, numbers, chosen, width)
   settings = set_lines(merged, chosen, page)
   spots = spots_of(merged, chosen, settings)
   places = merged.columns.map(row => row.map(column => spots[column]))
@@ -119,7 +131,8 @@ pub fn lay_out(rows: [List<Symbol>], width: Length, options: Options) -> Layout
   proof columns_are_used(rows, options, merged, chosen, set, layout)
   proof lines_have_anchors(rows, options, merged, chosen, set, layout)
   proof signs_are_set(rows, options, merged, chosen, set, layout)
-  proof no_line_dodges(rows, options, merged, permitted, numbers, layout, width)
+  proof no_line_dodges(rows, options, merged, permitted, max_duration, numbers, layout, width)
+  proof limit_is_kept(rows, options, merged, permitted, max_duration, numbers, layout, width)
   proof gaps_are_even(rows, options, merged, chosen, set, layout)
   layout
 }
@@ -131,6 +144,7 @@ fn prepare(rows: [List<Symbol>], options: Options) -> (Grid, List<Boundary>)
     has_no_bad_symbol(rows) and block.are_in_rows(options.signs, rows.size)
   }
 
+  claim if succeeds { time_limit.are_in_time_order(result.1) }
   claim if succeeds and result.1.size == 0 { grid.is_blank(rows, options.signs) }
   claim if succeeds and result.1.size > 0 {
     are_bounds(rows, options, result.0, result.1)
@@ -146,6 +160,7 @@ fn prepare(rows: [List<Symbol>], options: Options) -> (Grid, List<Boundary>)
   proof symbols_are_sound(rows, options, merged)
   end = merged.end else return (merged, [])
   permitted = boundary.permitted_boundaries(merged, rows, timetable, options.breaks, end)
+  proof boundaries_follow_time(rows, options, merged, permitted)
   (merged, permitted)
 }
 

@@ -8,7 +8,7 @@ import ./fraction { Fraction }
 import ./grid { Grid, Length }
 import ./line { can_fit }
 import ./ruler { Ruler, Widths }
-import ./time_limit { allows }
+import ./time_limit { allows, can_be_kept, keeps_to }
 
 // `needed` is the least width that would do, because of the line from `start` to `end`.
 pub data TooNarrow { needed: Int, start: Fraction, end: Fraction }
@@ -31,11 +31,14 @@ data Finish { next: Size, widest: TooNarrow }
 // Returns the numbers of the boundaries that the lines run between, from the first to the last.
 pub fn choose(grid: Grid, boundaries: [Boundary], page: Page) -> List<Size> fails TooNarrow {
   require boundaries.size >= 2
-  proved require run_in_order(boundaries)
+  proved require run_in_order(boundaries) and can_be_kept(page.max_duration, boundaries)
 
-  claim if succeeds { is_choice(grid, boundaries, result, page.width) }
+  claim if succeeds {
+    is_choice(grid, boundaries, page.max_duration, result, page.width)
+  }
+
   claim if fails TooNarrow(problem) {
-    page.width < problem.needed and is_least_width(grid, boundaries, problem)
+    page.width < problem.needed and is_least_width(grid, boundaries, page.max_duration, problem)
   }
 
   // This also keeps a very wide page from having every pair of boundaries tried.
@@ -46,13 +49,13 @@ pub fn choose(grid: Grid, boundaries: [Boundary], page: Page) -> List<Size> fail
   }
 
   finishes = narrow_finishes(grid, boundaries, page)
-  proof finish_holds(grid, boundaries, finishes, 0)
+  proof finish_holds(grid, boundaries, page.max_duration, finishes, 0)
   prove every width: Int {
-    if width < page.width and can_finish(grid, boundaries, 0, width) {
-      can_finish(grid, boundaries, 0, page.width)
+    if width < page.width and can_finish(grid, boundaries, page.max_duration, 0, width) {
+      can_finish(grid, boundaries, page.max_duration, 0, page.width)
     }
   } by {
-    finishes_when_wider(grid, boundaries, 0, width, page.width)
+    finishes_when_wider(grid, boundaries, page.max_duration, 0, width, page.width)
   }
 
   if finishes[0].widest.needed > page.width { fail finishes[0].widest }
@@ -86,11 +89,11 @@ pub fn measure(grid: Grid, start: Boundary, end: Boundary, page: Page) -> Widths
 // narrowest. A break can make a line wider, so it's not enough to try breaking everywhere.
 fn narrow_finishes(grid: Grid, boundaries: [Boundary], page: Page) -> List<Finish> {
   require boundaries.size >= 2
-  proved require run_in_order(boundaries)
+  proved require run_in_order(boundaries) and can_be_kept(page.max_duration, boundaries)
 
-  claim are_finishes(grid, boundaries, result, 0)
+  claim are_finishes(grid, boundaries, page.max_duration, result, 0)
   claim every width: Int {
-    if page.width <= width and can_finish(grid, boundaries, 0, width) {
+    if page.width <= width and can_finish(grid, boundaries, page.max_duration, 0, width) {
       result[0].widest.needed <= width
     }
   }
@@ -103,19 +106,23 @@ fn narrow_finishes(grid: Grid, boundaries: [Boundary], page: Page) -> List<Finis
   var enough: Int = page.width
   for start in reverse 0..last {
     invariant every width: Int {
-      if page.width <= width and can_finish(grid, boundaries, 0, width) { enough <= width }
+      if page.width <= width and can_finish(grid, boundaries, page.max_duration, 0, width) {
+        enough <= width
+      }
     }
 
     spec before = finishes
     finishes[start] =
       narrow_finish(grid, boundaries, finishes, start, boundaries[start], enough, page)
-    proof finish_is_added(grid, boundaries, before, finishes, start, enough)
+    proof finish_is_added(grid, boundaries, page.max_duration, before, finishes, start, enough)
     if finishes[start].widest.needed <= enough { continue }
 
     // Some line has what follows this boundary, though it may start earlier and not show its signs.
     unopened = Boundary { ..boundaries[start], opening: Frozen.of(Edge {}) }
     bound = narrow_finish(grid, boundaries, finishes, start, unopened, enough, page)
-    proof some_line_passes(grid, boundaries, finishes, start, unopened, enough, bound.widest.needed)
+    proof some_line_passes(
+      grid, boundaries, page.max_duration, finishes, start, unopened, enough, bound.widest.needed,
+    )
     enough = max(enough, bound.widest.needed)
   }
 
@@ -134,16 +141,19 @@ fn narrow_finish(
   page: Page,
 ) -> Finish {
   require start + 1 < boundaries.size, finishes.size == boundaries.size
-  proved require run_in_order(boundaries)
+  proved require run_in_order(boundaries) and can_be_kept(page.max_duration, boundaries)
+  proved require from.time == boundaries[start].time
 
-  claim is_finish(grid, boundaries, finishes, start, from, result)
+  claim is_finish(grid, boundaries, page.max_duration, finishes, start, from, result)
   claim is_best(
-    grid, boundaries, finishes, start, from, enough, result.widest.needed, boundaries.size,
+    grid, boundaries, page.max_duration, finishes, start, from, enough, result.widest.needed,
+    boundaries.size,
   )
 
   var ruler = Ruler(grid, page.unit_space, from), best = finishes[start]
   for end in start + 1..boundaries.size {
-    invariant end == start + 1 or is_finish(grid, boundaries, finishes, start, from, best)
+    invariant end == start + 1
+      or is_finish(grid, boundaries, page.max_duration, finishes, start, from, best)
 
     if not allows(page.max_duration, from, boundaries[end]) { break }
     needed = ruler.extend_to(boundaries[end]).least
@@ -168,16 +178,16 @@ fn best_line_ends(
   page: Page,
 ) -> List<Size> {
   require finishes.size == boundaries.size
-  proved require are_finishes(grid, boundaries, finishes, 0)
+  proved require are_finishes(grid, boundaries, page.max_duration, finishes, 0)
 
-  claim lead_on(grid, boundaries, finishes, result, page.width)
+  claim lead_on(grid, boundaries, page.max_duration, finishes, result, page.width)
 
   last = boundaries.size - 1
   var ends: List<Size> = finishes.map(finish => finish.next)
   var totals = List.filled(boundaries.size, 0.0)
   unbreakable = unbreakable_ends(grid, boundaries, finishes, page)
   for start in reverse 0..last {
-    invariant lead_on(grid, boundaries, finishes, ends, page.width)
+    invariant lead_on(grid, boundaries, page.max_duration, finishes, ends, page.width)
 
     furthest = unbreakable[start].last() else continue
     var ruler = Ruler(grid, page.unit_space, boundaries[start]), best = F64.infinity()
@@ -277,30 +287,59 @@ pub spec fn run_in_order(boundaries: [Boundary]) -> Bool {
 }
 
 // The chosen boundaries lead from the first to the last, and the lines between them fit.
-pub spec fn is_choice(grid: Grid, boundaries: [Boundary], chosen: [Size], width: Int) -> Bool {
+pub spec fn is_choice(
+  grid: Grid,
+  boundaries: [Boundary],
+  limit: Fraction?,
+  chosen: [Size],
+  width: Int,
+) -> Bool {
   chosen.size >= 2
     and chosen[0] == 0
     and chosen[chosen.size - 1] == boundaries.size - 1
-    and every at in 1..chosen.size { fits(grid, boundaries, chosen[at - 1], chosen[at], width) }
+    and every at in 1..chosen.size {
+      fits(grid, boundaries, limit, chosen[at - 1], chosen[at], width)
+    }
 }
 
-pub spec fn fits(grid: Grid, boundaries: [Boundary], start: Int, end: Int, width: Int) -> Bool {
-  0 <= start < end < boundaries.size and can_fit(grid, boundaries[start], boundaries[end], width)
+pub spec fn fits(
+  grid: Grid,
+  boundaries: [Boundary],
+  limit: Fraction?,
+  start: Int,
+  end: Int,
+  width: Int,
+) -> Bool {
+  0 <= start < end < boundaries.size
+    and keeps_to(limit, boundaries[start].time, boundaries[end].time)
+    and can_fit(grid, boundaries[start], boundaries[end], width)
 }
 
 // The rest of the piece, from boundary `start`, can be broken into lines that fit.
-pub spec fn can_finish(grid: Grid, boundaries: [Boundary], start: Int, width: Int) -> Bool {
+pub spec fn can_finish(
+  grid: Grid,
+  boundaries: [Boundary],
+  limit: Fraction?,
+  start: Int,
+  width: Int,
+) -> Bool {
   decreases boundaries.size - start
 
   start == boundaries.size - 1 or any end in start + 1..boundaries.size {
-    fits(grid, boundaries, start, end, width) and can_finish(grid, boundaries, end, width)
+    fits(grid, boundaries, limit, start, end, width)
+      and can_finish(grid, boundaries, limit, end, width)
   }
 }
 
 // The piece fits in just the widths from `needed` up, and so does the line that's named.
-pub spec fn is_least_width(grid: Grid, boundaries: [Boundary], problem: TooNarrow) -> Bool {
+pub spec fn is_least_width(
+  grid: Grid,
+  boundaries: [Boundary],
+  limit: Fraction?,
+  problem: TooNarrow,
+) -> Bool {
   names_a_line(grid, boundaries, problem) and every width: Int {
-    can_finish(grid, boundaries, 0, width) == (problem.needed <= width)
+    can_finish(grid, boundaries, limit, 0, width) == (problem.needed <= width)
   }
 }
 

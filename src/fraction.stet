@@ -159,3 +159,19 @@ pub proof fn sums_agree(a: Fraction, b: Fraction, sum: Fraction, other: Fraction
   spec bottom = a.denominator * b.denominator
   equal_values_agree(sum, other, top, bottom)
 }
+
+// Any part of a time that's within a limit is within it too.
+pub proof fn part_is_within(
+  start: Fraction,
+  from: Fraction,
+  to: Fraction,
+  end: Fraction,
+  limit: Fraction,
+) {
+  require is_within(start, end, limit), not is_earlier(from, start), not is_earlier(end, to)
+
+  claim is_within(from, to, limit)
+
+  later_start_is_within(start, from, end, limit)
+  earlier_end_is_within(from, to, end, limit)
+}

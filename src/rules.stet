@@ -351,8 +351,8 @@ pub spec fn has_no_bad_symbol(rows: [List<Symbol>]) -> Bool {
   }
 }
 
-// Every layout that keeps the rules on order, overlap, signs and breaks is at least `needed` wide,
-// however unevenly it's spaced.
+// Every layout that keeps the rules on order, overlap, signs, breaks and time is at least `needed`
+// wide, however unevenly it's spaced.
 pub spec fn nothing_is_narrower(rows: [List<Symbol>], options: Options, needed: Int) -> Bool {
   every layout: Layout {
     every width: Int {
@@ -384,6 +384,8 @@ spec fn is_legal(rows: [List<Symbol>], width: Int, options: Options, layout: Lay
     and shows_signs(options.signs, options.padding, layout)
     and keeps_signs_clear(rows, options.signs, options.padding, layout)
     and dodges_no_sign(rows, options, layout)
+    and keeps_to_the_limit(options.max_duration, layout)
+    and dodges_no_limit(rows, options, layout)
 }
 
 spec fn has_shape(rows: [List<Symbol>], layout: Layout) -> Bool {

@@ -43,3 +43,15 @@ proof fn equal_values_agree(a: Fraction, b: Fraction, numerator: Int, denominato
 
   claim a.numerator * b.denominator == b.numerator * a.denominator
 }
+
+proof fn later_start_is_within(start: Fraction, from: Fraction, end: Fraction, limit: Fraction) {
+  require is_within(start, end, limit), not is_earlier(from, start)
+
+  claim is_within(from, end, limit)
+}
+
+proof fn earlier_end_is_within(start: Fraction, to: Fraction, end: Fraction, limit: Fraction) {
+  require is_within(start, end, limit), not is_earlier(end, to)
+
+  claim is_within(start, to, limit)
+}

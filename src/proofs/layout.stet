@@ -175,12 +175,13 @@ proof fn choice_is_sound(
   options: Options,
   merged: Grid,
   permitted: [Boundary],
+  limit: Fraction?,
   numbers: [Size],
   chosen: [Boundary],
   width: Int,
 ) {
   require are_bounds(rows, options, merged, permitted),
-    breaking.is_choice(merged, permitted, numbers, width)
+    breaking.is_choice(merged, permitted, limit, numbers, width)
   require chosen.size == numbers.size
   require every at, number in numbers {
     number < permitted.size and identical(chosen[at], permitted[number])

@@ -8,23 +8,27 @@ proof fn lines_need_their_room(
   options: Options,
   merged: Grid,
   permitted: [Boundary],
+  limit: Fraction?,
 ) {
+  require limit is none or limit == options.max_duration
   require are_bounds(rows, options, merged, permitted)
   require boundary.misses_no_break(merged.anchors, options.breaks, permitted)
 
   claim every problem: TooNarrow {
-    if breaking.is_least_width(merged, permitted, problem) {
+    if breaking.is_least_width(merged, permitted, limit, problem) {
       nothing_is_narrower(rows, options, problem.needed)
     }
   }
 
   prove every layout: Layout {
     every width: Int {
-      if is_legal(rows, width, options, layout) { breaking.can_finish(merged, permitted, 0, width) }
+      if is_legal(rows, width, options, layout) {
+        breaking.can_finish(merged, permitted, limit, 0, width)
+      }
     }
   } by {
     ends_are_alike(rows, options, merged, permitted, layout)
-    rest_can_be_finished(rows, width, options, merged, permitted, layout, 0, 0)
+    rest_can_be_finished(rows, width, options, merged, permitted, limit, layout, 0, 0)
   }
 }
 
@@ -82,6 +86,7 @@ proof fn ends_are_alike(
 
   claim layout.lines.size > 0
     and are_alike(rows, options, merged, layout.lines[0].start, permitted[0].time)
+  claim not is_earlier(permitted[0].time, layout.lines[0].start)
   claim is_same_time(layout.lines[layout.lines.size - 1].end, permitted[permitted.size - 1].time)
 
   prove grid.starts_the_piece(rows, options.signs, permitted[0].time)
@@ -252,6 +257,7 @@ proof fn break_has_a_boundary(
   spec time = layout.lines[number].start
   claim any at in 1..permitted.size - 1 {
     are_alike(rows, options, merged, time, permitted[at].time)
+      and not is_earlier(permitted[at].time, time)
   }
 
   spec last = permitted[permitted.size - 1].time
@@ -277,17 +283,20 @@ proof fn rest_can_be_finished(
   options: Options,
   merged: Grid,
   permitted: [Boundary],
+  limit: Fraction?,
   layout: Layout,
   number: Int,
   at: Int,
 ) {
+  require limit is none or limit == options.max_duration
   require are_bounds(rows, options, merged, permitted), is_legal(rows, width, options, layout)
   require boundary.misses_no_break(merged.anchors, options.breaks, permitted)
   require 0 <= number < layout.lines.size, 0 <= at < permitted.size - 1
   require are_alike(rows, options, merged, layout.lines[number].start, permitted[at].time)
+  require not is_earlier(permitted[at].time, layout.lines[number].start)
   decreases layout.lines.size - number
 
-  claim breaking.can_finish(merged, permitted, at, width)
+  claim breaking.can_finish(merged, permitted, limit, at, width)
 
   spec (set, last) = (layout.lines[number], permitted.size - 1)
   ends_are_alike(rows, options, merged, permitted, layout)
@@ -303,16 +312,18 @@ proof fn rest_can_be_finished(
       number,
       width,
     )
-    prove breaking.fits(merged, permitted, at, last, width)
-      and breaking.can_finish(merged, permitted, last, width)
+    moved_line_is_within(rows, options, layout, number, permitted[at].time, permitted[last].time)
+    prove breaking.fits(merged, permitted, limit, at, last, width)
+      and breaking.can_finish(merged, permitted, limit, last, width)
   } else {
     break_has_a_boundary(rows, options, merged, permitted, layout, number + 1)
     line_has_an_anchor(rows, options, merged, layout, permitted[last].time, number)
     prove every next in 1..last {
-      if are_alike(rows, options, merged, set.end, permitted[next].time) {
+      if are_alike(rows, options, merged, set.end, permitted[next].time)
+          and not is_earlier(permitted[next].time, set.end) {
         at < next
-          and breaking.fits(merged, permitted, at, next, width)
-          and breaking.can_finish(merged, permitted, next, width)
+          and breaking.fits(merged, permitted, limit, at, next, width)
+          and breaking.can_finish(merged, permitted, limit, next, width)
       }
     } by {
       anchor_is_between(merged, permitted[at].time, permitted[next].time)
@@ -332,7 +343,8 @@ proof fn rest_can_be_finished(
         number,
         width,
       )
-      rest_can_be_finished(rows, width, options, merged, permitted, layout, number + 1, next)
+      moved_line_is_within(rows, options, layout, number, permitted[at].time, permitted[next].time)
+      rest_can_be_finished(rows, width, options, merged, permitted, limit, layout, number + 1, next)
     }
   }
 }

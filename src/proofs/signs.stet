@@ -533,32 +533,15 @@ proof fn boundary_is_no_dodge(
   spec start = permitted[at].time
   claim not is_a_dodge(rows, options, start)
 
-  spec anchors = merged.anchors
-  if anchors.find_where(anchor => not is_earlier(anchor, start)) is some(next) {
-    silence_parts_anchors(anchors, next, start)
-    prove every other in 1..permitted.size - 1 {
-      if boundary.is_just_before(anchors, next, permitted[other].time) { other == at }
-    } by {
-      silence_parts_anchors(anchors, next, permitted[other].time)
-      prove other == at
-        or boundary.has_anchor(
-          anchors,
-          permitted[min(at, other)].time,
-          permitted[max(at, other)].time,
-          false,
-        )
-    }
-
-    prove every sign in options.signs {
-      every time in options.breaks {
-        if is_earlier(start, sign.time) and is_same_time(time, sign.time) {
-          not is_silent(rows, options.signs, start, sign.time)
-        }
+  prove every sign in options.signs {
+    every time in options.breaks {
+      if is_earlier(start, sign.time) and is_same_time(time, sign.time) {
+        not is_silent(rows, options.signs, start, sign.time)
       }
-    } by {
-      same_times_agree(time, sign.time, anchors[next])
-      prove is_earlier(anchors[next], sign.time)
     }
+  } by {
+    same_times_agree(time, sign.time, start)
+    boundary_ends_its_silence(rows, options, merged, permitted, at, time)
   }
 }
 
@@ -567,12 +550,13 @@ proof fn no_line_dodges(
   options: Options,
   merged: Grid,
   permitted: [Boundary],
+  limit: Fraction?,
   numbers: [Size],
   layout: Layout,
   width: Int,
 ) {
   require are_bounds(rows, options, merged, permitted),
-    breaking.is_choice(merged, permitted, numbers, width)
+    breaking.is_choice(merged, permitted, limit, numbers, width)
   require boundary.misses_no_break(merged.anchors, options.breaks, permitted)
   require layout.lines.size == numbers.size - 1
   require every at, set in layout.lines {

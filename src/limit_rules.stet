@@ -1,0 +1,95 @@
+// What `lay_out` is proved to do with a limit on a line's time, in terms of just its input and its
+// result.
+
+part of spacing
+
+pub spec fn keeps_to_the_limit(max_duration: Fraction?, layout: Layout) -> Bool {
+  every set in layout.lines { keeps_to(max_duration, set.start, set.end) }
+}
+
+// Of the breaks in one silence only the last counts. So no line may keep to the limit just by
+// ending at an earlier one.
+pub spec fn dodges_no_limit(rows: [List<Symbol>], options: Options, layout: Layout) -> Bool {
+  every number in 0..layout.lines.size - 1 {
+    set = layout.lines[number]
+    every later in options.breaks {
+      if is_earlier(set.end, later) and is_silent(rows, options.signs, set.end, later) {
+        keeps_to(options.max_duration, set.start, later)
+      }
+    }
+  }
+}
+
+// A limit that the whole piece is within changes neither a layout nor a refusal.
+pub proof fn loose_limit_changes_nothing(
+  rows: [List<Symbol>],
+  width: Length,
+  options: Options,
+  start: Fraction,
+  end: Fraction,
+  limit: Fraction,
+) {
+  require options.max_duration is none, limit.numerator > 0
+  require is_piece_within(rows, options.signs, start, end, limit)
+
+  spec limited = Options { ..options, max_duration: limit }
+  claim if lay_out(rows, width, options) succeeds { not (lay_out(rows, width, limited) fails) }
+  claim if lay_out(rows, width, limited) succeeds { not (lay_out(rows, width, options) fails) }
+  claim if lay_out(rows, width, options) returns layout
+      and lay_out(rows, width, limited) returns other {
+    identical(other, layout)
+  }
+
+  claim if lay_out(rows, width, options) fails problem
+      and lay_out(rows, width, limited) fails other {
+    identical(other, problem)
+  }
+
+  prove if prepare(rows, options) returns prepared {
+    prepare(rows, limited) returns same and identical(same, prepared)
+  }
+
+  if prepare(rows, limited) returns prepared {
+    limit_covers_the_piece(rows, limited, prepared.0, prepared.1, start, end, limit)
+  }
+}
+
+// The piece is empty, or else runs from `start` to `end` and is no longer than the limit.
+spec fn is_piece_within(
+  rows: [List<Symbol>],
+  signs: [Sign],
+  start: Fraction,
+  end: Fraction,
+  limit: Fraction,
+) -> Bool {
+  grid.is_blank(rows, signs)
+    or grid.starts_the_piece(rows, signs, start)
+      and grid.ends_the_piece(rows, signs, end)
+      and fraction.is_within(start, end, limit)
+}
+
+pub spec fn is_bad_limit(max_duration: Fraction?) -> Bool {
+  max_duration is some(limit) and limit.numerator <= 0
+}
+
+// The time that's named is longer than the limit. It runs between breaks or the piece's ends, and
+// any break inside it is in the silence that it ends with.
+pub spec fn is_too_long(rows: [List<Symbol>], options: Options, problem: TooLong) -> Bool {
+  TooLong { limit, start, end } = problem
+  options.max_duration == limit
+    and not fraction.is_within(start, end, limit)
+    and (options.breaks.has(start) or grid.starts_the_piece(rows, options.signs, start))
+    and (options.breaks.has(end) or grid.ends_the_piece(rows, options.signs, end))
+    and every time in options.breaks {
+      if is_earlier(start, time) and is_earlier(time, end) {
+        is_silent(rows, options.signs, time, end)
+      }
+    }
+}
+
+// No layout keeps the rules, however wide it is.
+pub spec fn nothing_is_legal(rows: [List<Symbol>], options: Options) -> Bool {
+  every layout: Layout {
+    every width: Int { not is_legal(rows, width, options, layout) }
+  }
+}
