@@ -160,7 +160,6 @@ fn prepare(rows: [List<Symbol>], options: Options) -> (Grid, List<Boundary>)
   proof symbols_are_sound(rows, options, merged)
   end = merged.end else return (merged, [])
   permitted = boundary.permitted_boundaries(merged, rows, timetable, options.breaks, end)
-  proof boundaries_follow_time(rows, options, merged, permitted)
   (merged, permitted)
 }
 

@@ -59,6 +59,7 @@ pub fn in_force(max_duration: Fraction?, boundaries: [Boundary]) -> Fraction?
       }
     }
   } by {
+    // Each of the two parts is inside the whole line.
     inner_line_is_within(boundaries, limit, a, a, b, c)
     inner_line_is_within(boundaries, limit, a, b, c, c)
   }

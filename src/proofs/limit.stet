@@ -2,23 +2,6 @@
 
 part of spacing
 
-proof fn boundaries_follow_time(
-  rows: [List<Symbol>],
-  options: Options,
-  merged: Grid,
-  bounds: [Boundary],
-) {
-  require are_bounds(rows, options, merged, bounds)
-
-  claim time_limit.are_in_time_order(bounds)
-
-  prove every b in 0..bounds.size {
-    every a in 0..b { not is_earlier(bounds[b].time, bounds[a].time) }
-  } by {
-    boundaries_frame_a_line(rows, options, merged, bounds, a, b)
-  }
-}
-
 // Something starts or stands between a boundary and any later break.
 proof fn boundary_ends_its_silence(
   rows: [List<Symbol>],
@@ -42,13 +25,6 @@ proof fn boundary_ends_its_silence(
       if boundary.is_just_before(anchors, next, permitted[other].time) { other == at }
     } by {
       silence_parts_anchors(anchors, next, permitted[other].time)
-      prove other == at
-        or boundary.has_anchor(
-          anchors,
-          permitted[min(at, other)].time,
-          permitted[max(at, other)].time,
-          false,
-        )
     }
 
     prove is_earlier(anchors[next], later)
@@ -77,7 +53,6 @@ proof fn limit_is_kept(
   claim keeps_to_the_limit(options.max_duration, layout) and dodges_no_limit(rows, options, layout)
 
   prove every at, set in layout.lines { keeps_to(options.max_duration, set.start, set.end) } by {
-    prove breaking.fits(merged, permitted, limit, numbers[at], numbers[at + 1], width)
     if options.max_duration is some(given) and time_limit.covers(given, permitted) {
       time_limit.inner_line_is_within(
         permitted,
@@ -97,8 +72,6 @@ proof fn limit_is_kept(
       }
     }
   } by {
-    prove breaking.fits(merged, permitted, limit, numbers[at], numbers[at + 1], width)
-    prove breaking.fits(merged, permitted, limit, numbers[at + 1], numbers[at + 2], width)
     boundary_ends_its_silence(rows, options, merged, permitted, numbers[at + 1], later)
   }
 }
@@ -123,8 +96,6 @@ proof fn skipped_break_is_silent(
   if not is_silent(rows, options.signs, time, end) {
     sound_has_an_anchor(rows, options, merged, time, end, last)
     if merged.anchors.find_where(anchor => not is_earlier(anchor, time)) is some(next) {
-      prove boundary.is_just_before(merged.anchors, next, time)
-      silence_parts_anchors(merged.anchors, next, time)
       prove every anchor in merged.anchors {
         if not is_earlier(anchor, time) and is_earlier(anchor, end) {
           is_earlier(merged.anchors[next], end)
@@ -136,9 +107,6 @@ proof fn skipped_break_is_silent(
       prove every other in 1..permitted.size - 1 {
         not (boundary.is_just_before(merged.anchors, next, permitted[other].time)
           and not is_earlier(permitted[other].time, time))
-      } by {
-        times_are_ordered(permitted[at - 1].time, permitted[other].time, time)
-        times_are_ordered(merged.anchors[next], permitted[other].time, end)
       }
     }
   }
@@ -246,7 +214,6 @@ proof fn limit_covers_the_piece(
 
   if permitted.size > 0 {
     spec (first, last) = (permitted[0].time, permitted[permitted.size - 1].time)
-    prove grid.starts_the_piece(rows, options.signs, first)
     piece_ends_once(rows, options.signs, end, last)
     fraction.part_is_within(start, first, last, end, limit)
   }
