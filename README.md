@@ -43,14 +43,25 @@ demo/main.stet is a longer program, which sets a song with lyrics, bar lines and
 | `padding` | The least clear space between two symbols in a row, and beside a sign. The default is 0. |
 | `last_line` | `:justified` (the default) fills the width, and `:natural` isn't stretched. With a very large width, `:natural` gives one line to scroll along. |
 | `signs` | Bar lines, clefs and the like, in any order of time. By default there are none. |
+| `max_duration` | The longest time that a line may last, such as `Fraction(4)`. The default is `none`, for no limit. |
 
 In the result, `places[row][index]` has each symbol's `line` and `x`. Each of `lines` has its `start` and `end` times, its `width`, its `columns`, with a `time` and an `x` for each distinct start, and its `signs`.
 
 It fails with:
 
-- `TooNarrow`, whose `needed` is the least width that would do, over all choices of breaks. Its `start` and `end` are those of a widest line in such a choice. `needed` may be more than any `Length`, so check it before you try again.
+- `TooNarrow`, whose `needed` is the least width that would do, over all choices of breaks that keep to the limit. Its `start` and `end` are those of a widest line in such a choice. `needed` may be more than any `Length`, so check it before you try again.
 - `BadSymbol`, if a duration is negative, an end doesn't fit in a `Fraction`, or two symbols in one row start together.
 - `BadSign`, with the `number` of a sign that stands in a `row` that doesn't exist.
+- `BadLimit`, with the `limit`, if `max_duration` is zero or less.
+- `TooLong`, if no choice of breaks keeps to the `limit`. Its `start` and `end` are those of the first stretch that lasts longer and can't be broken.
+
+A bad sign is named first, then a bad symbol, a bad limit, a stretch that's too long, and last the width.
+
+## Limiting a line's time
+
+With `max_duration: Fraction(4)`, no line lasts longer than 4 from its `start` to its `end`, silences included. That goes for the last line too, so a piece that would fit on one line may be broken. The best balanced of the choices that keep to the limit is taken, so six equal bars are set as three and three, or as four and two if the last line is `:natural`.
+
+The limit permits no break, and of several breaks in one silence or under one long symbol, only the last counts. So to set a sparse cue sheet a minute to a line, put each minute in `breaks`, and give it a sign too. `Sign { time, rows: [] }` will do, and is never shown.
 
 ## Signs
 
@@ -77,9 +88,9 @@ A sign permits no break, so put its time in `breaks` too. Of several breaks with
 
 Neighboring columns are joined by springs that grow as the square root of the time between them, so four times the duration gets twice the room. Rods of fixed length keep a row's symbols apart and inside the line, and may pass over other rows' columns. Each line is pulled to its width with one force, and the springs under a rod share its length. Signs are cut out of the line while it's pulled, and then put back. Only then are the positions rounded. The breaks are chosen together, to keep all the lines close to their natural widths.
 
-A million symbols in 30 rows take about a second on ordinary pages (bench/main.stet), and a bar line and a clef at every bar add a tenth to a third. One line on which every symbol collides takes up to about 3 s for 100,000. Three things can take time that grows as the square of their size:
+A million symbols in 30 rows take about a second on ordinary pages (bench/main.stet), and a bar line and a clef at every bar add a tenth to a third. A limit of four bars adds nothing, if the breaks are at bar lines. One line on which every symbol collides takes up to about 3 s for 100,000. Three things can take time that grows as the square of their size:
 
-- Choosing breaks takes the number permitted times the columns on a line. That score takes about 3 s on seven very long lines, but 20,000 columns on two lines, with a break permitted at each, take about 15 s.
+- Choosing breaks takes the number permitted times the columns on a line. That score takes about 3 s on seven very long lines, but 20,000 columns on two lines, with a break permitted at each, take about 15 s. A piece that fits on one line skips this, unless a limit breaks it. So on the widest page, a million notes with a break permitted at each take about four times as long under a limit of four bars.
 - Thousands of rows can be slow if they all collide at once. 8,000 rows that each reach to the line's edge take about 10 s.
 - Signs can make a break too wide to take, and finding the way around such breaks can mean trying every line that would fit if it were fully squeezed. That's slow if thousands of bars would. 10,000 silent bars whose signs have no middle form take about 5 s to be refused.
 
@@ -92,6 +103,7 @@ The exact statements are the claims on `lay_out`, and the terms in src/rules.ste
 - Any two symbols of a row that are on one line have at least the padding between them.
 - On a line, a gap is at most a unit wider than any gap that lasts as long or longer, unless a collision spans it and not the other. A gap is between neighbors among the line's edges, its columns and its groups of signs. A collision is a symbol that touches the line's edge, or only the padding between two symbols of a row, two signs, or a sign and a symbol of its rows. That they had to be so close isn't proved.
 - Lines meet only at permitted breaks, and each symbol is on the line whose time it starts in. The first line starts at the earliest start or sign, and the last ends at the latest end or sign.
+- No line lasts longer than `max_duration`, by exact arithmetic.
 - Each line has a symbol or the time of a sign, and its columns are just its symbols' starts.
 - Each line shows exactly the signs that belong on it, at their own widths, in time order and inside its width. Those of one time and form are in the order given, exactly the padding apart. Opening signs begin at the left edge, and closing signs end at the right.
 - A sign has at least the padding between it and any other sign, or any symbol of its rows. Every symbol's position is on the proper side of it.
@@ -99,8 +111,12 @@ The exact statements are the claims on `lay_out`, and the terms in src/rules.ste
 
 Whenever it fails:
 
-- With `TooNarrow`, `needed` is more than the width that was asked for, and is the least that would do. No narrower layout keeps the rules above on order, overlap, signs and breaks, however it's spaced. That leaves out one that breaks earlier in a silence whose last break is at a sign, which `lay_out` never does (see NOTES.md). And the same call isn't refused at `needed` or any larger width.
-- With `BadSymbol` or `BadSign`, what it names has the fault that it gives.
+- With `TooNarrow`, `needed` is more than the width that was asked for, and is the least that would do. No narrower layout keeps the rules above on order, overlap, signs, breaks and the limit, however it's spaced. That leaves out one that breaks earlier in a silence, where the last break is at a sign or would make the line too long, which `lay_out` never does (see NOTES.md). And the same call isn't refused at `needed` or any larger width.
+- With `BadSymbol` or `BadSign`, what it names has the fault that it gives. No other failure is given while there's such a fault.
+- With `BadLimit`, it gives your limit, which is zero or less. Every such limit is refused this way, unless a sign or a symbol is.
+- With `TooLong`, the stretch that it names lasts longer than your limit, and runs between permitted breaks or the piece's ends. Nothing starts or stands from any break inside it until its end. No layout of any width keeps the rules, leaving out the same ones as for `TooNarrow`.
+
+A positive limit that the whole piece is within gives the same layout, or the same failure, as no limit.
 
 Making and adding fractions keeps their exact values, and a sum is only refused if no `Fraction` can hold it.
 
@@ -111,7 +127,7 @@ The proofs are about calls that return or fail. They don't rule out a panic or a
 - That a call doesn't panic and does end, with times and lengths from the whole of their ranges (tests/extremes.tests) and with a million symbols (test/large_scores.sh).
 - How much more room a longer gap gets, which goes by the square root of its time. Giving every gap the same room would meet the proofs.
 - That every gap is within a unit of its share if no symbols would collide there (tests/proportion.tests), and that a crowded bar is spaced the same on a long line as on a short one (tests/long_lines.tests). NOTES.md has the exception, for very long lines.
-- That no other choice of breaks is better balanced, that a line isn't squeezed to under half if it can be broken into parts that fit, and how wide a `:natural` last line is. Separate models judge these (tests/balance.tests and tests/sign_model.tests). Of several breaks in one silence, only the last counts as a choice.
-- That the gap between a sign and the column of its time gets only what collisions force, and that a piece that fits on one line at its natural width isn't broken (tests/sign_model.tests).
-- That `TooNarrow` names a widest line of a narrowest choice of breaks.
+- That no other choice of breaks that keeps to the limit is better balanced, that a line isn't squeezed to under half if it can be broken into parts that fit, and how wide a `:natural` last line is. Separate models judge these (tests/balance.tests and tests/sign_model.tests). Of several breaks in one silence, only the last counts as a choice.
+- That the gap between a sign and the column of its time gets only what collisions force, and that a piece that fits on one line at its natural width, and is within the limit, isn't broken (tests/sign_model.tests).
+- That `TooNarrow` names a widest line of a narrowest choice of breaks, and that `TooLong` names the first stretch that's too long.
 - That fractions are in lowest terms, which `==` relies on.

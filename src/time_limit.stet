@@ -21,8 +21,9 @@ pub TooLong is Shown {
   }
 }
 
-// Returns the limit that the breaks have to keep to, or none if the whole piece is within it. A
-// line may then run from any boundary to the next, so there's always some choice of breaks.
+// Returns the limit that the breaks have to keep to, or none if the whole piece is within it.
+// Unless this fails, a line may run from any boundary to the next, so some choice of breaks keeps
+// to it.
 pub fn in_force(max_duration: Fraction?, boundaries: [Boundary]) -> Fraction?
     fails BadLimit | TooLong {
   proved require are_in_time_order(boundaries)
