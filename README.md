@@ -104,17 +104,23 @@ The exact statements are the claims on `lay_out`, and the terms in src/rules.ste
 - On a line, a gap is at most a unit wider than any gap that lasts as long or longer, unless a collision spans it and not the other. A gap is between neighbors among the line's edges, its columns and its groups of signs. A collision is a symbol that touches the line's edge, or only the padding between two symbols of a row, two signs, or a sign and a symbol of its rows. That they had to be so close isn't proved.
 - Lines meet only at permitted breaks, and each symbol is on the line whose time it starts in. The first line starts at the earliest start or sign, and the last ends at the latest end or sign.
 - No line lasts longer than `max_duration`, by exact arithmetic.
-- Each line has a symbol or the time of a sign, and its columns are just its symbols' starts.
+- No line is empty: each has a symbol or the time of a sign. A sign at a line's end doesn't count for this, unless it's the only line.
+- A line's columns are just its symbols' starts.
 - Each line shows exactly the signs that belong on it, at their own widths, in time order and inside its width. Those of one time and form are in the order given, exactly the padding apart. Opening signs begin at the left edge, and closing signs end at the right.
 - A sign has at least the padding between it and any other sign, or any symbol of its rows. Every symbol's position is on the proper side of it.
 - No symbol reaches past an edge of its line. Every line has exactly the width that was asked for, except that the last may be narrower if it's `:natural` or takes no time.
 
 Whenever it fails:
 
-- With `TooNarrow`, `needed` is more than the width that was asked for, and is the least that would do. No narrower layout keeps the rules above on order, overlap, signs, breaks and the limit, however it's spaced. That leaves out one that breaks earlier in a silence, where the last break is at a sign or would make the line too long, which `lay_out` never does (see NOTES.md). And the same call isn't refused at `needed` or any larger width.
+- With `TooNarrow`, `needed` is more than the width that was asked for, and is the least that would do. No narrower layout keeps the rules above, however unevenly it's spaced. The same call isn't refused at `needed` or any larger width.
 - With `BadSymbol` or `BadSign`, what it names has the fault that it gives. No other failure is given while there's such a fault.
 - With `BadLimit`, it gives your limit, which is zero or less. Every such limit is refused this way, unless a sign or a symbol is.
-- With `TooLong`, the stretch that it names lasts longer than your limit, and runs between permitted breaks or the piece's ends. Nothing starts or stands from any break inside it until its end. No layout of any width keeps the rules, leaving out the same ones as for `TooNarrow`.
+- With `TooLong`, the stretch that it names lasts longer than your limit, and runs between permitted breaks or the piece's ends. If there's a break inside it, no symbol starts and no sign stands from there until the stretch ends. No layout of any width keeps the rules above.
+
+`TooNarrow` and `TooLong` don't rule out two kinds of layout that `lay_out` never makes, so your piece may be refused although one of these would fit:
+
+- One with an empty line, such as a last line with only the end of a held note and the final bar line.
+- One that breaks in a silence ahead of a later break there, if the later one is at a sign or would make the line too long. A silence is any time in which no symbol starts and no sign stands.
 
 A positive limit that the whole piece is within gives the same layout, or the same failure, as no limit.
 
