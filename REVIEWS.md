@@ -46,3 +46,32 @@ README.md or NOTES.md names each of these gaps, so I don't count them as bugs.
 2. **Permitting one more break can turn a layout into a refusal.** Cues at 0 and 90 that each last 10, with a limit of 60 and a break at 60, are set from 0 to 60 and from 60 to 100. Permit a break at 90 too, and they get `TooLong` from 0 to 90. The same lines would still keep to the limit, and neither is empty. Your ruling that only a silence's last break counts was about a sign that won't fit.
 3. **No break counts after the last start, unless a sign follows it before the piece's end.** One note from 0 to 8, with a break at 4, a final bar line at 8 and a limit of 4, gets `TooLong`. README.md's "under one long symbol, only the last counts" reads as if that break would count.
 4. **Many silent bars are slow even when they aren't refused.** One note and 20,000 signs that are never shown, one at each whole time with a break, take 13 s at a width of 8000. With a limit of 4 they take 17 ms. These are the signs that README.md recommends for a cue sheet.
+
+## 2027-01-09, a second look, mostly at crowded lines
+
+I called `lay_out` at f31f81f from a separate project that added the package as README.md says, and found one small bug. The code hasn't changed since the review above, so its two bugs still stand. I tried:
+
+- 4,000 crowded pieces of up to eight rows, with signs and symbols that take no time, against a model of my own for sharing out a line. On all 5,681 lines that take time, each column was its exact position rounded.
+- 4,000 scores, each changed in six ways that shouldn't move anything: shifting the times, making them four times as long with half the unit space, shuffling the rows' symbols and the breaks, repeating the rows, permitting only the breaks that were taken, and setting the limit to the longest line's time. Nothing moved.
+- About 6,000 crowded lines of 150 to 1,000 columns, against a copy of the package that never trades evenness for speed. Those of tuplets, or of notes played a little off the beat, all agreed. Some whose rows take turns didn't, which is the bug.
+- The time taken by crowded lines and pages, and by one break that a sign blocks. I also ran the benchmark and `stet release`, which passes.
+
+### Bug 3: a crowded line of just over 200 columns can be spaced unevenly
+
+SPEC.md lets a gap be wider than its equals only if a collision forces it. The exception in NOTES.md is for collisions that "interlock for thousands of columns", and README.md calls those "very long lines". But it happens on a line of 14 bars.
+
+There are 224 notes in 12 rows that take turns. Note i, from 0, is in row i mod 12, starts at i/16, lasts 1/16, and reaches 0 to the left and 1000 + (i² mod 31) to the right. The unit space is 100 and the width is 19476, with no padding, breaks or signs.
+
+| | Notes 211 to 216 | Their five equal gaps |
+|-|-|-|
+| Right | 17466, 17616, 17766, 17917, 18067, 18205 | 150, 150, 151, 150, 138 |
+| The program | 17466, 17627, 17788, 17948, 18109, 18205 | 161, 161, 160, 161, 96 |
+
+The right answer is my model's. Nothing overlaps in it, and it has the same width and the same narrowest gap, so no collision forces the 161s. In all, 72 of the notes are out of place. The same pattern goes wrong with as few as 210 notes, and so did 15 of 40 lines of 256 columns in 16 rows, with random reaches from 9,000 to 10,000. It's only a matter of looks, and I saw it only where rows take turns with symbols of nearly one width.
+
+### For the owner to decide
+
+These go on from the list above.
+
+5. **One blocked break can cost over a minute.** README.md warns of this "if thousands of bars would" fit on a squeezed line, which sounds rare. But symbols reach 0 by default, and then it holds on any page with the fine unit that README.md recommends. Take 50,000 such cues that each last 1, with a break at each, a unit space of 8000 and a width of 200,000. They take 0.3 s. Add one sign in their row at 49,990, 300,000 wide opening and 400 middle, and they take 72 s. With 20,000 cues it's 16 s, or 0.13 s if they reach 500 to each side.
+6. **Crowded scores take longer than README.md's figures.** Both inputs are like bug 3's, in 30 rows. With 100,000 notes that reach 99,000 + (i² mod 997), one `:natural` line takes 7 s, against "up to about 3 s". With a million that reach 9,900 + (i² mod 97), a break at each bar and a width of 66,000, the pages take 9 s, against "about a second". The benchmark met README.md's figures on the same machine.
