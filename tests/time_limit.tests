@@ -124,22 +124,48 @@ test "the first stretch that's too long and can't be broken is refused, at any w
     == "the time from 3 to 7 can't be broken, and is longer than the limit of 3"
 }
 
-test "a last note that outlasts the limit is refused, since no break in it counts" {
-  row = [note(0), note(1, 5)]
-  options = Options { ..limited(row, Fraction(4)), breaks: times([1, 2, 3, 4, 5]) }
-  expect lay_out([row], 500, options) fails TooLong { start, end, .. }
-    and (start, end) == (Fraction(1), Fraction(6))
+// Cues that each last 10, with a limit of 60 unless another is given.
+fn cue_sheet(starts: [Int], breaks: [Int], width: Length = 1000, limit: Int = 60) -> Layout {
+  row = starts.map(start => note(start, 10))
+  lay_out([row], width, Options { ..limited(row, Fraction(limit)), breaks: times(breaks) })
 }
 
-test "an earlier break in a silence only helps if a sign makes it count" {
-  row = [note(0), note(90)]
-  options = Options { ..limited(row, Fraction(60)), breaks: times([60, 90]) }
-  expect lay_out([row], 800, options) fails TooLong { start, end, .. }
-    and (start, end) == (Fraction(0), Fraction(90))
+test "a minute with no cue gets an empty line" {
+  layout = cue_sheet([0, 130], [60, 120])
+  expect shown(layout) == ["0 to 60: [5]", "60 to 120: []", "120 to 140: [500]"]
+  expect layout.lines.all(line => line.width == 1000)
+  expect cue_sheet([0, 130], [60, 120], width: 9) fails TooNarrow { needed: 10, .. }
+}
 
+test "only a silence's last break counts if that keeps to the limit" {
+  expect shown(cue_sheet([0, 130], [60, 120], limit: 120)) == ["0 to 120: [5]", "120 to 140: [500]"]
+}
+
+test "permitting a later break in a silence doesn't get it refused" {
+  expect shown(cue_sheet([0, 90], [60, 90][..each(1, 2)])) == ["0 to 60: [5]", "60 to 100: [634]"]
+}
+
+test "breaks in a long silence may be unsorted, repeated or outside the piece" {
+  expect cue_sheet([0, 130], [120, 200, 60, 0, 140, 60, -60]) == cue_sheet([0, 130], [60, 120])
+}
+
+test "a last note that outlasts the limit is broken where that's permitted" {
+  row = [note(0, 8)]
+  bar_line = Sign { time: Fraction(8), rows: [0], middle: 4, closing: 4 }
+  options = Options { ..limited(row, Fraction(4)), breaks: times([4]), signs: [bar_line] }
+  expect shown(lay_out([row], 1000, options)) == ["0 to 4: [5]", "4 to 8: [] #0 at 996"]
+}
+
+test "a refusal names a stretch with no permitted break inside it" {
+  expect cue_sheet([0, 200], [60, 180]) fails TooLong { start, end, .. }
+    and (start, end) == (Fraction(60), Fraction(180))
+}
+
+test "a sign that's never shown makes an earlier break in a silence count" {
+  row = [note(0), note(90)]
   unseen = Sign { time: Fraction(60), rows: [] }
-  expect shown(lay_out([row], 800, Options { ..options, signs: [unseen] }))
-    == ["0 to 60: [5]", "60 to 91: [676]"]
+  options = Options { ..limited(row, Fraction(60)), breaks: times([60, 90]), signs: [unseen] }
+  expect shown(lay_out([row], 800, options)) == ["0 to 60: [5]", "60 to 91: [676]"]
 }
 
 test "a piece that's empty or takes no time is within the smallest limit" {
