@@ -73,18 +73,14 @@ pub spec fn is_bad_limit(max_duration: Fraction?) -> Bool {
 }
 
 // The time that's named is longer than the limit. It runs between breaks or the piece's ends, and
-// any break inside it is in the silence that it ends with.
+// no break is permitted inside it.
 pub spec fn is_too_long(rows: [List<Symbol>], options: Options, problem: TooLong) -> Bool {
   TooLong { limit, start, end } = problem
   options.max_duration == limit
     and not fraction.is_within(start, end, limit)
     and (options.breaks.has(start) or grid.starts_the_piece(rows, options.signs, start))
     and (options.breaks.has(end) or grid.ends_the_piece(rows, options.signs, end))
-    and every time in options.breaks {
-      if is_earlier(start, time) and is_earlier(time, end) {
-        is_silent(rows, options.signs, time, end)
-      }
-    }
+    and every time in options.breaks { not (is_earlier(start, time) and is_earlier(time, end)) }
 }
 
 // No layout keeps the rules, however wide it is.

@@ -74,8 +74,19 @@ fn Piece.lay_out(self, width: Int) -> Layout {
   lay_out(symbols, width, options)
 }
 
-// The piece's start, the breaks that count and its end. An empty piece has none.
+// The piece's start, the breaks that count and its end. An empty piece has none. In a stretch
+// that's too long, it's as if each break had a sign that's never shown.
 fn Piece.cuts(self) -> List<Int> {
+  cuts = @cuts_with_no_limit()
+  needed = @breaks.filter(tick => any to in 1..cuts.size {
+    cuts[to - 1] < tick < cuts[to] and @is_too_long(cuts[to - 1], cuts[to])
+  })
+
+  unseen = needed.map(tick => Mark { time: tick, rows: [], widths: [0, 0, 0] })
+  Piece { ..self, marks: @marks + unseen }.cuts_with_no_limit()
+}
+
+fn Piece.cuts_with_no_limit(self) -> List<Int> {
   notes = @rows().flatten()
   sign_times = @marks.map(mark => Int(mark.time))
   start = (notes.map(note => Int(note.start)) + sign_times).min() else return []
@@ -336,11 +347,12 @@ fn expect_refusal(piece: Piece, cuts: [Int], least: [List<Int>], width: Int) {
     }
 }
 
-// The first two neighboring cuts that are too far apart are named.
+// The first two neighboring cuts that are too far apart are named, and have no break between them.
 fn expect_too_long(piece: Piece, cuts: [Int], width: Int) {
   expect piece.lay_out(width) fails TooLong { limit, start, end }
     and piece.limit == ticks(limit)
     and piece.is_too_long(ticks(start), ticks(end))
+    and not piece.breaks.any(tick => ticks(start) < tick < ticks(end))
     and cuts.find(ticks(start)) is some(from)
     and cuts[from + 1] == ticks(end)
     and every to in 1..=from { not piece.is_too_long(cuts[to - 1], cuts[to]) }
