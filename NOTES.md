@@ -1,8 +1,7 @@
 # Notes
 
 ## Open questions
-- **What if no choice of breaks keeps to the limit?** The ticket doesn't say. A longer line would break rule 11, and a break that wasn't permitted would break rule 5. So we refuse the call with a failure of its own, `TooLong`, which names the first stretch that's too long and can't be broken.
-- **May the limit use a break in a silence that doesn't count today?** We say no, since it's settled that only the last one counts, and no line is left without a symbol or a sign. So cues at 0 and 90, with breaks at 60 and 90, are refused under a limit of 60. A sign at 60, even one that's never shown, makes that break count. A sparse cue sheet needs one at each minute.
+None.
 
 ## Rules that must always hold
 1. Symbols that start together are at the same position, on the same line.
@@ -17,6 +16,7 @@
 10. A sign never overlaps another sign, or a symbol in its rows.
 11. No line lasts longer than my limit.
 12. A limit that the whole piece is within changes nothing.
+13. I'm only told that a stretch is too long if I permitted no break inside it.
 
 ## Other rules
 - A line lasts from its start time to its end time, silences included, and may last exactly the limit. That goes for the last line too, and the comparison is exact. The limit only affects where the lines break.
@@ -34,6 +34,7 @@
 - A line is only squeezed to under half its natural width if it can't be broken into parts that fit.
 - Of the choices that keep to the limit, the breaks give the least total of the lines' squared strains. A stretched line's strain is the logarithm of its width over its natural width. A squeezed line's is the same, but counts only the room beyond its least width. One unit is added to both sides of each ratio, and of two lines that tie, the longer wins.
 - A break only counts if it's after one start and no later than the next, and of several there, only the last does. That holds even if the last is at a sign that won't fit. Any sign's time is like a start for this, even if it's never shown, except at the piece's end. So a line may have no symbols. A sign permits no break by itself.
+- Where two neighboring breaks that count by that rule, or the piece's ends, are further apart than the limit, every permitted break strictly between them counts too. It's as if each had a sign that's never shown, so a line may be empty. If a stretch is still too long, the call is refused, and names the first.
 - A line may break while a symbol is still sounding. The symbol stays on the line where it starts.
 - A break can make a line wider, and so can a limit that forces one. The width needed is the least over all choices of breaks that keep to the limit, and a refusal names a widest line of such a choice.
 - The first line starts at the earliest start or sign, and the last ends at the latest end or sign, even with no symbols. A silence belongs to the gap that it's in, so a symbol's end never makes a column.

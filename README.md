@@ -53,7 +53,7 @@ It fails with:
 - `BadSymbol`, if a duration is negative, an end doesn't fit in a `Fraction`, or two symbols in one row start together.
 - `BadSign`, with the `number` of a sign that stands in a `row` that doesn't exist.
 - `BadLimit`, with the `limit`, if `max_duration` is zero or less.
-- `TooLong`, if no choice of breaks keeps to the `limit`. Its `start` and `end` are those of the first stretch that lasts longer and can't be broken.
+- `TooLong`, if no choice of breaks keeps to the `limit`. Its `start` and `end` are those of the first stretch that lasts longer and has no permitted break inside it.
 
 A bad sign is named first, then a bad symbol, a bad limit, a stretch that's too long, and last the width.
 
@@ -61,7 +61,7 @@ A bad sign is named first, then a bad symbol, a bad limit, a stretch that's too 
 
 With `max_duration: Fraction(4)`, no line lasts longer than 4 from its `start` to its `end`, silences included. That goes for the last line too, so a piece that would fit on one line may be broken. The best balanced of the choices that keep to the limit is taken, so six equal bars are set as three and three, or as four and two if the last line is `:natural`.
 
-The limit permits no break, and of several breaks in one silence or under one long symbol, only the last counts. So to set a sparse cue sheet a minute to a line, put each minute in `breaks`, and give it a sign too. `Sign { time, rows: [] }` will do, and is never shown.
+The limit permits no break. Of several breaks in one silence or under one long symbol, usually only the last counts, but they all do if that would leave a stretch that's longer than the limit. So to set a sparse cue sheet a minute to a line, just put each minute in `breaks`. A minute with no cue gets an empty line.
 
 ## Signs
 
@@ -82,7 +82,7 @@ So give every bar a clef, and only those that start a line are shown. A line's `
 
 Signs of one time and form stand in the order that you gave, exactly the padding apart. A sign keeps the padding from other signs and from the symbols of its rows, while other rows, such as lyrics, may reach past it. It never stretches, and splits a gap as a column does. The piece runs from the earliest start or sign to the latest end or sign.
 
-A sign permits no break, so put its time in `breaks` too. Of several breaks with no start or sign between them only the last counts, which means that silent bars can spread over lines if they have bar lines.
+A sign permits no break, so put its time in `breaks` too. Of several breaks with no start or sign between them only the last counts, unless the limit needs them, which means that silent bars can spread over lines if they have bar lines.
 
 ## How it spaces
 
@@ -104,7 +104,7 @@ The exact statements are the claims on `lay_out`, and the terms in src/rules.ste
 - On a line, a gap is at most a unit wider than any gap that lasts as long or longer, unless a collision spans it and not the other. A gap is between neighbors among the line's edges, its columns and its groups of signs. A collision is a symbol that touches the line's edge, or only the padding between two symbols of a row, two signs, or a sign and a symbol of its rows. That they had to be so close isn't proved.
 - Lines meet only at permitted breaks, and each symbol is on the line whose time it starts in. The first line starts at the earliest start or sign, and the last ends at the latest end or sign.
 - No line lasts longer than `max_duration`, by exact arithmetic.
-- No line is empty: each has a symbol or the time of a sign. A sign at a line's end doesn't count for this, unless it's the only line.
+- A line is only empty if it starts inside a long stretch, which is a part of the piece that lasts longer than the limit and has no silence's last break inside it. Any other line has a symbol or the time of a sign. A sign at a line's end doesn't count for this, unless it's the only line.
 - A line's columns are just its symbols' starts.
 - Each line shows exactly the signs that belong on it, at their own widths, in time order and inside its width. Those of one time and form are in the order given, exactly the padding apart. Opening signs begin at the left edge, and closing signs end at the right.
 - A sign has at least the padding between it and any other sign, or any symbol of its rows. Every symbol's position is on the proper side of it.
@@ -115,9 +115,9 @@ Whenever it fails:
 - With `TooNarrow`, `needed` is more than the width that was asked for, and is the least that would do. No narrower layout keeps the rules above, however unevenly it's spaced. The same call isn't refused at `needed` or any larger width.
 - With `BadSymbol` or `BadSign`, what it names has the fault that it gives. No other failure is given while there's such a fault.
 - With `BadLimit`, it gives your limit, which is zero or less. Every such limit is refused this way, unless a sign or a symbol is.
-- With `TooLong`, the stretch that it names lasts longer than your limit, and runs between permitted breaks or the piece's ends. If there's a break inside it, no symbol starts and no sign stands from there until the stretch ends. No layout of any width keeps the rules above.
+- With `TooLong`, the stretch that it names lasts longer than your limit, and runs between permitted breaks or the piece's ends. You permitted no break inside it. No layout of any width keeps the rules above.
 
-`TooNarrow` and `TooLong` don't rule out two kinds of layout that `lay_out` never makes, so your piece may be refused although one of these would fit:
+`TooNarrow` doesn't rule out two kinds of layout that `lay_out` never makes, except in a long stretch. So your piece may be refused although one of these would fit:
 
 - One with an empty line, such as a last line with only the end of a held note and the final bar line.
 - One that breaks in a silence ahead of a later break there, if the later one is at a sign or would make the line too long. A silence is any time in which no symbol starts and no sign stands.
@@ -133,7 +133,7 @@ The proofs are about calls that return or fail. They don't rule out a panic or a
 - That a call doesn't panic and does end, with times and lengths from the whole of their ranges (tests/extremes.tests) and with a million symbols (test/large_scores.sh).
 - How much more room a longer gap gets, which goes by the square root of its time. Giving every gap the same room would meet the proofs.
 - That every gap is within a unit of its share if no symbols would collide there (tests/proportion.tests), and that a crowded bar is spaced the same on a long line as on a short one (tests/long_lines.tests). NOTES.md has the exception, for very long lines.
-- That no other choice of breaks that keeps to the limit is better balanced, that a line isn't squeezed to under half if it can be broken into parts that fit, and how wide a `:natural` last line is. Separate models judge these (tests/balance.tests and tests/sign_model.tests). Of several breaks in one silence, only the last counts as a choice.
+- That no other choice of breaks that keeps to the limit is better balanced, that a line isn't squeezed to under half if it can be broken into parts that fit, and how wide a `:natural` last line is. Separate models judge these (tests/balance.tests and tests/sign_model.tests). Of several breaks in one silence, only the last counts as a choice, except in a long stretch.
 - That the gap between a sign and the column of its time gets only what collisions force, and that a piece that fits on one line at its natural width, and is within the limit, isn't broken (tests/sign_model.tests).
 - That `TooNarrow` names a widest line of a narrowest choice of breaks, and that `TooLong` names the first stretch that's too long.
 - That fractions are in lowest terms, which `==` relies on.

@@ -14,6 +14,7 @@ part src/proofs/signs
 import ./src/block { Block, Timetable }
 import ./src/boundary { Boundary }
 import ./src/breaking { Page }
+import ./src/counting
 import ./src/fraction { is_earlier, is_same_time, same_times_agree, times_are_ordered }
 import ./src/grid { Grid }
 import ./src/springs
@@ -70,7 +71,7 @@ pub fn lay_out(rows: [List<Symbol>], width: Length, options: Options) -> Layout
   claim if succeeds { fills_the_width(width, options.last_line, result) }
   claim if succeeds { breaks_as_permitted(rows, options.breaks, result) }
   claim if succeeds { has_only_used_columns(rows, result) }
-  claim if succeeds { has_no_empty_line(options.signs, result) }
+  claim if succeeds { has_no_empty_line(rows, options, result) }
   claim if succeeds { spans_the_piece(rows, options.signs, result) }
   claim if succeeds { dodges_no_sign(rows, options, result) }
   claim if succeeds { shows_signs(options.signs, options.padding, result) }
@@ -147,8 +148,7 @@ fn prepare(rows: [List<Symbol>], options: Options) -> (Grid, List<Boundary>)
   claim if succeeds { time_limit.are_in_time_order(result.1) }
   claim if succeeds and result.1.size == 0 { grid.is_blank(rows, options.signs) }
   claim if succeeds and result.1.size > 0 {
-    are_bounds(rows, options, result.0, result.1)
-      and boundary.misses_no_break(result.0.anchors, options.breaks, result.1)
+    are_bounds(rows, options, result.0, result.1) and misses_no_break(options, result.0, result.1)
   }
 
   claim if fails BadSign(problem) { block.is_misplaced(options.signs, rows.size, problem) }
@@ -159,7 +159,9 @@ fn prepare(rows: [List<Symbol>], options: Options) -> (Grid, List<Boundary>)
   merged = Grid(rows, timetable)
   proof symbols_are_sound(rows, options, merged)
   end = merged.end else return (merged, [])
-  permitted = boundary.permitted_boundaries(merged, rows, timetable, options.breaks, end)
+  starts = counting.line_starts(merged.anchors, options.breaks, end, options.max_duration)
+  permitted = boundary.boundaries_at(merged, rows, timetable, starts, end)
+  prove starts_of(permitted) == starts
   (merged, permitted)
 }
 

@@ -1,3 +1,5 @@
+import ./counting
+
 // The boundaries of a piece with one row, whose times are in quarters.
 fn boundaries_of(starts: [Int], signs: [Sign], breaks: [Int]) -> List<Boundary> {
   row = starts.map(start => {
@@ -7,7 +9,8 @@ fn boundaries_of(starts: [Int], signs: [Sign], breaks: [Int]) -> List<Boundary> 
   timetable = Timetable(signs, 2)
   grid = Grid([row], timetable)
   end = grid.end else panic("the piece isn't empty")
-  permitted_boundaries(grid, [row], timetable, breaks.map(time => Fraction(time, 4)), end)
+  times = counting.line_starts(grid.anchors, breaks.map(time => Fraction(time, 4)), end, none)
+  boundaries_at(grid, [row], timetable, times, end)
 }
 
 fn quarters(boundaries: [Boundary]) -> List<Int> {

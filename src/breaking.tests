@@ -30,7 +30,7 @@ test "no other choice of breaks is better" (
   timetable = Timetable([], 0)
   grid = Grid([row], timetable)
   page = Page { width: 50 + spare, unit_space, last_line, max_duration: none }
-  permitted = boundary.permitted_boundaries(grid, [row], timetable, grid.times, Fraction(53, 4))
+  permitted = boundary.boundaries_at(grid, [row], timetable, grid.times, Fraction(53, 4))
   chosen = choose(grid, permitted, page).map(at => permitted[at])
   best = total_badness(grid, chosen, page) else panic("a line is overfull")
 

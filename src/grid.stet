@@ -315,12 +315,13 @@ fn start_times(rows: [List<Symbol>]) -> List<Fraction> {
   in_order(starts)
 }
 
-fn union(times: [Fraction], others: [Fraction]) -> List<Fraction> {
+pub fn union(times: [Fraction], others: [Fraction]) -> List<Fraction> {
   proved require are_in_order(times)
 
   claim are_in_order(result) and every time in result { times.has(time) or others.has(time) }
   claim every time in times { has_time(result, time) }
   claim every time in others { has_time(result, time) }
+  claim if others.size == 0 { result == times }
 
   if others.is_empty() { copy times } else { in_order(copy times + others) }
 }

@@ -7,12 +7,48 @@ pub spec fn keeps_to_the_limit(max_duration: Fraction?, layout: Layout) -> Bool 
   every set in layout.lines { keeps_to(max_duration, set.start, set.end) }
 }
 
-// Of the breaks in one silence only the last counts. So no line may keep to the limit just by
-// ending at an earlier one.
+// Every break counts that's strictly inside a stretch of the piece that's longer than the limit,
+// and that has none of the breaks inside it that count anyway.
+spec fn is_in_long_stretch(rows: [List<Symbol>], options: Options, time: Fraction) -> Bool {
+  any stretch: Stretch {
+    counting.is_inside(stretch.from, time, stretch.to) and stretch.is_long(rows, options)
+  }
+}
+
+// The time between `from` and `to`, in a piece that runs from `start` to `end`.
+spec data Stretch { start: Fraction, from: Fraction, to: Fraction, end: Fraction }
+
+spec fn Stretch.is_long(self, rows: [List<Symbol>], options: Options) -> Bool {
+  grid.starts_the_piece(rows, options.signs, @start)
+    and grid.ends_the_piece(rows, options.signs, @end)
+    and not is_earlier(@from, @start)
+    and not is_earlier(@end, @to)
+    and not keeps_to(options.max_duration, @from, @to)
+    and every time in options.breaks {
+      if counting.is_inside(@from, time, @to) { not counts_anyway(rows, options, @end, time) }
+    }
+}
+
+// It's the last break by some symbol's start, or by a sign that's before the piece's end.
+spec fn counts_anyway(
+  rows: [List<Symbol>],
+  options: Options,
+  end: Fraction,
+  time: Fraction,
+) -> Bool {
+  any next: Fraction {
+    counting.is_last_by(options.breaks, time, next)
+      and (grid.is_a_start(rows, next)
+        or block.is_a_sign_time(options.signs, next) and is_earlier(next, end))
+  }
+}
+
+// Elsewhere, of the breaks in one silence only the last counts. So no line may keep to the limit
+// just by ending at an earlier one.
 pub spec fn dodges_no_limit(rows: [List<Symbol>], options: Options, layout: Layout) -> Bool {
   every number in 0..layout.lines.size - 1 {
     set = layout.lines[number]
-    every later in options.breaks {
+    is_in_long_stretch(rows, options, set.end) or every later in options.breaks {
       if is_earlier(set.end, later) and is_silent(rows, options.signs, set.end, later) {
         keeps_to(options.max_duration, set.start, later)
       }
@@ -45,8 +81,12 @@ pub proof fn loose_limit_changes_nothing(
     identical(other, problem)
   }
 
-  prove if prepare(rows, options) returns prepared {
-    prepare(rows, limited) returns same and identical(same, prepared)
+  if prepare(rows, options) returns prepared {
+    limit_covers_the_piece(rows, options, prepared.0, prepared.1, start, end, limit)
+  }
+
+  prove if prepare(rows, options) returns prepared and prepare(rows, limited) returns same {
+    identical(same, prepared)
   }
 
   if prepare(rows, limited) returns prepared {

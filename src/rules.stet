@@ -35,13 +35,15 @@ spec fn is_used(rows: [List<Symbol>], layout: Layout, number: Int, column: Colum
 }
 
 // Each line has a column, or else the time of a sign, which may be at its end if it's the only
-// line.
-pub spec fn has_no_empty_line(signs: [Sign], layout: Layout) -> Bool {
+// line. Only one that takes time, and starts inside a stretch that's too long, may have neither.
+pub spec fn has_no_empty_line(rows: [List<Symbol>], options: Options, layout: Layout) -> Bool {
   every set in layout.lines {
-    set.columns.size > 0 or any sign in signs {
-      not is_earlier(sign.time, set.start)
-        and (is_earlier(sign.time, set.end) or layout.lines.size == 1)
-    }
+    set.columns.size > 0
+      or is_earlier(set.start, set.end) and is_in_long_stretch(rows, options, set.start)
+      or any sign in options.signs {
+        not is_earlier(sign.time, set.start)
+          and (is_earlier(sign.time, set.end) or layout.lines.size == 1)
+      }
   }
 }
 
@@ -379,7 +381,7 @@ spec fn is_legal(rows: [List<Symbol>], width: Int, options: Options, layout: Lay
     and stays_inside(rows, width, layout)
     and breaks_as_permitted(rows, options.breaks, layout)
     and has_only_used_columns(rows, layout)
-    and has_no_empty_line(options.signs, layout)
+    and has_no_empty_line(rows, options, layout)
     and spans_the_piece(rows, options.signs, layout)
     and shows_signs(options.signs, options.padding, layout)
     and keeps_signs_clear(rows, options.signs, options.padding, layout)

@@ -127,10 +127,14 @@ spec fn space_beside(shown: ShownSign, symbol: Symbol, place: Place, is_left: Bo
   }
 }
 
-// Of the breaks in one silence only the last counts. That makes no difference to what fits, unless
-// the last is at a sign. So no line may start earlier in the same silence as such a break.
+// Of the breaks in one silence only the last counts, except in a stretch that's too long. That
+// makes no difference to what fits, unless the last is at a sign. So no line may start earlier in
+// the same silence as such a break.
 pub spec fn dodges_no_sign(rows: [List<Symbol>], options: Options, layout: Layout) -> Bool {
-  every number in 1..layout.lines.size { not is_a_dodge(rows, options, layout.lines[number].start) }
+  every number in 1..layout.lines.size {
+    start = layout.lines[number].start
+    is_in_long_stretch(rows, options, start) or not is_a_dodge(rows, options, start)
+  }
 }
 
 spec fn is_a_dodge(rows: [List<Symbol>], options: Options, start: Fraction) -> Bool {

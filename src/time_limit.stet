@@ -12,7 +12,7 @@ pub BadLimit is Shown {
   }
 }
 
-// The time from `start` to `end` is longer than `limit`, and no break inside it counts.
+// The time from `start` to `end` is longer than `limit`, and no break is permitted inside it.
 pub data TooLong { limit: Fraction, start: Fraction, end: Fraction }
 
 pub TooLong is Shown {

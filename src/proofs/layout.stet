@@ -7,15 +7,47 @@ spec fn is_grid_of(rows: [List<Symbol>], options: Options, merged: Grid) -> Bool
     and block.are_in_rows(options.signs, rows.size)
 }
 
+// They lead from the piece's start to its end, by breaks that count.
 spec fn are_bounds(
   rows: [List<Symbol>],
   options: Options,
   merged: Grid,
   bounds: [Boundary],
 ) -> Bool {
+  last = bounds.size - 1
   is_grid_of(rows, options, merged)
+    and boundary.are_boundaries(merged, rows, options.signs, bounds)
+    and last > 0
+    and merged.anchors.size > 0
+    and bounds[0].time == merged.anchors[0]
     and merged.end is some(end)
-    and boundary.are_boundaries(merged, rows, options.signs, options.breaks, end, bounds)
+    and bounds[last].time == end
+    and (every b in 0..last {
+      not is_earlier(end, bounds[b].time)
+        and every a in 0..b { is_earlier(bounds[a].time, bounds[b].time) }
+    })
+    and every at in 1..last {
+      counting.counts(merged.anchors, options.breaks, end, options.max_duration, bounds[at].time)
+    }
+}
+
+// The boundaries have all the breaks that count.
+spec fn misses_no_break(options: Options, merged: Grid, permitted: [Boundary]) -> Bool {
+  (anchors, limit, starts) = (merged.anchors, options.max_duration, starts_of(permitted))
+  merged.end is some(end)
+    and counting.are_line_starts(anchors, options.breaks, end, limit, starts)
+    and counting.misses_no_break(anchors, options.breaks, end, limit, starts)
+}
+
+spec fn starts_of(bounds: [Boundary]) -> [Fraction] {
+  bounds[..max(bounds.size - 1, 0)].map(bound => bound.time)
+}
+
+// The last line also has whatever starts at its very end.
+spec fn has_anchor(anchors: [Fraction], start: Fraction, end: Fraction, is_last: Bool) -> Bool {
+  any anchor in anchors {
+    not is_earlier(anchor, start) and (is_last or is_earlier(anchor, end))
+  }
 }
 
 spec fn all_fit(merged: Grid, chosen: [Boundary], width: Int) -> Bool {
@@ -101,7 +133,7 @@ spec fn is_frame(
 }
 
 proof fn anchor_is_between(merged: Grid, start: Fraction, end: Fraction) {
-  require boundary.has_anchor(merged.anchors, start, end, false)
+  require has_anchor(merged.anchors, start, end, false)
 
   claim is_earlier(start, end)
 }
@@ -133,7 +165,6 @@ proof fn boundaries_frame_a_line(
 
   if b < bounds.size - 1 {
     boundary_is_in_the_piece(rows, options, merged, bounds, b)
-    anchor_is_between(merged, bounds[a].time, bounds[b].time)
     if bounds[a].first_stop > 0 {
       times_are_ordered(bounds[a].time, merged.times[bounds[a].first_stop - 1], bounds[b].time)
     }
@@ -538,6 +569,24 @@ proof fn columns_are_used(
   }
 }
 
+// A line is only left without an anchor by a break that the limit needs.
+proof fn step_has_an_anchor(
+  rows: [List<Symbol>],
+  options: Options,
+  merged: Grid,
+  bounds: [Boundary],
+  at: Int,
+) {
+  require are_bounds(rows, options, merged, bounds), 0 <= at < bounds.size - 1
+
+  spec (start, end) = (bounds[at].time, bounds[at + 1].time)
+  claim is_earlier(start, end) and is_in_long_stretch(rows, options, start)
+    or has_anchor(merged.anchors, start, end, at == bounds.size - 2)
+  claim bounds.size == 2 or is_earlier(merged.anchors[0], bounds[bounds.size - 1].time)
+
+  if at > 0 { boundary_counts(rows, options, merged, bounds, at) }
+}
+
 proof fn lines_have_anchors(
   rows: [List<Symbol>],
   options: Options,
@@ -549,24 +598,24 @@ proof fn lines_have_anchors(
   require is_arranged(rows, options, merged, chosen, settings, layout),
     places_every_symbol(rows, layout)
 
-  claim has_no_empty_line(options.signs, layout) and spans_the_piece(rows, options.signs, layout)
+  claim has_no_empty_line(rows, options, layout) and spans_the_piece(rows, options.signs, layout)
   claim every number in 0..layout.lines.size - 1 {
     is_earlier(layout.lines[number].start, layout.lines[number].end)
   } by {
     pick_line(rows, options, merged, chosen, settings, layout, number)
   }
 
-  if layout.lines.size > 1 { prove merged.anchors.size > 1 }
-
   prove every number, set in layout.lines {
-    set.columns.size > 0 or any sign in options.signs {
-      not is_earlier(sign.time, set.start)
-        and (is_earlier(sign.time, set.end) or layout.lines.size == 1)
-    }
+    set.columns.size > 0
+      or is_earlier(set.start, set.end) and is_in_long_stretch(rows, options, set.start)
+      or any sign in options.signs {
+        not is_earlier(sign.time, set.start)
+          and (is_earlier(sign.time, set.end) or layout.lines.size == 1)
+      }
   } by {
     spec is_last = number == layout.lines.size - 1
     pick_line(rows, options, merged, chosen, settings, layout, number)
-    prove boundary.has_anchor(merged.anchors, set.start, set.end, is_last)
+    step_has_an_anchor(rows, options, merged, chosen, number)
     prove every row, symbols in rows {
       every index, symbol in symbols {
         if not is_earlier(symbol.start, set.start)

@@ -2,7 +2,115 @@
 
 part of spacing
 
-// Something starts or stands between a boundary and any later break.
+// The rules speak of starts and signs where the code has anchors, but they pick the same breaks.
+proof fn last_breaks_agree(
+  rows: [List<Symbol>],
+  options: Options,
+  anchors: [Fraction],
+  last: Fraction,
+  end: Fraction,
+  time: Fraction,
+) {
+  require grid.are_anchors(rows, options.signs, last, anchors), is_same_time(end, last)
+  require is_earlier(anchors[0], time)
+
+  claim counts_anyway(rows, options, end, time)
+    == counting.is_last_break(anchors, options.breaks, time)
+
+  prove every next: Fraction {
+    if counting.is_last_by(options.breaks, time, next) and grid.has_time(anchors, next) {
+      counting.is_last_break(anchors, options.breaks, time)
+    }
+  }
+
+  prove every anchor in anchors {
+    if counting.is_last_by(options.breaks, time, anchor) { counts_anyway(rows, options, end, time) }
+  }
+}
+
+proof fn long_stretches_agree(
+  rows: [List<Symbol>],
+  options: Options,
+  anchors: [Fraction],
+  last: Fraction,
+  stretch: Stretch,
+) {
+  require grid.are_anchors(rows, options.signs, last, anchors)
+  require grid.ends_the_piece(rows, options.signs, last)
+  require grid.starts_the_piece(rows, options.signs, stretch.start)
+  require grid.ends_the_piece(rows, options.signs, stretch.end)
+
+  spec (from, to) = (stretch.from, stretch.to)
+  claim stretch.is_long(rows, options)
+    == counting.is_long_stretch(anchors, options.breaks, last, options.max_duration, from, to)
+
+  piece_ends_once(rows, options.signs, stretch.end, last)
+  piece_ends_once(rows, options.signs, last, stretch.end)
+  prove is_same_time(stretch.start, anchors[0])
+  if not is_earlier(from, anchors[0]) {
+    prove every time in options.breaks {
+      if counting.is_inside(from, time, to) {
+        counts_anyway(rows, options, stretch.end, time)
+          == counting.is_last_break(anchors, options.breaks, time)
+      }
+    } by {
+      last_breaks_agree(rows, options, anchors, last, stretch.end, time)
+    }
+  }
+}
+
+proof fn needed_breaks_agree(
+  rows: [List<Symbol>],
+  options: Options,
+  anchors: [Fraction],
+  last: Fraction,
+  time: Fraction,
+) {
+  require grid.are_anchors(rows, options.signs, last, anchors)
+  require grid.ends_the_piece(rows, options.signs, last)
+
+  spec (breaks, limit) = (options.breaks, options.max_duration)
+  claim is_in_long_stretch(rows, options, time)
+    == counting.is_needed(anchors, breaks, last, limit, time)
+
+  prove every stretch: Stretch {
+    if stretch.is_long(rows, options) {
+      counting.is_long_stretch(anchors, breaks, last, limit, stretch.from, stretch.to)
+    }
+  } by {
+    long_stretches_agree(rows, options, anchors, last, stretch)
+  }
+
+  prove every from: Fraction {
+    every to: Fraction {
+      if counting.is_inside(from, time, to)
+          and counting.is_long_stretch(anchors, breaks, last, limit, from, to) {
+        is_in_long_stretch(rows, options, time)
+      }
+    }
+  } by {
+    spec stretch = Stretch { start: anchors[0], from, to, end: last }
+    long_stretches_agree(rows, options, anchors, last, stretch)
+  }
+}
+
+proof fn boundary_counts(
+  rows: [List<Symbol>],
+  options: Options,
+  merged: Grid,
+  bounds: [Boundary],
+  at: Int,
+) {
+  require are_bounds(rows, options, merged, bounds), 0 < at < bounds.size - 1
+
+  spec (time, end) = (bounds[at].time, bounds[bounds.size - 1].time)
+  claim is_in_long_stretch(rows, options, time) and is_earlier(time, end)
+    or counting.is_last_break(merged.anchors, options.breaks, time)
+
+  needed_breaks_agree(rows, options, merged.anchors, end, time)
+}
+
+// Something starts or stands between a boundary and any later break, unless the limit needs it.
 proof fn boundary_ends_its_silence(
   rows: [List<Symbol>],
   options: Options,
@@ -12,22 +120,16 @@ proof fn boundary_ends_its_silence(
   later: Fraction,
 ) {
   require are_bounds(rows, options, merged, permitted), 0 < at < permitted.size - 1
-  require boundary.misses_no_break(merged.anchors, options.breaks, permitted)
   require options.breaks.has(later), is_earlier(permitted[at].time, later)
 
   spec start = permitted[at].time
-  claim not is_silent(rows, options.signs, start, later)
+  claim is_in_long_stretch(rows, options, start) or not is_silent(rows, options.signs, start, later)
 
-  spec anchors = merged.anchors
-  if anchors.find_where(anchor => not is_earlier(anchor, start)) is some(next) {
-    silence_parts_anchors(anchors, next, start)
-    prove every other in 1..permitted.size - 1 {
-      if boundary.is_just_before(anchors, next, permitted[other].time) { other == at }
-    } by {
-      silence_parts_anchors(anchors, next, permitted[other].time)
+  boundary_counts(rows, options, merged, permitted, at)
+  prove every anchor in merged.anchors {
+    if counting.is_last_by(options.breaks, start, anchor) {
+      not is_silent(rows, options.signs, start, later)
     }
-
-    prove is_earlier(anchors[next], later)
   }
 }
 
@@ -42,7 +144,6 @@ proof fn limit_is_kept(
   width: Int,
 ) {
   require are_bounds(rows, options, merged, permitted), time_limit.are_in_time_order(permitted)
-  require boundary.misses_no_break(merged.anchors, options.breaks, permitted)
   require limit == options.max_duration or time_limit.covers(options.max_duration, permitted)
   require breaking.is_choice(merged, permitted, limit, numbers, width)
   require layout.lines.size == numbers.size - 1, every number in numbers { number < permitted.size }
@@ -68,7 +169,8 @@ proof fn limit_is_kept(
   prove every at in 0..layout.lines.size - 1 {
     every later in options.breaks {
       if is_earlier(layout.lines[at].end, later) {
-        not is_silent(rows, options.signs, layout.lines[at].end, later)
+        is_in_long_stretch(rows, options, layout.lines[at].end)
+          or not is_silent(rows, options.signs, layout.lines[at].end, later)
       }
     }
   } by {
@@ -76,8 +178,8 @@ proof fn limit_is_kept(
   }
 }
 
-// A break between two neighboring boundaries is one that didn't count.
-proof fn skipped_break_is_silent(
+// A break between two neighboring boundaries that are too far apart would have counted.
+proof fn long_step_skips_no_break(
   rows: [List<Symbol>],
   options: Options,
   merged: Grid,
@@ -85,30 +187,21 @@ proof fn skipped_break_is_silent(
   at: Int,
   time: Fraction,
 ) {
-  require are_bounds(rows, options, merged, permitted), time_limit.are_in_time_order(permitted)
-  require boundary.misses_no_break(merged.anchors, options.breaks, permitted)
+  require are_bounds(rows, options, merged, permitted), misses_no_break(options, merged, permitted)
   require 0 < at < permitted.size, options.breaks.has(time)
-  require is_earlier(permitted[at - 1].time, time), is_earlier(time, permitted[at].time)
+  require not keeps_to(options.max_duration, permitted[at - 1].time, permitted[at].time)
 
-  claim is_silent(rows, options.signs, time, permitted[at].time)
+  claim not counting.is_inside(permitted[at - 1].time, time, permitted[at].time)
 
-  spec (end, last) = (permitted[at].time, permitted[permitted.size - 1].time)
-  if not is_silent(rows, options.signs, time, end) {
-    sound_has_an_anchor(rows, options, merged, time, end, last)
-    if merged.anchors.find_where(anchor => not is_earlier(anchor, time)) is some(next) {
-      prove every anchor in merged.anchors {
-        if not is_earlier(anchor, time) and is_earlier(anchor, end) {
-          is_earlier(merged.anchors[next], end)
-        }
-      } by {
-        times_are_ordered(anchor, merged.anchors[next], end)
-      }
-
-      prove every other in 1..permitted.size - 1 {
-        not (boundary.is_just_before(merged.anchors, next, permitted[other].time)
-          and not is_earlier(permitted[other].time, time))
-      }
-    }
+  spec (end, limit) = (permitted[permitted.size - 1].time, options.max_duration)
+  spec starts = starts_of(permitted)
+  counting.long_step_is_a_stretch(merged.anchors, options.breaks, end, limit, limit, starts, at - 1)
+  spec (from, to) = (permitted[at - 1].time, permitted[at].time)
+  prove counting.is_long_stretch(merged.anchors, options.breaks, end, limit, from, to)
+  if counting.is_inside(from, time, to) {
+    prove counting.is_needed(merged.anchors, options.breaks, end, limit, time)
+    prove grid.has_time(starts, time)
+    prove every start in starts { not counting.is_inside(from, start, to) }
   }
 }
 
@@ -120,8 +213,7 @@ proof fn long_steps_are_refused(
 ) {
   require time_limit.are_in_time_order(permitted)
   require permitted.size == 0
-    or are_bounds(rows, options, merged, permitted)
-      and boundary.misses_no_break(merged.anchors, options.breaks, permitted)
+    or are_bounds(rows, options, merged, permitted) and misses_no_break(options, merged, permitted)
 
   claim every problem: TooLong {
     if options.max_duration == problem.limit and time_limit.is_long_step(permitted, problem) {
@@ -147,7 +239,7 @@ proof fn long_step_is_refused(
   problem: TooLong,
 ) {
   require are_bounds(rows, options, merged, permitted), time_limit.are_in_time_order(permitted)
-  require boundary.misses_no_break(merged.anchors, options.breaks, permitted)
+  require misses_no_break(options, merged, permitted)
   require 0 < at < permitted.size, options.max_duration == problem.limit
   require permitted[at - 1].time == problem.start, permitted[at].time == problem.end
   require not fraction.is_within(problem.start, problem.end, problem.limit)
@@ -155,11 +247,9 @@ proof fn long_step_is_refused(
   claim is_too_long(rows, options, problem) and nothing_is_legal(rows, options)
 
   prove every time in options.breaks {
-    if is_earlier(problem.start, time) and is_earlier(time, problem.end) {
-      is_silent(rows, options.signs, time, problem.end)
-    }
+    not counting.is_inside(problem.start, time, problem.end)
   } by {
-    skipped_break_is_silent(rows, options, merged, permitted, at, time)
+    long_step_skips_no_break(rows, options, merged, permitted, at, time)
   }
 
   prove every layout: Layout {
@@ -187,6 +277,7 @@ proof fn moved_line_is_within(
   require not is_earlier(layout.lines[number].end, end)
     or number < layout.lines.size - 1
       and options.breaks.has(end)
+      and not is_in_long_stretch(rows, options, layout.lines[number].end)
       and is_silent(rows, options.signs, layout.lines[number].end, end)
 
   claim keeps_to(options.max_duration, start, end)

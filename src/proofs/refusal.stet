@@ -12,7 +12,7 @@ proof fn lines_need_their_room(
 ) {
   require limit is none or limit == options.max_duration
   require are_bounds(rows, options, merged, permitted)
-  require boundary.misses_no_break(merged.anchors, options.breaks, permitted)
+  require misses_no_break(options, merged, permitted)
 
   claim every problem: TooNarrow {
     if breaking.is_least_width(merged, permitted, limit, problem) {
@@ -86,7 +86,7 @@ proof fn ends_are_alike(
 
   claim layout.lines.size > 0
     and are_alike(rows, options, merged, layout.lines[0].start, permitted[0].time)
-  claim not is_earlier(permitted[0].time, layout.lines[0].start)
+  claim is_same_time(permitted[0].time, layout.lines[0].start)
   claim is_same_time(layout.lines[layout.lines.size - 1].end, permitted[permitted.size - 1].time)
 
   prove grid.starts_the_piece(rows, options.signs, permitted[0].time)
@@ -96,22 +96,23 @@ proof fn ends_are_alike(
   piece_ends_once(rows, options.signs, own_end, end)
 }
 
-// The layout's lines follow one another in time, and none is empty.
+// The layout's lines follow one another in time, and none is empty unless the limit needs it.
 spec fn is_broken(rows: [List<Symbol>], options: Options, layout: Layout) -> Bool {
   breaks_as_permitted(rows, options.breaks, layout)
     and has_only_used_columns(rows, layout)
-    and has_no_empty_line(options.signs, layout)
+    and has_no_empty_line(rows, options, layout)
 }
 
-// Something starts on the line, and before its end unless it's the last.
+// Something starts on the line, and before its end unless it's the last, or else it may be empty.
 proof fn line_has_a_start(rows: [List<Symbol>], options: Options, layout: Layout, number: Int) {
   require is_broken(rows, options, layout), 0 <= number < layout.lines.size, layout.lines.size > 1
 
   spec set = layout.lines[number]
   claim number == layout.lines.size - 1 or is_earlier(set.start, set.end)
-  claim (any sign in options.signs {
-    not is_earlier(sign.time, set.start) and is_earlier(sign.time, set.end)
-  })
+  claim is_earlier(set.start, set.end) and is_in_long_stretch(rows, options, set.start)
+    or (any sign in options.signs {
+      not is_earlier(sign.time, set.start) and is_earlier(sign.time, set.end)
+    })
     or any symbols in rows {
       any symbol in symbols {
         not is_earlier(symbol.start, set.start)
@@ -152,7 +153,7 @@ proof fn time_is_an_anchor(
     not is_earlier(time, start),
     is_last or is_earlier(time, end)
 
-  claim boundary.has_anchor(merged.anchors, start, end, is_last)
+  claim has_anchor(merged.anchors, start, end, is_last)
 }
 
 // Whatever starts in this time is an anchor, if the time ends within the piece.
@@ -167,18 +168,18 @@ proof fn sound_has_an_anchor(
   require grid.are_anchors(rows, options.signs, last, merged.anchors), not is_earlier(last, end)
   require not is_silent(rows, options.signs, start, end)
 
-  claim boundary.has_anchor(merged.anchors, start, end, false)
+  claim has_anchor(merged.anchors, start, end, false)
 
   prove every sign in options.signs {
     if not is_earlier(sign.time, start) and is_earlier(sign.time, end) {
-      boundary.has_anchor(merged.anchors, start, end, false)
+      has_anchor(merged.anchors, start, end, false)
     }
   } by {
     time_is_an_anchor(merged, sign.time, start, end, false)
   }
 }
 
-// Each line has an anchor, and so it ends within the piece.
+// Each line starts within the piece, and has an anchor unless it may be empty.
 proof fn line_has_an_anchor(
   rows: [List<Symbol>],
   options: Options,
@@ -193,19 +194,23 @@ proof fn line_has_an_anchor(
   decreases layout.lines.size - number
 
   spec set = layout.lines[number]
-  claim boundary.has_anchor(merged.anchors, set.start, set.end, number == layout.lines.size - 1)
+  claim not is_earlier(last, set.start)
+  claim is_in_long_stretch(rows, options, set.start)
+    or has_anchor(merged.anchors, set.start, set.end, number == layout.lines.size - 1)
 
   line_has_a_start(rows, options, layout, number)
   if number < layout.lines.size - 1 {
     line_has_an_anchor(rows, options, merged, layout, last, number + 1)
+  }
 
+  if not is_silent(rows, options.signs, set.start, set.end) {
     sound_has_an_anchor(rows, options, merged, set.start, set.end, last)
-  } else if not is_silent(rows, options.signs, set.start, set.end) {}
+  }
 }
 
 // A time in a silence comes after just the anchors before that.
 proof fn silence_parts_anchors(anchors: [Fraction], next: Int, time: Fraction) {
-  require grid.are_in_order(anchors), boundary.is_just_before(anchors, next, time)
+  require grid.are_in_order(anchors), counting.is_just_before(anchors, next, time)
 
   claim every at, anchor in anchors { is_earlier(anchor, time) == (at < next) }
 }
@@ -220,8 +225,8 @@ proof fn breaks_are_alike(
   counted: Fraction,
 ) {
   require grid.are_anchors(rows, options.signs, last, merged.anchors)
-  require boundary.is_just_before(merged.anchors, next, taken),
-    boundary.is_just_before(merged.anchors, next, counted)
+  require counting.is_just_before(merged.anchors, next, taken),
+    counting.is_just_before(merged.anchors, next, counted)
   require not is_earlier(counted, taken), options.breaks.has(counted)
   require not is_a_dodge(rows, options, taken)
 
@@ -239,6 +244,31 @@ proof fn breaks_are_alike(
   }
 }
 
+// A legal layout's break stands for a later one that's alike, or for itself if the limit needs it.
+spec fn is_moved_to(
+  rows: [List<Symbol>],
+  options: Options,
+  merged: Grid,
+  taken: Fraction,
+  counted: Fraction,
+) -> Bool {
+  are_alike(rows, options, merged, taken, counted)
+    and not is_earlier(counted, taken)
+    and if is_earlier(taken, counted) { not is_in_long_stretch(rows, options, taken) }
+}
+
+proof fn same_times_are_alike(
+  rows: [List<Symbol>],
+  options: Options,
+  merged: Grid,
+  a: Fraction,
+  b: Fraction,
+) {
+  require is_same_time(a, b)
+
+  claim are_alike(rows, options, merged, a, b)
+}
+
 proof fn break_has_a_boundary(
   rows: [List<Symbol>],
   options: Options,
@@ -248,31 +278,37 @@ proof fn break_has_a_boundary(
   number: Int,
 ) {
   require are_bounds(rows, options, merged, permitted)
-  require boundary.misses_no_break(merged.anchors, options.breaks, permitted)
+  require misses_no_break(options, merged, permitted)
   require is_broken(rows, options, layout),
     dodges_no_sign(rows, options, layout),
     0 < number < layout.lines.size
+  require is_same_time(layout.lines[0].start, permitted[0].time)
   require is_same_time(layout.lines[layout.lines.size - 1].end, permitted[permitted.size - 1].time)
 
   spec time = layout.lines[number].start
   claim any at in 1..permitted.size - 1 {
-    are_alike(rows, options, merged, time, permitted[at].time)
-      and not is_earlier(permitted[at].time, time)
+    is_moved_to(rows, options, merged, time, permitted[at].time)
   }
 
-  spec last = permitted[permitted.size - 1].time
-  line_has_an_anchor(rows, options, merged, layout, last, number - 1)
+  spec (last, starts) = (permitted[permitted.size - 1].time, starts_of(permitted))
+  line_has_a_start(rows, options, layout, 0)
+  lines_follow_time(rows, options, layout, 0, number)
+  prove is_earlier(merged.anchors[0], time) and options.breaks.has(time)
   line_has_an_anchor(rows, options, merged, layout, last, number)
-
-  if merged.anchors.find_where(anchor => not is_earlier(anchor, time)) is some(next) {
-    prove boundary.is_just_before(merged.anchors, next, time) and options.breaks.has(time)
-    prove every at in 1..permitted.size - 1 {
-      if boundary.is_just_before(merged.anchors, next, permitted[at].time)
-          and not is_earlier(permitted[at].time, time) {
-        are_alike(rows, options, merged, time, permitted[at].time)
+  if is_in_long_stretch(rows, options, time) {
+    needed_breaks_agree(rows, options, merged.anchors, last, time)
+    prove grid.has_time(starts, time)
+    if starts.find_where(start => is_same_time(start, time)) is some(at) {
+      same_times_are_alike(rows, options, merged, time, permitted[at].time)
+    }
+  } else if merged.anchors.find_where(anchor => not is_earlier(anchor, time)) is some(next) {
+    prove counting.is_just_before(merged.anchors, next, time)
+    prove every at, start in starts {
+      if counting.is_just_before(merged.anchors, next, start) and not is_earlier(start, time) {
+        at > 0 and is_moved_to(rows, options, merged, time, permitted[at].time)
       }
     } by {
-      breaks_are_alike(rows, options, merged, last, next, time, permitted[at].time)
+      breaks_are_alike(rows, options, merged, last, next, time, start)
     }
   }
 }
@@ -290,10 +326,9 @@ proof fn rest_can_be_finished(
 ) {
   require limit is none or limit == options.max_duration
   require are_bounds(rows, options, merged, permitted), is_legal(rows, width, options, layout)
-  require boundary.misses_no_break(merged.anchors, options.breaks, permitted)
+  require misses_no_break(options, merged, permitted)
   require 0 <= number < layout.lines.size, 0 <= at < permitted.size - 1
-  require are_alike(rows, options, merged, layout.lines[number].start, permitted[at].time)
-  require not is_earlier(permitted[at].time, layout.lines[number].start)
+  require is_moved_to(rows, options, merged, layout.lines[number].start, permitted[at].time)
   decreases layout.lines.size - number
 
   claim breaking.can_finish(merged, permitted, limit, at, width)
@@ -319,18 +354,21 @@ proof fn rest_can_be_finished(
     break_has_a_boundary(rows, options, merged, permitted, layout, number + 1)
     line_has_an_anchor(rows, options, merged, layout, permitted[last].time, number)
     prove every next in 1..last {
-      if are_alike(rows, options, merged, set.end, permitted[next].time)
-          and not is_earlier(permitted[next].time, set.end) {
+      if is_moved_to(rows, options, merged, set.end, permitted[next].time) {
         at < next
           and breaking.fits(merged, permitted, limit, at, next, width)
           and breaking.can_finish(merged, permitted, limit, next, width)
       }
     } by {
-      anchor_is_between(merged, permitted[at].time, permitted[next].time)
-      if next < at {
-        boundaries_frame_a_line(rows, options, merged, permitted, next, at)
+      line_has_a_start(rows, options, layout, number)
+      if not is_in_long_stretch(rows, options, set.start) {
+        anchor_is_between(merged, permitted[at].time, permitted[next].time)
+      } else {
+        times_are_ordered(set.start, permitted[at].time, set.end)
+        times_are_ordered(permitted[at].time, permitted[next].time, set.end)
       }
 
+      prove is_earlier(permitted[at].time, permitted[next].time)
       boundaries_frame_a_line(rows, options, merged, permitted, at, next)
       legal_line_fits(
         rows,

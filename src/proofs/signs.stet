@@ -518,8 +518,7 @@ proof fn signs_are_set(
   }
 }
 
-// A break at a sign would have had a later boundary in the same silence, but each line has an
-// anchor.
+// A boundary is the last break in its silence, unless the limit needs it.
 proof fn boundary_is_no_dodge(
   rows: [List<Symbol>],
   options: Options,
@@ -528,15 +527,15 @@ proof fn boundary_is_no_dodge(
   at: Int,
 ) {
   require are_bounds(rows, options, merged, permitted), 0 < at < permitted.size - 1
-  require boundary.misses_no_break(merged.anchors, options.breaks, permitted)
 
   spec start = permitted[at].time
-  claim not is_a_dodge(rows, options, start)
+  claim is_in_long_stretch(rows, options, start) or not is_a_dodge(rows, options, start)
 
   prove every sign in options.signs {
     every time in options.breaks {
       if is_earlier(start, sign.time) and is_same_time(time, sign.time) {
-        not is_silent(rows, options.signs, start, sign.time)
+        is_in_long_stretch(rows, options, start)
+          or not is_silent(rows, options.signs, start, sign.time)
       }
     }
   } by {
@@ -557,7 +556,6 @@ proof fn no_line_dodges(
 ) {
   require are_bounds(rows, options, merged, permitted),
     breaking.is_choice(merged, permitted, limit, numbers, width)
-  require boundary.misses_no_break(merged.anchors, options.breaks, permitted)
   require layout.lines.size == numbers.size - 1
   require every at, set in layout.lines {
     numbers[at] < permitted.size and set.start == permitted[numbers[at]].time
@@ -566,7 +564,8 @@ proof fn no_line_dodges(
   claim dodges_no_sign(rows, options, layout)
 
   prove every at in 1..layout.lines.size {
-    not is_a_dodge(rows, options, layout.lines[at].start)
+    start = layout.lines[at].start
+    is_in_long_stretch(rows, options, start) or not is_a_dodge(rows, options, start)
   } by {
     boundary_is_no_dodge(rows, options, merged, permitted, numbers[at])
   }
