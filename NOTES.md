@@ -17,6 +17,7 @@ None.
 11. No line lasts longer than my limit.
 12. A limit that the whole piece is within changes nothing.
 13. I'm only told that a stretch is too long if I permitted no break inside it.
+14. Of two choices of breaks that tie, I get the one with the longer line first.
 
 ## Other rules
 - A line lasts from its start time to its end time, silences included, and may last exactly the limit. That goes for the last line too, and the comparison is exact. The limit only affects where the lines break.
@@ -32,7 +33,8 @@ None.
 - To keep it fast, a line on which several rows' collisions interlock for thousands of columns may be less even. Slack that two stretches could share then goes to the earlier one. A line of under 200 columns and signs is never affected.
 - A piece that fits on one line at its natural width isn't broken, unless it lasts longer than the limit.
 - A line is only squeezed to under half its natural width if it can't be broken into parts that fit.
-- Of the choices that keep to the limit, the breaks give the least total of the lines' squared strains. A stretched line's strain is the logarithm of its width over its natural width. A squeezed line's is the same, but counts only the room beyond its least width. One unit is added to both sides of each ratio, and of two lines that tie, the longer wins.
+- Of the choices that keep to the limit, the breaks give the least total of the lines' squared strains. A stretched line's strain is the logarithm of its width over its natural width. A squeezed line's is the same, but counts only the room beyond its least width. One unit is added to both sides of each ratio.
+- Choices whose lines have the same strains in another order always tie, even if one stretches a line and the other squeezes it. Other totals are compared with each strain worked out to about 15 places. A tie goes to the choice with the longer line at the first place where they differ.
 - A break only counts if it's after one start and no later than the next, and of several there, only the last does. That holds even if the last is at a sign that won't fit. Any sign's time is like a start for this, even if it's never shown, except at the piece's end. So a line may have no symbols. A sign permits no break by itself.
 - Where two neighboring breaks that count by that rule, or the piece's ends, are further apart than the limit, every permitted break strictly between them counts too. It's as if each had a sign that's never shown, so a line may be empty. If a stretch is still too long, the call is refused, and names the first.
 - A line may break while a symbol is still sounding. The symbol stays on the line where it starts.

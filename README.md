@@ -59,7 +59,7 @@ A bad sign is named first, then a bad symbol, a bad limit, a stretch that's too 
 
 ## Limiting a line's time
 
-With `max_duration: Fraction(4)`, no line lasts longer than 4 from its `start` to its `end`, silences included. That goes for the last line too, so a piece that would fit on one line may be broken. The best balanced of the choices that keep to the limit is taken, so six equal bars are set as three and three, or as four and two if the last line is `:natural`.
+With `max_duration: Fraction(4)`, no line lasts longer than 4 from its `start` to its `end`, silences included. That goes for the last line too, so a piece that would fit on one line may be broken. The best balanced of the choices that keep to the limit is taken, so six equal bars are set as three and three, or as four and two if the last line is `:natural`. Of choices that tie, the one with the longer line first is taken, so eleven are set as four, four and three.
 
 The limit permits no break. Of several breaks in one silence or under one long symbol, usually only the last counts, but they all do if that would leave a stretch that's longer than the limit. So to set a sparse cue sheet a minute to a line, just put each minute in `breaks`. A minute with no cue gets an empty line.
 
@@ -134,6 +134,7 @@ The proofs are about calls that return or fail. They don't rule out a panic or a
 - How much more room a longer gap gets, which goes by the square root of its time. Giving every gap the same room would meet the proofs.
 - That every gap is within a unit of its share if no symbols would collide there (tests/proportion.tests), and that a crowded bar is spaced the same on a long line as on a short one (tests/long_lines.tests). NOTES.md has the exception, for very long lines.
 - That no other choice of breaks that keeps to the limit is better balanced, that a line isn't squeezed to under half if it can be broken into parts that fit, and how wide a `:natural` last line is. Separate models judge these (tests/balance.tests and tests/sign_model.tests). Of several breaks in one silence, only the last counts as a choice, except in a long stretch.
+- That of two choices with the same strains, the one with the longer line first is taken (tests/ties.tests).
 - That the gap between a sign and the column of its time gets only what collisions force, and that a piece that fits on one line at its natural width, and is within the limit, isn't broken (tests/sign_model.tests).
 - That `TooNarrow` names a widest line of a narrowest choice of breaks, and that `TooLong` names the first stretch that's too long.
 - That fractions are in lowest terms, which `==` relies on.

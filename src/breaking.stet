@@ -3,6 +3,7 @@
 
 part proofs/breaking
 
+import ./badness { Badness, badness, unbearable }
 import ./boundary { Boundary, Edge }
 import ./fraction { Fraction }
 import ./grid { Grid, Length }
@@ -184,13 +185,13 @@ fn best_line_ends(
 
   last = boundaries.size - 1
   var ends: List<Size> = finishes.map(finish => finish.next)
-  var totals = List.filled(boundaries.size, 0.0)
+  var totals = List<Badness>.filled(boundaries.size, 0)
   unbreakable = unbreakable_ends(grid, boundaries, finishes, page)
   for start in reverse 0..last {
     invariant lead_on(grid, boundaries, page.max_duration, finishes, ends, page.width)
 
     furthest = unbreakable[start].last() else continue
-    var ruler = Ruler(grid, page.unit_space, boundaries[start]), best = F64.infinity()
+    var ruler = Ruler(grid, page.unit_space, boundaries[start]), best = unbearable
     for end in start + 1..boundaries.size {
       if not allows(page.max_duration, boundaries[start], boundaries[end]) { break }
       widths = ruler.extend_to(boundaries[end])
@@ -266,14 +267,6 @@ fn Finish.fits(self, page: Page) -> Bool { @widest.needed <= page.width }
 // A line is only squeezed to under half its natural width if it can't be broken.
 fn is_overfull(widths: Widths, width: Length) -> Bool {
   widths.least > width or widths.natural > 2 * width
-}
-
-// Stretching to twice the natural width is as bad as giving up half of the room that can be given
-// up. The 1s keep a line that has no width, or no such room, from dividing by zero.
-fn badness(widths: Widths, width: Int) -> F64 {
-  rigid = if widths.natural > width { widths.least } else { 0 }
-  strain = (F64(width - rigid + 1) / F64(widths.natural - rigid + 1)).ln()
-  strain * strain
 }
 
 // The claims above are written in these terms.

@@ -3,8 +3,8 @@ import ./grid { Symbol }
 
 // The total badness of the lines between these boundaries, or none if one of them isn't allowed.
 // Every column has a boundary before it.
-fn total_badness(grid: Grid, chosen: [Boundary], page: Page) -> F64? {
-  var total = 0.0
+fn total_badness(grid: Grid, chosen: [Boundary], page: Page) -> Badness? {
+  var total: Badness = 0
   for at in 1..chosen.size {
     widths = measure(grid, chosen[at - 1], chosen[at], page)
     could_break = chosen[at].end_stop > chosen[at - 1].end_stop + 1
@@ -36,6 +36,6 @@ test "no other choice of breaks is better" (
 
   for taken in 0..128 {
     other = permitted.filter(it => it.end_stop % 8 == 0 or (taken >> (it.end_stop - 1)) & 1 == 1)
-    if total_badness(grid, other, page) is some(total) { expect best <= total + 1e-9 }
+    if total_badness(grid, other, page) is some(total) { expect best <= total }
   }
 }
