@@ -1,0 +1,52 @@
+// Times pieces against plainer ones, and fails if what was added costs too much or moves a line.
+import spacing { Fraction, Layout, Options, Sign, Symbol, lay_out }
+
+type Fault = slow | wrong_lines
+
+data Piece { rows: List<List<Symbol>>, width: Int, options: Options }
+
+// Returns the layout and the time that it took.
+fn Piece.time(self) -> (Layout, Duration) {
+  start = Clock.monotonic()
+  layout = lay_out(@rows, @width, @options)
+  (layout, Clock.monotonic() - start)
+}
+
+// The allowance is loose enough for a busy machine. A search that's gone wrong takes far longer.
+fn Piece.lay_out_as_fast_as(self, plain: Duration, name: Str) -> Layout {
+  (layout, elapsed) = @time()
+  Console.print("{name}: {elapsed.ms()} ms, against {plain.ms()} ms")
+  if elapsed > plain * 5 + 2s { fail Fault.slow }
+  layout
+}
+
+fn counts(layout: Layout) -> List<Int> { layout.lines.map(line => line.columns.size) }
+
+// Symbols that run end to end from 0, with a break permitted at each.
+fn end_to_end(count: Size, per_bar: Int, reach: Int, width: Int, unit_space: Int) -> Piece {
+  row = List.filled_by(count, at => {
+    Symbol {
+      start: Fraction(at, per_bar),
+      duration: Fraction(1, per_bar),
+      left: reach,
+      right: reach,
+    }
+  })
+
+  breaks = row.map(symbol => symbol.start)
+  Piece { rows: [row], width, options: Options { unit_space, breaks, padding: 2 } }
+}
+
+fn time_blocked_breaks() {
+  var cues = end_to_end(50_000, 1, reach: 0, width: 200_000, unit_space: 8000)
+  plain = cues.time().1
+
+  cues.options.signs = [Sign { time: Fraction(49_990), rows: [0], opening: 300_000, middle: 400 }]
+  layout = cues.lay_out_as_fast_as(plain, "one sign that can't open a line")
+  if counts(layout) != List.filled(2000, 25)
+      or layout.lines[1999].signs.map(sign => sign.form) != [:middle] {
+    fail Fault.wrong_lines
+  }
+}
+
+fn main() { time_blocked_breaks() }
