@@ -1,4 +1,5 @@
 // Times pieces against plainer ones, and fails if what was added costs too much or moves a line.
+import random
 import spacing { Fraction, Layout, Options, Sign, Symbol, lay_out }
 
 type Fault = slow | wrong_lines
@@ -37,7 +38,7 @@ fn end_to_end(count: Size, per_bar: Int, reach: Int, width: Int, unit_space: Int
   Piece { rows: [row], width, options: Options { unit_space, breaks, padding: 2 } }
 }
 
-fn time_blocked_breaks() {
+fn time_one_blocked_break() {
   var cues = end_to_end(50_000, 1, reach: 0, width: 200_000, unit_space: 8000)
   plain = cues.time().1
 
@@ -49,4 +50,32 @@ fn time_blocked_breaks() {
   }
 }
 
-fn main() { time_blocked_breaks() }
+// Opening and closing widths that block a break on a page of 200,000. The last two only rule out
+// some lines: those with over a few cues, and those that also show a wide clef.
+const blockers = [(300_000, 0), (0, 300_000), (300_000, 300_000), (199_990, 0), (0, 120_000)]
+
+// Every cue would fit on one squeezed line, so no search ends for want of room.
+fn time_blocked_breaks(clef: Int, max_duration: Fraction?) {
+  count = 50_000
+  var rng = random.new(3), cues = end_to_end(count, 1, reach: 0, width: 200_000, unit_space: 8000)
+  clefs = cues.options.breaks.map(time => Sign { time, rows: [0], opening: clef })
+  cues.options = Options { ..cues.options, signs: clefs, max_duration }
+  plain = cues.time().1
+  for (opening, closing) in blockers {
+    cues.options.signs = clefs
+    middle = 2 + rng.below(count - 5)
+    for at in [1, middle, middle + 1, 1 + rng.below(count - 1), count - 1] {
+      cues.options.signs[at] = Sign { time: Fraction(at), rows: [0], opening, middle: 400, closing }
+    }
+
+    name = "five signs of {opening} and {closing} among clefs of {clef}"
+    _ = cues.lay_out_as_fast_as(plain, name)
+  }
+}
+
+fn main() {
+  time_blocked_breaks(clef: 0, max_duration: none)
+  time_blocked_breaks(clef: 100_000, max_duration: none)
+  time_blocked_breaks(clef: 3000, max_duration: Fraction(40_000))
+  time_one_blocked_break()
+}
