@@ -92,7 +92,7 @@ A million symbols in 30 rows take about a second on ordinary pages (bench/main.s
 
 - Choosing breaks takes the number permitted times the columns on a line. That score takes about 3 s on seven very long lines, but 20,000 columns on two lines, with a break permitted at each, take about 15 s. A piece that fits on one line skips this, unless a limit breaks it. So on the widest page, a million notes with a break permitted at each take about four times as long under a limit of four bars.
 - Thousands of rows can be slow if they all collide at once. 8,000 rows that each reach to the line's edge take about 10 s.
-- Signs can make a break too wide to take, and finding the way around such breaks can mean trying every line that would fit if it were fully squeezed. That's slow if thousands of bars would. 10,000 silent bars whose signs have no middle form take about 5 s to be refused.
+- A break that a sign makes too wide to take costs about one more pass over what would fit on a fully squeezed line, so a few add little (bench/waits.stet). But if thousands of breaks are blocked, or signs get the width refused, every such line may be tried. 10,000 silent bars whose signs have no middle form take about 5 s to be refused.
 
 ## What's proved
 

@@ -3,6 +3,7 @@
 
 part proofs/breaking
 
+import ./back_ruler { BackRuler }
 import ./badness { Badness, badness, unbearable }
 import ./boundary { Boundary, Edge }
 import ./fraction { Fraction }
@@ -223,43 +224,51 @@ fn unbreakable_ends(
 ) -> List<List<Size>> {
   require boundaries.size >= 2, finishes.size == boundaries.size
 
-  last = boundaries.size - 1
+  earliest = earliest_starts(finishes, page)
   var ends = List.filled(boundaries.size, List<Size>())
 
-  // The latest start tried from which several lines lead to each boundary.
-  var reached_from = List.filled(boundaries.size, last)
+  // The latest end that each boundary was found to lead to, by one line or several.
+  var leads_to = List<Size>.filled(boundaries.size, 0)
+  for end in 1..boundaries.size {
+    if not finishes[end].fits(page) { continue }
 
-  // `snag` is the nearest boundary that doesn't lead on to the very next, and only a line that
-  // passes it needs a search. No line from this far back gets to boundary `too_far`.
-  var snag = last, too_far = boundaries.size
-  for start in reverse 0..last {
-    if finishes[start].next > start + 1 or not finishes[start].fits(page) { snag = start }
-    if not finishes[start].fits(page) { continue }
-    if snag + 1 >= too_far {
-      ends[start].push(start + 1)
-      continue
-    }
-
-    var ruler = Ruler(grid, page.unit_space, boundaries[start])
-    opening_room = boundaries[start].opening.block.width + grid.padding
-    for end in start + 1..too_far {
-      least = ruler.extend_to(boundaries[end]).least
-      if ruler.unclosed.least - opening_room > page.width
-          or not allows(page.max_duration, boundaries[start], boundaries[end]) {
-        too_far = end
-        break
+    // The finish from any boundary before `doubtful` passes one that's known to lead to this end.
+    // So the search only goes on, and only measures a line, if some break near the end is blocked.
+    var ruler = BackRuler(grid, boundaries[end]), doubtful = earliest[end]
+    for start in reverse 0..end {
+      if start < doubtful { break }
+      if not finishes[start].fits(page) { continue }
+      if ends[start].any(middle => leads_to[middle] == end) {
+        leads_to[start] = end
+        continue
       }
 
-      if reached_from[end] != start {
-        if least > page.width or not finishes[end].fits(page) { continue }
-        ends[start].push(end)
+      if finishes[start].next != end {
+        if not allows(page.max_duration, boundaries[start], boundaries[end]) { break }
+        if ruler.extend_to(boundaries[start]) > page.width {
+          if ruler.unopened > page.width { break }
+          doubtful = min(doubtful, earliest[start])
+          continue
+        }
       }
 
-      for later in ends[end] { reached_from[later] = start }
+      ends[start].push(end)
+      leads_to[start] = end
     }
   }
 
   ends
+}
+
+// For each boundary, finds the earliest whose finish fits and has a first line that gets that far.
+fn earliest_starts(finishes: [Finish], page: Page) -> List<Size> {
+  var earliest: List<Size> = List.filled_by(finishes.size, at => at)
+  for start, finish in finishes {
+    if finish.fits(page) { earliest[finish.next] = min(earliest[finish.next], start) }
+  }
+
+  for at in reverse 1..finishes.size { earliest[at - 1] = min(earliest[at - 1], earliest[at]) }
+  earliest
 }
 
 fn Finish.fits(self, page: Page) -> Bool { @widest.needed <= page.width }

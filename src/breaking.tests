@@ -1,4 +1,6 @@
+import random
 import ./block { Timetable }
+import ./drawn { drawn_piece }
 import ./grid { Symbol }
 
 // The total badness of the lines between these boundaries, or none if one of them isn't allowed.
@@ -37,5 +39,31 @@ test "no other choice of breaks is better" (
   for taken in 0..128 {
     other = permitted.filter(it => it.end_stop % 8 == 0 or (taken >> (it.end_stop - 1)) & 1 == 1)
     if total_badness(grid, other, page) is some(total) { expect best <= total }
+  }
+}
+
+test "the unbreakable lines are those that fit when no parts of them do" (seed: u64) {
+  var rng = random.new(seed)
+  (grid, boundaries) = drawn_piece(edit rng, 20)
+  max_duration = Fraction(3 + rng.below(30))
+  page = Page { width: 5 + rng.below(70), unit_space: 0, last_line: :justified, max_duration }
+  last = boundaries.size - 1
+  if any at in 0..last { not allows(max_duration, boundaries[at], boundaries[at + 1]) } { return }
+
+  finishes = narrow_finishes(grid, boundaries, page)
+  if not finishes[0].fits(page) { return }
+
+  // The boundaries that each one leads to, by lines that fit.
+  var reached = List.filled(boundaries.size, Set<Int>())
+  found = unbreakable_ends(grid, boundaries, finishes, page)
+  for start in reverse 0..last {
+    ends = List.filled_by(last - start, at => start + 1 + at).filter(end => {
+      allows(max_duration, boundaries[start], boundaries[end])
+        and measure(grid, boundaries[start], boundaries[end], page).least <= page.width
+        and (end == last or reached[end].has(last))
+    })
+
+    expect found[start] == ends.filter(end => not ends.any(middle => reached[middle].has(end)))
+    reached[start] = Set.of(ends + ends.flat_map(end => reached[end].keys()))
   }
 }

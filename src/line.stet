@@ -175,7 +175,7 @@ pub fn from_left_edge(grid: Grid, start: Boundary, stop: Size) -> Int {
   max(grid.needs[stop].left, max(past_signs, start.opening.clearances.get(stop) else 0))
 }
 
-fn from_right_edge(grid: Grid, end: Boundary, stop: Size) -> Int {
+pub fn from_right_edge(grid: Grid, end: Boundary, stop: Size) -> Int {
   require stop < grid.times.size
 
   claim result == right_need(grid, end, stop)
@@ -187,7 +187,7 @@ fn from_right_edge(grid: Grid, end: Boundary, stop: Size) -> Int {
 }
 
 // The least width that holds two blocks, either of which may be empty.
-fn side_by_side(first: Block, second: Block, padding: Size) -> Int {
+pub fn side_by_side(first: Block, second: Block, padding: Size) -> Int {
   first.width + second.width + if first.width > 0 and second.width > 0 { padding } else { 0 }
 }
 
