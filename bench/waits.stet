@@ -73,7 +73,18 @@ fn time_blocked_breaks(clef: Int, max_duration: Fraction?) {
   }
 }
 
+fn time_a_limit_on_many_notes() {
+  var notes = end_to_end(1_000_000, 192, reach: 5, width: 0xffff_ffff, unit_space: 100)
+  notes.options.last_line = :natural
+  plain = notes.time().1
+
+  notes.options.max_duration = Fraction(4)
+  layout = notes.lay_out_as_fast_as(plain, "a million notes in lines of four bars")
+  if counts(layout) != List.filled(1302, 768) + [64] { fail Fault.wrong_lines }
+}
+
 fn main() {
+  time_a_limit_on_many_notes()
   time_blocked_breaks(clef: 0, max_duration: none)
   time_blocked_breaks(clef: 100_000, max_duration: none)
   time_blocked_breaks(clef: 3000, max_duration: Fraction(40_000))

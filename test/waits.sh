@@ -1,5 +1,5 @@
 #!/bin/sh
-# Checks that blocked breaks add little to the time that a large piece takes.
+# Checks that a limit and blocked breaks add little to the time that a large piece takes.
 set -e
 mkdir -p tmp
 stet build bench/waits.stet -o tmp/waits
