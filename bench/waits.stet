@@ -1,6 +1,6 @@
 // Times pieces against plainer ones, and fails if what was added costs too much or moves a line.
 import random
-import spacing { Fraction, Layout, Options, Sign, Symbol, lay_out }
+import spacing { Fraction, LastLine, Layout, Options, Sign, Symbol, lay_out }
 
 type Fault = slow | wrong_lines
 
@@ -83,7 +83,52 @@ fn time_a_limit_on_many_notes() {
   if counts(layout) != List.filled(1302, 768) + [64] { fail Fault.wrong_lines }
 }
 
+// Rows of beats that are each divided at random, into up to 48 notes that often collide.
+fn tuplets(row_count: Size, bars: Size) -> Piece {
+  var rng = random.new(4)
+  rows = List.filled_by(
+    row_count,
+    _ => List
+      .filled_by(4 * bars, beat => {
+        parts = 1 + rng.below(48)
+        List.filled_by(parts, at => Symbol {
+          start: Fraction(beat * parts + at, 4 * parts),
+          duration: Fraction(1, 4 * parts),
+          left: rng.below(8),
+          right: rng.below(20),
+        })
+      })
+      .flatten(),
+  )
+
+  breaks = rows.flatten().map(symbol => symbol.start)
+  Piece { rows, width: 0xffff_ffff, options: Options { unit_space: 100, breaks, padding: 2 } }
+}
+
+// The piece fits on one line, so it's the limit that makes it choose breaks.
+fn time_limits(take piece: Piece, name: Str) {
+  plain = piece.time().1
+  for bars in [4, 50] {
+    for last_line in LastLine.all {
+      piece.options = Options { ..piece.options, last_line, max_duration: Fraction(bars) }
+      _ = piece.lay_out_as_fast_as(plain, "{name} in lines of {bars} bars, {last_line.name}")
+    }
+  }
+}
+
+fn time_limits_on_dense_breaks() {
+  var notes = end_to_end(200_000, 192, reach: 5, width: 5_000_000, unit_space: 100)
+  time_limits(notes, "notes")
+  notes.options.signs = List.filled_by(200_000 / 192, bar => {
+    Sign { time: Fraction(bar), rows: [0], opening: 30, middle: 4, closing: 4 }
+  })
+
+  time_limits(notes, "notes with signs")
+  time_limits(tuplets(3, 700), "tuplets")
+}
+
 fn main() {
+  time_limits_on_dense_breaks()
   time_a_limit_on_many_notes()
   time_blocked_breaks(clef: 0, max_duration: none)
   time_blocked_breaks(clef: 100_000, max_duration: none)
