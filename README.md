@@ -90,9 +90,17 @@ Neighboring columns are joined by springs that grow as the square root of the ti
 
 A million symbols in 30 rows take about a second on ordinary pages (bench/main.stet), and a bar line and a clef at every bar add a tenth to a third. A limit of four bars adds nothing, if the breaks are at bar lines. One line on which every symbol collides takes up to about 3 s for 100,000. Three things can take time that grows as the square of their size:
 
-- Choosing breaks takes the number permitted times the columns on a line. That score takes about 3 s on seven very long lines, but 20,000 columns on two lines, with a break permitted at each, take about 15 s. A piece that fits on one line skips this, unless a limit breaks it. So on the widest page, a million notes with a break permitted at each take about four times as long under a limit of four bars.
+- Choosing breaks takes the number permitted times the columns on a line. That score takes about 3 s on seven very long lines, but 20,000 columns on two lines, with a break permitted at each, take about 15 s. A piece that fits on one line skips this, and a limit usually does too, as below. Breaks with no column between them count like columns here.
 - Thousands of rows can be slow if they all collide at once. 8,000 rows that each reach to the line's edge take about 10 s.
 - A break that a sign makes too wide to take costs about one more pass over what would fit on a fully squeezed line, so a few add little (bench/waits.stet). But if thousands of breaks are blocked, or signs get the width refused, every such line may be tried. 10,000 silent bars whose signs have no middle form take about 5 s to be refused.
+
+A limit's cost depends on how many breaks are permitted within it. If even the longest lines that it allows fit the page at their natural widths, most of them are never tried, and the time grows at worst about as the square root of that number. A million notes with a break permitted at each take 1 s with no limit. With 768 to a line they take 2 s, or 3.5 s if the last line is justified, and with 9,600 to a justified line, 11 s. But every line is tried, at about 70 s for those lines of 768, in three places:
+
+- Where the longest lines would have to be squeezed.
+- Where rows take turns, and their symbols overlap from one row to the next without a pause. A beat that the rows share ends that.
+- In a silence.
+
+To avoid all of these, permit breaks only at bar lines or beats.
 
 ## What's proved
 
@@ -134,6 +142,7 @@ The proofs are about calls that return or fail. They don't rule out a panic or a
 - How much more room a longer gap gets, which goes by the square root of its time. Giving every gap the same room would meet the proofs.
 - That every gap is within a unit of its share if no symbols would collide there (tests/proportion.tests), and that a crowded bar is spaced the same on a long line as on a short one (tests/long_lines.tests). NOTES.md has the exception, for very long lines.
 - That no other choice of breaks that keeps to the limit is better balanced, that a line isn't squeezed to under half if it can be broken into parts that fit, and how wide a `:natural` last line is. Separate models judge these (tests/balance.tests and tests/sign_model.tests). Of several breaks in one silence, only the last counts as a choice, except in a long stretch.
+- That passing over most of the lines within a limit never changes the choice (src/breaking.tests), and the times above. That the chosen lines fit is proved.
 - That of two choices with the same strains, the one with the longer line first is taken (tests/ties.tests).
 - That the gap between a sign and the column of its time gets only what collisions force, and that a piece that fits on one line at its natural width, and is within the limit, isn't broken (tests/sign_model.tests).
 - That `TooNarrow` names a widest line of a narrowest choice of breaks, and that `TooLong` names the first stretch that's too long.

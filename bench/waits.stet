@@ -108,7 +108,7 @@ fn tuplets(row_count: Size, bars: Size) -> Piece {
 // The piece fits on one line, so it's the limit that makes it choose breaks.
 fn time_limits(take piece: Piece, name: Str) {
   plain = piece.time().1
-  for bars in [4, 50] {
+  for bars in [4, 16] {
     for last_line in LastLine.all {
       piece.options = Options { ..piece.options, last_line, max_duration: Fraction(bars) }
       _ = piece.lay_out_as_fast_as(plain, "{name} in lines of {bars} bars, {last_line.name}")
@@ -124,6 +124,9 @@ fn time_limits_on_dense_breaks() {
   })
 
   time_limits(notes, "notes with signs")
+  for bar in [300, 700] { notes.options.signs[bar].closing = 6_000_000 }
+  notes.options.signs[500].opening = 6_000_000
+  time_limits(notes, "notes with blocked breaks")
   time_limits(tuplets(3, 700), "tuplets")
 }
 

@@ -1,7 +1,7 @@
 // Chooses where the lines break. As in Knuth and Plass's method for paragraphs, it weighs all the
 // lines together, so that a good first line isn't bought with a bad later one.
 
-part proofs/breaking
+part shortcut, proofs/breaking
 
 import ./back_ruler { BackRuler }
 import ./badness { Badness, badness, unbearable }
@@ -10,6 +10,7 @@ import ./fraction { Fraction }
 import ./grid { Grid, Length }
 import ./line { can_fit }
 import ./ruler { Ruler, Widths }
+import ./scroll { Scroll }
 import ./time_limit { allows, can_be_kept, keeps_to }
 
 // `needed` is the least width that would do, because of the line from `start` to `end`.
@@ -180,21 +181,51 @@ fn best_line_ends(
   page: Page,
 ) -> List<Size> {
   require finishes.size == boundaries.size
+  proved require run_in_order(boundaries) and can_be_kept(page.max_duration, boundaries)
   proved require are_finishes(grid, boundaries, page.max_duration, finishes, 0)
 
   claim lead_on(grid, boundaries, page.max_duration, finishes, result, page.width)
 
   last = boundaries.size - 1
   var ends: List<Size> = finishes.map(finish => finish.next)
-  var totals = List<Badness>.filled(boundaries.size, 0)
+  var totals = List.filled(boundaries.size, unbearable)
+  totals[last] = 0
   unbreakable = unbreakable_ends(grid, boundaries, finishes, page)
+  is_reached = reached_by(unbreakable)
+  var shortcut = if page.max_duration is none {
+    none
+  } else {
+    some(Shortcut(grid, boundaries, page))
+  }
+
+  // No line from this far back may end after `latest`.
+  var latest: Size = last
   for start in reverse 0..last {
     invariant lead_on(grid, boundaries, page.max_duration, finishes, ends, page.width)
+    invariant start <= latest <= last
+    invariant every at, total in totals { total >= unbearable or finishes[at].fits(page) }
+    invariant if shortcut is some(known) { known.scroll.is_of(grid, boundaries) }
 
-    furthest = unbreakable[start].last() else continue
+    if edit shortcut is some(known) { known.add(start + 1, totals) }
+    while not allows(page.max_duration, boundaries[start], boundaries[latest]) {
+      invariant start < latest <= last
+
+      latest -= 1
+    }
+
+    if not is_reached[start] or not finishes[start].fits(page) { continue }
+    furthest = unbreakable[start].last() else panic("a finish that fits has a first line")
     var ruler = Ruler(grid, page.unit_space, boundaries[start]), best = unbearable
-    for end in start + 1..boundaries.size {
-      if not allows(page.max_duration, boundaries[start], boundaries[end]) { break }
+    for end in start + 1..=latest {
+      // Each try looks at the whole line so far, so they get further apart.
+      if shortcut is some(known)
+          and (end - start).is_power_of_two()
+          and known.best_end(ruler, boundaries, totals, end, latest, ends[start + 1], page)
+            is some(rest) {
+        if rest.total <= best { (best, ends[start]) = (rest.total, rest.end) }
+        break
+      }
+
       widths = ruler.extend_to(boundaries[end])
       if end > furthest and is_overfull(ruler.unclosed, page.width) { break }
       if widths.least > page.width or not finishes[end].fits(page) { continue }
@@ -212,6 +243,18 @@ fn best_line_ends(
   }
 
   ends
+}
+
+// Finds the boundaries that lines with these ends lead to from the first. Any other gets no total,
+// so the shortcut needn't wonder whether a line could be squeezed to end there.
+fn reached_by(ends: [List<Size>]) -> List<Bool> {
+  var is_reached = List.filled_by(ends.size, at => at == 0)
+  for start, its_ends in ends {
+    if not is_reached[start] { continue }
+    for end in its_ends { is_reached[end] = true }
+  }
+
+  is_reached
 }
 
 // For each boundary, lists the ends of the lines from it that fit, but can't be broken into parts

@@ -67,3 +67,39 @@ test "the unbreakable lines are those that fit when no parts of them do" (seed: 
     reached[start] = Set.of(ends + ends.flat_map(end => reached[end].keys()))
   }
 }
+
+test "the shortcut takes the same lines as trying every one" (seed: u64, last_line: LastLine) {
+  var rng = random.new(seed)
+  (grid, boundaries) = drawn_piece(edit rng, 70)
+  unit_space = rng.below(40) >> rng.below(4)
+  max_duration = Fraction(10 + rng.below(50))
+  last = boundaries.size - 1
+  if allows(max_duration, boundaries[0], boundaries[last])
+      or any at in 0..last { not allows(max_duration, boundaries[at], boundaries[at + 1]) } {
+    return
+  }
+
+  // Some of the lines are squeezed on the narrower pages, but none to under half.
+  var lines = List<(Int, Int, Widths)>()
+  var page = Page { width: 0, unit_space, last_line, max_duration }
+  for start in reverse 0..last {
+    var ruler = Ruler(grid, unit_space, boundaries[start])
+    for end in start + 1..=last {
+      if not allows(max_duration, boundaries[start], boundaries[end]) { break }
+      lines.push((start, end, ruler.extend_to(boundaries[end])))
+    }
+  }
+
+  widest = lines.map(line => line.2.natural).max() else 0
+  page.width = widest.ceil_div(2) + rng.below(1 + 2 * widest)
+
+  var best = List.filled(boundaries.size, (unbearable, List<Size>()))
+  best[last] = (0, [last])
+  for (start, end, widths) in lines {
+    if widths.least > page.width { continue }
+    total = badness(widths, page.target(widths, end == last)) + best[end].0
+    if total <= best[start].0 { best[start] = (total, [Size(start)].list() + best[end].1) }
+  }
+
+  if best[0].0 < unbearable { expect choose(grid, boundaries, page) == best[0].1 }
+}

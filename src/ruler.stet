@@ -43,6 +43,7 @@ pub fn Ruler.new(grid: Grid, unit_space: Length, start: Boundary) -> Ruler {
   require start.first_stop <= grid.times.size
 
   claim identical(result.grid, grid) and identical(result.start, start)
+  claim result.positions().size == 0
 
   empty = Packing { stops_end: start.opening.block.width, signs_end: start.opening.block.width }
   Ruler { grid, unit_space, start, time: start.time, squeezed: empty, at_rest: empty }
@@ -54,6 +55,8 @@ pub fn Ruler.extend_to(edit self, end: Boundary) -> Widths {
 
   claim identical(@grid, old @grid) and identical(@start, old @start)
   claim result.are_of(@grid, @start, end) and is_floor(@grid, @start, end.end_stop, @unclosed.least)
+  claim line.is_placement(@grid, @start, end, @positions(), result.natural)
+  claim every at, x in (old self).positions() { @positions()[at] == x }
 
   for stop in @next_stop()..end.end_stop {
     invariant @next_stop() == stop and @at_rest.positions.size == @squeezed.positions.size
@@ -92,7 +95,10 @@ pub fn Ruler.extend_to(edit self, end: Boundary) -> Widths {
   widths
 }
 
-fn Ruler.next_stop(self) -> Int { @start.first_stop + @squeezed.positions.size }
+// Where the line's stops are when it's at rest.
+pub fn Ruler.positions(self) -> [Int] { @at_rest.positions }
+
+pub fn Ruler.next_stop(self) -> Int { @start.first_stop + @squeezed.positions.size }
 
 // Rounds up, so that symbols which are clear at their exact positions don't collide.
 fn Ruler.natural_gap_to(self, time: Fraction) -> Int {
