@@ -49,3 +49,19 @@ test "a crowded bar is spaced the same on a long line as on its own" (seed: u64)
   expect columns.size == expected.size
   for at, column in columns { expect (column.x - expected[at]).abs() <= 1 }
 }
+
+// Sixteenths in rows that take turns, which reach this far to the right.
+fn in_turn(reaches: [Int], turns: Size) -> List<List<Symbol>> {
+  var rows = List.filled(turns, List<Symbol>())
+  for at, right in reaches {
+    rows[at % turns].push(Symbol { start: Fraction(at, 16), duration: Fraction(1, 16), right })
+  }
+
+  rows
+}
+
+test "a crowded line of 14 bars is spaced evenly" {
+  rows = in_turn(List.filled_by(224, at => 1000 + at * at % 31), 12)
+  columns = lay_out(rows, 19476, Options { unit_space: 100 }).lines[0].columns
+  expect columns[211..=216].map(column => column.x) == [17466, 17616, 17766, 17917, 18067, 18205]
+}
