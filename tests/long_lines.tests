@@ -1,5 +1,6 @@
 // A long line is cut into runs for speed, which shouldn't show. So a crowded bar has to be spaced
-// the same among many others as it is on a line of its own.
+// the same among many others as it is on a line of its own, and a line that never comes apart
+// has to agree with a plain model.
 import random
 import spacing { Fraction, Options, Symbol, TooNarrow, lay_out }
 
@@ -64,4 +65,79 @@ test "a crowded line of 14 bars is spaced evenly" {
   rows = in_turn(List.filled_by(224, at => 1000 + at * at % 31), 12)
   columns = lay_out(rows, 19476, Options { unit_space: 100 }).lines[0].columns
   expect columns[211..=216].map(column => column.x) == [17466, 17616, 17766, 17917, 18067, 18205]
+}
+
+// A way from the line's left edge to a column, over gaps and symbols. Its last step is from column
+// `from`, and it has `open` gaps whose sizes aren't settled yet.
+data Way { length: F64, open: Int, from: Int }
+
+// Finds the longest way to each column and to the right edge, if each open gap has this size.
+fn longest_ways(reaches: [Int], turns: Size, gaps: [F64?], size: F64) -> List<Way> {
+  var ways: List<Way> = [Way { length: 0.0, open: 0, from: 0 }]
+  for at, gap in gaps {
+    var way = Way {
+      length: ways[at].length + (gap else size),
+      open: ways[at].open + Int(gap is none),
+      from: at,
+    }
+
+    // A symbol has to end by the next one in its row, or else by the edge.
+    for from in max(at + 1 - turns, 0)..if at + 1 < gaps.size { at + 2 - turns } else { at + 1 } {
+      length = ways[from].length + F64(reaches[from])
+      if length > way.length { way = Way { length, open: ways[from].open, from } }
+    }
+
+    ways.push(way)
+  }
+
+  ways
+}
+
+// The open gaps all get as much as they can. Those on a way that then fills the line are settled,
+// and the rest go again. Returns the columns' exact positions.
+fn evenest(reaches: [Int], turns: Size, width: F64) -> List<F64> {
+  var gaps = List<F64?>.filled(reaches.size, none)
+  while gaps.has(none) {
+    var size = width, tightest = List<Way>()
+    loop {
+      ways = longest_ways(reaches, turns, gaps, size)
+      excess = ways[gaps.size].length - width
+      if excess < 1e-6 { break }
+      size -= excess / F64(ways[gaps.size].open)
+      tightest = ways
+    }
+
+    var at = gaps.size
+    while at > 0 {
+      from = tightest[at].from
+      if tightest[at].open > tightest[from].open { gaps[from] = size }
+      at = from
+    }
+  }
+
+  longest_ways(reaches, turns, gaps, 0.0).map(way => way.length)
+}
+
+// Symbols of nearly one width interlock all along the line.
+fn expect_evenest(edit rng: random.Rng, column_count: Size) {
+  (turns, spread) = (8 + rng.below(16), 20 + rng.below(1000))
+  reaches = List.filled_by(column_count, _ => 9000 + rng.below(spread))
+  rows = in_turn(reaches, turns)
+  width = least_width(rows) + 1000 + rng.below(3000)
+  exact = evenest(reaches, turns, F64(width))
+  for at, column in lay_out(rows, width, options).lines[0].columns {
+    expect (F64(column.x) - exact[at]).abs() < 0.51
+  }
+}
+
+test "the most squeezed gap is as wide as it can be, then the next, and so on" (seed: u64) {
+  set_time_limit(120s)
+  var rng = random.new(seed)
+  expect_evenest(edit rng, 150 + rng.below(200))
+}
+
+test "a line of 1,000 columns gives up no evenness" {
+  set_time_limit(120s)
+  var rng = random.new(each(1, 2))
+  expect_evenest(edit rng, 1000)
 }
