@@ -18,6 +18,7 @@ None.
 12. A limit that the whole piece is within changes nothing.
 13. I'm only told that a stretch is too long if I permitted no break inside it.
 14. Of two choices of breaks that tie, I get the one with the longer line first.
+15. On a line of up to 1,000 columns and signs, the most squeezed gap is as wide as it can be, then the next, and so on.
 
 ## Other rules
 - A line lasts from its start time to its end time, silences included, and may last exactly the limit. That goes for the last line too, and the comparison is exact. The limit only affects where the lines break.
@@ -30,7 +31,7 @@ None.
 - Two symbols in one row that start together are refused. A chord is one symbol, and a second voice is another row.
 - Only the gaps between neighbors have to get equal space. So a beat that another row subdivides is wider than one that no row does.
 - When a collision needs some gaps to be wider, the most squeezed gap on the line is kept as wide as it can be. So where two rows' wide symbols overlap, the gap that they share takes all the extra room.
-- To keep it fast, a line on which several rows' collisions interlock for thousands of columns may be less even. Slack that two stretches could share then goes to the earlier one. A line of under 200 columns and signs is never affected.
+- To keep it fast, a line of over 1,000 columns and signs may be less even, where several rows' collisions interlock for 200 or more of them. Slack that two stretches could share then goes to the earlier one. For this, only middle signs count, and those of one time count as one.
 - A piece that fits on one line at its natural width isn't broken, unless it lasts longer than the limit.
 - A line is only squeezed to under half its natural width if it can't be broken into parts that fit.
 - Of the choices that keep to the limit, the breaks give the least total of the lines' squared strains. A stretched line's strain is the logarithm of its width over its natural width. A squeezed line's is the same, but counts only the room beyond its least width. One unit is added to both sides of each ratio.

@@ -88,7 +88,9 @@ A sign permits no break, so put its time in `breaks` too. Of several breaks with
 
 Neighboring columns are joined by springs that grow as the square root of the time between them, so four times the duration gets twice the room. Rods of fixed length keep a row's symbols apart and inside the line, and may pass over other rows' columns. Each line is pulled to its width with one force, and the springs under a rod share its length. Signs are cut out of the line while it's pulled, and then put back. Only then are the positions rounded. The breaks are chosen together, to keep all the lines close to their natural widths.
 
-A million symbols in 30 rows take about a second on ordinary pages (bench/main.stet), and a bar line and a clef at every bar add a tenth to a third. A limit of four bars adds nothing, if the breaks are at bar lines. One line on which every symbol collides takes up to about 3 s for 100,000. Three things can take time that grows as the square of their size:
+On a line of up to 1,000 columns and signs, the most squeezed gap is as wide as it can be, then the next, and so on. From 1,001, a line on which the rows' collisions interlock may be a little less even, to keep it fast.
+
+A million symbols in 30 rows take about a second on ordinary pages (bench/main.stet), and a bar line and a clef at every bar add a tenth to a third. A limit of four bars adds nothing, if the breaks are at bar lines. If every symbol collides, one line of 100,000 can take about 5 s, and so can pages of a million. The most crowded lines of 1,000 columns take under 0.1 s each. Three things can take time that grows as the square of their size:
 
 - Choosing breaks takes the number permitted times the columns on a line. That score takes about 3 s on seven very long lines, but 20,000 columns on two lines, with a break permitted at each, take about 15 s. A piece that fits on one line skips this, and a limit usually does too, as below. Breaks with no column between them count like columns here.
 - Thousands of rows can be slow if they all collide at once. 8,000 rows that each reach to the line's edge take about 10 s.
@@ -140,7 +142,7 @@ The proofs are about calls that return or fail. They don't rule out a panic or a
 
 - That a call doesn't panic and does end, with times and lengths from the whole of their ranges (tests/extremes.tests) and with a million symbols (test/large_scores.sh).
 - How much more room a longer gap gets, which goes by the square root of its time. Giving every gap the same room would meet the proofs.
-- That every gap is within a unit of its share if no symbols would collide there (tests/proportion.tests), and that a crowded bar is spaced the same on a long line as on a short one (tests/long_lines.tests). NOTES.md has the exception, for very long lines.
+- That every gap is within a unit of its share if no symbols would collide there (tests/proportion.tests), that the most squeezed gaps of a line of up to 1,000 columns are as wide as they can be, and that a crowded bar is spaced the same on a long line as on a short one (tests/long_lines.tests).
 - That no other choice of breaks that keeps to the limit is better balanced, that a line isn't squeezed to under half if it can be broken into parts that fit, and how wide a `:natural` last line is. Separate models judge these (tests/balance.tests and tests/sign_model.tests). Of several breaks in one silence, only the last counts as a choice, except in a long stretch.
 - That passing over most of the lines within a limit never changes the choice (src/breaking.tests), and the times above. That the chosen lines fit is proved.
 - That of two choices with the same strains, the one with the longer line first is taken (tests/ties.tests).

@@ -10,8 +10,9 @@ part of springs
 // A run may need a pull for each of its springs, so it's cut wherever its two sides can't affect
 // each other. If runs of over `longest` springs still haven't come apart after as much work as
 // `patience` pulls on the whole chain, they're cut under rods too. That keeps the time from growing
-// as the square of the length, but gives the left side the first use of those rods' slack.
-data Effort { longest: Size = 200, patience: Size = 40 }
+// as the square of the length, but gives the left side the first use of those rods' slack. So it's
+// never done to a chain of up to `always_even` springs, which is a line of 1,000 stops.
+data Effort { always_even: Size = 1001, longest: Size = 200, patience: Size = 40 }
 
 // Returns the joints' positions once the springs have grown. The chain gets no longer.
 fn even_out(springs: [Spring], pulled: [Size], effort: Effort = Effort {}) -> List<Int> {
@@ -45,7 +46,7 @@ fn even_out(springs: [Spring], pulled: [Size], effort: Effort = Effort {}) -> Li
     slack = List.filled_by(joints.size, at => limits[first + at] - limits[first] - joints[at])
     proof no_slack_is_fixed(springs, sizes, limits, first, run, joints)
 
-    is_long = run.size > effort.longest
+    is_long = springs.size > effort.always_even and run.size > effort.longest
     if slack.all(room => room == 0) {
       first = end
       _ = ends.pop()

@@ -125,7 +125,7 @@ test "a chain that's cut into short runs is still even" (
   springs = drawn_springs(drawn)
   least_sizes = List<Size>.filled(springs.size, 1)
   width = length(springs, least_sizes) + spare
-  effort = Effort { longest: 3 * longest, patience }
+  effort = Effort { always_even: 0, longest: 3 * longest, patience }
   joints = even_out(springs, pull(springs, least_sizes, width), effort)
   expect_even(springs, gaps_between(joints), width)
 }
