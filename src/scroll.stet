@@ -29,7 +29,6 @@ pub fn Scroll.new(grid: Grid, boundaries: [Boundary], unit_space: Length) -> Scr
 
   var ruler = Ruler(grid, unit_space, boundaries[0]), widths: List<Int> = [0]
   for end in 1..boundaries.size {
-    invariant identical(ruler.grid, grid) and identical(ruler.start, boundaries[0])
     invariant widths.size == end and are_placed(grid, boundaries, ruler.positions(), widths)
 
     widths.push(ruler.extend_to(boundaries[end]).natural)

@@ -185,7 +185,6 @@ proof fn long_stretch_is_in_a_step(
   claim is_in_long_step(usual, end, limit, time)
 
   spec next = usual.find_where(start => not is_earlier(start, time)) else usual.size
-  prove next > 0
   spec (first, last) = (usual[next - 1], step_end(usual, end, next - 1))
   prove not is_earlier(from, first) and not is_earlier(last, to)
   if limit is some(given) and keeps_to(limit, first, last) {

@@ -22,10 +22,6 @@ proof fn last_breaks_agree(
       counting.is_last_break(anchors, options.breaks, time)
     }
   }
-
-  prove every anchor in anchors {
-    if counting.is_last_by(options.breaks, time, anchor) { counts_anyway(rows, options, end, time) }
-  }
 }
 
 proof fn long_stretches_agree(
@@ -73,6 +69,7 @@ proof fn needed_breaks_agree(
   claim is_in_long_stretch(rows, options, time)
     == counting.is_needed(anchors, breaks, last, limit, time)
 
+  // A long stretch in either's terms is one in the other's.
   prove every stretch: Stretch {
     if stretch.is_long(rows, options) {
       counting.is_long_stretch(anchors, breaks, last, limit, stretch.from, stretch.to)
@@ -197,9 +194,7 @@ proof fn long_step_skips_no_break(
   spec starts = starts_of(permitted)
   counting.long_step_is_a_stretch(merged.anchors, options.breaks, end, limit, limit, starts, at - 1)
   spec (from, to) = (permitted[at - 1].time, permitted[at].time)
-  prove counting.is_long_stretch(merged.anchors, options.breaks, end, limit, from, to)
   if counting.is_inside(from, time, to) {
-    prove counting.is_needed(merged.anchors, options.breaks, end, limit, time)
     prove grid.has_time(starts, time)
     prove every start in starts { not counting.is_inside(from, start, to) }
   }

@@ -121,13 +121,6 @@ proof fn line_has_a_start(rows: [List<Symbol>], options: Options, layout: Layout
     }
 
   if set.columns.size > 0 { prove is_used(rows, layout, number, set.columns[0]) }
-  prove every time: Fraction {
-    if not is_earlier(time, set.start) and is_earlier(time, set.end) {
-      is_earlier(set.start, set.end)
-    }
-  } by {
-    times_are_ordered(time, set.start, set.end)
-  }
 }
 
 proof fn lines_follow_time(rows: [List<Symbol>], options: Options, layout: Layout, a: Int, b: Int) {
@@ -297,7 +290,6 @@ proof fn break_has_a_boundary(
   line_has_an_anchor(rows, options, merged, layout, last, number)
   if is_in_long_stretch(rows, options, time) {
     needed_breaks_agree(rows, options, merged.anchors, last, time)
-    prove grid.has_time(starts, time)
     if starts.find_where(start => is_same_time(start, time)) is some(at) {
       same_times_are_alike(rows, options, merged, time, permitted[at].time)
     }
@@ -364,7 +356,6 @@ proof fn rest_can_be_finished(
       if not is_in_long_stretch(rows, options, set.start) {
         anchor_is_between(merged, permitted[at].time, permitted[next].time)
       } else {
-        times_are_ordered(set.start, permitted[at].time, set.end)
         times_are_ordered(permitted[at].time, permitted[next].time, set.end)
       }
 

@@ -539,7 +539,6 @@ proof fn boundary_is_no_dodge(
       }
     }
   } by {
-    same_times_agree(time, sign.time, start)
     boundary_ends_its_silence(rows, options, merged, permitted, at, time)
   }
 }
