@@ -82,7 +82,7 @@ So give every bar a clef, and only those that start a line are shown. A line's `
 
 Signs of one time and form stand in the order that you gave, exactly the padding apart. A sign keeps the padding from other signs and from the symbols of its rows, while other rows, such as lyrics, may reach past it. It never stretches, and splits a gap as a column does. The piece runs from the earliest start or sign to the latest end or sign.
 
-A sign permits no break, so put its time in `breaks` too. Of several breaks with no start or sign between them only the last counts, unless the limit needs them, which means that silent bars can spread over lines if they have bar lines.
+A sign permits no break, so put its time in `breaks` too. Of several breaks with no start or sign between them only the last counts, unless the limit needs the others. Bar lines let silent bars spread over lines even with no limit.
 
 ## How it spaces
 
@@ -96,7 +96,7 @@ A million symbols in 30 rows take about a second on ordinary pages (bench/main.s
 - Thousands of rows can be slow if they all collide at once. 8,000 rows that each reach to the line's edge take about 10 s.
 - A break that a sign makes too wide to take costs about one more pass over what would fit on a fully squeezed line, so a few add little (bench/waits.stet). But if thousands of breaks are blocked, or signs get the width refused, every such line may be tried. 10,000 silent bars whose signs have no middle form take about 5 s to be refused.
 
-A limit's cost depends on how many breaks are permitted within it. If even the longest lines that it allows fit the page at their natural widths, most of them are never tried, and the time grows at worst about as the square root of that number. A million notes with a break permitted at each take 1 s with no limit. With 768 to a line they take 2 s, or 3.5 s if the last line is justified, and with 9,600 to a justified line, 11 s. But every line is tried, at about 70 s for those lines of 768, in three places:
+A limit's cost depends on how many breaks are permitted within it. If even the longest lines that it allows fit the page at their natural widths, most of them are never tried, and the time grows about as the square root of that number, or less. A million notes with a break permitted at each take 1 s with no limit. With 768 to a line they take 2 s, or 3.5 s if the last line is justified, and with 9,600 to a justified line, 11 s. But every line is tried, at about 70 s for those lines of 768, in three places:
 
 - Where the longest lines would have to be squeezed.
 - Where rows take turns, and their symbols overlap from one row to the next without a pause. A beat that the rows share ends that.
@@ -127,7 +127,7 @@ Whenever it fails:
 - With `BadLimit`, it gives your limit, which is zero or less. Every such limit is refused this way, unless a sign or a symbol is.
 - With `TooLong`, the stretch that it names lasts longer than your limit, and runs between permitted breaks or the piece's ends. You permitted no break inside it. No layout of any width keeps the rules above.
 
-`TooNarrow` doesn't rule out two kinds of layout that `lay_out` never makes, except in a long stretch. So your piece may be refused although one of these would fit:
+The proofs that no other layout would do leave out two kinds, which `lay_out` never makes outside a long stretch. So `TooNarrow` may refuse your piece although one of these would fit:
 
 - One with an empty line, such as a last line with only the end of a held note and the final bar line.
 - One that breaks in a silence ahead of a later break there, if the later one is at a sign or would make the line too long. A silence is any time in which no symbol starts and no sign stands.
@@ -144,7 +144,8 @@ The proofs are about calls that return or fail. They don't rule out a panic or a
 - How much more room a longer gap gets, which goes by the square root of its time. Giving every gap the same room would meet the proofs.
 - That every gap is within a unit of its share if no symbols would collide there (tests/proportion.tests), that the most squeezed gaps of a line of up to 1,000 columns are as wide as they can be, and that a crowded bar is spaced the same on a long line as on a short one (tests/long_lines.tests).
 - That no other choice of breaks that keeps to the limit is better balanced, that a line isn't squeezed to under half if it can be broken into parts that fit, and how wide a `:natural` last line is. Separate models judge these (tests/balance.tests and tests/sign_model.tests). Of several breaks in one silence, only the last counts as a choice, except in a long stretch.
-- That passing over most of the lines within a limit never changes the choice (src/breaking.tests), and the times above. That the chosen lines fit is proved.
+- That passing over most of the lines within a limit never changes the choice (src/breaking.tests). That the chosen lines fit is proved.
+- That a limit and a few blocked breaks add little to the time (test/waits.sh).
 - That of two choices with the same strains, the one with the longer line first is taken (tests/ties.tests).
 - That the gap between a sign and the column of its time gets only what collisions force, and that a piece that fits on one line at its natural width, and is within the limit, isn't broken (tests/sign_model.tests).
 - That `TooNarrow` names a widest line of a narrowest choice of breaks, and that `TooLong` names the first stretch that's too long.
