@@ -50,7 +50,7 @@ In the result, `places[row][index]` has each symbol's `line` and `x`. Each of `l
 It fails with:
 
 - `TooNarrow`, whose `needed` is the least width that would do, over all choices of breaks that keep to the limit. Its `start` and `end` are those of a widest line in such a choice. `needed` may be more than any `Length`, so check it before you try again.
-- `BadSymbol`, if a duration is negative, an end doesn't fit in a `Fraction`, or two symbols in one row start together.
+- `BadSymbol`, if a duration is negative, an end doesn't fit in a `Fraction`, or two symbols in one row start together. A chord is one symbol, and a second voice is another row.
 - `BadSign`, with the `number` of a sign that stands in a `row` that doesn't exist.
 - `BadLimit`, with the `limit`, if `max_duration` is zero or less.
 - `TooLong`, if no choice of breaks keeps to the `limit`. Its `start` and `end` are those of the first stretch that lasts longer and has no permitted break inside it.
