@@ -1,3 +1,5 @@
+import ./tests/helpers { refusal, times }
+
 // Symbols that follow one another from time 0, each lasting 1/n.
 fn rhythm(values: [Int], left: Length = 0, right: Length = 0) -> List<Symbol> {
   var row = List<Symbol>(), start = Fraction(0)
@@ -11,11 +13,6 @@ fn rhythm(values: [Int], left: Length = 0, right: Length = 0) -> List<Symbol> {
 
 fn positions(layout: Layout) -> List<List<Int>> {
   layout.places.map(row => row.map(place => place.x))
-}
-
-fn refusal(rows: [List<Symbol>], width: Length, options: Options) -> Text? {
-  _ = lay_out(rows, width, options) catch TooNarrow(problem) { return "{problem}" }
-  none
 }
 
 const plain = Options { unit_space: 80 }
@@ -124,9 +121,7 @@ fn bars(count: Int, right: Length = 10) -> List<Symbol> {
   rhythm(List.filled(4 * count, 4), right: right)
 }
 
-fn breaking_at(times: [Int]) -> Options {
-  Options { ..plain, breaks: times.map(time => Fraction(time)) }
-}
+fn breaking_at(breaks: [Int]) -> Options { Options { ..plain, breaks: times(breaks) } }
 
 fn spans(layout: Layout) -> Text {
   layout.lines.map(line => "{line.start}-{line.end}").join(" ")

@@ -4,6 +4,7 @@ import spacing {
   BadLimit, Denominator, Fraction, LastLine, Length, Options, Sign, Symbol, TooLong, TooNarrow,
   lay_out,
 }
+import ./helpers { needed_width }
 
 data Time { numerator: Int, denominator: Denominator }
 data Mark { is_upper: Bool, start: Time, lasts: u8, left: Length, right: Length }
@@ -21,11 +22,6 @@ fn rows_of(marks: [Mark], shrink: Int) -> List<List<Symbol>> {
   }
 
   rows
-}
-
-fn needed_width(rows: [List<Symbol>], options: Options) -> Int {
-  _ = lay_out(rows, 0, options) catch TooNarrow(problem) { return problem.needed }
-  0
 }
 
 // Most lengths have to be cut down by some bits, or nothing would fit on any page.

@@ -2,7 +2,8 @@
 // the same among many others as it is on a line of its own, and a line that never comes apart
 // has to agree with a plain model.
 import random
-import spacing { Fraction, Options, Symbol, TooNarrow, lay_out }
+import spacing { Fraction, Options, Symbol, lay_out }
+import ./helpers { needed_width }
 
 const row_count = 4
 const ticks_per_bar = 24
@@ -30,17 +31,12 @@ fn random_bar(edit rng: random.Rng, number: Int) -> List<List<Symbol>> {
   rows
 }
 
-fn least_width(rows: [List<Symbol>]) -> Int {
-  _ = lay_out(rows, 0, options) catch TooNarrow(problem) { return problem.needed }
-  0
-}
-
 test "a crowded bar is spaced the same on a long line as on its own" (seed: u64) {
   var rng = random.new(seed), rows = List.filled(row_count, List<Symbol>())
   var expected = List<Int>(), width = 0
   for number in 0..20 + rng.below(60) {
     bar = random_bar(edit rng, number)
-    alone = lay_out(bar, least_width(bar), options).lines[0]
+    alone = lay_out(bar, needed_width(bar, options), options).lines[0]
     expected.append(alone.columns.map(column => width + column.x))
     width += alone.width
     for row, symbols in bar { rows[row].extend(symbols) }
@@ -123,7 +119,7 @@ fn expect_evenest(edit rng: random.Rng, column_count: Size) {
   (turns, spread) = (8 + rng.below(16), 20 + rng.below(1000))
   reaches = List.filled_by(column_count, _ => 9000 + rng.below(spread))
   rows = in_turn(reaches, turns)
-  width = least_width(rows) + 1000 + rng.below(3000)
+  width = needed_width(rows, options) + 1000 + rng.below(3000)
   exact = evenest(reaches, turns, F64(width))
   for at, column in lay_out(rows, width, options).lines[0].columns {
     expect (F64(column.x) - exact[at]).abs() < 0.51

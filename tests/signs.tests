@@ -1,13 +1,8 @@
 // Small scores with signs, worked out by hand.
-import spacing { BadSign, Fraction, Layout, Length, Options, Sign, Symbol, TooNarrow, lay_out }
+import spacing { BadSign, Fraction, Options, Sign, Symbol, lay_out }
+import ./helpers { note, refusal, shown, times, wholes }
 
-fn note(start: Fraction, duration: Fraction, reach: Length = 5) -> Symbol {
-  Symbol { start, duration, left: reach, right: reach }
-}
-
-fn quarters(count: Size) -> List<Symbol> {
-  List.filled_by(count, beat => note(Fraction(beat, 4), Fraction(1, 4)))
-}
+fn quarters(count: Size) -> List<Symbol> { List.filled_by(count, beat => note(beat, per_bar: 4)) }
 
 fn bar_line(time: Int, rows: List<Int> = [0]) -> Sign {
   Sign { time: Fraction(time), rows, middle: 4, closing: 4 }
@@ -16,15 +11,7 @@ fn bar_line(time: Int, rows: List<Int> = [0]) -> Sign {
 fn clef(time: Int) -> Sign { Sign { time: Fraction(time), rows: [0], opening: 30 } }
 
 fn with_signs(signs: [Sign], breaks: [Int] = []) -> Options {
-  Options { unit_space: 100, padding: 2, breaks: breaks.map(time => Fraction(time)), signs }
-}
-
-// Each line's times, its columns' positions, and its signs' numbers, forms and extents.
-fn shown(layout: Layout) -> List<Text> {
-  layout.lines.map(line => {
-    signs = line.signs.map(sign => "#{sign.number} {sign.form.name} {sign.x}+{sign.width}")
-    "{line.start} to {line.end}: {line.columns.map(column => column.x)} {signs.join(", ")}"
-  })
+  Options { unit_space: 100, padding: 2, breaks: times(breaks), signs }
 }
 
 const two_bar_lines: List<Sign> = [bar_line(1), bar_line(2)]
@@ -59,7 +46,7 @@ test "a key change at a break is on both lines, and otherwise in the middle of o
 }
 
 test "a word may reach past a bar line, unless that stands in its row too" {
-  rows: List<List<Symbol>> = [quarters(8), [note(Fraction(1), Fraction(1, 4), 30)]]
+  rows: List<List<Symbol>> = [quarters(8), [note(4, per_bar: 4, reach: 30)]]
   passing = lay_out(rows, 420, with_signs(two_bar_lines))
   expect passing.lines == lay_out([quarters(8)], 420, with_signs(two_bar_lines)).lines
   expect passing.places[1][0].x == 216
@@ -70,27 +57,15 @@ test "a word may reach past a bar line, unless that stands in its row too" {
 
 test "silent bars spread over lines" {
   options = with_signs([1, 2, 3, 4].map(time => bar_line(time)), [1, 2, 3, 4])
-  expect shown(lay_out([[note(Fraction(0), Fraction(4), 0)]], 208, options)) == [
+  expect shown(lay_out([[note(0, 4, reach: 0)]], 208, options)) == [
     "0 to 2: [0] #0 middle 100+4, #1 closing 204+4",
     "2 to 4: [] #2 middle 100+4, #3 closing 204+4",
   ]
 }
 
-fn wholes(count: Size) -> List<Symbol> {
-  List.filled_by(count, start => note(Fraction(start), Fraction(1)))
-}
-
-fn refusal(rows: [List<Symbol>], width: Length, options: Options) -> Text? {
-  _ = lay_out(rows, width, options) catch TooNarrow(problem) {
-    return "{problem.start} to {problem.end} needs {problem.needed}"
-  }
-
-  none
-}
-
 test "a break that would make a line too wide isn't taken" {
   options = with_signs([Sign { ..bar_line(1), opening: 30 }], [1])
-  expect refusal([wholes(2)], 27, options) == "0 to 2 needs 28"
+  expect refusal([wholes(2)], 27, options) == "the symbols from 0 to 2 need a width of 28"
   expect shown(lay_out([wholes(2)], 28, options)) == ["0 to 2: [5, 23] #0 middle 12+4"]
   expect shown(lay_out([wholes(2)], 42, options))
     == ["0 to 1: [5] #0 closing 38+4", "1 to 2: [37] #0 opening 0+30"]
@@ -98,16 +73,17 @@ test "a break that would make a line too wide isn't taken" {
 
 test "a refusal names the widest line of the narrowest choice of breaks" {
   options = with_signs([Sign { ..bar_line(2), closing: 100 }, bar_line(4)], [1, 2, 3])
-  expect refusal([wholes(4)], each(0, 27), options) == "1 to 3 needs 28"
+  expect refusal([wholes(4)], each(0, 27), options) == "the symbols from 1 to 3 need a width of 28"
   expect lay_out([wholes(4)], 28, options).lines.map(line => line.columns.size) == [1, 2, 1]
 }
 
 test "an earlier break in the same silence doesn't count, even if the last won't fit" {
   key = Sign { time: Fraction(2), rows: [0], opening: 50, middle: 4 }
-  row = [0, 2].map(start => note(Fraction(start), Fraction(1)))
-  expect refusal([row], 16, with_signs([key], [1, 2])) == "0 to 3 needs 28"
+  row = [0, 2].map(start => note(start))
+  expect refusal([row], 16, with_signs([key], [1, 2]))
+    == "the symbols from 0 to 3 need a width of 28"
   expect shown(lay_out([row], 16, with_signs([key], [1])))
-    == ["0 to 1: [5] ", "1 to 3: [11] #0 middle 0+4"]
+    == ["0 to 1: [5]", "1 to 3: [11] #0 middle 0+4"]
 }
 
 test "a line may be squeezed to under half if it can't be broken into parts that fit" {
@@ -117,7 +93,7 @@ test "a line may be squeezed to under half if it can't be broken into parts that
     Sign { time: Fraction(2), rows: [], closing: 60 },
   ]
 
-  row = [0, 1, 2].map(start => note(Fraction(start), Fraction(1), 0))
+  row = [0, 1, 2].map(start => note(start, reach: 0))
   layout = lay_out([row], 99, with_signs(signs, [1, 2]))
   expect layout.lines.map(line => "{line.start} to {line.end}") == ["0 to 2", "2 to 3"]
 }
@@ -125,7 +101,7 @@ test "a line may be squeezed to under half if it can't be broken into parts that
 test "the piece runs from its first sign to its last" {
   last_bar_line = Sign { ..bar_line(0), time: Fraction(5, 4) }
   options = Options { ..with_signs([clef(0), last_bar_line]), last_line: :natural }
-  layout = lay_out([[note(Fraction(1, 4), Fraction(1, 4))]], 1000, options)
+  layout = lay_out([[note(1, per_bar: 4)]], 1000, options)
   expect shown(layout) == ["0 to 5/4: [80] #0 opening 0+30, #1 closing 180+4"]
   expect layout.lines[0].width == 184
 }
@@ -145,21 +121,18 @@ test "a piece may have no symbols" {
 test "a line that takes no time shows both ends' signs, and is only as wide as they need" {
   options = with_signs([bar_line(0), clef(0)])
   expect shown(lay_out([[]], 300, options)) == ["0 to 0: [] #1 opening 0+30, #0 closing 32+4"]
-  expect shown(lay_out([[note(Fraction(0), Fraction(0))]], 300, options))
+  expect shown(lay_out([[note(0, 0)]], 300, options))
     == ["0 to 0: [37] #1 opening 0+30, #0 closing 44+4"]
 }
 
 test "a column may be on the edge of a sign that's not in its row" {
   options = with_signs([bar_line(1, [])])
-  row = [0, 1].map(start => note(Fraction(start), Fraction(1), 0))
+  row = [0, 1].map(start => note(start, reach: 0))
   expect shown(lay_out([row], 4, options)) == ["0 to 2: [0, 4] #0 middle 0+4"]
 }
 
 test "a collision across a bar line widens the gap before it, and not the one after" {
-  words: List<Symbol> = [
-    note(Fraction(3, 4), Fraction(1, 4), 60),
-    note(Fraction(1), Fraction(1), 60),
-  ]
+  words: List<Symbol> = [note(3, per_bar: 4, reach: 60), note(1, reach: 60)]
   expect shown(lay_out([quarters(8), words], 481, with_signs(two_bar_lines)))
     == ["0 to 2: [5, 55, 105, 155, 277, 327, 377, 427] #0 middle 266+4, #1 closing 477+4"]
 }

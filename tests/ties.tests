@@ -1,18 +1,13 @@
 // Of two choices of breaks that tie, the one with the longer line first has to win.
 import random
 import spacing { Fraction, Options, Sign, Symbol, lay_out }
+import ./helpers { note }
 
 // The number of notes on each line, if they run end to end and a break is permitted at each.
 fn lines_of(durations: [Int], reach: Int, width: Int, options: Options) -> List<Int> {
   var row = List<Symbol>(), now = 0
   for duration in durations {
-    row.push(Symbol {
-      start: Fraction(now),
-      duration: Fraction(duration),
-      left: reach,
-      right: reach,
-    })
-
+    row.push(note(now, duration, reach: reach))
     now += duration
   }
 
@@ -70,8 +65,8 @@ fn Piece.strains(self, counts: [Int]) -> List<(Int, Int)>? {
 // The numbers of notes on the lines, if there's a break after each note whose bit is set.
 fn choice(note_count: Int, bits: Int) -> List<Int> {
   var counts: List<Int> = [1]
-  for note in 0..note_count - 1 {
-    if (bits >> note) & 1 == 1 { counts.push(1) } else { counts[counts.size - 1] += 1 }
+  for at in 0..note_count - 1 {
+    if (bits >> at) & 1 == 1 { counts.push(1) } else { counts[counts.size - 1] += 1 }
   }
 
   counts

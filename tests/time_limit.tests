@@ -3,29 +3,12 @@ import spacing {
   BadLimit, BadSign, BadSymbol, Fraction, Layout, Length, Options, Sign, Symbol, SymbolId, TooLong,
   TooNarrow, lay_out,
 }
-
-fn note(start: Int, duration: Int = 1, reach: Length = 5) -> Symbol {
-  Symbol { start: Fraction(start), duration: Fraction(duration), left: reach, right: reach }
-}
-
-fn wholes(count: Size, from: Int = 0) -> List<Symbol> {
-  List.filled_by(count, at => note(from + at))
-}
-
-fn times(numbers: [Int]) -> List<Fraction> { numbers.map(number => Fraction(number)) }
+import ./helpers { note, refusal, shown, times, wholes }
 
 // A break is permitted at every note but the first.
 fn limited(row: [Symbol], max_duration: Fraction?) -> Options {
   breaks = row[1..].map(symbol => symbol.start)
   Options { unit_space: 100, padding: 2, breaks, max_duration }
-}
-
-// Each line's times, its columns' positions, and its signs' numbers and left edges.
-fn shown(layout: Layout) -> List<Text> {
-  layout.lines.map(line => {
-    signs = line.signs.map(sign => " #{sign.number} at {sign.x}")
-    "{line.start} to {line.end}: {line.columns.map(column => column.x)}{signs.join(",")}"
-  })
 }
 
 fn set(row: List<Symbol>, width: Length, max_duration: Fraction?) -> List<Text> {
@@ -55,12 +38,7 @@ test "a line is shorter than the limit where the width calls for it" {
 }
 
 test "a line's time is compared with the limit exactly" {
-  row = List.filled_by(6, at => Symbol {
-    ..note(0),
-    start: Fraction(at, 3),
-    duration: Fraction(1, 3),
-  })
-
+  row = List.filled_by(6, at => note(at, per_bar: 3))
   expect set(row, 605, Fraction(2, 3))
     == ["0 to 2/3: [5, 305]", "2/3 to 4/3: [5, 305]", "4/3 to 2: [5, 305]"]
 
@@ -79,8 +57,10 @@ test "the limit counts time in which nothing starts" {
     signs: bar_lines + clefs,
   }
 
-  expect shown(lay_out([row], 450, options))
-    == ["0 to 2: [32] #4 at 0, #0 at 237, #1 at 446", "2 to 4: [] #6 at 0, #2 at 236, #3 at 446"]
+  expect shown(lay_out([row], 450, options)) == [
+    "0 to 2: [32] #4 opening 0+30, #0 middle 237+4, #1 closing 446+4",
+    "2 to 4: [] #6 opening 0+30, #2 middle 236+4, #3 closing 446+4",
+  ]
 }
 
 test "a natural last line keeps to the limit, up to its last note's end" {
@@ -99,7 +79,7 @@ test "the limit can force a break that shows wide signs" {
   expect shown(lay_out([wholes(2)], 365, with_wide_sign(each(Fraction(2), none))))
     == ["0 to 2: [5, 185]"]
   expect shown(lay_out([wholes(2)], 365, with_wide_sign(Fraction(1))))
-    == ["0 to 1: [5] #0 at 115", "1 to 2: [257] #0 at 0"]
+    == ["0 to 1: [5] #0 closing 115+250", "1 to 2: [257] #0 opening 0+250"]
 }
 
 test "the width that's needed is the least that keeps to the limit" {
@@ -113,15 +93,12 @@ test "the width that's needed is the least that keeps to the limit" {
   expect lay_out([wholes(2)], 262, with_wide_sign(Fraction(1))) succeeds
 }
 
-fn refusal(row: List<Symbol>, width: Length, options: Options) -> Text? {
-  _ = lay_out([row], width, options) catch TooLong(problem) { return "{problem}" }
-  none
-}
-
 test "the first stretch that's too long and can't be broken is refused, at any width" {
   row = wholes(12)
-  expect refusal(row, each(0, 5000), Options { ..limited(row, Fraction(3)), breaks: times([3, 7]) })
-    == "the time from 3 to 7 can't be broken, and is longer than the limit of 3"
+  expect refusal([row], each(0, 5000), Options {
+    ..limited(row, Fraction(3)),
+    breaks: times([3, 7]),
+  }) == "the time from 3 to 7 can't be broken, and is longer than the limit of 3"
 }
 
 // Cues that each last 10, with a limit of 60 unless another is given.
@@ -153,7 +130,7 @@ test "a last note that outlasts the limit is broken where that's permitted" {
   row = [note(0, 8)]
   bar_line = Sign { time: Fraction(8), rows: [0], middle: 4, closing: 4 }
   options = Options { ..limited(row, Fraction(4)), breaks: times([4]), signs: [bar_line] }
-  expect shown(lay_out([row], 1000, options)) == ["0 to 4: [5]", "4 to 8: [] #0 at 996"]
+  expect shown(lay_out([row], 1000, options)) == ["0 to 4: [5]", "4 to 8: [] #0 closing 996+4"]
 }
 
 test "a refusal names a stretch with no permitted break inside it" {
