@@ -1,4 +1,4 @@
-import ./tests/helpers { refusal, times }
+import ./tests/helpers { note, refusal, times }
 
 // Symbols that follow one another from time 0, each lasting 1/n.
 fn rhythm(values: [Int], left: Length = 0, right: Length = 0) -> List<Symbol> {
@@ -212,6 +212,15 @@ test "a natural last line isn't stretched, so the lines before it can be full" {
 test "a natural last line is still squeezed if it has to be" {
   layout = lay_out([bars(1)], 100, Options { ..plain, last_line: :natural })
   expect positions(layout) == [[0, 25, 50, 75]]
+}
+
+test "with a unit space of 0, only a justified line's gaps go by their times" {
+  rows: List<List<Symbol>> = [[note(0), note(1, 4), note(5)]]
+  options = Options { unit_space: 0, padding: 2 }
+  expect positions(lay_out(rows, 405, options)) == [[5, 105, 305]]
+
+  natural = lay_out(rows, 405, Options { ..options, last_line: :natural })
+  expect positions(natural) == [[5, 17, 29]] and natural.lines[0].width == 34
 }
 
 test "a natural last line on the widest page gives one line to scroll along" {

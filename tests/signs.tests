@@ -131,10 +131,35 @@ test "a column may be on the edge of a sign that's not in its row" {
   expect shown(lay_out([row], 4, options)) == ["0 to 2: [0, 4] #0 middle 0+4"]
 }
 
+test "a sign may name its row twice, or stand in no row" {
+  twice = Sign { time: Fraction(1), rows: [0, 0][..each(1, 2)], middle: 4 }
+  expect shown(lay_out([wholes(2)], 216, with_signs([twice])))
+    == ["0 to 2: [5, 116] #0 middle 105+4"]
+  expect shown(lay_out([wholes(2)], 216, with_signs([Sign { ..twice, rows: [] }])))
+    == ["0 to 2: [5, 113] #0 middle 109+4"]
+}
+
 test "a collision across a bar line widens the gap before it, and not the one after" {
   words: List<Symbol> = [note(3, per_bar: 4, reach: 60), note(1, reach: 60)]
   expect shown(lay_out([quarters(8), words], 481, with_signs(two_bar_lines)))
     == ["0 to 2: [5, 55, 105, 155, 277, 327, 377, 427] #0 middle 266+4, #1 closing 477+4"]
+}
+
+test "the gap between a sign and its column takes the room that two collisions share" {
+  upper = [Symbol { ..note(0, reach: 0), right: 98 }, note(1, reach: 0)]
+  lower = [Symbol { ..note(2, reach: 0), left: 100 }]
+  sign = Sign { time: Fraction(1), rows: [1], middle: 4 }
+  expect shown(lay_out([upper, lower], 200, with_signs([sign])))
+    == ["0 to 3: [0, 100, 153] #0 middle 47+4"]
+}
+
+test "a sign that's never shown makes an earlier break in a silence count" {
+  row = [note(0), note(90)]
+  expect shown(lay_out([row], 800, with_signs([], [60, 90]))) == ["0 to 91: [5, 724]"]
+
+  unseen = Sign { time: Fraction(60), rows: [] }
+  expect shown(lay_out([row], 800, with_signs([unseen], [60, 90])))
+    == ["0 to 60: [5]", "60 to 91: [676]"]
 }
 
 test "a sign that's never shown splits no gap" {

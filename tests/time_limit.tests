@@ -82,6 +82,15 @@ test "the limit can force a break that shows wide signs" {
     == ["0 to 1: [5] #0 closing 115+250", "1 to 2: [257] #0 opening 0+250"]
 }
 
+test "a sign that's too wide to open a line moves the breaks that the limit forces" {
+  row = wholes(8)
+  expect set(row, 605, Fraction(4)) == ["0 to 4: [5, 155, 305, 455]", "4 to 8: [5, 155, 305, 455]"]
+
+  wide = Sign { time: Fraction(4), rows: [0], opening: 700 }
+  expect shown(lay_out([row], 605, Options { ..limited(row, Fraction(4)), signs: [wide] }))
+    == ["0 to 3: [5, 205, 405]", "3 to 6: [5, 205, 405]", "6 to 8: [5, 305]"]
+}
+
 test "the width that's needed is the least that keeps to the limit" {
   expect set(wholes(8), 9, Fraction(4)) fails TooNarrow { needed: 10, .. }
   expect lay_out([wholes(2)], 21, with_wide_sign(none)) fails TooNarrow { needed: 22, .. }
@@ -114,6 +123,11 @@ test "a minute with no cue gets an empty line" {
   expect cue_sheet([0, 130], [60, 120], width: 9) fails TooNarrow { needed: 10, .. }
 }
 
+test "not every break in a long silence has to be taken" {
+  expect shown(cue_sheet([0, 170], [30, 60, 90, 120, 150]))
+    == ["0 to 60: [5]", "60 to 120: []", "120 to 180: [691]"]
+}
+
 test "only a silence's last break counts if that keeps to the limit" {
   expect shown(cue_sheet([0, 130], [60, 120], limit: 120)) == ["0 to 120: [5]", "120 to 140: [500]"]
 }
@@ -133,15 +147,24 @@ test "a last note that outlasts the limit is broken where that's permitted" {
   expect shown(lay_out([row], 1000, options)) == ["0 to 4: [5]", "4 to 8: [] #0 closing 996+4"]
 }
 
+test "a natural last line with no columns is as wide as its time calls for" {
+  row = [note(0, 8)]
+  options = Options { ..limited(row, Fraction(4)), breaks: times([4]), last_line: :natural }
+  layout = lay_out([row], 1000, options)
+  expect shown(layout) == ["0 to 4: [5]", "4 to 8: []"]
+  expect layout.lines.map(line => line.width) == [1000, 200]
+}
+
 test "a refusal names a stretch with no permitted break inside it" {
   expect cue_sheet([0, 200], [60, 180]) fails TooLong { start, end, .. }
     and (start, end) == (Fraction(60), Fraction(180))
 }
 
-test "a sign that's never shown makes an earlier break in a silence count" {
+test "a break that the limit makes count needs no sign that's never shown" {
   row = [note(0), note(90)]
   unseen = Sign { time: Fraction(60), rows: [] }
-  options = Options { ..limited(row, Fraction(60)), breaks: times([60, 90]), signs: [unseen] }
+  signs = [unseen][..each(0, 1)]
+  options = Options { ..limited(row, Fraction(60)), breaks: times([60, 90]), signs }
   expect shown(lay_out([row], 800, options)) == ["0 to 60: [5]", "60 to 91: [676]"]
 }
 
@@ -175,4 +198,13 @@ test "a bad symbol or sign is named ahead of the limit" {
 
   row[3].duration = Fraction(-1)
   expect lay_out([row], 9, options) fails BadSymbol.negative_duration(SymbolId { row: 0, index: 3 })
+}
+
+test "a bad sign is named ahead of a bad symbol, and that ahead of the limit and the width" {
+  row = [note(0), note(1, -1)]
+  options = Options { unit_space: 100, padding: 2, max_duration: Fraction(0) }
+  stray = Sign { time: Fraction(9), rows: [0, 3] }
+  expect refusal([row], 0, Options { ..options, signs: [stray] })
+    == "sign 0 stands in row 3, which doesn't exist"
+  expect refusal([row], 0, options) == "symbol 1 of row 0 has a negative duration"
 }
