@@ -143,10 +143,10 @@ The proofs are about calls that return or fail. They don't rule out a panic or a
 - That a call doesn't panic and does end, with times and lengths from the whole of their ranges (tests/extremes.tests) and with a million symbols (test/large_scores.sh).
 - How much more room a longer gap gets, which goes by the square root of its time. Giving every gap the same room would meet the proofs.
 - That every gap is within a unit of its share if no symbols would collide there (tests/proportion.tests), that the most squeezed gaps of a line of up to 1,000 columns are as wide as they can be, and that a crowded bar is spaced the same on a long line as on a short one (tests/long_lines.tests).
-- That no other choice of breaks that keeps to the limit is better balanced, that a line isn't squeezed to under half if it can be broken into parts that fit, and how wide a `:natural` last line is. Separate models judge these (tests/balance.tests and tests/sign_model.tests). Of several breaks in one silence, only the last counts as a choice, except in a long stretch.
+- That no other choice of breaks that keeps to the limit is better balanced, that a line isn't squeezed to under half if it can be broken into parts that fit, and how wide a `:natural` last line is. Separate models judge these (tests/balance.tests and tests/full_model.tests). Of several breaks in one silence, only the last counts as a choice, except in a long stretch.
 - That passing over most of the lines within a limit never changes the choice (src/breaking.tests). That the chosen lines fit is proved.
 - That a limit and a few blocked breaks add little to the time (test/waits.sh).
 - That of two choices with the same strains, the one with the longer line first is taken (tests/ties.tests).
-- That the gap between a sign and the column of its time gets only what collisions force, and that a piece that fits on one line at its natural width, and is within the limit, isn't broken (tests/sign_model.tests).
+- That the gap between a sign and the column of its time gets only what collisions force, and that a piece that fits on one line at its natural width, and is within the limit, isn't broken (tests/full_model.tests).
 - That `TooNarrow` names a widest line of a narrowest choice of breaks, and that `TooLong` names the first stretch that's too long.
 - That fractions are in lowest terms, which `==` relies on.

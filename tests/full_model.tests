@@ -1,78 +1,20 @@
-// Judges pieces with signs by a plain model, which shares no code with the package. It compares
-// every two things on a line, and tries every choice of breaks. Time is in ticks of 1/16.
+// Judges pieces with signs and a limit by a plain model, which shares no code with the package. It
+// compares every two things on a line, and tries every choice of breaks.
 import random
-import spacing {
-  Form, Fraction, LastLine, Layout, Line, Options, Sign, Symbol, TooLong, TooNarrow, lay_out,
-}
+import spacing { Form, LastLine, Layout, Line, TooLong, TooNarrow }
+import ./ticked { Mark, Meter, Note, Piece, Row, Tick }
 
-type Row = Int where 0 <= it <= 2
-type Tick = Int where 0 <= it <= 12
-type Extent = Int where 0 <= it <= 60
-type Limit = Int where 1 <= it <= 25
+// The square root of a sixteenth is exact.
+const meter = Meter { ticks_per_unit: 16 }
 
-data Note { row: Row, start: Tick, duration: Tick, left: Extent, right: Extent }
-data Mark { time: Tick, rows: List<Row>, widths: [Extent; 3] }
-
-data Piece {
-  notes: List<Note>,
-  marks: List<Mark>,
-  breaks: List<Tick>,
-  padding: Row,
-  unit_space: u8,
-  last_line: LastLine,
-  limit: Limit? = none,
-}
+// Every choice of breaks is tried, so nothing may start later than this.
+const last_tick = 12
 
 // A note, or the sign with this number. Its extent is measured from its group's position.
 data Body { rows: List<Row>, from: Int, to: Int, number: Int? = none }
 
 // A column, or the signs of one time and form. A line's first and last groups are at its edges.
 data Group { time: Int, form: Form?, width: Int, bodies: List<Body> }
-
-fn time(ticks: Int) -> Fraction { Fraction(ticks, 16) }
-
-fn ticks(time: Fraction) -> Int { time.numerator * 16 / time.denominator }
-
-// Leaves out a note that starts with an earlier one in its row, since that input is refused.
-fn Piece.rows(self) -> List<List<Note>> {
-  var rows: List<List<Note>> = [[], [], []]
-  for note in @notes {
-    if not rows[note.row].any(other => other.start == note.start) { rows[note.row].push(note) }
-  }
-
-  rows
-}
-
-fn Piece.lay_out(self, width: Int) -> Layout {
-  symbols = @rows().map(row => row.map(note => {
-    Symbol {
-      start: time(note.start),
-      duration: time(note.duration),
-      left: note.left,
-      right: note.right,
-    }
-  }))
-
-  signs = @marks.map(mark => Sign {
-    time: time(mark.time),
-    rows: mark.rows.map(row => Int(row)),
-    opening: mark.widths[0],
-    middle: mark.widths[1],
-    closing: mark.widths[2],
-  })
-
-  breaks = @breaks.map(tick => time(tick))
-  options = Options {
-    unit_space: @unit_space,
-    breaks,
-    padding: @padding,
-    last_line: @last_line,
-    signs,
-    max_duration: @limit.map(limit => time(limit)),
-  }
-
-  lay_out(symbols, width, options)
-}
 
 // The piece's start, the breaks that count and its end. An empty piece has none. In a stretch
 // that's too long, it's as if each break had a sign that's never shown.
@@ -93,7 +35,7 @@ fn Piece.cuts_with_no_limit(self) -> List<Int> {
   end = (notes.map(note => note.start + note.duration) + sign_times).max() else return []
   starts = notes.map(note => Int(note.start)) + sign_times.filter(tick => tick != end)
   var cuts: List<Int> = [start]
-  for tick in start + 1..=12 {
+  for tick in start + 1..=last_tick {
     next = starts.filter(other => other >= tick).min() else continue
     if @breaks.has(tick) and not @breaks.any(other => tick < other <= next) { cuts.push(tick) }
   }
@@ -239,7 +181,7 @@ fn gaps_in(line: Line, groups: [Group]) -> List<Int> {
 
     xs.push(x)
     if group.form is none {
-      expect ticks(line.columns[columns].time) == group.time
+      expect meter.ticks(line.columns[columns].time) == group.time
       columns += 1
       continue
     }
@@ -292,14 +234,19 @@ fn expect_as_modeled(piece: Piece, spare: Int) {
   width = needed + spare
   natural = piece.widths(cuts, piece.unit_space)
   model = Table { least, natural, width, last_line: piece.last_line }
-  layout = piece.lay_out(width)
+  layout = piece.lay_out(meter, width)
 
   var from = 0, total = 0.0
   for number, line in layout.lines {
     is_last = number == layout.lines.size - 1
-    to = if is_last { last } else { cuts.find(ticks(line.end)) else panic("the break counts") }
-    expect from < to and ticks(line.start) == cuts[from] and ticks(line.end) == cuts[to]
-    expect not piece.is_too_long(ticks(line.start), ticks(line.end))
+    to = if is_last {
+      last
+    } else {
+      cuts.find(meter.ticks(line.end)) else panic("the break counts")
+    }
+
+    expect from < to and meter.ticks(line.start) == cuts[from] and meter.ticks(line.end) == cuts[to]
+    expect not piece.is_too_long(meter.ticks(line.start), meter.ticks(line.end))
     is_short = is_last and (piece.last_line is :natural or cuts[from] == cuts[to])
     expect line.width == if is_short { min(natural[from][to], width) } else { width }
 
@@ -322,7 +269,7 @@ fn expect_as_modeled(piece: Piece, spare: Int) {
     for index, note in notes {
       place = layout.places[row][index]
       expect layout.lines[place.line].columns.any(column => {
-        ticks(column.time) == note.start and column.x == place.x
+        meter.ticks(column.time) == note.start and column.x == place.x
       })
     }
   }
@@ -335,12 +282,12 @@ fn expect_as_modeled(piece: Piece, spare: Int) {
 // The line that's named needs all of the width, and is part of a choice that needs no more.
 fn expect_refusal(piece: Piece, cuts: [Int], least: [List<Int>], width: Int) {
   last = cuts.size - 1
-  expect piece.lay_out(width) fails TooNarrow { needed, start, end }
+  expect piece.lay_out(meter, width) fails TooNarrow { needed, start, end }
     and needed == narrowest(least, 0, last)
     and any to in 1..=last {
       any from in 0..to {
-        cuts[from] == ticks(start)
-          and cuts[to] == ticks(end)
+        cuts[from] == meter.ticks(start)
+          and cuts[to] == meter.ticks(end)
           and least[from][to] == needed
           and max(narrowest(least, 0, from), narrowest(least, to, last)) <= needed
       }
@@ -349,16 +296,32 @@ fn expect_refusal(piece: Piece, cuts: [Int], least: [List<Int>], width: Int) {
 
 // The first two neighboring cuts that are too far apart are named, and have no break between them.
 fn expect_too_long(piece: Piece, cuts: [Int], width: Int) {
-  expect piece.lay_out(width) fails TooLong { limit, start, end }
-    and piece.limit == ticks(limit)
-    and piece.is_too_long(ticks(start), ticks(end))
-    and not piece.breaks.any(tick => ticks(start) < tick < ticks(end))
-    and cuts.find(ticks(start)) is some(from)
-    and cuts[from + 1] == ticks(end)
+  expect piece.lay_out(meter, width) fails TooLong { limit, start, end }
+    and piece.limit == meter.ticks(limit)
+    and piece.is_too_long(meter.ticks(start), meter.ticks(end))
+    and not piece.breaks.any(tick => meter.ticks(start) < tick < meter.ticks(end))
+    and cuts.find(meter.ticks(start)) is some(from)
+    and cuts[from + 1] == meter.ticks(end)
     and every to in 1..=from { not piece.is_too_long(cuts[to - 1], cuts[to]) }
 }
 
-test "any piece with signs is set as the model says" (piece: Piece, spare: u8) {
+// Wraps each of a generated piece's times and durations round to at most the last tick.
+fn Piece.shortened(self) -> Piece {
+  period = last_tick + 1
+  Piece {
+    ..self,
+    notes: @notes.map(note => Note {
+      ..note,
+      start: note.start % period,
+      duration: note.duration % period,
+    }),
+    marks: @marks.map(mark => Mark { ..mark, time: mark.time % period }),
+    breaks: @breaks.map(tick => tick % period),
+  }
+}
+
+test "any piece with signs is set as the model says" (drawn: Piece, spare: u8) {
+  piece = drawn.shortened()
   expect_as_modeled(Piece { ..piece, limit: none }, spare)
   expect_as_modeled(piece, spare)
 }
@@ -368,14 +331,14 @@ fn busy_piece(edit rng: random.Rng, last_line: LastLine) -> Piece {
   (reach, widest) = (1 + rng.below(60), 1 + rng.below(60))
   notes = List.filled_by(rng.below(20), _ => Note {
     row: rng.below(3),
-    start: rng.below(13),
+    start: rng.below(last_tick + 1),
     duration: rng.below(3),
     left: rng.below(reach) >> rng.below(4),
     right: rng.below(reach) >> rng.below(4),
   })
 
   marks = List.filled_by(rng.below(16), _ => Mark {
-    time: rng.below(13),
+    time: rng.below(last_tick + 1),
     rows: List.filled_by(rng.below(4), _ => rng.below(3)),
     widths: [
       rng.below(2) * rng.below(widest),
@@ -384,7 +347,7 @@ fn busy_piece(edit rng: random.Rng, last_line: LastLine) -> Piece {
     ],
   })
 
-  breaks: List<Tick> = List.filled_by(rng.below(16), _ => rng.below(13))
+  breaks: List<Tick> = List.filled_by(rng.below(16), _ => rng.below(last_tick + 1))
   Piece { notes, marks, breaks, padding: rng.below(3), unit_space: u8(rng.below(256)), last_line }
 }
 
@@ -402,7 +365,7 @@ test "a busy piece is set as the model says under every limit" (seed: u64, last_
 }
 
 fn Piece.outcome(self, width: Int) -> (Layout?, TooNarrow?) {
-  layout = @lay_out(width) catch TooNarrow(problem) { return (none, problem) }
+  layout = @lay_out(meter, width) catch TooNarrow(problem) { return (none, problem) }
   (layout, none)
 }
 

@@ -1,54 +1,12 @@
-// Tries the rules in NOTES.md on generated pieces. It sees only what a user would, and does its own
-// arithmetic in ticks, which are twelfths of a unit of time.
-import spacing { Fraction, LastLine, Layout, Options, Symbol, TooNarrow, lay_out }
+// Judges pieces that have no signs and no limit, by moving their symbols about. It sees only what a
+// user would, and checks their order, clearance, evenness and least width.
+import spacing { TooNarrow }
+import ./ticked { Extent, Meter, Note, Piece }
 
-type Row = Int where 0 <= it <= 2
-type Tick = Int where 0 <= it <= 24
-type Extent = Int where 0 <= it <= 60
+// Twelfths give triplets, whose times no float holds exactly.
+const meter = Meter { ticks_per_unit: 12 }
 
-data Note { row: Row, start: Tick, duration: Tick, left: Extent, right: Extent }
-
-data Piece {
-  notes: List<Note>,
-  breaks: List<Tick>,
-  padding: Row,
-  unit_space: u8,
-  last_line: LastLine,
-}
-
-fn time(ticks: Int) -> Fraction { Fraction(ticks, 12) }
-
-fn ticks(time: Fraction) -> Int { time.numerator * 12 / time.denominator }
-
-// Leaves out a note that starts with an earlier one in its row, since that input is refused.
-fn Piece.rows(self) -> List<List<Note>> {
-  var rows: List<List<Note>> = [[], [], []]
-  for note in @notes {
-    if not rows[note.row].any(other => other.start == note.start) { rows[note.row].push(note) }
-  }
-
-  rows
-}
-
-fn Piece.lay_out(self, width: Int) -> Layout {
-  symbols = @rows().map(row => row.map(note => {
-    Symbol {
-      start: time(note.start),
-      duration: time(note.duration),
-      left: note.left,
-      right: note.right,
-    }
-  }))
-
-  options = Options {
-    unit_space: @unit_space,
-    breaks: @breaks.map(tick => time(tick)),
-    padding: @padding,
-    last_line: @last_line,
-  }
-
-  lay_out(symbols, width, options)
-}
+fn Piece.without_signs_or_limit(self) -> Piece { Piece { ..self, marks: [], limit: none } }
 
 // The least width for the notes that start from `start` and before `end`, found by pushing them
 // right until nothing collides.
@@ -93,31 +51,32 @@ fn is_favored(duration: Int, gap: Int, other_duration: Int, other_gap: Int) -> B
 }
 
 fn expect_rules(piece: Piece, width: Int) {
-  layout = piece.lay_out(width)
+  layout = piece.lay_out(meter, width)
   rows = piece.rows()
   for row, notes in rows {
     for index, note in notes {
       place = layout.places[row][index]
       expect layout.lines[place.line].columns.any(column => {
-        ticks(column.time) == note.start and column.x == place.x
+        meter.ticks(column.time) == note.start and column.x == place.x
       })
     }
   }
 
   var starts = piece.notes.map(note => Int(note.start)).sorted()
   starts.dedup()
-  expect layout.lines.flat_map(line => line.columns.map(column => ticks(column.time))) == starts
+  expect layout.lines.flat_map(line => line.columns.map(column => meter.ticks(column.time)))
+    == starts
 
   for number, line in layout.lines {
     is_last = number == layout.lines.size - 1
-    expect number == 0 or piece.breaks.has(ticks(line.start))
+    expect number == 0 or piece.breaks.has(meter.ticks(line.start))
     expect is_last or line.end == layout.lines[number + 1].start
     may_be_short = is_last and (piece.last_line is :natural or line.start == line.end)
     expect if may_be_short { line.width <= width } else { line.width == width }
 
-    times = [ticks(line.start)].list()
-      + line.columns.map(column => ticks(column.time))
-      + [ticks(line.end)]
+    times = [meter.ticks(line.start)].list()
+      + line.columns.map(column => meter.ticks(column.time))
+      + [meter.ticks(line.end)]
     xs = [0].list() + line.columns.map(column => column.x) + [line.width]
     gaps = List.filled_by(xs.size - 1, at => xs[at + 1] - xs[at])
     notes = rows.flatten().filter(note => times[1] <= note.start <= times[times.size - 2])
@@ -142,24 +101,27 @@ fn expect_even(notes: [Note], padding: Int, times: [Int], gaps: [Int]) {
   }
 }
 
-test "every rule holds on a tight page" (piece: Piece, spare: Extent) {
+test "the rules for symbols hold on a tight page" (drawn: Piece, spare: Extent) {
+  piece = drawn.without_signs_or_limit()
   expect_rules(piece, piece.narrowest() + spare)
 }
 
-test "every rule holds on a roomy page" (piece: Piece, spare: u16) {
+test "the rules for symbols hold on a roomy page" (drawn: Piece, spare: u16) {
+  piece = drawn.without_signs_or_limit()
   expect_rules(piece, piece.narrowest() + spare)
 }
 
 // Generated pieces tend to be short, and it takes a crowd for rods to cross.
-test "every rule holds on a crowded line" (notes: [Note; 40], spare: u8) {
+test "the rules for symbols hold on a crowded line" (notes: [Note; 40], spare: u8) {
   piece = Piece { notes, breaks: [], padding: 1, unit_space: 80, last_line: :justified }
   expect_rules(piece, piece.narrowest() + spare)
 }
 
-test "a width is refused if nothing fits in it, with the least that would do" (piece: Piece) {
+test "a width is refused if nothing fits in it, with the least that would do" (drawn: Piece) {
+  piece = drawn.without_signs_or_limit()
   least = piece.narrowest()
   expect_rules(piece, least)
   if least > 0 {
-    expect piece.lay_out(least - 1) fails TooNarrow { needed, .. } and needed == least
+    expect piece.lay_out(meter, least - 1) fails TooNarrow { needed, .. } and needed == least
   }
 }
