@@ -1,29 +1,9 @@
 // Times the package on large scores.
 import random
-import spacing { Fraction, Options, Sign, Symbol, TooNarrow, lay_out }
+import spacing { Fraction, Options, Sign, Symbol }
+import ./timing { Tuplets, time_call }
 
-// Rows of bars whose beats are each divided at random, with extents of up to `widest`.
-fn orchestra(row_count: Size, bars: Size, widest: Int) -> List<List<Symbol>> {
-  var rng = random.new(1), rows = List<List<Symbol>>()
-  for _ in 0..row_count {
-    var row = List<Symbol>()
-    for beat in 0..4 * bars {
-      parts = 1 + rng.below(6)
-      for part_number in 0..parts {
-        row.push(Symbol {
-          start: Fraction(beat * parts + part_number, 4 * parts),
-          duration: Fraction(1, 4 * parts),
-          left: rng.below(widest / 4),
-          right: rng.below(widest),
-        })
-      }
-    }
-
-    rows.push(row)
-  }
-
-  rows
-}
+const orchestra = Tuplets { seed: 1, most_parts: 6, left: 500, right: 2000 }
 
 // Rows that take turns, so that every column is under a rod and the line never comes apart.
 fn hocket(row_count: Size, symbols_each: Size, widest: Int) -> List<List<Symbol>> {
@@ -71,20 +51,20 @@ fn bar_signs(row_count: Size, bars: Size) -> List<Sign> {
 fn four_bars(options: Options) -> Options { Options { ..options, max_duration: Fraction(4) } }
 
 fn report(name: Str, rows: [List<Symbol>], width: Int, options: Options) {
-  start = Clock.monotonic()
-  outcome = ("on {lay_out(rows, width, options).lines.size.with_noun("line")}") catch TooNarrow(problem) {
-    "need {problem.needed}, found"
+  (outcome, elapsed) = time_call(rows, width, options)
+  answer = match outcome {
+    :laid_out(layout) => "on {layout.lines.size.with_noun("line")}"
+    :too_narrow(problem) => "need {problem.needed}, found"
   }
 
-  elapsed = Clock.monotonic() - start
   symbols = rows.sum(row => row.size).with_noun("symbol")
-  Console.print("{name}: {symbols} {outcome} in {elapsed.ms()} ms")
+  Console.print("{name}: {symbols} {answer} in {elapsed.ms()} ms")
 }
 
 fn main() {
   pages = Options { unit_space: 8000, breaks: List.filled_by(2500, bar => Fraction(bar)) }
   scroll = Options { ..pages, last_line: :natural }
-  score = orchestra(30, 2500, 2000)
+  score = orchestra.rows(30, 2500)
   report("orchestra on pages", score, 200_000, pages)
   report("orchestra on one line", score, 0xffff_ffff, scroll)
   report("orchestra on a few long lines", score, 20_000_000, pages)
@@ -103,7 +83,7 @@ fn main() {
 
   // Short bars are the most work for the signs. One huge sign is a break to avoid, and one huge
   // symbol decides the width needed, but neither should slow the search over all the other bars.
-  var solo = orchestra(1, 70_000, 2000)
+  var solo = orchestra.rows(1, 70_000)
   var bars = Options { unit_space: 8000, breaks: List.filled_by(70_000, bar => Fraction(bar)) }
   report("solo on pages", solo, 200_000, bars)
   bars.signs = bar_signs(1, 70_000)

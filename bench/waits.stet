@@ -1,6 +1,7 @@
 // Times pieces against plainer ones, and fails if what was added costs too much or moves a line.
 import random
-import spacing { Fraction, LastLine, Layout, Options, Sign, Symbol, lay_out }
+import spacing { Fraction, LastLine, Layout, Options, Sign, Symbol }
+import ./timing { Tuplets, time_call }
 
 type Fault = slow | wrong_lines
 
@@ -8,9 +9,11 @@ data Piece { rows: List<List<Symbol>>, width: Int, options: Options }
 
 // Returns the layout and the time that it took.
 fn Piece.time(self) -> (Layout, Duration) {
-  start = Clock.monotonic()
-  layout = lay_out(@rows, @width, @options)
-  (layout, Clock.monotonic() - start)
+  (outcome, elapsed) = time_call(@rows, @width, @options)
+  match take outcome {
+    :laid_out(layout) => (layout, elapsed)
+    :too_narrow(problem) => fail problem
+  }
 }
 
 // The allowance is loose enough for a busy machine. A search that's gone wrong takes far longer.
@@ -83,24 +86,9 @@ fn time_a_limit_on_many_notes() {
   if counts(layout) != List.filled(1302, 768) + [64] { fail Fault.wrong_lines }
 }
 
-// Rows of beats that are each divided at random, into up to 48 notes that often collide.
+// Short notes that often collide, with a break permitted at each.
 fn tuplets(row_count: Size, bars: Size) -> Piece {
-  var rng = random.new(4)
-  rows = List.filled_by(
-    row_count,
-    _ => List
-      .filled_by(4 * bars, beat => {
-        parts = 1 + rng.below(48)
-        List.filled_by(parts, at => Symbol {
-          start: Fraction(beat * parts + at, 4 * parts),
-          duration: Fraction(1, 4 * parts),
-          left: rng.below(8),
-          right: rng.below(20),
-        })
-      })
-      .flatten(),
-  )
-
+  rows = Tuplets { seed: 4, most_parts: 48, left: 8, right: 20 }.rows(row_count, bars)
   breaks = rows.flatten().map(symbol => symbol.start)
   Piece { rows, width: 0xffff_ffff, options: Options { unit_space: 100, breaks, padding: 2 } }
 }
