@@ -144,12 +144,6 @@ pub proof fn same_times_agree(a: Fraction, b: Fraction, other: Fraction) {
     and is_earlier(other, a) == is_earlier(other, b)
 }
 
-pub proof fn sum_is_no_earlier(a: Fraction, b: Fraction, sum: Fraction) {
-  require is_sum(a, b, sum), b.numerator >= 0
-
-  claim not is_earlier(sum, a)
-}
-
 pub proof fn sums_agree(a: Fraction, b: Fraction, sum: Fraction, other: Fraction) {
   require is_sum(a, b, sum), is_sum(a, b, other)
 

@@ -23,7 +23,7 @@ const steps_per_unit = 1 << 20
 const rounding = steps_per_unit / 2 + 512
 
 // Returns the first position after `joints` that a spring of this size and these rods allow.
-pub fn next_joint(joints: [Int], size: Int, rods: [Rod]) -> Int {
+fn next_joint(joints: [Int], size: Int, rods: [Rod]) -> Int {
   require joints.size > 0
 
   spec last = joints.size - 1

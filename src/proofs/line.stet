@@ -246,9 +246,3 @@ proof fn block_is_added(
 
   prove shows(after, block, x)
 }
-
-pub proof fn fits_when_wider(grid: Grid, start: Boundary, end: Boundary, width: Int, wider: Int) {
-  require can_fit(grid, start, end, width), width <= wider
-
-  claim can_fit(grid, start, end, wider)
-}
