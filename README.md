@@ -114,7 +114,7 @@ The exact statements are the claims on `lay_out`, and the terms in src/rules.ste
 - On a line, a gap is at most a unit wider than any gap that lasts as long or longer, unless a collision spans it and not the other. A gap is between neighbors among the line's edges, its columns and its groups of signs. A collision is a symbol that touches the line's edge, or only the padding between two symbols of a row, two signs, or a sign and a symbol of its rows. That they had to be so close isn't proved.
 - Lines meet only at permitted breaks, and each symbol is on the line whose time it starts in. The first line starts at the earliest start or sign, and the last ends at the latest end or sign.
 - No line lasts longer than `max_duration`, by exact arithmetic.
-- A line is only empty if it starts inside a long stretch, which is a part of the piece that lasts longer than the limit and has no silence's last break inside it. Any other line has a symbol or the time of a sign. A sign at a line's end doesn't count for this, unless it's the only line.
+- A line is only empty if it starts inside a sparse passage, which is a part of the piece that lasts longer than the limit and has no silence's last break inside it. Any other line has a symbol or the time of a sign. A sign at a line's end doesn't count for this, unless it's the only line.
 - A line's columns are just its symbols' starts.
 - Each line shows exactly the signs that belong on it, at their own widths, in time order and inside its width. Those of one time and form are in the order given, exactly the padding apart. Opening signs begin at the left edge, and closing signs end at the right.
 - A sign has at least the padding between it and any other sign, or any symbol of its rows. Every symbol's position is on the proper side of it.
@@ -127,7 +127,7 @@ Whenever it fails:
 - With `BadLimit`, it gives your limit, which is zero or less. Every such limit is refused this way, unless a sign or a symbol is.
 - With `TooLong`, the stretch that it names lasts longer than your limit, and runs between permitted breaks or the piece's ends. You permitted no break inside it. No layout of any width keeps the rules above.
 
-The proofs that no other layout would do leave out two kinds, which `lay_out` never makes outside a long stretch. So `TooNarrow` may refuse your piece although one of these would fit:
+The proofs that no other layout would do leave out two kinds, which `lay_out` never makes outside a sparse passage. So `TooNarrow` may refuse your piece although one of these would fit:
 
 - One with an empty line, such as a last line with only the end of a held note and the final bar line.
 - One that breaks in a silence ahead of a later break there, if the later one is at a sign or would make the line too long. A silence is any time in which no symbol starts and no sign stands.
@@ -143,7 +143,7 @@ The proofs are about calls that return or fail. They don't rule out a panic or a
 - That a call doesn't panic and does end, with times and lengths from the whole of their ranges (tests/extremes.tests) and with a million symbols (test/large_scores.sh).
 - How much more room a longer gap gets, which goes by the square root of its time. Giving every gap the same room would meet the proofs.
 - That every gap is within a unit of its share if no symbols would collide there (tests/proportion.tests), that the most squeezed gaps of a line of up to 1,000 columns are as wide as they can be, and that a crowded bar is spaced the same on a long line as on a short one (tests/long_lines.tests).
-- That no other choice of breaks that keeps to the limit is better balanced, that a line isn't squeezed to under half if it can be broken into parts that fit, and how wide a `:natural` last line is. Separate models judge these (tests/balance.tests and tests/full_model.tests). Of several breaks in one silence, only the last counts as a choice, except in a long stretch.
+- That no other choice of breaks that keeps to the limit is better balanced, that a line isn't squeezed to under half if it can be broken into parts that fit, and how wide a `:natural` last line is. Separate models judge these (tests/balance.tests and tests/full_model.tests). Of several breaks in one silence, only the last counts as a choice, except in a sparse passage.
 - That passing over most of the lines within a limit never changes the choice (src/breaking.tests). That the chosen lines fit is proved.
 - That a limit and a few blocked breaks add little to the time (test/waits.sh).
 - That of two choices with the same strains, the one with the longer line first is taken (tests/ties.tests).

@@ -107,7 +107,7 @@ pub fn lay_out(rows: [List<Symbol>], width: Length, options: Options) -> Layout
   }
 
   (merged, permitted) = prepare(rows, options)
-  proof long_steps_are_refused(rows, options, merged, permitted)
+  proof too_long_stretches_are_refused(rows, options, merged, permitted)
   max_duration = time_limit.in_force(options.max_duration, permitted)
   if permitted.is_empty() {
     return Layout { lines: [], places: rows.map(_ => List<Place>()) }

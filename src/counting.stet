@@ -1,5 +1,8 @@
-// Decides which of the permitted breaks count. Of several in a silence only the last does, unless
-// that would leave a stretch that's longer than the caller's limit.
+// Decides which of the permitted breaks count. There are two kinds.
+//
+// A main break is the last in its silence, and always counts. A sparse passage is a part of the
+// piece that lasts longer than the caller's limit, and has no main break inside it. Any break
+// inside one counts too, as a fallback break.
 
 part proofs/counting
 
@@ -20,24 +23,26 @@ pub fn line_starts(
   claim are_line_starts(anchors, breaks, end, max_duration, result)
   claim misses_no_break(anchors, breaks, end, max_duration, result)
   claim if keeps_to(max_duration, anchors[0], end) {
-    result == [anchors[0]] + last_breaks(anchors, breaks)
+    result == [anchors[0]] + main_breaks(anchors, breaks)
   }
 
-  var usual = last_breaks(anchors, breaks)
-  spec counted = usual
-  usual.insert(0, anchors[0])
-  proof last_breaks_are_usual(anchors, breaks, end, counted, usual)
-  needed = breaks_in_long_steps(usual, end, breaks, max_duration)
-  starts = union(usual, needed)
-  proof needed_breaks_are_added(anchors, breaks, end, max_duration, usual, needed, starts)
+  var main_starts = main_breaks(anchors, breaks)
+  spec main = main_starts
+  main_starts.insert(0, anchors[0])
+  proof main_starts_are_found(anchors, breaks, end, main, main_starts)
+  fallbacks = fallback_breaks(main_starts, end, breaks, max_duration)
+  starts = union(main_starts, fallbacks)
+  proof fallback_breaks_are_added(
+    anchors, breaks, end, max_duration, main_starts, fallbacks, starts,
+  )
   starts
 }
 
 // Returns the last break between each two anchors, in order. These leave no line without an anchor.
-fn last_breaks(anchors: [Fraction], breaks: [Fraction]) -> List<Fraction> {
+fn main_breaks(anchors: [Fraction], breaks: [Fraction]) -> List<Fraction> {
   proved require are_in_order(anchors)
 
-  claim are_counted(anchors, breaks, result, anchors.size)
+  claim are_main_breaks(anchors, breaks, result, anchors.size)
 
   var latest = List<Fraction?>.filled(anchors.size, none)
   for at, time in breaks {
@@ -59,24 +64,25 @@ fn last_breaks(anchors: [Fraction], breaks: [Fraction]) -> List<Fraction> {
     latest[next] = time
   }
 
-  var counted = List<Fraction>()
+  var main = List<Fraction>()
   for next, kept in latest {
-    invariant are_counted(anchors, breaks, counted, next)
-    invariant every time in counted { next > 0 and not is_earlier(anchors[next - 1], time) }
+    invariant are_main_breaks(anchors, breaks, main, next)
+    invariant every time in main { next > 0 and not is_earlier(anchors[next - 1], time) }
 
-    prove every time in counted { not is_earlier(anchors[next], time) } by {
+    prove every time in main { not is_earlier(anchors[next], time) } by {
       times_are_ordered(anchors[next - 1], time, anchors[next])
     }
 
-    if kept is some(time) { counted.push(time) }
+    if kept is some(time) { main.push(time) }
   }
 
-  counted
+  main
 }
 
-// Returns the breaks that are strictly inside a step that's too long. A step runs from one of
-// `starts` to the next, or from the last to `end`.
-fn breaks_in_long_steps(
+// Returns the breaks that are strictly inside a sparse passage. `starts` are the piece's start and
+// the main breaks, so it's enough to try the passage from each to the next, or from the last to
+// `end`.
+fn fallback_breaks(
   starts: [Fraction],
   end: Fraction,
   breaks: [Fraction],
@@ -84,17 +90,17 @@ fn breaks_in_long_steps(
 ) -> List<Fraction> {
   proved require are_in_order(starts)
 
-  claim are_in_long_steps(starts, end, breaks, max_duration, result)
+  claim are_between_far_starts(starts, end, breaks, max_duration, result)
 
   limit = max_duration else return []
-  is_long = List.filled_by(starts.size, at => {
+  is_sparse = List.filled_by(starts.size, at => {
     not lasts_at_most(starts[at], starts.get(at + 1) else end, limit)
   })
 
-  if not is_long.has(true) { return [] }
+  if not is_sparse.has(true) { return [] }
   breaks.filter(time => {
     next = column_at(starts, time)
-    next > 0 and is_long[next - 1] and time.is_before(starts.get(next) else end)
+    next > 0 and is_sparse[next - 1] and time.is_before(starts.get(next) else end)
   })
 }
 
@@ -124,11 +130,11 @@ pub spec fn counts(
   time: Fraction,
 ) -> Bool {
   breaks.has(time)
-    and (is_last_break(anchors, breaks, time) or is_needed(anchors, breaks, end, limit, time))
+    and (is_main_break(anchors, breaks, time) or is_fallback(anchors, breaks, end, limit, time))
 }
 
 // An anchor comes at this time or after it, and before any later break.
-pub spec fn is_last_break(anchors: [Fraction], breaks: [Fraction], time: Fraction) -> Bool {
+pub spec fn is_main_break(anchors: [Fraction], breaks: [Fraction], time: Fraction) -> Bool {
   any anchor in anchors { is_last_by(breaks, time, anchor) }
 }
 
@@ -138,8 +144,8 @@ pub spec fn is_last_by(breaks: [Fraction], time: Fraction, anchor: Fraction) -> 
   }
 }
 
-// It's strictly inside a stretch that's too long.
-pub spec fn is_needed(
+// It's strictly inside a sparse passage.
+pub spec fn is_fallback(
   anchors: [Fraction],
   breaks: [Fraction],
   end: Fraction,
@@ -148,13 +154,13 @@ pub spec fn is_needed(
 ) -> Bool {
   any from: Fraction {
     any to: Fraction {
-      is_inside(from, time, to) and is_long_stretch(anchors, breaks, end, limit, from, to)
+      is_inside(from, time, to) and is_sparse_passage(anchors, breaks, end, limit, from, to)
     }
   }
 }
 
-// This part of the piece is longer than the limit, and has no silence's last break inside it.
-pub spec fn is_long_stretch(
+// This part of the piece is longer than the limit, and has no main break inside it.
+pub spec fn is_sparse_passage(
   anchors: [Fraction],
   breaks: [Fraction],
   end: Fraction,
@@ -167,7 +173,7 @@ pub spec fn is_long_stretch(
     and not is_earlier(end, to)
     and not keeps_to(limit, from, to)
     and every time in breaks {
-      if is_inside(from, time, to) { not is_last_break(anchors, breaks, time) }
+      if is_inside(from, time, to) { not is_main_break(anchors, breaks, time) }
     }
 }
 
@@ -175,7 +181,7 @@ pub spec fn is_inside(from: Fraction, time: Fraction, to: Fraction) -> Bool {
   is_earlier(from, time) and is_earlier(time, to)
 }
 
-// Each break that's needed is one of the starts. Each that's between two anchors has one there, at
+// Each fallback break is one of the starts. Each break between two anchors has a start there, at
 // the same time or later.
 pub spec fn misses_no_break(
   anchors: [Fraction],
@@ -185,7 +191,7 @@ pub spec fn misses_no_break(
   starts: [Fraction],
 ) -> Bool {
   ends_each_silence(anchors, breaks, starts) and every time in breaks {
-    if is_needed(anchors, breaks, end, limit, time) { has_time(starts, time) }
+    if is_fallback(anchors, breaks, end, limit, time) { has_time(starts, time) }
   }
 }
 

@@ -7,30 +7,31 @@ pub spec fn keeps_to_the_limit(max_duration: Fraction?, layout: Layout) -> Bool 
   every set in layout.lines { keeps_to(max_duration, set.start, set.end) }
 }
 
-// Every break counts that's strictly inside a stretch of the piece that's longer than the limit,
-// and that has none of the breaks inside it that count anyway.
-spec fn is_in_long_stretch(rows: [List<Symbol>], options: Options, time: Fraction) -> Bool {
-  any stretch: Stretch {
-    counting.is_inside(stretch.from, time, stretch.to) and stretch.is_long(rows, options)
+// A sparse passage is a part of the piece that lasts longer than the limit, and has no main break
+// inside it. Every break that's strictly inside one counts, as a fallback break.
+spec fn is_in_sparse_passage(rows: [List<Symbol>], options: Options, time: Fraction) -> Bool {
+  any passage: Passage {
+    counting.is_inside(passage.from, time, passage.to) and passage.is_sparse(rows, options)
   }
 }
 
 // The time between `from` and `to`, in a piece that runs from `start` to `end`.
-spec data Stretch { start: Fraction, from: Fraction, to: Fraction, end: Fraction }
+spec data Passage { start: Fraction, from: Fraction, to: Fraction, end: Fraction }
 
-spec fn Stretch.is_long(self, rows: [List<Symbol>], options: Options) -> Bool {
+spec fn Passage.is_sparse(self, rows: [List<Symbol>], options: Options) -> Bool {
   grid.starts_the_piece(rows, options.signs, @start)
     and grid.ends_the_piece(rows, options.signs, @end)
     and not is_earlier(@from, @start)
     and not is_earlier(@end, @to)
     and not keeps_to(options.max_duration, @from, @to)
     and every time in options.breaks {
-      if counting.is_inside(@from, time, @to) { not counts_anyway(rows, options, @end, time) }
+      if counting.is_inside(@from, time, @to) { not is_main_break_in(rows, options, @end, time) }
     }
 }
 
-// It's the last break by some symbol's start, or by a sign that's before the piece's end.
-spec fn counts_anyway(
+// A main break is the last by some symbol's start, or by a sign that's before the piece's end. It
+// counts with a limit or without.
+spec fn is_main_break_in(
   rows: [List<Symbol>],
   options: Options,
   end: Fraction,
@@ -43,12 +44,12 @@ spec fn counts_anyway(
   }
 }
 
-// Elsewhere, of the breaks in one silence only the last counts. So no line may keep to the limit
-// just by ending at an earlier one.
+// Outside a sparse passage, only the main break in a silence counts. So no line may keep to the
+// limit just by ending at an earlier one.
 pub spec fn dodges_no_limit(rows: [List<Symbol>], options: Options, layout: Layout) -> Bool {
   every number in 0..layout.lines.size - 1 {
     set = layout.lines[number]
-    is_in_long_stretch(rows, options, set.end) or every later in options.breaks {
+    is_in_sparse_passage(rows, options, set.end) or every later in options.breaks {
       if is_earlier(set.end, later) and is_silent(rows, options.signs, set.end, later) {
         keeps_to(options.max_duration, set.start, later)
       }
@@ -112,8 +113,8 @@ pub spec fn is_bad_limit(max_duration: Fraction?) -> Bool {
   max_duration is some(limit) and limit.numerator <= 0
 }
 
-// The time that's named is longer than the limit. It runs between breaks or the piece's ends, and
-// no break is permitted inside it.
+// The stretch that's named is longer than the limit. It runs between breaks or the piece's ends,
+// and no break is permitted inside it.
 pub spec fn is_too_long(rows: [List<Symbol>], options: Options, problem: TooLong) -> Bool {
   TooLong { limit, start, end } = problem
   options.max_duration == limit

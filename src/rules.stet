@@ -35,11 +35,11 @@ spec fn is_used(rows: [List<Symbol>], layout: Layout, number: Int, column: Colum
 }
 
 // Each line has a column, or else the time of a sign, which may be at its end if it's the only
-// line. Only one that takes time, and starts inside a stretch that's too long, may have neither.
+// line. Only one that takes time, and starts inside a sparse passage, may have neither.
 pub spec fn has_no_empty_line(rows: [List<Symbol>], options: Options, layout: Layout) -> Bool {
   every set in layout.lines {
     set.columns.size > 0
-      or is_earlier(set.start, set.end) and is_in_long_stretch(rows, options, set.start)
+      or is_earlier(set.start, set.end) and is_in_sparse_passage(rows, options, set.start)
       or any sign in options.signs {
         not is_earlier(sign.time, set.start)
           and (is_earlier(sign.time, set.end) or layout.lines.size == 1)

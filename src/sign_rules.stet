@@ -127,13 +127,13 @@ spec fn space_beside(shown: ShownSign, symbol: Symbol, place: Place, is_left: Bo
   }
 }
 
-// Of the breaks in one silence only the last counts, except in a stretch that's too long. That
-// makes no difference to what fits, unless the last is at a sign. So no line may start earlier in
-// the same silence as such a break.
+// Outside a sparse passage, only the main break in a silence counts. That makes no difference to
+// what fits, unless it's at a sign. So no line may start earlier in the same silence as such a
+// break.
 pub spec fn dodges_no_sign(rows: [List<Symbol>], options: Options, layout: Layout) -> Bool {
   every number in 1..layout.lines.size {
     start = layout.lines[number].start
-    is_in_long_stretch(rows, options, start) or not is_a_dodge(rows, options, start)
+    is_in_sparse_passage(rows, options, start) or not is_a_dodge(rows, options, start)
   }
 }
 

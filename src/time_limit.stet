@@ -12,7 +12,7 @@ pub BadLimit is Shown {
   }
 }
 
-// The time from `start` to `end` is longer than `limit`, and no break is permitted inside it.
+// The stretch from `start` to `end` is longer than `limit`, and no break is permitted inside it.
 pub data TooLong { limit: Fraction, start: Fraction, end: Fraction }
 
 pub TooLong is Shown {
@@ -32,7 +32,7 @@ pub fn in_force(max_duration: Fraction?, boundaries: [Boundary]) -> Fraction?
   claim if fails BadLimit(problem) { max_duration == problem.limit }
   claim if fails TooLong(problem) {
     max_duration == problem.limit
-      and is_long_step(boundaries, problem)
+      and is_too_long_between(boundaries, problem)
       and not covers(max_duration, boundaries)
   }
 
@@ -111,8 +111,8 @@ pub spec fn can_be_kept(limit: Fraction?, boundaries: [Boundary]) -> Bool {
     }
 }
 
-// The time that's named is too long, and runs from one boundary to the next.
-pub spec fn is_long_step(boundaries: [Boundary], problem: TooLong) -> Bool {
+// The stretch that's named is too long, and runs from one boundary to the next.
+pub spec fn is_too_long_between(boundaries: [Boundary], problem: TooLong) -> Bool {
   not is_within(problem.start, problem.end, problem.limit) and any at in 1..boundaries.size {
     boundaries[at - 1].time == problem.start and boundaries[at].time == problem.end
   }

@@ -16,19 +16,19 @@ data Body { rows: List<Row>, from: Int, to: Int, number: Int? = none }
 // A column, or the signs of one time and form. A line's first and last groups are at its edges.
 data Group { time: Int, form: Form?, width: Int, bodies: List<Body> }
 
-// The piece's start, the breaks that count and its end. An empty piece has none. In a stretch
-// that's too long, it's as if each break had a sign that's never shown.
+// The piece's start, the breaks that count and its end. An empty piece has none. In a sparse
+// passage, it's as if each break had a sign that's never shown.
 fn Piece.cuts(self) -> List<Int> {
-  cuts = @cuts_with_no_limit()
-  needed = @breaks.filter(tick => any to in 1..cuts.size {
+  cuts = @main_cuts()
+  fallbacks = @breaks.filter(tick => any to in 1..cuts.size {
     cuts[to - 1] < tick < cuts[to] and @is_too_long(cuts[to - 1], cuts[to])
   })
 
-  unseen = needed.map(tick => Mark { time: tick, rows: [], widths: [0, 0, 0] })
-  Piece { ..self, marks: @marks + unseen }.cuts_with_no_limit()
+  unseen = fallbacks.map(tick => Mark { time: tick, rows: [], widths: [0, 0, 0] })
+  Piece { ..self, marks: @marks + unseen }.main_cuts()
 }
 
-fn Piece.cuts_with_no_limit(self) -> List<Int> {
+fn Piece.main_cuts(self) -> List<Int> {
   notes = @rows().flatten()
   sign_times = @marks.map(mark => Int(mark.time))
   start = (notes.map(note => Int(note.start)) + sign_times).min() else return []

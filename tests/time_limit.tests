@@ -123,12 +123,12 @@ test "a minute with no cue gets an empty line" {
   expect cue_sheet([0, 130], [60, 120], width: 9) fails TooNarrow { needed: 10, .. }
 }
 
-test "not every break in a long silence has to be taken" {
+test "not every fallback break has to be taken" {
   expect shown(cue_sheet([0, 170], [30, 60, 90, 120, 150]))
     == ["0 to 60: [5]", "60 to 120: []", "120 to 180: [691]"]
 }
 
-test "only a silence's last break counts if that keeps to the limit" {
+test "only a silence's main break counts if that keeps to the limit" {
   expect shown(cue_sheet([0, 130], [60, 120], limit: 120)) == ["0 to 120: [5]", "120 to 140: [500]"]
 }
 
@@ -160,7 +160,7 @@ test "a refusal names a stretch with no permitted break inside it" {
     and (start, end) == (Fraction(60), Fraction(180))
 }
 
-test "a break that the limit makes count needs no sign that's never shown" {
+test "a fallback break counts with or without a sign that's never shown" {
   row = [note(0), note(90)]
   unseen = Sign { time: Fraction(60), rows: [] }
   signs = [unseen][..each(0, 1)]

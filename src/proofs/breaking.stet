@@ -263,7 +263,7 @@ proof fn tail_fits(grid: Grid, start: Boundary, unopened: Boundary, end: Boundar
 
 // Two neighboring boundaries have to share a line, so they're within the limit if the piece can be
 // finished at any width.
-pub proof fn step_is_within(
+pub proof fn neighbors_are_within(
   grid: Grid,
   boundaries: [Boundary],
   limit: Fraction,
@@ -284,7 +284,7 @@ pub proof fn step_is_within(
     }
   } by {
     if next < at {
-      step_is_within(grid, boundaries, limit, next, at, width)
+      neighbors_are_within(grid, boundaries, limit, next, at, width)
     } else {
       time_limit.inner_line_is_within(boundaries, limit, start, at - 1, at, next)
     }

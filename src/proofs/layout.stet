@@ -569,8 +569,8 @@ proof fn columns_are_used(
   }
 }
 
-// A line is only left without an anchor by a break that the limit needs.
-proof fn step_has_an_anchor(
+// A line is only left without an anchor by a fallback break.
+proof fn neighbors_have_an_anchor(
   rows: [List<Symbol>],
   options: Options,
   merged: Grid,
@@ -580,7 +580,7 @@ proof fn step_has_an_anchor(
   require are_bounds(rows, options, merged, bounds), 0 <= at < bounds.size - 1
 
   spec (start, end) = (bounds[at].time, bounds[at + 1].time)
-  claim is_earlier(start, end) and is_in_long_stretch(rows, options, start)
+  claim is_earlier(start, end) and is_in_sparse_passage(rows, options, start)
     or has_anchor(merged.anchors, start, end, at == bounds.size - 2)
   claim bounds.size == 2 or is_earlier(merged.anchors[0], bounds[bounds.size - 1].time)
 
@@ -607,7 +607,7 @@ proof fn lines_have_anchors(
 
   prove every number, set in layout.lines {
     set.columns.size > 0
-      or is_earlier(set.start, set.end) and is_in_long_stretch(rows, options, set.start)
+      or is_earlier(set.start, set.end) and is_in_sparse_passage(rows, options, set.start)
       or any sign in options.signs {
         not is_earlier(sign.time, set.start)
           and (is_earlier(sign.time, set.end) or layout.lines.size == 1)
@@ -615,7 +615,7 @@ proof fn lines_have_anchors(
   } by {
     spec is_last = number == layout.lines.size - 1
     pick_line(rows, options, merged, chosen, settings, layout, number)
-    step_has_an_anchor(rows, options, merged, chosen, number)
+    neighbors_have_an_anchor(rows, options, merged, chosen, number)
     prove every row, symbols in rows {
       every index, symbol in symbols {
         if not is_earlier(symbol.start, set.start)

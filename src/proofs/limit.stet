@@ -3,7 +3,7 @@
 part of spacing
 
 // The rules speak of starts and signs where the code has anchors, but they pick the same breaks.
-proof fn last_breaks_agree(
+proof fn main_breaks_agree(
   rows: [List<Symbol>],
   options: Options,
   anchors: [Fraction],
@@ -14,48 +14,48 @@ proof fn last_breaks_agree(
   require grid.are_anchors(rows, options.signs, last, anchors), is_same_time(end, last)
   require is_earlier(anchors[0], time)
 
-  claim counts_anyway(rows, options, end, time)
-    == counting.is_last_break(anchors, options.breaks, time)
+  claim is_main_break_in(rows, options, end, time)
+    == counting.is_main_break(anchors, options.breaks, time)
 
   prove every next: Fraction {
     if counting.is_last_by(options.breaks, time, next) and grid.has_time(anchors, next) {
-      counting.is_last_break(anchors, options.breaks, time)
+      counting.is_main_break(anchors, options.breaks, time)
     }
   }
 }
 
-proof fn long_stretches_agree(
+proof fn sparse_passages_agree(
   rows: [List<Symbol>],
   options: Options,
   anchors: [Fraction],
   last: Fraction,
-  stretch: Stretch,
+  passage: Passage,
 ) {
   require grid.are_anchors(rows, options.signs, last, anchors)
   require grid.ends_the_piece(rows, options.signs, last)
-  require grid.starts_the_piece(rows, options.signs, stretch.start)
-  require grid.ends_the_piece(rows, options.signs, stretch.end)
+  require grid.starts_the_piece(rows, options.signs, passage.start)
+  require grid.ends_the_piece(rows, options.signs, passage.end)
 
-  spec (from, to) = (stretch.from, stretch.to)
-  claim stretch.is_long(rows, options)
-    == counting.is_long_stretch(anchors, options.breaks, last, options.max_duration, from, to)
+  spec (from, to) = (passage.from, passage.to)
+  claim passage.is_sparse(rows, options)
+    == counting.is_sparse_passage(anchors, options.breaks, last, options.max_duration, from, to)
 
-  piece_ends_once(rows, options.signs, stretch.end, last)
-  piece_ends_once(rows, options.signs, last, stretch.end)
-  prove is_same_time(stretch.start, anchors[0])
+  piece_ends_once(rows, options.signs, passage.end, last)
+  piece_ends_once(rows, options.signs, last, passage.end)
+  prove is_same_time(passage.start, anchors[0])
   if not is_earlier(from, anchors[0]) {
     prove every time in options.breaks {
       if counting.is_inside(from, time, to) {
-        counts_anyway(rows, options, stretch.end, time)
-          == counting.is_last_break(anchors, options.breaks, time)
+        is_main_break_in(rows, options, passage.end, time)
+          == counting.is_main_break(anchors, options.breaks, time)
       }
     } by {
-      last_breaks_agree(rows, options, anchors, last, stretch.end, time)
+      main_breaks_agree(rows, options, anchors, last, passage.end, time)
     }
   }
 }
 
-proof fn needed_breaks_agree(
+proof fn fallback_breaks_agree(
   rows: [List<Symbol>],
   options: Options,
   anchors: [Fraction],
@@ -66,28 +66,28 @@ proof fn needed_breaks_agree(
   require grid.ends_the_piece(rows, options.signs, last)
 
   spec (breaks, limit) = (options.breaks, options.max_duration)
-  claim is_in_long_stretch(rows, options, time)
-    == counting.is_needed(anchors, breaks, last, limit, time)
+  claim is_in_sparse_passage(rows, options, time)
+    == counting.is_fallback(anchors, breaks, last, limit, time)
 
-  // A long stretch in either's terms is one in the other's.
-  prove every stretch: Stretch {
-    if stretch.is_long(rows, options) {
-      counting.is_long_stretch(anchors, breaks, last, limit, stretch.from, stretch.to)
+  // A sparse passage in either's terms is one in the other's.
+  prove every passage: Passage {
+    if passage.is_sparse(rows, options) {
+      counting.is_sparse_passage(anchors, breaks, last, limit, passage.from, passage.to)
     }
   } by {
-    long_stretches_agree(rows, options, anchors, last, stretch)
+    sparse_passages_agree(rows, options, anchors, last, passage)
   }
 
   prove every from: Fraction {
     every to: Fraction {
       if counting.is_inside(from, time, to)
-          and counting.is_long_stretch(anchors, breaks, last, limit, from, to) {
-        is_in_long_stretch(rows, options, time)
+          and counting.is_sparse_passage(anchors, breaks, last, limit, from, to) {
+        is_in_sparse_passage(rows, options, time)
       }
     }
   } by {
-    spec stretch = Stretch { start: anchors[0], from, to, end: last }
-    long_stretches_agree(rows, options, anchors, last, stretch)
+    spec passage = Passage { start: anchors[0], from, to, end: last }
+    sparse_passages_agree(rows, options, anchors, last, passage)
   }
 }
 
@@ -101,13 +101,13 @@ proof fn boundary_counts(
   require are_bounds(rows, options, merged, bounds), 0 < at < bounds.size - 1
 
   spec (time, end) = (bounds[at].time, bounds[bounds.size - 1].time)
-  claim is_in_long_stretch(rows, options, time) and is_earlier(time, end)
-    or counting.is_last_break(merged.anchors, options.breaks, time)
+  claim is_in_sparse_passage(rows, options, time) and is_earlier(time, end)
+    or counting.is_main_break(merged.anchors, options.breaks, time)
 
-  needed_breaks_agree(rows, options, merged.anchors, end, time)
+  fallback_breaks_agree(rows, options, merged.anchors, end, time)
 }
 
-// Something starts or stands between a boundary and any later break, unless the limit needs it.
+// Something starts or stands between a boundary and any later break, unless it's a fallback break.
 proof fn boundary_ends_its_silence(
   rows: [List<Symbol>],
   options: Options,
@@ -120,7 +120,8 @@ proof fn boundary_ends_its_silence(
   require options.breaks.has(later), is_earlier(permitted[at].time, later)
 
   spec start = permitted[at].time
-  claim is_in_long_stretch(rows, options, start) or not is_silent(rows, options.signs, start, later)
+  claim is_in_sparse_passage(rows, options, start)
+    or not is_silent(rows, options.signs, start, later)
 
   boundary_counts(rows, options, merged, permitted, at)
   prove every anchor in merged.anchors {
@@ -166,7 +167,7 @@ proof fn limit_is_kept(
   prove every at in 0..layout.lines.size - 1 {
     every later in options.breaks {
       if is_earlier(layout.lines[at].end, later) {
-        is_in_long_stretch(rows, options, layout.lines[at].end)
+        is_in_sparse_passage(rows, options, layout.lines[at].end)
           or not is_silent(rows, options.signs, layout.lines[at].end, later)
       }
     }
@@ -176,7 +177,7 @@ proof fn limit_is_kept(
 }
 
 // A break between two neighboring boundaries that are too far apart would have counted.
-proof fn long_step_skips_no_break(
+proof fn too_long_stretch_has_no_break(
   rows: [List<Symbol>],
   options: Options,
   merged: Grid,
@@ -192,7 +193,15 @@ proof fn long_step_skips_no_break(
 
   spec (end, limit) = (permitted[permitted.size - 1].time, options.max_duration)
   spec starts = starts_of(permitted)
-  counting.long_step_is_a_stretch(merged.anchors, options.breaks, end, limit, limit, starts, at - 1)
+  counting.passage_between_far_starts_is_sparse(
+    merged.anchors,
+    options.breaks,
+    end,
+    limit,
+    limit,
+    starts,
+    at - 1,
+  )
   spec (from, to) = (permitted[at - 1].time, permitted[at].time)
   if counting.is_inside(from, time, to) {
     prove grid.has_time(starts, time)
@@ -200,7 +209,7 @@ proof fn long_step_skips_no_break(
   }
 }
 
-proof fn long_steps_are_refused(
+proof fn too_long_stretches_are_refused(
   rows: [List<Symbol>],
   options: Options,
   merged: Grid,
@@ -211,7 +220,8 @@ proof fn long_steps_are_refused(
     or are_bounds(rows, options, merged, permitted) and misses_no_break(options, merged, permitted)
 
   claim every problem: TooLong {
-    if options.max_duration == problem.limit and time_limit.is_long_step(permitted, problem) {
+    if options.max_duration == problem.limit
+        and time_limit.is_too_long_between(permitted, problem) {
       is_too_long(rows, options, problem) and nothing_is_legal(rows, options)
     }
   } by {
@@ -220,12 +230,12 @@ proof fn long_steps_are_refused(
         is_too_long(rows, options, problem) and nothing_is_legal(rows, options)
       }
     } by {
-      long_step_is_refused(rows, options, merged, permitted, at, problem)
+      too_long_stretch_is_refused(rows, options, merged, permitted, at, problem)
     }
   }
 }
 
-proof fn long_step_is_refused(
+proof fn too_long_stretch_is_refused(
   rows: [List<Symbol>],
   options: Options,
   merged: Grid,
@@ -244,7 +254,7 @@ proof fn long_step_is_refused(
   prove every time in options.breaks {
     not counting.is_inside(problem.start, time, problem.end)
   } by {
-    long_step_skips_no_break(rows, options, merged, permitted, at, time)
+    too_long_stretch_has_no_break(rows, options, merged, permitted, at, time)
   }
 
   prove every layout: Layout {
@@ -253,7 +263,7 @@ proof fn long_step_is_refused(
     if is_legal(rows, width, options, layout) {
       ends_are_alike(rows, options, merged, permitted, layout)
       rest_can_be_finished(rows, width, options, merged, permitted, problem.limit, layout, 0, 0)
-      breaking.step_is_within(merged, permitted, problem.limit, 0, at, width)
+      breaking.neighbors_are_within(merged, permitted, problem.limit, 0, at, width)
     }
   }
 }
@@ -272,7 +282,7 @@ proof fn moved_line_is_within(
   require not is_earlier(layout.lines[number].end, end)
     or number < layout.lines.size - 1
       and options.breaks.has(end)
-      and not is_in_long_stretch(rows, options, layout.lines[number].end)
+      and not is_in_sparse_passage(rows, options, layout.lines[number].end)
       and is_silent(rows, options.signs, layout.lines[number].end, end)
 
   claim keeps_to(options.max_duration, start, end)

@@ -96,7 +96,7 @@ proof fn ends_are_alike(
   piece_ends_once(rows, options.signs, own_end, end)
 }
 
-// The layout's lines follow one another in time, and none is empty unless the limit needs it.
+// The layout's lines follow one another in time, and only one in a sparse passage is empty.
 spec fn is_broken(rows: [List<Symbol>], options: Options, layout: Layout) -> Bool {
   breaks_as_permitted(rows, options.breaks, layout)
     and has_only_used_columns(rows, layout)
@@ -109,7 +109,7 @@ proof fn line_has_a_start(rows: [List<Symbol>], options: Options, layout: Layout
 
   spec set = layout.lines[number]
   claim number == layout.lines.size - 1 or is_earlier(set.start, set.end)
-  claim is_earlier(set.start, set.end) and is_in_long_stretch(rows, options, set.start)
+  claim is_earlier(set.start, set.end) and is_in_sparse_passage(rows, options, set.start)
     or (any sign in options.signs {
       not is_earlier(sign.time, set.start) and is_earlier(sign.time, set.end)
     })
@@ -188,7 +188,7 @@ proof fn line_has_an_anchor(
 
   spec set = layout.lines[number]
   claim not is_earlier(last, set.start)
-  claim is_in_long_stretch(rows, options, set.start)
+  claim is_in_sparse_passage(rows, options, set.start)
     or has_anchor(merged.anchors, set.start, set.end, number == layout.lines.size - 1)
 
   line_has_a_start(rows, options, layout, number)
@@ -215,39 +215,39 @@ proof fn breaks_are_alike(
   last: Fraction,
   next: Int,
   taken: Fraction,
-  counted: Fraction,
+  moved: Fraction,
 ) {
   require grid.are_anchors(rows, options.signs, last, merged.anchors)
   require counting.is_just_before(merged.anchors, next, taken),
-    counting.is_just_before(merged.anchors, next, counted)
-  require not is_earlier(counted, taken), options.breaks.has(counted)
+    counting.is_just_before(merged.anchors, next, moved)
+  require not is_earlier(moved, taken), options.breaks.has(moved)
   require not is_a_dodge(rows, options, taken)
 
-  claim are_alike(rows, options, merged, taken, counted)
+  claim are_alike(rows, options, merged, taken, moved)
 
-  silence_parts_anchors(merged.anchors, next, counted)
-  if not is_silent(rows, options.signs, taken, counted) {
-    sound_has_an_anchor(rows, options, merged, taken, counted, last)
+  silence_parts_anchors(merged.anchors, next, moved)
+  if not is_silent(rows, options.signs, taken, moved) {
+    sound_has_an_anchor(rows, options, merged, taken, moved, last)
   }
 
-  prove is_silent(rows, options.signs, taken, counted)
+  prove is_silent(rows, options.signs, taken, moved)
 
   prove every sign in options.signs {
-    if is_earlier(taken, sign.time) { is_earlier(counted, sign.time) }
+    if is_earlier(taken, sign.time) { is_earlier(moved, sign.time) }
   }
 }
 
-// A legal layout's break stands for a later one that's alike, or for itself if the limit needs it.
+// A legal layout's break stands for a later one that's alike, or for itself if it's a fallback.
 spec fn is_moved_to(
   rows: [List<Symbol>],
   options: Options,
   merged: Grid,
   taken: Fraction,
-  counted: Fraction,
+  moved: Fraction,
 ) -> Bool {
-  are_alike(rows, options, merged, taken, counted)
-    and not is_earlier(counted, taken)
-    and if is_earlier(taken, counted) { not is_in_long_stretch(rows, options, taken) }
+  are_alike(rows, options, merged, taken, moved)
+    and not is_earlier(moved, taken)
+    and if is_earlier(taken, moved) { not is_in_sparse_passage(rows, options, taken) }
 }
 
 proof fn same_times_are_alike(
@@ -288,8 +288,8 @@ proof fn break_has_a_boundary(
   lines_follow_time(rows, options, layout, 0, number)
   prove is_earlier(merged.anchors[0], time) and options.breaks.has(time)
   line_has_an_anchor(rows, options, merged, layout, last, number)
-  if is_in_long_stretch(rows, options, time) {
-    needed_breaks_agree(rows, options, merged.anchors, last, time)
+  if is_in_sparse_passage(rows, options, time) {
+    fallback_breaks_agree(rows, options, merged.anchors, last, time)
     if starts.find_where(start => is_same_time(start, time)) is some(at) {
       same_times_are_alike(rows, options, merged, time, permitted[at].time)
     }
@@ -353,7 +353,7 @@ proof fn rest_can_be_finished(
       }
     } by {
       line_has_a_start(rows, options, layout, number)
-      if not is_in_long_stretch(rows, options, set.start) {
+      if not is_in_sparse_passage(rows, options, set.start) {
         anchor_is_between(merged, permitted[at].time, permitted[next].time)
       } else {
         times_are_ordered(permitted[at].time, permitted[next].time, set.end)

@@ -518,7 +518,7 @@ proof fn signs_are_set(
   }
 }
 
-// A boundary is the last break in its silence, unless the limit needs it.
+// A boundary is the main break of its silence, unless it's a fallback break.
 proof fn boundary_is_no_dodge(
   rows: [List<Symbol>],
   options: Options,
@@ -529,12 +529,12 @@ proof fn boundary_is_no_dodge(
   require are_bounds(rows, options, merged, permitted), 0 < at < permitted.size - 1
 
   spec start = permitted[at].time
-  claim is_in_long_stretch(rows, options, start) or not is_a_dodge(rows, options, start)
+  claim is_in_sparse_passage(rows, options, start) or not is_a_dodge(rows, options, start)
 
   prove every sign in options.signs {
     every time in options.breaks {
       if is_earlier(start, sign.time) and is_same_time(time, sign.time) {
-        is_in_long_stretch(rows, options, start)
+        is_in_sparse_passage(rows, options, start)
           or not is_silent(rows, options.signs, start, sign.time)
       }
     }
@@ -564,7 +564,7 @@ proof fn no_line_dodges(
 
   prove every at in 1..layout.lines.size {
     start = layout.lines[at].start
-    is_in_long_stretch(rows, options, start) or not is_a_dodge(rows, options, start)
+    is_in_sparse_passage(rows, options, start) or not is_a_dodge(rows, options, start)
   } by {
     boundary_is_no_dodge(rows, options, merged, permitted, numbers[at])
   }
