@@ -108,17 +108,23 @@ pub fn lay_out(rows: [List<Symbol>], width: Length, options: Options) -> Layout
 
   (merged, permitted) = prepare(rows, options)
   proof too_long_stretches_are_refused(rows, options, merged, permitted)
-  max_duration = time_limit.in_force(options.max_duration, permitted)
+  limit_in_force = time_limit.in_force(options.max_duration, permitted)
   if permitted.is_empty() {
     return Layout { lines: [], places: rows.map(_ => List<Place>()) }
   }
 
-  page = Page { width, unit_space: options.unit_space, last_line: options.last_line, max_duration }
+  page = Page {
+    width,
+    unit_space: options.unit_space,
+    last_line: options.last_line,
+    limit_in_force,
+  }
+
   proof boundaries_run_in_order(rows, options, merged, permitted)
-  proof lines_need_their_room(rows, options, merged, permitted, max_duration)
+  proof lines_need_their_room(rows, options, merged, permitted, limit_in_force)
   numbers = breaking.choose(merged, permitted, page)
   chosen = numbers.map(number => permitted[number])
-  proof choice_is_sound(rows, options, merged, permitted, max_duration, numbers, chosen, width)
+  proof choice_is_sound(rows, options, merged, permitted, limit_in_force, numbers, chosen, width)
   settings = set_lines(merged, chosen, page)
   spots = spots_of(merged, chosen, settings)
   places = merged.columns.map(row => row.map(column => spots[column]))
@@ -132,13 +138,15 @@ pub fn lay_out(rows: [List<Symbol>], width: Length, options: Options) -> Layout
   proof columns_are_used(rows, options, merged, chosen, set, layout)
   proof lines_have_anchors(rows, options, merged, chosen, set, layout)
   proof signs_are_set(rows, options, merged, chosen, set, layout)
-  proof no_line_dodges(rows, options, merged, permitted, max_duration, numbers, layout, width)
-  proof limit_is_kept(rows, options, merged, permitted, max_duration, numbers, layout, width)
+  proof no_line_dodges(rows, options, merged, permitted, limit_in_force, numbers, layout, width)
+  proof limit_is_kept(rows, options, merged, permitted, limit_in_force, numbers, layout, width)
   proof gaps_are_even(rows, options, merged, chosen, set, layout)
   layout
 }
 
-// Works out all that doesn't depend on the page. A piece with nothing in it has no boundaries.
+// Merges the rows, and finds the boundaries that lines may run between. The limit decides which
+// breaks count, but nothing here depends on the width. A piece with nothing in it has no
+// boundaries.
 fn prepare(rows: [List<Symbol>], options: Options) -> (Grid, List<Boundary>)
     fails BadSymbol | BadSign {
   claim if succeeds {
@@ -148,7 +156,8 @@ fn prepare(rows: [List<Symbol>], options: Options) -> (Grid, List<Boundary>)
   claim if succeeds { time_limit.are_in_time_order(result.1) }
   claim if succeeds and result.1.size == 0 { grid.is_blank(rows, options.signs) }
   claim if succeeds and result.1.size > 0 {
-    are_bounds(rows, options, result.0, result.1) and misses_no_break(options, result.0, result.1)
+    are_bounds(rows, options, result.0, result.1)
+      and has_all_boundaries(options, result.0, result.1)
   }
 
   claim if fails BadSign(problem) { block.is_misplaced(options.signs, rows.size, problem) }

@@ -26,7 +26,13 @@ pub TooNarrow is Shown {
 pub type LastLine = justified | natural
 
 // What the lines are to be fitted to.
-pub data Page { width: Length, unit_space: Length, last_line: LastLine, max_duration: Fraction? }
+pub data Page {
+  width: Length,
+  unit_space: Length,
+  last_line: LastLine,
+  // The caller's `max_duration`, or none if the whole piece is within that.
+  limit_in_force: Fraction?,
+}
 
 // A way to set the rest of the piece from some boundary. Its first line ends at boundary `next`.
 data Finish { next: Size, widest: TooNarrow }
@@ -34,31 +40,31 @@ data Finish { next: Size, widest: TooNarrow }
 // Returns the numbers of the boundaries that the lines run between, from the first to the last.
 pub fn choose(grid: Grid, boundaries: [Boundary], page: Page) -> List<Size> fails TooNarrow {
   require boundaries.size >= 2
-  proved require run_in_order(boundaries) and can_be_kept(page.max_duration, boundaries)
+  proved require run_in_order(boundaries) and can_be_kept(page.limit_in_force, boundaries)
 
   claim if succeeds {
-    is_choice(grid, boundaries, page.max_duration, result, page.width)
+    is_choice(grid, boundaries, page.limit_in_force, result, page.width)
   }
 
   claim if fails TooNarrow(problem) {
-    page.width < problem.needed and is_least_width(grid, boundaries, page.max_duration, problem)
+    page.width < problem.needed and is_least_width(grid, boundaries, page.limit_in_force, problem)
   }
 
   // This also keeps a very wide page from having every pair of boundaries tried.
   last = boundaries.size - 1
-  if allows(page.max_duration, boundaries[0], boundaries[last])
+  if allows(page.limit_in_force, boundaries[0], boundaries[last])
       and measure(grid, boundaries[0], boundaries[last], page).natural <= page.width {
     return [0, last]
   }
 
   finishes = narrow_finishes(grid, boundaries, page)
-  proof finish_holds(grid, boundaries, page.max_duration, finishes, 0)
+  proof finish_holds(grid, boundaries, page.limit_in_force, finishes, 0)
   prove every width: Int {
-    if width < page.width and can_finish(grid, boundaries, page.max_duration, 0, width) {
-      can_finish(grid, boundaries, page.max_duration, 0, page.width)
+    if width < page.width and can_finish(grid, boundaries, page.limit_in_force, 0, width) {
+      can_finish(grid, boundaries, page.limit_in_force, 0, page.width)
     }
   } by {
-    finishes_when_wider(grid, boundaries, page.max_duration, 0, width, page.width)
+    finishes_when_wider(grid, boundaries, page.limit_in_force, 0, width, page.width)
   }
 
   if finishes[0].widest.needed > page.width { fail finishes[0].widest }
@@ -92,11 +98,11 @@ pub fn measure(grid: Grid, start: Boundary, end: Boundary, page: Page) -> Widths
 // narrowest. A break can make a line wider, so it's not enough to try breaking everywhere.
 fn narrow_finishes(grid: Grid, boundaries: [Boundary], page: Page) -> List<Finish> {
   require boundaries.size >= 2
-  proved require run_in_order(boundaries) and can_be_kept(page.max_duration, boundaries)
+  proved require run_in_order(boundaries) and can_be_kept(page.limit_in_force, boundaries)
 
-  claim are_finishes(grid, boundaries, page.max_duration, result, 0)
+  claim are_finishes(grid, boundaries, page.limit_in_force, result, 0)
   claim every width: Int {
-    if page.width <= width and can_finish(grid, boundaries, page.max_duration, 0, width) {
+    if page.width <= width and can_finish(grid, boundaries, page.limit_in_force, 0, width) {
       result[0].widest.needed <= width
     }
   }
@@ -109,7 +115,7 @@ fn narrow_finishes(grid: Grid, boundaries: [Boundary], page: Page) -> List<Finis
   var enough: Int = page.width
   for start in reverse 0..last {
     invariant every width: Int {
-      if page.width <= width and can_finish(grid, boundaries, page.max_duration, 0, width) {
+      if page.width <= width and can_finish(grid, boundaries, page.limit_in_force, 0, width) {
         enough <= width
       }
     }
@@ -117,14 +123,14 @@ fn narrow_finishes(grid: Grid, boundaries: [Boundary], page: Page) -> List<Finis
     spec before = finishes
     finishes[start] =
       narrow_finish(grid, boundaries, finishes, start, boundaries[start], enough, page)
-    proof finish_is_added(grid, boundaries, page.max_duration, before, finishes, start, enough)
+    proof finish_is_added(grid, boundaries, page.limit_in_force, before, finishes, start, enough)
     if finishes[start].widest.needed <= enough { continue }
 
     // Some line has what follows this boundary, though it may start earlier and not show its signs.
     unopened = Boundary { ..boundaries[start], opening: Frozen.of(Edge {}) }
     bound = narrow_finish(grid, boundaries, finishes, start, unopened, enough, page)
     proof some_line_passes(
-      grid, boundaries, page.max_duration, finishes, start, unopened, enough, bound.widest.needed,
+      grid, boundaries, page.limit_in_force, finishes, start, unopened, enough, bound.widest.needed,
     )
     enough = max(enough, bound.widest.needed)
   }
@@ -144,21 +150,21 @@ fn narrow_finish(
   page: Page,
 ) -> Finish {
   require start + 1 < boundaries.size, finishes.size == boundaries.size
-  proved require run_in_order(boundaries) and can_be_kept(page.max_duration, boundaries)
+  proved require run_in_order(boundaries) and can_be_kept(page.limit_in_force, boundaries)
   proved require from.time == boundaries[start].time
 
-  claim is_finish(grid, boundaries, page.max_duration, finishes, start, from, result)
+  claim is_finish(grid, boundaries, page.limit_in_force, finishes, start, from, result)
   claim is_best(
-    grid, boundaries, page.max_duration, finishes, start, from, enough, result.widest.needed,
+    grid, boundaries, page.limit_in_force, finishes, start, from, enough, result.widest.needed,
     boundaries.size,
   )
 
   var ruler = Ruler(grid, page.unit_space, from), best = finishes[start]
   for end in start + 1..boundaries.size {
     invariant end == start + 1
-      or is_finish(grid, boundaries, page.max_duration, finishes, start, from, best)
+      or is_finish(grid, boundaries, page.limit_in_force, finishes, start, from, best)
 
-    if not allows(page.max_duration, from, boundaries[end]) { break }
+    if not allows(page.limit_in_force, from, boundaries[end]) { break }
     needed = ruler.extend_to(boundaries[end]).least
     own = TooNarrow { needed, start: from.time, end: boundaries[end].time }
     widest = if needed >= finishes[end].widest.needed { own } else { finishes[end].widest }
@@ -181,10 +187,10 @@ fn best_line_ends(
   page: Page,
 ) -> List<Size> {
   require finishes.size == boundaries.size
-  proved require run_in_order(boundaries) and can_be_kept(page.max_duration, boundaries)
-  proved require are_finishes(grid, boundaries, page.max_duration, finishes, 0)
+  proved require run_in_order(boundaries) and can_be_kept(page.limit_in_force, boundaries)
+  proved require are_finishes(grid, boundaries, page.limit_in_force, finishes, 0)
 
-  claim lead_on(grid, boundaries, page.max_duration, finishes, result, page.width)
+  claim lead_on(grid, boundaries, page.limit_in_force, finishes, result, page.width)
 
   last = boundaries.size - 1
   var ends: List<Size> = finishes.map(finish => finish.next)
@@ -192,7 +198,7 @@ fn best_line_ends(
   totals[last] = 0
   unbreakable = unbreakable_ends(grid, boundaries, finishes, page)
   is_reached = reached_by(unbreakable)
-  var shortcut = if page.max_duration is none {
+  var shortcut = if page.limit_in_force is none {
     none
   } else {
     some(Shortcut(grid, boundaries, page))
@@ -201,13 +207,13 @@ fn best_line_ends(
   // No line from this far back may end after `latest`.
   var latest: Size = last
   for start in reverse 0..last {
-    invariant lead_on(grid, boundaries, page.max_duration, finishes, ends, page.width)
+    invariant lead_on(grid, boundaries, page.limit_in_force, finishes, ends, page.width)
     invariant start <= latest <= last
     invariant every at, total in totals { total >= unbearable or finishes[at].fits(page) }
     invariant if shortcut is some(known) { known.scroll.is_of(grid, boundaries) }
 
     if edit shortcut is some(known) { known.add(start + 1, totals) }
-    while not allows(page.max_duration, boundaries[start], boundaries[latest]) {
+    while not allows(page.limit_in_force, boundaries[start], boundaries[latest]) {
       invariant start < latest <= last
 
       latest -= 1
@@ -287,7 +293,7 @@ fn unbreakable_ends(
       }
 
       if finishes[start].next != end {
-        if not allows(page.max_duration, boundaries[start], boundaries[end]) { break }
+        if not allows(page.limit_in_force, boundaries[start], boundaries[end]) { break }
         if ruler.extend_to(boundaries[start]) > page.width {
           if ruler.unopened > page.width { break }
           doubtful = min(doubtful, earliest[start])

@@ -31,7 +31,7 @@ test "no other choice of breaks is better" (
 
   timetable = Timetable([], 0)
   grid = Grid([row], timetable)
-  page = Page { width: 50 + spare, unit_space, last_line, max_duration: none }
+  page = Page { width: 50 + spare, unit_space, last_line, limit_in_force: none }
   permitted = boundary.boundaries_at(grid, [row], timetable, grid.times, Fraction(53, 4))
   chosen = choose(grid, permitted, page).map(at => permitted[at])
   best = total_badness(grid, chosen, page) else panic("a line is overfull")
@@ -45,10 +45,14 @@ test "no other choice of breaks is better" (
 test "the unbreakable lines are those that fit when no parts of them do" (seed: u64) {
   var rng = random.new(seed)
   (grid, boundaries) = drawn_piece(edit rng, 20)
-  max_duration = Fraction(3 + rng.below(30))
-  page = Page { width: 5 + rng.below(70), unit_space: 0, last_line: :justified, max_duration }
+  limit_in_force = Fraction(3 + rng.below(30))
+  page = Page { width: 5 + rng.below(70), unit_space: 0, last_line: :justified, limit_in_force }
   last = boundaries.size - 1
-  if any at in 0..last { not allows(max_duration, boundaries[at], boundaries[at + 1]) } { return }
+  if any at in 0..last {
+    not allows(limit_in_force, boundaries[at], boundaries[at + 1])
+  } {
+    return
+  }
 
   finishes = narrow_finishes(grid, boundaries, page)
   if not finishes[0].fits(page) { return }
@@ -58,7 +62,7 @@ test "the unbreakable lines are those that fit when no parts of them do" (seed: 
   found = unbreakable_ends(grid, boundaries, finishes, page)
   for start in reverse 0..last {
     ends = List.filled_by(last - start, at => start + 1 + at).filter(end => {
-      allows(max_duration, boundaries[start], boundaries[end])
+      allows(limit_in_force, boundaries[start], boundaries[end])
         and measure(grid, boundaries[start], boundaries[end], page).least <= page.width
         and (end == last or reached[end].has(last))
     })
@@ -72,20 +76,21 @@ test "the shortcut takes the same lines as trying every one" (seed: u64, last_li
   var rng = random.new(seed)
   (grid, boundaries) = drawn_piece(edit rng, 70)
   unit_space = rng.below(40) >> rng.below(4)
-  max_duration = Fraction(10 + rng.below(50))
+  limit_in_force = Fraction(10 + rng.below(50))
   last = boundaries.size - 1
-  if allows(max_duration, boundaries[0], boundaries[last])
-      or any at in 0..last { not allows(max_duration, boundaries[at], boundaries[at + 1]) } {
+  if allows(limit_in_force, boundaries[0], boundaries[last]) or any at in 0..last {
+    not allows(limit_in_force, boundaries[at], boundaries[at + 1])
+  } {
     return
   }
 
   // Some of the lines are squeezed on the narrower pages, but none to under half.
   var lines = List<(Int, Int, Widths)>()
-  var page = Page { width: 0, unit_space, last_line, max_duration }
+  var page = Page { width: 0, unit_space, last_line, limit_in_force }
   for start in reverse 0..last {
     var ruler = Ruler(grid, unit_space, boundaries[start])
     for end in start + 1..=last {
-      if not allows(max_duration, boundaries[start], boundaries[end]) { break }
+      if not allows(limit_in_force, boundaries[start], boundaries[end]) { break }
       lines.push((start, end, ruler.extend_to(boundaries[end])))
     }
   }

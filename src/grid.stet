@@ -93,8 +93,10 @@ pub fn Grid.new(rows: [List<Symbol>], timetable: Timetable) -> Grid fails BadSym
   spec before = grid.needs
   ties = grid.sign_ties(rows, signs)
   add_ties(edit grid.needs, ties)
-  prove every row, symbols in rows { covers(grid.needs, symbols, grid.columns[row], padding) } by {
-    still_covers(before, grid.needs, symbols, grid.columns[row], padding)
+  prove every row, symbols in rows {
+    makes_room_for(grid.needs, symbols, grid.columns[row], padding)
+  } by {
+    row_keeps_its_room(before, grid.needs, symbols, grid.columns[row], padding)
   }
 
   grid
@@ -122,7 +124,8 @@ fn add_rows(
 
   claim if succeeds {
     result.0.size == rows.size and every number, row in rows {
-      are_last_stops(times, row, result.0[number]) and covers(needs, row, result.0[number], padding)
+      are_last_stops(times, row, result.0[number])
+        and makes_room_for(needs, row, result.0[number], padding)
     }
   }
 
@@ -143,8 +146,8 @@ fn add_rows(
 
     spec before = needs
     orders.push(add_row(edit needs, number, row, row_columns, padding))
-    prove every done in 0..number { covers(needs, rows[done], columns[done], padding) } by {
-      still_covers(before, needs, rows[done], columns[done], padding)
+    prove every done in 0..number { makes_room_for(needs, rows[done], columns[done], padding) } by {
+      row_keeps_its_room(before, needs, rows[done], columns[done], padding)
     }
 
     columns.push(row_columns)
@@ -367,7 +370,7 @@ fn add_row(
   claim only_grew(old needs, needs)
   claim if succeeds { only_added_for(old needs, needs, symbols, columns, padding) }
   claim if succeeds {
-    covers(needs, symbols, columns, padding) and is_sorted_by(columns, result)
+    makes_room_for(needs, symbols, columns, padding) and is_sorted_by(columns, result)
   }
 
   claim if fails BadSymbol(problem) {
@@ -429,7 +432,7 @@ pub spec fn Grid.describes(self, rows: [List<Symbol>], signs: [Sign], padding: I
 // Every symbol has a column with room for it, and every column has a symbol.
 pub spec fn Grid.has_symbols(self, rows: [List<Symbol>]) -> Bool {
   are_at_columns(rows, @times, @blocks, @columns)
-    and every number, row in rows { covers(@needs, row, @columns[number], @padding) }
+    and every number, row in rows { makes_room_for(@needs, row, @columns[number], @padding) }
 }
 
 pub spec fn are_at_columns(
@@ -676,7 +679,12 @@ pub spec fn never_go_back(times: [Fraction]) -> Bool {
 }
 
 // Each of a row's symbols has a column to itself, with room for it, and a rod to its neighbor.
-pub spec fn covers(needs: [Needs], symbols: [Symbol], columns: [Size], padding: Int) -> Bool {
+pub spec fn makes_room_for(
+  needs: [Needs],
+  symbols: [Symbol],
+  columns: [Size],
+  padding: Int,
+) -> Bool {
   columns.size == symbols.size
     and (every index, column in columns { has_room(needs, column, symbols[index]) })
     and every a in 0..columns.size {

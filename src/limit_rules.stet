@@ -83,7 +83,7 @@ pub proof fn loose_limit_changes_nothing(
   }
 
   if prepare(rows, options) returns prepared {
-    limit_covers_the_piece(rows, options, prepared.0, prepared.1, start, end, limit)
+    limit_is_loose(rows, options, prepared.0, prepared.1, start, end, limit)
   }
 
   prove if prepare(rows, options) returns prepared and prepare(rows, limited) returns same {
@@ -91,7 +91,7 @@ pub proof fn loose_limit_changes_nothing(
   }
 
   if prepare(rows, limited) returns prepared {
-    limit_covers_the_piece(rows, limited, prepared.0, prepared.1, start, end, limit)
+    limit_is_loose(rows, limited, prepared.0, prepared.1, start, end, limit)
   }
 }
 

@@ -33,12 +33,12 @@ pub fn in_force(max_duration: Fraction?, boundaries: [Boundary]) -> Fraction?
   claim if fails TooLong(problem) {
     max_duration == problem.limit
       and is_too_long_between(boundaries, problem)
-      and not covers(max_duration, boundaries)
+      and not is_loose(max_duration, boundaries)
   }
 
   claim if succeeds {
     can_be_kept(result, boundaries)
-      and result == if covers(max_duration, boundaries) { none } else { max_duration }
+      and result == if is_loose(max_duration, boundaries) { none } else { max_duration }
   }
 
   limit = try max_duration
@@ -69,21 +69,21 @@ pub fn in_force(max_duration: Fraction?, boundaries: [Boundary]) -> Fraction?
 }
 
 // Whether a line may last from `start` to `end`.
-pub fn allows(max_duration: Fraction?, start: Boundary, end: Boundary) -> Bool {
-  claim result == keeps_to(max_duration, start.time, end.time)
+pub fn allows(limit_in_force: Fraction?, start: Boundary, end: Boundary) -> Bool {
+  claim result == keeps_to(limit_in_force, start.time, end.time)
 
-  limit = max_duration else return true
+  limit = limit_in_force else return true
   lasts_at_most(start.time, end.time, limit)
 }
 
 // The claims above are written in these terms.
 
-pub spec fn keeps_to(max_duration: Fraction?, start: Fraction, end: Fraction) -> Bool {
-  if max_duration is some(limit) { is_within(start, end, limit) }
+pub spec fn keeps_to(limit: Fraction?, start: Fraction, end: Fraction) -> Bool {
+  if limit is some(given) { is_within(start, end, given) }
 }
 
 // The whole piece is within the limit.
-pub spec fn covers(max_duration: Fraction?, boundaries: [Boundary]) -> Bool {
+pub spec fn is_loose(max_duration: Fraction?, boundaries: [Boundary]) -> Bool {
   boundaries.size == 0
     or keeps_to(max_duration, boundaries[0].time, boundaries[boundaries.size - 1].time)
 }

@@ -224,16 +224,16 @@ spec fn only_grew(before: [Needs], after: [Needs]) -> Bool {
   }
 }
 
-proof fn still_covers(
+proof fn row_keeps_its_room(
   before: [Needs],
   after: [Needs],
   symbols: [Symbol],
   columns: [Size],
   padding: Int,
 ) {
-  require only_grew(before, after), covers(before, symbols, columns, padding)
+  require only_grew(before, after), makes_room_for(before, symbols, columns, padding)
 
-  claim covers(after, symbols, columns, padding)
+  claim makes_room_for(after, symbols, columns, padding)
 }
 
 // Symbols that are neighbors in time are next to each other in `order`.
@@ -264,7 +264,7 @@ proof fn neighbors_are_adjacent(
     )
   }
 
-  claim covers(needs, symbols, columns, padding) and is_sorted_by(columns, order)
+  claim makes_room_for(needs, symbols, columns, padding) and is_sorted_by(columns, order)
 
   prove every b in 0..order.size {
     every a in 0..b { columns[order[a]] < columns[order[b]] }

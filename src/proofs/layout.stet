@@ -32,7 +32,7 @@ spec fn are_bounds(
 }
 
 // The boundaries have all the breaks that count.
-spec fn misses_no_break(options: Options, merged: Grid, permitted: [Boundary]) -> Bool {
+spec fn has_all_boundaries(options: Options, merged: Grid, permitted: [Boundary]) -> Bool {
   (anchors, limit, starts) = (merged.anchors, options.max_duration, starts_of(permitted))
   merged.end is some(end)
     and counting.are_line_starts(anchors, options.breaks, end, limit, starts)
@@ -362,7 +362,7 @@ proof fn symbols_are_sound(rows: [List<Symbol>], options: Options, merged: Grid)
       every b in 0..a { not is_same_time(symbols[b].start, symbols[a].start) }
     }
   } by {
-    prove grid.covers(merged.needs, symbols, merged.columns[row], options.padding)
+    prove grid.makes_room_for(merged.needs, symbols, merged.columns[row], options.padding)
     columns_compare(rows, merged, row, a, row, b)
   }
 }
@@ -437,7 +437,7 @@ proof fn rows_are_apart(
   claim keeps_rows_apart(rows, options.padding, layout)
 
   prove every row, symbols in rows {
-    grid.covers(merged.needs, symbols, merged.columns[row], options.padding)
+    grid.makes_room_for(merged.needs, symbols, merged.columns[row], options.padding)
   }
 
   prove every row, symbols in rows {
@@ -467,7 +467,7 @@ proof fn pair_is_apart(
   b: Int,
 ) {
   require line.are_apart(merged, start, xs),
-    grid.covers(merged.needs, symbols, columns, merged.padding)
+    grid.makes_room_for(merged.needs, symbols, columns, merged.padding)
   require 0 <= a < columns.size, 0 <= b < columns.size
   require start.first_stop <= columns[a] < columns[b] < start.first_stop + xs.size
   decreases columns[b] - columns[a]

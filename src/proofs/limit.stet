@@ -142,7 +142,7 @@ proof fn limit_is_kept(
   width: Int,
 ) {
   require are_bounds(rows, options, merged, permitted), time_limit.are_in_time_order(permitted)
-  require limit == options.max_duration or time_limit.covers(options.max_duration, permitted)
+  require limit == options.max_duration or time_limit.is_loose(options.max_duration, permitted)
   require breaking.is_choice(merged, permitted, limit, numbers, width)
   require layout.lines.size == numbers.size - 1, every number in numbers { number < permitted.size }
   require every at, set in layout.lines {
@@ -152,7 +152,7 @@ proof fn limit_is_kept(
   claim keeps_to_the_limit(options.max_duration, layout) and dodges_no_limit(rows, options, layout)
 
   prove every at, set in layout.lines { keeps_to(options.max_duration, set.start, set.end) } by {
-    if options.max_duration is some(given) and time_limit.covers(given, permitted) {
+    if options.max_duration is some(given) and time_limit.is_loose(given, permitted) {
       time_limit.inner_line_is_within(
         permitted,
         given,
@@ -185,7 +185,8 @@ proof fn too_long_stretch_has_no_break(
   at: Int,
   time: Fraction,
 ) {
-  require are_bounds(rows, options, merged, permitted), misses_no_break(options, merged, permitted)
+  require are_bounds(rows, options, merged, permitted),
+    has_all_boundaries(options, merged, permitted)
   require 0 < at < permitted.size, options.breaks.has(time)
   require not keeps_to(options.max_duration, permitted[at - 1].time, permitted[at].time)
 
@@ -217,7 +218,8 @@ proof fn too_long_stretches_are_refused(
 ) {
   require time_limit.are_in_time_order(permitted)
   require permitted.size == 0
-    or are_bounds(rows, options, merged, permitted) and misses_no_break(options, merged, permitted)
+    or are_bounds(rows, options, merged, permitted)
+      and has_all_boundaries(options, merged, permitted)
 
   claim every problem: TooLong {
     if options.max_duration == problem.limit
@@ -244,7 +246,7 @@ proof fn too_long_stretch_is_refused(
   problem: TooLong,
 ) {
   require are_bounds(rows, options, merged, permitted), time_limit.are_in_time_order(permitted)
-  require misses_no_break(options, merged, permitted)
+  require has_all_boundaries(options, merged, permitted)
   require 0 < at < permitted.size, options.max_duration == problem.limit
   require permitted[at - 1].time == problem.start, permitted[at].time == problem.end
   require not fraction.is_within(problem.start, problem.end, problem.limit)
@@ -294,7 +296,7 @@ proof fn moved_line_is_within(
   }
 }
 
-proof fn limit_covers_the_piece(
+proof fn limit_is_loose(
   rows: [List<Symbol>],
   options: Options,
   merged: Grid,
@@ -306,7 +308,7 @@ proof fn limit_covers_the_piece(
   require permitted.size == 0 or are_bounds(rows, options, merged, permitted)
   require is_piece_within(rows, options.signs, start, end, limit)
 
-  claim time_limit.covers(limit, permitted)
+  claim time_limit.is_loose(limit, permitted)
 
   if permitted.size > 0 {
     spec (first, last) = (permitted[0].time, permitted[permitted.size - 1].time)

@@ -12,7 +12,7 @@ proof fn lines_need_their_room(
 ) {
   require limit is none or limit == options.max_duration
   require are_bounds(rows, options, merged, permitted)
-  require misses_no_break(options, merged, permitted)
+  require has_all_boundaries(options, merged, permitted)
 
   claim every problem: TooNarrow {
     if breaking.is_least_width(merged, permitted, limit, problem) {
@@ -271,7 +271,7 @@ proof fn break_has_a_boundary(
   number: Int,
 ) {
   require are_bounds(rows, options, merged, permitted)
-  require misses_no_break(options, merged, permitted)
+  require has_all_boundaries(options, merged, permitted)
   require is_broken(rows, options, layout),
     dodges_no_sign(rows, options, layout),
     0 < number < layout.lines.size
@@ -318,7 +318,7 @@ proof fn rest_can_be_finished(
 ) {
   require limit is none or limit == options.max_duration
   require are_bounds(rows, options, merged, permitted), is_legal(rows, width, options, layout)
-  require misses_no_break(options, merged, permitted)
+  require has_all_boundaries(options, merged, permitted)
   require 0 <= number < layout.lines.size, 0 <= at < permitted.size - 1
   require is_moved_to(rows, options, merged, layout.lines[number].start, permitted[at].time)
   decreases layout.lines.size - number

@@ -224,7 +224,7 @@ proof fn symbol_is_clear(
 
   spec stop = start.first_stop + joint - 1
   sign_belongs(rows, options, merged, start, end, is_last, joint, own)
-  prove grid.covers(merged.needs, rows[row], columns, merged.padding)
+  prove grid.makes_room_for(merged.needs, rows[row], columns, merged.padding)
   if columns.find_where(other => columns[index] < other < stop) is some(between) {
     symbol_is_clear(rows, options, merged, start, end, is_last, xs, width, joint, own, row, between)
     pair_is_apart(merged, start, xs, rows[row], columns, index, between)
