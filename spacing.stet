@@ -17,6 +17,7 @@ import ./src/breaking { Page }
 import ./src/counting
 import ./src/fraction { is_earlier, is_same_time, same_times_agree, times_are_ordered }
 import ./src/grid { Grid }
+import ./src/sorted_times { are_in_order, has_time }
 import ./src/springs
 import ./src/time_limit { keeps_to }
 import ./src/line {

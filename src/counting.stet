@@ -7,7 +7,7 @@
 part proofs/counting
 
 import ./fraction { Fraction, is_earlier, lasts_at_most, times_are_ordered }
-import ./grid { are_in_order, column_at, has_time, union }
+import ./sorted_times { are_in_order, count_before, has_time, union }
 import ./time_limit { keeps_to }
 
 // Returns the piece's start, and then the breaks that count in order.
@@ -58,7 +58,7 @@ fn main_breaks(anchors: [Fraction], breaks: [Fraction]) -> List<Fraction> {
       }
     }
 
-    next = column_at(anchors, time)
+    next = count_before(anchors, time)
     if next == 0 or next == anchors.size { continue }
     if latest[next] is some(other) and time.is_before(other) { continue }
     latest[next] = time
@@ -99,7 +99,7 @@ fn fallback_breaks(
 
   if not is_sparse.has(true) { return [] }
   breaks.filter(time => {
-    next = column_at(starts, time)
+    next = count_before(starts, time)
     next > 0 and is_sparse[next - 1] and time.is_before(starts.get(next) else end)
   })
 }

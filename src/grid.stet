@@ -8,6 +8,7 @@ part clearance, proofs/grid
 
 import ./block { Block, ShownSign, Sign, Timetable, is_a_sign_time }
 import ./fraction { Fraction, is_earlier, is_same_time, is_sum, times_are_ordered }
+import ./sorted_times { are_in_order, distinct, has_time, in_order, never_go_back, union }
 import ./springs { Rod }
 
 // A distance in the caller's own unit, which should be fine enough that one of it doesn't show. The
@@ -244,24 +245,6 @@ fn piece_end(rows: [List<Symbol>], timetable: Timetable, sign_times: [Fraction])
   last_sign
 }
 
-// Returns the index of the first time that isn't before `time`, or their number if they all are.
-pub fn column_at(times: [Fraction], time: Fraction) -> Size {
-  claim result <= times.size
-  claim result == 0 or is_earlier(times[result - 1], time)
-  claim result == times.size or not is_earlier(times[result], time)
-  claim if are_in_order(times) {
-    every at, other in times { is_earlier(other, time) == (at < result) }
-  }
-
-  claim if are_in_order(times) and has_time(times, time) {
-    result < times.size and is_same_time(times[result], time)
-  }
-
-  column = times.partition_point(other => other.is_before(time))
-
-  column
-}
-
 fn latest_end(rows: [List<Symbol>]) -> Fraction? fails BadSymbol {
   claim if succeeds and result is none {
     every row in rows { row.size == 0 }
@@ -316,44 +299,6 @@ fn start_times(rows: [List<Symbol>]) -> List<Fraction> {
   }
 
   in_order(starts)
-}
-
-pub fn union(times: [Fraction], others: [Fraction]) -> List<Fraction> {
-  proved require are_in_order(times)
-
-  claim are_in_order(result) and every time in result { times.has(time) or others.has(time) }
-  claim every time in times { has_time(result, time) }
-  claim every time in others { has_time(result, time) }
-  claim if others.size == 0 { result == times }
-
-  if others.is_empty() { copy times } else { in_order(copy times + others) }
-}
-
-// Sorts the times, and leaves out repeats.
-fn in_order(take times: List<Fraction>) -> List<Fraction> {
-  claim are_in_order(result) and have_same_times(result, old times)
-
-  prove every a in times {
-    every b in times {
-      every c in times { not is_earlier(a, c) or is_earlier(a, b) or is_earlier(b, c) }
-    }
-  }
-
-  times.sort_with((a, b) => a.is_before(b))
-  distinct(times)
-}
-
-fn distinct(sorted: [Fraction]) -> List<Fraction> {
-  proved require never_go_back(sorted)
-
-  claim are_in_order(result) and have_same_times(result, sorted)
-
-  var times = List<Fraction>()
-  for time in sorted {
-    if times.is_empty() or times[times.size - 1].is_before(time) { times.push(time) }
-  }
-
-  times
 }
 
 // Only neighbors get a rod. No extent is negative, so that keeps the rest of the row apart too.
@@ -538,10 +483,6 @@ pub spec fn are_anchors(
     }
 }
 
-pub spec fn has_time(times: [Fraction], time: Fraction) -> Bool {
-  any other in times { is_same_time(other, time) }
-}
-
 // They're in order of time, and the only two with one time are a block and then a column.
 pub spec fn are_stops(times: [Fraction], blocks: [Block]) -> Bool {
   blocks.size == times.size and every b in 0..times.size {
@@ -663,18 +604,6 @@ pub spec fn needs_rod(symbols: [Symbol], columns: [Size], padding: Int, at: Int,
         and columns[b] == at
         and rod.length == symbols[a].right + padding + symbols[b].left
     }
-  }
-}
-
-pub spec fn are_in_order(times: [Fraction]) -> Bool {
-  every b in 0..times.size {
-    every a in 0..b { is_earlier(times[a], times[b]) }
-  }
-}
-
-pub spec fn never_go_back(times: [Fraction]) -> Bool {
-  every b in 0..times.size {
-    every a in 0..b { not is_earlier(times[b], times[a]) }
   }
 }
 

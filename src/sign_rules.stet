@@ -140,7 +140,7 @@ pub spec fn dodges_no_sign(rows: [List<Symbol>], options: Options, layout: Layou
 spec fn is_a_dodge(rows: [List<Symbol>], options: Options, start: Fraction) -> Bool {
   any sign in options.signs {
     is_earlier(start, sign.time)
-      and grid.has_time(options.breaks, sign.time)
+      and has_time(options.breaks, sign.time)
       and is_silent(rows, options.signs, start, sign.time)
   }
 }

@@ -2,10 +2,6 @@
 
 part of grid
 
-spec fn have_same_times(kept: [Fraction], all: [Fraction]) -> Bool {
-  (every time in kept { all.has(time) }) and every time in all { has_time(kept, time) }
-}
-
 spec fn are_times_of(signs: [Sign], times: [Fraction]) -> Bool {
   are_in_order(times)
     and (every time in times { is_a_sign_time(signs, time) })

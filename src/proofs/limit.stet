@@ -18,7 +18,7 @@ proof fn main_breaks_agree(
     == counting.is_main_break(anchors, options.breaks, time)
 
   prove every next: Fraction {
-    if counting.is_last_by(options.breaks, time, next) and grid.has_time(anchors, next) {
+    if counting.is_last_by(options.breaks, time, next) and has_time(anchors, next) {
       counting.is_main_break(anchors, options.breaks, time)
     }
   }
@@ -205,7 +205,7 @@ proof fn too_long_stretch_has_no_break(
   )
   spec (from, to) = (permitted[at - 1].time, permitted[at].time)
   if counting.is_inside(from, time, to) {
-    prove grid.has_time(starts, time)
+    prove has_time(starts, time)
     prove every start in starts { not counting.is_inside(from, start, to) }
   }
 }

@@ -142,7 +142,7 @@ proof fn time_is_an_anchor(
   end: Fraction,
   is_last: Bool,
 ) {
-  require grid.has_time(merged.anchors, time),
+  require has_time(merged.anchors, time),
     not is_earlier(time, start),
     is_last or is_earlier(time, end)
 
@@ -203,7 +203,7 @@ proof fn line_has_an_anchor(
 
 // A time in a silence comes after just the anchors before that.
 proof fn silence_parts_anchors(anchors: [Fraction], next: Int, time: Fraction) {
-  require grid.are_in_order(anchors), counting.is_just_before(anchors, next, time)
+  require are_in_order(anchors), counting.is_just_before(anchors, next, time)
 
   claim every at, anchor in anchors { is_earlier(anchor, time) == (at < next) }
 }
