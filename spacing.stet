@@ -17,8 +17,10 @@ import ./src/breaking { Page }
 import ./src/counting
 import ./src/fraction { is_earlier, is_same_time, same_times_agree, times_are_ordered }
 import ./src/grid { Grid }
+import ./src/length
 import ./src/sorted_times { are_in_order, has_time }
 import ./src/springs
+import ./src/symbol { all_run_forward, is_a_start, is_true_of }
 import ./src/time_limit { keeps_to }
 import ./src/line {
   Setting, block_at, is_evenly_set, is_moved, is_placement, is_set, left_at, set_line, time_of,
@@ -26,10 +28,10 @@ import ./src/line {
 
 pub type Fraction = fraction.Fraction
 pub type Denominator = fraction.Denominator
-pub type Length = grid.Length
-pub type Symbol = grid.Symbol
-pub type SymbolId = grid.SymbolId
-pub type BadSymbol = grid.BadSymbol
+pub type Length = length.Length
+pub type Symbol = symbol.Symbol
+pub type SymbolId = symbol.SymbolId
+pub type BadSymbol = symbol.BadSymbol
 pub type Sign = block.Sign
 pub type Form = block.Form
 pub type ShownSign = block.ShownSign
@@ -90,7 +92,7 @@ pub fn lay_out(rows: [List<Symbol>], width: Length, options: Options) -> Layout
   claim fails BadSymbol or fails BadSign or (fails BadLimit) == is_bad_limit(options.max_duration)
 
   claim if fails BadSign(problem) { block.is_misplaced(options.signs, rows.size, problem) }
-  claim if fails BadSymbol(problem) { grid.is_true_of(rows, problem) }
+  claim if fails BadSymbol(problem) { is_true_of(rows, problem) }
   claim if fails BadLimit(problem) { options.max_duration == problem.limit }
   claim if fails TooLong(problem) {
     is_too_long(rows, options, problem) and nothing_is_legal(rows, options)
@@ -162,7 +164,7 @@ fn prepare(rows: [List<Symbol>], options: Options) -> (Grid, List<Boundary>)
   }
 
   claim if fails BadSign(problem) { block.is_misplaced(options.signs, rows.size, problem) }
-  claim if fails BadSymbol(problem) { grid.is_true_of(rows, problem) }
+  claim if fails BadSymbol(problem) { is_true_of(rows, problem) }
 
   block.check_rows(options.signs, rows.size)
   timetable = Timetable(options.signs, options.padding)

@@ -2,7 +2,7 @@
 // always move together, so they're joined into a block.
 
 import ./fraction { Fraction, is_earlier, is_same_time, times_are_ordered }
-import ./grid { Length }
+import ./length { Length }
 import ./sorted_times { never_go_back }
 
 // Whether a sign is at the start of a line, inside it or at its end.

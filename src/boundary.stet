@@ -4,8 +4,9 @@ part proofs/boundary
 
 import ./block { Block, Sign, Timetable }
 import ./fraction { Fraction, is_earlier }
-import ./grid { Clearances, Grid, Side, Symbol, are_clearances, are_sorted_by, are_stops }
+import ./grid { Clearances, Grid, Side, are_clearances, are_sorted_by, are_stops }
 import ./sorted_times { are_in_order }
+import ./symbol { Symbol }
 
 // The signs at one end of a line, and how far the line's stops have to be from their left edge.
 pub data Edge { block: Block = Block {}, clearances: Clearances = Clearances() }

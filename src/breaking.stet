@@ -7,7 +7,8 @@ import ./back_ruler { BackRuler }
 import ./badness { Badness, badness, unbearable }
 import ./boundary { Boundary, Edge }
 import ./fraction { Fraction }
-import ./grid { Grid, Length }
+import ./grid { Grid }
+import ./length { Length }
 import ./line { can_fit }
 import ./ruler { Ruler, Widths }
 import ./scroll { Scroll }

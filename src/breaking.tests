@@ -1,7 +1,7 @@
 import random
 import ./block { Timetable }
 import ./drawn { drawn_piece }
-import ./grid { Symbol }
+import ./symbol { Symbol }
 
 // The total badness of the lines between these boundaries, or none if one of them isn't allowed.
 // Every column has a boundary before it.

@@ -1,5 +1,6 @@
 import ./block { Sign, Timetable }
-import ./grid { Grid, Symbol }
+import ./grid { Grid }
+import ./symbol { Symbol }
 
 // The times at which a line may start, in a piece with one row and no limit. All are in quarters.
 fn line_starts_of(starts: [Int], signs: [Sign], breaks: [Int]) -> List<Int> {

@@ -3,7 +3,8 @@ import random
 import ./block { Sign, Timetable }
 import ./boundary { Boundary }
 import ./fraction { Fraction }
-import ./grid { Grid, Symbol }
+import ./grid { Grid }
+import ./symbol { Symbol }
 
 // Up to three rows over this many beats, with a boundary at each start and sign. In some pieces
 // nothing reaches to one side, or there's no padding, so that things often just touch.

@@ -39,7 +39,7 @@ spec fn is_main_break_in(
 ) -> Bool {
   any next: Fraction {
     counting.is_last_by(options.breaks, time, next)
-      and (grid.is_a_start(rows, next)
+      and (is_a_start(rows, next)
         or block.is_a_sign_time(options.signs, next) and is_earlier(next, end))
   }
 }

@@ -4,7 +4,8 @@ part proofs/ruler
 
 import ./boundary { Boundary, Edge }
 import ./fraction { Fraction }
-import ./grid { Grid, Length, Needs }
+import ./grid { Grid, Needs }
+import ./length { Length }
 import ./line { can_fit, from_left_edge, least_gap, unit_weight, weight }
 
 // A line's width when it's squeezed as far as it can be, and when its springs are at rest.

@@ -1,7 +1,7 @@
 import ./block { Timetable }
-import ./grid { Symbol }
 import ./line { least_sizes, springs_between }
 import ./springs
+import ./symbol { Symbol }
 
 fn quarter(beat: Int, left: Length, right: Length) -> Symbol {
   Symbol { start: Fraction(beat, 4), duration: Fraction(1, 4), left, right }

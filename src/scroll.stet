@@ -7,7 +7,8 @@
 part proofs/scroll
 
 import ./boundary { Boundary }
-import ./grid { Grid, Length }
+import ./grid { Grid }
+import ./length { Length }
 import ./line { can_fit }
 import ./ruler { Ruler }
 

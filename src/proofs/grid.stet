@@ -81,12 +81,6 @@ proof fn has_each_time(times: [Fraction], others: [Fraction], time: Fraction) {
   claim has_time(others, time)
 }
 
-pub proof fn starts_by_its_end(symbol: Symbol, time: Fraction) {
-  require ends_by(symbol, time), symbol.duration.numerator >= 0
-
-  claim not is_earlier(time, symbol.start)
-}
-
 // The stops with no signs are at just these times.
 spec fn has_columns(starts: [Fraction], times: [Fraction], blocks: [Block]) -> Bool {
   blocks.size == times.size

@@ -353,7 +353,7 @@ proof fn columns_compare(
 
 // Two symbols that started together would have been given the same column.
 proof fn symbols_are_sound(rows: [List<Symbol>], options: Options, merged: Grid) {
-  require is_grid_of(rows, options, merged), grid.all_run_forward(rows)
+  require is_grid_of(rows, options, merged), all_run_forward(rows)
 
   claim has_no_bad_symbol(rows)
 
