@@ -18,6 +18,7 @@ import ./src/counting
 import ./src/fraction { is_earlier, is_same_time, same_times_agree, times_are_ordered }
 import ./src/grid { Grid }
 import ./src/length
+import ./src/outline
 import ./src/sorted_times { are_in_order, has_time }
 import ./src/springs
 import ./src/symbol { all_run_forward, is_a_start, is_true_of }
@@ -157,7 +158,7 @@ fn prepare(rows: [List<Symbol>], options: Options) -> (Grid, List<Boundary>)
   }
 
   claim if succeeds { time_limit.are_in_time_order(result.1) }
-  claim if succeeds and result.1.size == 0 { grid.is_blank(rows, options.signs) }
+  claim if succeeds and result.1.size == 0 { outline.is_blank(rows, options.signs) }
   claim if succeeds and result.1.size > 0 {
     are_bounds(rows, options, result.0, result.1)
       and has_all_boundaries(options, result.0, result.1)

@@ -1,13 +1,13 @@
 import ./block { Sign, Timetable }
-import ./grid { Grid }
+import ./outline { Outline }
 import ./symbol { Symbol }
 
 // The times at which a line may start, in a piece with one row and no limit. All are in quarters.
 fn line_starts_of(starts: [Int], signs: [Sign], breaks: [Int]) -> List<Int> {
   row = starts.map(start => Symbol { start: Fraction(start, 4), duration: Fraction(0) })
-  grid = Grid([row], Timetable(signs, 0))
-  end = grid.end else panic("the piece isn't empty")
-  line_starts(grid.anchors, breaks.map(time => Fraction(time, 4)), end, none)
+  outline = Outline([row], Timetable(signs, 0))
+  end = outline.end else panic("the piece isn't empty")
+  line_starts(outline.anchors, breaks.map(time => Fraction(time, 4)), end, none)
     .map(time => 4 * time.numerator / time.denominator)
 }
 

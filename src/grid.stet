@@ -6,15 +6,13 @@
 
 part clearance, proofs/grid
 
-import ./block { Block, ShownSign, Sign, Timetable, is_a_sign_time }
-import ./fraction { Fraction, is_earlier, is_same_time, is_sum, times_are_ordered }
+import ./block { Block, ShownSign, Sign, Timetable }
+import ./fraction { Fraction, is_earlier, is_same_time, times_are_ordered }
 import ./length { Length }
-import ./sorted_times { are_in_order, distinct, has_time, in_order, never_go_back, union }
+import ./outline { Outline, are_inner_times, are_starts_of, is_inner, is_spanned_by }
+import ./sorted_times { are_in_order, has_time, never_go_back }
 import ./springs { Rod }
-import ./symbol {
-  BadSymbol, Symbol, SymbolId, all_run_forward, ends_by, is_a_start, is_an_end, is_true_of,
-  starts_by_its_end,
-}
+import ./symbol { BadSymbol, Symbol, SymbolId, all_run_forward, is_true_of }
 
 // The furthest that a column's symbols reach, and the rods that end at it. Spans count stops.
 pub data Needs { left: Length = 0, right: Length = 0, rods: List<Rod> = [] }
@@ -29,9 +27,8 @@ pub data Grid {
   columns: List<List<Size>>,
   // The indexes of each row's symbols, in order of time.
   orders: List<List<Int>>,
-  // The times that decide which breaks count, in order. The piece starts at the first.
+  // The piece's anchors and its end, as in its Outline.
   anchors: List<Fraction>,
-  // The latest end or sign. It's none if there are no symbols and no signs.
   end: Fraction?,
   padding: Length,
 } where blocks.size == times.size and needs.size == times.size
@@ -45,23 +42,9 @@ pub fn Grid.new(rows: [List<Symbol>], timetable: Timetable) -> Grid fails BadSym
   claim if fails BadSymbol(problem) { is_true_of(rows, problem) }
 
   (signs, padding) = (timetable.signs, timetable.padding)
-  (starts, sign_times) = (start_times(rows), distinct(timetable.times()))
-  end = piece_end(rows, timetable, sign_times)
-  early = sign_times.filter(time => end is some(last) and time.is_before(last))
-  prove are_in_order(early)
-
-  // A sign at the end isn't an anchor, unless the piece has nothing else.
-  anchors = if starts.is_empty() and early.is_empty() {
-    copy sign_times
-  } else {
-    union(starts, early)
-  }
-
-  proof anchors_are_found(rows, signs, starts, sign_times, early, anchors, end)
-  inner = early.filter(time => anchors[0].is_before(time))
-  prove are_in_order(inner)
+  Outline { starts, inner, anchors, end } = take Outline(rows, timetable)
   (times, blocks) = merge_stops(starts, inner, timetable)
-  proof blocks_are_found(signs, padding, sign_times, early, inner, anchors, end, times, blocks)
+  proof blocks_are_found(signs, padding, inner, anchors, end, times, blocks)
 
   var needs = List.filled(times.size, Needs {})
   (columns, orders) = add_rows(edit needs, times, rows, padding)
@@ -199,84 +182,6 @@ fn columns_of(times: [Fraction], row: [Symbol]) -> List<Size> {
   columns
 }
 
-fn piece_end(rows: [List<Symbol>], timetable: Timetable, sign_times: [Fraction]) -> Fraction?
-    fails BadSymbol {
-  proved require are_times_of(timetable.signs, sign_times)
-
-  claim if succeeds and result is none { is_blank(rows, timetable.signs) }
-  claim if succeeds and result is some(last) { ends_the_piece(rows, timetable.signs, last) }
-  claim if succeeds { all_run_forward(rows) }
-  claim if fails BadSymbol(problem) { is_true_of(rows, problem) }
-
-  last_end = latest_end(rows)
-  last_sign = sign_times.last() else return last_end
-  proof no_sign_is_later(timetable.signs, sign_times, last_sign)
-  if last_end is some(end) and not end.is_before(last_sign) {
-    proof no_sign_is_later(timetable.signs, sign_times, end)
-    return end
-  }
-
-  if last_end is some(end) {}
-
-  last_sign
-}
-
-fn latest_end(rows: [List<Symbol>]) -> Fraction? fails BadSymbol {
-  claim if succeeds and result is none {
-    every row in rows { row.size == 0 }
-  }
-
-  claim if succeeds and result is some(last) { is_latest_end(rows, last) }
-  claim if succeeds { all_run_forward(rows) }
-  claim if fails BadSymbol(problem) { is_true_of(rows, problem) }
-
-  var latest: Fraction? = none
-  for row, symbols in rows {
-    for index, symbol in symbols {
-      invariant if latest is some(last) { is_an_end(rows, last) }
-      invariant every done in 0..row {
-        every other in rows[done] { other.duration.numerator >= 0 }
-      }
-
-      invariant every done in 0..index { symbols[done].duration.numerator >= 0 }
-      invariant every done in 0..row {
-        every other in rows[done] { latest is some(last) and ends_by(other, last) }
-      }
-
-      id = SymbolId { row, index }
-      if symbol.duration.numerator < 0 { fail :negative_duration(id) }
-      end = symbol.start.plus(symbol.duration) else fail :end_out_of_range(id)
-      if latest is some(so_far) and end.is_before(so_far) { continue }
-      latest = end
-    }
-  }
-
-  latest
-}
-
-fn start_times(rows: [List<Symbol>]) -> List<Fraction> {
-  claim are_in_order(result)
-  claim every row in rows {
-    every symbol in row { has_time(result, symbol.start) }
-  }
-
-  claim every time in result { is_a_start(rows, time) }
-
-  var starts = List<Fraction>()
-  for number, row in rows {
-    for symbol in row {
-      invariant every start in starts { is_a_start(rows, start) }
-      invariant every done in 0..number {
-        every other in rows[done] { starts.has(other.start) }
-      }
-
-      starts.push(symbol.start)
-    }
-  }
-
-  in_order(starts)
-}
-
 // Only neighbors get a rod. No extent is negative, so that keeps the rest of the row apart too.
 // Returns the symbols' indexes in order of time.
 fn add_row(
@@ -344,7 +249,7 @@ pub spec fn Grid.describes(self, rows: [List<Symbol>], signs: [Sign], padding: I
     and are_stops(@times, @blocks)
     and @has_symbols(rows)
     and @has_signs(signs)
-    and @has_bounds(rows, signs)
+    and is_spanned_by(rows, signs, @anchors, @end)
     and are_sorted_by(@columns, @orders)
     and has_sign_rods(@needs, @blocks, @columns, rows, signs, padding)
     and @needs_no_more(rows, signs)
@@ -403,62 +308,6 @@ pub spec fn are_middle_blocks(
     }
 }
 
-pub spec fn is_inner(anchors: [Fraction], end: Fraction?, time: Fraction) -> Bool {
-  anchors.size > 0 and is_earlier(anchors[0], time) and end is some(last) and is_earlier(time, last)
-}
-
-pub spec fn Grid.has_bounds(self, rows: [List<Symbol>], signs: [Sign]) -> Bool {
-  if @end is some(last) {
-    ends_the_piece(rows, signs, last) and are_anchors(rows, signs, last, @anchors)
-  } else {
-    is_blank(rows, signs)
-  }
-}
-
-pub spec fn is_blank(rows: [List<Symbol>], signs: [Sign]) -> Bool {
-  signs.size == 0 and every row in rows { row.size == 0 }
-}
-
-// It's the earliest start or sign.
-pub spec fn starts_the_piece(rows: [List<Symbol>], signs: [Sign], time: Fraction) -> Bool {
-  (is_a_start(rows, time) or is_a_sign_time(signs, time))
-    and (every sign in signs { not is_earlier(sign.time, time) })
-    and every symbols in rows {
-      every symbol in symbols { not is_earlier(symbol.start, time) }
-    }
-}
-
-// It's the latest end or sign.
-pub spec fn ends_the_piece(rows: [List<Symbol>], signs: [Sign], time: Fraction) -> Bool {
-  (is_an_end(rows, time) or is_a_sign_time(signs, time))
-    and (every sign in signs { not is_earlier(time, sign.time) })
-    and every symbols in rows {
-      every symbol in symbols { ends_by(symbol, time) }
-    }
-}
-
-pub spec fn are_anchors(
-  rows: [List<Symbol>],
-  signs: [Sign],
-  end: Fraction,
-  anchors: [Fraction],
-) -> Bool {
-  anchors.size > 0
-    and are_in_order(anchors)
-    and starts_the_piece(rows, signs, anchors[0])
-    and (every time in anchors { not is_earlier(end, time) })
-    and (every time in anchors {
-      is_a_start(rows, time)
-        or is_a_sign_time(signs, time) and (is_earlier(time, end) or anchors.size == 1)
-    })
-    and (every sign in signs {
-      not is_earlier(sign.time, end) or has_time(anchors, sign.time)
-    })
-    and every symbols in rows {
-      every symbol in symbols { has_time(anchors, symbol.start) }
-    }
-}
-
 // They're in order of time, and the only two with one time are a block and then a column.
 pub spec fn are_stops(times: [Fraction], blocks: [Block]) -> Bool {
   blocks.size == times.size and every b in 0..times.size {
@@ -488,12 +337,6 @@ pub spec fn Grid.needs_no_more(self, rows: [List<Symbol>], signs: [Sign]) -> Boo
       is_symbol_rod(rows, @columns, @padding, at, rod)
         or is_sign_rod(@blocks, @columns, rows, signs, @padding, at, rod)
     }
-  }
-}
-
-spec fn is_latest_end(rows: [List<Symbol>], time: Fraction) -> Bool {
-  is_an_end(rows, time) and every symbols in rows {
-    every symbol in symbols { ends_by(symbol, time) }
   }
 }
 

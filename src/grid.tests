@@ -31,12 +31,6 @@ test "a column needs the most that any row asks of it" {
   expect grid.needs[1] == Needs { left: 2, right: 7, rods: [Rod { span: 1, length: 111 }] }
 }
 
-test "the end is the latest of any symbol's, and not the last one's" {
-  held = Symbol { start: Fraction(0), duration: Fraction(9) }
-  expect Grid([[held, symbol(1)]], Timetable([], 0)).end == Fraction(9)
-  expect Grid([[]], Timetable([], 0)).end is none
-}
-
 fn sign(sixths: Int, middle: Length, rows: List<Int> = []) -> Sign {
   Sign { time: Fraction(sixths, 6), rows, middle }
 }

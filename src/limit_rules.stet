@@ -19,8 +19,8 @@ spec fn is_in_sparse_passage(rows: [List<Symbol>], options: Options, time: Fract
 spec data Passage { start: Fraction, from: Fraction, to: Fraction, end: Fraction }
 
 spec fn Passage.is_sparse(self, rows: [List<Symbol>], options: Options) -> Bool {
-  grid.starts_the_piece(rows, options.signs, @start)
-    and grid.ends_the_piece(rows, options.signs, @end)
+  outline.starts_the_piece(rows, options.signs, @start)
+    and outline.ends_the_piece(rows, options.signs, @end)
     and not is_earlier(@from, @start)
     and not is_earlier(@end, @to)
     and not keeps_to(options.max_duration, @from, @to)
@@ -103,9 +103,9 @@ spec fn is_piece_within(
   end: Fraction,
   limit: Fraction,
 ) -> Bool {
-  grid.is_blank(rows, signs)
-    or grid.starts_the_piece(rows, signs, start)
-      and grid.ends_the_piece(rows, signs, end)
+  outline.is_blank(rows, signs)
+    or outline.starts_the_piece(rows, signs, start)
+      and outline.ends_the_piece(rows, signs, end)
       and fraction.is_within(start, end, limit)
 }
 
@@ -119,8 +119,8 @@ pub spec fn is_too_long(rows: [List<Symbol>], options: Options, problem: TooLong
   TooLong { limit, start, end } = problem
   options.max_duration == limit
     and not fraction.is_within(start, end, limit)
-    and (options.breaks.has(start) or grid.starts_the_piece(rows, options.signs, start))
-    and (options.breaks.has(end) or grid.ends_the_piece(rows, options.signs, end))
+    and (options.breaks.has(start) or outline.starts_the_piece(rows, options.signs, start))
+    and (options.breaks.has(end) or outline.ends_the_piece(rows, options.signs, end))
     and every time in options.breaks { not (is_earlier(start, time) and is_earlier(time, end)) }
 }
 

@@ -50,9 +50,9 @@ pub spec fn has_no_empty_line(rows: [List<Symbol>], options: Options, layout: La
 // The first line starts at the earliest start or sign, and the last ends at the latest end or sign.
 pub spec fn spans_the_piece(rows: [List<Symbol>], signs: [Sign], layout: Layout) -> Bool {
   lines = layout.lines
-  if lines.size == 0 { return grid.is_blank(rows, signs) }
-  grid.starts_the_piece(rows, signs, lines[0].start)
-    and grid.ends_the_piece(rows, signs, lines[lines.size - 1].end)
+  if lines.size == 0 { return outline.is_blank(rows, signs) }
+  outline.starts_the_piece(rows, signs, lines[0].start)
+    and outline.ends_the_piece(rows, signs, lines[lines.size - 1].end)
 }
 
 // Symbols that start together share a place, and one that starts later comes after.

@@ -11,7 +11,7 @@ proof fn main_breaks_agree(
   end: Fraction,
   time: Fraction,
 ) {
-  require grid.are_anchors(rows, options.signs, last, anchors), is_same_time(end, last)
+  require outline.are_anchors(rows, options.signs, last, anchors), is_same_time(end, last)
   require is_earlier(anchors[0], time)
 
   claim is_main_break_in(rows, options, end, time)
@@ -31,10 +31,10 @@ proof fn sparse_passages_agree(
   last: Fraction,
   passage: Passage,
 ) {
-  require grid.are_anchors(rows, options.signs, last, anchors)
-  require grid.ends_the_piece(rows, options.signs, last)
-  require grid.starts_the_piece(rows, options.signs, passage.start)
-  require grid.ends_the_piece(rows, options.signs, passage.end)
+  require outline.are_anchors(rows, options.signs, last, anchors)
+  require outline.ends_the_piece(rows, options.signs, last)
+  require outline.starts_the_piece(rows, options.signs, passage.start)
+  require outline.ends_the_piece(rows, options.signs, passage.end)
 
   spec (from, to) = (passage.from, passage.to)
   claim passage.is_sparse(rows, options)
@@ -62,8 +62,8 @@ proof fn fallback_breaks_agree(
   last: Fraction,
   time: Fraction,
 ) {
-  require grid.are_anchors(rows, options.signs, last, anchors)
-  require grid.ends_the_piece(rows, options.signs, last)
+  require outline.are_anchors(rows, options.signs, last, anchors)
+  require outline.ends_the_piece(rows, options.signs, last)
 
   spec (breaks, limit) = (options.breaks, options.max_duration)
   claim is_in_sparse_passage(rows, options, time)

@@ -56,7 +56,7 @@ spec fn are_alike(
 }
 
 proof fn piece_ends_once(rows: [List<Symbol>], signs: [Sign], a: Fraction, b: Fraction) {
-  require grid.ends_the_piece(rows, signs, a), grid.ends_the_piece(rows, signs, b)
+  require outline.ends_the_piece(rows, signs, a), outline.ends_the_piece(rows, signs, b)
 
   claim not is_earlier(a, b)
 
@@ -89,7 +89,7 @@ proof fn ends_are_alike(
   claim is_same_time(permitted[0].time, layout.lines[0].start)
   claim is_same_time(layout.lines[layout.lines.size - 1].end, permitted[permitted.size - 1].time)
 
-  prove grid.starts_the_piece(rows, options.signs, permitted[0].time)
+  prove outline.starts_the_piece(rows, options.signs, permitted[0].time)
 
   spec (own_end, end) =
     (layout.lines[layout.lines.size - 1].end, permitted[permitted.size - 1].time)
@@ -158,7 +158,7 @@ proof fn sound_has_an_anchor(
   end: Fraction,
   last: Fraction,
 ) {
-  require grid.are_anchors(rows, options.signs, last, merged.anchors), not is_earlier(last, end)
+  require outline.are_anchors(rows, options.signs, last, merged.anchors), not is_earlier(last, end)
   require not is_silent(rows, options.signs, start, end)
 
   claim has_anchor(merged.anchors, start, end, false)
@@ -182,7 +182,7 @@ proof fn line_has_an_anchor(
   number: Int,
 ) {
   require is_broken(rows, options, layout), 0 <= number < layout.lines.size, layout.lines.size > 1
-  require grid.are_anchors(rows, options.signs, last, merged.anchors)
+  require outline.are_anchors(rows, options.signs, last, merged.anchors)
   require is_same_time(layout.lines[layout.lines.size - 1].end, last)
   decreases layout.lines.size - number
 
@@ -217,7 +217,7 @@ proof fn breaks_are_alike(
   taken: Fraction,
   moved: Fraction,
 ) {
-  require grid.are_anchors(rows, options.signs, last, merged.anchors)
+  require outline.are_anchors(rows, options.signs, last, merged.anchors)
   require counting.is_just_before(merged.anchors, next, taken),
     counting.is_just_before(merged.anchors, next, moved)
   require not is_earlier(moved, taken), options.breaks.has(moved)
