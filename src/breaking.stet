@@ -1,7 +1,15 @@
 // Chooses where the lines break. As in Knuth and Plass's method for paragraphs, it weighs all the
 // lines together, so that a good first line isn't bought with a bad later one.
+//
+// It takes three searches over the boundaries, and each uses the answers of those before it.
+// 1. finishes.stet finds the boundaries from which the rest of the piece can be made to fit, or
+//    else the width that's needed. It alone decides whether the piece is refused.
+// 2. unbreakable.stet finds the lines between those boundaries that can't be broken into parts that
+//    fit. Only these may be squeezed to under half their natural width.
+// 3. balancing.stet picks the lines with the least total badness. Under a limit, shortcut.stet
+//    saves it from measuring most of them.
 
-part shortcut, proofs/breaking
+part finishes, unbreakable, balancing, shortcut, proofs/breaking
 
 import ./back_ruler { BackRuler }
 import ./badness { Badness, badness, unbearable }
@@ -34,9 +42,6 @@ pub data Page {
   // The caller's `max_duration`, or none if the whole piece is within that.
   limit_in_force: Fraction?,
 }
-
-// A way to set the rest of the piece from some boundary. Its first line ends at boundary `next`.
-data Finish { next: Size, widest: TooNarrow }
 
 // Returns the numbers of the boundaries that the lines run between, from the first to the last.
 pub fn choose(grid: Grid, boundaries: [Boundary], page: Page) -> List<Size> fails TooNarrow {
@@ -93,239 +98,6 @@ pub fn measure(grid: Grid, start: Boundary, end: Boundary, page: Page) -> Widths
 
   var ruler = Ruler(grid, page.unit_space, start)
   ruler.extend_to(end)
-}
-
-// Finds a finish from each boundary. The first fits the page if any does, and is otherwise the
-// narrowest. A break can make a line wider, so it's not enough to try breaking everywhere.
-fn narrow_finishes(grid: Grid, boundaries: [Boundary], page: Page) -> List<Finish> {
-  require boundaries.size >= 2
-  proved require run_in_order(boundaries) and can_be_kept(page.limit_in_force, boundaries)
-
-  claim are_finishes(grid, boundaries, page.limit_in_force, result, 0)
-  claim every width: Int {
-    if page.width <= width and can_finish(grid, boundaries, page.limit_in_force, 0, width) {
-      result[0].widest.needed <= width
-    }
-  }
-
-  last = boundaries.size - 1
-  nothing = TooNarrow { needed: 0, start: boundaries[last].time, end: boundaries[last].time }
-  var finishes = List.filled(boundaries.size, Finish { next: last, widest: nothing })
-
-  // There's no use in a finish that's narrower than this, so most searches end at their first try.
-  var enough: Int = page.width
-  for start in reverse 0..last {
-    invariant every width: Int {
-      if page.width <= width and can_finish(grid, boundaries, page.limit_in_force, 0, width) {
-        enough <= width
-      }
-    }
-
-    spec before = finishes
-    finishes[start] =
-      narrow_finish(grid, boundaries, finishes, start, boundaries[start], enough, page)
-    proof finish_is_added(grid, boundaries, page.limit_in_force, before, finishes, start, enough)
-    if finishes[start].widest.needed <= enough { continue }
-
-    // Some line has what follows this boundary, though it may start earlier and not show its signs.
-    unopened = Boundary { ..boundaries[start], opening: Frozen.of(Edge {}) }
-    bound = narrow_finish(grid, boundaries, finishes, start, unopened, enough, page)
-    proof some_line_passes(
-      grid, boundaries, page.limit_in_force, finishes, start, unopened, enough, bound.widest.needed,
-    )
-    enough = max(enough, bound.widest.needed)
-  }
-
-  finishes
-}
-
-// Finds a finish that's within `enough`, or else the narrowest, given those from later boundaries.
-// Its first line starts at `from`, which stands for boundary `start`.
-fn narrow_finish(
-  grid: Grid,
-  boundaries: [Boundary],
-  finishes: [Finish],
-  start: Size,
-  from: Boundary,
-  enough: Int,
-  page: Page,
-) -> Finish {
-  require start + 1 < boundaries.size, finishes.size == boundaries.size
-  proved require run_in_order(boundaries) and can_be_kept(page.limit_in_force, boundaries)
-  proved require from.time == boundaries[start].time
-
-  claim is_finish(grid, boundaries, page.limit_in_force, finishes, start, from, result)
-  claim is_best(
-    grid, boundaries, page.limit_in_force, finishes, start, from, enough, result.widest.needed,
-    boundaries.size,
-  )
-
-  var ruler = Ruler(grid, page.unit_space, from), best = finishes[start]
-  for end in start + 1..boundaries.size {
-    invariant end == start + 1
-      or is_finish(grid, boundaries, page.limit_in_force, finishes, start, from, best)
-
-    if not allows(page.limit_in_force, from, boundaries[end]) { break }
-    needed = ruler.extend_to(boundaries[end]).least
-    own = TooNarrow { needed, start: from.time, end: boundaries[end].time }
-    widest = if needed >= finishes[end].widest.needed { own } else { finishes[end].widest }
-    if end == start + 1 or widest.needed < best.widest.needed {
-      best = Finish { next: end, widest }
-    }
-
-    if best.widest.needed <= max(enough, ruler.unclosed.least) { break }
-  }
-
-  best
-}
-
-// For each boundary whose finish fits, finds where a line that starts there should end, so that it
-// and the lines after it have the least total badness.
-fn best_line_ends(
-  grid: Grid,
-  boundaries: [Boundary],
-  finishes: [Finish],
-  page: Page,
-) -> List<Size> {
-  require finishes.size == boundaries.size
-  proved require run_in_order(boundaries) and can_be_kept(page.limit_in_force, boundaries)
-  proved require are_finishes(grid, boundaries, page.limit_in_force, finishes, 0)
-
-  claim lead_on(grid, boundaries, page.limit_in_force, finishes, result, page.width)
-
-  last = boundaries.size - 1
-  var ends: List<Size> = finishes.map(finish => finish.next)
-  var totals = List.filled(boundaries.size, unbearable)
-  totals[last] = 0
-  unbreakable = unbreakable_ends(grid, boundaries, finishes, page)
-  is_reached = reached_by(unbreakable)
-  var shortcut = if page.limit_in_force is none {
-    none
-  } else {
-    some(Shortcut(grid, boundaries, page))
-  }
-
-  // No line from this far back may end after `latest`.
-  var latest: Size = last
-  for start in reverse 0..last {
-    invariant lead_on(grid, boundaries, page.limit_in_force, finishes, ends, page.width)
-    invariant start <= latest <= last
-    invariant every at, total in totals { total >= unbearable or finishes[at].fits(page) }
-    invariant if shortcut is some(known) { known.scroll.is_of(grid, boundaries) }
-
-    if edit shortcut is some(known) { known.add(start + 1, totals) }
-    while not allows(page.limit_in_force, boundaries[start], boundaries[latest]) {
-      invariant start < latest <= last
-
-      latest -= 1
-    }
-
-    if not is_reached[start] or not finishes[start].fits(page) { continue }
-    furthest = unbreakable[start].last() else panic("a finish that fits has a first line")
-    var ruler = Ruler(grid, page.unit_space, boundaries[start]), best = unbearable
-    for end in start + 1..=latest {
-      // Each try looks at the whole line so far, so they get further apart.
-      if shortcut is some(known)
-          and (end - start).is_power_of_two()
-          and known.best_end(ruler, boundaries, totals, end, latest, ends[start + 1], page)
-            is some(rest) {
-        if rest.total <= best { (best, ends[start]) = (rest.total, rest.end) }
-        break
-      }
-
-      widths = ruler.extend_to(boundaries[end])
-      if end > furthest and is_overfull(ruler.unclosed, page.width) { break }
-      if widths.least > page.width or not finishes[end].fits(page) { continue }
-      if is_overfull(widths, page.width) and not unbreakable[start].has(end) { continue }
-
-      // Of two lines that tie, the longer one wins.
-      total = badness(widths, page.target(widths, end == last)) + totals[end]
-      if total <= best {
-        best = total
-        ends[start] = end
-      }
-    }
-
-    totals[start] = best
-  }
-
-  ends
-}
-
-// Finds the boundaries that lines with these ends lead to from the first. Any other gets no total,
-// so the shortcut needn't wonder whether a line could be squeezed to end there.
-fn reached_by(ends: [List<Size>]) -> List<Bool> {
-  var is_reached = List.filled_by(ends.size, at => at == 0)
-  for start, its_ends in ends {
-    if not is_reached[start] { continue }
-    for end in its_ends { is_reached[end] = true }
-  }
-
-  is_reached
-}
-
-// For each boundary, lists the ends of the lines from it that fit, but can't be broken into parts
-// that do. It leaves out a line after which the piece can't be finished.
-fn unbreakable_ends(
-  grid: Grid,
-  boundaries: [Boundary],
-  finishes: [Finish],
-  page: Page,
-) -> List<List<Size>> {
-  require boundaries.size >= 2, finishes.size == boundaries.size
-
-  earliest = earliest_starts(finishes, page)
-  var ends = List.filled(boundaries.size, List<Size>())
-
-  // The latest end that each boundary was found to lead to, by one line or several.
-  var leads_to = List<Size>.filled(boundaries.size, 0)
-  for end in 1..boundaries.size {
-    if not finishes[end].fits(page) { continue }
-
-    // The finish from any boundary before `doubtful` passes one that's known to lead to this end.
-    // So the search only goes on, and only measures a line, if some break near the end is blocked.
-    var ruler = BackRuler(grid, boundaries[end]), doubtful = earliest[end]
-    for start in reverse 0..end {
-      if start < doubtful { break }
-      if not finishes[start].fits(page) { continue }
-      if ends[start].any(middle => leads_to[middle] == end) {
-        leads_to[start] = end
-        continue
-      }
-
-      if finishes[start].next != end {
-        if not allows(page.limit_in_force, boundaries[start], boundaries[end]) { break }
-        if ruler.extend_to(boundaries[start]) > page.width {
-          if ruler.unopened > page.width { break }
-          doubtful = min(doubtful, earliest[start])
-          continue
-        }
-      }
-
-      ends[start].push(end)
-      leads_to[start] = end
-    }
-  }
-
-  ends
-}
-
-// For each boundary, finds the earliest whose finish fits and has a first line that gets that far.
-fn earliest_starts(finishes: [Finish], page: Page) -> List<Size> {
-  var earliest: List<Size> = List.filled_by(finishes.size, at => at)
-  for start, finish in finishes {
-    if finish.fits(page) { earliest[finish.next] = min(earliest[finish.next], start) }
-  }
-
-  for at in reverse 1..finishes.size { earliest[at - 1] = min(earliest[at - 1], earliest[at]) }
-  earliest
-}
-
-fn Finish.fits(self, page: Page) -> Bool { @widest.needed <= page.width }
-
-// A line is only squeezed to under half its natural width if it can't be broken.
-fn is_overfull(widths: Widths, width: Length) -> Bool {
-  widths.least > width or widths.natural > 2 * width
 }
 
 // The claims above are written in these terms.
