@@ -3,6 +3,18 @@
 
 part of breaking
 
+// A line that ends at boundary `end`, and the total badness of it and the lines after it.
+data Ending { end: Size, total: Badness }
+
+// Compares two endings of lines with the same start. If they tie, the longer line wins.
+fn Ending.is_as_good_as(self, other: Ending) -> Bool {
+  @total < other.total or @total == other.total and @end >= other.end
+}
+
+fn better_of(one: Ending, other: Ending) -> Ending {
+  if one.is_as_good_as(other) { one } else { other }
+}
+
 // For each boundary whose finish fits, finds where a line that starts there should end, so that it
 // and the lines after it have the least total badness.
 fn best_line_ends(
@@ -46,14 +58,15 @@ fn best_line_ends(
 
     if not is_reached[start] or not finishes[start].fits(page) { continue }
     furthest = unbreakable[start].last() else panic("a finish that fits has a first line")
-    var ruler = Ruler(grid, page.unit_space, boundaries[start]), best = unbearable
+    var ruler = Ruler(grid, page.unit_space, boundaries[start])
+    var best = Ending { end: ends[start], total: unbearable }
     for end in start + 1..=latest {
       // Each try looks at the whole line so far, so they get further apart.
       if shortcut is some(known)
           and (end - start).is_power_of_two()
           and known.best_end(ruler, boundaries, totals, end, latest, ends[start + 1], page)
             is some(rest) {
-        if rest.total <= best { (best, ends[start]) = (rest.total, rest.end) }
+        best = better_of(rest, best)
         break
       }
 
@@ -62,15 +75,11 @@ fn best_line_ends(
       if widths.least > page.width or not finishes[end].fits(page) { continue }
       if is_overfull(widths, page.width) and not unbreakable[start].has(end) { continue }
 
-      // Of two lines that tie, the longer one wins.
       total = badness(widths, page.target(widths, end == last)) + totals[end]
-      if total <= best {
-        best = total
-        ends[start] = end
-      }
+      best = better_of(Ending { end, total }, best)
     }
 
-    totals[start] = best
+    (ends[start], totals[start]) = (best.end, best.total)
   }
 
   ends

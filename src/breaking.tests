@@ -17,6 +17,12 @@ fn total_badness(grid: Grid, chosen: [Boundary], page: Page) -> Badness? {
   total
 }
 
+test "the lower total wins, and the longer line only breaks a tie" {
+  (short, long) = (Ending { end: 1, total: 5 }, Ending { end: 2, total: 5 })
+  expect better_of(short, long) == long and better_of(long, short) == long
+  expect better_of(Ending { ..long, total: 6 }, short) == short
+}
+
 type Reach = Int where 0 <= it <= 50
 
 test "no other choice of breaks is better" (

@@ -5,44 +5,44 @@ part of breaking
 
 // The least total badness from any of some neighboring boundaries, and the scroll's greatest width
 // at any of them. `end` is the last of them.
-data Run { total: Badness, width: Int, end: Size }
+data Bundle { total: Badness, width: Int, end: Size }
 
-// A run starts at each boundary, and is as long as the lowest bit of its number.
-type Shortcut { scroll: Scroll, runs: List<Run> }
-  claim every first, run in @runs { first <= run.end }
-
-// A line that ends at boundary `end`, and the total badness of it and the lines after it.
-data Choice { end: Size, total: Badness }
+// A bundle starts at each boundary, and is as long as the lowest bit of its number, as in a Fenwick
+// tree. So bundle 8 is boundary 8 and bundles 9, 10 and 12, and is quick to make from those.
+// Skipping a bundle leads to one that's at least twice as long, so a few skips pass any number of
+// bad ends.
+type Shortcut { scroll: Scroll, bundles: List<Bundle> }
+  claim every first, bundle in @bundles { first <= bundle.end }
 
 fn Shortcut.new(grid: Grid, boundaries: [Boundary], page: Page) -> Shortcut {
   claim result.scroll.is_of(grid, boundaries)
 
-  runs = List.filled_by(boundaries.size, end => Run { total: unbearable, width: 0, end })
-  Shortcut { scroll: Scroll(grid, boundaries, page.unit_space), runs }
+  bundles = List.filled_by(boundaries.size, end => Bundle { total: unbearable, width: 0, end })
+  Shortcut { scroll: Scroll(grid, boundaries, page.unit_space), bundles }
 }
 
-// Makes the run from a boundary, once its total and the later runs are known.
+// Makes the bundle from a boundary, once its total and the later bundles are known.
 fn Shortcut.add(edit self, first: Size, totals: [Badness]) {
   require first > 0
 
   claim identical(@scroll, old @scroll)
 
-  end = min(first + (1 << first.trailing_zeros()), @runs.size) - 1
-  var run = @run_of_one(first, totals)
-  while run.end < end {
-    next = @runs[run.end + 1]
-    run = Run {
-      total: min(run.total, next.total),
-      width: max(run.width, next.width),
+  end = min(first + (1 << first.trailing_zeros()), @bundles.size) - 1
+  var bundle = @bundle_of_one(first, totals)
+  while bundle.end < end {
+    next = @bundles[bundle.end + 1]
+    bundle = Bundle {
+      total: min(bundle.total, next.total),
+      width: max(bundle.width, next.width),
       end: next.end,
     }
   }
 
-  @runs[first] = run
+  @bundles[first] = bundle
 }
 
-fn Shortcut.run_of_one(self, end: Size, totals: [Badness]) -> Run {
-  Run { total: totals[end], width: @scroll.widths[end], end }
+fn Shortcut.bundle_of_one(self, end: Size, totals: [Badness]) -> Bundle {
+  Bundle { total: totals[end], width: @scroll.widths[end], end }
 }
 
 // Finds the best of the ends from `first` to `latest` for the ruler's line, which hasn't got that
@@ -57,7 +57,7 @@ fn Shortcut.best_end(
   latest: Size,
   guess: Size,
   page: Page,
-) -> Choice? {
+) -> Ending? {
   require 0 < first <= latest < boundaries.size, ruler.next_stop() <= boundaries[first].end_stop
   proved require @scroll.is_of(ruler.grid, boundaries) and run_in_order(boundaries)
 
@@ -71,21 +71,25 @@ fn Shortcut.best_end(
   room = min(page.width + shift, @scroll.room_from(ruler.grid, boundaries, ruler.start, page.width))
   if @scroll.widths[latest] > room { return none }
 
-  var to_beat = @bound(@run_of_one(guess.clamp(first, latest), totals), shift, page)
-  var best: Choice? = none, end = first
+  var to_beat = @bound(@bundle_of_one(guess.clamp(first, latest), totals), shift, page)
+  var best: Ending? = none, end = first
   while end <= latest {
-    run = @runs[end]
-    least = @bound(run, shift, page)
-    if least > to_beat {
-      end = run.end + 1
+    bundle = @bundles[end]
+    bound = @bound(bundle, shift, page)
+    if not bound.is_as_good_as(to_beat) {
+      end = bundle.end + 1
       continue
     }
 
-    // Of two lines that tie, the longer one wins.
-    total = if run.end == end { least } else { @bound(@run_of_one(end, totals), shift, page) }
-    if total <= to_beat and totals[end] < unbearable {
+    ending = if bundle.end == end {
+      bound
+    } else {
+      @bound(@bundle_of_one(end, totals), shift, page)
+    }
+
+    if ending.is_as_good_as(to_beat) and totals[end] < unbearable {
       if @scroll.widths[end] > room { return none }
-      (best, to_beat) = (Choice { end, total }, total)
+      (best, to_beat) = (ending, ending)
     }
 
     end += 1
@@ -94,9 +98,10 @@ fn Shortcut.best_end(
   best
 }
 
-// No line that ends in a run leads to a lower total than this, since the wider a line is, the less
-// it's stretched. For a run of one whose line isn't squeezed, it's exact.
-fn Shortcut.bound(self, run: Run, shift: Int, page: Page) -> Badness {
-  widths = Widths { least: 0, natural: min(run.width - shift, page.width) }
-  badness(widths, page.target(widths, run.end == @runs.size - 1)) + run.total
+// No line that ends in a bundle is better than this, since the wider a line is, the less
+// it's stretched. For a bundle of one whose line isn't squeezed, it's exact.
+fn Shortcut.bound(self, bundle: Bundle, shift: Int, page: Page) -> Ending {
+  widths = Widths { least: 0, natural: min(bundle.width - shift, page.width) }
+  own = badness(widths, page.target(widths, bundle.end == @bundles.size - 1))
+  Ending { end: bundle.end, total: own + bundle.total }
 }
