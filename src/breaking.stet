@@ -74,14 +74,14 @@ pub fn choose(grid: Grid, boundaries: [Boundary], page: Page) -> List<Size> fail
   }
 
   if finishes[0].widest.needed > page.width { fail finishes[0].widest }
-  next = best_line_ends(grid, boundaries, finishes, page)
+  endings = best_endings(grid, boundaries, finishes, page)
   var chosen: List<Size> = [0], at = 0
   while at < last {
     invariant 0 <= at <= last and finishes[at].fits(page)
 
     decreases last - at
 
-    at = next[at]
+    at = endings[at].end
     chosen.push(at)
   }
 

@@ -84,15 +84,15 @@ spec fn lead_on(
   boundaries: [Boundary],
   limit: Fraction?,
   finishes: [Finish],
-  ends: [Size],
+  endings: [Ending],
   width: Int,
 ) -> Bool {
   finishes.size == boundaries.size
-    and ends.size == boundaries.size
+    and endings.size == boundaries.size
     and every start in 0..boundaries.size - 1 {
       if finishes[start].widest.needed <= width {
-        fits(grid, boundaries, limit, start, ends[start], width)
-          and finishes[ends[start]].widest.needed <= width
+        fits(grid, boundaries, limit, start, endings[start].end, width)
+          and finishes[endings[start].end].widest.needed <= width
       }
     }
 }
