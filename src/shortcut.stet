@@ -50,7 +50,7 @@ fn Shortcut.bundle_of_one(self, end: Size, endings: [Ending]) -> Bundle {
 // Finds the best of a line's untried ends, given the ruler that measured the others. It returns
 // none if the line isn't yet in step with the scroll, or if the best might have to be squeezed.
 fn Shortcut.best_ending(self, ruler: Ruler, untried: Untried, endings: [Ending]) -> Ending? {
-  require untried.start < untried.first <= untried.latest < @boundaries.size
+  proved require untried.start < untried.first <= untried.latest < @boundaries.size
   require ruler.next_stop() <= @boundaries[untried.first].end_stop
   proved require @scroll.is_of(ruler.grid, @boundaries) and run_in_order(@boundaries)
 
