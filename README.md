@@ -1,8 +1,10 @@
 # spacing
 
-A Stet package that spaces several rows of timed symbols, as in music, dance notation or a cue sheet. Simultaneous symbols line up, longer durations get more room, and wide symbols never collide. It also makes room for signs that take no time, such as bar lines and clefs.
+This Stet package spaces several rows of timed symbols, as in music, dance notation or a cue sheet. Simultaneous symbols line up, longer durations get more room, and wide symbols never collide. It breaks the piece into lines, and makes room for signs that take no time, such as bar lines and clefs.
 
-Add it to a program with `stet add PATH/TO/THIS/FOLDER notation/spacing`.
+## An example
+
+Add the package to a program with `stet add PATH/TO/THIS/FOLDER notation/spacing`. Then put this in src/main.stet, and run `stet run`.
 
 ```stet
 import notation/spacing { Fraction, Options, Symbol, lay_out }
@@ -23,49 +25,49 @@ fn main() {
 }
 ```
 
-That prints each symbol's line and position:
+It prints each symbol's line and position:
 
 ```text
 0:5 0:63 0:144 1:5 1:63 1:144
 0:5 0:104 1:5 1:104
 ```
 
-demo/main.stet is a longer program, which sets a song with lyrics, bar lines and clefs, and prints an SVG picture. Build it with `stet build demo/main.stet -o tmp/demo`, and run `tmp/demo > tmp/song.svg`.
+The longer demo draws a song with lyrics, bar lines and clefs. Build it in this folder with `stet build demo/main.stet -o tmp/demo`, and run `tmp/demo > tmp/song.svg`.
 
 ## The call
 
-`lay_out(rows, width, options)` takes rows of `Symbol { start, duration, left, right }`, each row in any order. Times are exact `Fraction`s, whose denominators have to be positive. Lengths are whole numbers from 0 to 2^32 - 1 in a unit of your choice, so pick one that's too fine to see. A length or a denominator that's out of range is a bug in the caller and panics, so check one from outside with `Length.of(n)` or `Denominator.of(n)`.
+`lay_out(rows, width, options)` takes rows of symbols, each row in any order. Times are exact `Fraction`s with positive denominators. Lengths are whole numbers from 0 to 2^32 - 1, in any unit that's too fine to see. A number that's out of range panics, so check outside input with `Length.of(n)` or `Denominator.of(n)`.
 
 | Option | Meaning |
 |-|-|
-| `unit_space` | The room that a gap of one unit of time would ideally get. It decides how much goes on a line. |
-| `breaks` | The times at which a new line may start, such as bar lines. By default there are none. |
+| `unit_space` | The ideal room for one unit of time, which decides how much goes on a line. |
+| `breaks` | The times at which a new line may start. By default there are none. |
 | `padding` | The least clear space between two symbols in a row, and beside a sign. The default is 0. |
-| `last_line` | `:justified` (the default) fills the width, and `:natural` isn't stretched. With a very large width, `:natural` gives one line to scroll along. |
+| `last_line` | `:justified` (the default) fills the width, and `:natural` isn't stretched. |
 | `signs` | Bar lines, clefs and the like, in any order of time. By default there are none. |
-| `max_duration` | The longest time that a line may last, such as `Fraction(4)`. The default is `none`, for no limit. |
+| `max_duration` | The limit on how long a line may last. By default there is none. |
 
-In the result, `places[row][index]` has each symbol's `line` and `x`. Each of `lines` has its `start` and `end` times, its `width`, its `columns`, with a `time` and an `x` for each distinct start, and its `signs`.
+In the result, `places[row][index]` has each symbol's `line` and `x`. Each of `lines` has its `start` and `end` times, its `width`, its `signs`, and its `columns`, one for each distinct start.
 
-It fails with:
+The call fails with the first of these that applies:
 
-- `TooNarrow`, whose `needed` is the least width that would do, over all choices of breaks that keep to the limit. Its `start` and `end` are those of a widest line in such a choice. `needed` may be more than any `Length`, so check it before you try again.
-- `BadSymbol`, if a duration is negative, an end doesn't fit in a `Fraction`, or two symbols in one row start together. A chord is one symbol, and a second voice is another row.
-- `BadSign`, with the `number` of a sign that stands in a `row` that doesn't exist.
-- `BadLimit`, with the `limit`, if `max_duration` is zero or less.
-- `TooLong`, if no choice of breaks keeps to the `limit`. Its `start` and `end` are those of the first stretch that lasts longer and has no permitted break inside it.
+1. `BadSign` names a sign that stands in a row that doesn't exist.
+2. `BadSymbol` names a negative duration, an end that doesn't fit in a `Fraction`, or two symbols of one row that start together. A chord is one symbol, and a second voice is another row.
+3. `BadLimit` means that the limit is zero or less, even if the piece is empty.
+4. `TooLong` names the first stretch that lasts longer than the limit and has no permitted break inside it.
+5. `TooNarrow` gives the least width that's `needed`, over all choices of breaks that keep to the limit, and names a widest line of such a choice. `needed` may be more than any `Length`, so check it before you try again.
 
-A bad sign is named first, then a bad symbol, a bad limit, a stretch that's too long, and last the width.
+### Spacing and breaks
 
-## Limiting a line's time
+A gap's room grows as the square root of its time, so four times the duration gets twice the room. The breaks are chosen together, to keep every line close to its natural width. For one line to scroll along, ask for a very large width and a `:natural` last line.
 
-With `max_duration: Fraction(4)`, no line lasts longer than 4 from its `start` to its `end`, silences included. That goes for the last line too, so a piece that would fit on one line may be broken. The best balanced of the choices that keep to the limit is taken, so six equal bars are set as three and three, or as four and two if the last line is `:natural`. Of choices that tie, the one with the longer line first is taken, so eleven are set as four, four and three.
+With `max_duration: Fraction(4)`, every line lasts at most 4, silences included. So six equal bars are set as three and three, and eleven as four, four and three. The limit permits no break by itself.
 
-The limit permits no break. Of several breaks in one silence or under one long symbol, usually only the last counts, but they all do if that would leave a stretch that's longer than the limit. So to set a sparse cue sheet a minute to a line, just put each minute in `breaks`. A minute with no cue gets an empty line.
+A silence is any time in which no symbol starts and no sign stands. Usually only the last break in a silence counts, and none in the silence that ends the piece. Those that count in this way are the main breaks. A part of the piece that outlasts the limit and has no main break inside it is a sparse passage, and there every break counts. So to set a cue sheet a minute to a line, put each minute in `breaks`, and a minute with no cue gets an empty line. NOTES.md has the exact rules.
 
-## Signs
+### Signs
 
-A `Sign` has a `time`, the `rows` that it stands in, and a width for each of its three forms. A form of width 0, which is the default, isn't shown.
+A `Sign` has a time, the rows that it stands in, and a width for each of three forms. A form of width 0, which is the default, isn't shown. So you can give every bar a clef, and only those that start a line are shown.
 
 ```stet
 bar_line = Sign { time: Fraction(1), rows: [0, 1], middle: 4, closing: 4 }
@@ -74,79 +76,65 @@ clef = Sign { time: Fraction(1), rows: [0], opening: 30 }
 
 | Form | Shown on a line | Where |
 |-|-|-|
-| `opening` | that starts at its time | From the left edge |
+| `opening` | that starts at its time | From the left edge, before all the columns |
 | `middle` | that has its time strictly inside | After all that's earlier, and before the column of its time |
-| `closing` | that ends at its time | Up to the right edge |
+| `closing` | that ends at its time | Up to the right edge, after all the columns |
 
-So give every bar a clef, and only those that start a line are shown. A line's `signs` are listed from left to right, each with its `number` in your list, its `form`, its left edge `x` and its `width`.
+A line lists its signs from left to right, each with its `number` in your list, its `form`, its left edge `x` and its `width`. A sign never stretches, and symbols in other rows, such as lyrics, may reach past it. It permits no break, so put its time in `breaks` too.
 
-Signs of one time and form stand in the order that you gave, exactly the padding apart. A sign keeps the padding from other signs and from the symbols of its rows, while other rows, such as lyrics, may reach past it. It never stretches, and splits a gap as a column does. The piece runs from the earliest start or sign to the latest end or sign.
+## What's slow
 
-A sign permits no break, so put its time in `breaks` too. Of several breaks with no start or sign between them only the last counts, unless the limit needs the others. Bar lines let silent bars spread over lines even with no limit.
+A million symbols on ordinary pages take a second or two, with or without signs and a limit (bench/main.stet). These inputs take much longer, and most can take time that grows as the square of their size.
 
-## How it spaces
-
-Neighboring columns are joined by springs that grow as the square root of the time between them, so four times the duration gets twice the room. Rods of fixed length keep a row's symbols apart and inside the line, and may pass over other rows' columns. Each line is pulled to its width with one force, and the springs under a rod share its length. Signs are cut out of the line while it's pulled, and then put back. Only then are the positions rounded. The breaks are chosen together, to keep all the lines close to their natural widths.
-
-On a line of up to 1,000 columns and signs, the most squeezed gap is as wide as it can be, then the next, and so on. From 1,001, a line on which the rows' collisions interlock may be a little less even, to keep it fast.
-
-A million symbols in 30 rows take about a second on ordinary pages (bench/main.stet), and a bar line and a clef at every bar add a tenth to a third. A limit of four bars adds nothing, if the breaks are at bar lines. If every symbol collides, one line of 100,000 can take about 5 s, and so can pages of a million. The most crowded lines of 1,000 columns take under 0.1 s each. Three things can take time that grows as the square of their size:
-
-- Choosing breaks takes the number permitted times the columns on a line. That score takes about 3 s on seven very long lines, but 20,000 columns on two lines, with a break permitted at each, take about 15 s. A piece that fits on one line skips this, and a limit usually does too, as below. Breaks with no column between them count like columns here.
-- Thousands of rows can be slow if they all collide at once. 8,000 rows that each reach to the line's edge take about 10 s.
-- A break that a sign makes too wide to take costs about one more pass over what would fit on a fully squeezed line, so a few add little (bench/waits.stet). But if thousands of breaks are blocked, or signs get the width refused, every such line may be tried. 10,000 silent bars whose signs have no middle form take about 5 s to be refused.
-
-A limit's cost depends on how many breaks are permitted within it. If even the longest lines that it allows fit the page at their natural widths, most of them are never tried, and the time grows about as the square root of that number, or less. A million notes with a break permitted at each take 1 s with no limit. With 768 to a line they take 2 s, or 3.5 s if the last line is justified, and with 9,600 to a justified line, 11 s. But every line is tried, at about 70 s for those lines of 768, in three places:
-
-- Where the longest lines would have to be squeezed.
-- Where rows take turns, and their symbols overlap from one row to the next without a pause. A beat that the rows share ends that.
-- In a silence.
-
-To avoid all of these, permit breaks only at bar lines or beats.
+| What's slow | How to avoid it |
+|-|-|
+| Choosing among thousands of breaks on each line can take many seconds, even if they're in a silence. A piece that fits on one line skips this. | Permit breaks only at bar lines or beats. |
+| Under a limit, that time usually grows only as the square root of the breaks on a line. But every line is tried where the longest would be squeezed, where rows overlap in turn with no shared beat, and in a silence. A million notes can then take over a minute. | Permit breaks only at bar lines or beats. |
+| If signs make thousands of breaks too wide to take, or get the width refused, every line may be tried. A few such breaks cost little. | Leave those breaks out, or widen the page. |
+| If every symbol collides, a line of 100,000 or pages of a million can take several seconds. So can thousands of rows that all collide at once. | Give the symbols more room, or use shorter lines and fewer rows. |
 
 ## What's proved
 
-The exact statements are the claims on `lay_out`, and the terms in src/rules.stet and src/sign_rules.stet. Whenever it returns a layout:
+The exact statements are the claims on `lay_out` in spacing.stet, and their terms in src/rules.stet, src/sign_rules.stet and src/limit_rules.stet. This list uses two of those terms:
 
-- None of the symbols has a fault that `BadSymbol` covers, and every sign's rows exist.
-- Symbols with the same start share a line and a position, and a later start is strictly to the right or on a later line.
-- Any two symbols of a row that are on one line have at least the padding between them.
-- On a line, a gap is at most a unit wider than any gap that lasts as long or longer, unless a collision spans it and not the other. A gap is between neighbors among the line's edges, its columns and its groups of signs. A collision is a symbol that touches the line's edge, or only the padding between two symbols of a row, two signs, or a sign and a symbol of its rows. That they had to be so close isn't proved.
-- Lines meet only at permitted breaks, and each symbol is on the line whose time it starts in. The first line starts at the earliest start or sign, and the last ends at the latest end or sign.
-- No line lasts longer than `max_duration`, by exact arithmetic.
-- A line is only empty if it starts inside a sparse passage, which is a part of the piece that lasts longer than the limit and has no silence's last break inside it. Any other line has a symbol or the time of a sign. A sign at a line's end doesn't count for this, unless it's the only line.
-- A line's columns are just its symbols' starts.
-- Each line shows exactly the signs that belong on it, at their own widths, in time order and inside its width. Those of one time and form are in the order given, exactly the padding apart. Opening signs begin at the left edge, and closing signs end at the right.
-- A sign has at least the padding between it and any other sign, or any symbol of its rows. Every symbol's position is on the proper side of it.
-- No symbol reaches past an edge of its line. Every line has exactly the width that was asked for, except that the last may be narrower if it's `:natural` or takes no time.
+- A gap is the room between neighbors among a line's edges, its columns and its groups of signs.
+- A collision is a symbol that touches the line's edge, or two things with only the padding between them: two symbols of a row, two signs, or a sign and a symbol of its rows.
+
+Whenever the call returns a layout:
+
+- No symbol, sign or limit has a fault that should have been refused.
+- Symbols with the same start share a line and a position, and a later start is strictly to the right or on a later line. A line's columns are just its symbols' starts.
+- Two symbols of a row on one line are at least the padding apart, and no symbol reaches past an edge.
+- On a line, a gap is at most a unit wider than any that lasts as long or longer, unless a collision spans it and not the other.
+- Every line has the width that you asked for, except that the last may be narrower if it's `:natural` or takes no time.
+- The lines run from the earliest start or sign to the latest end or sign, and meet only at permitted breaks. Each symbol is on the line whose time it starts in.
+- No line lasts longer than the limit, by exact arithmetic.
+- Every line has a symbol or a sign's time, unless it starts inside a sparse passage. A sign at a line's end only counts for this if there's just one line.
+- Each line shows exactly the signs that belong on it, at their own widths, in time order and inside its width. Opening signs begin at the left edge, and closing signs end at the right. Those of one time and form are in the order given, exactly the padding apart.
+- A sign is at least the padding from any other sign, and from any symbol of its rows. Every symbol's position is on the proper side of it.
 
 Whenever it fails:
 
-- With `TooNarrow`, `needed` is more than the width that was asked for, and is the least that would do. No narrower layout keeps the rules above, however unevenly it's spaced. The same call isn't refused at `needed` or any larger width.
-- With `BadSymbol` or `BadSign`, what it names has the fault that it gives. No other failure is given while there's such a fault.
-- With `BadLimit`, it gives your limit, which is zero or less. Every such limit is refused this way, unless a sign or a symbol is.
-- With `TooLong`, the stretch that it names lasts longer than your limit, and runs between permitted breaks or the piece's ends. You permitted no break inside it. No layout of any width keeps the rules above.
+- What `BadSign`, `BadSymbol` or `BadLimit` names has that fault. A bad sign or symbol is refused ahead of anything else, and a bad limit next.
+- The stretch that `TooLong` names outlasts the limit, runs between permitted breaks or the piece's ends, and has no permitted break inside it. No layout of any width keeps the rules above.
+- The width that `TooNarrow` needs is more than you asked for. No narrower layout keeps the rules above, however unevenly it's spaced, and the same call isn't refused at that width or a larger one.
 
-The proofs that no other layout would do leave out two kinds, which `lay_out` never makes outside a sparse passage. So `TooNarrow` may refuse your piece although one of these would fit:
+It's also proved that a positive limit that the whole piece is within changes nothing. Making and adding fractions keeps their exact values, and a sum is only refused if no `Fraction` can hold it.
 
-- One with an empty line, such as a last line with only the end of a held note and the final bar line.
-- One that breaks in a silence ahead of a later break there, if the later one is at a sign or would make the line too long. A silence is any time in which no symbol starts and no sign stands.
+### What the proofs leave out
 
-A positive limit that the whole piece is within gives the same layout, or the same failure, as no limit.
-
-Making and adding fractions keeps their exact values, and a sum is only refused if no `Fraction` can hold it.
-
-The proofs are about calls that return or fail. They don't rule out a panic or an endless loop. Some indexes and sums are checked at run time, and would panic if they were out of range.
+- They don't rule out a panic or an endless loop. Some indexes and sums are checked at run time.
+- They don't show that the two sides of a collision had to be so close.
+- The proofs that no other layout would do leave out two kinds, which `lay_out` never makes outside a sparse passage. One has an empty line, such as a last line with only the end of a held note. The other breaks ahead of a later break in the same silence, where that one is at a sign or would make the line too long. So `TooNarrow` may refuse your piece although one of these would fit.
 
 ## What's only tested
 
-- That a call doesn't panic and does end, with times and lengths from the whole of their ranges (tests/extremes.tests) and with a million symbols (test/large_scores.sh).
-- How much more room a longer gap gets, which goes by the square root of its time. Giving every gap the same room would meet the proofs.
-- That every gap is within a unit of its share if no symbols would collide there (tests/proportion.tests), that the most squeezed gaps of a line of up to 1,000 columns are as wide as they can be, and that a crowded bar is spaced the same on a long line as on a short one (tests/long_lines.tests).
-- That no other choice of breaks that keeps to the limit is better balanced, that a line isn't squeezed to under half if it can be broken into parts that fit, and how wide a `:natural` last line is. Separate models judge these (tests/balance.tests and tests/full_model.tests). Of several breaks in one silence, only the last counts as a choice, except in a sparse passage.
-- That passing over most of the lines within a limit never changes the choice (src/breaking.tests). That the chosen lines fit is proved.
-- That a limit and a few blocked breaks add little to the time (test/waits.sh).
-- That of two choices with the same strains, the one with the longer line first is taken (tests/ties.tests).
-- That the gap between a sign and the column of its time gets only what collisions force, and that a piece that fits on one line at its natural width, and is within the limit, isn't broken (tests/full_model.tests).
-- That `TooNarrow` names a widest line of a narrowest choice of breaks, and that `TooLong` names the first stretch that's too long.
-- That fractions are in lowest terms, which `==` relies on.
+- Calls end without a panic, on times and lengths from the whole of their ranges (tests/extremes.tests) and on a million symbols (test/large_scores.sh).
+- Room grows as the square root of time, and each gap is within a unit of its share if nothing collides (tests/proportion.tests). Giving every gap the same room would meet the proofs.
+- On a line of up to 1,000 columns and signs, the most squeezed gaps are as wide as they can be. A longer line may be less even, but a crowded bar is spaced the same there as on its own (tests/long_lines.tests).
+- No other choice of the breaks that count is better balanced, no line is squeezed to under half if it could be broken into parts that fit, and a `:natural` last line is no wider or narrower than it should be (tests/balance.tests and tests/full_model.tests).
+- Of two choices that tie, the one with the longer line first is taken (tests/ties.tests).
+- Passing over most lines under a limit never changes the choice (src/breaking.tests), and a limit or a few blocked breaks add little time (test/waits.sh).
+- A piece that fits on one line at its natural width, within the limit, isn't broken. The gap between a sign and its column gets only what collisions force (tests/full_model.tests).
+- A bad sign is named ahead of a bad symbol, `TooLong` names the first such stretch, and `TooNarrow` names a widest line of a narrowest choice.
+- Fractions are in lowest terms, which `==` relies on.
