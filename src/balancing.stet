@@ -48,7 +48,7 @@ fn best_endings(
   var balancer = Balancer(grid, boundaries, finishes, page)
   is_reached = reached_by(balancer.unbreakable)
   for start in reverse 0..boundaries.size - 1 {
-    invariant balancer.is_for(grid, boundaries, page)
+    // The finishes' own endings lead on, and each is only replaced by another that does.
     invariant lead_on(grid, boundaries, page.limit_in_force, finishes, balancer.endings, page.width)
     invariant every at, ending in balancer.endings {
       ending.total >= unbearable or finishes[at].fits(page)
@@ -140,12 +140,7 @@ fn latest_ends(boundaries: [Boundary], limit_in_force: Fraction?) -> List<Size> 
 
   var end: Size = boundaries.size - 1, latest = List.filled(boundaries.size, end)
   for start in reverse 0..boundaries.size - 1 {
-    while not allows(limit_in_force, boundaries[start], boundaries[end]) {
-      invariant start < end < boundaries.size
-
-      end -= 1
-    }
-
+    while not allows(limit_in_force, boundaries[start], boundaries[end]) { end -= 1 }
     latest[start] = end
   }
 

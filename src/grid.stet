@@ -139,7 +139,6 @@ fn merge_stops(
     if middle.width == 0 { continue }
     while next < starts.size and starts[next].is_before(time) {
       invariant 0 <= next <= starts.size and are_stops(times, blocks)
-      invariant has_columns(starts[..next], times, blocks)
       invariant come_before(times, blocks, starts[next..], sign_times[at..])
 
       prove every later in at..sign_times.size { is_earlier(starts[next], sign_times[later]) } by {

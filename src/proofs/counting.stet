@@ -75,12 +75,6 @@ proof fn kept_break_is_main(anchors: [Fraction], breaks: [Fraction], main: [Frac
     prove every other, kept in main {
       if is_just_before(anchors, next, kept) { other == at }
     }
-
-    prove every later in breaks {
-      if is_earlier(time, later) and not is_earlier(anchors[next], later) {
-        is_just_before(anchors, next, later)
-      }
-    }
   }
 }
 

@@ -330,7 +330,6 @@ proof fn gaps_are_even(
     spec (start, end, setting) = (chosen[number], chosen[number + 1], settings[number])
     spec is_last = number == layout.lines.size - 1
     spec found = joints_at(merged, start, end, setting)
-    pick_line(rows, options, merged, chosen, settings, layout, number)
     joints_are_the_lines(rows, options, merged, start, end, is_last, setting, found.all)
     line_is_even(rows, options, merged, start, end, is_last, setting, layout, number, found.all)
   }

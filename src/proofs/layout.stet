@@ -138,19 +138,6 @@ proof fn anchor_is_between(merged: Grid, start: Fraction, end: Fraction) {
   claim is_earlier(start, end)
 }
 
-proof fn boundary_is_in_the_piece(
-  rows: [List<Symbol>],
-  options: Options,
-  merged: Grid,
-  bounds: [Boundary],
-  at: Int,
-) {
-  require are_bounds(rows, options, merged, bounds), 0 <= at < bounds.size - 1
-
-  spec last = bounds[bounds.size - 1].time
-  claim not is_earlier(bounds[at].time, merged.anchors[0]) and not is_earlier(last, bounds[at].time)
-}
-
 proof fn boundaries_frame_a_line(
   rows: [List<Symbol>],
   options: Options,
@@ -163,11 +150,8 @@ proof fn boundaries_frame_a_line(
 
   claim is_frame(rows, options, merged, bounds[a], bounds[b], b == bounds.size - 1)
 
-  if b < bounds.size - 1 {
-    boundary_is_in_the_piece(rows, options, merged, bounds, b)
-    if bounds[a].first_stop > 0 {
-      times_are_ordered(bounds[a].time, merged.times[bounds[a].first_stop - 1], bounds[b].time)
-    }
+  if b < bounds.size - 1 and bounds[a].first_stop > 0 {
+    times_are_ordered(bounds[a].time, merged.times[bounds[a].first_stop - 1], bounds[b].time)
   }
 }
 
@@ -327,8 +311,6 @@ proof fn pick_line(
     0 <= number < layout.lines.size
 
   claim is_line(rows, options, merged, chosen, settings, layout, number)
-
-  boundaries_frame_a_line(rows, options, merged, chosen, number, number + 1)
 }
 
 proof fn columns_compare(
@@ -420,8 +402,6 @@ proof fn symbol_is_on_its_line(
     and merged.blocks[stop].width == 0
   claim chosen[number].first_stop <= stop < chosen[number + 1].end_stop
   claim layout.places[row][index].x == settings[number].xs[stop - chosen[number].first_stop]
-
-  pick_line(rows, options, merged, chosen, settings, layout, number)
 }
 
 proof fn rows_are_apart(

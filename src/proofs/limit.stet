@@ -75,6 +75,7 @@ proof fn fallback_breaks_agree(
       counting.is_sparse_passage(anchors, breaks, last, limit, passage.from, passage.to)
     }
   } by {
+    // The same lemma serves for both directions.
     sparse_passages_agree(rows, options, anchors, last, passage)
   }
 

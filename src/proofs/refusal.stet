@@ -119,8 +119,6 @@ proof fn line_has_a_start(rows: [List<Symbol>], options: Options, layout: Layout
           and (number == layout.lines.size - 1 or is_earlier(symbol.start, set.end))
       }
     }
-
-  if set.columns.size > 0 { prove is_used(rows, layout, number, set.columns[0]) }
 }
 
 proof fn lines_follow_time(rows: [List<Symbol>], options: Options, layout: Layout, a: Int, b: Int) {
@@ -359,7 +357,6 @@ proof fn rest_can_be_finished(
         times_are_ordered(permitted[at].time, permitted[next].time, set.end)
       }
 
-      prove is_earlier(permitted[at].time, permitted[next].time)
       boundaries_frame_a_line(rows, options, merged, permitted, at, next)
       legal_line_fits(
         rows,

@@ -479,7 +479,6 @@ proof fn signs_are_set(
       and packs_signs(options.signs, options.padding, set)
   } by {
     spec is_last = number == layout.lines.size - 1
-    pick_line(rows, options, merged, chosen, settings, layout, number)
     line_shows_signs(
       rows,
       options,
@@ -502,7 +501,6 @@ proof fn signs_are_set(
     spec place = layout.places[row][index]
     spec (start, end) = (chosen[place.line], chosen[place.line + 1])
     spec is_last = place.line == layout.lines.size - 1
-    symbol_is_on_its_line(rows, options, merged, chosen, settings, layout, row, index)
     line_keeps_symbol_clear(
       rows,
       options,
